@@ -1,0 +1,46 @@
+// The neighbor book: who lives around the forest, and how to reach them.
+import calls
+import fields
+import unicode
+import server/backend { Staff, Tx }
+import server/private_rows { Private }
+import ./access
+import ./state { Neighbor, State }
+
+pub type Contact = state.Contact
+
+pub data ListedNeighbor { key id: Text, name: Text, place: Text, phone: Text, email: Text }
+
+pub ListedNeighbor is fields.Fields
+
+export query list(staff: Staff, db: State) -> List<ListedNeighbor> {
+  access.neighbors(db, staff).map(((id, neighbor)) => ListedNeighbor {
+    id,
+    name: neighbor.contact.name,
+    place: neighbor.contact.place,
+    phone: neighbor.contact.phone,
+    email: neighbor.contact.email,
+  })
+}
+
+export mutation add(staff: Staff, edit db: State, edit tx: Tx, contact: Contact) -> Text {
+  id = tx.new_id()
+  check_name_is_free(db, staff, id, contact.name)
+  db.neighbors.insert(id, Private(state.office, Neighbor { contact }))
+  id
+}
+
+// Lists and charts show only the name, so two that are alike would get each other's answers.
+fn check_name_is_free(db: State, staff: Staff, id: Str, name: Str) {
+  wanted = name_key(name)
+  for (other_id, other) in access.neighbors(db, staff) {
+    if other_id != id and name_key(other.contact.name) == wanted {
+      fail calls.invalid(
+        "{other.contact.name} is already in the book. If this is someone else, add something to tell them apart.",
+        field: "name",
+      )
+    }
+  }
+}
+
+fn name_key(name: Str) -> Text { unicode.name_key(name.words().list().join(" ")) }
