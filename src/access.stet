@@ -27,3 +27,8 @@ pub fn open<T>(_: Staff, stored: Private<T>) -> read T {
 pub fn neighbors(db: State, staff: Staff) -> List<(Text, Neighbor)> {
   db.neighbors.all().map(row => (row.key(), open(staff, row.value())))
 }
+
+pub fn neighbor(db: State, staff: Staff, id: Str) -> Neighbor {
+  stored = db.neighbors.get(id) else fail calls.not_found("That neighbor isn't in the book.")
+  open(staff, stored)
+}

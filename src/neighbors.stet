@@ -1,15 +1,23 @@
 // The neighbor book: who lives around the forest, and how to reach them.
-import calls
+import calls { Edit }
 import fields
 import unicode
 import server/backend { Staff, Tx }
 import server/private_rows { Private }
 import ./access
+import ./history
 import ./state { Neighbor, State }
 
 pub type Contact = state.Contact
 
-pub data ListedNeighbor { key id: Text, name: Text, place: Text, phone: Text, email: Text }
+pub data ListedNeighbor {
+  key id: Text,
+  name: Text,
+  place: Text,
+  phone: Text,
+  email: Text,
+  has_left: Bool,
+}
 
 pub ListedNeighbor is fields.Fields
 
@@ -20,14 +28,50 @@ export query list(staff: Staff, db: State) -> List<ListedNeighbor> {
     place: neighbor.contact.place,
     phone: neighbor.contact.phone,
     email: neighbor.contact.email,
+    has_left: neighbor.has_left,
   })
+}
+
+pub data NeighborPage { contact: Contact, has_left: Bool }
+
+export query one(staff: Staff, db: State, id: Text) -> NeighborPage {
+  Neighbor { contact, has_left } = access.neighbor(db, staff, id)
+  NeighborPage { contact, has_left }
 }
 
 export mutation add(staff: Staff, edit db: State, edit tx: Tx, contact: Contact) -> Text {
   id = tx.new_id()
   check_name_is_free(db, staff, id, contact.name)
   db.neighbors.insert(id, Private(state.office, Neighbor { contact }))
+  history.record(edit db, edit tx, id, "Added to the book.")
   id
+}
+
+export mutation update(
+  staff: Staff,
+  edit db: State,
+  edit tx: Tx,
+  id: Text,
+  change: Edit<Contact>,
+) -> Contact {
+  saved = access.neighbor(db, staff, id)
+  contact = change.over(saved.contact)
+  if contact == saved.contact { return contact }
+
+  check_name_is_free(db, staff, id, contact.name)
+  db.neighbors.put(id, Private(state.office, Neighbor { ..saved, contact }))
+
+  // The old details aren't quoted, so that those which a neighbor wants erased are gone.
+  history.record(edit db, edit tx, id, "Contact details changed.")
+  contact
+}
+
+export mutation set_left(staff: Staff, edit db: State, edit tx: Tx, id: Text, has_left: Bool) {
+  saved = access.neighbor(db, staff, id)
+  if has_left == saved.has_left { return }
+
+  db.neighbors.put(id, Private(state.office, Neighbor { ..saved, has_left }))
+  history.record(edit db, edit tx, id, if has_left { "Moved away." } else { "Moved back." })
 }
 
 // Lists and charts show only the name, so two that are alike would get each other's answers.

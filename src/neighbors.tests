@@ -35,3 +35,42 @@ test "nobody is in the book twice, however their name is typed" with scenarios {
       and e.message.starts_with("Morag Reid is already in the book.")
   })
 }
+
+test "a neighbor's page shows how to reach them, and the notes about them"
+    with scenarios, test_tabs {
+  play(() => {
+    (lena, _) = invited("lena", :liaison)
+    (morag, tom) = (add_neighbor(lena, "Morag"), add_neighbor(lena, "Tom"))
+    lena.send(Server.history.add_note(tom, "About someone else"))
+    tab = lena.open_tab("/neighbors")
+    tab.click("Morag")
+    expect tab.address() == "/neighbors/{morag}"
+
+    tab.click("Edit details")
+    tab.type("Phone", "01632 960 114")
+    tab.click("Save")
+    expect tab.attribute("01632 960 114", "href") == "tel:01632960114"
+
+    tab.type("Note", "Left a message")
+    tab.click("Add note")
+    tab.click("Mark as moved away")
+    expect tab.texts(css(".history p"))
+      == ["Moved away.", "Left a message", "Contact details changed.", "Added to the book."]
+    expect tab.texts(css(".history small"))[0].starts_with("lena, ")
+  })
+}
+
+test "an edit doesn't overwrite another liaison's, or take someone else's name" with scenarios {
+  play(() => {
+    ((lena, _), (omar, _)) = (invited("lena", :liaison), invited("omar", :liaison))
+    (morag, _) = (add_neighbor(lena, "Morag"), add_neighbor(lena, "Tom"))
+    (was, saved) = (Contact { name: "Morag" }, Contact { name: "Morag", phone: "1" })
+    _ = lena.send(Server.neighbors.update(morag, Edit.of(was, saved)))
+
+    late = Edit.of(was, Contact { name: "Morag", phone: "2" })
+    expect omar.send(Server.neighbors.update(morag, late)) fails e and e.code == "changed_elsewhere"
+    renaming = Edit.of(saved, Contact { name: "tom" })
+    expect omar.send(Server.neighbors.update(morag, renaming)) fails e and e.field == "name"
+    expect omar.send(Server.neighbors.one(morag)).contact == saved
+  })
+}

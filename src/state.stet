@@ -26,12 +26,18 @@ pub data Contact {
 // about.
 pub data Neighbor { contact: Contact, has_left: Bool = false }
 
+// A line of a history. A note is one that its author typed.
+pub data Event { at: Moment, author_id: Text, text: Text, is_note: Bool = false }
+
 // The owner of every private row. The liaisons and the managers share them all.
 pub const office = "office"
 
 pub type State {
   pub names: store.Table<Text, Name> = store.Table(),                   // by user id
   pub neighbors: store.Table<Text, Private<Neighbor>> = store.Table(),  // by id
+
+  // By the id of the neighbor or the job that it's about, and then in order of time.
+  pub history: store.Table<(Text, Text), Private<Event>> = store.Table(),
 }
 
 pub State is store.Tables
@@ -54,7 +60,7 @@ pub State is saved_state.Stored {
 
   // This runs after every change. If a rule is broken, nothing is saved.
   fn rules(before: State, after: State, edit tx: saved_state.Tx) {
-    State { names, neighbors } = after
+    State { names, neighbors, history } = after
     is_manager = tx.role >= Role.manager.rank()
     is_in_office = tx.role >= Role.liaison.rank()
 
@@ -62,7 +68,12 @@ pub State is saved_state.Stored {
     tx.guard_rule("only a manager can set someone else's name", is_manager or only_own_name)
 
     book_is_untouched = neighbors.all_changes(before.neighbors, (_, _, _) => false)
+      and history.all_changes(before.history, (_, _, _) => false)
     kept_book = tx.keeps_rule("only the office keeps the book", is_in_office or book_is_untouched)
     proved require kept_book
+
+    history_is_fixed = history.all_old_rows(before.history, _ => false)
+    kept_history = tx.keeps_rule("a history is only ever added to", history_is_fixed)
+    proved require kept_history
   }
 }

@@ -13,6 +13,8 @@ fn is_allowed(role: Role, make_edit: fn(edit State)) -> Bool {
 fn sample_state() -> State {
   var sample = State {}
   sample.neighbors.insert("morag", Private(office, Neighbor { contact: Contact { name: "Morag" } }))
+  added = Event { at: Moment.epoch(), author_id: "ann", text: "Added to the book." }
+  sample.history.insert(("morag", "1"), Private(office, added))
   sample
 }
 
@@ -26,4 +28,12 @@ test "only the office keeps the book" {
   (id, tom) = (each("morag", "new"), Private(office, Neighbor { contact: Contact { name: "Tom" } }))
   expect is_allowed(:liaison, db => db.neighbors.put(id, tom))
   expect not is_allowed(:crew, db => db.neighbors.put(id, tom))
+}
+
+test "a history is only ever added to" {
+  event = Private(office, Event { at: Moment.epoch(), author_id: "bo", text: "Rewritten" })
+  expect is_allowed(:liaison, db => db.history.put(("morag", "2"), event))
+  expect not is_allowed(:crew, db => db.history.put(("morag", "2"), event))
+  expect not is_allowed(:manager, db => db.history.put(("morag", "1"), event))
+  expect not is_allowed(:manager, db => db.history.remove(("morag", "1")))
 }

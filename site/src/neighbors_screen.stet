@@ -1,10 +1,9 @@
 // The neighbor book, as a table to search.
-import editing { Draft }
 import icons { Icon }
 import extra/data_table
-import widgets/dialog
-import ../../src/neighbors { Contact, ListedNeighbor }
-import ./layout { Field, Shell }
+import ../../src/neighbors { ListedNeighbor }
+import ./contact { NewNeighborDialog }
+import ./layout { Shell }
 
 view NeighborsScreen() at "/neighbors" in Shell {
   live everyone = await Server.neighbors.list()
@@ -45,48 +44,12 @@ view NeighborTable(neighbors: List<ListedNeighbor>) {
   <data_table.DataTable table={@table} label="Neighbors">
     view cell(neighbor, field) {
       match field {
-        "name" => <strong class="neighbor-name">{neighbor.name}</strong>
+        "name" => {
+          <a class="row-link neighbor-name" href="/neighbors/{neighbor.id}">{neighbor.name}</a>
+          if neighbor.has_left { " " <span class="badge">"Moved away"</span> }
+        }
         else => "{@table.cell_text(neighbor, field)}"
       }
     }
   </data_table.DataTable>
-}
-
-view NewNeighborDialog(on.close) {
-  var draft = Draft<Contact>.blank()
-
-  <dialog.AlertDialog aria-label="New neighbor" on.close={on.close()}>
-    <h2>"New neighbor"</h2>
-    <form
-      edits={edit @draft}
-      key={1}
-      on.submit={
-        _ = await Server.neighbors.add(form)
-        form.reset()
-        await on.close()
-      }
-    >
-      <ContactFields contact={edit @draft}/>
-      <footer>
-        <button type="button" on.click={on.close()}>"Cancel"</button>
-        <button class="primary">"Add to the book"</button>
-      </footer>
-    </form>
-  </dialog.AlertDialog>
-}
-
-pub view ContactFields(edit contact: Draft<Contact>) {
-  <Field label="Name" value={edit @contact.name} required autofocus autocomplete="off"/>
-  <Field label="House, farm or business" value={edit @contact.place} autocomplete="off"/>
-  <div class="pair">
-    <Field label="Phone" type="tel" value={edit @contact.phone} autocomplete="off"/>
-    <Field label="Email" type="email" value={edit @contact.email} autocomplete="off"/>
-  </div>
-  <label>
-    "Good to know"
-    <textarea
-      value={edit @contact.notes}
-      placeholder="Best after six. Two dogs, both friendly."
-    ></textarea>
-  </label>
 }
