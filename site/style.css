@@ -3,7 +3,17 @@
 /* The build works out the page's colors from this one, which is the green of a pine. */
 @palette { color: #2e6b45; gray: warm }
 
-:root { --font-heading: "Iowan Old Style", Charter, "Bitstream Charter", Georgia, serif }
+:root {
+  --font-heading: "Iowan Old Style", Charter, "Bitstream Charter", Georgia, serif;
+
+  /* These mean the same wherever days are drawn. */
+  --good: light-dark(#2f7d4f, #5cba83);
+  --good-soft: light-dark(#dcefe0, #1c3626);
+  --near: light-dark(#e0a020, #e2ae45);
+  --near-soft: light-dark(#fbefd0, #3d3115);
+  --avoided: light-dark(#b4543a, #d07a60);
+  --avoided-soft: light-dark(#f6ddd4, #48271e);
+}
 
 .brand { font-family: var(--font-heading); font-size: 1.2rem }
 .me { flex-wrap: nowrap; color: inherit; text-decoration: none; line-height: 1.2 }

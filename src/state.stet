@@ -4,6 +4,7 @@ import server/members
 import server/private_rows { Private }
 import server/saved_state
 import server/store
+import ./avoided { Avoided }
 import ./roles { Role }
 
 // A form shows the message that follows each `where`.
@@ -35,12 +36,17 @@ pub const office = "office"
 pub type State {
   pub names: store.Table<Text, Name> = store.Table(),                   // by user id
   pub neighbors: store.Table<Text, Private<Neighbor>> = store.Table(),  // by id
+  pub avoided: store.Table<Text, List<Avoided>> = store.Table(),        // by neighbor id
 
   // By the id of the neighbor or the job that it's about, and then in order of time.
   pub history: store.Table<(Text, Text), Private<Event>> = store.Table(),
 }
 
 pub State is store.Tables
+
+pub fn State.avoided_by(self, neighbor_id: Str) -> List<Avoided> {
+  @avoided.get(neighbor_id) else []
+}
 
 pub const database = saved_state.Database<State>.new()
 
@@ -60,7 +66,7 @@ pub State is saved_state.Stored {
 
   // This runs after every change. If a rule is broken, nothing is saved.
   fn rules(before: State, after: State, edit tx: saved_state.Tx) {
-    State { names, neighbors, history } = after
+    State { names, neighbors, avoided, history } = after
     is_manager = tx.role >= Role.manager.rank()
     is_in_office = tx.role >= Role.liaison.rank()
 
@@ -68,6 +74,7 @@ pub State is saved_state.Stored {
     tx.guard_rule("only a manager can set someone else's name", is_manager or only_own_name)
 
     book_is_untouched = neighbors.all_changes(before.neighbors, (_, _, _) => false)
+      and avoided.all_changes(before.avoided, (_, _, _) => false)
       and history.all_changes(before.history, (_, _, _) => false)
     kept_book = tx.keeps_rule("only the office keeps the book", is_in_office or book_is_untouched)
     proved require kept_book

@@ -1,5 +1,6 @@
 // These tests break each rule on purpose. The mutations never do, so nothing else would notice if
 // a rule were weakened or removed.
+import ./avoided { avoiding }
 
 // Returns whether the rules let Bo make this edit, if Bo has this role.
 fn is_allowed(role: Role, make_edit: fn(edit State)) -> Bool {
@@ -28,6 +29,8 @@ test "only the office keeps the book" {
   (id, tom) = (each("morag", "new"), Private(office, Neighbor { contact: Contact { name: "Tom" } }))
   expect is_allowed(:liaison, db => db.neighbors.put(id, tom))
   expect not is_allowed(:crew, db => db.neighbors.put(id, tom))
+  expect is_allowed(:liaison, db => db.avoided.put("morag", [avoiding("06-01", "06-02")]))
+  expect not is_allowed(:crew, db => db.avoided.put("morag", [avoiding("06-01", "06-02")]))
 }
 
 test "a history is only ever added to" {

@@ -1,0 +1,99 @@
+// A neighbor's dates to avoid, with the form that adds some.
+import icons { Icon }
+import widgets/dialog
+import ../../share/period { Period, month_name }
+import ../../src/avoided { Repeat }
+import ../../src/dates { ListedDates }
+import ./layout { Field }
+
+pub view DatesList(neighbor_id: Text, listed: List<ListedDates>) {
+  var is_adding = false
+
+  if listed.is_empty() {
+    <p class="muted">"No dates to avoid."</p>
+  } else {
+    <ul class="list dates" tabindex="-1">
+      for dates in listed { <DatesRow neighbor_id={neighbor_id} dates={dates}/> }
+    </ul>
+  }
+  if @is_adding {
+    <NewDatesForm neighbor_id={neighbor_id} on.close={@is_adding = false}/>
+  } else {
+    <div><button on.click={@is_adding = true}><Icon name={icons.plus}/>"Add dates"</button></div>
+  }
+}
+
+view DatesRow(neighbor_id: Text, dates: ListedDates) {
+  action remove() {
+    skip if running
+
+    detail = "Work could then be booked on these days."
+    if await dialog.confirm(
+      "Stop avoiding {dates.when}?",
+      detail,
+      accept: "Remove",
+      is_destructive: true,
+    ) {
+      await Server.dates.remove(neighbor_id, dates.id)
+    }
+  }
+
+  <li>
+    <div><strong>{dates.when}</strong><small>{dates.reason}</small></div>
+    <button class="ghost icon" aria-label="Remove {dates.when}" on.click={remove()}>
+      <Icon name={icons.x}/>
+    </button>
+  </li>
+}
+
+view NewDatesForm(neighbor_id: Text, on.close) {
+  <form
+    class="card"
+    on.submit={
+      await Server.dates.add(neighbor_id, form)
+      form.reset()
+      await on.close()
+    }
+  >
+    <Field label="Reason" name="reason" placeholder="Lambing" autocomplete="off" autofocus/>
+    <div class="pair">
+      <Field label="First day" name="first" type="date" required/>
+      <Field label="Last day" name="last" type="date"/>
+    </div>
+    <label>
+      "How often"
+      <select name="repeat">
+        for repeat in Repeat.all { <option value={repeat}>{repeat.label}</option> }
+      </select>
+    </label>
+    <footer>
+      <button type="button" on.click={on.close()}>"Cancel"</button>
+      <button class="primary">"Save dates"</button>
+    </footer>
+  </form>
+}
+
+// The year as a strip, in which each day is one unit wide.
+pub view YearStrip(year: Period, taken: List<Period>) {
+  live months = year.first.year_month().through(year.last.year_month())
+
+  <div class="year" aria-hidden="true">
+    <svg viewBox="0 0 {year.length()} 1" preserveAspectRatio="none">
+      for stretch in taken key stretch.start() {
+        <rect
+          x={stretch.start() - year.start()}
+          width={stretch.length()}
+          height="1"
+          data-tip={stretch.label()}
+        />
+      }
+    </svg>
+    <div class="months">
+      for i, month in @months key i {
+        <small style.flex-grow="{month.last_day().day}">
+          {month_name(month.first_day()).first_bytes(3)}
+        </small>
+      }
+    </div>
+  </div>
+}

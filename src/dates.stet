@@ -1,0 +1,113 @@
+// Recording a neighbor's dates to avoid. They can be added and removed but not edited, so an id
+// always stands for the same days.
+import calls
+import time { Date }
+import server/backend { Now, ServerZone, Staff, Tx }
+import ../share/period { Day, Period }
+import ./access
+import ./avoided { Avoided, Repeat }
+import ./forest_time
+import ./history
+import ./state { Line, State }
+
+pub data ListedDates { key id: Text, when: Text, reason: Text }
+
+// `taken` has the stretches of `year`, which begins with this month, that the neighbor avoids.
+pub data Diary { listed: List<ListedDates>, year: Period, taken: List<Period> }
+
+export query diary(
+  staff: Staff,
+  db: State,
+  zone: ServerZone,
+  now: Now,
+  neighbor_id: Text,
+) -> Diary {
+  _ = access.neighbor(db, staff, neighbor_id)
+  today = forest_time.today(zone, now)
+  current = db.avoided_by(neighbor_id).filter(avoided => not avoided.is_over(today))
+  year = year_ahead(today)
+  Diary {
+    listed: current.sorted_by(avoided => avoided.days.start()).map(avoided => ListedDates {
+      id: avoided.id,
+      when: avoided.when(today),
+      reason: avoided.reason,
+    }),
+    year,
+    taken: year.stretches(day => day >= today and current.any(avoided => avoided.covers(day))),
+  }
+}
+
+fn year_ahead(today: Day) -> Period {
+  month = Date.from_day_number(today).year_month()
+  Period { first: month.first_day(), last: (month.plus_months(11) else month).last_day() }
+}
+
+// With no `last`, it's a single day.
+pub data NewDates { first: Date, last: Date? = none, repeat: Repeat = :once, reason: Line = "" }
+
+export mutation add(
+  staff: Staff,
+  edit db: State,
+  edit tx: Tx,
+  zone: ServerZone,
+  neighbor_id: Text,
+  dates: NewDates,
+) {
+  _ = access.neighbor(db, staff, neighbor_id)
+  today = forest_time.today(zone, tx.now)
+  added = Avoided {
+    id: tx.new_id(),
+    days: days_of(dates),
+    repeat: dates.repeat,
+    reason: dates.reason,
+  }
+
+  if added.is_over(today) {
+    fail calls.invalid("Those dates have already passed.", field: "first")
+  }
+
+  var all = db.avoided_by(neighbor_id)
+  all.push(added)
+  db.avoided.put(neighbor_id, all)
+  history.record(edit db, edit tx, neighbor_id, "Dates to avoid added: {describe(added, today)}")
+}
+
+fn days_of(dates: NewDates) -> Period {
+  (start, end) = (dates.first.day_number(), (dates.last else dates.first).day_number())
+  if end < start {
+    fail calls.invalid("The last day can't come before the first.", field: "last")
+  }
+
+  days = Period.between(start, end)
+  if dates.repeat.max_length is some(limit) and days.length() > limit {
+    fail calls.invalid(
+      "Dates that come back {dates.repeat.label.lower_ascii()} can last up to {limit} days. Enter just the first time.",
+      field: "last",
+    )
+  }
+
+  days
+}
+
+// If someone else has already removed them, there's nothing left to do.
+export mutation remove(
+  staff: Staff,
+  edit db: State,
+  edit tx: Tx,
+  zone: ServerZone,
+  neighbor_id: Text,
+  id: Text,
+) {
+  _ = access.neighbor(db, staff, neighbor_id)
+  all = db.avoided_by(neighbor_id)
+  removed = all.first_where(avoided => avoided.id == id) else return
+  db.avoided.put(neighbor_id, all.filter(avoided => avoided.id != id))
+
+  description = describe(removed, forest_time.today(zone, tx.now))
+  history.record(edit db, edit tx, neighbor_id, "Dates to avoid removed: {description}")
+}
+
+fn describe(avoided: Avoided, today: Day) -> Text {
+  if avoided.reason.is_blank() { return "{avoided.when(today)}." }
+  "{avoided.when(today)} ({avoided.reason.trim()})."
+}

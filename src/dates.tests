@@ -1,0 +1,76 @@
+import test_tabs { css }
+import server/scenarios { TestClient, wait }
+import ../share/period { on }
+import ./account { signed_in }
+import ./main { play }
+import ./neighbors { add_neighbor }
+import ./people { invited }
+
+pub fn avoid(
+  office: TestClient,
+  neighbor_id: Str,
+  first: Str,
+  last: Str,
+  reason: Str = "",
+  repeat: Repeat = :once,
+) {
+  dates = NewDates { first: on(first), last: on(last), repeat, reason }
+  office.send(Server.dates.add(neighbor_id, dates))
+}
+
+test "a liaison records lambing time, and removes it again" with scenarios, test_tabs {
+  play(() => {
+    (lena, _) = invited("lena", :liaison)
+    morag = add_neighbor(lena, "Morag")
+    tab = lena.open_tab("/neighbors/{morag}")
+    expect tab.is_visible("No dates to avoid.")
+
+    tab.click("Add dates")
+    tab.type("Reason", "Lambing")
+    tab.type("First day", "2026-02-20")
+    tab.type("Last day", "2026-03-10")
+    tab.type("How often", "yearly")
+    tab.click("Save dates")
+    expect tab.texts(css(".dates strong")) == ["Feb 20 – Mar 10, every year"]
+
+    // The year runs from March 2027 through February 2028, which is 366 days.
+    expect tab.attribute(css(".year [data-tip='Mar 1–10, 2027']"), "x") == "0"
+    expect tab.attribute(css(".year [data-tip='Feb 20–29, 2028']"), "x") == "356"
+    expect tab.attribute(css(".year [data-tip='Feb 20–29, 2028']"), "width") == "10"
+    expect tab.count(css(".year [data-tip]")) == 2
+
+    tab.click("Remove Feb 20 – Mar 10, every year")
+    tab.click("Remove")
+    expect tab.is_visible("No dates to avoid.")
+    expect tab.texts(css(".history p"))[0]
+      == "Dates to avoid removed: Feb 20 – Mar 10, every year (Lambing)."
+  })
+}
+
+test "dates that make no sense are refused, with a reason" with scenarios {
+  play(() => {
+    manager = signed_in("admin")
+    morag = add_neighbor(manager, "Morag")
+    expect avoid(manager, morag, "04-02", "04-01") fails e
+      and e.message == "The last day can't come before the first."
+    expect avoid(manager, morag, "02-01", "02-28") fails e
+      and e.message == "Those dates have already passed."
+    expect avoid(manager, morag, "04-01", "04-07", repeat: :weekly) fails e
+      and e.message.contains("up to 6 days")
+    expect avoid(manager, morag, "04-01", "2028-04-01", repeat: :yearly) fails e
+      and e.message.contains("up to 365 days")
+    expect avoid(manager, "nobody", "04-01", "04-02") fails e and e.kind is :not_found
+    expect manager.send(Server.dates.diary(morag)).listed.is_empty()
+  })
+}
+
+test "dates are listed through their last day" with scenarios {
+  play(() => {
+    manager = signed_in("admin")
+    morag = add_neighbor(manager, "Morag")
+    avoid(manager, morag, "02-01", "03-01")
+    expect manager.send(Server.dates.diary(morag)).listed.size == 1
+    wait(16h)
+    expect manager.send(Server.dates.diary(morag)).listed.is_empty()
+  })
+}
