@@ -76,3 +76,20 @@ pub fn Terms.asks_more_than(self, earlier: Terms) -> Bool {
 
   false
 }
+
+// As in "Felling, North Ride".
+pub fn Terms.work(self) -> Text {
+  if @place.is_blank() { @kind.label } else { "{@kind.label}, {@place}" }
+}
+
+// As in "3 days within Apr 1–30, 2027".
+pub fn Terms.summary(self) -> Text {
+  length = if @weekdays_only {
+    @length.with_noun("weekday", "weekdays")
+  } else {
+    @length.with_noun("day", "days")
+  }
+
+  windows = @windows.sorted_by(window => window.start()).map(window => window.label())
+  "{length} within {windows.join(" or ")}"
+}

@@ -3,6 +3,7 @@
 import calls
 import server/backend { Staff }
 import server/private_rows { Private }
+import ./job { Job }
 import ./roles { Role }
 import ./state { Neighbor, State }
 
@@ -31,4 +32,12 @@ pub fn neighbors(db: State, staff: Staff) -> List<(Text, Neighbor)> {
 pub fn neighbor(db: State, staff: Staff, id: Str) -> Neighbor {
   stored = db.neighbors.get(id) else fail calls.not_found("That neighbor isn't in the book.")
   open(staff, stored)
+}
+
+pub fn name_of(db: State, staff: Staff, neighbor_id: Str) -> Text {
+  neighbor(db, staff, neighbor_id).contact.name
+}
+
+pub fn job(db: State, _: Staff, id: Str) -> Job {
+  db.jobs.get(id) else fail calls.not_found("There's no such job.")
 }

@@ -50,7 +50,7 @@ const closed_to_crew = """
 
 const closed_to_liaisons = """
   /_calls/* except /_calls/account/* /_calls/reset/* /_calls/session /_calls/sign_out
-  /_calls/dates/* /_calls/history/* /_calls/neighbors/*
+  /_calls/dates/* /_calls/jobs/* /_calls/history/* /_calls/neighbors/*
   """
 
 // This is called for each of two users, on one server.
@@ -62,7 +62,10 @@ fn set_up_users(name: Str) -> Customer {
   Customer {
     people: [copy crew],
     staff: [copy manager, copy liaison],
-    staff_only: ["/_calls/people/*", "/_calls/dates/*", "/_calls/history/*", "/_calls/neighbors/*"],
+    staff_only: [
+      "/_calls/people/*", "/_calls/dates/*", "/_calls/history/*", "/_calls/jobs/*",
+      "/_calls/planning/*", "/_calls/neighbors/*",
+    ],
     refused: [
       (signed_out, "/_calls/account/me"),
       (crew, closed_to_crew),

@@ -22,7 +22,7 @@ export query entries(staff: Staff, db: State, subject_id: Text) -> List<Entry> {
 }
 
 export mutation add_note(_: Staff, edit db: State, edit tx: Tx, subject_id: Text, text: NoteText) {
-  if not db.neighbors.has(subject_id) { fail calls.not_found() }
+  if not db.neighbors.has(subject_id) and not db.jobs.has(subject_id) { fail calls.not_found() }
   record(edit db, edit tx, subject_id, text, is_note: true)
 }
 

@@ -5,8 +5,10 @@ import ./account
 import ./account_mail
 import ./dates
 import ./history
+import ./jobs
 import ./neighbors
 import ./people
+import ./planning
 import ./reset
 import ./state { database }
 
@@ -22,8 +24,10 @@ pub fn add(edit router: backend.Router) {
   account.add_routes(edit router)
   dates.add_routes(edit router)
   history.add_routes(edit router)
+  jobs.add_routes(edit router)
   neighbors.add_routes(edit router)
   people.add_routes(edit router)
+  planning.add_routes(edit router)
   reset.add_routes(edit router)
   backend.add_sign_out(edit router, database)
   router.background(() => account_mail.send_codes(database))

@@ -5,6 +5,7 @@ import server/private_rows { Private }
 import server/saved_state
 import server/store
 import ./avoided { Avoided }
+import ./job { Job }
 import ./roles { Role }
 
 // A form shows the message that follows each `where`.
@@ -37,6 +38,7 @@ pub type State {
   pub names: store.Table<Text, Name> = store.Table(),                   // by user id
   pub neighbors: store.Table<Text, Private<Neighbor>> = store.Table(),  // by id
   pub avoided: store.Table<Text, List<Avoided>> = store.Table(),        // by neighbor id
+  pub jobs: store.Table<Text, Job> = store.Table(),                     // by id
 
   // By the id of the neighbor or the job that it's about, and then in order of time.
   pub history: store.Table<(Text, Text), Private<Event>> = store.Table(),
@@ -66,7 +68,7 @@ pub State is saved_state.Stored {
 
   // This runs after every change. If a rule is broken, nothing is saved.
   fn rules(before: State, after: State, edit tx: saved_state.Tx) {
-    State { names, neighbors, avoided, history } = after
+    State { names, neighbors, avoided, jobs, history } = after
     is_manager = tx.role >= Role.manager.rank()
     is_in_office = tx.role >= Role.liaison.rank()
 
@@ -78,6 +80,11 @@ pub State is saved_state.Stored {
       and history.all_changes(before.history, (_, _, _) => false)
     kept_book = tx.keeps_rule("only the office keeps the book", is_in_office or book_is_untouched)
     proved require kept_book
+
+    plans_are_untouched = jobs.all_changes(before.jobs, (_, was, now) => was?.plan == now?.plan)
+    kept_plans =
+      tx.keeps_rule("only a manager sets up or changes a job", is_manager or plans_are_untouched)
+    proved require kept_plans
 
     history_is_fixed = history.all_old_rows(before.history, _ => false)
     kept_history = tx.keeps_rule("a history is only ever added to", history_is_fixed)

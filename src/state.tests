@@ -1,6 +1,8 @@
 // These tests break each rule on purpose. The mutations never do, so nothing else would notice if
 // a rule were weakened or removed.
 import ./avoided { avoiding }
+import ./job { Plan }
+import ./planning { thinning }
 
 // Returns whether the rules let Bo make this edit, if Bo has this role.
 fn is_allowed(role: Role, make_edit: fn(edit State)) -> Bool {
@@ -16,6 +18,7 @@ fn sample_state() -> State {
   sample.neighbors.insert("morag", Private(office, Neighbor { contact: Contact { name: "Morag" } }))
   added = Event { at: Moment.epoch(), author_id: "ann", text: "Added to the book." }
   sample.history.insert(("morag", "1"), Private(office, added))
+  sample.jobs.insert("thinning", Job { id: "thinning", plan: thinning(["morag"]) })
   sample
 }
 
@@ -39,4 +42,10 @@ test "a history is only ever added to" {
   expect not is_allowed(:crew, db => db.history.put(("morag", "2"), event))
   expect not is_allowed(:manager, db => db.history.put(("morag", "1"), event))
   expect not is_allowed(:manager, db => db.history.remove(("morag", "1")))
+}
+
+test "only a manager sets up or changes a job" {
+  (id, plan) = (each("thinning", "new"), Plan { ..thinning(["morag"]), title: "Clear felling" })
+  expect is_allowed(:manager, db => db.jobs.put(id, Job { id, plan }))
+  expect not is_allowed(each(:crew, :liaison), db => db.jobs.put(id, Job { id, plan }))
 }

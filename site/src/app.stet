@@ -5,9 +5,11 @@ import site
 import ./layout { Layout }
 import ./account_screen
 import ./home_screen
+import ./job_screen
 import ./neighbor_screen
 import ./neighbors_screen
 import ./people_screen
+import ./plan_screens
 import ./reset_screens
 import ./sign_in { Welcome }
 

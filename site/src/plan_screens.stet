@@ -1,0 +1,168 @@
+// The manager's form for a job, whether it's new or being changed.
+import editing { Draft }
+import icons { Icon }
+import locale
+import router
+import text_search
+import widgets/combobox { MultiSelect, Option }
+import ../../share/terms { Kind, Windows, max_windows }
+import ../../src/jobs
+import ../../src/planning { Choice, Plan }
+import ./layout { Field, Shell }
+
+view NewJobScreen() at "/jobs/new" in Shell {
+  live choices = await Server.planning.choices()
+  var draft = Draft<Plan>.blank().preset((edit new) => { _ = new.terms.windows.add() })
+
+  <title>"New job"</title>
+  <form
+    class="plan"
+    edits={edit @draft}
+    key={1}
+    on.submit={
+      id = await Server.planning.create(form)
+      form.reset()
+      router.push("/jobs/{id}")
+    }
+  >
+    <h1>"New job"</h1>
+    <PlanFields plan={edit @draft} choices={@choices}/>
+    <footer>
+      <button type="button" on.click={router.push("/")}>"Cancel"</button>
+      <button class="primary">"Set up the job"</button>
+    </footer>
+  </form>
+}
+
+view EditJobScreen(id: Text) at "/jobs/{id}/edit" in Shell {
+  live choices = await Server.planning.choices()
+  live job = await Server.jobs.one(id)
+  var draft = Draft.of(@job.plan)
+
+  <title>"Edit {@job.plan.title}"</title>
+  <form
+    class="plan"
+    edits={edit @draft}
+    key={id}
+    on.submit={
+      await Server.planning.update(id, form)
+      router.push("/jobs/{id}")
+    }
+  >
+    <h1>"Edit {@job.plan.title}"</h1>
+    <PlanFields plan={edit @draft} choices={@choices}/>
+    <footer>
+      <button type="button" on.click={router.push("/jobs/{id}")}>"Cancel"</button>
+      <button class="primary">"Save"</button>
+    </footer>
+  </form>
+}
+
+view PlanFields(edit plan: Draft<Plan>, choices: List<Choice>) {
+  <Field label="Title" value={edit @plan.title} placeholder="Thin the larch" required autofocus/>
+  <label>
+    "What the neighbors should know"
+    <textarea
+      value={edit @plan.description}
+      placeholder="Chainsaws from 8 to 4, and two timber trucks a day."
+    ></textarea>
+  </label>
+  <fieldset class="terms">
+    <div class="pair">
+      <label>
+        "Kind of work"
+        <select value={edit @plan.terms.kind}>
+          for kind in Kind.all { <option value={kind}>{kind.label}</option> }
+        </select>
+      </label>
+      <Field label="Where" value={edit @plan.terms.place} placeholder="Compartment 14"/>
+    </div>
+    <h2>"When"</h2>
+    <div class="pair">
+      <Field label="Days in a row" type="number" min="1" value={edit @plan.terms.length} required/>
+      <label class="weekdays">
+        <input type="checkbox" checked={edit @plan.terms.weekdays_only}/>"Weekdays only"
+      </label>
+    </div>
+    <WindowFields windows={edit @plan.terms.windows}/>
+    <h2>"Who"</h2>
+    <NeighborPicker
+      choices={choices}
+      chosen={@plan.neighbor_ids.value() else []}
+      on.change={@plan.neighbor_ids.set(value)}
+    />
+  </fieldset>
+}
+
+view WindowFields(edit windows: Draft<Windows>) {
+  <div class="stack windows" role="group" aria-label="Possible dates">
+    <strong>"Possible dates"</strong>
+    for i, _ in @windows key i {
+      <div class="row">
+        <input
+          type="date"
+          aria-label="Range {i + 1}, first day"
+          value={edit @windows[i].first}
+          required
+        />
+        "to"
+        <input
+          type="date"
+          aria-label="Range {i + 1}, last day"
+          value={edit @windows[i].last}
+          required
+        />
+        if @windows.size > 1 {
+          <button
+            type="button"
+            class="ghost icon"
+            aria-label="Remove range {i + 1}"
+            on.click={_ = @windows.remove(i)}
+          >
+            <Icon name={icons.x}/>
+          </button>
+        }
+      </div>
+    }
+    if @windows.size < max_windows {
+      <div>
+        <button type="button" class="link" on.click={_ = @windows.add()}>
+          "Add another range"
+        </button>
+      </div>
+    }
+  </div>
+}
+
+view NeighborPicker(choices: List<Choice>, chosen: List<Text>, on.change: List<Text>) {
+  var search = ""
+  live chips = chosen.filter_map(id => choices.first_where(it => it.id == id).map(as_option))
+
+  <div class="stack windows">
+    <label for="affected">"Affected neighbors"</label>
+    <MultiSelect
+      id="affected"
+      placeholder="Type a name or a place"
+      chosen={@chips}
+      options={matching(choices, @search)}
+      on.search={@search = value}
+      on.change={on.change(value.map(option => option.value))}
+    />
+    <small class="muted">
+      "Someone missing? " <a href="/neighbors" target="_blank">"Add them to the book"</a>
+      ", and they’ll appear here."
+    </small>
+  </div>
+}
+
+fn matching(choices: [Choice], search: Str) -> List<Option> {
+  var found = choices.filter(it => not it.has_left).map(as_option)
+  found.retain(option => text_search.contains(option.label, search))
+  locale.sort_by(edit found, option => option.label)
+  found
+}
+
+fn as_option(choice: Choice) -> Option {
+  label: Text = if choice.place.is_blank() { choice.name } else { "{choice.name}, {choice.place}" }
+  Option { value: choice.id, label }
+}

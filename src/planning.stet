@@ -1,0 +1,114 @@
+// Setting up a job, and changing its plan. These are for the manager.
+import calls { Edit }
+import server/backend { ServerZone, Staff, Tx }
+import ../share/period { Day }
+import ../share/terms { Terms, max_span }
+import ./access
+import ./forest_time
+import ./history
+import ./job { Job }
+import ./state { State }
+
+pub type Plan = job.Plan
+
+// Someone who can be added to a job.
+pub data Choice { key id: Text, name: Text, place: Text, has_left: Bool }
+
+export query choices(staff: Staff, db: State) -> List<Choice> {
+  access.check_manager(staff.role)
+  access.neighbors(db, staff).map(((id, neighbor)) => Choice {
+    id,
+    name: neighbor.contact.name,
+    place: neighbor.contact.place,
+    has_left: neighbor.has_left,
+  })
+}
+
+export mutation create(
+  staff: Staff,
+  edit db: State,
+  edit tx: Tx,
+  zone: ServerZone,
+  plan: Plan,
+) -> Text {
+  access.check_manager(tx.role)
+  check_terms(plan.terms, forest_time.today(zone, tx.now))
+  check_neighbors(db, staff, plan.neighbor_ids, already_affected: [])
+
+  id = tx.new_id()
+  db.jobs.insert(id, Job { id, plan })
+  history.record(edit db, edit tx, id, "Set up.")
+  id
+}
+
+export mutation update(
+  staff: Staff,
+  edit db: State,
+  edit tx: Tx,
+  zone: ServerZone,
+  id: Text,
+  change: Edit<Plan>,
+) -> Plan {
+  access.check_manager(tx.role)
+  saved = access.job(db, staff, id)
+  plan = change.over(saved.plan)
+  if plan == saved.plan { return plan }
+
+  if plan.terms != saved.plan.terms { check_terms(plan.terms, forest_time.today(zone, tx.now)) }
+  check_neighbors(db, staff, plan.neighbor_ids, saved.plan.neighbor_ids)
+
+  summary = describe_change(db, staff, saved.plan, plan)
+  db.jobs.put(id, Job { ..saved, plan })
+  history.record(edit db, edit tx, id, summary)
+  plan
+}
+
+fn check_terms(terms: Terms, today: Day) {
+  span = terms.span()
+  if span.length() > max_span {
+    fail calls.invalid("Keep all the possible dates within a year.")
+  }
+
+  if span.end() < today { fail calls.invalid("Those dates have already passed.") }
+  if terms.weekdays_only and terms.length > 5 {
+    fail calls.invalid(
+      "A run is consecutive days, so a job that keeps to weekdays can take up to 5.",
+      field: "terms.length",
+    )
+  }
+
+  for start in max(today, span.start())..=span.end() {
+    if terms.run_from(start) is not none { return }
+  }
+
+  fail calls.invalid(
+    "The possible dates from today on have no room for {terms.length.with_noun("day", "days")} of work."
+  )
+}
+
+// With nobody to ask, every run would count as clear.
+fn check_neighbors(db: State, staff: Staff, ids: [Text], already_affected: [Text] = []) {
+  if ids.is_empty() { fail calls.invalid("Choose the neighbors who are affected.") }
+  if Set.of(ids).size < ids.size { fail calls.invalid("Choose each neighbor only once.") }
+  for id in ids {
+    neighbor = access.neighbor(db, staff, id)
+    if neighbor.has_left and not already_affected.has(id) {
+      fail calls.invalid("{neighbor.contact.name} has moved away.")
+    }
+  }
+}
+
+// It names whoever is taken off, since that makes their answer stop counting.
+fn describe_change(db: State, staff: Staff, before: Plan, after: Plan) -> Text {
+  var parts: List<Text> = ["Plan changed."]
+  if after.terms != before.terms { parts.push("It now needs {after.terms.summary()}.") }
+  for id in after.neighbor_ids {
+    if not before.neighbor_ids.has(id) { parts.push("{access.name_of(db, staff, id)} added.") }
+  }
+
+  for id in before.neighbor_ids {
+    if not after.neighbor_ids.has(id) { parts.push("{access.name_of(db, staff, id)} taken off.") }
+  }
+
+  parts.join(" ")
+}
