@@ -49,6 +49,12 @@ pub fn Avoided.touches(self, run: Period) -> Bool {
   false
 }
 
+pub fn Avoided.concerns(self, job_id: Str) -> Bool { @only_for is none or @only_for == job_id }
+
+pub fn Avoided.name(self) -> Text {
+  if @reason.is_blank() { @days.label() } else { @reason.trim() }
+}
+
 pub fn Avoided.is_over(self, today: Day) -> Bool { @repeat is :once and @days.end() < today }
 
 // Says when the dates are. It names the first time for those that repeat and haven't begun.

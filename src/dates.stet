@@ -10,9 +10,22 @@ import ./forest_time
 import ./history
 import ./state { Line, State }
 
-pub data ListedDates { key id: Text, when: Text, reason: Text }
+// `only_for` is a job's title.
+pub data ListedDates { key id: Text, when: Text, reason: Text, only_for: Text? }
 
-// `taken` has the stretches of `year`, which begins with this month, that the neighbor avoids.
+// Those that aren't over, in order.
+pub fn listed(db: State, all: [Avoided], today: Day) -> List<ListedDates> {
+  current = all.filter(avoided => not avoided.is_over(today))
+  current.sorted_by(avoided => avoided.days.start()).map(avoided => ListedDates {
+    id: avoided.id,
+    when: avoided.when(today),
+    reason: avoided.reason,
+    only_for: db.jobs.get(avoided.only_for else "")?.plan.title,
+  })
+}
+
+// `taken` has the stretches of `year`, which begins with this month, that the neighbor avoids
+// whatever the job.
 pub data Diary { listed: List<ListedDates>, year: Period, taken: List<Period> }
 
 export query diary(
@@ -24,16 +37,13 @@ export query diary(
 ) -> Diary {
   _ = access.neighbor(db, staff, neighbor_id)
   today = forest_time.today(zone, now)
-  current = db.avoided_by(neighbor_id).filter(avoided => not avoided.is_over(today))
+  all = db.avoided_by(neighbor_id)
+  standing = all.filter(avoided => avoided.only_for is none)
   year = year_ahead(today)
   Diary {
-    listed: current.sorted_by(avoided => avoided.days.start()).map(avoided => ListedDates {
-      id: avoided.id,
-      when: avoided.when(today),
-      reason: avoided.reason,
-    }),
+    listed: listed(db, all, today),
     year,
-    taken: year.stretches(day => day >= today and current.any(avoided => avoided.covers(day))),
+    taken: year.stretches(day => day >= today and standing.any(avoided => avoided.covers(day))),
   }
 }
 
@@ -42,8 +52,14 @@ fn year_ahead(today: Day) -> Period {
   Period { first: month.first_day(), last: (month.plus_months(11) else month).last_day() }
 }
 
-// With no `last`, it's a single day.
-pub data NewDates { first: Date, last: Date? = none, repeat: Repeat = :once, reason: Line = "" }
+// With no `last`, it's a single day. `only_for` is a job's id.
+pub data NewDates {
+  first: Date,
+  last: Date? = none,
+  repeat: Repeat = :once,
+  reason: Line = "",
+  only_for: Text? = none,
+}
 
 export mutation add(
   staff: Staff,
@@ -54,12 +70,14 @@ export mutation add(
   dates: NewDates,
 ) {
   _ = access.neighbor(db, staff, neighbor_id)
+  if dates.only_for is some(job_id) { _ = access.job(db, staff, job_id) }
   today = forest_time.today(zone, tx.now)
   added = Avoided {
     id: tx.new_id(),
     days: days_of(dates),
     repeat: dates.repeat,
     reason: dates.reason,
+    only_for: dates.only_for,
   }
 
   if added.is_over(today) {

@@ -1,5 +1,8 @@
-// A job as it's saved.
+// A job as it's saved, and the ways in which it can change.
+import ../share/stance { Stance }
 import ../share/terms { Terms }
+import ./avoided { Avoided }
+import ./runs { Party }
 import ./state { Paragraph }
 
 pub type Title = Text
@@ -8,4 +11,45 @@ pub type Title = Text
 // All that the manager sets up.
 pub data Plan { title: Title, description: Paragraph = "", terms: Terms, neighbor_ids: List<Text> }
 
-pub data Job { id: Text, plan: Plan }
+// `exceptions` has the ids of any dates to avoid that the neighbor will give up for this job.
+pub data Answer {
+  stance: Stance = :not_asked,
+  conditions: Paragraph = "",
+  exceptions: List<Text> = [],
+}
+
+// `answers` is by neighbor id. One stays when its neighbor is taken off the plan, so that putting
+// them back doesn't forget a no.
+pub data Job { id: Text, plan: Plan, answers: Map<Text, Answer> = Map() }
+
+pub fn Job.answer_of(self, neighbor_id: Str) -> Answer { @answers.get(neighbor_id) else Answer {} }
+
+// How the search for runs sees a neighbor, given all of their dates to avoid.
+pub fn Job.party(self, neighbor_id: Str, avoided: [Avoided]) -> Party {
+  answer = @answer_of(neighbor_id)
+  Party {
+    id: neighbor_id,
+    has_agreed: answer.stance is :agreed,
+    avoided: avoided.filter(dates => dates.concerns(@id) and not answer.exceptions.has(dates.id)),
+  }
+}
+
+pub fn Job.set_answer(edit self, neighbor_id: Str, take answer: Answer) {
+  @answers[neighbor_id] = answer
+}
+
+pub fn Job.set_plan(edit self, take plan: Plan) {
+  // Nobody's yes is carried over to more than they agreed to.
+  claim if (old plan).terms.asks_more_than((old @plan).terms) {
+    every _, answer in @answers { answer.stance is not :agreed }
+  }
+
+  if plan.terms.asks_more_than(@plan.terms) {
+    for id in @answers.keys() {
+      edit answer = @answers.get_or_insert(id, Answer {})
+      if answer.stance is :agreed { answer.stance = :ask_again }
+    }
+  }
+
+  @plan = plan
+}

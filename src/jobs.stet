@@ -1,18 +1,45 @@
 // What the office sees of a job.
-import server/backend { Staff }
+import server/backend { Now, ServerZone, Staff }
+import ../share/period { Day }
 import ./access
-import ./job { Plan }
+import ./dates { ListedDates }
+import ./forest_time
+import ./job { Answer, Job, Plan }
 import ./state { Contact, State }
 
-pub data Affected { key id: Text, contact: Contact, has_left: Bool }
+// `clashing_ids` says which of the `dates` fall within the job's, and so could use an exception.
+pub data Affected {
+  key id: Text,
+  contact: Contact,
+  has_left: Bool,
+  answer: Answer,
+  dates: List<ListedDates>,
+  clashing_ids: List<Text>,
+}
+
 pub data JobPage { id: Text, plan: Plan, affected: List<Affected> }
 
-export query one(staff: Staff, db: State, id: Text) -> JobPage {
-  job = access.job(db, staff, id)
-  affected = job.plan.neighbor_ids.map(neighbor_id => {
-    neighbor = access.neighbor(db, staff, neighbor_id)
-    Affected { id: neighbor_id, contact: neighbor.contact, has_left: neighbor.has_left }
-  })
+export query one(staff: Staff, db: State, zone: ServerZone, now: Now, id: Text) -> JobPage {
+  (job, today) = (access.job(db, staff, id), forest_time.today(zone, now))
+  JobPage {
+    id,
+    plan: job.plan,
+    affected: job.plan.neighbor_ids.map(
+      neighbor_id => affected(db, staff, job, neighbor_id, today)
+    ),
+  }
+}
 
-  JobPage { id, plan: job.plan, affected }
+fn affected(db: State, staff: Staff, job: Job, id: Str, today: Day) -> Affected {
+  neighbor = access.neighbor(db, staff, id)
+  avoided = db.avoided_by(id).filter(it => it.concerns(job.id))
+  span = job.plan.terms.span()
+  Affected {
+    id,
+    contact: neighbor.contact,
+    has_left: neighbor.has_left,
+    answer: job.answer_of(id),
+    dates: dates.listed(db, avoided, today),
+    clashing_ids: avoided.filter(it => it.touches(span)).map(it => it.id),
+  }
 }

@@ -58,7 +58,9 @@ export mutation update(
   check_neighbors(db, staff, plan.neighbor_ids, saved.plan.neighbor_ids)
 
   summary = describe_change(db, staff, saved.plan, plan)
-  db.jobs.put(id, Job { ..saved, plan })
+  var changed = saved
+  changed.set_plan(plan)
+  db.jobs.put(id, changed)
   history.record(edit db, edit tx, id, summary)
   plan
 }
@@ -102,6 +104,10 @@ fn check_neighbors(db: State, staff: Staff, ids: [Text], already_affected: [Text
 fn describe_change(db: State, staff: Staff, before: Plan, after: Plan) -> Text {
   var parts: List<Text> = ["Plan changed."]
   if after.terms != before.terms { parts.push("It now needs {after.terms.summary()}.") }
+  if after.terms.asks_more_than(before.terms) {
+    parts.push("Anyone who agreed has to be asked again.")
+  }
+
   for id in after.neighbor_ids {
     if not before.neighbor_ids.has(id) { parts.push("{access.name_of(db, staff, id)} added.") }
   }

@@ -77,6 +77,7 @@ pub State is saved_state.Stored {
 
     book_is_untouched = neighbors.all_changes(before.neighbors, (_, _, _) => false)
       and avoided.all_changes(before.avoided, (_, _, _) => false)
+      and jobs.all_changes(before.jobs, (_, _, _) => false)
       and history.all_changes(before.history, (_, _, _) => false)
     kept_book = tx.keeps_rule("only the office keeps the book", is_in_office or book_is_untouched)
     proved require kept_book
@@ -85,6 +86,16 @@ pub State is saved_state.Stored {
     kept_plans =
       tx.keeps_rule("only a manager sets up or changes a job", is_manager or plans_are_untouched)
     proved require kept_plans
+
+    consent_is_fresh = jobs.all_changes(before.jobs, (_, was, now) => {
+      (some(earlier), some(later)) = (was, now) else return true
+      not later.plan.terms.asks_more_than(earlier.plan.terms)
+        or later.answers.all((_, answer) => answer.stance is not :agreed)
+    })
+
+    kept_consent =
+      tx.keeps_rule("no yes is carried over to a job that asks for more", consent_is_fresh)
+    proved require kept_consent
 
     history_is_fixed = history.all_old_rows(before.history, _ => false)
     kept_history = tx.keeps_rule("a history is only ever added to", history_is_fixed)

@@ -1,7 +1,7 @@
 // These tests break each rule on purpose. The mutations never do, so nothing else would notice if
 // a rule were weakened or removed.
 import ./avoided { avoiding }
-import ./job { Plan }
+import ./job { Answer, Plan }
 import ./planning { thinning }
 
 // Returns whether the rules let Bo make this edit, if Bo has this role.
@@ -13,12 +13,19 @@ fn is_allowed(role: Role, make_edit: fn(edit State)) -> Bool {
   tx.broken_rule is none
 }
 
+// Morag has agreed to it.
+fn sample_job() -> Job {
+  var sample = Job { id: "thinning", plan: thinning(["morag"]) }
+  sample.answers["morag"] = Answer { stance: :agreed }
+  sample
+}
+
 fn sample_state() -> State {
   var sample = State {}
   sample.neighbors.insert("morag", Private(office, Neighbor { contact: Contact { name: "Morag" } }))
   added = Event { at: Moment.epoch(), author_id: "ann", text: "Added to the book." }
   sample.history.insert(("morag", "1"), Private(office, added))
-  sample.jobs.insert("thinning", Job { id: "thinning", plan: thinning(["morag"]) })
+  sample.jobs.insert("thinning", sample_job())
   sample
 }
 
@@ -48,4 +55,19 @@ test "only a manager sets up or changes a job" {
   (id, plan) = (each("thinning", "new"), Plan { ..thinning(["morag"]), title: "Clear felling" })
   expect is_allowed(:manager, db => db.jobs.put(id, Job { id, plan }))
   expect not is_allowed(each(:crew, :liaison), db => db.jobs.put(id, Job { id, plan }))
+}
+
+test "only the office records an answer" {
+  var answered = sample_job()
+  answered.answers["morag"] = Answer { stance: :declined }
+  expect is_allowed(:liaison, db => db.jobs.put("thinning", answered))
+  expect not is_allowed(:crew, db => db.jobs.put("thinning", answered))
+}
+
+test "no yes is carried over to a job that asks for more" {
+  var longer = sample_job()
+  longer.plan.terms.length = 4
+  expect not is_allowed(:manager, db => db.jobs.put("thinning", longer))
+  longer.answers["morag"] = Answer { stance: :ask_again }
+  expect is_allowed(:manager, db => db.jobs.put("thinning", longer))
 }

@@ -6,7 +6,8 @@ import ../../src/avoided { Repeat }
 import ../../src/dates { ListedDates }
 import ./layout { Field }
 
-pub view DatesList(neighbor_id: Text, listed: List<ListedDates>) {
+// With a `job_id`, new dates can be for just that job.
+pub view DatesList(neighbor_id: Text, listed: List<ListedDates>, job_id: Text? = none) {
   var is_adding = false
 
   if listed.is_empty() {
@@ -17,7 +18,7 @@ pub view DatesList(neighbor_id: Text, listed: List<ListedDates>) {
     </ul>
   }
   if @is_adding {
-    <NewDatesForm neighbor_id={neighbor_id} on.close={@is_adding = false}/>
+    <NewDatesForm neighbor_id={neighbor_id} job_id={job_id} on.close={@is_adding = false}/>
   } else {
     <div><button on.click={@is_adding = true}><Icon name={icons.plus}/>"Add dates"</button></div>
   }
@@ -39,14 +40,18 @@ view DatesRow(neighbor_id: Text, dates: ListedDates) {
   }
 
   <li>
-    <div><strong>{dates.when}</strong><small>{dates.reason}</small></div>
+    <div>
+      <strong>"{dates.when} "</strong>
+      if dates.only_for is some(title) { <span class="badge">"Only for {title}"</span> }
+      <small>{dates.reason}</small>
+    </div>
     <button class="ghost icon" aria-label="Remove {dates.when}" on.click={remove()}>
       <Icon name={icons.x}/>
     </button>
   </li>
 }
 
-view NewDatesForm(neighbor_id: Text, on.close) {
+view NewDatesForm(neighbor_id: Text, job_id: Text?, on.close) {
   <form
     class="card"
     on.submit={
@@ -66,6 +71,15 @@ view NewDatesForm(neighbor_id: Text, on.close) {
         for repeat in Repeat.all { <option value={repeat}>{repeat.label}</option> }
       </select>
     </label>
+    if job_id is some(id) {
+      <label>
+        "Applies to"
+        <select name="only_for">
+          <option value="">"Every job"</option>
+          <option value={id}>"Only this job"</option>
+        </select>
+      </label>
+    }
     <footer>
       <button type="button" on.click={on.close()}>"Cancel"</button>
       <button class="primary">"Save dates"</button>

@@ -3,10 +3,13 @@ import icons { Icon }
 import ../../src/account
 import ../../src/history
 import ../../src/jobs
+import ./answer_sheet { AnswerSheet }
+import ./answers_panel { AnswersPanel }
 import ./history_panel { HistoryPanel }
 import ./layout { Shell }
 
-view JobScreen(id: Text) at "/jobs/{id}" in Shell {
+// `ask` is the id of the neighbor whose answer is being recorded.
+view JobScreen(id: Text, edit ask: Text? = none) at "/jobs/{id}" in Shell {
   live me = await Server.account.me()
   live job = await Server.jobs.one(id)
   live entries = await Server.history.entries(id)
@@ -23,5 +26,11 @@ view JobScreen(id: Text) at "/jobs/{id}" in Shell {
     }
   </header>
   if not @plan.description.is_blank() { <p class="typed">{@plan.description}</p> }
-  <HistoryPanel subject_id={id} entries={@entries} hint="The contractor prefers May"/>
+  <div class="columns">
+    <AnswersPanel job={@job} on.ask={@ask = value}/>
+    <HistoryPanel subject_id={id} entries={@entries} hint="The contractor prefers May"/>
+  </div>
+  if @job.affected.first_where(it => it.id == @ask) is some(neighbor) {
+    <AnswerSheet job={@job} neighbor={neighbor} key={neighbor.id} on.close={@ask = none}/>
+  }
 }

@@ -38,6 +38,8 @@ view EditJobScreen(id: Text) at "/jobs/{id}/edit" in Shell {
   live choices = await Server.planning.choices()
   live job = await Server.jobs.one(id)
   var draft = Draft.of(@job.plan)
+  live asks_more = @draft.terms.value()?.asks_more_than(@job.plan.terms) == true
+  live agreed = @job.affected.filter(it => it.answer.stance is :agreed).map(it => it.contact.name)
 
   <title>"Edit {@job.plan.title}"</title>
   <form
@@ -51,6 +53,11 @@ view EditJobScreen(id: Text) at "/jobs/{id}/edit" in Shell {
   >
     <h1>"Edit {@job.plan.title}"</h1>
     <PlanFields plan={edit @draft} choices={@choices}/>
+    if @asks_more and not @agreed.is_empty() {
+      <p class="alert warning" role="status">
+        "This asks for more than before, so {locale.list(@agreed)} will have to be asked again."
+      </p>
+    }
     <footer>
       <button type="button" on.click={router.push("/jobs/{id}")}>"Cancel"</button>
       <button class="primary">"Save"</button>

@@ -1,0 +1,81 @@
+// All that a liaison needs while talking to one neighbor about one job.
+import calls
+import editing { Draft }
+import icons { Icon }
+import widgets/dialog
+import ../../share/stance { Stance }
+import ../../src/answers
+import ../../src/jobs { Affected, JobPage }
+import ./contact { ContactLinks }
+import ./dates_panel { DatesList }
+
+pub view AnswerSheet(job: JobPage, neighbor: Affected, on.close) {
+  live contact = neighbor.contact
+
+  <dialog.Sheet
+    side={:right}
+    class="answer-sheet"
+    aria-label="{@contact.name}’s answer"
+    on.close={on.close()}
+  >
+    <div class="stack sheet-body">
+      <header class="row">
+        <hgroup>
+          <h2><a href="/neighbors/{neighbor.id}">{@contact.name}</a></h2>
+          <p>{@contact.place}</p>
+        </hgroup>
+        <button class="ghost icon end" aria-label="Close" autofocus on.click={on.close()}>
+          <Icon name={icons.x}/>
+        </button>
+      </header>
+      <ContactLinks contact={@contact}/>
+      if not @contact.notes.is_blank() { <p class="typed muted">{@contact.notes}</p> }
+      <p class="question">
+        <strong>{job.plan.title}</strong>
+        "{job.plan.terms.work()}. {job.plan.terms.summary()}."
+      </p>
+      <h3>"Dates to avoid"</h3>
+      <DatesList neighbor_id={neighbor.id} listed={neighbor.dates} job_id={job.id}/>
+      <h3>"Their answer"</h3>
+      <AnswerForm job={job} neighbor={neighbor} on.close={on.close()}/>
+    </div>
+  </dialog.Sheet>
+}
+
+view AnswerForm(job: JobPage, neighbor: Affected, on.close) {
+  live terms = calls.deciding_on(job.plan.terms)
+  live in_the_way = neighbor.dates.filter(dates => neighbor.clashing_ids.has(dates.id))
+  var draft = Draft.of(neighbor.answer)
+
+  <form
+    edits={edit @draft}
+    key={neighbor.id}
+    on.submit={
+      await Server.answers.record(job.id, neighbor.id, @terms.seen, form)
+      await on.close()
+    }
+  >
+    <fieldset class="stances" aria-label="Answer">
+      for stance in Stance.all {
+        <label>
+          <input type="radio" value={stance} checked={edit @draft.stance}/>{stance.label}
+        </label>
+      }
+    </fieldset>
+    <label>
+      "Conditions, or their own words" <textarea value={edit @draft.conditions}></textarea>
+    </label>
+    if not @in_the_way.is_empty() {
+      <fieldset>
+        <legend>"For this job, they’ll make an exception for"</legend>
+        for dates in @in_the_way {
+          <label>
+            <input type="checkbox" value={dates.id} checked={edit @draft.exceptions}/>
+            if dates.reason.is_blank() { {dates.when} } else { "{dates.reason} ({dates.when})" }
+          </label>
+        }
+      </fieldset>
+    }
+    <footer><button class="primary">"Save answer"</button></footer>
+  </form>
+}

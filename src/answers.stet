@@ -1,0 +1,57 @@
+// Recording what a neighbor has said about a job.
+import calls { Edit, Seen }
+import server/backend { Staff, Tx }
+import ../share/terms { Terms }
+import ./access
+import ./history
+import ./job
+import ./state { State }
+
+pub type Answer = job.Answer
+
+// `put_to_them` is what the liaison's screen said that the job needs, since a yes is only a yes to
+// that.
+export mutation record(
+  staff: Staff,
+  edit db: State,
+  edit tx: Tx,
+  job_id: Text,
+  neighbor_id: Text,
+  put_to_them: Seen<Terms>,
+  change: Edit<Answer>,
+) -> Answer {
+  var job = access.job(db, staff, job_id)
+  name = access.name_of(db, staff, neighbor_id)
+  if not job.plan.neighbor_ids.has(neighbor_id) {
+    fail calls.invalid("{name} isn't one of this job's neighbors.")
+  }
+
+  put_to_them.check_unchanged(
+    job.plan.terms,
+    "The manager has just changed this job. Check that the answer still stands, and save it again.",
+  )
+
+  saved = job.answer_of(neighbor_id)
+  answer = tidied(change.over(saved))
+  if answer == saved { return answer }
+
+  said = describe(db, neighbor_id, answer)
+  history.record(edit db, edit tx, job_id, "{name}: {said}")
+  history.record(edit db, edit tx, neighbor_id, "{job.plan.title}: {said}")
+  job.set_answer(neighbor_id, answer)
+  db.jobs.put(job_id, job)
+  answer
+}
+
+// The order in which boxes were ticked doesn't make an answer different.
+fn tidied(answer: Answer) -> Answer { Answer { ..answer, exceptions: answer.exceptions.sorted() } }
+
+fn describe(db: State, neighbor_id: Str, answer: Answer) -> Text {
+  var parts: List<Text> = ["{answer.stance.label}."]
+  if not answer.conditions.is_blank() { parts.push("“{answer.conditions.trim()}”") }
+  for avoided in db.avoided_by(neighbor_id) {
+    if answer.exceptions.has(avoided.id) { parts.push("Makes an exception for {avoided.name()}.") }
+  }
+
+  parts.join(" ")
+}

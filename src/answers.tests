@@ -1,0 +1,150 @@
+import test_tabs { css }
+import server/scenarios { TestClient, kill, start }
+import ../share/stance { Stance }
+import ./account { signed_in }
+import ./dates { avoid }
+import ./jobs
+import ./main { play }
+import ./neighbors { add_neighbor }
+import ./people { invited }
+import ./planning { change_plan, thinning }
+
+// A job in April that affects Morag and Tom, neither of whom has been asked. Lena is a liaison.
+pub data Forest { manager: TestClient, lena: TestClient, morag: Text, tom: Text, job: Text }
+
+pub fn small_forest() -> Forest {
+  (manager, (lena, _)) = (signed_in("admin"), invited("lena", :liaison))
+  (morag, tom) = (add_neighbor(lena, "Morag"), add_neighbor(lena, "Tom"))
+  job = manager.send(Server.planning.create(thinning([morag, tom])))
+  Forest { manager, lena, morag, tom, job }
+}
+
+pub fn answer_on(office: TestClient, job_id: Str, neighbor_id: Str) -> Answer {
+  affected = office.send(Server.jobs.one(job_id)).affected
+  affected.first_where(it => it.id == neighbor_id)?.answer else Answer {}
+}
+
+// The call that the page would make, if it were up to date now.
+pub fn answering(
+  office: TestClient,
+  job_id: Str,
+  neighbor_id: Str,
+  answer: Answer,
+) -> calls.ExportCall<Answer> {
+  seen = Seen.of(office.send(Server.jobs.one(job_id)).plan.terms)
+  Server.answers.record(
+    job_id,
+    neighbor_id,
+    seen,
+    Edit.of(answer_on(office, job_id, neighbor_id), answer),
+  )
+}
+
+pub fn say(
+  office: TestClient,
+  job_id: Str,
+  neighbor_id: Str,
+  stance: Stance,
+  conditions: Str = "",
+) {
+  _ = office.send(answering(office, job_id, neighbor_id, Answer { stance, conditions }))
+}
+
+test "a liaison records a yes, with a condition and an exception" with scenarios, test_tabs {
+  play(() => {
+    Forest { lena, morag, tom, job, .. } = small_forest()
+    avoid(lena, morag, "04-01", "04-20", "Lambing", :yearly)
+    say(lena, job, tom, :thinking)
+    tab = lena.open_tab("/jobs/{job}")
+    expect tab.texts(css(".answers .badge")) == ["Not asked yet", "Thinking it over"]
+    expect tab.is_visible("0 of 2 agreed")
+
+    tab.click("Record Morag’s answer")
+    tab.click("Agreed")
+    tab.type("Conditions, or their own words", "Keep the gates shut")
+    tab.click("Lambing (Apr 1–20, every year from 2027)")
+    tab.click("Save answer")
+    expect tab.texts(css(".answers .badge")) == ["Agreed", "Thinking it over"]
+    expect tab.is_visible("1 of 2 agreed") and tab.has_text(css(".answers"), "Keep the gates shut")
+    expect tab.texts(css(".history p"))[0]
+      == "Morag: Agreed. “Keep the gates shut” Makes an exception for Lambing."
+  })
+}
+
+test "a yes has to be asked for again if the job grows, but not if it shrinks"
+    with scenarios, test_tabs {
+  play(() => {
+    Forest { manager, lena, morag, tom, job } = small_forest()
+    say(lena, job, morag, :agreed)
+    say(lena, job, tom, :declined)
+    change_plan(manager, job, plan => plan.terms.length = 2)
+    expect answer_on(lena, job, morag).stance is :agreed
+
+    tab = manager.open_tab("/jobs/{job}/edit")
+    expect tab.count(css(".alert")) == 0
+    tab.type("Days in a row", "9")
+    expect tab.has_text(css(".alert"), "Morag will have to be asked again")
+    tab.click("Save")
+    expect tab.texts(css(".answers .badge")) == ["Ask again", "Said no"]
+  })
+}
+
+test "an answer isn't saved for terms that the neighbor never heard" with scenarios {
+  play(() => {
+    Forest { manager, lena, morag, job, .. } = small_forest()
+    late = answering(lena, job, morag, Answer { stance: :agreed })
+    change_plan(manager, job, plan => plan.terms.length = 20)
+    expect lena.send(late) fails e
+      and e.message.starts_with("The manager has just changed this job.")
+  })
+}
+
+test "a yes from an old screen doesn't overwrite a newer no" with scenarios {
+  play(() => {
+    Forest { manager, lena, morag, job, .. } = small_forest()
+    late = answering(lena, job, morag, Answer { stance: :agreed })
+    say(manager, job, morag, :declined)
+    expect lena.send(late) fails e and e.code == "changed_elsewhere"
+    expect answer_on(lena, job, morag).stance is :declined
+  })
+}
+
+test "taking a neighbor off a job and putting them back doesn't lose their no" with scenarios {
+  play(() => {
+    Forest { manager, lena, morag, tom, job } = small_forest()
+    say(lena, job, tom, :declined)
+    change_plan(manager, job, plan => plan.neighbor_ids = [morag])
+    expect say(lena, job, tom, :agreed) fails e
+      and e.message == "Tom isn't one of this job's neighbors."
+    change_plan(manager, job, plan => plan.neighbor_ids = [morag, tom])
+    expect answer_on(lena, job, tom).stance is :declined
+  })
+}
+
+test "an answer is recorded once, even if it's sent again after a restart" with scenarios {
+  play(() => {
+    Forest { lena, morag, job, .. } = small_forest()
+    call = answering(lena, job, morag, Answer { stance: :agreed })
+    same_press = lena.with_header("idempotency-key", "k1")
+    _ = same_press.send(call)
+    kill()
+    start([])
+    _ = same_press.send(call)
+    expect lena.send(Server.history.entries(job)).map(it => it.text)
+      == ["Morag: Agreed.", "Set up."]
+  })
+}
+
+test "dates can be avoided for just one job" with scenarios, test_tabs {
+  play(() => {
+    Forest { manager, lena, morag, job, .. } = small_forest()
+    other = manager.send(Server.planning.create(thinning([morag])))
+    tab = lena.open_tab("/jobs/{job}?ask={morag}")
+    tab.click("Add dates")
+    tab.type("First day", "2027-04-12")
+    tab.type("Applies to", job)
+    tab.click("Save dates")
+    expect tab.texts(css(".dates li div")) == ["Apr 12, 2027 Only for Thinning"]
+    expect lena.send(Server.jobs.one(other)).affected[0].dates.is_empty()
+  })
+}
