@@ -5,6 +5,7 @@ import ./account
 import ./account_mail
 import ./answers
 import ./dates
+import ./good_days
 import ./history
 import ./jobs
 import ./neighbors
@@ -25,6 +26,7 @@ pub fn add(edit router: backend.Router) {
   account.add_routes(edit router)
   answers.add_routes(edit router)
   dates.add_routes(edit router)
+  good_days.add_routes(edit router)
   history.add_routes(edit router)
   jobs.add_routes(edit router)
   neighbors.add_routes(edit router)

@@ -7,6 +7,7 @@ import server/store
 import ./avoided { Avoided }
 import ./job { Job }
 import ./roles { Role }
+import ./runs { Party }
 
 // A form shows the message that follows each `where`.
 pub type Name = Text
@@ -48,6 +49,10 @@ pub State is store.Tables
 
 pub fn State.avoided_by(self, neighbor_id: Str) -> List<Avoided> {
   @avoided.get(neighbor_id) else []
+}
+
+pub fn State.parties(self, job: Job) -> List<Party> {
+  job.plan.neighbor_ids.map(id => job.party(id, @avoided_by(id)))
 }
 
 pub const database = saved_state.Database<State>.new()

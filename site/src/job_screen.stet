@@ -1,17 +1,28 @@
 // One job: who has said what, and which days would work.
 import icons { Icon }
+import time { Date }
 import ../../src/account
+import ../../src/good_days
 import ../../src/history
 import ../../src/jobs
 import ./answer_sheet { AnswerSheet }
 import ./answers_panel { AnswersPanel }
+import ./choice_bar { ChoiceBar }
+import ./runs_panel { RunsPanel }
 import ./history_panel { HistoryPanel }
 import ./layout { Shell }
 
-// `ask` is the id of the neighbor whose answer is being recorded.
-view JobScreen(id: Text, edit ask: Text? = none) at "/jobs/{id}" in Shell {
+// `start` is the first day of the chosen run, and `ask` is the id of the neighbor whose answer is
+// being recorded.
+view JobScreen(
+  id: Text,
+  edit start: Date? = none,
+  edit ask: Text? = none,
+) at "/jobs/{id}" in Shell {
   live me = await Server.account.me()
   live job = await Server.jobs.one(id)
+  live found = await Server.good_days.of_job(id)
+  live choice = await Server.good_days.choice(id, @start)
   live entries = await Server.history.entries(id)
   live plan = @job.plan
 
@@ -26,6 +37,10 @@ view JobScreen(id: Text, edit ask: Text? = none) at "/jobs/{id}" in Shell {
     }
   </header>
   if not @plan.description.is_blank() { <p class="typed">{@plan.description}</p> }
+  if @start is some(start) and @choice is some(choice) {
+    <ChoiceBar start={start} choice={choice} on.choose={@start = value}/>
+  }
+  <RunsPanel found={@found} on.choose={@start = value} on.ask={@ask = value}/>
   <div class="columns">
     <AnswersPanel job={@job} on.ask={@ask = value}/>
     <HistoryPanel subject_id={id} entries={@entries} hint="The contractor prefers May"/>

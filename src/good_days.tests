@@ -1,0 +1,96 @@
+import test_tabs { BrowserTab, css }
+import server/scenarios { becomes_true, wait }
+import ./answers { Answer, Forest, answering, say, small_forest }
+import ./dates { NewDates, avoid }
+import ./jobs
+import ./main { play }
+import ./planning { thinning }
+import ../share/period { on }
+
+// Both have agreed. Morag avoids April 1 to 10, and Tom avoids April 9 to 12 and April 27.
+pub fn lambing_forest() -> Forest {
+  forest = small_forest()
+  Forest { lena, morag, tom, job, .. } = copy forest
+  for id in [morag, tom] { say(lena, job, id, :agreed) }
+  avoid(lena, morag, "2026-04-01", "2026-04-10", "Lambing", :yearly)
+  avoid(lena, tom, "04-09", "04-12", "Wedding")
+  avoid(lena, tom, "04-27", "04-27")
+  forest
+}
+
+fn clear_runs(tab: BrowserTab) -> List<Text> { tab.texts(css(".clear-runs li div")) }
+fn near_runs(tab: BrowserTab) -> List<Text> { tab.texts(css(".near-runs li div")) }
+
+test "a job lists the runs that suit everyone, and who is in the way of the others"
+    with scenarios, test_tabs {
+  play(() => {
+    Forest { lena, job, .. } = lambing_forest()
+    tab = lena.open_tab("/jobs/{job}")
+    expect clear_runs(tab) == [
+      "Tue, Apr 13 – Mon, Apr 26, 2027 12 days to start on",
+      "Wed, Apr 28 – Fri, Apr 30, 2027 Fits exactly",
+    ]
+    expect near_runs(tab) == [
+      "Thu, Apr 1 – Thu, Apr 8, 2027 Morag avoids Lambing",
+      "Sun, Apr 11 – Wed, Apr 14, 2027 Tom avoids Wedding",
+      "Sun, Apr 25 – Thu, Apr 29, 2027 Tom avoids Apr 27, 2027",
+    ]
+  })
+}
+
+test "nothing is clear until the last yes, which shows on the manager's screen at once"
+    with scenarios, test_tabs {
+  play(() => {
+    Forest { manager, lena, morag, tom, job } = small_forest()
+    tab = manager.open_tab("/jobs/{job}")
+    expect clear_runs(tab).is_empty() and near_runs(tab).is_empty()
+
+    say(lena, job, morag, :agreed)
+    expect becomes_true(
+      3s,
+      () => near_runs(tab) == ["Thu, Apr 1 – Fri, Apr 30, 2027 Tom hasn’t been asked"],
+    )
+    expect clear_runs(tab).is_empty()
+
+    say(lena, job, tom, :agreed)
+    expect becomes_true(
+      3s,
+      () => clear_runs(tab) == ["Thu, Apr 1 – Fri, Apr 30, 2027 28 days to start on"],
+    )
+  })
+}
+
+test "an exception, or dates for one job, make no difference to another job" with scenarios {
+  play(() => {
+    Forest { manager, lena, morag, job, .. } = lambing_forest()
+    other = manager.send(Server.planning.create(thinning([morag])))
+    say(lena, other, morag, :agreed)
+    exceptions = lena.send(Server.jobs.one(job)).affected[0].clashing_ids
+    _ = lena.send(answering(lena, job, morag, Answer { stance: :agreed, exceptions }))
+    lena.send(Server.dates.add(morag, NewDates { first: on("04-20"), only_for: job }))
+
+    expect lena.send(Server.good_days.of_job(job)).clear.map(it => it.days.short_label())
+      == ["Apr 1–8", "Apr 13–19", "Apr 21–26", "Apr 28–30"]
+    expect lena.send(Server.good_days.of_job(other)).clear.map(it => it.days.short_label())
+      == ["Apr 11–30"]
+  })
+}
+
+test "stepping through the days says who is in the way of each run" with scenarios, test_tabs {
+  play(() => {
+    Forest { lena, job, .. } = lambing_forest()
+    tab = lena.open_tab("/jobs/{job}")
+    tab.click("Choose Apr 13–26, 2027")
+    expect tab.texts(css(".choice .verdict")) == [
+      "Tue, Apr 13 – Thu, Apr 15, 2027 Clear. Everyone has agreed, and nobody avoids these days.",
+    ]
+    tab.click("A day earlier")
+    expect tab.texts(css(".choice p")) == ["Tom avoids Wedding."]
+    tab.visit("/jobs/{job}?start=2027-04-10")
+    expect tab.texts(css(".choice p")) == ["Morag avoids Lambing.", "Tom avoids Wedding."]
+    tab.visit("/jobs/{job}?start=2027-04-29")
+    expect tab.is_visible("A run from Apr 29, 2027 doesn’t fit the possible dates.")
+    tab.visit("/jobs/{job}?start=2027-02-28")
+    expect tab.is_visible("Feb 28, 2027 has already passed.")
+  })
+}
