@@ -2,6 +2,7 @@
 import icons { Icon }
 import time { Date }
 import ../../src/account
+import ../../src/chart
 import ../../src/good_days
 import ../../src/history
 import ../../src/jobs
@@ -9,6 +10,7 @@ import ./answer_sheet { AnswerSheet }
 import ./answers_panel { AnswersPanel }
 import ./choice_bar { ChoiceBar }
 import ./runs_panel { RunsPanel }
+import ./day_chart { DayChart }
 import ./history_panel { HistoryPanel }
 import ./layout { Shell }
 
@@ -23,7 +25,9 @@ view JobScreen(
   live job = await Server.jobs.one(id)
   live found = await Server.good_days.of_job(id)
   live choice = await Server.good_days.choice(id, @start)
+  live day_chart = await Server.chart.of_job(id)
   live entries = await Server.history.entries(id)
+  live chosen = if @choice is some(:possible(possible)) { some(possible.run) } else { none }
   live plan = @job.plan
 
   <title>{@plan.title}</title>
@@ -37,9 +41,12 @@ view JobScreen(
     }
   </header>
   if not @plan.description.is_blank() { <p class="typed">{@plan.description}</p> }
-  if @start is some(start) and @choice is some(choice) {
-    <ChoiceBar start={start} choice={choice} on.choose={@start = value}/>
-  }
+  <div class="stack">
+    <DayChart chart={@day_chart} chosen={@chosen} on.choose={@start = value} on.ask={@ask = value}/>
+    if @start is some(start) and @choice is some(choice) {
+      <ChoiceBar start={start} choice={choice} on.choose={@start = value}/>
+    }
+  </div>
   <RunsPanel found={@found} on.choose={@start = value} on.ask={@ask = value}/>
   <div class="columns">
     <AnswersPanel job={@job} on.ask={@ask = value}/>

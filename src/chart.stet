@@ -1,0 +1,79 @@
+// A job's possible dates as a chart, with a column for each day and a row for each neighbor.
+import time { Date }
+import server/backend { Now, ServerZone, Staff }
+import ../share/period { Day, Period }
+import ../share/stance { Stance }
+import ./access
+import ./avoided { Avoided }
+import ./forest_time
+import ./job { Job }
+import ./runs { Opening }
+import ./state { State }
+
+// The best that can be said of any run that has the day in it.
+pub type Outlook = clear | one_away | blocked | impossible
+
+// `start` is the first day of such a run.
+pub data Column { date: Date, outlook: Outlook, start: Date }
+
+pub data Bar { days: Period, label: Text }
+
+// `given_up` has the dates to avoid for which the neighbor makes an exception.
+pub data Row { key id: Text, name: Text, stance: Stance, avoided: List<Bar>, given_up: List<Bar> }
+
+pub data Chart { days: Period, columns: List<Column>, rows: List<Row> }
+
+export query of_job(staff: Staff, db: State, zone: ServerZone, now: Now, id: Text) -> Chart {
+  (job, today) = (access.job(db, staff, id), forest_time.today(zone, now))
+  days = days_to_show(job, today)
+  openings = runs.openings(job.plan.terms, db.parties(job), today)
+  Chart {
+    days,
+    columns: days.first.through(days.last).map(date => column(job, openings, today, date)),
+    rows: job.plan.neighbor_ids.map(neighbor_id => row(db, staff, job, neighbor_id, days)),
+  }
+}
+
+// Days that have passed are left out, unless that's all of them.
+fn days_to_show(job: Job, today: Day) -> Period {
+  span = job.plan.terms.span()
+  if span.has(today) { Period.between(today, span.end()) } else { span }
+}
+
+fn column(job: Job, openings: [Opening], today: Day, date: Date) -> Column {
+  (terms, day) = (job.plan.terms, date.day_number())
+  if day < today or not terms.allows(day) {
+    return Column { date, outlook: :impossible, start: date }
+  }
+
+  around = openings.filter(it => it.first_start <= day < it.last_start + terms.length)
+  best = around.last_where(it => it.verdict is :clear)
+    else around.last()
+    else return Column { date, outlook: :blocked, start: date }
+
+  Column {
+    date,
+    outlook: if best.verdict is :clear { :clear } else { :one_away },
+    start: Date.from_day_number(min(day, best.last_start)),
+  }
+}
+
+fn row(db: State, staff: Staff, job: Job, id: Str, days: Period) -> Row {
+  (all, answer) = (db.avoided_by(id), job.answer_of(id))
+  Row {
+    id,
+    name: access.name_of(db, staff, id),
+    stance: answer.stance,
+    avoided: bars(job.party(id, all).avoided, days),
+    given_up: bars(all.filter(avoided => answer.exceptions.has(avoided.id)), days),
+  }
+}
+
+// Dates that touch or overlap become one bar, which has all their reasons.
+fn bars(all: [Avoided], days: Period) -> List<Bar> {
+  days.stretches(day => all.any(avoided => avoided.covers(day))).map(stretch => {
+    reasons =
+      all.filter(it => it.touches(stretch) and not it.reason.is_blank()).map(it => it.reason)
+    Bar { days: stretch, label: reasons.join(", ") }
+  })
+}

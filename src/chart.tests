@@ -1,0 +1,59 @@
+import test_tabs { BrowserTab, css }
+import server/scenarios
+import ../share/period { days }
+import ./answers { Answer, Forest, answering, say }
+import ./good_days { lambing_forest }
+import ./jobs
+import ./main { play }
+import ./planning { change_plan }
+
+fn numbers(tab: BrowserTab, outlook: Str) -> Text {
+  tab.texts(css(".chart button.{outlook}")).join(" ")
+}
+
+// The grid lines that a box lies between. The first day's column begins at line 2.
+fn lines(tab: BrowserTab, selector: Str) -> Text { tab.attribute(css(selector), "style") else "" }
+
+test "each day is colored by the best run that it's in" with scenarios, test_tabs {
+  play(() => {
+    Forest { manager, lena, job, .. } = lambing_forest()
+    change_plan(manager, job, plan => plan.terms.windows = [
+      days("04-01", "04-19"), days("04-22", "04-30"),
+    ])
+    tab = lena.open_tab("/jobs/{job}")
+    expect numbers(tab, "clear") == "13 14 15 16 17 18 19 22 23 24 25 26 28 29 30"
+    expect numbers(tab, "one_away") == "1 2 3 4 5 6 7 8 11 12 27"
+    expect numbers(tab, "blocked") == "9 10"
+    expect numbers(tab, "impossible") == "20 21"
+  })
+}
+
+test "each neighbor's row has their answer, and bars under the right days"
+    with scenarios, test_tabs {
+  play(() => {
+    Forest { lena, morag, tom, job, .. } = lambing_forest()
+    say(lena, job, tom, :declined)
+    tab = lena.open_tab("/jobs/{job}")
+    expect tab.texts(css(".neighbor .name")) == ["Morag Agreed", "Tom Said no"]
+    expect tab.count(css(".chart .bar")) == 3
+    expect lines(tab, "[data-tip='Lambing: Apr 1–10, 2027']") == "grid-column: 2 / 12;"
+    expect lines(tab, "[data-tip='Wedding: Apr 9–12, 2027']") == "grid-column: 10 / 14;"
+
+    exceptions = lena.send(Server.jobs.one(job)).affected[0].clashing_ids
+    _ = lena.send(answering(lena, job, morag, Answer { stance: :agreed, exceptions }))
+    tab.reload()
+    expect tab.texts(css(".given-up")) == ["Lambing"] and tab.count(css(".chart .bar")) == 3
+  })
+}
+
+test "a click on a green day chooses a clear run that has it" with scenarios, test_tabs {
+  play(() => {
+    Forest { lena, job, .. } = lambing_forest()
+    tab = lena.open_tab("/jobs/{job}")
+    tab.click("Mon, Apr 26: Suits everyone")
+    expect tab.texts(css(".choice strong")) == ["Sat, Apr 24 – Mon, Apr 26, 2027"]
+    expect lines(tab, ".chosen") == "grid-column: 25 / 28;"
+    tab.click("Wed, Apr 14: Suits everyone")
+    expect tab.texts(css(".choice strong")) == ["Wed, Apr 14 – Fri, Apr 16, 2027"]
+  })
+}
