@@ -11,6 +11,7 @@
   --good-soft: light-dark(#dcefe0, #1c3626);
   --near: light-dark(#e0a020, #e2ae45);
   --near-soft: light-dark(#fbefd0, #3d3115);
+  --chart-booked: light-dark(#2b5fa8, #7fb0f0);
   --avoided: light-dark(#b4543a, #d07a60);
   --avoided-soft: light-dark(#f6ddd4, #48271e);
 }

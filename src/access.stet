@@ -38,6 +38,16 @@ pub fn name_of(db: State, staff: Staff, neighbor_id: Str) -> Text {
   neighbor(db, staff, neighbor_id).contact.name
 }
 
+pub fn jobs(db: State, _: Staff) -> List<Job> { db.jobs.all().values() }
+
 pub fn job(db: State, _: Staff, id: Str) -> Job {
   db.jobs.get(id) else fail calls.not_found("There's no such job.")
+}
+
+pub fn check_open(job: Job) {
+  claim succeeds == job.status.is_open()
+
+  if not job.status.is_open() {
+    fail calls.invalid("This job is {job.status.label().lower_ascii()}, so it can't be changed.")
+  }
 }

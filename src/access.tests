@@ -63,9 +63,9 @@ fn set_up_users(name: Str) -> Customer {
     people: [copy crew],
     staff: [copy manager, copy liaison],
     staff_only: [
-      "/_calls/people/*", "/_calls/chart/*", "/_calls/dates/*", "/_calls/answers/*",
-      "/_calls/good_days/*", "/_calls/history/*", "/_calls/jobs/*", "/_calls/planning/*",
-      "/_calls/neighbors/*",
+      "/_calls/people/*", "/_calls/booking/*", "/_calls/chart/*", "/_calls/dates/*",
+      "/_calls/answers/*", "/_calls/good_days/*", "/_calls/history/*", "/_calls/jobs/*",
+      "/_calls/planning/*", "/_calls/neighbors/*",
     ],
     refused: [
       (signed_out, "/_calls/account/me"),

@@ -21,6 +21,7 @@ export mutation record(
   change: Edit<Answer>,
 ) -> Answer {
   var job = access.job(db, staff, job_id)
+  access.check_open(job)
   name = access.name_of(db, staff, neighbor_id)
   if not job.plan.neighbor_ids.has(neighbor_id) {
     fail calls.invalid("{name} isn't one of this job's neighbors.")

@@ -34,10 +34,11 @@ export query of_job(staff: Staff, db: State, zone: ServerZone, now: Now, id: Tex
   }
 }
 
-// Days that have passed are left out, unless that's all of them.
+// Days that have passed are left out, unless they're booked, or that's all of them.
 fn days_to_show(job: Job, today: Day) -> Period {
   span = job.plan.terms.span()
-  if span.has(today) { Period.between(today, span.end()) } else { span }
+  start = min(today, job.status.booked_run()?.start() else today)
+  if span.has(start) { Period.between(start, span.end()) } else { span }
 }
 
 fn column(job: Job, openings: [Opening], today: Day, date: Date) -> Column {

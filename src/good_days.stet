@@ -61,7 +61,8 @@ pub fn objectors(db: State, staff: Staff, job: Job, run: Period) -> List<Objecto
   in_the_way.map(party => objector(db, staff, job, party, run))
 }
 
-pub data Possible { run: Period, objectors: List<Objector> }
+// `also_booked` has the titles of other jobs that share a day with the run.
+pub data Possible { run: Period, objectors: List<Objector>, also_booked: List<Text> }
 
 // What there is to say about the run that starts on a day that someone has chosen.
 pub type Choice = passed | does_not_fit | possible(Possible)
@@ -78,5 +79,8 @@ export query choice(
   day = (try start).day_number()
   if day < forest_time.today(zone, now) { return Choice.passed }
   run = job.plan.terms.run_from(day) else return Choice.does_not_fit
-  Choice.possible(Possible { run, objectors: objectors(db, staff, job, run) })
+  others = access.jobs(db, staff)
+    .filter(it => it.id != id and it.status.booked_run()?.overlaps(run) == true)
+  also_booked = others.map(other => Text(other.plan.title))
+  Choice.possible(Possible { run, objectors: objectors(db, staff, job, run), also_booked })
 }

@@ -1,5 +1,6 @@
 // A job as it's saved, and the ways in which it can change.
 import ../share/stance { Stance }
+import ../share/status { Status }
 import ../share/terms { Terms }
 import ./avoided { Avoided }
 import ./runs { Party }
@@ -20,7 +21,12 @@ pub data Answer {
 
 // `answers` is by neighbor id. One stays when its neighbor is taken off the plan, so that putting
 // them back doesn't forget a no.
-pub data Job { id: Text, plan: Plan, answers: Map<Text, Answer> = Map() }
+pub data Job {
+  id: Text,
+  plan: Plan,
+  answers: Map<Text, Answer> = Map(),
+  status: Status = :planning,
+}
 
 pub fn Job.answer_of(self, neighbor_id: Str) -> Answer { @answers.get(neighbor_id) else Answer {} }
 

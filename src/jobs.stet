@@ -1,6 +1,8 @@
 // What the office sees of a job.
+import time { Date }
 import server/backend { Now, ServerZone, Staff }
 import ../share/period { Day }
+import ../share/status { Status }
 import ./access
 import ./dates { ListedDates }
 import ./forest_time
@@ -17,13 +19,31 @@ pub data Affected {
   clashing_ids: List<Text>,
 }
 
-pub data JobPage { id: Text, plan: Plan, affected: List<Affected> }
+// All that a manager's decision depends on, apart from the dates to avoid, which it tests afresh.
+pub data Standing { id: Text, plan: Plan, status: Status, answers: List<Answer> }
+
+pub fn standing(job: Job) -> Standing {
+  answers = job.plan.neighbor_ids.map(id => job.answer_of(id))
+  Standing { id: job.id, plan: job.plan, status: job.status, answers }
+}
+
+pub data JobPage {
+  id: Text,
+  plan: Plan,
+  status: Status,
+  affected: List<Affected>,
+  standing: Standing,
+  today: Date,
+}
 
 export query one(staff: Staff, db: State, zone: ServerZone, now: Now, id: Text) -> JobPage {
   (job, today) = (access.job(db, staff, id), forest_time.today(zone, now))
   JobPage {
     id,
     plan: job.plan,
+    status: job.status,
+    standing: standing(job),
+    today: Date.from_day_number(today),
     affected: job.plan.neighbor_ids.map(
       neighbor_id => affected(db, staff, job, neighbor_id, today)
     ),

@@ -51,8 +51,14 @@ export mutation update(
 ) -> Plan {
   access.check_manager(tx.role)
   saved = access.job(db, staff, id)
+  access.check_open(saved)
   plan = change.over(saved.plan)
   if plan == saved.plan { return plan }
+
+  is_only_reworded = plan.terms == saved.plan.terms and plan.neighbor_ids == saved.plan.neighbor_ids
+  if saved.status is :booked(_) and not is_only_reworded {
+    fail calls.invalid("This job is booked. Release its dates before you change what it needs.")
+  }
 
   if plan.terms != saved.plan.terms { check_terms(plan.terms, forest_time.today(zone, tx.now)) }
   check_neighbors(db, staff, plan.neighbor_ids, saved.plan.neighbor_ids)

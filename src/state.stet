@@ -4,6 +4,7 @@ import server/members
 import server/private_rows { Private }
 import server/saved_state
 import server/store
+import ../share/period { Period }
 import ./avoided { Avoided }
 import ./job { Job }
 import ./roles { Role }
@@ -55,6 +56,10 @@ pub fn State.parties(self, job: Job) -> List<Party> {
   job.plan.neighbor_ids.map(id => job.party(id, @avoided_by(id)))
 }
 
+pub fn State.is_clear(self, job: Job, run: Period) -> Bool {
+  runs.judge(@parties(job), run) is :clear
+}
+
 pub const database = saved_state.Database<State>.new()
 
 // Users sign in with an email address that they've shown is theirs. Their session is in a cookie.
@@ -101,6 +106,30 @@ pub State is saved_state.Stored {
     kept_consent =
       tx.keeps_rule("no yes is carried over to a job that asks for more", consent_is_fresh)
     proved require kept_consent
+
+    bookings_are_untouched =
+      jobs.all_changes(before.jobs, (_, was, now) => was?.status == now?.status)
+    kept_bookings =
+      tx.keeps_rule("only a manager books a job", is_manager or bookings_are_untouched)
+    proved require kept_bookings
+
+    bookings_fit = jobs.all_new_values(
+      before.jobs,
+      job => (job.status.booked_run(), job.plan.terms),
+      ((booked, terms)) => if booked is some(run) {
+        terms.run_from(run.start()) == run
+      } else {
+        true
+      },
+    )
+
+    kept_fit =
+      tx.keeps_rule("a booking is as long as its job, and within its possible dates", bookings_fit)
+    proved require kept_fit
+
+    done_is_final = jobs.all_old_rows(before.jobs, job => job.status is not :done(_))
+    kept_done = tx.keeps_rule("a finished job never changes", done_is_final)
+    proved require kept_done
 
     history_is_fixed = history.all_old_rows(before.history, _ => false)
     kept_history = tx.keeps_rule("a history is only ever added to", history_is_fixed)

@@ -1,12 +1,14 @@
 // These tests break each rule on purpose. The mutations never do, so nothing else would notice if
 // a rule were weakened or removed.
+import ../share/period { days }
+import ../share/status { Booking }
 import ./avoided { avoiding }
 import ./job { Answer, Plan }
 import ./planning { thinning }
 
 // Returns whether the rules let Bo make this edit, if Bo has this role.
-fn is_allowed(role: Role, make_edit: fn(edit State)) -> Bool {
-  before = sample_state()
+fn is_allowed(role: Role, job: Job = sample_job(), make_edit: fn(edit State)) -> Bool {
+  before = sample_state(job)
   var after = copy before, tx = saved_state.fake_tx("bo", Moment.epoch(), role.rank())
   make_edit(edit after)
   saved_state.run_rules(before, after, edit tx)
@@ -20,12 +22,12 @@ fn sample_job() -> Job {
   sample
 }
 
-fn sample_state() -> State {
+fn sample_state(job: Job) -> State {
   var sample = State {}
   sample.neighbors.insert("morag", Private(office, Neighbor { contact: Contact { name: "Morag" } }))
   added = Event { at: Moment.epoch(), author_id: "ann", text: "Added to the book." }
   sample.history.insert(("morag", "1"), Private(office, added))
-  sample.jobs.insert("thinning", sample_job())
+  sample.jobs.insert("thinning", job)
   sample
 }
 
@@ -70,4 +72,25 @@ test "no yes is carried over to a job that asks for more" {
   expect not is_allowed(:manager, db => db.jobs.put("thinning", longer))
   longer.answers["morag"] = Answer { stance: :ask_again }
   expect is_allowed(:manager, db => db.jobs.put("thinning", longer))
+}
+
+fn booked(first: Str, last: Str) -> Job {
+  Job { ..sample_job(), status: :booked(Booking { run: days(first, last) }) }
+}
+
+test "only a manager books a job" {
+  expect is_allowed(:manager, db => db.jobs.put("thinning", booked("04-05", "04-07")))
+  expect not is_allowed(:liaison, db => db.jobs.put("thinning", booked("04-05", "04-07")))
+}
+
+test "a booking is as long as its job, and within its possible dates" {
+  for job in [booked("04-05", "04-06"), booked("04-05", "04-08"), booked("04-29", "05-01")] {
+    expect not is_allowed(:manager, db => db.jobs.put("thinning", job))
+  }
+}
+
+test "a finished job never changes" {
+  done = Job { ..sample_job(), status: :done(days("04-05", "04-07")) }
+  expect not is_allowed(:manager, job: done, db => db.jobs.put("thinning", sample_job()))
+  expect not is_allowed(:manager, job: done, db => db.jobs.remove("thinning"))
 }

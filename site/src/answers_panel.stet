@@ -13,13 +13,13 @@ pub view AnswersPanel(job: JobPage, on.ask: Text) {
     </header>
     <ul class="list answers">
       for neighbor in job.affected {
-        <AnswerRow neighbor={neighbor} on.ask={on.ask(neighbor.id)}/>
+        <AnswerRow neighbor={neighbor} is_open={job.status.is_open()} on.ask={on.ask(neighbor.id)}/>
       }
     </ul>
   </section>
 }
 
-view AnswerRow(neighbor: Affected, on.ask) {
+view AnswerRow(neighbor: Affected, is_open: Bool, on.ask) {
   live name = neighbor.contact.name
   live answer = neighbor.answer
 
@@ -33,7 +33,11 @@ view AnswerRow(neighbor: Affected, on.ask) {
       if not @answer.conditions.is_blank() { <p class="typed quote">"“{@answer.conditions}”"</p> }
     </div>
     <StanceBadge stance={@answer.stance}/>
-    <button class="small" aria-label="Record {@name}’s answer" on.click={on.ask()}>"Record"</button>
+    if is_open {
+      <button class="small" aria-label="Record {@name}’s answer" on.click={on.ask()}>
+        "Record"
+      </button>
+    }
   </li>
 }
 

@@ -1,10 +1,12 @@
 // The run that someone has chosen, and who is in its way.
 import icons { Icon }
+import locale
 import time { Date }
 import ../../share/period { date_label }
 import ../../src/good_days { Choice, Objector, Possible }
 
-pub view ChoiceBar(start: Date, choice: Choice, on.choose: Date?) {
+// `children` is for a button that acts on the run.
+pub view ChoiceBar(start: Date, choice: Choice, on.choose: Date?, children: view()) {
   live tone: Literal = match choice {
     :possible(possible) if possible.objectors.is_empty() => "is-clear"
     :possible(possible) if possible.objectors.size == 1 => "is-near"
@@ -29,6 +31,7 @@ pub view ChoiceBar(start: Date, choice: Choice, on.choose: Date?) {
         :possible(possible) => <Verdict possible={possible}/>
       }
     </div>
+    children()
   </div>
 }
 
@@ -38,6 +41,9 @@ view Verdict(possible: Possible) {
     <p>"Clear. Everyone has agreed, and nobody avoids these days."</p>
   }
   <Objections objectors={possible.objectors}/>
+  if not possible.also_booked.is_empty() {
+    <p>"Also booked then: {locale.list(possible.also_booked)}."</p>
+  }
 }
 
 pub view Objections(objectors: List<Objector>) {

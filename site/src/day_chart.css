@@ -86,6 +86,7 @@ button.day:enabled:hover { outline: 2px solid var(--foreground) }
 }
 .given-up { border-style: dashed; background: var(--card); color: var(--muted-foreground); text-decoration: line-through }
 
+.booked { grid-row: 2 / -1; border: 2px solid var(--chart-booked); border-radius: 5px; background: color-mix(in srgb, var(--chart-booked) 16%, transparent); pointer-events: none; z-index: 1 }
 .chosen { grid-row: 2 / -1; z-index: 1; border: 2px solid var(--foreground); border-radius: 5px; pointer-events: none }
 
 .legend { --gap: 0.25rem 1.1rem; padding: 0; color: var(--muted-foreground); font-size: 0.8rem; list-style: none }

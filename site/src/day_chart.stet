@@ -7,19 +7,23 @@ import ../../src/chart { Bar, Chart, Column, Outlook, Row }
 const heading_rows = 3
 
 table describe(outlook: Outlook) -> Str {
-  :clear => "Suits everyone"
-  :one_away => "One person away"
-  :blocked => "No run works"
+  :clear      => "Suits everyone"
+  :one_away   => "One person away"
+  :blocked    => "No run works"
   :impossible => "Not a possible date"
 }
 
-pub view DayChart(chart: Chart, chosen: Period?, on.choose: Date, on.ask: Text) {
+pub view DayChart(chart: Chart, booked: Period?, chosen: Period?, on.choose: Date, on.ask: Text) {
   live last_row = heading_rows + chart.rows.size
 
   task follow_choice {
-    restart on chosen
+    restart on booked, chosen
 
-    if chosen is not none { Window.scroll_into_view("chosen-days") }
+    if chosen is not none {
+      Window.scroll_into_view("chosen-days")
+    } else if booked is not none {
+      Window.scroll_into_view("booked-days")
+    }
   }
 
   <div class="scroller" tabindex="0" role="group" aria-label="Chart of days">
@@ -31,7 +35,15 @@ pub view DayChart(chart: Chart, chosen: Period?, on.choose: Date, on.ask: Text) 
         <DayColumn column={column} position={i + 2} on.choose={on.choose(column.start)}/>
       }
       for i, row in chart.rows {
-        <NeighborRow row={row} days={chart.days} position={heading_rows + i + 1} on.ask={on.ask(row.id)}/>
+        <NeighborRow
+          row={row}
+          days={chart.days}
+          position={heading_rows + i + 1}
+          on.ask={on.ask(row.id)}
+        />
+      }
+      if booked is some(run) {
+        <Span id="booked-days" class="booked" days={run} within={chart.days}/>
       }
       if chosen is some(run) and run.overlaps(chart.days) {
         <Span id="chosen-days" class="chosen" days={run} within={chart.days}/>
@@ -39,9 +51,12 @@ pub view DayChart(chart: Chart, chosen: Period?, on.choose: Date, on.ask: Text) 
     </div>
   </div>
   <ul class="row legend" aria-label="Key">
-    for outlook in Outlook.all { <li><i class="day {outlook.name}"></i>{describe(outlook)}</li> }
+    for outlook in Outlook.all {
+      <li><i class="day {outlook.name}"></i>{describe(outlook)}</li>
+    }
     <li><i class="bar"></i>"Dates to avoid"</li>
     <li><i class="lane"></i>"Hasn’t agreed"</li>
+    if booked is not none { <li><i class="booked"></i>"Booked"</li> }
   </ul>
 }
 
@@ -56,7 +71,9 @@ view Span(days: Period, within: Period, children: view(), ...div) {
 view Months(days: Period) {
   for i, month in days.first.year_month().through(days.last.year_month()) key i {
     whole = Period { first: month.first_day(), last: month.last_day() }
-    <Span class="month" days={whole} within={days}><span>"{month_name(whole.first)} {month.year}"</span></Span>
+    <Span class="month" days={whole} within={days}>
+      <span>"{month_name(whole.first)} {month.year}"</span>
+    </Span>
   }
 }
 
@@ -94,7 +111,12 @@ view NeighborRow(row: Row, days: Period, position: Int, on.ask) {
     </button>
     <div class="lane {row.stance.name}"></div>
     for i, bar in row.given_up key i {
-      <Span class="bar given-up" days={bar.days} within={days} data-tip="{tip(bar)} (an exception is made)">
+      <Span
+        class="bar given-up"
+        days={bar.days}
+        within={days}
+        data-tip="{tip(bar)} (an exception is made)"
+      >
         {bar.label}
       </Span>
     }

@@ -2,17 +2,18 @@
 import icons { Icon }
 import time { Date }
 import ../../src/account
-import ../../src/chart
-import ../../src/good_days
+import ../../src/chart { Chart }
+import ../../src/good_days { Choice }
 import ../../src/history
-import ../../src/jobs
+import ../../src/jobs { JobPage }
 import ./answer_sheet { AnswerSheet }
 import ./answers_panel { AnswersPanel }
 import ./choice_bar { ChoiceBar }
-import ./runs_panel { RunsPanel }
 import ./day_chart { DayChart }
+import ./decisions { StatusBanner, decisions }
 import ./history_panel { HistoryPanel }
 import ./layout { Shell }
+import ./runs_panel { RunsPanel }
 
 // `start` is the first day of the chosen run, and `ask` is the id of the neighbor whose answer is
 // being recorded.
@@ -27,32 +28,81 @@ view JobScreen(
   live choice = await Server.good_days.choice(id, @start)
   live day_chart = await Server.chart.of_job(id)
   live entries = await Server.history.entries(id)
-  live chosen = if @choice is some(:possible(possible)) { some(possible.run) } else { none }
-  live plan = @job.plan
+  live decide = decisions(@job, @me.is_manager)
 
-  <title>{@plan.title}</title>
-  <header>
-    <hgroup>
-      <h1>{@plan.title}</h1>
-      <p>"{@plan.terms.work()} · {@plan.terms.summary()}"</p>
-    </hgroup>
-    if @me.is_manager {
-      <a class="button" href="/jobs/{id}/edit"><Icon name={icons.pencil}/>"Edit"</a>
+  <title>{@job.plan.title}</title>
+  <JobHeader job={@job} decide={@decide}/>
+  <StatusBanner job={@job} decide={@decide}/>
+  if @job.status.is_open() {
+    <RunPicker
+      job={@job}
+      chart={@day_chart}
+      choice={@choice}
+      start={edit @start}
+      decide={@decide}
+      on.ask={@ask = value}
+    />
+    <RunsPanel found={@found} on.choose={@start = value} on.ask={@ask = value}/>
+    if @job.affected.first_where(it => it.id == @ask) is some(neighbor) {
+      <AnswerSheet job={@job} neighbor={neighbor} key={neighbor.id} on.close={@ask = none}/>
     }
-  </header>
-  if not @plan.description.is_blank() { <p class="typed">{@plan.description}</p> }
-  <div class="stack">
-    <DayChart chart={@day_chart} chosen={@chosen} on.choose={@start = value} on.ask={@ask = value}/>
-    if @start is some(start) and @choice is some(choice) {
-      <ChoiceBar start={start} choice={choice} on.choose={@start = value}/>
-    }
-  </div>
-  <RunsPanel found={@found} on.choose={@start = value} on.ask={@ask = value}/>
+  }
   <div class="columns">
     <AnswersPanel job={@job} on.ask={@ask = value}/>
     <HistoryPanel subject_id={id} entries={@entries} hint="The contractor prefers May"/>
   </div>
-  if @job.affected.first_where(it => it.id == @ask) is some(neighbor) {
-    <AnswerSheet job={@job} neighbor={neighbor} key={neighbor.id} on.close={@ask = none}/>
-  }
+}
+
+view JobHeader(job: JobPage, decide: decisions) {
+  <header>
+    <hgroup>
+      <h1>{job.plan.title}</h1>
+      <p>"{job.plan.terms.work()} · {job.plan.terms.summary()}"</p>
+    </hgroup>
+    if decide.is_allowed and job.status.is_open() {
+      <button class="ghost" on.click={await decide.cancel()}>"Cancel the job"</button>
+      <a class="button" href="/jobs/{job.id}/edit"><Icon name={icons.pencil}/>"Edit"</a>
+    }
+  </header>
+  if not job.plan.description.is_blank() { <p class="typed">{job.plan.description}</p> }
+}
+
+view RunPicker(
+  job: JobPage,
+  chart: Chart,
+  choice: Choice?,
+  edit start: Date?,
+  decide: decisions,
+  on.ask: Text,
+) {
+  live booked = job.status.booked_run()
+  live possible = if choice is some(:possible(possible)) { some(possible) } else { none }
+
+  <div class="stack">
+    <DayChart
+      chart={chart}
+      booked={@booked}
+      chosen={@possible?.run}
+      on.choose={@start = value}
+      on.ask={on.ask(value)}
+    />
+    if @start is some(start) and choice is some(made) {
+      <ChoiceBar start={start} choice={made} on.choose={@start = value}>
+        if decide.is_allowed
+            and @possible is some(possible)
+            and possible.objectors.is_empty()
+            and possible.run != @booked {
+          <button
+            class="primary"
+            on.click={
+              await decide.book(possible.run.first)
+              @start = none
+            }
+          >
+            if @booked is none { "Book these days" } else { "Move the booking here" }
+          </button>
+        }
+      </ChoiceBar>
+    }
+  </div>
 }

@@ -52,7 +52,7 @@ view EditJobScreen(id: Text) at "/jobs/{id}/edit" in Shell {
     }
   >
     <h1>"Edit {@job.plan.title}"</h1>
-    <PlanFields plan={edit @draft} choices={@choices}/>
+    <PlanFields plan={edit @draft} choices={@choices} is_booked={@job.status is :booked(_)}/>
     if @asks_more and not @agreed.is_empty() {
       <p class="alert warning" role="status">
         "This asks for more than before, so {locale.list(@agreed)} will have to be asked again."
@@ -65,7 +65,7 @@ view EditJobScreen(id: Text) at "/jobs/{id}/edit" in Shell {
   </form>
 }
 
-view PlanFields(edit plan: Draft<Plan>, choices: List<Choice>) {
+view PlanFields(edit plan: Draft<Plan>, choices: List<Choice>, is_booked: Bool = false) {
   <Field label="Title" value={edit @plan.title} placeholder="Thin the larch" required autofocus/>
   <label>
     "What the neighbors should know"
@@ -74,7 +74,10 @@ view PlanFields(edit plan: Draft<Plan>, choices: List<Choice>) {
       placeholder="Chainsaws from 8 to 4, and two timber trucks a day."
     ></textarea>
   </label>
-  <fieldset class="terms">
+  if is_booked {
+    <p class="alert">"This job is booked. To change the rest, release its dates first."</p>
+  }
+  <fieldset class="terms" disabled={is_booked}>
     <div class="pair">
       <label>
         "Kind of work"

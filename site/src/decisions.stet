@@ -1,0 +1,84 @@
+// What the manager can decide about a job, and the banner that shows what has been decided.
+import calls
+import icons { Icon }
+import time { Date }
+import widgets/dialog
+import ../../share/period { Period }
+import ../../share/status { Status }
+import ../../src/booking
+import ../../src/jobs { JobPage }
+
+// One of these serves a whole screen, so that each button knows if the job has changed under it.
+pub helper decisions(job: JobPage, is_manager: Bool) {
+  pub live is_allowed = is_manager
+  live decision = calls.deciding_on(job.standing)
+
+  pub fn book(start: Date) { await Server.booking.book(@decision.seen, start) }
+  pub fn reopen() { await Server.booking.reopen(@decision.seen) }
+
+  pub fn release() {
+    detail = "The job comes off the calendar, and everyone’s answers are kept."
+    if await dialog.confirm("Release these dates?", detail, accept: "Release") {
+      await Server.booking.release(@decision.seen)
+    }
+  }
+
+  pub fn finish() {
+    detail = "The job and its answers can’t be changed afterward."
+    if await dialog.confirm("Is the work finished?", detail, accept: "It’s done") {
+      await Server.booking.finish(@decision.seen)
+    }
+  }
+
+  pub fn cancel() {
+    detail = "Any booking is released. You can reopen the job later."
+    if await dialog.confirm(
+      "Cancel this job?",
+      detail,
+      accept: "Cancel it",
+      decline: "Keep it",
+      is_destructive: true,
+    ) {
+      await Server.booking.cancel(@decision.seen)
+    }
+  }
+}
+
+pub view StatusBanner(job: JobPage, decide: decisions) {
+  match job.status {
+    :planning => {}
+    :booked(booking) => <BookedBanner job={job} run={booking.run} decide={decide}/>
+    :done(run) => {
+      <div class="banner">
+        <Icon name={icons.check}/><div><h2>"Done"</h2><p>{run.long_label()}</p></div>
+      </div>
+    }
+    :canceled => {
+      <div class="banner">
+        <Icon name={icons.ban}/>
+        <div><h2>"Canceled"</h2></div>
+        if decide.is_allowed { <button on.click={await decide.reopen()}>"Reopen"</button> }
+      </div>
+    }
+  }
+}
+
+view BookedBanner(job: JobPage, run: Period, decide: decisions) {
+  <div class="banner booked">
+    <Icon name={icons.calendar_check}/>
+    <div>
+      <h2>"Booked for {run.long_label()}"</h2>
+      <p>"Everyone has agreed, and nobody avoids these days."</p>
+    </div>
+    if decide.is_allowed {
+      if run.first <= job.today {
+        <button on.click={await decide.finish()}>"Mark as done"</button>
+      }
+      <button on.click={await decide.release()}>"Release the dates"</button>
+    }
+  </div>
+}
+
+pub view StatusBadge(status: Status) {
+  <span class="badge" class.success={status is :booked(_)}>{status.label()}</span>
+}
