@@ -1,7 +1,11 @@
 // How far a job has got.
 import ./period { Period }
 
-pub data Booking { run: Period }
+pub type Cause = answer_changed | dates_added
+pub data Objection { neighbor_id: Text, cause: Cause }
+
+// A booking is contested for as long as it has any objections.
+pub data Booking { run: Period, objections: List<Objection> = [] }
 
 pub type Status = planning | booked(Booking) | done(Period) | canceled
 
@@ -12,9 +16,14 @@ pub fn Status.booked_run(self) -> Period? {
   if self is :booked(booking) { booking.run } else { none }
 }
 
+pub fn Status.is_contested(self) -> Bool {
+  self is :booked(booking) and not booking.objections.is_empty()
+}
+
 pub fn Status.label(self) -> Str {
   match self {
     :planning => "Finding dates"
+    :booked(_) if @is_contested() => "Contested"
     :booked(_) => "Booked"
     :done(_) => "Done"
     :canceled => "Canceled"

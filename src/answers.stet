@@ -39,7 +39,11 @@ export mutation record(
   said = describe(db, neighbor_id, answer)
   history.record(edit db, edit tx, job_id, "{name}: {said}")
   history.record(edit db, edit tx, neighbor_id, "{job.plan.title}: {said}")
-  job.set_answer(neighbor_id, answer)
+  job.change_answer(neighbor_id, answer)
+  if job.status.is_contested() {
+    history.record(edit db, edit tx, job_id, "Booking contested: {name}’s answer has changed.")
+  }
+
   db.jobs.put(job_id, job)
   answer
 }

@@ -31,6 +31,22 @@ export mutation book(
   decide(edit db, edit tx, job, :booked(Booking { run }), "{verb} {run.long_label()}.")
 }
 
+// Takes the contested mark off a booking that's clear again, even if the work has begun.
+export mutation keep(staff: Staff, edit db: State, edit tx: Tx, seen: Seen<Standing>) {
+  job = job_to_decide(db, staff, tx.role, seen)
+  run = booked_run(job)
+  if not job.status.is_contested() { return }
+
+  check_clear(db, staff, job, run)
+  decide(
+    edit db,
+    edit tx,
+    job,
+    :booked(Booking { run }),
+    "Kept {run.label()}. No longer contested.",
+  )
+}
+
 export mutation release(staff: Staff, edit db: State, edit tx: Tx, seen: Seen<Standing>) {
   job = job_to_decide(db, staff, tx.role, seen)
   decide(edit db, edit tx, job, :planning, "Released {booked_run(job).label()}.")

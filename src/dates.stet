@@ -6,6 +6,7 @@ import server/backend { Now, ServerZone, Staff, Tx }
 import ../share/period { Day, Period }
 import ./access
 import ./avoided { Avoided, Repeat }
+import ./contests
 import ./forest_time
 import ./history
 import ./state { Line, State }
@@ -84,9 +85,7 @@ export mutation add(
     fail calls.invalid("Those dates have already passed.", field: "first")
   }
 
-  var all = db.avoided_by(neighbor_id)
-  all.push(added)
-  db.avoided.put(neighbor_id, all)
+  contests.add_avoided(edit db, edit tx, staff, neighbor_id, added)
   history.record(edit db, edit tx, neighbor_id, "Dates to avoid added: {describe(added, today)}")
 }
 

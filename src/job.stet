@@ -1,6 +1,6 @@
 // A job as it's saved, and the ways in which it can change.
 import ../share/stance { Stance }
-import ../share/status { Status }
+import ../share/status { Objection, Status }
 import ../share/terms { Terms }
 import ./avoided { Avoided }
 import ./runs { Party }
@@ -40,8 +40,21 @@ pub fn Job.party(self, neighbor_id: Str, avoided: [Avoided]) -> Party {
   }
 }
 
-pub fn Job.set_answer(edit self, neighbor_id: Str, take answer: Answer) {
+// Does nothing unless the job is booked.
+pub fn Job.contest(edit self, objection: Objection) {
+  claim @status.booked_run() == (old @status).booked_run()
+  claim @status.is_contested() == (old @status is :booked(_))
+
+  if edit @status is :booked(booking) and not booking.objections.has(objection) {
+    booking.objections.push(objection)
+  }
+}
+
+pub fn Job.change_answer(edit self, neighbor_id: Str, answer: Answer) {
+  claim @answer_of(neighbor_id) == answer
+
   @answers[neighbor_id] = answer
+  @contest(Objection { neighbor_id, cause: :answer_changed })
 }
 
 pub fn Job.set_plan(edit self, take plan: Plan) {

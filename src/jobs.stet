@@ -6,6 +6,7 @@ import ../share/status { Status }
 import ./access
 import ./dates { ListedDates }
 import ./forest_time
+import ./good_days { Objector }
 import ./job { Answer, Job, Plan }
 import ./state { Contact, State }
 
@@ -27,11 +28,13 @@ pub fn standing(job: Job) -> Standing {
   Standing { id: job.id, plan: job.plan, status: job.status, answers }
 }
 
+// `objectors` are those who are in the way of the booked run as things stand.
 pub data JobPage {
   id: Text,
   plan: Plan,
   status: Status,
   affected: List<Affected>,
+  objectors: List<Objector>,
   standing: Standing,
   today: Date,
 }
@@ -42,6 +45,7 @@ export query one(staff: Staff, db: State, zone: ServerZone, now: Now, id: Text) 
     id,
     plan: job.plan,
     status: job.status,
+    objectors: job.status.booked_run().map(run => good_days.objectors(db, staff, job, run)) else [],
     standing: standing(job),
     today: Date.from_day_number(today),
     affected: job.plan.neighbor_ids.map(

@@ -7,6 +7,7 @@ import server/store
 import ../share/period { Period }
 import ./avoided { Avoided }
 import ./job { Job }
+import ./job_rules
 import ./roles { Role }
 import ./runs { Party }
 
@@ -60,6 +61,12 @@ pub fn State.is_clear(self, job: Job, run: Period) -> Bool {
   runs.judge(@parties(job), run) is :clear
 }
 
+// A job is sound unless it has a booking that isn't clear and isn't marked as contested.
+pub fn State.is_sound(self, job: Job) -> Bool {
+  run = job.status.booked_run() else return true
+  job.status.is_contested() or @is_clear(job, run)
+}
+
 pub const database = saved_state.Database<State>.new()
 
 // Users sign in with an email address that they've shown is theirs. Their session is in a cookie.
@@ -76,7 +83,8 @@ pub State is saved_state.Stored {
   keeps_jobs = true
   staff_role = Role.liaison.rank()  // The lowest rank for an export that takes `Staff`.
 
-  // This runs after every change. If a rule is broken, nothing is saved.
+  // These run after every change, and if one is broken, nothing is saved. Each `proved require` has
+  // the prover show that no mutation can break its rule, including any that's added later.
   fn rules(before: State, after: State, edit tx: saved_state.Tx) {
     State { names, neighbors, avoided, jobs, history } = after
     is_manager = tx.role >= Role.manager.rank()
@@ -85,46 +93,33 @@ pub State is saved_state.Stored {
     only_own_name = names.all_changes(before.names, (user_id, _, _) => user_id == tx.user_id)
     tx.guard_rule("only a manager can set someone else's name", is_manager or only_own_name)
 
-    book_is_untouched = neighbors.all_changes(before.neighbors, (_, _, _) => false)
+    is_untouched = neighbors.all_changes(before.neighbors, (_, _, _) => false)
       and avoided.all_changes(before.avoided, (_, _, _) => false)
       and jobs.all_changes(before.jobs, (_, _, _) => false)
       and history.all_changes(before.history, (_, _, _) => false)
-    kept_book = tx.keeps_rule("only the office keeps the book", is_in_office or book_is_untouched)
+    kept_book = tx.keeps_rule("only the office keeps the book", is_in_office or is_untouched)
     proved require kept_book
 
-    plans_are_untouched = jobs.all_changes(before.jobs, (_, was, now) => was?.plan == now?.plan)
-    kept_plans =
-      tx.keeps_rule("only a manager sets up or changes a job", is_manager or plans_are_untouched)
-    proved require kept_plans
+    is_liaison_work =
+      jobs.all_changes(before.jobs, (_, was, now) => job_rules.liaison_may(was, now))
+    kept_roles = tx.keeps_rule("only a manager plans or books", is_manager or is_liaison_work)
+    proved require kept_roles
 
-    consent_is_fresh = jobs.all_changes(before.jobs, (_, was, now) => {
-      (some(earlier), some(later)) = (was, now) else return true
-      not later.plan.terms.asks_more_than(earlier.plan.terms)
-        or later.answers.all((_, answer) => answer.stance is not :agreed)
-    })
+    changes_are_marked =
+      jobs.all_changes(before.jobs, (_, was, now) => job_rules.is_marked(was, now))
+    kept_marks = tx.keeps_rule("a changed answer contests the booking", changes_are_marked)
+    proved require kept_marks
 
-    kept_consent =
-      tx.keeps_rule("no yes is carried over to a job that asks for more", consent_is_fresh)
+    is_fresh = jobs.all_changes(before.jobs, (_, was, now) => job_rules.consent_is_fresh(was, now))
+    kept_consent = tx.keeps_rule("no yes is carried over to a job that asks for more", is_fresh)
     proved require kept_consent
-
-    bookings_are_untouched =
-      jobs.all_changes(before.jobs, (_, was, now) => was?.status == now?.status)
-    kept_bookings =
-      tx.keeps_rule("only a manager books a job", is_manager or bookings_are_untouched)
-    proved require kept_bookings
 
     bookings_fit = jobs.all_new_values(
       before.jobs,
       job => (job.status.booked_run(), job.plan.terms),
-      ((booked, terms)) => if booked is some(run) {
-        terms.run_from(run.start()) == run
-      } else {
-        true
-      },
+      ((booked, terms)) => job_rules.fits(booked, terms),
     )
-
-    kept_fit =
-      tx.keeps_rule("a booking is as long as its job, and within its possible dates", bookings_fit)
+    kept_fit = tx.keeps_rule("a booking fits its job's length and dates", bookings_fit)
     proved require kept_fit
 
     done_is_final = jobs.all_old_rows(before.jobs, job => job.status is not :done(_))
@@ -134,5 +129,20 @@ pub State is saved_state.Stored {
     history_is_fixed = history.all_old_rows(before.history, _ => false)
     kept_history = tx.keeps_rule("a history is only ever added to", history_is_fixed)
     proved require kept_history
+  }
+
+  // A booking can stop being clear through its job, or through any neighbor's dates to avoid.
+  fn invariants(before: State, after: State, edit checks: saved_state.Checks) {
+    jobs_are_sound = after.jobs.all_changes(before.jobs, (_, _, now) => {
+      if now is some(job) { after.is_sound(job) } else { true }
+    })
+
+    checks.guard_rule("a booking that isn't contested is clear", jobs_are_sound)
+
+    dates_are_untouched = after.avoided.all_changes(before.avoided, (_, _, _) => false)
+    checks.guard_rule(
+      "dates to avoid contest the bookings that they fall on",
+      dates_are_untouched or after.jobs.all().values().all(job => after.is_sound(job)),
+    )
   }
 }

@@ -1,7 +1,7 @@
 // These tests break each rule on purpose. The mutations never do, so nothing else would notice if
 // a rule were weakened or removed.
 import ../share/period { days }
-import ../share/status { Booking }
+import ../share/status { Booking, Objection }
 import ./avoided { avoiding }
 import ./job { Answer, Plan }
 import ./planning { thinning }
@@ -93,4 +93,32 @@ test "a finished job never changes" {
   done = Job { ..sample_job(), status: :done(days("04-05", "04-07")) }
   expect not is_allowed(:manager, job: done, db => db.jobs.put("thinning", sample_job()))
   expect not is_allowed(:manager, job: done, db => db.jobs.remove("thinning"))
+}
+
+fn contested(take job: Job) -> Job {
+  job.contest(Objection { neighbor_id: "morag", cause: :answer_changed })
+  job
+}
+
+test "a liaison can contest a booking, but can't move it or take the mark off" {
+  (firm, moved) = (booked("04-05", "04-07"), booked("04-06", "04-08"))
+  expect is_allowed(:liaison, job: firm, db => db.jobs.put("thinning", contested(firm)))
+  expect not is_allowed(:liaison, job: firm, db => db.jobs.put("thinning", contested(moved)))
+  expect not is_allowed(:liaison, job: contested(firm), db => db.jobs.put("thinning", firm))
+  expect is_allowed(:manager, job: contested(firm), db => db.jobs.put("thinning", firm))
+}
+
+test "an answer that changes after booking marks the booking as contested" {
+  firm = booked("04-05", "04-07")
+  var changed = copy firm
+  changed.answers["morag"] = Answer { stance: :agreed, conditions: "Not before ten" }
+  expect not is_allowed(:manager, job: firm, db => db.jobs.put("thinning", changed))
+  expect is_allowed(:liaison, job: firm, db => db.jobs.put("thinning", contested(changed)))
+}
+
+test "a booking that isn't contested is clear" {
+  (firm, lambing) = (booked("04-05", "04-07"), avoiding("04-07", "04-20"))
+  expect not is_allowed(:manager, db => db.jobs.put("thinning", Job { ..firm, answers: Map() }))
+  expect not is_allowed(:manager, job: firm, db => db.avoided.put("morag", [lambing]))
+  expect is_allowed(:liaison, job: contested(firm), db => db.avoided.put("morag", [lambing]))
 }

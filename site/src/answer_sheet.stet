@@ -76,6 +76,9 @@ view AnswerForm(job: JobPage, neighbor: Affected, on.close) {
         }
       </fieldset>
     }
+    if job.status is :booked(_) {
+      <p class="alert warning">"Changing this answer marks the booking as contested."</p>
+    }
     <footer><button class="primary">"Save answer"</button></footer>
   </form>
 }

@@ -11,3 +11,4 @@
 .banner > div { flex: 1 1 14rem }
 .banner > :global(svg) { width: 1.75rem; height: 1.75rem; align-self: start; color: var(--tone) }
 .booked { --tone: var(--good); background: var(--good-soft) }
+.contested { --tone: var(--avoided); background: var(--avoided-soft) }

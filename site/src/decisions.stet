@@ -1,12 +1,13 @@
 // What the manager can decide about a job, and the banner that shows what has been decided.
 import calls
 import icons { Icon }
+import locale
 import time { Date }
 import widgets/dialog
-import ../../share/period { Period }
-import ../../share/status { Status }
+import ../../share/status { Booking, Status }
 import ../../src/booking
 import ../../src/jobs { JobPage }
+import ./choice_bar { Objections }
 
 // One of these serves a whole screen, so that each button knows if the job has changed under it.
 pub helper decisions(job: JobPage, is_manager: Bool) {
@@ -14,6 +15,7 @@ pub helper decisions(job: JobPage, is_manager: Bool) {
   live decision = calls.deciding_on(job.standing)
 
   pub fn book(start: Date) { await Server.booking.book(@decision.seen, start) }
+  pub fn keep() { await Server.booking.keep(@decision.seen) }
   pub fn reopen() { await Server.booking.reopen(@decision.seen) }
 
   pub fn release() {
@@ -47,7 +49,7 @@ pub helper decisions(job: JobPage, is_manager: Bool) {
 pub view StatusBanner(job: JobPage, decide: decisions) {
   match job.status {
     :planning => {}
-    :booked(booking) => <BookedBanner job={job} run={booking.run} decide={decide}/>
+    :booked(booking) => <BookedBanner job={job} booking={booking} decide={decide}/>
     :done(run) => {
       <div class="banner">
         <Icon name={icons.check}/><div><h2>"Done"</h2><p>{run.long_label()}</p></div>
@@ -63,15 +65,37 @@ pub view StatusBanner(job: JobPage, decide: decisions) {
   }
 }
 
-view BookedBanner(job: JobPage, run: Period, decide: decisions) {
-  <div class="banner booked">
-    <Icon name={icons.calendar_check}/>
-    <div>
-      <h2>"Booked for {run.long_label()}"</h2>
-      <p>"Everyone has agreed, and nobody avoids these days."</p>
-    </div>
+view BookedBanner(job: JobPage, booking: Booking, decide: decisions) {
+  live is_contested = job.status.is_contested()
+
+  <div
+    class="banner"
+    class.booked={not @is_contested}
+    class.contested={@is_contested}
+    role="status"
+  >
+    if @is_contested {
+      <Icon name={icons.triangle_alert}/>
+      <div>
+        <h2>"Contested: {booking.run.long_label()}"</h2>
+        <p>"Since it was booked, {locale.list(changes(job, booking))}."</p>
+        if job.objectors.is_empty() {
+          <p>"These days are clear as things stand, so the manager can keep them."</p>
+        }
+        <Objections objectors={job.objectors}/>
+      </div>
+    } else {
+      <Icon name={icons.calendar_check}/>
+      <div>
+        <h2>"Booked for {booking.run.long_label()}"</h2>
+        <p>"Everyone has agreed, and nobody avoids these days."</p>
+      </div>
+    }
     if decide.is_allowed {
-      if run.first <= job.today {
+      if @is_contested and job.objectors.is_empty() {
+        <button class="primary" on.click={await decide.keep()}>"Keep these dates"</button>
+      }
+      if booking.run.first <= job.today {
         <button on.click={await decide.finish()}>"Mark as done"</button>
       }
       <button on.click={await decide.release()}>"Release the dates"</button>
@@ -79,6 +103,24 @@ view BookedBanner(job: JobPage, run: Period, decide: decisions) {
   </div>
 }
 
+fn changes(job: JobPage, booking: Booking) -> List<Text> {
+  booking.objections.filter_map(objection => {
+    name = (try job.affected.first_where(it => it.id == objection.neighbor_id)).contact.name
+    match objection.cause {
+      :answer_changed => some("{name}’s answer has changed")
+      :dates_added => some("{name} has added dates to avoid")
+    }
+  })
+}
+
 pub view StatusBadge(status: Status) {
-  <span class="badge" class.success={status is :booked(_)}>{status.label()}</span>
+  live tone: Literal = if status.is_contested() {
+    "danger"
+  } else if status is :booked(_) {
+    "success"
+  } else {
+    "muted"
+  }
+
+  <span class="badge {@tone}">{status.label()}</span>
 }

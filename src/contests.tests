@@ -1,0 +1,161 @@
+import tasks
+import test_tabs { css }
+import server/scenarios { TestClient, becomes_true, kill, start }
+import ../share/period { days, on }
+import ../share/stance { Stance }
+import ./answers { Answer, Forest, answer_on, answering, say }
+import ./booking { as_seen, book_from, status_of }
+import ./dates { NewDates, avoid }
+import ./good_days { lambing_forest }
+import ./jobs
+import ./main { play }
+import ./neighbors { add_neighbor }
+import ./planning { change_plan, thinning }
+
+// The job is booked for April 13 to 15.
+pub fn booked_forest() -> Forest {
+  forest = lambing_forest()
+  book_from(forest.manager, forest.job, "04-13")
+  forest
+}
+
+fn is_contested(office: TestClient, job_id: Str) -> Bool {
+  status_of(office, job_id).is_contested()
+}
+
+test "any change to an answer contests the booking, and saving it as it was doesn't"
+    with scenarios {
+  play(() => {
+    Forest { lena, tom, job, .. } = booked_forest()
+    say(lena, job, tom, :agreed)
+    expect not is_contested(lena, job)
+
+    (stance, conditions) =
+      each((Stance.declined, ""), (Stance.thinking, ""), (Stance.agreed, "Not before ten"))
+    say(lena, job, tom, stance, conditions)
+    expect is_contested(lena, job) and status_of(lena, job).booked_run() == days("04-13", "04-15")
+  })
+}
+
+test "a booking stays contested when the neighbor comes round, until the manager keeps it"
+    with scenarios, test_tabs {
+  play(() => {
+    Forest { manager, lena, tom, job, .. } = booked_forest()
+    tab = manager.open_tab("/jobs/{job}")
+    say(lena, job, tom, :declined)
+    expect becomes_true(3s, () => tab.is_visible("Contested: Tue, Apr 13 – Thu, Apr 15, 2027"))
+    expect tab.texts(css(".banner p"))
+      == ["Since it was booked, Tom’s answer has changed.", "Tom said no."]
+    expect not tab.is_visible("Keep these dates")
+    expect manager.send(Server.booking.keep(as_seen(manager, job))) fails e
+      and e.message == "That run isn't clear. Tom said no."
+
+    say(lena, job, tom, :agreed)
+    expect lena.send(Server.booking.keep(as_seen(lena, job))) fails e and e.kind is :forbidden
+    kill()
+    start([])
+    expect is_contested(lena, job)
+    tab.reload()
+    tab.click("Keep these dates")
+    expect tab.is_visible("Booked for Tue, Apr 13 – Thu, Apr 15, 2027")
+  })
+}
+
+test "new dates contest just the bookings that they fall on" with scenarios {
+  play(() => {
+    Forest { manager, lena, morag, tom, job } = booked_forest()
+    other = manager.send(Server.planning.create(thinning([morag])))
+    say(lena, other, morag, :agreed)
+    book_from(manager, other, "04-15")
+
+    avoid(lena, add_neighbor(lena, "Someone else"), "04-01", "04-30")
+    avoid(lena, tom, "04-12", "04-12")
+    avoid(lena, tom, "04-16", "04-17")
+    expect not is_contested(lena, job) and not is_contested(lena, other)
+
+    lena.send(Server.dates.add(morag, NewDates { first: on("04-15"), only_for: other }))
+    expect not is_contested(lena, job) and is_contested(lena, other)
+
+    book_from(manager, other, "04-20")
+    avoid(lena, morag, "03-04", "03-04", "Market day", :weekly)
+    expect is_contested(lena, job) and is_contested(lena, other)
+    expect lena.send(Server.history.entries(job))[0].text
+      == "Booking contested: Morag now avoids Market day."
+  })
+}
+
+test "taking back an exception contests a booking that rested on it" with scenarios, test_tabs {
+  play(() => {
+    Forest { manager, lena, morag, job, .. } = lambing_forest()
+    exceptions = lena.send(Server.jobs.one(job)).affected[0].clashing_ids
+    _ = lena.send(answering(lena, job, morag, Answer { stance: :agreed, exceptions }))
+    book_from(manager, job, "04-02")
+
+    tab = lena.open_tab("/jobs/{job}?ask={morag}")
+    expect tab.has_text(css("dialog"), "Changing this answer marks the booking as contested.")
+    tab.click("Lambing (Apr 1–10, every year)")
+    tab.click("Save answer")
+    expect tab.texts(css(".banner p"))
+      == ["Since it was booked, Morag’s answer has changed.", "Morag avoids Lambing."]
+  })
+}
+
+test "rewording a job, or removing the dates, leaves it contested" with scenarios {
+  play(() => {
+    Forest { manager, lena, tom, job, .. } = booked_forest()
+    avoid(lena, tom, "04-14", "04-14", "Vet")
+    vet = lena.send(Server.dates.diary(tom)).listed.first_where(it => it.reason == "Vet") else never
+    lena.send(Server.dates.remove(tom, vet.id))
+    change_plan(manager, job, plan => plan.title = "Larch thinning")
+    expect is_contested(lena, job)
+  })
+}
+
+test "if an objection races with a booking, the job is left unbooked or contested" with scenarios {
+  play(() => {
+    Forest { manager, lena, tom, job, .. } = lambing_forest()
+    booking = Server.booking.book(as_seen(manager, job), on("04-13"))
+    refusal = answering(lena, job, tom, Answer { stance: :declined })
+    new_dates = Server.dates.add(tom, NewDates { first: on("04-15") })
+    (is_refusal, booker) = (each(true, false), each(0, 1))
+    simulate(only: [], () => {
+      statuses = tasks.map_index(2, i => {
+        if i == booker { return manager.post_call(booking).status() }
+        if is_refusal {
+          lena.post_call(refusal).status()
+        } else {
+          lena.post_call(new_dates).status()
+        }
+      })
+
+      expect statuses[1 - booker] < 300
+      expect if statuses[booker] < 300 {
+        is_contested(lena, job)
+      } else {
+        status_of(lena, job) is :planning
+      }
+    })
+  })
+}
+
+test "a no is never saved without its mark, even if the server crashes or its disk fails"
+    with scenarios {
+  play(() => {
+    Forest { lena, tom, job, .. } = booked_forest()
+    refusal = answering(lena, job, tom, Answer { stance: :declined })
+    _ = simulate(() => lena.post_call(refusal))
+    expect is_contested(lena, job) == (answer_on(lena, job, tom).stance is :declined)
+  })
+}
+
+test "a booking is made once, whatever the network does" with scenarios, test_tabs {
+  play(() => {
+    Forest { manager, job, .. } = lambing_forest()
+    tab = manager.open_tab("/jobs/{job}?start=2027-04-13")
+    tab.set_network(each(:lost_request(1), :lost_reply(1), :repeat(5s)))
+    tab.click("Book these days")
+    scenarios.wait(45s)
+    expect tab.texts(css(".history p")).count(line => line.contains("Apr 13")) == 1
+    expect tab.is_visible("Booked for Tue, Apr 13 – Thu, Apr 15, 2027")
+  })
+}
