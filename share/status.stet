@@ -16,6 +16,11 @@ pub fn Status.booked_run(self) -> Period? {
   if self is :booked(booking) { booking.run } else { none }
 }
 
+// The same, or the days on which it was done.
+pub fn Status.days(self) -> Period? {
+  if self is :done(run) { run } else { @booked_run() }
+}
+
 pub fn Status.is_contested(self) -> Bool {
   self is :booked(booking) and not booking.objections.is_empty()
 }

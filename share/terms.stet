@@ -60,6 +60,15 @@ pub fn Terms.run_from(self, start: Day) -> Period? {
   Period.between(start, end)
 }
 
+pub fn Terms.has_room_from(self, today: Day) -> Bool {
+  span = @span()
+  for start in max(today, span.start())..=span.end() {
+    if @run_from(start) is not none { return true }
+  }
+
+  false
+}
+
 // Whether someone who agreed to the `earlier` terms has to be asked again.
 pub fn Terms.asks_more_than(self, earlier: Terms) -> Bool {
   claim result

@@ -85,10 +85,7 @@ fn check_terms(terms: Terms, today: Day) {
     )
   }
 
-  for start in max(today, span.start())..=span.end() {
-    if terms.run_from(start) is not none { return }
-  }
-
+  if terms.has_room_from(today) { return }
   fail calls.invalid(
     "The possible dates from today on have no room for {terms.length.with_noun("day", "days")} of work."
   )

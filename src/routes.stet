@@ -11,6 +11,7 @@ import ./good_days
 import ./history
 import ./jobs
 import ./neighbors
+import ./overview
 import ./people
 import ./planning
 import ./reset
@@ -34,6 +35,7 @@ pub fn add(edit router: backend.Router) {
   history.add_routes(edit router)
   jobs.add_routes(edit router)
   neighbors.add_routes(edit router)
+  overview.add_routes(edit router)
   people.add_routes(edit router)
   planning.add_routes(edit router)
   reset.add_routes(edit router)

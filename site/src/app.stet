@@ -6,6 +6,7 @@ import ./layout { Layout }
 import ./account_screen
 import ./home_screen
 import ./job_screen
+import ./jobs_screen
 import ./neighbor_screen
 import ./neighbors_screen
 import ./people_screen

@@ -6,6 +6,7 @@ import widgets/dialog
 import widgets/toasts
 import widgets/tooltips
 import ../../src/account
+import ../../src/overview
 import ./sign_in { SignInAgain }
 
 // Goes around every screen.
@@ -37,6 +38,9 @@ pub view Shell(children: view()) in Layout {
       <a class="brand" href="/"><Icon name={icons.trees}/>"Good Days"</a>
       <nav aria-label="Main">
         if @me.is_in_office {
+          <a href="/jobs" aria-current={current("jobs")}>
+            <Icon name={icons.axe}/>"Jobs" <ContestedCount/>
+          </a>
           <a href="/neighbors" aria-current={current("neighbors")}>
             <Icon name={icons.book_user}/>"Neighbors"
           </a>
@@ -52,6 +56,14 @@ pub view Shell(children: view()) in Layout {
     </header>
     <main class="flow">children()</main>
   </div>
+}
+
+view ContestedCount() {
+  live count = Server.overview.contested_count()
+
+  if @count is some(count) and count > 0 {
+    <span class="badge danger count">"{count}" <span class="sr-only">" contested"</span></span>
+  }
 }
 
 fn current(section: Str) -> Literal? {

@@ -28,7 +28,7 @@ view NewJobScreen() at "/jobs/new" in Shell {
     <h1>"New job"</h1>
     <PlanFields plan={edit @draft} choices={@choices}/>
     <footer>
-      <button type="button" on.click={router.push("/")}>"Cancel"</button>
+      <button type="button" on.click={router.push("/jobs")}>"Cancel"</button>
       <button class="primary">"Set up the job"</button>
     </footer>
   </form>
