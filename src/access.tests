@@ -50,7 +50,7 @@ const closed_to_crew = """
 
 const closed_to_liaisons = """
   /_calls/* except /_calls/account/* /_calls/reset/* /_calls/session /_calls/sign_out
-  /_calls/answers/* /_calls/chart/* /_calls/dates/* /_calls/good_days/* /_calls/jobs/* /_calls/history/* /_calls/neighbors/* /_calls/overview/*
+  /_calls/answers/* /_calls/asking/* /_calls/chart/* /_calls/dates/* /_calls/good_days/* /_calls/jobs/* /_calls/history/* /_calls/neighbors/* /_calls/overview/*
   """
 
 // This is called for each of two users, on one server.
@@ -63,7 +63,7 @@ fn set_up_users(name: Str) -> Customer {
     people: [copy crew],
     staff: [copy manager, copy liaison],
     staff_only: [
-      "/_calls/people/*", "/_calls/booking/*", "/_calls/chart/*", "/_calls/dates/*",
+      "/_calls/people/*", "/_calls/asking/*", "/_calls/booking/*", "/_calls/chart/*", "/_calls/dates/*",
       "/_calls/answers/*", "/_calls/good_days/*", "/_calls/history/*", "/_calls/jobs/*",
       "/_calls/planning/*", "/_calls/neighbors/*", "/_calls/overview/*",
     ],

@@ -11,8 +11,12 @@ pub type NoteText = Text
 
 pub data Entry { key id: Text, at: Moment, author: Text, text: Text, is_note: Bool }
 
-// The subject is a neighbor or a job. The newest entry comes first.
+// The subject is a neighbor or a job.
 export query entries(staff: Staff, db: State, subject_id: Text) -> List<Entry> {
+  newest_first(db, staff, subject_id)
+}
+
+pub fn newest_first(db: State, staff: Staff, subject_id: Str) -> List<Entry> {
   db.history.all().under(subject_id).reversed().map(row => {
     stored = row.value()
     event = access.open(staff, stored)

@@ -4,6 +4,7 @@ import server/http
 import ./account
 import ./account_mail
 import ./answers
+import ./asking
 import ./booking
 import ./chart
 import ./dates
@@ -28,6 +29,7 @@ pub fn config() -> http.Config {
 pub fn add(edit router: backend.Router) {
   account.add_routes(edit router)
   answers.add_routes(edit router)
+  asking.add_routes(edit router)
   booking.add_routes(edit router)
   chart.add_routes(edit router)
   dates.add_routes(edit router)

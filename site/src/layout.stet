@@ -41,6 +41,7 @@ pub view Shell(children: view()) in Layout {
           <a href="/jobs" aria-current={current("jobs")}>
             <Icon name={icons.axe}/>"Jobs" <ContestedCount/>
           </a>
+          <a href="/ask" aria-current={current("ask")}><Icon name={icons.phone}/>"Who to ask"</a>
           <a href="/neighbors" aria-current={current("neighbors")}>
             <Icon name={icons.book_user}/>"Neighbors"
           </a>
