@@ -1,8 +1,9 @@
 // Who may see and do what. An export that takes `Staff` is closed to the crew, and the functions
 // here decide the rest.
 import calls
-import server/backend { Staff }
+import server/backend { Staff, User }
 import server/private_rows { Private }
+import ./calendar { Firmness, Work }
 import ./job { Job }
 import ./roles { Role }
 import ./state { Neighbor, State }
@@ -50,4 +51,20 @@ pub fn check_open(job: Job) {
   if not job.status.is_open() {
     fail calls.invalid("This job is {job.status.label().lower_ascii()}, so it can't be changed.")
   }
+}
+
+// All that the crew may know about the jobs.
+pub fn booked_work(db: State, _: User) -> List<Work> {
+  db.jobs.all().values().filter_map(job => {
+    run = try job.status.days()
+    firmness: Firmness = if job.status is :done(_) {
+      :done
+    } else if job.status.is_contested() {
+      :contested
+    } else {
+      :booked
+    }
+
+    Work { id: job.id, title: job.plan.title, what: job.plan.terms.work(), run, firmness }
+  })
 }

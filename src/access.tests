@@ -1,11 +1,19 @@
 import server/access_test { Customer }
-import server/scenarios { anonymous }
+import server/scenarios { TestClient, anonymous }
 import server/two_worlds
 import ./account { joined, signed_in }
+import ../share/period { on }
+import ./answers { Answer, Forest, answering, say }
+import ./booking { book_from }
+import ./contests { booked_forest }
+import ./dates { NewDates }
 import ./main { play }
+import ./neighbors { add_neighbor }
 import ./people { invited }
+import ./planning { change_plan, thinning }
 import ./state { Contact }
 import ./neighbors
+import ./good_days
 
 // This fails if someone can use what's only for a higher role. It finds each export by itself.
 test "each route keeps users apart" with scenarios {
@@ -13,6 +21,7 @@ test "each route keeps users apart" with scenarios {
   access_test.run(play, set_up_users, [
     :shared("/_calls/account/join"),
     :shared("/_calls/reset/*"),
+    :shared("/_calls/calendar/*"),
   ])
 }
 
@@ -43,14 +52,30 @@ test "the crew can't tell who is in the book" with scenarios {
   })
 }
 
+test "the crew can't tell which neighbor contests a booking, or why" with scenarios {
+  set_time_limit(5m)
+  two_worlds.run(play, worlds => {
+    (Forest { lena, morag, tom, job, .. }, (crew, _)) = (booked_forest(), invited("cy", :crew))
+    refusal = answering(lena, job, tom, Answer { stance: :declined, conditions: "Never again" })
+    new_dates = Server.dates.add(morag, NewDates { first: on("04-14"), reason: "Hospital" })
+    _ = worlds.secretly_either(
+      owner: lena,
+      outsiders: [crew, anonymous()],
+      () => lena.post_call(refusal),
+      () => lena.post_call(new_dates),
+    )
+  })
+}
+
 // What a role may use comes after `except`, so that a route that's added later is refused too.
 const closed_to_crew = """
   /_calls/* except /_calls/account/* /_calls/reset/* /_calls/session /_calls/sign_out
+  /_calls/calendar/*
   """
 
 const closed_to_liaisons = """
   /_calls/* except /_calls/account/* /_calls/reset/* /_calls/session /_calls/sign_out
-  /_calls/answers/* /_calls/asking/* /_calls/chart/* /_calls/dates/* /_calls/good_days/* /_calls/jobs/* /_calls/history/* /_calls/neighbors/* /_calls/overview/*
+  /_calls/answers/* /_calls/asking/* /_calls/calendar/* /_calls/chart/* /_calls/dates/* /_calls/good_days/* /_calls/jobs/* /_calls/history/* /_calls/neighbors/* /_calls/overview/*
   """
 
 // This is called for each of two users, on one server.
@@ -59,13 +84,14 @@ fn set_up_users(name: Str) -> Customer {
   expect signed_out.post("/_calls/sign_out", "").status() == 204
   (liaison, _) = invited("liaison-{name}", :liaison)
   (leaver, leaver_id) = invited("left-{name}", :liaison)
+  set_up_job(manager, name)
   Customer {
     people: [copy crew],
     staff: [copy manager, copy liaison],
     staff_only: [
-      "/_calls/people/*", "/_calls/asking/*", "/_calls/booking/*", "/_calls/chart/*", "/_calls/dates/*",
-      "/_calls/answers/*", "/_calls/good_days/*", "/_calls/history/*", "/_calls/jobs/*",
-      "/_calls/planning/*", "/_calls/neighbors/*", "/_calls/overview/*",
+      "/_calls/people/*", "/_calls/asking/*", "/_calls/booking/*", "/_calls/chart/*",
+      "/_calls/dates/*", "/_calls/answers/*", "/_calls/good_days/*", "/_calls/history/*",
+      "/_calls/jobs/*", "/_calls/planning/*", "/_calls/neighbors/*", "/_calls/overview/*",
     ],
     refused: [
       (signed_out, "/_calls/account/me"),
@@ -74,4 +100,14 @@ fn set_up_users(name: Str) -> Customer {
     ],
     leavers: [(leaver, manager.new_call(Server.people.set_disabled(leaver_id, true)))],
   }
+}
+
+// The test can't make up a valid plan, so this gives it some requests to copy.
+fn set_up_job(manager: TestClient, name: Str) {
+  neighbor = add_neighbor(manager, "Neighbor {name}")
+  job = manager.send(Server.planning.create(thinning([neighbor])))
+  change_plan(manager, job, plan => plan.title = "Thinning {name}")
+  say(manager, job, neighbor, :agreed)
+  _ = manager.send(Server.good_days.choice(job, on("04-13")))
+  book_from(manager, job, "04-13")
 }

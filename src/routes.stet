@@ -6,6 +6,7 @@ import ./account_mail
 import ./answers
 import ./asking
 import ./booking
+import ./calendar
 import ./chart
 import ./dates
 import ./good_days
@@ -31,6 +32,7 @@ pub fn add(edit router: backend.Router) {
   answers.add_routes(edit router)
   asking.add_routes(edit router)
   booking.add_routes(edit router)
+  calendar.add_routes(edit router)
   chart.add_routes(edit router)
   dates.add_routes(edit router)
   good_days.add_routes(edit router)

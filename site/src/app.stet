@@ -5,6 +5,7 @@ import site
 import ./layout { Layout }
 import ./account_screen
 import ./asking_screen
+import ./calendar_screen
 import ./home_screen
 import ./job_screen
 import ./jobs_screen

@@ -34,7 +34,9 @@ view AskingScreen() at "/ask" in Shell {
       <CallCard call={call} on.ask={@open = Conversation { job_id: value, neighbor_id: call.id }}/>
     }
   </ul>
-  if @open is some(open) { <ConversationSheet about={open} on.close={@open = none}/> }
+  if @open is some(open) {
+    <ConversationSheet about={open} on.close={@open = none}/>
+  }
 }
 
 view CallCard(call: Call, on.ask: Text) {
@@ -74,14 +76,17 @@ view QuestionRow(name: Str, question: Question, on.ask) {
       :holds_up_job => <span class="badge warning">"One away"</span>
       :has_not_answered => <StanceBadge stance={question.stance}/>
     }
-    <button class="small" aria-label="Ask {name} about {question.title}" on.click={on.ask()}>"Record"</button>
+    <button class="small" aria-label="Ask {name} about {question.title}" on.click={on.ask()}>
+      "Record"
+    </button>
   </li>
 }
 
 view ConversationSheet(about: Conversation, on.close) {
   live job = Server.jobs.one(about.job_id)
 
-  if @job is some(job) and job.affected.first_where(it => it.id == about.neighbor_id) is some(neighbor) {
+  if @job is some(job)
+      and job.affected.first_where(it => it.id == about.neighbor_id) is some(neighbor) {
     <AnswerSheet job={job} neighbor={neighbor} key={neighbor.id} on.close={on.close()}/>
   }
 }

@@ -7,6 +7,6 @@ view HomeScreen() at "/" in Shell {
   live me = await Server.account.me()
 
   task go_on {
-    router.replace(if @me.is_in_office { "/jobs" } else { "/account" })
+    router.replace(if @me.is_in_office { "/jobs" } else { "/calendar" })
   }
 }

@@ -46,6 +46,9 @@ pub view Shell(children: view()) in Layout {
             <Icon name={icons.book_user}/>"Neighbors"
           </a>
         }
+        <a href="/calendar" aria-current={current("calendar")}>
+          <Icon name={icons.calendar_days}/>"Calendar"
+        </a>
         if @me.is_manager {
           <a href="/people" aria-current={current("people")}><Icon name={icons.users}/>"People"</a>
         }

@@ -1,0 +1,55 @@
+import test_tabs { BrowserTab, css }
+import server/scenarios
+import ../share/terms { lasting }
+import ./answers { say }
+import ./booking { book_from }
+import ./contests { booked_forest }
+import ./main { play, play_in }
+import ./overview { another_job }
+import ./people { invited }
+
+// The grid lines that a bar lies between in the month's nth week. Monday begins at line 1.
+fn lines(tab: BrowserTab, week: Int, firmness: Literal) -> Text {
+  tab.attribute(css(".week:nth-child({week + 1}) .{firmness}"), "style") else ""
+}
+
+test "the crew see what's booked and what's contested, and nothing else" with scenarios, test_tabs {
+  play(() => {
+    forest = booked_forest()
+    _ = another_job(forest, "Not booked", lasting(1, "04-01", "04-30"), :agreed, :agreed)
+    book_from(
+      forest.manager,
+      another_job(forest, "Culvert", lasting(6, "04-28", "05-30"), :agreed, :agreed),
+      "04-29",
+    )
+    say(forest.lena, forest.job, forest.tom, :declined)
+
+    tab = invited("cy", :crew).0.open_tab("/")
+    expect tab.address() == "/calendar" and tab.texts(css("nav a")) == ["Calendar"]
+    expect tab.is_visible("March 2027")
+      and tab.texts(css(".today")) == ["1"]
+      and tab.count(css(".work")) == 0
+    expect tab.texts(css(".upcoming li")) == [
+      "Thinning Tue, Apr 13 – Thu, Apr 15, 2027 Felling Contested: check with the manager",
+      "Culvert Thu, Apr 29 – Tue, May 4, 2027 Felling",
+    ]
+
+    tab.click("Next month")
+    expect tab.texts(css(".work")) == ["Thinning", "Culvert"]
+    expect lines(tab, 3, "contested") == "grid-column: 2 / 5;"
+      and lines(tab, 5, "booked") == "grid-column: 4 / 6;"
+    tab.click("Next month")
+    expect lines(tab, 1, "booked") == "grid-column: 6 / 8;"
+      and lines(tab, 2, "booked") == "grid-column: 1 / 3;"
+
+    tab.visit("/jobs/{forest.job}")
+    expect not tab.screen().contains("Tom")
+  })
+}
+
+test "today is the forest's own date, and not the one in UTC" with scenarios {
+  play_in("HST10", () => {
+    page = invited("cy", :crew).0.send(Server.calendar.month_page(none))
+    expect "{page.today}" == "2027-02-28"
+  })
+}
