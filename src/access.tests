@@ -1,3 +1,4 @@
+import calls { Edit }
 import server/access_test { Customer }
 import server/scenarios { TestClient, anonymous }
 import server/two_worlds
@@ -105,6 +106,8 @@ fn set_up_users(name: Str) -> Customer {
 // The test can't make up a valid plan, so this gives it some requests to copy.
 fn set_up_job(manager: TestClient, name: Str) {
   neighbor = add_neighbor(manager, "Neighbor {name}")
+  contact = Contact { name: "Neighbor {name}" }
+  _ = manager.send(Server.neighbors.update(neighbor, Edit.of(contact, Contact { ..contact, notes: name })))
   job = manager.send(Server.planning.create(thinning([neighbor])))
   change_plan(manager, job, plan => plan.title = "Thinning {name}")
   say(manager, job, neighbor, :agreed)
