@@ -55,6 +55,13 @@ pub fn Avoided.name(self) -> Text {
   if @reason.is_blank() { @days.label() } else { @reason.trim() }
 }
 
+// Which of a run's days these dates take, and why, as in "Apr 9–10 (Lambing)".
+pub fn Avoided.clash_with(self, run: Period) -> Text {
+  taken = run.stretches(day => @covers(day)).map(stretch => stretch.short_label())
+  days = if taken.size > 2 { "{taken[0]} and {taken.size - 1} more" } else { taken.join(" and ") }
+  if @reason.is_blank() { days } else { "{days} ({@reason.trim()})" }
+}
+
 pub fn Avoided.is_over(self, today: Day) -> Bool { @repeat is :once and @days.end() < today }
 
 // Says when the dates are. It names the first time for those that repeat and haven't begun.

@@ -45,3 +45,10 @@ test "dates are described as a person would say them" {
   expect avoiding("03-06", "03-06", :weekly).when(before) == "Every Saturday from Mar 6, 2027"
   expect avoiding("03-06", "03-07", :weekly).when(during) == "Every Saturday to Sunday"
 }
+
+test "a clash names just the days that are in the run" {
+  market = Avoided { ..avoiding("03-04", "03-04", :weekly), reason: "Market" }
+  expect avoiding("04-01", "04-10").clash_with(days("04-09", "04-12")) == "Apr 9–10"
+  expect market.clash_with(days("04-01", "04-08")) == "Apr 1 and Apr 8 (Market)"
+  expect market.clash_with(days("04-01", "04-30")) == "Apr 1 and 4 more (Market)"
+}

@@ -68,7 +68,8 @@ test "a run that isn't clear, doesn't fit or has passed is refused, with a reaso
   play(() => {
     Forest { manager, lena, tom, job, .. } = lambing_forest()
     expect book_from(manager, job, "04-10") fails e
-      and e.message == "That run isn't clear. Morag avoids Lambing. Tom avoids Wedding."
+      and e.message
+        == "That run isn't clear. Morag avoids Apr 10 (Lambing). Tom avoids Apr 10–12 (Wedding)."
     expect book_from(manager, job, "04-25") fails e and e.message.contains("Tom avoids Apr 27")
     expect book_from(manager, job, "04-29") fails e and e.message.contains("doesn't fit")
     expect book_from(manager, job, "02-28") fails e and e.message.contains("already passed")
@@ -85,7 +86,7 @@ test "nothing is booked from a screen that's behind" with scenarios {
     seen = as_seen(manager, job)
     avoid(lena, morag, "04-14", "04-14", "Vet")
     expect manager.send(Server.booking.book(seen, on("04-13"))) fails e
-      and e.message.contains("Morag avoids Vet")
+      and e.message.contains("Morag avoids Apr 14 (Vet)")
     say(lena, job, tom, :agreed, "Not before ten")
     expect manager.send(Server.booking.book(seen, on("04-20"))) fails e
       and e.code == "changed_elsewhere"

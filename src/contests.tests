@@ -80,7 +80,7 @@ test "new dates contest just the bookings that they fall on" with scenarios {
     avoid(lena, morag, "03-04", "03-04", "Market day", :weekly)
     expect is_contested(lena, job) and is_contested(lena, other)
     expect lena.send(Server.history.entries(job))[0].text
-      == "Booking contested: Morag now avoids Market day."
+      == "Booking contested: Morag now avoids Apr 15 (Market day)."
   })
 }
 
@@ -96,7 +96,7 @@ test "taking back an exception contests a booking that rested on it" with scenar
     tab.click("Lambing (Apr 1–10, every year)")
     tab.click("Save answer")
     expect tab.texts(css(".banner p"))
-      == ["Since it was booked, Morag’s answer has changed.", "Morag avoids Lambing."]
+      == ["Since it was booked, Morag’s answer has changed.", "Morag avoids Apr 2–4 (Lambing)."]
   })
 }
 

@@ -43,14 +43,14 @@ pub fn stretch_of(opening: Opening, length: Int) -> Stretch {
   }
 }
 
-// Each reason follows the name, as in "said no" or "avoids Lambing".
+// Each reason follows the name, as in "said no" or "avoids Apr 9–10 (Lambing)".
 pub data Objector { key neighbor_id: Text, name: Text, reasons: List<Text> }
 
 fn objector(db: State, staff: Staff, job: Job, party: Party, days: Period) -> Objector {
   var reasons = List<Text>()
   if not party.has_agreed { reasons.push(job.answer_of(party.id).stance.phrase) }
   for avoided in party.avoided {
-    if avoided.touches(days) { reasons.push("avoids {avoided.name()}") }
+    if avoided.touches(days) { reasons.push("avoids {avoided.clash_with(days)}") }
   }
 
   Objector { neighbor_id: party.id, name: access.name_of(db, staff, party.id), reasons }

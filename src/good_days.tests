@@ -31,9 +31,9 @@ test "a job lists the runs that suit everyone, and who is in the way of the othe
       "Wed, Apr 28 – Fri, Apr 30, 2027 Fits exactly",
     ]
     expect near_runs(tab) == [
-      "Thu, Apr 1 – Thu, Apr 8, 2027 Morag avoids Lambing",
-      "Sun, Apr 11 – Wed, Apr 14, 2027 Tom avoids Wedding",
-      "Sun, Apr 25 – Thu, Apr 29, 2027 Tom avoids Apr 27, 2027",
+      "Thu, Apr 1 – Thu, Apr 8, 2027 Morag avoids Apr 1–8 (Lambing)",
+      "Sun, Apr 11 – Wed, Apr 14, 2027 Tom avoids Apr 11–12 (Wedding)",
+      "Sun, Apr 25 – Thu, Apr 29, 2027 Tom avoids Apr 27",
     ]
   })
 }
@@ -85,9 +85,10 @@ test "stepping through the days says who is in the way of each run" with scenari
       "Tue, Apr 13 – Thu, Apr 15, 2027 Clear. Everyone has agreed, and nobody avoids these days.",
     ]
     tab.click("A day earlier")
-    expect tab.texts(css(".choice p")) == ["Tom avoids Wedding."]
+    expect tab.texts(css(".choice p")) == ["Tom avoids Apr 12 (Wedding)."]
     tab.visit("/jobs/{job}?start=2027-04-10")
-    expect tab.texts(css(".choice p")) == ["Morag avoids Lambing.", "Tom avoids Wedding."]
+    expect tab.texts(css(".choice p"))
+      == ["Morag avoids Apr 10 (Lambing).", "Tom avoids Apr 10–12 (Wedding)."]
     tab.visit("/jobs/{job}?start=2027-04-29")
     expect tab.is_visible("A run from Apr 29, 2027 doesn’t fit the possible dates.")
     tab.visit("/jobs/{job}?start=2027-02-28")
