@@ -22,6 +22,7 @@
 .top { align-items: start }
 .pair { display: grid; grid-template-columns: repeat(auto-fit, minmax(10rem, 1fr)); gap: 1rem }
 .typed { max-width: 70ch; white-space: pre-line; overflow-wrap: anywhere }
+.second { margin-top: 1.5rem }
 .quote { font-style: italic }
 .avatar.large { width: 3.25rem; height: 3.25rem; font-size: 1.2rem }
 .contact-links { --gap: 0.25rem 1.25rem }

@@ -4,6 +4,8 @@ import fields
 import unicode
 import server/backend { Staff, Tx }
 import server/private_rows { Private }
+import ../share/stance { Stance }
+import ../share/status { Status }
 import ./access
 import ./history
 import ./state { Neighbor, State }
@@ -32,11 +34,23 @@ export query list(staff: Staff, db: State) -> List<ListedNeighbor> {
   })
 }
 
-pub data NeighborPage { contact: Contact, has_left: Bool }
+pub data AffectingJob { key id: Text, title: Text, when: Text, status: Status, stance: Stance }
+
+// The newest job comes first.
+pub data NeighborPage { contact: Contact, has_left: Bool, jobs: List<AffectingJob> }
 
 export query one(staff: Staff, db: State, id: Text) -> NeighborPage {
   Neighbor { contact, has_left } = access.neighbor(db, staff, id)
-  NeighborPage { contact, has_left }
+  affecting = access.jobs(db, staff).filter(job => job.plan.neighbor_ids.has(id))
+  jobs = affecting.reversed().map(job => AffectingJob {
+    id: job.id,
+    title: job.plan.title,
+    when: job.status.days()?.label() else job.plan.terms.summary(),
+    status: job.status,
+    stance: job.answer_of(id).stance,
+  })
+
+  NeighborPage { contact, has_left, jobs }
 }
 
 export mutation add(staff: Staff, edit db: State, edit tx: Tx, contact: Contact) -> Text {

@@ -1,6 +1,10 @@
 import test_tabs { css }
 import server/scenarios { TestClient }
 import ./account { signed_in }
+import ../share/terms { lasting }
+import ./contests { booked_forest }
+import ./overview { another_job }
+import ./planning { thinning }
 import ./main { play }
 import ./people { invited }
 
@@ -72,5 +76,20 @@ test "an edit doesn't overwrite another liaison's, or take someone else's name" 
     renaming = Edit.of(saved, Contact { name: "tom" })
     expect omar.send(Server.neighbors.update(morag, renaming)) fails e and e.field == "name"
     expect omar.send(Server.neighbors.one(morag)).contact == saved
+  })
+}
+
+test "a neighbor's page lists the jobs that affect them, with their own answer"
+    with scenarios, test_tabs {
+  play(() => {
+    forest = booked_forest()
+    _ = another_job(forest, "Gate", lasting(2, "05-01", "05-30"), :thinking, :declined)
+    _ = forest.manager.send(Server.planning.create(thinning([forest.morag])))
+    tab = forest.lena.open_tab("/neighbors/{forest.tom}")
+    expect tab.texts(css(".affecting li div"))
+      == ["Gate Finding dates · 2 days within May 1–30, 2027", "Thinning Booked · Apr 13–15, 2027"]
+    expect tab.texts(css(".affecting .badge")) == ["Said no", "Agreed"]
+    tab.click("Record their answer to Gate")
+    expect tab.is_checked("Said no")
   })
 }

@@ -3,7 +3,8 @@ import avatar { Avatar }
 import icons { Icon }
 import ../../src/dates
 import ../../src/history
-import ../../src/neighbors
+import ../../src/neighbors { AffectingJob }
+import ./answers_panel { StanceBadge }
 import ./contact { ContactLinks, EditContactDialog }
 import ./dates_panel { DatesList, YearStrip }
 import ./history_panel { HistoryPanel }
@@ -36,14 +37,34 @@ view NeighborScreen(id: Text) at "/neighbors/{id}" in Shell {
     if not @contact.notes.is_blank() { <p class="typed">{@contact.notes}</p> }
   </div>
   <div class="columns">
-    <section class="wide">
+    <section>
       <h2>"Dates to avoid"</h2>
       <YearStrip year={@diary.year} taken={@diary.taken}/>
       <DatesList neighbor_id={id} listed={@diary.listed}/>
+      <h2 class="second">"Jobs that affect them"</h2>
+      <AffectingJobs neighbor_id={id} jobs={@neighbor.jobs}/>
     </section>
     <HistoryPanel subject_id={id} entries={@entries} hint="Rang, and left a message"/>
   </div>
   if @is_editing {
     <EditContactDialog id={id} contact={@contact} on.close={@is_editing = false}/>
   }
+}
+
+view AffectingJobs(neighbor_id: Text, jobs: List<AffectingJob>) {
+  if jobs.is_empty() { <p class="muted">"None so far."</p> }
+  <ul class="list affecting">
+    for job in jobs {
+      <li>
+        <div>
+          <a href="/jobs/{job.id}">{job.title}</a>
+          <small>"{job.status.label()} · {job.when}"</small>
+        </div>
+        <StanceBadge stance={job.stance}/>
+        if job.status.is_open() {
+          <a class="button small" href="/jobs/{job.id}?ask={neighbor_id}" aria-label="Record their answer to {job.title}">"Record"</a>
+        }
+      </li>
+    }
+  </ul>
 }
