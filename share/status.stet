@@ -25,6 +25,10 @@ pub fn Status.is_contested(self) -> Bool {
   self is :booked(booking) and not booking.objections.is_empty()
 }
 
+pub fn Status.is_contested_by(self, neighbor_id: Str) -> Bool {
+  self is :booked(booking) and booking.objections.any(it => it.neighbor_id == neighbor_id)
+}
+
 pub fn Status.label(self) -> Str {
   match self {
     :planning => "Finding dates"

@@ -19,6 +19,8 @@
 .brand { font-family: var(--font-heading); font-size: 1.2rem }
 .me { flex-wrap: nowrap; color: inherit; text-decoration: none; line-height: 1.2 }
 .me small { display: block; color: var(--muted-foreground) }
+.shell nav .count { padding-inline: 0.4rem; border-radius: 1rem; background: var(--avoided); color: var(--card) }
+.list small { white-space: normal }
 .top { align-items: start }
 .pair { display: grid; grid-template-columns: repeat(auto-fit, minmax(10rem, 1fr)); gap: 1rem }
 .typed { max-width: 70ch; white-space: pre-line; overflow-wrap: anywhere }

@@ -28,7 +28,7 @@ test "a liaison records lambing time, and removes it again" with scenarios, test
     tab.click("Add dates")
     tab.type("Reason", "Lambing")
     tab.type("First day", "2026-02-20")
-    tab.type("Last day", "2026-03-10")
+    tab.type("Last day, if it’s more than one", "2026-03-10")
     tab.type("How often", "yearly")
     tab.click("Save dates")
     expect tab.texts(css(".dates strong")) == ["Feb 20 – Mar 10, every year"]

@@ -78,6 +78,7 @@ test "a contested booking is flagged on every screen" with scenarios, test_tabs 
     say(lena, job, tom, :declined)
     expect becomes_true(3s, () => tab.texts(css("nav .badge")) == ["1 contested"])
     tab.visit("/jobs")
+    expect cards(tab, "contested", ".by") == ["Contested by Tom."]
     expect cards(tab, "contested", "h3") == ["Thinning"] and cards(tab, "booked", "h3").is_empty()
   })
 }

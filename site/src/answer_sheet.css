@@ -8,4 +8,5 @@
 
 .stances { display: flex; flex-flow: row wrap; gap: 0.5rem }
 .stances label { padding: 0.4rem 0.75rem; border: 1px solid var(--border); border-radius: 2rem }
-.stances label:has(:checked) { border-color: var(--primary); background: var(--good-soft) }
+.stances label:has(:checked) { border-color: var(--foreground); background: var(--muted) }
+.question span { display: block }

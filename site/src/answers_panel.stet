@@ -6,7 +6,7 @@ import ../../src/jobs { Affected, JobPage }
 pub view AnswersPanel(job: JobPage, on.ask: Text) {
   live agreed = job.affected.count(neighbor => neighbor.answer.stance is :agreed)
 
-  <section class="wide">
+  <section>
     <header>
       <h2>"Answers"</h2>
       <span class="muted">"{@agreed} of {job.affected.size} agreed"</span>

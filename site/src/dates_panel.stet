@@ -63,7 +63,7 @@ view NewDatesForm(neighbor_id: Text, job_id: Text?, on.close) {
     <Field label="Reason" name="reason" placeholder="Lambing" autocomplete="off" autofocus/>
     <div class="pair">
       <Field label="First day" name="first" type="date" required/>
-      <Field label="Last day" name="last" type="date"/>
+      <Field label="Last day, if it’s more than one" name="last" type="date"/>
     </div>
     <label>
       "How often"

@@ -11,9 +11,9 @@
 
 .chart {
   display: grid;
-  grid-template-columns: var(--name-width) repeat(var(--days), minmax(1.2rem, 1fr));
+  grid-template-columns: var(--name-width) repeat(var(--days), minmax(1.15rem, 1fr));
   grid-template-rows: 1.9rem 1.2rem 2.25rem repeat(calc(var(--rows) - 3), 2.75rem);
-  min-width: calc(var(--name-width) + var(--days) * 1.2rem);
+  min-width: calc(var(--name-width) + var(--days) * 1.15rem);
   print-color-adjust: exact;
 }
 
@@ -86,8 +86,8 @@ button.day:enabled:hover { outline: 2px solid var(--foreground) }
 }
 .given-up { border-style: dashed; background: var(--card); color: var(--muted-foreground); text-decoration: line-through }
 
-.booked { grid-row: 2 / -1; border: 2px solid var(--chart-booked); border-radius: 5px; background: color-mix(in srgb, var(--chart-booked) 16%, transparent); pointer-events: none; z-index: 1 }
-.chosen { grid-row: 2 / -1; z-index: 1; border: 2px solid var(--foreground); border-radius: 5px; pointer-events: none }
+.booked { grid-row: 2 / -1; border: 2px solid var(--chart-booked); border-radius: 5px; background: color-mix(in srgb, var(--chart-booked) 7%, transparent); pointer-events: none; z-index: 1 }
+.chosen { scroll-margin-top: 7rem; grid-row: 2 / -1; z-index: 1; border: 2px solid var(--foreground); border-radius: 5px; pointer-events: none }
 
 .legend { --gap: 0.25rem 1.1rem; padding: 0; color: var(--muted-foreground); font-size: 0.8rem; list-style: none }
 .legend li { display: flex; align-items: center; gap: 0.35rem; margin: 0 }

@@ -12,3 +12,5 @@
 .banner > :global(svg) { width: 1.75rem; height: 1.75rem; align-self: start; color: var(--tone) }
 .booked { --tone: var(--good); background: var(--good-soft) }
 .contested { --tone: var(--avoided); background: var(--avoided-soft) }
+.banner :global(p) { margin: 0.15rem 0 0 }
+.banner button:not(.primary) { background: var(--card) }

@@ -1,4 +1,4 @@
-.note-form { display: grid; grid-template-columns: 1fr auto; align-items: start; gap: 0.5rem }
+.note-form { max-width: none; display: grid; grid-template-columns: 1fr auto; align-items: start; gap: 0.5rem }
 .note-form input { width: 100% }
 .more { justify-self: start; align-self: start }
 
@@ -19,6 +19,7 @@
   border-radius: 50%;
   background: var(--input);
 }
-.history p { overflow-wrap: anywhere }
+.history p { margin: 0; overflow-wrap: anywhere }
 .history .note::before { background: var(--primary) }
 .history .note p { font-style: italic }
+.history small { display: block; margin: 0 }

@@ -21,3 +21,5 @@ h3 a::after { content: ""; position: absolute; inset: 0 }
 .voices .agreed { border-color: var(--good); background: var(--good) }
 .voices .declined { border-color: var(--avoided); border-radius: 2px; background: var(--avoided) }
 .voices .thinking, .voices .ask_again { border-color: var(--near) }
+.strip rect { shape-rendering: crispEdges }
+.by { color: var(--avoided) }

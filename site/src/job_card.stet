@@ -7,6 +7,7 @@ import ./decisions { StatusBadge }
 
 pub view JobCard(job: Summary) {
   live agreed = job.voices.count(voice => voice.stance is :agreed)
+  live objecting = job.voices.filter(voice => job.status.is_contested_by(voice.id)).map(it => it.name)
 
   <li class="card job" class.contested={job.status.is_contested()}>
     <div class="row heading">
@@ -15,6 +16,7 @@ pub view JobCard(job: Summary) {
     </div>
     <small class="muted">"{job.terms.work()} · {job.terms.length.with_noun("day", "days")}"</small>
     <p class="news">{news(job)}</p>
+    if not @objecting.is_empty() { <p class="by">"Contested by {locale.list(@objecting)}."</p> }
     if job.status is :planning { <Strip span={job.terms.span()} found={job.found}/> }
     <div class="row voices">
       for voice in job.voices {

@@ -103,6 +103,8 @@ view RunPicker(
           </button>
         }
       </ChoiceBar>
+    } else {
+      <p class="muted">"Pick a day in the “Everyone” row to see who a run would suit. A long chart scrolls sideways."</p>
     }
   </div>
 }

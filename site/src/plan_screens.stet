@@ -66,7 +66,11 @@ view EditJobScreen(id: Text) at "/jobs/{id}/edit" in Shell {
 }
 
 view PlanFields(edit plan: Draft<Plan>, choices: List<Choice>, is_booked: Bool = false) {
-  <Field label="Title" value={edit @plan.title} placeholder="Thin the larch" required autofocus/>
+  <label>
+    "Title"
+    <input value={edit @plan.title} placeholder="Thin the larch" required autofocus aria-label="Title"/>
+    <small>"Once the job is booked, the crew see its title and where it is."</small>
+  </label>
   <label>
     "What the neighbors should know"
     <textarea
@@ -152,7 +156,7 @@ view NeighborPicker(choices: List<Choice>, chosen: List<Text>, on.change: List<T
     <label for="affected">"Affected neighbors"</label>
     <MultiSelect
       id="affected"
-      placeholder="Type a name or a place"
+      placeholder="Add…"
       chosen={@chips}
       options={matching(choices, @search)}
       on.search={@search = value}
