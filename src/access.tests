@@ -107,7 +107,11 @@ fn set_up_users(name: Str) -> Customer {
 fn set_up_job(manager: TestClient, name: Str) {
   neighbor = add_neighbor(manager, "Neighbor {name}")
   contact = Contact { name: "Neighbor {name}" }
-  _ = manager.send(Server.neighbors.update(neighbor, Edit.of(contact, Contact { ..contact, notes: name })))
+  _ = manager.send(Server.neighbors.update(neighbor, Edit.of(contact, Contact {
+    ..contact,
+    notes: name,
+  })))
+
   job = manager.send(Server.planning.create(thinning([neighbor])))
   change_plan(manager, job, plan => plan.title = "Thinning {name}")
   say(manager, job, neighbor, :agreed)

@@ -1,28 +1,45 @@
 // Marking a booking as contested. Nothing here takes the mark off, which is up to the manager.
 import server/backend { Staff, Tx }
+import ../share/period { Period }
 import ../share/status { Objection }
 import ./access
 import ./avoided { Avoided }
 import ./history
+import ./job { Job }
 import ./state { State }
 
 // Saves a neighbor's new dates to avoid, and contests every booking that they fall on.
 pub fn add_avoided(edit db: State, edit tx: Tx, staff: Staff, neighbor_id: Str, added: Avoided) {
-  objection = Objection { neighbor_id, cause: :dates_added }
-  for id in db.jobs.all().keys() {
-    var job = db.jobs.get(id) else continue
-    run = job.status.booked_run() else continue
-    is_affected = job.plan.neighbor_ids.has(neighbor_id) and added.concerns(job.id)
-    if not is_affected or not added.touches(run) { continue }
+  ids = db.jobs.all().keys()
+  for done, id in ids {
+    invariant if (old db).is_valid() { db.is_valid() }
+    invariant every other: Text {
+      if db.jobs.row(other) is not none { ids.has(other) }
+    }
 
-    job.contest(objection)
+    invariant every i in 0..done {
+      if db.jobs.row(ids[i]) is some(job) and clashing_run(job, neighbor_id, added) is not none {
+        job.status.is_contested()
+      }
+    }
+
+    var job = db.jobs.get(id) else continue
+    run = clashing_run(job, neighbor_id, added) else continue
+    job.contest(Objection { neighbor_id, cause: :dates_added })
     db.jobs.put(id, job)
-    name = access.name_of(db, staff, neighbor_id)
-    clash = added.clash_with(run)
+
+    (name, clash) = (access.name_of(db, staff, neighbor_id), added.clash_with(run))
     history.record(edit db, edit tx, id, "Booking contested: {name} now avoids {clash}.")
   }
 
   var all = db.avoided_by(neighbor_id)
   all.push(added)
   db.avoided.put(neighbor_id, all)
+}
+
+// The job's booked run, if this neighbor's dates count against it.
+fn clashing_run(job: Job, neighbor_id: Str, avoided: Avoided) -> Period? {
+  run = try job.status.booked_run()
+  is_affected = job.plan.neighbor_ids.has(neighbor_id) and avoided.concerns(job.id)
+  if is_affected and avoided.touches(run) { run } else { none }
 }

@@ -64,8 +64,7 @@ pub fn Job.set_plan(edit self, take plan: Plan) {
   }
 
   if plan.terms.asks_more_than(@plan.terms) {
-    for id in @answers.keys() {
-      edit answer = @answers.get_or_insert(id, Answer {})
+    for _, edit answer in @answers {
       if answer.stance is :agreed { answer.stance = :ask_again }
     }
   }

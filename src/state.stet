@@ -57,15 +57,47 @@ pub fn State.parties(self, job: Job) -> List<Party> {
   job.plan.neighbor_ids.map(id => job.party(id, @avoided_by(id)))
 }
 
+// The brief's rule, in terms of what's saved: every affected neighbor has agreed, and none avoids
+// any day of the run, apart from dates that are for another job or that they've given up.
+pub spec fn State.suits_everyone(self, job: Job, run: Period) -> Bool {
+  every id in job.plan.neighbor_ids {
+    job.answers.get(id) is some(answer)
+      and answer.stance is :agreed
+      and (every dates in (@avoided.row(id) else []) {
+        (dates.only_for is some(other) and other != job.id)
+          or answer.exceptions.has(dates.id)
+          or (every day in run.start()..=run.end() { not dates.covers(day) })
+      })
+  }
+}
+
 pub fn State.is_clear(self, job: Job, run: Period) -> Bool {
+  claim result == @suits_everyone(job, run)
+
   runs.judge(@parties(job), run) is :clear
 }
 
-// A job is sound unless it has a booking that isn't clear and isn't marked as contested.
-pub fn State.is_sound(self, job: Job) -> Bool {
-  run = job.status.booked_run() else return true
-  job.status.is_contested() or @is_clear(job, run)
+// No booking stands unmarked while a neighbor is against it.
+pub spec fn State.is_valid(self) -> Bool {
+  every id: Text {
+    if @jobs.row(id) is some(job)
+        and job.status is :booked(booking)
+        and booking.objections.is_empty() {
+      @suits_everyone(job, booking.run)
+    }
+  }
 }
+
+fn State.has_only_sound_bookings(self) -> Bool {
+  claim result == @is_valid()
+
+  @jobs.all().values().all(job => {
+    run = job.status.booked_run() else return true
+    job.status.is_contested() or @is_clear(job, run)
+  })
+}
+
+pub proof fn new_state_is_valid() { claim State {}.is_valid() }
 
 pub const database = saved_state.Database<State>.new()
 
@@ -129,20 +161,16 @@ pub State is saved_state.Stored {
     history_is_fixed = history.all_old_rows(before.history, _ => false)
     kept_history = tx.keeps_rule("a history is only ever added to", history_is_fixed)
     proved require kept_history
+
+    // The guard for this one is in `invariants`, and no mutation ever trips it.
+    if not tx.skips_proof {
+      proved require if before.is_valid() { after.is_valid() }
+    }
   }
 
-  // A booking can stop being clear through its job, or through any neighbor's dates to avoid.
+  // A booking can stop being clear through its job, or through any neighbor's dates to avoid. A
+  // forest has few jobs, so each change looks at them all, and so does a new release's start.
   fn invariants(before: State, after: State, edit checks: saved_state.Checks) {
-    jobs_are_sound = after.jobs.all_changes(before.jobs, (_, _, now) => {
-      if now is some(job) { after.is_sound(job) } else { true }
-    })
-
-    checks.guard_rule("a booking that isn't contested is clear", jobs_are_sound)
-
-    dates_are_untouched = after.avoided.all_changes(before.avoided, (_, _, _) => false)
-    checks.guard_rule(
-      "dates to avoid contest the bookings that they fall on",
-      dates_are_untouched or after.jobs.all().values().all(job => after.is_sound(job)),
-    )
+    checks.guard_rule("a booking that isn't contested is clear", after.has_only_sound_bookings())
   }
 }

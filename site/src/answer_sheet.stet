@@ -33,7 +33,9 @@ pub view AnswerSheet(job: JobPage, neighbor: Affected, on.close) {
       <p class="question">
         <strong>{job.plan.title}</strong>
         "{job.plan.terms.work()}. {job.plan.terms.summary()}."
-        if not job.plan.description.is_blank() { <span class="typed muted">{job.plan.description}</span> }
+        if not job.plan.description.is_blank() {
+          <span class="typed muted">{job.plan.description}</span>
+        }
       </p>
       <h3>"Dates to avoid"</h3>
       <DatesList neighbor_id={neighbor.id} listed={neighbor.dates} job_id={job.id}/>

@@ -7,7 +7,8 @@ import ./decisions { StatusBadge }
 
 pub view JobCard(job: Summary) {
   live agreed = job.voices.count(voice => voice.stance is :agreed)
-  live objecting = job.voices.filter(voice => job.status.is_contested_by(voice.id)).map(it => it.name)
+  live objecting =
+    job.voices.filter(voice => job.status.is_contested_by(voice.id)).map(it => it.name)
 
   <li class="card job" class.contested={job.status.is_contested()}>
     <div class="row heading">

@@ -104,7 +104,9 @@ view RunPicker(
         }
       </ChoiceBar>
     } else {
-      <p class="muted">"Pick a day in the “Everyone” row to see who a run would suit. A long chart scrolls sideways."</p>
+      <p class="muted">
+        "Pick a day in the “Everyone” row to see who a run would suit. A long chart scrolls sideways."
+      </p>
     }
   </div>
 }

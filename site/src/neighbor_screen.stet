@@ -62,7 +62,13 @@ view AffectingJobs(neighbor_id: Text, jobs: List<AffectingJob>) {
         </div>
         <StanceBadge stance={job.stance}/>
         if job.status.is_open() {
-          <a class="button small" href="/jobs/{job.id}?ask={neighbor_id}" aria-label="Record their answer to {job.title}">"Record"</a>
+          <a
+            class="button small"
+            href="/jobs/{job.id}?ask={neighbor_id}"
+            aria-label="Record their answer to {job.title}"
+          >
+            "Record"
+          </a>
         }
       </li>
     }

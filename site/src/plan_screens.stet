@@ -68,7 +68,13 @@ view EditJobScreen(id: Text) at "/jobs/{id}/edit" in Shell {
 view PlanFields(edit plan: Draft<Plan>, choices: List<Choice>, is_booked: Bool = false) {
   <label>
     "Title"
-    <input value={edit @plan.title} placeholder="Thin the larch" required autofocus aria-label="Title"/>
+    <input
+      value={edit @plan.title}
+      placeholder="Thin the larch"
+      required
+      autofocus
+      aria-label="Title"
+    />
     <small>"Once the job is booked, the crew see its title and where it is."</small>
   </label>
   <label>
