@@ -106,12 +106,9 @@ fn set_up_users(name: Str) -> Customer {
 // The test can't make up a valid plan, so this gives it some requests to copy.
 fn set_up_job(manager: TestClient, name: Str) {
   neighbor = add_neighbor(manager, "Neighbor {name}")
-  contact = Contact { name: "Neighbor {name}" }
-  _ = manager.send(Server.neighbors.update(neighbor, Edit.of(contact, Contact {
-    ..contact,
-    notes: name,
-  })))
-
+  was = manager.send(Server.neighbors.one(neighbor)).contact
+  now = Contact { name: "Renamed {name}", place: name, phone: name, email: name, notes: name }
+  _ = manager.send(Server.neighbors.update(neighbor, Edit.of(was, now)))
   job = manager.send(Server.planning.create(thinning([neighbor])))
   change_plan(manager, job, plan => plan.title = "Thinning {name}")
   say(manager, job, neighbor, :agreed)
