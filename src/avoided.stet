@@ -42,6 +42,7 @@ fn is_same_season(season: Period, date: Date) -> Bool {
 pub fn Avoided.touches(self, run: Period) -> Bool {
   claim result == (any day in run.start()..=run.end() { @covers(day) })
 
+  if @repeat is :once { return @days.overlaps(run) }
   for day in run.start()..=run.end() {
     if @covers(day) { return true }
   }

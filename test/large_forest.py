@@ -1,0 +1,90 @@
+#!/usr/bin/env python3
+"""Fills the built server with a forest that's far busier than a real one, and times its screens."""
+import datetime, json, os, subprocess, sys, tempfile, time, urllib.error, urllib.request, uuid
+
+NEIGHBORS, JOBS, AFFECTED, LENGTH = 200, 20, 40, 30
+EMAIL, PASSWORD = "admin@example.com", "a-long-password"
+
+# This is loose, since the machine may be slow or busy. It catches work that grows out of hand.
+MAX_SECONDS = 10
+
+site = os.environ["URL"].rstrip("/")
+browser = urllib.request.build_opener(
+    urllib.request.ProxyHandler({}), urllib.request.HTTPCookieProcessor()
+)
+
+
+def call(path, **arguments):
+    headers = {"content-type": "application/json", "idempotency-key": str(uuid.uuid4()), "origin": site}
+    request = urllib.request.Request(f"{site}/_calls/{path}", json.dumps(arguments).encode(), headers)
+    try:
+        with browser.open(request, timeout=60) as reply:
+            return json.loads(reply.read() or "null")
+    except urllib.error.HTTPError as refusal:
+        sys.exit(f"{path}: {refusal.code} {refusal.read().decode()}")
+
+
+def day(offset):
+    return str(datetime.date.today() + datetime.timedelta(10 + offset))
+
+
+def add_neighbor(number):
+    id = call("neighbors/add", contact={"name": f"Neighbor {number}"})
+    for repeat, offset in [("yearly", 0), ("yearly", 20), ("yearly", 40), ("once", 60), ("once", 80)]:
+        dates = {"first": day(offset + number % 10), "last": day(offset + 9), "repeat": repeat}
+        call("dates/add", neighbor_id=id, dates=dates)
+    return id
+
+
+def add_job(number, neighbor_ids):
+    terms = {"length": LENGTH, "windows": [{"first": day(0), "last": day(365)}]}
+    plan = {"title": f"Job {number}", "terms": terms, "neighbor_ids": neighbor_ids}
+    id = call("planning/create", plan=plan)
+    for neighbor_id in neighbor_ids:
+        change = {"was": {}, "now": {"stance": "agreed"}}
+        call("answers/record", job_id=id, neighbor_id=neighbor_id, put_to_them=terms, change=change)
+    return id
+
+
+def timed(path, **arguments):
+    began = time.monotonic()
+    result = call(path, **arguments)
+    seconds = time.monotonic() - began
+    print(f"{path}: {seconds * 1000:.0f} ms")
+    assert seconds < MAX_SECONDS, f"{path} is too slow"
+    return result
+
+
+def wait_until_serving():
+    for _ in range(300):
+        try:
+            return browser.open(f"{site}/healthz", timeout=5)
+        except OSError:
+            time.sleep(0.1)
+    sys.exit("the server didn't start")
+
+
+def check():
+    wait_until_serving()
+    call("account/sign_in", email=EMAIL, password=PASSWORD)
+    neighbors = [add_neighbor(number) for number in range(NEIGHBORS)]
+    jobs = [add_job(number, neighbors[number * 8:][:AFFECTED]) for number in range(JOBS)]
+
+    # The last dates to avoid end on day 89, and the yearly ones don't return before day 365.
+    clear = timed("good_days/of_job", id=jobs[0])["clear"]
+    assert len(clear) == 1 and clear[0]["days"]["first"] == day(90), clear
+    assert len(timed("chart/of_job", id=jobs[0])["columns"]) == 366
+    assert len(timed("overview/all")) == JOBS
+    assert timed("asking/calls") == []
+
+
+with tempfile.TemporaryDirectory() as folder:
+    settings = {"DATA": f"{folder}/data", "ADMIN_EMAIL": EMAIL, "ADMIN_PASSWORD": PASSWORD}
+    server = subprocess.Popen(
+        [os.environ["PROGRAM"]], env={**os.environ, **settings}, stderr=subprocess.DEVNULL
+    )
+    try:
+        check()
+    finally:
+        server.terminate()
+        server.wait()
