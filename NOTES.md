@@ -9,8 +9,8 @@ Each has a working answer, which is what the app does today.
    yes. New dates to avoid contest a booking only if they fall on its days.
 3. **Does a booking stop being contested if the neighbor changes back?** No. The manager has to
    look, and then keep, move or release it.
-4. **Does a yes survive a change to the job?** Not if the job asks for more: another kind of work,
-   more days, or a date that wasn't possible before. Those neighbors have to be asked again.
+4. **Does a yes survive a change to the job?** Not if the job asks for more: another kind of work or
+   place, more days, or a date that wasn't possible before. Those neighbors have to be asked again.
 5. **Does a run skip weekends?** No. A run is consecutive calendar days, since a closed track stays
    closed on Sunday. A job of up to five days can be kept to weekdays.
 6. **May two jobs be booked for the same days?** Yes, and the manager is told before booking.
@@ -38,3 +38,23 @@ Who may see and do what:
 - No yes is carried over to a job that asks for more than the neighbor agreed to.
 - A finished job never changes, and nothing in a history is ever changed or removed.
 - Nobody overwrites, or decides on, something that has changed since they saw it.
+
+## Other rules that a user would notice
+- A neighbor's dates to avoid hold up every job, unless they were recorded for just one. A neighbor
+  can make an exception to them for one job, which is part of their answer.
+- Dates to avoid can be added and removed, but not edited. Those that repeat apply from their first
+  time on. One-off dates are refused if they've passed, and drop off the list once they have.
+- Each name is in the book only once, whatever its capitals and spaces.
+- Nobody is deleted from the book. A neighbor who has moved away can't be added to a job, but still
+  counts on the jobs that they're on, until the manager takes them off.
+- A job needs at least one neighbor, and up to 12 ranges of possible dates, all within 366 days.
+- The manager can take a neighbor off a job that isn't booked, even one who said no. The history
+  says so, and their answer comes back if they do.
+- Changing a job's title or description keeps everyone's answers. Changing its place doesn't.
+- A booked job can be reworded, or moved to another clear run. Any other change needs its dates to
+  be released first. Releasing, canceling and reopening all keep the answers.
+- A booking can be contested until the manager marks it as done, which they can from its first day.
+- The crew see a booked job's title, kind, place and days, and whether it's contested.
+- "Who to ask" has whoever is in the way of a booking. For a job with no clear run, it also has
+  whoever alone blocks a run, or hasn't given a yes or a no.
+- The app sends no mail to neighbors, and none about a contested booking. That shows in the top bar.
