@@ -146,5 +146,16 @@ test "dates can be avoided for just one job" with scenarios, test_tabs {
     tab.click("Save dates")
     expect tab.texts(css(".dates li div")) == ["Apr 12, 2027 Only for Thinning"]
     expect lena.send(Server.jobs.one(other)).affected[0].dates.is_empty()
+    expect lena.send(Server.dates.diary(morag)).taken.is_empty()
+  })
+}
+
+test "an exception is offered only for dates that fall within the job's" with scenarios, test_tabs {
+  play(() => {
+    Forest { lena, morag, job, .. } = small_forest()
+    avoid(lena, morag, "04-30", "05-05", "Shearing")
+    avoid(lena, morag, "05-01", "05-09", "Holiday")
+    tab = lena.open_tab("/jobs/{job}?ask={morag}")
+    expect tab.texts(css("dialog legend ~ label")) == ["Shearing (Apr 30 – May 5, 2027)"]
   })
 }

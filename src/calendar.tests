@@ -1,8 +1,8 @@
 import test_tabs { BrowserTab, css }
-import server/scenarios
+import server/scenarios { wait }
 import ../share/terms { lasting }
-import ./answers { say }
-import ./booking { book_from }
+import ./answers { say, small_forest }
+import ./booking { as_seen, book_from }
 import ./contests { booked_forest }
 import ./main { play, play_in }
 import ./overview { another_job }
@@ -51,5 +51,20 @@ test "today is the forest's own date, and not the one in UTC" with scenarios {
   play_in("HST10", () => {
     page = invited("cy", :crew).0.send(Server.calendar.month_page(none))
     expect "{page.today}" == "2027-02-28"
+  })
+}
+
+test "work is coming up through its last day, and stays on the calendar once it's done"
+    with scenarios {
+  play(() => {
+    forest = small_forest()
+    job = another_job(forest, "Haul", lasting(2, "03-01", "03-06"), :agreed, :agreed)
+    book_from(forest.manager, job, "03-01")
+    wait(16h)
+    expect forest.lena.send(Server.calendar.month_page(none)).upcoming.size == 1
+
+    forest.manager.send(Server.booking.finish(as_seen(forest.manager, job)))
+    page = forest.lena.send(Server.calendar.month_page(none))
+    expect page.upcoming.is_empty() and page.work.map(it => it.firmness) == [:done]
   })
 }

@@ -1,7 +1,10 @@
 import test_tabs { BrowserTab, css }
-import server/scenarios
+import server/scenarios { wait }
+import ../share/terms { lasting }
+import ./booking { book_from }
+import ./overview { another_job }
 import ../share/period { days }
-import ./answers { Answer, Forest, answering, say }
+import ./answers { Answer, Forest, answering, say, small_forest }
 import ./good_days { lambing_forest }
 import ./jobs
 import ./main { play }
@@ -55,5 +58,22 @@ test "a click on a green day chooses a clear run that has it" with scenarios, te
     expect lines(tab, ".chosen") == "grid-column: 25 / 28;"
     tab.click("Wed, Apr 14: Suits everyone")
     expect tab.texts(css(".choice strong")) == ["Wed, Apr 14 – Fri, Apr 16, 2027"]
+  })
+}
+
+test "the chart drops days that have passed, but keeps those of work that's under way"
+    with scenarios, test_tabs {
+  play(() => {
+    forest = small_forest()
+    job = another_job(forest, "Haul", lasting(3, "02-20", "03-06"), :agreed, :agreed)
+    first_day = forest.lena.open_tab("/jobs/{job}")
+    expect first_day.texts(css(".chart button.day")).join(" ") == "1 2 3 4 5 6"
+    first_day.close()  // An open tab would go on asking for changes all night.
+
+    book_from(forest.manager, job, "03-01")
+    wait(16h)
+    tab = forest.lena.open_tab("/jobs/{job}")
+    expect numbers(tab, "impossible") == "1" and numbers(tab, "clear") == "2 3 4 5 6"
+    expect lines(tab, ".chart .booked") == "grid-column: 2 / 5;"
   })
 }

@@ -4,8 +4,9 @@ import ./answers { Answer, Forest, answering, say, small_forest }
 import ./dates { NewDates, avoid }
 import ./jobs
 import ./main { play }
-import ./planning { thinning }
-import ../share/period { on }
+import ./planning { change_plan, thinning }
+import ../share/period { days, on }
+import ./history
 
 // Both have agreed. Morag avoids April 1 to 10, and Tom avoids April 9 to 12 and April 27.
 pub fn lambing_forest() -> Forest {
@@ -93,5 +94,23 @@ test "stepping through the days says who is in the way of each run" with scenari
     expect tab.is_visible("A run from Apr 29, 2027 doesn’t fit the possible dates.")
     tab.visit("/jobs/{job}?start=2027-02-28")
     expect tab.is_visible("Feb 28, 2027 has already passed.")
+  })
+}
+
+test "long lists of runs and of history start short, and can be shown in full"
+    with scenarios, test_tabs {
+  play(() => {
+    Forest { manager, lena, morag, tom, job } = small_forest()
+    change_plan(manager, job, plan => plan.terms.windows = [days("04-01", "05-21")])
+    for id in [morag, tom] { say(lena, job, id, :agreed) }
+    avoid(lena, tom, "04-04", "04-04", "Church", :weekly)
+    for number in 1..=3 { lena.send(Server.history.add_note(job, "Note {number}")) }
+
+    // Seven Sundays cut the dates into eight clear stretches.
+    tab = lena.open_tab("/jobs/{job}")
+    expect clear_runs(tab).size == 5 and tab.count(css(".history p")) == 6
+    tab.click("Show 3 more")
+    tab.click("Show all 7")
+    expect clear_runs(tab).size == 8 and tab.texts(css(".history p")).last() == "Set up."
   })
 }
