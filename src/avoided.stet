@@ -42,7 +42,11 @@ fn is_same_season(season: Period, date: Date) -> Bool {
 pub fn Avoided.touches(self, run: Period) -> Bool {
   claim result == (any day in run.start()..=run.end() { @covers(day) })
 
-  if @repeat is :once { return @days.overlaps(run) }
+  if @repeat is :once {
+    prove if @days.overlaps(run) { @covers(max(@days.start(), run.start())) }
+    return @days.overlaps(run)
+  }
+
   for day in run.start()..=run.end() {
     if @covers(day) { return true }
   }
