@@ -29,7 +29,7 @@ The compiler checks that contact details and histories are opened only by one fu
 - That the crew and visitors learn nothing about neighbors from any route.
 - All that the page shows, and the server's code that turns runs into its lists, its chart and its calendar.
 - Screens that are out of date, two people acting at once, lost replies, crashes and restarts.
-- Speed. With 200 neighbors and 20 year-long jobs of 40 neighbors each, a job's chart took 30 ms on our machine and the list of jobs 0.4 s (test/large_forest.py).
+- Speed. With 200 neighbors and 20 year-long jobs of 40 neighbors each, a job's chart took about 20 ms on our machine and the list of jobs 0.4 s (test/large_forest.py).
 
 `stet test --scripts` runs all of that.
 

@@ -8,12 +8,14 @@ import ./main { play, play_in }
 import ./overview { another_job }
 import ./people { invited }
 
+// Reading a style takes Chromium, so the tests that use this are given more time.
 // The grid lines that a bar lies between in the month's nth week. Monday begins at line 1.
 fn lines(tab: BrowserTab, week: Int, firmness: Literal) -> Text {
   tab.attribute(css(".week:nth-child({week + 1}) .{firmness}"), "style") else ""
 }
 
 test "the crew see what's booked and what's contested, and nothing else" with scenarios, test_tabs {
+  set_time_limit(2m)
   play(() => {
     forest = booked_forest()
     _ = another_job(forest, "Not booked", lasting(1, "04-01", "04-30"), :agreed, :agreed)

@@ -14,6 +14,7 @@ fn numbers(tab: BrowserTab, outlook: Str) -> Text {
   tab.texts(css(".chart button.{outlook}")).join(" ")
 }
 
+// Reading a style takes Chromium, so the tests that use this are given more time.
 // The grid lines that a box lies between. The first day's column begins at line 2.
 fn lines(tab: BrowserTab, selector: Str) -> Text { tab.attribute(css(selector), "style") else "" }
 
@@ -33,6 +34,7 @@ test "each day is colored by the best run that it's in" with scenarios, test_tab
 
 test "each neighbor's row has their answer, and bars under the right days"
     with scenarios, test_tabs {
+  set_time_limit(2m)
   play(() => {
     Forest { lena, morag, tom, job, .. } = lambing_forest()
     say(lena, job, tom, :declined)
@@ -50,6 +52,7 @@ test "each neighbor's row has their answer, and bars under the right days"
 }
 
 test "a click on a green day chooses a clear run that has it" with scenarios, test_tabs {
+  set_time_limit(2m)
   play(() => {
     Forest { lena, job, .. } = lambing_forest()
     tab = lena.open_tab("/jobs/{job}")
@@ -63,6 +66,7 @@ test "a click on a green day chooses a clear run that has it" with scenarios, te
 
 test "the chart drops days that have passed, but keeps those of work that's under way"
     with scenarios, test_tabs {
+  set_time_limit(2m)
   play(() => {
     forest = small_forest()
     job = another_job(forest, "Haul", lasting(3, "02-20", "03-06"), :agreed, :agreed)
