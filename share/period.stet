@@ -20,11 +20,23 @@ pub fn Period.end(self) -> Day { @last.day_number() }
 pub fn Period.length(self) -> Int { @end() - @start() + 1 }
 pub fn Period.has(self, day: Int) -> Bool { @start() <= day <= @end() }
 
+// The rules and the code both use the four functions above, so only this would notice a slip there.
+pub proof fn day_numbers_follow_the_calendar(period: Period, date: Date) {
+  claim period.has(date.day_number()) == (period.first <= date <= period.last)
+  claim (period.start() <= date.day_number() <= period.end()) == period.has(date.day_number())
+  claim period.length() == period.first.through(period.last).size
+}
+
 pub fn Period.overlaps(self, other: Period) -> Bool {
   @start() <= other.end() and other.start() <= @end()
 }
 
-pub fn is_weekend(day: Day) -> Bool { Date.from_day_number(day).weekday() >= 6 }
+pub fn is_weekend(day: Day) -> Bool {
+  // Days 2 and 3 are January 3 and 4, 1970, which were a Saturday and a Sunday.
+  claim result == (day.floor_mod(7) == 2 or day.floor_mod(7) == 3)
+
+  Date.from_day_number(day).weekday() >= 6
+}
 
 // The days of this period that pass a test, joined up into stretches, in order.
 pub fn Period.stretches(self, passes: fn(Day) -> Bool) -> List<Period> {

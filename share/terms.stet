@@ -1,4 +1,5 @@
 // What a job asks of its neighbors: the work, how long it takes, and when it might be.
+import time { Date }
 import ./period { Day, Period, is_weekend }
 
 pub table Kind | label: Str {
@@ -28,6 +29,11 @@ pub data Terms {
 }
 
 pub fn Terms.allows(self, day: Day) -> Bool {
+  spec date = Date.from_day_number(day)
+  claim result
+    == ((any window in @windows { window.first <= date <= window.last })
+      and (not @weekdays_only or 1 <= date.weekday() <= 5))
+
   @windows.any(window => window.has(day)) and not (@weekdays_only and is_weekend(day))
 }
 
@@ -61,6 +67,8 @@ pub fn Terms.run_from(self, start: Day) -> Period? {
 }
 
 pub fn Terms.has_room_from(self, today: Day) -> Bool {
+  claim result == (any start: Day { start >= today and @run_from(start) is not none })
+
   span = @span()
   for start in max(today, span.start())..=span.end() {
     if @run_from(start) is not none { return true }

@@ -18,12 +18,47 @@ pub data Avoided {
   only_for: Text? = none,
 }
 
+// What a repeat means: the first time, moved on by a whole number of weeks or of years.
+pub spec fn Avoided.falls_on(self, day: Day) -> Bool {
+  opaque
+
+  match @repeat {
+    :once => @days.first <= Date.from_day_number(day) <= @days.last
+    :weekly => any weeks: Int { weeks >= 0 and is_within_week(@days, weeks, day) }
+    :yearly => any years: Int {
+      years >= 0 and is_within_year(@days, years, Date.from_day_number(day))
+    }
+  }
+}
+
+spec fn is_within_week(first_time: Period, weeks: Int, day: Day) -> Bool {
+  first_time.start() + 7 * weeks <= day <= first_time.end() + 7 * weeks
+}
+
+// Whether the date is in the season that comes this many years after the first one.
+spec fn is_within_year(season: Period, years: Int, date: Date) -> Bool {
+  is_in_order(season.first, date, years) and is_in_order(date, season.last, -years)
+}
+
+// Whether `earlier`, moved on by these years, comes no later than `later`.
+spec fn is_in_order(earlier: Date, later: Date, years: Int) -> Bool {
+  if earlier.year + years != later.year { return earlier.year + years < later.year }
+  if earlier.month != later.month { earlier.month < later.month } else { earlier.day <= later.day }
+}
+
 pub fn Avoided.covers(self, day: Day) -> Bool {
+  claim result == @falls_on(day)
   claim if @days.has(day) { result }
   claim if @repeat is :once or day < @days.start() { result == @days.has(day) }
 
+  proof time.epoch_day_is_monotonic(Date.from_day_number(day), @days.first)
+  proof time.epoch_day_is_monotonic(@days.last, Date.from_day_number(day))
+  prove is_within_week(@days, 0, day) == @days.has(day)
+  prove is_within_year(@days, 0, Date.from_day_number(day)) == @days.has(day)
   if @days.has(day) { return true }
   if day < @days.start() { return false }
+  prove is_within_week(@days, (day - @days.start()) / 7, day)
+    == ((day - @days.start()) % 7 < @days.length())
   match @repeat {
     :once => false
     :weekly => (day - @days.start()) % 7 < @days.length()
@@ -33,10 +68,47 @@ pub fn Avoided.covers(self, day: Day) -> Bool {
 
 // Going by the month and the day keeps a season in place through leap years.
 fn is_same_season(season: Period, date: Date) -> Bool {
+  proved require is_in_order(season.first, season.last, 0) and not is_in_order(date, season.last, 0)
+  claim result == (any years: Int { years >= 0 and is_within_year(season, years, date) })
+
   has_begun = (date.month, date.day) >= (season.first.month, season.first.day)
   is_not_over = (date.month, date.day) <= (season.last.month, season.last.day)
-  spans_new_year = season.first.year != season.last.year
-  if spans_new_year { has_begun or is_not_over } else { has_begun and is_not_over }
+  is_in_season = match season.last.year - season.first.year {
+    0 => has_begun and is_not_over
+    1 => has_begun or is_not_over
+    else => true  // It has a whole year in it.
+  }
+
+  // The season that began last is the one to try.
+  spec latest = date.year - season.first.year - (if has_begun { 0 } else { 1 })
+  prove latest >= 0 and is_within_year(season, latest, date) == is_in_season
+  is_in_season
+}
+
+// Nobody finds work booked over their lambing in a later year, or their market day in a later week.
+pub proof fn repeats_never_lapse(avoided: Avoided, first_time: Date, later: Date) {
+  require avoided.days.first <= first_time <= avoided.days.last and first_time <= later
+
+  claim if avoided.repeat is :weekly and later.weekday() == first_time.weekday() {
+    avoided.covers(later.day_number())
+  }
+
+  claim if avoided.repeat is :yearly
+      and (later.month, later.day) == (first_time.month, first_time.day) {
+    avoided.covers(later.day_number())
+  }
+
+  prove if later.weekday() == first_time.weekday() {
+    is_within_week(
+      avoided.days,
+      (later.day_number() - first_time.day_number()) / 7,
+      later.day_number(),
+    )
+  }
+
+  prove if (later.month, later.day) == (first_time.month, first_time.day) {
+    is_within_year(avoided.days, later.year - first_time.year, later)
+  }
 }
 
 pub fn Avoided.touches(self, run: Period) -> Bool {

@@ -1,0 +1,97 @@
+// Compares the search with plain.tests, on jobs that have everything which can hold up a run.
+import time { Date }
+import ../share/period { Period, on }
+import ../share/terms { Windows }
+import ./avoided { Repeat }
+import ./plain
+import ./runs { Verdict }
+
+// Days are counted from December 1, 2027, so that they cross a new year and a leap day.
+type Offset = Int where 0 <= it <= 120
+type Few = Int where 1 <= it <= 6
+type Season = Int where 1 <= it <= 365
+type YearsAgo = Int where 0 <= it <= 5
+type Scope = every_job | this_job | another_job
+
+data DrawnDates {
+  last: Offset,
+  length: Season,
+  years_ago: YearsAgo,
+  repeat: Repeat,
+  scope: Scope,
+  is_given_up: Bool,
+}
+
+data DrawnNeighbor { stance: Stance, dates: (DrawnDates?, DrawnDates?) }
+data DrawnTerms { length: Few, weekdays_only: Bool, ranges: [(Offset, Offset); 3] }
+
+fn date_at(offset: Int) -> Date { plain.later(on("12-01"), offset) }
+
+fn terms_of(drawn: DrawnTerms) -> Terms {
+  ranges =
+    drawn.ranges.map(((a, b)) => Period { first: date_at(min(a, b)), last: date_at(max(a, b)) })
+  Terms {
+    length: drawn.length,
+    weekdays_only: drawn.weekdays_only,
+    windows: Windows.of(ranges) else never,
+  }
+}
+
+fn dates_of(id: Str, drawn: DrawnDates) -> Avoided {
+  years_ago = if drawn.repeat is :once { 0 } else { drawn.years_ago }
+  length = if drawn.repeat is :weekly { (drawn.length - 1) % 6 + 1 } else { drawn.length }
+  last = date_at(drawn.last - 365 * years_ago)
+  only_for: Text? = match drawn.scope {
+    :every_job => none
+    :this_job => "this"
+    :another_job => "another"
+  }
+
+  Avoided {
+    id,
+    days: Period { first: plain.later(last, 1 - length), last },
+    repeat: drawn.repeat,
+    only_for,
+  }
+}
+
+// Only the first neighbor may not have agreed, or else hardly any run would be worth listing.
+fn neighbor_of(drawn: DrawnNeighbor, is_first: Bool) -> (Answer, List<Avoided>) {
+  var answer = Answer { stance: if is_first { drawn.stance } else { :agreed } }
+  var avoided = List<Avoided>()
+  for i, maybe in [drawn.dates.0, drawn.dates.1] {
+    dates = maybe else continue
+    avoided.push(dates_of("{i}", dates))
+    if dates.is_given_up { answer.exceptions.push("{i}") }
+  }
+
+  (answer, avoided)
+}
+
+test "the search agrees with the plain rules on any ranges, seasons and exceptions" (
+  drawn_terms: DrawnTerms,
+  drawn: [DrawnNeighbor; 3],
+  today: Offset,
+) {
+  (terms, ids) = (terms_of(drawn_terms), List.filled_by(3, i => "neighbor {i}"))
+  neighbors = List.filled_by(3, i => neighbor_of(drawn[i], is_first: i == 0))
+  var job = Job { id: "this", plan: Plan { title: "Thinning", terms, neighbor_ids: ids } }
+  for i, id in ids { job.answers[id] = neighbors[i].0 }
+
+  parties = List.filled_by(3, i => job.party(ids[i], neighbors[i].1))
+  found = runs.openings(terms, parties, date_at(today).day_number())
+  for start in date_at(-1).through(date_at(121)) {
+    var expected = List<Verdict>()
+    if start >= date_at(today) and plain.run_from(terms, start) is some(run) {
+      var in_the_way = List<Text>()
+      for i, (answer, avoided) in neighbors {
+        if plain.is_in_the_way("this", answer, avoided, run) { in_the_way.push(ids[i]) }
+      }
+
+      if in_the_way.is_empty() { expected.push(:clear) }
+      if in_the_way is [only] { expected.push(:one_away(only)) }
+    }
+
+    expect found.filter(it => it.has(start.day_number())).map(it => it.verdict) == expected
+  }
+}

@@ -1,0 +1,57 @@
+// The rules about days, worked out slowly on calendar dates, for tests to compare the app with.
+// This uses the app's records, but none of its functions.
+import time { Date }
+import ../share/terms { Terms }
+import ./avoided { Avoided }
+import ./job { Answer }
+
+pub fn later(date: Date, days: Int) -> Date { date.plus_days(days) else never }
+
+// Moves the date back a week or a year at a time, to see if it lands on the first time.
+pub fn is_taken(dates: Avoided, date: Date) -> Bool {
+  (first, last) = (dates.days.first, dates.days.last)
+  match dates.repeat {
+    :once => first <= date <= last
+    :weekly => {
+      var back = date
+      while back > last { back = later(back, -7) }
+      back >= first
+    }
+    :yearly => {
+      // These are tuples, since February 29 has to be compared in years that don't have one.
+      for year in first.year..=date.year {
+        back = (Int(year), date.month, date.day)
+        from = (Int(first.year), first.month, first.day)
+        if from <= back <= (Int(last.year), last.month, last.day) { return true }
+      }
+
+      false
+    }
+  }
+}
+
+pub fn is_possible(terms: Terms, date: Date) -> Bool {
+  if terms.weekdays_only and date >= later(date.monday(), 5) { return false }
+  terms.windows.any(window => window.first <= date <= window.last)
+}
+
+// The days of the run that begins on `start`, or none if any of them isn't possible.
+pub fn run_from(terms: Terms, start: Date) -> List<Date>? {
+  run = start.through(later(start, terms.length - 1))
+  if run.all(date => is_possible(terms, date)) { run } else { none }
+}
+
+// Whether a neighbor who gave this answer, and has these dates, keeps the day free of this job.
+pub fn avoids(job_id: Str, answer: Answer, all: [Avoided], date: Date) -> Bool {
+  for dates in all {
+    if dates.only_for is some(other) and other != job_id { continue }
+    if answer.exceptions.has(dates.id) { continue }
+    if is_taken(dates, date) { return true }
+  }
+
+  false
+}
+
+pub fn is_in_the_way(job_id: Str, answer: Answer, all: [Avoided], run: [Date]) -> Bool {
+  answer.stance is not :agreed or run.any(date => avoids(job_id, answer, all, date))
+}
