@@ -1,9 +1,8 @@
 // Who may see and do what. An export that takes `Staff` is closed to the crew, and the functions
 // here decide the rest.
 import calls
-import server/backend { Staff, User }
+import server/backend { Staff }
 import server/private_rows { Private }
-import ./calendar { Firmness, Work }
 import ./job { Job }
 import ./roles { Role }
 import ./state { Neighbor, State }
@@ -39,10 +38,8 @@ pub fn name_of(db: State, staff: Staff, neighbor_id: Str) -> Text {
   neighbor(db, staff, neighbor_id).contact.name
 }
 
-pub fn jobs(db: State, _: Staff) -> List<Job> { db.jobs.all().values() }
-
-pub fn job(db: State, _: Staff, id: Str) -> Job {
-  db.jobs.get(id) else fail calls.not_found("There's no such job.")
+pub fn job(db: State, staff: Staff, id: Str) -> Job {
+  db.job(staff, id) else fail calls.not_found("There's no such job.")
 }
 
 pub fn check_open(job: Job) {
@@ -51,20 +48,4 @@ pub fn check_open(job: Job) {
   if not job.status.is_open() {
     fail calls.invalid("This job is {job.status.label().lower_ascii()}, so it can't be changed.")
   }
-}
-
-// All that the crew may know about the jobs.
-pub fn booked_work(db: State, _: User) -> List<Work> {
-  db.jobs.all().values().filter_map(job => {
-    run = try job.status.days()
-    firmness: Firmness = if job.status is :done(_) {
-      :done
-    } else if job.status.is_contested() {
-      :contested
-    } else {
-      :booked
-    }
-
-    Work { id: job.id, title: job.plan.title, what: job.plan.terms.work(), run, firmness }
-  })
 }

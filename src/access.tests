@@ -4,7 +4,7 @@ import server/scenarios { TestClient, anonymous }
 import server/two_worlds
 import ./account { joined, signed_in }
 import ../share/period { on }
-import ./answers { Answer, Forest, answering, say }
+import ./answers { Answer, Forest, answering, say, small_forest }
 import ./booking { book_from }
 import ./contests { booked_forest }
 import ./dates { NewDates }
@@ -15,6 +15,7 @@ import ./planning { change_plan, thinning }
 import ./state { Contact }
 import ./neighbors
 import ./good_days
+import ./calendar
 
 // This fails if someone can use what's only for a higher role. It finds each export by itself.
 test "each route keeps users apart" with scenarios {
@@ -50,6 +51,7 @@ test "the crew can't tell who is in the book" with scenarios {
       outsiders: [crew, anonymous()],
       () => manager.post_call(Server.neighbors.add(Contact { name: "Morag Reid" })),
     )
+    look_at_calendar(crew)
   })
 }
 
@@ -65,7 +67,31 @@ test "the crew can't tell which neighbor contests a booking, or why" with scenar
       () => lena.post_call(refusal),
       () => lena.post_call(new_dates),
     )
+    look_at_calendar(crew)
   })
+}
+
+test "the crew can't tell that a neighbor has set a condition, or has dates to avoid"
+    with scenarios {
+  set_time_limit(5m)
+  two_worlds.run(play, worlds => {
+    (Forest { lena, morag, job, .. }, (crew, _)) = (small_forest(), invited("cy", :crew))
+    answer =
+      answering(lena, job, morag, Answer { stance: :agreed, conditions: "Ring my solicitor" })
+    new_dates = Server.dates.add(morag, NewDates { first: on("04-14"), reason: "Hospital" })
+    _ = worlds.secretly(owner: lena, outsiders: [crew, anonymous()], () => {
+      _ = lena.send(answer)
+      lena.post_call(new_dates)
+    })
+
+    look_at_calendar(crew)
+  })
+}
+
+// two_worlds skips a query that it can't get to work, so by itself it would miss a refusal that
+// names the secret.
+fn look_at_calendar(crew: TestClient) {
+  _ = crew.post_call(Server.calendar.month_page(on("04-01").year_month()))
 }
 
 // What a role may use comes after `except`, so that a route that's added later is refused too.

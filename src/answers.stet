@@ -36,7 +36,7 @@ export mutation record(
   answer = tidied(change.over(saved))
   if answer == saved { return answer }
 
-  said = describe(db, neighbor_id, answer)
+  said = describe(db, staff, neighbor_id, answer)
   history.record(edit db, edit tx, job_id, "{name}: {said}")
   history.record(edit db, edit tx, neighbor_id, "{job.plan.title}: {said}")
   job.change_answer(neighbor_id, answer)
@@ -44,17 +44,17 @@ export mutation record(
     history.record(edit db, edit tx, job_id, "Booking contested: {name}’s answer has changed.")
   }
 
-  db.jobs.put(job_id, job)
+  db.put_job(job_id, job)
   answer
 }
 
 // The order in which boxes were ticked doesn't make an answer different.
 fn tidied(answer: Answer) -> Answer { Answer { ..answer, exceptions: answer.exceptions.sorted() } }
 
-fn describe(db: State, neighbor_id: Str, answer: Answer) -> Text {
+fn describe(db: State, staff: Staff, neighbor_id: Str, answer: Answer) -> Text {
   var parts: List<Text> = ["{answer.stance.label}."]
   if not answer.conditions.is_blank() { parts.push("“{answer.conditions.trim()}”") }
-  for avoided in db.avoided_by(neighbor_id) {
+  for avoided in db.avoided_by(staff, neighbor_id) {
     if answer.exceptions.has(avoided.id) { parts.push("Makes an exception for {avoided.name()}.") }
   }
 

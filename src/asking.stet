@@ -20,7 +20,7 @@ pub data Call { key id: Text, contact: Contact, questions: List<Question>, last_
 export query calls(staff: Staff, db: State, zone: ServerZone, now: Now) -> List<Call> {
   today = forest_time.today(zone, now)
   var by_neighbor = Map<Text, List<Question>>()
-  for job in access.jobs(db, staff) {
+  for job in db.all_jobs(staff) {
     for (id, question) in questions_about(db, staff, job, today) {
       by_neighbor.get_or_insert(id, []).push(question)
     }

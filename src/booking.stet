@@ -92,7 +92,7 @@ fn job_to_decide(db: State, staff: Staff, rank: Int, seen: Seen<Standing>) -> Jo
 }
 
 fn decide(edit db: State, edit tx: Tx, job: Job, status: Status, summary: Str) {
-  db.jobs.put(job.id, Job { ..job, status })
+  db.put_job(job.id, Job { ..job, status })
   history.record(edit db, edit tx, job.id, summary)
 }
 
@@ -110,9 +110,9 @@ fn run_to_book(job: Job, start: Day, today: Day) -> Period {
 }
 
 fn check_clear(db: State, staff: Staff, job: Job, run: Period) {
-  claim succeeds == db.is_clear(job, run)
+  claim succeeds == db.suits_everyone(job, run)
 
-  if db.is_clear(job, run) { return }
+  if db.is_clear_for(staff, job, run) { return }
   reasons =
     good_days.objectors(db, staff, job, run).map(it => "{it.name} {it.reasons.join(" and ")}.")
   fail calls.invalid("That run isn't clear. {reasons.join(" ")}")

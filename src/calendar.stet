@@ -3,7 +3,6 @@
 import time { Date, YearMonth }
 import server/backend { Now, ServerZone, User }
 import ../share/period { Period }
-import ./access
 import ./forest_time
 import ./state { State }
 
@@ -25,7 +24,7 @@ export query month_page(
   today = Date.from_day_number(forest_time.today(zone, now))
   shown = month else today.year_month()
   days = Period { first: shown.first_day(), last: shown.last_day() }
-  all = access.booked_work(db, user).sorted_by(work => work.run.start())
+  all = db.booked_work(user).sorted_by(work => work.run.start())
   MonthPage {
     month: shown,
     today,

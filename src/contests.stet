@@ -10,31 +10,31 @@ import ./state { State }
 
 // Saves a neighbor's new dates to avoid, and contests every booking that they fall on.
 pub fn add_avoided(edit db: State, edit tx: Tx, staff: Staff, neighbor_id: Str, added: Avoided) {
-  ids = db.jobs.all().keys()
+  ids = db.job_ids(staff)
   for done, id in ids {
     invariant if (old db).is_valid() { db.is_valid() }
     invariant every other: Text {
-      if db.jobs.row(other) is not none { ids.has(other) }
+      if db.saved_job(other) is not none { ids.has(other) }
     }
 
     invariant every i in 0..done {
-      if db.jobs.row(ids[i]) is some(job) and clashing_run(job, neighbor_id, added) is not none {
+      if db.saved_job(ids[i]) is some(job) and clashing_run(job, neighbor_id, added) is not none {
         job.status.is_contested()
       }
     }
 
-    var job = db.jobs.get(id) else continue
+    var job = db.job(staff, id) else continue
     run = clashing_run(job, neighbor_id, added) else continue
     job.contest(Objection { neighbor_id, cause: :dates_added })
-    db.jobs.put(id, job)
+    db.put_job(id, job)
 
     (name, clash) = (access.name_of(db, staff, neighbor_id), added.clash_with(run))
     history.record(edit db, edit tx, id, "Booking contested: {name} now avoids {clash}.")
   }
 
-  var all = db.avoided_by(neighbor_id)
+  var all = db.avoided_by(staff, neighbor_id)
   all.push(added)
-  db.avoided.put(neighbor_id, all)
+  db.put_avoided(neighbor_id, all)
 }
 
 // The job's booked run, if this neighbor's dates count against it.

@@ -15,13 +15,13 @@ import ./state { Line, State }
 pub data ListedDates { key id: Text, when: Text, reason: Text, only_for: Text? }
 
 // Those that aren't over, in order.
-pub fn listed(db: State, all: [Avoided], today: Day) -> List<ListedDates> {
+pub fn listed(db: State, staff: Staff, all: [Avoided], today: Day) -> List<ListedDates> {
   current = all.filter(avoided => not avoided.is_over(today))
   current.sorted_by(avoided => avoided.days.start()).map(avoided => ListedDates {
     id: avoided.id,
     when: avoided.when(today),
     reason: avoided.reason,
-    only_for: db.jobs.get(avoided.only_for else "")?.plan.title,
+    only_for: db.job(staff, avoided.only_for else "")?.plan.title,
   })
 }
 
@@ -38,11 +38,11 @@ export query diary(
 ) -> Diary {
   _ = access.neighbor(db, staff, neighbor_id)
   today = forest_time.today(zone, now)
-  all = db.avoided_by(neighbor_id)
+  all = db.avoided_by(staff, neighbor_id)
   standing = all.filter(avoided => avoided.only_for is none)
   year = year_ahead(today)
   Diary {
-    listed: listed(db, all, today),
+    listed: listed(db, staff, all, today),
     year,
     taken: year.stretches(day => day >= today and standing.any(avoided => avoided.covers(day))),
   }
@@ -116,9 +116,9 @@ export mutation remove(
   id: Text,
 ) {
   _ = access.neighbor(db, staff, neighbor_id)
-  all = db.avoided_by(neighbor_id)
+  all = db.avoided_by(staff, neighbor_id)
   removed = all.first_where(avoided => avoided.id == id) else return
-  db.avoided.put(neighbor_id, all.filter(avoided => avoided.id != id))
+  db.put_avoided(neighbor_id, all.filter(avoided => avoided.id != id))
 
   description = describe(removed, forest_time.today(zone, tx.now))
   history.record(edit db, edit tx, neighbor_id, "Dates to avoid removed: {description}")

@@ -21,7 +21,7 @@ export query of_job(staff: Staff, db: State, zone: ServerZone, now: Now, id: Tex
 }
 
 pub fn find(db: State, staff: Staff, job: Job, today: Day) -> GoodDays {
-  parties = db.parties(job)
+  parties = db.parties(staff, job)
   var found = GoodDays {}
   for opening in runs.openings(job.plan.terms, parties, today) {
     stretch = stretch_of(opening, job.plan.terms.length)
@@ -57,7 +57,7 @@ fn objector(db: State, staff: Staff, job: Job, party: Party, days: Period) -> Ob
 }
 
 pub fn objectors(db: State, staff: Staff, job: Job, run: Period) -> List<Objector> {
-  in_the_way = db.parties(job).filter(party => party.blocks(run))
+  in_the_way = db.parties(staff, job).filter(party => party.blocks(run))
   in_the_way.map(party => objector(db, staff, job, party, run))
 }
 
@@ -79,8 +79,8 @@ export query choice(
   day = (try start).day_number()
   if day < forest_time.today(zone, now) { return Choice.passed }
   run = job.plan.terms.run_from(day) else return Choice.does_not_fit
-  others = access.jobs(db, staff)
-    .filter(it => it.id != id and it.status.booked_run()?.overlaps(run) == true)
+  others =
+    db.all_jobs(staff).filter(it => it.id != id and it.status.booked_run()?.overlaps(run) == true)
   also_booked = others.map(other => Text(other.plan.title))
   Choice.possible(Possible { run, objectors: objectors(db, staff, job, run), also_booked })
 }

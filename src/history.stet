@@ -25,8 +25,17 @@ pub fn newest_first(db: State, staff: Staff, subject_id: Str) -> List<Entry> {
   })
 }
 
-export mutation add_note(_: Staff, edit db: State, edit tx: Tx, subject_id: Text, text: NoteText) {
-  if not db.neighbors.has(subject_id) and not db.jobs.has(subject_id) { fail calls.not_found() }
+export mutation add_note(
+  staff: Staff,
+  edit db: State,
+  edit tx: Tx,
+  subject_id: Text,
+  text: NoteText,
+) {
+  if not db.neighbors.has(subject_id) and db.job(staff, subject_id) is none {
+    fail calls.not_found()
+  }
+
   record(edit db, edit tx, subject_id, text, is_note: true)
 }
 

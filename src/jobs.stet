@@ -56,14 +56,14 @@ export query one(staff: Staff, db: State, zone: ServerZone, now: Now, id: Text) 
 
 fn affected(db: State, staff: Staff, job: Job, id: Str, today: Day) -> Affected {
   neighbor = access.neighbor(db, staff, id)
-  avoided = db.avoided_by(id).filter(it => it.concerns(job.id))
+  avoided = db.avoided_by(staff, id).filter(it => it.concerns(job.id))
   span = job.plan.terms.span()
   Affected {
     id,
     contact: neighbor.contact,
     has_left: neighbor.has_left,
     answer: job.answer_of(id),
-    dates: dates.listed(db, avoided, today),
+    dates: dates.listed(db, staff, avoided, today),
     clashing_ids: avoided.filter(it => it.touches(span)).map(it => it.id),
   }
 }

@@ -41,7 +41,7 @@ pub data NeighborPage { contact: Contact, has_left: Bool, jobs: List<AffectingJo
 
 export query one(staff: Staff, db: State, id: Text) -> NeighborPage {
   Neighbor { contact, has_left } = access.neighbor(db, staff, id)
-  affecting = access.jobs(db, staff).filter(job => job.plan.neighbor_ids.has(id))
+  affecting = db.all_jobs(staff).filter(job => job.plan.neighbor_ids.has(id))
   jobs = affecting.reversed().map(job => AffectingJob {
     id: job.id,
     title: job.plan.title,

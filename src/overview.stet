@@ -28,12 +28,12 @@ pub data Summary {
 export query all(staff: Staff, db: State, zone: ServerZone, now: Now) -> List<Summary> {
   today = forest_time.today(zone, now)
   in_order =
-    access.jobs(db, staff).sorted_by(job => (job.status.days() else job.plan.terms.span()).start())
+    db.all_jobs(staff).sorted_by(job => (job.status.days() else job.plan.terms.span()).start())
   in_order.map(job => summary(db, staff, job, today))
 }
 
 export query contested_count(staff: Staff, db: State) -> Int {
-  access.jobs(db, staff).count(job => job.status.is_contested())
+  db.all_jobs(staff).count(job => job.status.is_contested())
 }
 
 fn summary(db: State, staff: Staff, job: Job, today: Day) -> Summary {

@@ -36,7 +36,7 @@ export mutation create(
   check_neighbors(db, staff, plan.neighbor_ids, already_affected: [])
 
   id = tx.new_id()
-  db.jobs.insert(id, Job { id, plan })
+  db.add_job(staff, Job { id, plan })
   history.record(edit db, edit tx, id, "Set up.")
   id
 }
@@ -66,7 +66,7 @@ export mutation update(
   summary = describe_change(db, staff, saved.plan, plan)
   var changed = saved
   changed.set_plan(plan)
-  db.jobs.put(id, changed)
+  db.put_job(id, changed)
   history.record(edit db, edit tx, id, summary)
   plan
 }

@@ -1,11 +1,17 @@
 // What the server saves, and the rules that it follows. Rows are held in memory, and each change is
 // synced to a log on disk before the reply is sent.
+part confidential, privacy
+
+import time { YearMonth }
+import server/backend { Now, ServerZone, Staff, User }
 import server/members
 import server/private_rows { Private }
 import server/saved_state
 import server/store
 import ../share/period { Period }
+import ../share/terms { Kind }
 import ./avoided { Avoided }
+import ./calendar { Firmness, Work }
 import ./job { Job }
 import ./job_rules
 import ./roles { Role }
@@ -40,8 +46,10 @@ pub const office = "office"
 pub type State {
   pub names: store.Table<Text, Name> = store.Table(),                   // by user id
   pub neighbors: store.Table<Text, Private<Neighbor>> = store.Table(),  // by id
-  pub avoided: store.Table<Text, List<Avoided>> = store.Table(),        // by neighbor id
-  pub jobs: store.Table<Text, Job> = store.Table(),                     // by id
+
+  // Other modules reach these two through confidential.stet.
+  avoided: store.Table<Text, List<Avoided>> = store.Table(),  // by neighbor id
+  jobs: store.Table<Text, Job> = store.Table(),               // by id
 
   // By the id of the neighbor or the job that it's about, and then in order of time.
   pub history: store.Table<(Text, Text), Private<Event>> = store.Table(),
@@ -49,12 +57,8 @@ pub type State {
 
 pub State is store.Tables
 
-pub fn State.avoided_by(self, neighbor_id: Str) -> List<Avoided> {
-  @avoided.get(neighbor_id) else []
-}
-
-pub fn State.parties(self, job: Job) -> List<Party> {
-  job.plan.neighbor_ids.map(id => job.party(id, @avoided_by(id)))
+fn State.parties_of(self, job: Job) -> List<Party> {
+  job.plan.neighbor_ids.map(id => job.party(id, @avoided.get(id) else []))
 }
 
 // The brief's rule, in terms of what's saved: every affected neighbor has agreed, and none avoids
@@ -71,10 +75,10 @@ pub spec fn State.suits_everyone(self, job: Job, run: Period) -> Bool {
   }
 }
 
-pub fn State.is_clear(self, job: Job, run: Period) -> Bool {
+fn State.is_clear(self, job: Job, run: Period) -> Bool {
   claim result == @suits_everyone(job, run)
 
-  runs.judge(@parties(job), run) is :clear
+  runs.judge(@parties_of(job), run) is :clear
 }
 
 // No booking stands unmarked while a neighbor is against it.

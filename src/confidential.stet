@@ -1,0 +1,53 @@
+// The only ways to the jobs and the dates to avoid, which hold what the neighbors have said. Those
+// tables are private to this module, so keep exports and searches out of it.
+//
+// Whatever reads them here has to take a `Staff`, which the server gives only to an export that a
+// liaison or a manager has called. The one exception is `booked_work`.
+part of state
+
+// ## For the office
+
+pub fn State.job(self, _: Staff, id: Str) -> Job? { @jobs.get(id) }
+pub fn State.all_jobs(self, _: Staff) -> List<Job> { @jobs.all().values() }
+pub fn State.job_ids(self, _: Staff) -> List<Text> { @jobs.all().keys() }
+
+pub fn State.avoided_by(self, _: Staff, neighbor_id: Str) -> List<Avoided> {
+  @avoided.get(neighbor_id) else []
+}
+
+pub fn State.parties(self, _: Staff, job: Job) -> List<Party> { @parties_of(job) }
+
+pub fn State.is_clear_for(self, _: Staff, job: Job, run: Period) -> Bool { @is_clear(job, run) }
+
+pub fn State.add_job(edit self, _: Staff, job: Job) { @jobs.insert(job.id, job) }
+pub fn State.put_job(edit self, id: Str, job: Job) { @jobs.put(id, job) }
+
+pub fn State.put_avoided(edit self, neighbor_id: Str, all: List<Avoided>) {
+  @avoided.put(neighbor_id, all)
+}
+
+// ## For everyone who is signed in
+
+// All that the crew may know about the jobs. privacy.stet proves what that leaves out.
+pub fn State.booked_work(self, _: User) -> List<Work> {
+  claim identical(result, @jobs.entries().map(((_, job)) => job).filter_map(work_of))
+
+  @jobs.all().values().filter_map(work_of)
+}
+
+fn work_of(job: Job) -> Work? {
+  run = try job.status.days()
+  firmness: Firmness = if job.status is :done(_) {
+    :done
+  } else if job.status.is_contested() {
+    :contested
+  } else {
+    :booked
+  }
+
+  Work { id: job.id, title: job.plan.title, what: job.plan.terms.work(), run, firmness }
+}
+
+// ## For claims, which never run
+
+pub spec fn State.saved_job(self, id: Text) -> Job? { @jobs.row(id) }
