@@ -10,6 +10,7 @@ import ./forest_time
 import ./good_days
 import ./history
 import ./job { Job }
+import ./job_rules
 import ./jobs { Standing }
 import ./state { State }
 
@@ -28,7 +29,8 @@ export mutation book(
   check_clear(db, staff, job, run)
 
   verb = if job.status is :booked(_) { "Moved to" } else { "Booked for" }
-  decide(edit db, edit tx, job, :booked(Booking { run }), "{verb} {run.long_label()}.")
+  db.put_booking(job, run, zone, tx)
+  history.record(edit db, edit tx, job.id, "{verb} {run.long_label()}.")
 }
 
 // Takes the contested mark off a booking that's clear again, even if the work has begun.
@@ -92,6 +94,8 @@ fn job_to_decide(db: State, staff: Staff, rank: Int, seen: Seen<Standing>) -> Jo
 }
 
 fn decide(edit db: State, edit tx: Tx, job: Job, status: Status, summary: Str) {
+  proved require job_rules.new_run(db.saved_job(job.id), Job { ..job, status }) is none
+
   db.put_job(job.id, Job { ..job, status })
   history.record(edit db, edit tx, job.id, summary)
 }

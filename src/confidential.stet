@@ -19,8 +19,25 @@ pub fn State.parties(self, _: Staff, job: Job) -> List<Party> { @parties_of(job)
 
 pub fn State.is_clear_for(self, _: Staff, job: Job, run: Period) -> Bool { @is_clear(job, run) }
 
-pub fn State.add_job(edit self, _: Staff, job: Job) { @jobs.insert(job.id, job) }
-pub fn State.put_job(edit self, id: Str, job: Job) { @jobs.put(id, job) }
+pub fn State.add_job(edit self, _: Staff, job: Job) {
+  proved require job.status is :planning
+
+  @jobs.insert(job.id, job)
+}
+
+pub fn State.put_job(edit self, id: Str, job: Job) {
+  proved require job_rules.new_run(@jobs.row(id), job) is none
+
+  @jobs.put(id, job)
+}
+
+// The only way to give a job new days. `State.rules` can't know the forest's time zone, so the rule
+// that nothing is booked in the past is here.
+pub fn State.put_booking(edit self, job: Job, run: Period, zone: ServerZone, tx: Tx) {
+  proved require run.start() >= forest_time.today(zone, tx.now)
+
+  @jobs.put(job.id, Job { ..job, status: :booked(Booking { run }) })
+}
 
 pub fn State.put_avoided(edit self, neighbor_id: Str, all: List<Avoided>) {
   @avoided.put(neighbor_id, all)

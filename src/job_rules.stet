@@ -20,14 +20,37 @@ pub fn is_marked(was: Job?, now: Job?) -> Bool {
     or later.status.is_contested()
 }
 
-// If a job comes to ask for more, nobody is left as having agreed.
+// If a job is new, or comes to ask for more, nobody is left as having agreed.
 pub fn consent_is_fresh(was: Job?, now: Job?) -> Bool {
-  (some(earlier), some(later)) = (was, now) else return true
-  not later.plan.terms.asks_more_than(earlier.plan.terms)
-    or later.answers.all((_, answer) => answer.stance is not :agreed)
+  later = now else return true
+  if was is some(earlier) and not later.plan.terms.asks_more_than(earlier.plan.terms) {
+    return true
+  }
+
+  later.answers.all((_, answer) => answer.stance is not :agreed)
 }
 
 pub fn fits(booked: Period?, terms: Terms) -> Bool {
   run = booked else return true
   terms.run_from(run.start()) == run
+}
+
+// The run that a change books the job for or moves it to, if it does either.
+pub fn new_run(was: Job?, now: Job?) -> Period? {
+  :booked(booking) = (try now).status else return none
+  if was?.status is some(:booked(earlier)) and earlier.run == booking.run { return none }
+  booking.run
+}
+
+// While a job stays on the calendar, it needs the same things of the same neighbors.
+pub fn keeps_what_was_booked(was: Job?, now: Job?) -> Bool {
+  (some(earlier), some(later)) = (was, now) else return true
+  if earlier.status is not :booked(_) or later.status is :planning | :canceled { return true }
+  later.plan.terms == earlier.plan.terms and later.plan.neighbor_ids == earlier.plan.neighbor_ids
+}
+
+// Otherwise marking a job as done would be a way to put any days on the calendar.
+pub fn is_done_as_booked(was: Job?, now: Job?) -> Bool {
+  some(:done(run)) = now?.status else return true
+  was?.status is some(:booked(booking)) and booking.run == run
 }

@@ -3,15 +3,17 @@
 part confidential, privacy
 
 import time { YearMonth }
-import server/backend { Now, ServerZone, Staff, User }
+import server/backend { Now, ServerZone, Staff, Tx, User }
 import server/members
 import server/private_rows { Private }
 import server/saved_state
 import server/store
 import ../share/period { Period }
+import ../share/status { Booking }
 import ../share/terms { Kind }
 import ./avoided { Avoided }
 import ./calendar { Firmness, Work }
+import ./forest_time
 import ./job { Job }
 import ./job_rules
 import ./roles { Role }
@@ -157,6 +159,25 @@ pub State is saved_state.Stored {
     )
     kept_fit = tx.keeps_rule("a booking fits its job's length and dates", bookings_fit)
     proved require kept_fit
+
+    // Unlike `is_valid`, this holds even if the change leaves the booking contested.
+    new_runs_are_clear = jobs.all_changes(before.jobs, (_, was, now) => {
+      (some(job), some(run)) = (now, job_rules.new_run(was, now)) else return true
+      after.is_clear(job, run)
+    })
+
+    kept_clear = tx.keeps_rule("a job is only booked or moved to a clear run", new_runs_are_clear)
+    proved require kept_clear
+
+    is_as_booked =
+      jobs.all_changes(before.jobs, (_, was, now) => job_rules.keeps_what_was_booked(was, now))
+    kept_plan = tx.keeps_rule("a booked job keeps its terms and its neighbors", is_as_booked)
+    proved require kept_plan
+
+    is_done_as_booked =
+      jobs.all_changes(before.jobs, (_, was, now) => job_rules.is_done_as_booked(was, now))
+    kept_days = tx.keeps_rule("a job is only done on the days that were booked", is_done_as_booked)
+    proved require kept_days
 
     done_is_final = jobs.all_old_rows(before.jobs, job => job.status is not :done(_))
     kept_done = tx.keeps_rule("a finished job never changes", done_is_final)

@@ -24,7 +24,10 @@ fn sample_job() -> Job {
 
 fn sample_state(job: Job) -> State {
   var sample = State {}
-  sample.neighbors.insert("morag", Private(office, Neighbor { contact: Contact { name: "Morag" } }))
+  for id in ["morag", "tom"] {
+    sample.neighbors.insert(id, Private(office, Neighbor { contact: Contact { name: id } }))
+  }
+
   added = Event { at: Moment.epoch(), author_id: "ann", text: "Added to the book." }
   sample.history.insert(("morag", "1"), Private(office, added))
   sample.jobs.insert("thinning", job)
@@ -121,4 +124,63 @@ test "a booking that isn't contested is clear" {
   expect not is_allowed(:manager, db => db.jobs.put("thinning", Job { ..firm, answers: Map() }))
   expect not is_allowed(:manager, job: firm, db => db.avoided.put("morag", [lambing]))
   expect is_allowed(:liaison, job: contested(firm), db => db.avoided.put("morag", [lambing]))
+}
+
+test "a job is only booked or moved to a clear run, even if it's left contested" {
+  (firm, moved) = (booked("04-05", "04-07"), booked("04-19", "04-21"))
+  from = each(sample_job(), firm, contested(firm))
+  for (lambing, is_clear) in [
+    (avoiding("04-21", "04-30"), false), (avoiding("04-22", "04-30"), true),
+  ] {
+    expect is_clear == is_allowed(:manager, job: from, db => {
+      db.avoided.put("morag", [lambing])
+      db.jobs.put("thinning", contested(moved))
+    })
+  }
+
+  unasked = Job { ..sample_job(), answers: Map() }
+  expect not is_allowed(:manager, job: unasked, db => db.jobs.put("thinning", contested(Job {
+    ..firm,
+    answers: Map(),
+  })))
+}
+
+test "a booked job keeps its terms and its neighbors" {
+  var shared = booked("04-05", "04-07")
+  shared.plan.neighbor_ids.push("tom")
+  shared.answers["tom"] = Answer { stance: :agreed }
+  var without_tom = copy shared, narrower = copy shared, reworded = copy shared
+  without_tom.plan.neighbor_ids = ["morag"]
+  narrower.plan.terms.windows = [days("04-01", "04-10")]
+  reworded.plan.title = "Larch thinning"
+
+  changed = each(without_tom, narrower)
+  for status in [shared.status, contested(shared).status, :done(days("04-05", "04-07"))] {
+    expect not is_allowed(:manager, job: shared, db => db.jobs.put("thinning", Job {
+      ..changed,
+      status,
+    }))
+  }
+
+  expect is_allowed(:manager, job: shared, db => db.jobs.put("thinning", Job {
+    ..changed,
+    status: :planning,
+  }))
+
+  expect is_allowed(:manager, job: shared, db => db.jobs.put("thinning", reworded))
+}
+
+test "a job is only done on the days that were booked" {
+  done = Job { ..sample_job(), status: :done(days("04-05", "04-07")) }
+  expect is_allowed(:manager, job: booked("04-05", "04-07"), db => db.jobs.put("thinning", done))
+  expect not is_allowed(
+    :manager,
+    job: booked("04-06", "04-08"),
+    db => db.jobs.put("thinning", done),
+  )
+  expect not is_allowed(:manager, db => db.jobs.put("thinning", done))
+}
+
+test "a copy of a job doesn't bring its yeses along" {
+  expect not is_allowed(:manager, db => db.jobs.put("copy", Job { ..sample_job(), id: "copy" }))
 }
