@@ -54,3 +54,13 @@ pub fn is_done_as_booked(was: Job?, now: Job?) -> Bool {
   some(:done(run)) = now?.status else return true
   was?.status is some(:booked(booking)) and booking.run == run
 }
+
+// With nobody, every run would be clear. Someone who's there twice would count as two people.
+pub fn names_each_neighbor_once(ids: [Text]) -> Bool {
+  claim result
+    == (ids.size > 0 and every j in 0..ids.size {
+      every i in 0..j { ids[i] != ids[j] }
+    })
+
+  not ids.is_empty() and Set.of(ids).size == ids.size
+}

@@ -193,9 +193,35 @@ pub State is saved_state.Stored {
     }
   }
 
-  // A booking can stop being clear through its job, or through any neighbor's dates to avoid. A
-  // forest has few jobs, so each change looks at them all, and so does a new release's start.
+  // These are true of the rows themselves, so a new release also tests them as it starts.
   fn invariants(before: State, after: State, edit checks: saved_state.Checks) {
+    State { neighbors, jobs, .. } = after
+
+    has_neighbors = jobs.all_new_values(
+      before.jobs,
+      job => job.plan.neighbor_ids,
+      ids => job_rules.names_each_neighbor_once(ids),
+    )
+    kept_neighbors = checks.keeps_rule("a job has neighbors, and none of them twice", has_neighbors)
+    proved require kept_neighbors
+
+    are_in_book = jobs.all_new_values(
+      before.jobs,
+      job => job.plan.neighbor_ids,
+      ids => ids.all(id => neighbors.has(id)),
+    ) and neighbors.all_changes(before.neighbors, (_, _, now) => now is not none)
+    kept_in_book =
+      checks.keeps_rule("a job's neighbors are in the book, which loses nobody", are_in_book)
+    proved require kept_in_book
+
+    // Dates that are for one job name it by its id, so with another id it would escape them.
+    has_own_id =
+      jobs.all_changes(before.jobs, (id, was, now) => now?.id == id or now?.id == was?.id)
+    kept_id = checks.keeps_rule("a job is saved under its own id, and is never removed", has_own_id)
+    proved require kept_id
+
+    // A booking can stop being clear through its job, or through any neighbor's dates to avoid. A
+    // forest has few jobs, so each change looks at them all.
     checks.guard_rule("a booking that isn't contested is clear", after.has_only_sound_bookings())
   }
 }

@@ -184,3 +184,33 @@ test "a job is only done on the days that were booked" {
 test "a copy of a job doesn't bring its yeses along" {
   expect not is_allowed(:manager, db => db.jobs.put("copy", Job { ..sample_job(), id: "copy" }))
 }
+
+test "a job has neighbors who are in the book, and none of them twice" {
+  (id, from) = (each("thinning", "new"), Job { ..sample_job(), answers: Map() })
+  expect is_allowed(:manager, job: from, db => db.jobs.put(id, Job {
+    id,
+    plan: thinning(["tom", "morag"]),
+  }))
+
+  for plan in [thinning([]), thinning(["morag", "tom", "morag"]), thinning(["morag", "nobody"])] {
+    expect not is_allowed(:manager, job: from, db => db.jobs.put(id, Job { id, plan }))
+  }
+}
+
+test "nobody is deleted from the book" {
+  expect not is_allowed(:manager, db => db.neighbors.remove(each("morag", "tom")))
+}
+
+test "a job is saved under its own id, and is never removed" {
+  expect not is_allowed(:liaison, db => db.jobs.put("thinning", Job {
+    ..sample_job(),
+    id: "other",
+  }))
+
+  expect not is_allowed(:manager, db => db.jobs.put("new", Job {
+    id: "other",
+    plan: thinning(["tom"]),
+  }))
+
+  expect not is_allowed(:manager, db => db.jobs.remove("thinning"))
+}
