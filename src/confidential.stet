@@ -19,6 +19,15 @@ pub fn State.parties(self, _: Staff, job: Job) -> List<Party> { @parties_of(job)
 
 pub fn State.is_clear_for(self, _: Staff, job: Job, run: Period) -> Bool { @is_clear(job, run) }
 
+// As with a table's `insert`, a proof can't know that a new id is unlike all the others.
+pub fn State.new_dates_id(self, _: Staff, edit tx: Tx, neighbor_id: Str) -> Text {
+  claim @has_no_use_for(neighbor_id, result)
+
+  id = tx.new_id()
+  if not @is_unused(neighbor_id, id) { panic("a new id can't have been used or guessed") }
+  id
+}
+
 pub fn State.add_job(edit self, _: Staff, job: Job) {
   proved require job.status is :planning
 

@@ -74,7 +74,7 @@ export mutation add(
   if dates.only_for is some(job_id) { _ = access.job(db, staff, job_id) }
   today = forest_time.today(zone, tx.now)
   added = Avoided {
-    id: tx.new_id(),
+    id: db.new_dates_id(staff, edit tx, neighbor_id),
     days: days_of(dates),
     repeat: dates.repeat,
     reason: dates.reason,

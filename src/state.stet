@@ -103,6 +103,24 @@ fn State.has_only_sound_bookings(self) -> Bool {
   })
 }
 
+// None of this neighbor's dates to avoid has the id, and none of their exceptions names it, as one
+// still may after its dates are removed.
+pub spec fn State.has_no_use_for(self, neighbor_id: Text, id: Text) -> Bool {
+  (every dates in (@avoided.row(neighbor_id) else []) { dates.id != id })
+    and (every job_id: Text {
+      if @jobs.row(job_id) is some(job) and job.answers.get(neighbor_id) is some(answer) {
+        not answer.exceptions.has(id)
+      }
+    })
+}
+
+fn State.is_unused(self, neighbor_id: Str, id: Str) -> Bool {
+  claim result == @has_no_use_for(neighbor_id, id)
+
+  (@avoided.get(neighbor_id) else []).all(dates => dates.id != id)
+    and @jobs.all().values().all(job => not job.answer_of(neighbor_id).exceptions.has(id))
+}
+
 pub proof fn new_state_is_valid() { claim State {}.is_valid() }
 
 pub const database = saved_state.Database<State>.new()
@@ -182,6 +200,19 @@ pub State is saved_state.Stored {
     done_is_final = jobs.all_old_rows(before.jobs, job => job.status is not :done(_))
     kept_done = tx.keeps_rule("a finished job never changes", done_is_final)
     proved require kept_done
+
+    // Otherwise an exception for one set of days could be turned into one for another.
+    ids_keep_their_days = avoided.all_changes(before.avoided, (neighbor_id, was, now) => {
+      (earlier, later) = (was else [], now else [])
+      later.all(dates => {
+        earlier.has(dates)
+          or (before.is_unused(neighbor_id, dates.id)
+            and later.all(other => other.id != dates.id or other == dates))
+      })
+    })
+
+    kept_ids = tx.keeps_rule("the id of some dates to avoid keeps its meaning", ids_keep_their_days)
+    proved require kept_ids
 
     history_is_fixed = history.all_old_rows(before.history, _ => false)
     kept_history = tx.keeps_rule("a history is only ever added to", history_is_fixed)

@@ -8,7 +8,10 @@ import ./planning { thinning }
 
 // Returns whether the rules let Bo make this edit, if Bo has this role.
 fn is_allowed(role: Role, job: Job = sample_job(), make_edit: fn(edit State)) -> Bool {
-  before = sample_state(job)
+  is_allowed_from(sample_state(job), role, make_edit)
+}
+
+fn is_allowed_from(before: State, role: Role, make_edit: fn(edit State)) -> Bool {
   var after = copy before, tx = saved_state.fake_tx("bo", Moment.epoch(), role.rank())
   make_edit(edit after)
   saved_state.run_rules(before, after, edit tx)
@@ -213,4 +216,31 @@ test "a job is saved under its own id, and is never removed" {
   }))
 
   expect not is_allowed(:manager, db => db.jobs.remove("thinning"))
+}
+
+// Morag has these dates to avoid, and has made an exception for "lambing".
+fn may_replace_dates(was: List<Avoided>, now: List<Avoided>) -> Bool {
+  var job = sample_job()
+  job.answers["morag"] = Answer { stance: :agreed, exceptions: ["lambing"] }
+  var before = sample_state(job)
+  before.avoided.put("morag", was)
+  is_allowed_from(before, :liaison, db => db.avoided.put("morag", now))
+}
+
+test "the id of some dates to avoid keeps its meaning" {
+  lambing = Avoided { ..avoiding("04-01", "04-10"), id: "lambing" }
+  vet = Avoided { ..avoiding("04-20", "04-20"), id: "vet" }
+  expect may_replace_dates([lambing], [lambing, vet]) and may_replace_dates([lambing, vet], [vet])
+
+  longer = Avoided { ..lambing, days: days("04-01", "04-30") }
+  expect not may_replace_dates([lambing], [longer])
+  expect not may_replace_dates([lambing], [Avoided { ..lambing, repeat: :yearly }])
+  expect not may_replace_dates([lambing], [lambing, longer])
+
+  // The first dates have been removed, but the exception for them is still there.
+  expect not may_replace_dates([], [longer])
+
+  // An exception for these may be on its way from someone's screen.
+  other_vet = Avoided { ..vet, days: days("04-21", "04-21") }
+  expect not may_replace_dates([vet], [other_vet]) and not may_replace_dates([], [vet, other_vet])
 }
