@@ -20,6 +20,27 @@ export mutation record(
   put_to_them: Seen<Terms>,
   change: Edit<Answer>,
 ) -> Answer {
+  // An open job takes an answer from any of its neighbors, unless the liaison's screen is behind.
+  claim succeeds
+    == ((old db).saved_job(job_id) is some(was)
+      and was.status is :planning | :booked(_)
+      and was.plan.neighbor_ids.has(neighbor_id)
+      and (old db).neighbors.has(neighbor_id)
+      and put_to_them.value == was.plan.terms
+      and change.over(was.answer_of(neighbor_id)) succeeds)
+
+  // What's saved is what was entered, and nobody else's answer changes.
+  claim if succeeds {
+    (old db).saved_job(job_id) is some(was)
+      and db.saved_job(job_id) is some(now)
+      and change.over(was.answer_of(neighbor_id)) returns entered
+      and now.answer_of(neighbor_id)
+        == Answer { ..entered, exceptions: entered.exceptions.sorted() }
+      and (every other: Text {
+        other == neighbor_id or now.answers.get(other) == was.answers.get(other)
+      })
+  }
+
   var job = access.job(db, staff, job_id)
   access.check_open(job)
   name = access.name_of(db, staff, neighbor_id)

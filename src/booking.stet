@@ -9,9 +9,10 @@ import ./access
 import ./forest_time
 import ./good_days
 import ./history
-import ./job { Job }
+import ./job { Answer, Job }
 import ./job_rules
 import ./jobs { Standing }
+import ./roles { Role }
 import ./state { State }
 
 // If the job is booked already, this moves it.
@@ -23,6 +24,23 @@ export mutation book(
   seen: Seen<Standing>,
   start: Date,
 ) {
+  // A manager whose screen is up to date can book any clear run from today on, and nothing else.
+  spec today = forest_time.today(zone, (old tx).now)
+  claim succeeds
+    == (may_decide(old db, (old tx).role, seen) is some(job)
+      and job.status is :planning | :booked(_)
+      and start.day_number() >= today
+      and job.plan.terms.run_from(start.day_number()) is some(run)
+      and (old db).suits_everyone(job, run))
+
+  // It's the run that they chose, and it isn't contested.
+  claim if succeeds {
+    db.saved_job(seen.value.id) is some(job)
+      and job.status is :booked(booking)
+      and booking.run.first == start
+      and booking.objections.is_empty()
+  }
+
   job = job_to_decide(db, staff, tx.role, seen)
   access.check_open(job)
   run = run_to_book(job, start.day_number(), forest_time.today(zone, tx.now))
@@ -35,6 +53,17 @@ export mutation book(
 
 // Takes the contested mark off a booking that's clear again, even if the work has begun.
 export mutation keep(staff: Staff, edit db: State, edit tx: Tx, seen: Seen<Standing>) {
+  claim succeeds
+    == (may_decide(old db, (old tx).role, seen) is some(job)
+      and job.status is :booked(booking)
+      and (booking.objections.is_empty() or (old db).suits_everyone(job, booking.run)))
+  claim if succeeds {
+    db.saved_job(seen.value.id) is some(job)
+      and job.status is :booked(booking)
+      and booking.objections.is_empty()
+      and booking.run == seen.value.status.booked_run()
+  }
+
   job = job_to_decide(db, staff, tx.role, seen)
   run = booked_run(job)
   if not job.status.is_contested() { return }
@@ -50,6 +79,8 @@ export mutation keep(staff: Staff, edit db: State, edit tx: Tx, seen: Seen<Stand
 }
 
 export mutation release(staff: Staff, edit db: State, edit tx: Tx, seen: Seen<Standing>) {
+  claim if succeeds { may_decide(old db, (old tx).role, seen) is not none }
+
   job = job_to_decide(db, staff, tx.role, seen)
   decide(edit db, edit tx, job, :planning, "Released {booked_run(job).label()}.")
 }
@@ -61,6 +92,8 @@ export mutation finish(
   zone: ServerZone,
   seen: Seen<Standing>,
 ) {
+  claim if succeeds { may_decide(old db, (old tx).role, seen) is not none }
+
   job = job_to_decide(db, staff, tx.role, seen)
   run = booked_run(job)
   if run.start() > forest_time.today(zone, tx.now) {
@@ -71,18 +104,41 @@ export mutation finish(
 }
 
 export mutation cancel(staff: Staff, edit db: State, edit tx: Tx, seen: Seen<Standing>) {
+  claim if succeeds { may_decide(old db, (old tx).role, seen) is not none }
+
   job = job_to_decide(db, staff, tx.role, seen)
   access.check_open(job)
   decide(edit db, edit tx, job, :canceled, "Canceled.")
 }
 
 export mutation reopen(staff: Staff, edit db: State, edit tx: Tx, seen: Seen<Standing>) {
+  claim if succeeds { may_decide(old db, (old tx).role, seen) is not none }
+
   job = job_to_decide(db, staff, tx.role, seen)
   if job.status is not :canceled { fail calls.invalid("Only a canceled job can be reopened.") }
   decide(edit db, edit tx, job, :planning, "Reopened.")
 }
 
+// The job, if the caller is a manager and has seen its plan, its status and each answer as they
+// are.
+spec fn may_decide(db: State, rank: Int, seen: Seen<Standing>) -> Job? {
+  Standing { id, plan, status, answers } = seen.value
+  job = try db.saved_job(id)
+  is_as_seen = job.id == id
+    and job.plan == plan
+    and job.status == status
+    and answers.size == plan.neighbor_ids.size
+    and (every i, neighbor_id in plan.neighbor_ids {
+      answers[i] == (job.answers.get(neighbor_id) else Answer {})
+    })
+
+  if rank >= Role.manager.rank() and is_as_seen { job } else { none }
+}
+
 fn job_to_decide(db: State, staff: Staff, rank: Int, seen: Seen<Standing>) -> Job {
+  claim succeeds == (may_decide(db, rank, seen) is not none)
+  claim if succeeds { identical(may_decide(db, rank, seen), some(result)) }
+
   access.check_manager(rank)
   job = access.job(db, staff, seen.value.id)
   seen.check_unchanged(

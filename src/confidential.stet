@@ -77,3 +77,7 @@ fn work_of(job: Job) -> Work? {
 // ## For claims, which never run
 
 pub spec fn State.saved_job(self, id: Text) -> Job? { @jobs.row(id) }
+
+pub spec fn State.saved_dates(self, neighbor_id: Text) -> List<Avoided> {
+  @avoided.row(neighbor_id) else []
+}

@@ -70,6 +70,16 @@ export mutation add(
   neighbor_id: Text,
   dates: NewDates,
 ) {
+  // The days are saved as they were entered, after all of the neighbor's others.
+  claim if succeeds {
+    db.saved_dates(neighbor_id).last() is some(saved)
+      and db.saved_dates(neighbor_id) == (old db).saved_dates(neighbor_id) + [saved]
+      and saved.days.first == dates.first
+      and saved.days.last == (dates.last else dates.first)
+      and saved.repeat == dates.repeat
+      and saved.only_for == dates.only_for
+  }
+
   _ = access.neighbor(db, staff, neighbor_id)
   if dates.only_for is some(job_id) { _ = access.job(db, staff, job_id) }
   today = forest_time.today(zone, tx.now)
@@ -115,6 +125,10 @@ export mutation remove(
   neighbor_id: Text,
   id: Text,
 ) {
+  claim if succeeds {
+    db.saved_dates(neighbor_id) == (old db).saved_dates(neighbor_id).filter(it => it.id != id)
+  }
+
   _ = access.neighbor(db, staff, neighbor_id)
   all = db.avoided_by(staff, neighbor_id)
   removed = all.first_where(avoided => avoided.id == id) else return

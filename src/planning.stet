@@ -31,6 +31,8 @@ export mutation create(
   zone: ServerZone,
   plan: Plan,
 ) -> Text {
+  claim if succeeds { db.saved_job(result)?.plan == plan }
+
   access.check_manager(tx.role)
   check_terms(plan.terms, forest_time.today(zone, tx.now))
   check_neighbors(db, staff, plan.neighbor_ids, already_affected: [])
@@ -49,6 +51,13 @@ export mutation update(
   id: Text,
   change: Edit<Plan>,
 ) -> Plan {
+  // What's saved is what was entered, over a plan that the manager had seen.
+  claim if succeeds {
+    (old db).saved_job(id) is some(was)
+      and change.over(was.plan) returns entered
+      and db.saved_job(id)?.plan == entered
+  }
+
   access.check_manager(tx.role)
   saved = access.job(db, staff, id)
   access.check_open(saved)
