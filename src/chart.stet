@@ -26,7 +26,7 @@ pub data Chart { days: Period, columns: List<Column>, rows: List<Row> }
 export query of_job(staff: Staff, db: State, zone: ServerZone, now: Now, id: Text) -> Chart {
   (job, today) = (access.job(db, staff, id), forest_time.today(zone, now))
   days = days_to_show(job, today)
-  openings = runs.openings(job.plan.terms, db.parties(staff, job), today)
+  openings = db.openings(staff, job, today)
   Chart {
     days,
     columns: days.first.through(days.last).map(date => column(job, openings, today, date)),

@@ -15,7 +15,17 @@ pub fn State.avoided_by(self, _: Staff, neighbor_id: Str) -> List<Avoided> {
   @avoided.get(neighbor_id) else []
 }
 
-pub fn State.parties(self, _: Staff, job: Job) -> List<Party> { @parties_of(job) }
+pub fn State.blockers(self, _: Staff, job: Job, run: Period) -> List<Text> {
+  claim result == @in_the_way(job, run)
+
+  job.plan.neighbor_ids.filter(id => @party_of(job, id).blocks(run))
+}
+
+pub fn State.openings(self, _: Staff, job: Job, today: Day) -> List<Opening> {
+  claim @are_the_openings(job, today, result)
+
+  runs.openings(job.plan.terms, @parties_of(job), today)
+}
 
 pub fn State.is_clear_for(self, _: Staff, job: Job, run: Period) -> Bool { @is_clear(job, run) }
 
@@ -77,6 +87,8 @@ fn work_of(job: Job) -> Work? {
 // ## For claims, which never run
 
 pub spec fn State.saved_job(self, id: Text) -> Job? { @jobs.row(id) }
+
+pub spec fn State.saved_jobs(self) -> List<(Text, Job)> { @jobs.entries() }
 
 pub spec fn State.saved_dates(self, neighbor_id: Text) -> List<Avoided> {
   @avoided.row(neighbor_id) else []

@@ -5,7 +5,7 @@ import ../share/period { Day, Period }
 import ./access
 import ./forest_time
 import ./job { Job }
-import ./runs { Opening, Party }
+import ./runs { Opening, Verdict }
 import ./state { State }
 
 // Any run of the job's length within `days` will do, and there are `run_count` of those.
@@ -16,19 +16,68 @@ pub data NearMiss { neighbor_id: Text, name: Text, stretch: Stretch, reasons: Li
 
 pub data GoodDays { clear: List<Stretch> = [], near_misses: List<NearMiss> = [] }
 
+pub spec fn Stretch.offers(self, job: Job, start: Day) -> Bool {
+  @days.start() <= start and start + job.plan.terms.length - 1 <= @days.end()
+}
+
+// The lists offer each clear run and each that's one person away, under the right name, and no
+// other.
+pub spec fn GoodDays.is_right(self, db: State, job: Job, today: Day) -> Bool {
+  (every stretch in @clear { stretch.has_only(db, job, today, :clear) })
+    and (every miss in @near_misses {
+      miss.stretch.has_only(db, job, today, :one_away(miss.neighbor_id))
+    })
+    and (every start: Day { @has(job, start, db.verdict_on(job, today, start)) })
+}
+
+spec fn Stretch.has_only(self, db: State, job: Job, today: Day, verdict: Verdict) -> Bool {
+  @run_count >= 1
+    and @run_count == @days.length() - job.plan.terms.length + 1
+    and db.verdict_on(job, today, @days.start()) == verdict
+    and (every start: Day {
+      if @offers(job, start) { db.verdict_on(job, today, start) == verdict }
+    })
+}
+
+spec fn GoodDays.has(self, job: Job, start: Day, verdict: Verdict) -> Bool {
+  match verdict {
+    :clear => any stretch in @clear { stretch.offers(job, start) }
+    :one_away(id) => any miss in @near_misses {
+      miss.neighbor_id == id and miss.stretch.offers(job, start)
+    }
+    :blocked => true
+  }
+}
+
 export query of_job(staff: Staff, db: State, zone: ServerZone, now: Now, id: Text) -> GoodDays {
+  claim if succeeds {
+    db.saved_job(id) is some(job) and result.is_right(db, job, forest_time.today(zone, now))
+  }
+
   find(db, staff, access.job(db, staff, id), forest_time.today(zone, now))
 }
 
 pub fn find(db: State, staff: Staff, job: Job, today: Day) -> GoodDays {
-  parties = db.parties(staff, job)
+  claim if succeeds { result.is_right(db, job, today) }
+
+  openings = db.openings(staff, job, today)
   var found = GoodDays {}
-  for opening in runs.openings(job.plan.terms, parties, today) {
+  for done, opening in openings {
+    invariant every stretch in found.clear { stretch.has_only(db, job, today, :clear) }
+    invariant every miss in found.near_misses {
+      miss.stretch.has_only(db, job, today, :one_away(miss.neighbor_id))
+    }
+
+    invariant every i in 0..done {
+      every start: Day {
+        if openings[i].has(start) { found.has(job, start, openings[i].verdict) }
+      }
+    }
+
     stretch = stretch_of(opening, job.plan.terms.length)
     if opening.verdict is :clear { found.clear.push(stretch) }
-    for party in parties {
-      if opening.verdict != :one_away(party.id) { continue }
-      Objector { neighbor_id, name, reasons } = objector(db, staff, job, party, stretch.days)
+    if opening.verdict is :one_away(neighbor_id) {
+      Objector { name, reasons, .. } = objector(db, staff, job, neighbor_id, stretch.days)
       found.near_misses.push(NearMiss { neighbor_id, name, stretch, reasons })
     }
   }
@@ -36,7 +85,7 @@ pub fn find(db: State, staff: Staff, job: Job, today: Day) -> GoodDays {
   found
 }
 
-pub fn stretch_of(opening: Opening, length: Int) -> Stretch {
+fn stretch_of(opening: Opening, length: Int) -> Stretch {
   Stretch {
     days: Period.between(opening.first_start, opening.last_start + length - 1),
     run_count: opening.last_start - opening.first_start + 1,
@@ -46,19 +95,23 @@ pub fn stretch_of(opening: Opening, length: Int) -> Stretch {
 // Each reason follows the name, as in "said no" or "avoids Apr 9–10 (Lambing)".
 pub data Objector { key neighbor_id: Text, name: Text, reasons: List<Text> }
 
-fn objector(db: State, staff: Staff, job: Job, party: Party, days: Period) -> Objector {
+fn objector(db: State, staff: Staff, job: Job, id: Str, days: Period) -> Objector {
+  claim if succeeds { result.neighbor_id == id }
+
+  party = job.party(id, db.avoided_by(staff, id))
   var reasons = List<Text>()
-  if not party.has_agreed { reasons.push(job.answer_of(party.id).stance.phrase) }
+  if not party.has_agreed { reasons.push(job.answer_of(id).stance.phrase) }
   for avoided in party.avoided {
     if avoided.touches(days) { reasons.push("avoids {avoided.clash_with(days)}") }
   }
 
-  Objector { neighbor_id: party.id, name: access.name_of(db, staff, party.id), reasons }
+  Objector { neighbor_id: id, name: access.name_of(db, staff, id), reasons }
 }
 
 pub fn objectors(db: State, staff: Staff, job: Job, run: Period) -> List<Objector> {
-  in_the_way = db.parties(staff, job).filter(party => party.blocks(run))
-  in_the_way.map(party => objector(db, staff, job, party, run))
+  claim if succeeds { result.map(it => it.neighbor_id) == db.in_the_way(job, run) }
+
+  db.blockers(staff, job, run).map(id => objector(db, staff, job, id, run))
 }
 
 // `also_booked` has the titles of other jobs that share a day with the run.
@@ -75,6 +128,18 @@ export query choice(
   id: Text,
   start: Date?,
 ) -> Choice? {
+  // A run that's possible comes with just those who are in its way.
+  claim if succeeds and start is some(date) {
+    db.saved_job(id) is some(job) and match result {
+      some(:passed) => date.day_number() < forest_time.today(zone, now)
+      some(:does_not_fit) => job.plan.terms.run_from(date.day_number()) is none
+      some(:possible(possible)) => date.day_number() >= forest_time.today(zone, now)
+        and job.plan.terms.run_from(date.day_number()) == possible.run
+        and possible.objectors.map(it => it.neighbor_id) == db.in_the_way(job, possible.run)
+      none => false
+    }
+  }
+
   job = access.job(db, staff, id)
   day = (try start).day_number()
   if day < forest_time.today(zone, now) { return Choice.passed }

@@ -26,6 +26,11 @@ pub data Summary {
 
 // The soonest comes first.
 export query all(staff: Staff, db: State, zone: ServerZone, now: Now) -> List<Summary> {
+  // A job that still needs dates comes with the same lists as on its own page.
+  claim if succeeds {
+    every listed in result { is_right(listed, db, forest_time.today(zone, now)) }
+  }
+
   today = forest_time.today(zone, now)
   in_order =
     db.all_jobs(staff).sorted_by(job => (job.status.days() else job.plan.terms.span()).start())
@@ -36,7 +41,19 @@ export query contested_count(staff: Staff, db: State) -> Int {
   db.all_jobs(staff).count(job => job.status.is_contested())
 }
 
+spec fn is_right(listed: Summary, db: State, today: Day) -> Bool {
+  any (_, job) in db.saved_jobs() { is_summary_of(listed, db, job, today) }
+}
+
+spec fn is_summary_of(listed: Summary, db: State, job: Job, today: Day) -> Bool {
+  listed.id == job.id
+    and listed.status == job.status
+    and (job.status is not :planning or listed.found.is_right(db, job, today))
+}
+
 fn summary(db: State, staff: Staff, job: Job, today: Day) -> Summary {
+  claim if succeeds { is_summary_of(result, db, job, today) }
+
   Summary {
     id: job.id,
     title: job.plan.title,

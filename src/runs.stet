@@ -23,7 +23,22 @@ pub fn Party.blocks(self, run: Period) -> Bool {
 // `one_away` has the id of the only neighbor who's in the way.
 pub type Verdict = clear | one_away(Text) | blocked
 
+pub spec fn blockers(parties: [Party], run: Period) -> List<Text> {
+  parties.filter(party => not can_live_with(party, run)).map(party => party.id)
+}
+
+pub spec fn verdict_of(blockers: [Text]) -> Verdict {
+  if blockers.size == 0 {
+    :clear
+  } else if blockers.size == 1 {
+    :one_away(blockers[0])
+  } else {
+    :blocked
+  }
+}
+
 pub fn judge(parties: [Party], run: Period) -> Verdict {
+  claim result == verdict_of(blockers(parties, run))
   claim (result is :clear) == (every party in parties { can_live_with(party, run) })
   claim (result is :one_away(_)) == (parties.count(party => not can_live_with(party, run)) == 1)
   claim if result is :one_away(id) {

@@ -1,6 +1,6 @@
 // What the server saves, and the rules that it follows. Rows are held in memory, and each change is
 // synced to a log on disk before the reply is sent.
-part confidential, privacy
+part confidential, privacy, verdicts
 
 import time { YearMonth }
 import server/backend { Now, ServerZone, Staff, Tx, User }
@@ -8,7 +8,7 @@ import server/members
 import server/private_rows { Private }
 import server/saved_state
 import server/store
-import ../share/period { Period }
+import ../share/period { Day, Period }
 import ../share/status { Booking }
 import ../share/terms { Kind }
 import ./avoided { Avoided }
@@ -17,7 +17,7 @@ import ./forest_time
 import ./job { Job }
 import ./job_rules
 import ./roles { Role }
-import ./runs { Party }
+import ./runs { Opening, Party, Verdict }
 
 // A form shows the message that follows each `where`.
 pub type Name = Text
@@ -58,30 +58,6 @@ pub type State {
 }
 
 pub State is store.Tables
-
-fn State.parties_of(self, job: Job) -> List<Party> {
-  job.plan.neighbor_ids.map(id => job.party(id, @avoided.get(id) else []))
-}
-
-// The brief's rule, in terms of what's saved: every affected neighbor has agreed, and none avoids
-// any day of the run, apart from dates that are for another job or that they've given up.
-pub spec fn State.suits_everyone(self, job: Job, run: Period) -> Bool {
-  every id in job.plan.neighbor_ids {
-    job.answers.get(id) is some(answer)
-      and answer.stance is :agreed
-      and (every dates in (@avoided.row(id) else []) {
-        (dates.only_for is some(other) and other != job.id)
-          or answer.exceptions.has(dates.id)
-          or (every day in run.start()..=run.end() { not dates.covers(day) })
-      })
-  }
-}
-
-fn State.is_clear(self, job: Job, run: Period) -> Bool {
-  claim result == @suits_everyone(job, run)
-
-  runs.judge(@parties_of(job), run) is :clear
-}
 
 // No booking stands unmarked while a neighbor is against it.
 pub spec fn State.is_valid(self) -> Bool {

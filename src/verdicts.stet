@@ -1,0 +1,84 @@
+// What it means for a run to be clear or one person away, given what's saved. The claims on
+// booking, the lists, the chart and "Who to ask" are all made in these terms.
+part of state
+
+// The brief's rule, in terms of what's saved: the neighbor has agreed, and avoids no day of the
+// run, apart from dates that are for another job or that they've given up.
+pub spec fn State.suits(self, job: Job, neighbor_id: Text, run: Period) -> Bool {
+  job.answers.get(neighbor_id) is some(answer)
+    and answer.stance is :agreed
+    and (every dates in (@avoided.row(neighbor_id) else []) {
+      (dates.only_for is some(other) and other != job.id)
+        or answer.exceptions.has(dates.id)
+        or (every day in run.start()..=run.end() { not dates.covers(day) })
+    })
+}
+
+pub spec fn State.suits_everyone(self, job: Job, run: Period) -> Bool {
+  every id in job.plan.neighbor_ids { @suits(job, id, run) }
+}
+
+pub spec fn State.in_the_way(self, job: Job, run: Period) -> List<Text> {
+  job.plan.neighbor_ids.filter(id => not @suits(job, id, run))
+}
+
+// What the screens have to say of the run that starts on this day.
+pub spec fn State.verdict_on(self, job: Job, today: Day, start: Day) -> Verdict {
+  opaque
+
+  run = job.plan.terms.run_from(start) else return :blocked
+  if start < today { :blocked } else { runs.verdict_of(@in_the_way(job, run)) }
+}
+
+// Whatever is listed is right, and no good day is missed.
+pub spec fn State.are_the_openings(self, job: Job, today: Day, openings: [Opening]) -> Bool {
+  (every opening in openings {
+    opening.first_start <= opening.last_start
+      and opening.verdict is not :blocked
+      and (every start in opening.first_start..=opening.last_start {
+        @verdict_on(job, today, start) == opening.verdict
+      })
+  })
+    and (every start: Day {
+      @verdict_on(job, today, start) is :blocked or (any opening in openings { opening.has(start) })
+    })
+}
+
+// ## From the saved rows to the search
+
+fn State.is_clear(self, job: Job, run: Period) -> Bool {
+  claim result == @suits_everyone(job, run)
+
+  runs.judge(@parties_of(job), run) is :clear
+}
+
+fn State.party_of(self, job: Job, id: Str) -> Party {
+  claim result.id == id
+  claim every run: Period { runs.can_live_with(result, run) == @suits(job, id, run) }
+
+  job.party(id, @avoided.get(id) else [])
+}
+
+fn State.parties_of(self, job: Job) -> List<Party> {
+  claim every run: Period { runs.blockers(result, run) == @in_the_way(job, run) }
+
+  parties = job.plan.neighbor_ids.map(id => @party_of(job, id))
+  prove every run: Period { runs.blockers(parties, run) == @in_the_way(job, run) } by {
+    same_blockers(self, job, job.plan.neighbor_ids, parties, run)
+  }
+
+  parties
+}
+
+proof fn same_blockers(db: State, job: Job, ids: [Text], parties: [Party], run: Period) {
+  require parties.size == ids.size
+  require every i, party in parties {
+    party.id == ids[i] and runs.can_live_with(party, run) == db.suits(job, ids[i], run)
+  }
+
+  claim runs.blockers(parties, run) == ids.filter(id => not db.suits(job, id, run))
+
+  if ids.size > 0 {
+    same_blockers(db, job, ids[..ids.size - 1], parties[..ids.size - 1], run)
+  }
+}
