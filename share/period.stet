@@ -40,8 +40,22 @@ pub fn is_weekend(day: Day) -> Bool {
 
 // The days of this period that pass a test, joined up into stretches, in order.
 pub fn Period.stretches(self, passes: fn(Day) -> Bool) -> List<Period> {
+  claim every day: Day {
+    (any stretch in result { stretch.has(day) }) == (@has(day) and passes(day))
+  }
+
   var found = List<Period>(), since: Day? = none
-  for day in @start()..=@end() {
+  for day in @start()..@end() + 1 {
+    invariant if since is some(start) { @start() <= start < day }
+    invariant every stretch in found { @start() <= stretch.start() and stretch.end() < day }
+    invariant every earlier: Day {
+      if @start() <= earlier < day {
+        passes(earlier)
+          == ((any stretch in found { stretch.has(earlier) })
+            or (since is some(start) and start <= earlier))
+      }
+    }
+
     if passes(day) {
       since = since else day
     } else if since is some(start) {

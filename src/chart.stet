@@ -23,7 +23,67 @@ pub data Row { key id: Text, name: Text, stance: Stance, avoided: List<Bar>, giv
 
 pub data Chart { days: Period, columns: List<Column>, rows: List<Row> }
 
+// There's a column for each day that's still possible, and a row for each neighbor.
+spec fn Chart.is_right(self, db: State, job: Job, today: Day) -> Bool {
+  (every day: Day {
+    if day >= today and job.plan.terms.allows(day) { @days.has(day) }
+  })
+    and @columns.size == @days.length()
+    and (every i, column in @columns {
+      column.date.day_number() == @days.start() + i and column.is_right(db, job, today)
+    })
+    and @rows.size == job.plan.neighbor_ids.size
+    and (every i, row in @rows {
+      row.id == job.plan.neighbor_ids[i] and row.is_right(db, job, @days)
+    })
+}
+
+// A day has the color of the best run that it's in, and a click on it chooses such a run.
+spec fn Column.is_right(self, db: State, job: Job, today: Day) -> Bool {
+  opaque
+
+  (day, chosen) = (@date.day_number(), @start.day_number())
+  is_possible = day >= today and job.plan.terms.allows(day)
+  match @outlook {
+    :clear => is_in_run(job, chosen, day) and db.verdict_on(job, today, chosen) is :clear
+    :one_away => is_in_run(job, chosen, day)
+      and db.verdict_on(job, today, chosen) is :one_away(_)
+      and (every start: Day {
+        if is_in_run(job, start, day) { db.verdict_on(job, today, start) is not :clear }
+      })
+    :blocked => is_possible
+      and (every start: Day {
+        if is_in_run(job, start, day) { db.verdict_on(job, today, start) is :blocked }
+      })
+    :impossible => not is_possible
+  }
+}
+
+spec fn is_in_run(job: Job, start: Day, day: Day) -> Bool {
+  start <= day < start + job.plan.terms.length
+}
+
+// A row has the neighbor's answer, and bars under just the days that they avoid for this job.
+spec fn Row.is_right(self, db: State, job: Job, days: Period) -> Bool {
+  opaque
+
+  answer = job.answer_of(@id)
+  @stance == answer.stance
+    and (every day: Day {
+      (any bar in @avoided { bar.days.has(day) })
+        == (days.has(day) and any dates in db.saved_dates(@id) {
+          dates.covers(day)
+            and (dates.only_for is none or dates.only_for == job.id)
+            and not answer.exceptions.has(dates.id)
+        })
+    })
+}
+
 export query of_job(staff: Staff, db: State, zone: ServerZone, now: Now, id: Text) -> Chart {
+  claim if succeeds {
+    db.saved_job(id) is some(job) and result.is_right(db, job, forest_time.today(zone, now))
+  }
+
   (job, today) = (access.job(db, staff, id), forest_time.today(zone, now))
   days = days_to_show(job, today)
   openings = db.openings(staff, job, today)
@@ -42,6 +102,11 @@ fn days_to_show(job: Job, today: Day) -> Period {
 }
 
 fn column(job: Job, openings: [Opening], today: Day, date: Date) -> Column {
+  claim result.date == date
+  claim every db: State {
+    if db.are_the_openings(job, today, openings) { result.is_right(db, job, today) }
+  }
+
   (terms, day) = (job.plan.terms, date.day_number())
   if day < today or not terms.allows(day) {
     return Column { date, outlook: :impossible, start: date }
@@ -60,6 +125,8 @@ fn column(job: Job, openings: [Opening], today: Day, date: Date) -> Column {
 }
 
 fn row(db: State, staff: Staff, job: Job, id: Str, days: Period) -> Row {
+  claim if succeeds { result.id == id and result.is_right(db, job, days) }
+
   (all, answer) = (db.avoided_by(staff, id), job.answer_of(id))
   Row {
     id,
@@ -72,6 +139,11 @@ fn row(db: State, staff: Staff, job: Job, id: Str, days: Period) -> Row {
 
 // Dates that touch or overlap become one bar, which has all their reasons.
 fn bars(all: [Avoided], days: Period) -> List<Bar> {
+  claim every day: Day {
+    (any bar in result { bar.days.has(day) })
+      == (days.has(day) and any dates in all { dates.covers(day) })
+  }
+
   days.stretches(day => all.any(avoided => avoided.covers(day))).map(stretch => {
     reasons =
       all.filter(it => it.touches(stretch) and not it.reason.is_blank()).map(it => it.reason)
