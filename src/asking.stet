@@ -17,27 +17,135 @@ pub data Question { key job_id: Text, title: Text, stance: Stance, need: Need, d
 // `last_note` shows whether a colleague has just rung.
 pub data Call { key id: Text, contact: Contact, questions: List<Question>, last_note: Entry? }
 
+// Why this neighbor is worth asking about this job, if they are.
+spec fn need_to_ask(db: State, job: Job, today: Day, id: Text) -> Need? {
+  opaque
+
+  if not job.plan.neighbor_ids.has(id) { return none }
+  if job.status is :booked(booking) {
+    return if db.suits(job, id, booking.run) { none } else { some(:contests_booking) }
+  }
+
+  if job.status is not :planning or not job.plan.terms.has_room_from(today) { return none }
+  if any start: Day { db.verdict_on(job, today, start) is :clear } { return none }
+  if any start: Day { db.verdict_on(job, today, start) == :one_away(id) } {
+    return some(:holds_up_job)
+  }
+
+  if job.answer_of(id).stance is :agreed | :declined { none } else { some(:has_not_answered) }
+}
+
+spec fn is_worth_asking(db: State, today: Day, id: Text, question: Question) -> Bool {
+  any (_, job) in db.saved_jobs() {
+    question.job_id == job.id and need_to_ask(db, job, today, id) == question.need
+  }
+}
+
 export query calls(staff: Staff, db: State, zone: ServerZone, now: Now) -> List<Call> {
-  today = forest_time.today(zone, now)
-  var by_neighbor = Map<Text, List<Question>>()
-  for job in db.all_jobs(staff) {
-    for (id, question) in questions_about(db, staff, job, today) {
-      by_neighbor.get_or_insert(id, []).push(question)
+  // Nobody is troubled for nothing.
+  claim if succeeds {
+    every call in result {
+      every question in call.questions {
+        is_worth_asking(db, forest_time.today(zone, now), call.id, question)
+      }
     }
   }
 
-  all = by_neighbor.map((id, questions) => Call {
+  // Nobody who's worth asking is left out.
+  claim if succeeds {
+    every (_, job) in db.saved_jobs() {
+      every id: Text {
+        if need_to_ask(db, job, forest_time.today(zone, now), id) is not none {
+          any call in result {
+            call.id == id and (any question in call.questions { question.job_id == job.id })
+          }
+        }
+      }
+    }
+  }
+
+  all = calls_about(db, staff, all_questions(db, staff, forest_time.today(zone, now)))
+  all.sorted_by(call => (Int(call.questions[0].need), call.contact.name.lower_ascii()))
+}
+
+fn calls_about(db: State, staff: Staff, asked: [(Text, Question)]) -> List<Call> {
+  claim if succeeds {
+    every call in result {
+      every question in call.questions { asked.has((call.id, question)) }
+    }
+  }
+
+  claim if succeeds {
+    every (id, question) in asked {
+      any call in result { call.id == id and call.questions.has(question) }
+    }
+  }
+
+  by_neighbor(asked).map((id, questions) => call_to(db, staff, id, questions))
+}
+
+fn call_to(db: State, staff: Staff, id: Str, questions: [Question]) -> Call {
+  claim if succeeds {
+    result.id == id
+      and every question: Question { result.questions.has(question) == questions.has(question) }
+  }
+
+  Call {
     id,
     contact: access.neighbor(db, staff, id).contact,
     questions: questions.sorted_by(question => Int(question.need)),
     last_note: history.newest_first(db, staff, id).first_where(entry => entry.is_note),
-  })
+  }
+}
 
-  all.sorted_by(call => (Int(call.questions[0].need), call.contact.name.lower_ascii()))
+fn by_neighbor(asked: [(Text, Question)]) -> Map<Text, List<Question>> {
+  claim every id, questions in result {
+    every question in questions { asked.has((id, question)) }
+  }
+
+  claim every (id, question) in asked {
+    result.get(id) is some(questions) and questions.has(question)
+  }
+
+  var grouped = Map<Text, List<Question>>()
+  for (id, question) in asked { grouped.get_or_insert(id, []).push(question) }
+  grouped
+}
+
+fn all_questions(db: State, staff: Staff, today: Day) -> List<(Text, Question)> {
+  claim if succeeds {
+    every (id, question) in result { is_worth_asking(db, today, id, question) }
+  }
+
+  claim if succeeds {
+    every (_, job) in db.saved_jobs() {
+      every id: Text {
+        if need_to_ask(db, job, today, id) is not none {
+          any (asked, question) in result { asked == id and question.job_id == job.id }
+        }
+      }
+    }
+  }
+
+  db.all_jobs(staff).flat_map(job => questions_about(db, staff, job, today))
 }
 
 // Each question comes with the id of the neighbor that it's for.
 fn questions_about(db: State, staff: Staff, job: Job, today: Day) -> List<(Text, Question)> {
+  claim if succeeds {
+    every (id, question) in result {
+      question.job_id == job.id and need_to_ask(db, job, today, id) == question.need
+    }
+  }
+
+  claim if succeeds {
+    every id: Text {
+      if need_to_ask(db, job, today, id) is not none {
+        any (asked, _) in result { asked == id }
+      }
+    }
+  }
+
   if job.status.booked_run() is some(run) {
     return good_days.objectors(db, staff, job, run).map(objector => {
       detail = "Booked for {run.label()}, but {objector.reasons.join(" and ")}."
