@@ -1,0 +1,135 @@
+// Draws the steps for series.tests. Most make sense as things stand, since steps that were drawn
+// blindly would hardly ever get a job booked.
+import random { Rng }
+import time { Date }
+import ../share/period { Period }
+import ../share/stance { Stance }
+import ../share/terms { Terms, Windows }
+import ./avoided { Avoided, Repeat }
+import ./job { Answer, Job, Plan }
+import ./model { Decision, Model, Step }
+import ./plain
+
+const max_live_jobs = 3
+
+pub fn one_in(edit rng: Rng, count: Int) -> Bool { rng.below(count) == 0 }
+pub fn pick<T: Copy + Owned>(edit rng: Rng, choices: [T]) -> T { choices[rng.below(choices.size)] }
+
+pub fn step(edit rng: Rng, screen: Model) -> Step {
+  var live = List<Int>()
+  for at, job in screen.jobs {
+    if job.status is not :done(_) { live.push(at) }
+  }
+
+  if live.is_empty() or (live.size < max_live_jobs and one_in(edit rng, 8)) {
+    return :set_up(Plan {
+      title: "Job {screen.jobs.size}",
+      terms: terms(edit rng, screen),
+      neighbor_ids: neighbor_ids(edit rng, screen),
+    })
+  }
+
+  at = if one_in(edit rng, 10) { rng.below(screen.jobs.size) } else { pick(edit rng, live) }
+  job = screen.jobs[at]
+  id = neighbor(edit rng, screen, job)
+  avoided = screen.dates_of(id)
+  match rng.below(20) {
+    0..=6 => :answer(at, id, answer(edit rng, avoided))
+    7..=12 => :decide(at, decision(edit rng, screen, job))
+    13..=15 => :change_plan(at, changed_plan(edit rng, screen, job.plan))
+    16 => :set_left(id, one_in(edit rng, 3))
+    _ if rng.below(4) < avoided.size => :remove_dates(id, pick(edit rng, avoided).id)
+    else => :add_dates(id, dates(edit rng, screen))
+  }
+}
+
+// It's likeliest to be one of the job's who hasn't agreed yet.
+fn neighbor(edit rng: Rng, screen: Model, job: Job) -> Text {
+  if one_in(edit rng, 8) { return pick(edit rng, screen.neighbors) }
+  waiting = job.plan.neighbor_ids.filter(id => model.said(job, id).stance is not :agreed)
+  if waiting.is_empty() or one_in(edit rng, 4) {
+    pick(edit rng, job.plan.neighbor_ids)
+  } else {
+    pick(edit rng, waiting)
+  }
+}
+
+fn answer(edit rng: Rng, avoided: [Avoided]) -> Answer {
+  var exceptions = List<Text>()
+  for dates in reverse avoided {
+    if one_in(edit rng, 3) { exceptions.push(dates.id) }
+  }
+
+  Answer {
+    stance: if one_in(edit rng, 4) { pick(edit rng, Stance.all) } else { :agreed },
+    conditions: if one_in(edit rng, 4) { "Not before ten" } else { "" },
+    exceptions,
+  }
+}
+
+fn decision(edit rng: Rng, screen: Model, job: Job) -> Decision {
+  clear = screen.runs_left(job.plan.terms).filter(run => screen.in_the_way(job, run).is_empty())
+  start = if clear.is_empty() or one_in(edit rng, 4) {
+    plain.later(screen.today, rng.below(12) - 2)
+  } else {
+    clear[rng.below(min(clear.size, 3))][0]
+  }
+
+  if one_in(edit rng, 5) {
+    return pick<Decision>(edit rng, [:book(start), :keep, :release, :finish, :cancel, :reopen])
+  }
+
+  match job.status {
+    :booked(_) => pick<Decision>(edit rng, [:keep, :keep, :keep, :book(start), :release, :finish])
+    :canceled => :reopen
+    else => :book(start)
+  }
+}
+
+// It begins up to three days ago.
+fn period(edit rng: Rng, screen: Model, max_length: Int) -> Period {
+  first = plain.later(screen.today, rng.below(13) - 3)
+  Period { first, last: plain.later(first, rng.below(max_length)) }
+}
+
+fn terms(edit rng: Rng, screen: Model) -> Terms {
+  var windows = List<Period>()
+  for _ in 0..=rng.below(3) { windows.push(period(edit rng, screen, 12)) }
+  Terms {
+    length: 1 + rng.below(4),
+    windows: Windows.of(windows) else never,
+    weekdays_only: one_in(edit rng, 3),
+  }
+}
+
+fn neighbor_ids(edit rng: Rng, screen: Model) -> List<Text> {
+  var ids = copy screen.neighbors
+  rng.shuffle(edit ids)
+  ids.truncate(if one_in(edit rng, 10) { 0 } else { 1 + rng.below(ids.size) })
+  if not ids.is_empty() and one_in(edit rng, 10) { ids.push(ids[0]) }
+  ids
+}
+
+fn changed_plan(edit rng: Rng, screen: Model, take plan: Plan) -> Plan {
+  match rng.below(10) {
+    0 | 1 => plan.title = "Title {rng.below(100)}"
+    2 | 3 => plan.neighbor_ids = neighbor_ids(edit rng, screen)
+    4 => plan.terms.length = 1 + rng.below(4)
+    5 => plan.terms.weekdays_only = not plan.terms.weekdays_only
+    6 => plan.terms.windows = [plan.terms.windows[0]]
+    7 => plan.terms.place = "Ride {rng.below(2)}"
+    8 => plan.terms.kind = if plan.terms.kind is :felling { :closure } else { :felling }
+    else => plan.terms = terms(edit rng, screen)
+  }
+
+  plan
+}
+
+fn dates(edit rng: Rng, screen: Model) -> Avoided {
+  repeat = pick(edit rng, Repeat.all)
+  Period { first, last } = period(edit rng, screen, if repeat is :weekly { 2 } else { 5 })
+  earlier = if repeat is :yearly { -365 * rng.below(3) } else { 0 }
+  only_for: Text? = if one_in(edit rng, 4) { pick(edit rng, screen.jobs).id } else { none }
+  days = Period { first: plain.later(first, earlier), last: plain.later(last, earlier) }
+  Avoided { id: "", days, repeat, only_for }
+}

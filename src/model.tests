@@ -1,0 +1,155 @@
+// The rules in SPEC.md and NOTES.md as a plain model, which series.tests compares with the server.
+// Like plain.tests, it uses the app's records but none of its functions.
+import time { Date }
+import ../share/period { Period }
+import ../share/status { Booking, Objection, Status }
+import ../share/terms { Terms }
+import ./avoided { Avoided }
+import ./job { Answer, Job, Plan }
+import ./plain
+import ./roles { Role }
+
+pub data Model {
+  today: Date,
+  neighbors: List<Text>,
+  moved_away: List<Text> = [],
+  dates: Map<Text, List<Avoided>> = Map(),  // by neighbor id
+  jobs: List<Job> = [],
+}
+
+pub type Decision = book(Date) | keep | release | finish | cancel | reopen
+
+// A job is named by its place in `Model.jobs`.
+pub type Step =
+  | set_up(Plan)
+  | change_plan(job: Int, plan: Plan)
+  | decide(job: Int, decision: Decision)
+  | answer(job: Int, neighbor: Text, answer: Answer)
+  | add_dates(neighbor: Text, dates: Avoided)
+  | remove_dates(neighbor: Text, id: Text)
+  | set_left(neighbor: Text, has_left: Bool)
+
+pub fn said(job: Job, neighbor: Str) -> Answer { job.answers.get(neighbor) else Answer {} }
+pub fn Model.dates_of(self, neighbor: Str) -> List<Avoided> { @dates.get(neighbor) else [] }
+
+pub fn Model.in_the_way(self, job: Job, run: [Date]) -> List<Text> {
+  job.plan.neighbor_ids.filter(id => plain.is_in_the_way(job.id, said(job, id), @dates_of(id), run))
+}
+
+// Every run that fits the terms and hasn't begun before today.
+pub fn Model.runs_left(self, terms: Terms) -> List<List<Date>> {
+  last = terms.windows.map(window => window.last).max() else never
+  @today.through(last).filter_map(start => plain.run_from(terms, start))
+}
+
+// Takes the step if it's allowed, and returns whether it was. `screen` is how things stood when the
+// person last looked. A new job or new dates get the id `new_id`.
+pub fn Model.take_step(edit self, role: Role, screen: Model, step: Step, new_id: Str) -> Bool {
+  is_for_manager = step is :set_up(_) | :change_plan(_, _) | :decide(_, _)
+  if role is :crew or (role is :liaison and is_for_manager) { return false }
+  match step {
+    :set_up(plan) => {
+      if not @could_be_done(plan.terms) or not @may_affect(plan.neighbor_ids, []) { return false }
+      @jobs.push(Job { id: new_id, plan })
+    }
+    :change_plan(at, plan) =>
+      @jobs[at] = @replanned(@jobs[at], screen.jobs[at], plan) else return false
+    :decide(at, decision) =>
+      @jobs[at].status = @decided(@jobs[at], screen.jobs[at], decision) else return false
+    :answer(at, id, answer) =>
+      @jobs[at] = answered(@jobs[at], screen.jobs[at], id, answer) else return false
+    :add_dates(id, dates) => {
+      if dates.repeat is :once and dates.days.last < @today { return false }
+      @add_dates(id, Avoided { ..dates, id: new_id })
+    }
+    :remove_dates(id, dates_id) => @dates[id] = @dates_of(id).filter(it => it.id != dates_id)
+    :set_left(id, has_left) => {
+      @moved_away.retain(other => other != id)
+      if has_left { @moved_away.push(id) }
+    }
+  }
+
+  true
+}
+
+fn Model.could_be_done(self, terms: Terms) -> Bool { not @runs_left(terms).is_empty() }
+
+fn Model.may_affect(self, ids: [Text], already: [Text]) -> Bool {
+  not ids.is_empty()
+    and ids.all(id => ids.count(other => other == id) == 1)
+    and ids.all(id => already.has(id) or not @moved_away.has(id))
+}
+
+fn Model.replanned(self, job: Job, seen: Job, plan: Plan) -> Job? {
+  if job.status is :done(_) | :canceled or seen.plan != job.plan { return none }
+  (was, now) = (job.plan.terms, plan.terms)
+  if job.status is :booked(_) and (now != was or plan.neighbor_ids != job.plan.neighbor_ids) {
+    return none
+  }
+
+  if now != was and not @could_be_done(now) { return none }
+  if not @may_affect(plan.neighbor_ids, job.plan.neighbor_ids) { return none }
+
+  named = now.windows.flat_map(window => window.first.through(window.last))
+  has_new_date =
+    named.any(date => plain.is_possible(now, date) and not plain.is_possible(was, date))
+  asks_more =
+    has_new_date or now.length > was.length or (now.kind, now.place) != (was.kind, was.place)
+  var changed = Job { ..job, plan }
+  for id, answer in job.answers {
+    if asks_more and answer.stance is :agreed {
+      changed.answers[id] = Answer { ..answer, stance: :ask_again }
+    }
+  }
+
+  changed
+}
+
+fn Model.decided(self, job: Job, seen: Job, decision: Decision) -> Status? {
+  if seen.plan != job.plan or seen.status != job.status { return none }
+  if job.plan.neighbor_ids.any(id => said(seen, id) != said(job, id)) { return none }
+  match (decision, job.status) {
+    (:book(start), :planning | :booked(_)) if start >= @today =>
+      @firm_booking(job, try plain.run_from(job.plan.terms, start))
+    (:keep, :booked(booking)) => @firm_booking(job, booking.run.first.through(booking.run.last))
+    (:release, :booked(_)) | (:reopen, :canceled) => Status.planning
+    (:finish, :booked(booking)) if booking.run.first <= @today => Status.done(booking.run)
+    (:cancel, :planning | :booked(_)) => Status.canceled
+    else => none
+  }
+}
+
+fn Model.firm_booking(self, job: Job, run: [Date]) -> Status? {
+  if not @in_the_way(job, run).is_empty() { return none }
+  Status.booked(Booking { run: Period { first: run[0], last: run[run.size - 1] } })
+}
+
+fn answered(job: Job, seen: Job, id: Str, given: Answer) -> Job? {
+  if job.status is :done(_) | :canceled or not job.plan.neighbor_ids.has(id) { return none }
+  if seen.plan.terms != job.plan.terms or said(seen, id) != said(job, id) { return none }
+  answer = Answer { ..given, exceptions: given.exceptions.sorted() }
+  if answer == said(job, id) { return job }
+
+  var changed = copy job
+  changed.answers[id] = answer
+  object(edit changed, Objection { neighbor_id: id, cause: :answer_changed })
+  changed
+}
+
+fn Model.add_dates(edit self, id: Str, dates: Avoided) {
+  @dates[id] = @dates_of(id) + [dates]
+  for edit job in @jobs {
+    :booked(booking) = copy job.status else continue
+    days = booking.run.first.through(booking.run.last)
+    if job.plan.neighbor_ids.has(id)
+        and days.any(date => plain.avoids(job.id, Answer {}, [dates], date)) {
+      object(edit job, Objection { neighbor_id: id, cause: :dates_added })
+    }
+  }
+}
+
+fn object(edit job: Job, objection: Objection) {
+  if edit job.status is :booked(booking) and not booking.objections.has(objection) {
+    booking.objections.push(objection)
+  }
+}

@@ -1,0 +1,156 @@
+// A manager, a liaison and one of the crew take a long series of drawn steps, some from screens
+// that are out of date, while days pass and the server crashes. After each, it has to agree with
+// model.tests.
+import calls { Edit, Seen }
+import random
+import server/scenarios { Reply, TestClient, kill, move_clock, start }
+import ../share/period { on }
+import ./account { signed_in }
+import ./answers
+import ./avoided { Avoided }
+import ./booking
+import ./dates { NewDates }
+import ./draws { one_in, pick }
+import ./job { Job }
+import ./jobs { Standing }
+import ./main { play }
+import ./model { Decision, Model, Step, said }
+import ./neighbors { add_neighbor }
+import ./overview
+import ./people { invited }
+import ./plain
+import ./planning
+import ./roles { Role }
+
+test "the server agrees with a plain model over a drawn series of steps" (seed: u32)
+    with scenarios {
+  set_time_limit(5m)
+  play(() => { _ = take_steps(seed, 60) })
+}
+
+test "a long series tries every kind of step, and has each both allowed and refused"
+    with scenarios {
+  set_time_limit(5m)
+  play(() => {
+    tried = take_steps(1, 800)
+    for kind in [
+      "set up", "change plan", "book", "keep", "release", "finish", "cancel", "reopen", "answer",
+      "add dates", "remove dates", "set left",
+    ] {
+      expect tried.has((kind, true)) and tried.has((kind, false))
+    }
+  })
+}
+
+// Returns each kind of step that was tried, and whether it was allowed.
+fn take_steps(seed: u32, count: Int) -> Set<(Text, Bool)> {
+  (manager, (lena, _), (crew, _)) =
+    (signed_in("admin"), invited("lena", :liaison), invited("cy", :crew))
+  neighbors = ["Morag", "Priya", "Tom"].map(name => add_neighbor(lena, name))
+  var rng = random.new(seed), tried = Set<(Text, Bool)>()
+  var model = Model { today: on("03-01"), neighbors }
+  var old_screen = copy model
+  for _ in 0..count {
+    // Nobody stays signed in for more than 30 days.
+    if one_in(edit rng, 20) and model.today < on("03-28") {
+      move_clock(24h)
+      model.today = plain.later(model.today, 1)
+    }
+
+    if one_in(edit rng, 40) {
+      kill()
+      start([])
+    }
+
+    if one_in(edit rng, 10) { old_screen = model }
+    screen = if one_in(edit rng, 6) { copy old_screen } else { copy model }
+    step = draws.step(edit rng, screen)
+    (role, client) = match rng.below(12) {
+      0 | 1 => (Role.crew, crew)
+      2 | 3 => (Role.liaison, lena)
+      else => (Role.manager, manager)
+    }
+
+    reply = send(client, screen, step)
+    is_allowed = model.take_step(role, screen, step, new_id(lena, step, reply))
+    expect reply.status() / 100 == (if is_allowed { 2 } else { 4 })
+    _ = tried.add((kind_of(step), is_allowed))
+    for job in model.jobs { compare_job(lena, model, job) }
+  }
+
+  tried
+}
+
+// Makes the call that a page would, if it showed `screen`.
+fn send(client: TestClient, screen: Model, step: Step) -> Reply {
+  match step {
+    :set_up(plan) => client.post_call(Server.planning.create(plan))
+    :change_plan(at, plan) => {
+      job = screen.jobs[at]
+      client.post_call(Server.planning.update(job.id, Edit.of(job.plan, plan)))
+    }
+    :decide(at, decision) => client.post_call(deciding(screen.jobs[at], decision))
+    :answer(at, id, answer) => {
+      job = screen.jobs[at]
+      change = Edit.of(said(job, id), answer)
+      client.post_call(Server.answers.record(job.id, id, Seen.of(job.plan.terms), change))
+    }
+    :add_dates(id, Avoided { days, repeat, only_for, .. }) => {
+      client.post_call(Server.dates.add(id, NewDates {
+        first: days.first,
+        last: days.last,
+        repeat,
+        only_for,
+      }))
+    }
+    :remove_dates(id, dates_id) => client.post_call(Server.dates.remove(id, dates_id))
+    :set_left(id, has_left) => client.post_call(Server.neighbors.set_left(id, has_left))
+  }
+}
+
+fn standing_of(job: Job) -> Standing {
+  answers = job.plan.neighbor_ids.map(id => said(job, id))
+  Standing { id: job.id, plan: job.plan, status: job.status, answers }
+}
+
+fn deciding(job: Job, decision: Decision) -> calls.ExportCall<()> {
+  seen = Seen.of(standing_of(job))
+  match decision {
+    :book(first_day) => Server.booking.book(seen, first_day)
+    :keep => Server.booking.keep(seen)
+    :release => Server.booking.release(seen)
+    :finish => Server.booking.finish(seen)
+    :cancel => Server.booking.cancel(seen)
+    :reopen => Server.booking.reopen(seen)
+  }
+}
+
+// The id that the server has just given out, if it has. Later ids sort after earlier ones.
+fn new_id(office: TestClient, step: Step, reply: Reply) -> Text {
+  if reply.status() >= 300 { return "" }
+  ids = match step {
+    :set_up(_) => office.send(Server.overview.all()).map(it => it.id)
+    :add_dates(id, _) => office.send(Server.dates.diary(id)).listed.map(it => it.id)
+    else => []
+  }
+
+  ids.max() else ""
+}
+
+fn kind_of(step: Step) -> Text {
+  match step {
+    :set_up(_) => "set up"
+    :change_plan(_, _) => "change plan"
+    :decide(_, :book(_)) => "book"
+    :decide(_, decision) => "{decision}"
+    :answer(_, _, _) => "answer"
+    :add_dates(_, _) => "add dates"
+    :remove_dates(_, _) => "remove dates"
+    :set_left(_, _) => "set left"
+  }
+}
+
+fn compare_job(office: TestClient, model: Model, job: Job) {
+  page = office.send(Server.jobs.one(job.id))
+  expect page.today == model.today and page.standing == standing_of(job)
+}
