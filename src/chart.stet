@@ -133,7 +133,7 @@ fn row(db: State, staff: Staff, job: Job, id: Str, days: Period) -> Row {
     name: access.name_of(db, staff, id),
     stance: answer.stance,
     avoided: bars(job.party(id, all).avoided, days),
-    given_up: bars(all.filter(avoided => answer.exceptions.has(avoided.id)), days),
+    given_up: bars(all.filter(it => it.concerns(job.id) and answer.exceptions.has(it.id)), days),
   }
 }
 

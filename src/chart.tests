@@ -3,12 +3,13 @@ import server/scenarios { wait }
 import ../share/terms { lasting }
 import ./booking { book_from }
 import ./overview { another_job }
-import ../share/period { days }
+import ../share/period { days, on }
 import ./answers { Answer, Forest, answering, say, small_forest }
+import ./dates { NewDates }
 import ./good_days { lambing_forest }
 import ./jobs
 import ./main { play }
-import ./planning { change_plan }
+import ./planning { change_plan, thinning }
 
 fn numbers(tab: BrowserTab, outlook: Str) -> Text {
   tab.texts(css(".chart button.{outlook}")).join(" ")
@@ -48,6 +49,18 @@ test "each neighbor's row has their answer, and bars under the right days"
     _ = lena.send(answering(lena, job, morag, Answer { stance: :agreed, exceptions }))
     tab.reload()
     expect tab.texts(css(".given-up")) == ["Lambing"] and tab.count(css(".chart .bar")) == 3
+  })
+}
+
+test "dates that are for another job aren't drawn, even if an exception names them" with scenarios {
+  play(() => {
+    Forest { manager, lena, morag, job, .. } = small_forest()
+    other = manager.send(Server.planning.create(thinning([morag])))
+    lena.send(Server.dates.add(morag, NewDates { first: on("04-14"), only_for: other }))
+    exceptions = lena.send(Server.jobs.one(other)).affected[0].clashing_ids
+    _ = lena.send(answering(lena, job, morag, Answer { stance: :agreed, exceptions }))
+    row = lena.send(Server.chart.of_job(job)).rows[0]
+    expect exceptions.size == 1 and row.avoided.is_empty() and row.given_up.is_empty()
   })
 }
 

@@ -1,7 +1,6 @@
 // Draws the steps for series.tests. Most make sense as things stand, since steps that were drawn
 // blindly would hardly ever get a job booked.
 import random { Rng }
-import time { Date }
 import ../share/period { Period }
 import ../share/stance { Stance }
 import ../share/terms { Terms, Windows }
@@ -45,7 +44,7 @@ pub fn step(edit rng: Rng, screen: Model) -> Step {
 
 // It's likeliest to be one of the job's who hasn't agreed yet.
 fn neighbor(edit rng: Rng, screen: Model, job: Job) -> Text {
-  if one_in(edit rng, 8) { return pick(edit rng, screen.neighbors) }
+  if one_in(edit rng, 8) { return pick(edit rng, screen.names.keys()) }
   waiting = job.plan.neighbor_ids.filter(id => model.said(job, id).stance is not :agreed)
   if waiting.is_empty() or one_in(edit rng, 4) {
     pick(edit rng, job.plan.neighbor_ids)
@@ -103,7 +102,7 @@ fn terms(edit rng: Rng, screen: Model) -> Terms {
 }
 
 fn neighbor_ids(edit rng: Rng, screen: Model) -> List<Text> {
-  var ids = copy screen.neighbors
+  var ids = screen.names.keys()
   rng.shuffle(edit ids)
   ids.truncate(if one_in(edit rng, 10) { 0 } else { 1 + rng.below(ids.size) })
   if not ids.is_empty() and one_in(edit rng, 10) { ids.push(ids[0]) }

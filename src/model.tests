@@ -11,7 +11,7 @@ import ./roles { Role }
 
 pub data Model {
   today: Date,
-  neighbors: List<Text>,
+  names: Map<Text, Text>,  // by neighbor id
   moved_away: List<Text> = [],
   dates: Map<Text, List<Avoided>> = Map(),  // by neighbor id
   jobs: List<Job> = [],

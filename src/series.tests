@@ -1,6 +1,6 @@
 // A manager, a liaison and one of the crew take a long series of drawn steps, some from screens
 // that are out of date, while days pass and the server crashes. After each, it has to agree with
-// model.tests.
+// model.tests, on every screen that screens.tests looks at.
 import calls { Edit, Seen }
 import random
 import server/scenarios { Reply, TestClient, kill, move_clock, start }
@@ -12,7 +12,6 @@ import ./booking
 import ./dates { NewDates }
 import ./draws { one_in, pick }
 import ./job { Job }
-import ./jobs { Standing }
 import ./main { play }
 import ./model { Decision, Model, Step, said }
 import ./neighbors { add_neighbor }
@@ -21,6 +20,7 @@ import ./people { invited }
 import ./plain
 import ./planning
 import ./roles { Role }
+import ./screens { standing_of }
 
 test "the server agrees with a plain model over a drawn series of steps" (seed: u32)
     with scenarios {
@@ -46,9 +46,9 @@ test "a long series tries every kind of step, and has each both allowed and refu
 fn take_steps(seed: u32, count: Int) -> Set<(Text, Bool)> {
   (manager, (lena, _), (crew, _)) =
     (signed_in("admin"), invited("lena", :liaison), invited("cy", :crew))
-  neighbors = ["Morag", "Priya", "Tom"].map(name => add_neighbor(lena, name))
+  names = Map.of(["Tom", "Morag", "Priya"], name => (add_neighbor(lena, name), Text(name)))
   var rng = random.new(seed), tried = Set<(Text, Bool)>()
-  var model = Model { today: on("03-01"), neighbors }
+  var model = Model { today: on("03-01"), names }
   var old_screen = copy model
   for _ in 0..count {
     // Nobody stays signed in for more than 30 days.
@@ -75,7 +75,7 @@ fn take_steps(seed: u32, count: Int) -> Set<(Text, Bool)> {
     is_allowed = model.take_step(role, screen, step, new_id(lena, step, reply))
     expect reply.status() / 100 == (if is_allowed { 2 } else { 4 })
     _ = tried.add((kind_of(step), is_allowed))
-    for job in model.jobs { compare_job(lena, model, job) }
+    screens.compare_all(lena, crew, model)
   }
 
   tried
@@ -106,11 +106,6 @@ fn send(client: TestClient, screen: Model, step: Step) -> Reply {
     :remove_dates(id, dates_id) => client.post_call(Server.dates.remove(id, dates_id))
     :set_left(id, has_left) => client.post_call(Server.neighbors.set_left(id, has_left))
   }
-}
-
-fn standing_of(job: Job) -> Standing {
-  answers = job.plan.neighbor_ids.map(id => said(job, id))
-  Standing { id: job.id, plan: job.plan, status: job.status, answers }
 }
 
 fn deciding(job: Job, decision: Decision) -> calls.ExportCall<()> {
@@ -148,9 +143,4 @@ fn kind_of(step: Step) -> Text {
     :remove_dates(_, _) => "remove dates"
     :set_left(_, _) => "set left"
   }
-}
-
-fn compare_job(office: TestClient, model: Model, job: Job) {
-  page = office.send(Server.jobs.one(job.id))
-  expect page.today == model.today and page.standing == standing_of(job)
 }
