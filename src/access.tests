@@ -4,6 +4,7 @@ import server/scenarios { TestClient, anonymous }
 import server/two_worlds
 import ./account { joined, signed_in }
 import ../share/period { on }
+import ../share/terms { Kind }
 import ./answers { Answer, Forest, answering, say, small_forest }
 import ./booking { book_from }
 import ./contests { booked_forest }
@@ -137,7 +138,10 @@ fn set_up_job(manager: TestClient, name: Str) {
   _ = manager.send(Server.neighbors.update(neighbor, Edit.of(was, now)))
   job = manager.send(Server.planning.create(thinning([neighbor])))
   change_plan(manager, job, plan => plan.title = "Thinning {name}")
-  say(manager, job, neighbor, :agreed)
+  other = add_neighbor(manager, "Other {name}")
+  for kind in Kind.all { change_plan(manager, job, plan => plan.terms.kind = kind) }
+  change_plan(manager, job, plan => plan.neighbor_ids = [neighbor, other])
+  for id in [neighbor, other] { say(manager, job, id, :agreed) }
   _ = manager.send(Server.good_days.choice(job, on("04-13")))
   book_from(manager, job, "04-13")
 }

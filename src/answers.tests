@@ -1,3 +1,4 @@
+import tasks
 import test_tabs { css }
 import server/scenarios { TestClient, kill, start }
 import ../share/stance { Stance }
@@ -106,6 +107,36 @@ test "a yes from an old screen doesn't overwrite a newer no" with scenarios {
     say(manager, job, morag, :declined)
     expect lena.send(late) fails e and e.code == "changed_elsewhere"
     expect answer_on(lena, job, morag).stance is :declined
+  })
+}
+
+test "if two answers race with a job that grows, one at most is saved, and no yes is left"
+    with scenarios {
+  play(() => {
+    Forest { manager, lena, morag, tom, job } = small_forest()
+    yes = answering(lena, job, morag, Answer { stance: :agreed })
+    no = answering(manager, job, morag, Answer { stance: :declined })
+    var longer = thinning([morag, tom])
+    longer.terms.length = 20
+    growing = Server.planning.update(job, Edit.of(thinning([morag, tom]), longer))
+    shift = each(0..3)
+    simulate(only: [], () => {
+      statuses = tasks.map_index(3, i => match (i + shift) % 3 {
+        0 => lena.post_call(yes).status()
+        1 => manager.post_call(no).status()
+        else => manager.post_call(growing).status()
+      })
+
+      saved = List.filled_by(3, call => statuses[(call + 3 - shift) % 3] < 300)
+      expected: Stance = match saved {
+        [true, false, true] => :ask_again
+        [false, true, true] => :declined
+        [false, false, true] => :not_asked
+        else => panic("the calls got {statuses}")
+      }
+
+      expect answer_on(lena, job, morag).stance == expected
+    })
   })
 }
 

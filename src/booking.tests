@@ -1,10 +1,12 @@
 import test_tabs { css }
 import server/scenarios { TestClient, wait }
 import ../share/period { days, on }
+import ../share/terms { lasting }
 import ./answers { Forest, say, small_forest }
 import ./dates { avoid }
 import ./good_days { lambing_forest }
-import ./main { play }
+import ./main { play, play_in }
+import ./overview { another_job }
 import ./planning { change_plan, thinning }
 
 pub fn as_seen(office: TestClient, job_id: Str) -> Seen<Standing> {
@@ -77,6 +79,19 @@ test "a run that isn't clear, doesn't fit or has passed is refused, with a reaso
     expect book_from(manager, job, "04-13") fails e
       and e.message.contains("Tom is thinking it over")
     expect status_of(manager, job) is :planning
+  })
+}
+
+test "a run may begin on the forest's own today, whatever the date is in UTC" with scenarios {
+  (time_zone, yesterday, today) = each(("HST10", "02-27", "02-28"), ("LINT-14", "03-01", "03-02"))
+  play_in(time_zone, () => {
+    wait(if time_zone == "HST10" { 0s } else { 2h })
+    forest = small_forest()
+    job = another_job(forest, "Haul", lasting(1, "02-20", "03-06"), :agreed, :agreed)
+    expect book_from(forest.manager, job, yesterday) fails e
+      and e.message.contains("already passed")
+    book_from(forest.manager, job, today)
+    forest.manager.send(Server.booking.finish(as_seen(forest.manager, job)))
   })
 }
 
