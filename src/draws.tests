@@ -67,7 +67,9 @@ fn answer(edit rng: Rng, avoided: [Avoided]) -> Answer {
 }
 
 fn decision(edit rng: Rng, screen: Model, job: Job) -> Decision {
-  clear = screen.runs_left(job.plan.terms).filter(run => screen.in_the_way(job, run).is_empty())
+  // Some are runs that would do, if only they hadn't begun.
+  earlier = Model { ..screen, today: plain.later(screen.today, -rng.below(3)) }
+  clear = earlier.runs_left(job.plan.terms).filter(run => screen.in_the_way(job, run).is_empty())
   start = if clear.is_empty() or one_in(edit rng, 4) {
     plain.later(screen.today, rng.below(12) - 2)
   } else {
