@@ -10,6 +10,8 @@ import ./state { State }
 
 // Saves a neighbor's new dates to avoid, and contests every booking that they fall on.
 pub fn add_avoided(edit db: State, edit tx: Tx, staff: Staff, neighbor_id: Str, added: Avoided) {
+  claim if succeeds and (old db).is_valid() { db.is_valid() }
+
   ids = db.job_ids(staff)
   for done, id in ids {
     invariant if (old db).is_valid() { db.is_valid() }
@@ -34,7 +36,25 @@ pub fn add_avoided(edit db: State, edit tx: Tx, staff: Staff, neighbor_id: Str, 
 
   var all = db.avoided_by(staff, neighbor_id)
   all.push(added)
+  spec marked = db
   db.put_avoided(neighbor_id, all)
+
+  // A booking that's still unmarked suits each of its neighbors as it did.
+  prove every id: Text {
+    if db.saved_job(id) is some(job)
+        and job.status is :booked(booking)
+        and booking.objections.is_empty() {
+      clashing_run(job, neighbor_id, added) is none
+    }
+  }
+
+  prove every job: Job {
+    if job.status is :booked(booking)
+        and clashing_run(job, neighbor_id, added) is none
+        and marked.suits_everyone(job, booking.run) {
+      db.suits_everyone(job, booking.run)
+    }
+  }
 }
 
 // The job's booked run, if this neighbor's dates count against it.
