@@ -51,12 +51,10 @@ pub fn Avoided.covers(self, day: Day) -> Bool {
   claim if @days.has(day) { result }
   claim if @repeat is :once or day < @days.start() { result == @days.has(day) }
 
-  proof time.epoch_day_is_monotonic(Date.from_day_number(day), @days.first)
-  proof time.epoch_day_is_monotonic(@days.last, Date.from_day_number(day))
-  prove is_within_week(@days, 0, day) == @days.has(day)
-  prove is_within_year(@days, 0, Date.from_day_number(day)) == @days.has(day)
   if @days.has(day) { return true }
   if day < @days.start() { return false }
+
+  // The week that began last is the one to try.
   prove is_within_week(@days, (day - @days.start()) / 7, day)
     == ((day - @days.start()) % 7 < @days.length())
   match @repeat {
@@ -96,18 +94,6 @@ pub proof fn repeats_never_lapse(avoided: Avoided, first_time: Date, later: Date
   claim if avoided.repeat is :yearly
       and (later.month, later.day) == (first_time.month, first_time.day) {
     avoided.covers(later.day_number())
-  }
-
-  prove if later.weekday() == first_time.weekday() {
-    is_within_week(
-      avoided.days,
-      (later.day_number() - first_time.day_number()) / 7,
-      later.day_number(),
-    )
-  }
-
-  prove if (later.month, later.day) == (first_time.month, first_time.day) {
-    is_within_year(avoided.days, later.year - first_time.year, later)
   }
 }
 
