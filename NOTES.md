@@ -14,6 +14,8 @@ Each has a working answer, which is what the app does today.
 5. **Does a run skip weekends?** No. A run is consecutive calendar days, since a closed track stays
    closed on Sunday. A job of up to five days can be kept to weekdays.
 6. **May two jobs be booked for the same days?** Yes, and the manager is told before booking.
+7. **Is February 29 part of a yearly season that ends on the 28th?** No. A season goes by month and
+   day, so February 1 to 28 leaves a leap day free, and February 29 alone comes back in leap years.
 
 ## Rules that must always hold
 Who may see and do what:
@@ -32,10 +34,13 @@ Who may see and do what:
 - A run is "one person away" only if exactly one affected neighbor stands in its way.
 - Only the manager books a job, and only for a clear run of the job's length, within its possible
   dates, that hasn't begun before today.
+- A job has at least one neighbor, all from the book and none twice. No neighbor or job is deleted.
+- A booked job keeps its terms and its neighbors, and a finished job has the days that were booked.
+- An exception never comes to stand for other days than those that the neighbor gave up.
 - An answer that changes after booking marks the booking as contested.
 - A booking that isn't marked as contested is clear.
 - Only the manager takes the contested mark off.
-- No yes is carried over to a job that asks for more than the neighbor agreed to.
+- No yes is carried over to a new job, or one that asks for more than the neighbor agreed to.
 - A finished job never changes, and nothing in a history is ever changed or removed.
 - Nobody overwrites, or decides on, something that has changed since they saw it.
 
@@ -45,9 +50,9 @@ Who may see and do what:
 - Dates to avoid can be added and removed, but not edited. Those that repeat apply from their first
   time on. One-off dates are refused if they've passed, and drop off the list once they have.
 - Each name is in the book only once, whatever its capitals and spaces.
-- Nobody is deleted from the book. A neighbor who has moved away can't be added to a job, but still
-  counts on the jobs that they're on, until the manager takes them off.
-- A job needs at least one neighbor, and up to 12 ranges of possible dates, all within 366 days.
+- A neighbor who has moved away can't be added to a job, but still counts on the jobs that they're
+  on, until the manager takes them off.
+- A job has up to 12 ranges of possible dates, all within 366 days.
 - The manager can take a neighbor off a job that isn't booked, even one who said no. The history
   says so, and their answer comes back if they do.
 - Changing a job's title or description keeps everyone's answers. Changing its place doesn't.
@@ -55,6 +60,6 @@ Who may see and do what:
   be released first. Releasing, canceling and reopening all keep the answers.
 - A booking can be contested until the manager marks it as done, which they can from its first day.
 - The crew see a booked job's title, kind, place and days, and whether it's contested.
-- "Who to ask" has whoever is in the way of a booking. For a job with no clear run, it also has
-  whoever alone blocks a run, or hasn't given a yes or a no.
+- "Who to ask" has whoever is in the way of a booking. For a job that needs dates and has runs
+  left, but no clear one, it also has whoever alone blocks a run, or hasn't given a yes or a no.
 - The app sends no mail to neighbors, and none about a contested booking. That shows in the top bar.

@@ -9,32 +9,54 @@ A research forest's neighbor book. The manager sets up a job, such as felling or
 Open http://127.0.0.1:8081, sign in as that first manager, and invite the others on the People screen. `stet run` prints the mail that it would send. The server also starts with no settings, but nobody can sign in until it has a manager. `--watch` and the tests need Node 22.15 or later.
 
 ## What's proved
-`stet prove` shows these for every input. It takes the word of Stet's libraries for the store and for accounts.
-- A run is judged clear exactly when every affected neighbor has agreed and none avoids any day of it, leaving out dates that are for another job or that they've made an exception for. It's judged one person away exactly when one neighbor is in its way, and names that one.
-- The search finds every such run from today on, and no other.
+`stet prove` shows these for every input. It takes the word of Stet's libraries for the store, the calendar and accounts. The proofs are about the server, and about calls that don't panic.
 
-These are proved for every mutation, including any that's added later. They're also checked before each save.
+**Which runs are good**
+- Dates that repeat cover just their first time and each time a whole number of weeks or years after it. A day is possible just when it's in one of the job's ranges, and is a weekday if the job keeps to those.
+- A run is judged clear exactly when every affected neighbor has agreed and none avoids any day of it, leaving out dates that are for another job or that they've made an exception for. It's judged one person away exactly when one neighbor is in its way.
+- A job's two lists have every such run from today on and no other, each near miss under the right neighbor. A job that needs dates has the same lists on the list of jobs. A chosen run comes with just those who are in its way.
+- The chart has each possible day from today on, in the color of the best run that it's in, and offers such a run to choose. Each neighbor's row has their answer, and bars for just the days that they avoid.
+- "Who to ask" has exactly the neighbors and jobs that NOTES.md says it should.
+
+Those last three are about the server's replies. That it doesn't refuse instead, that every job is listed, and the order, names and wording in a reply, are only tested.
+
+**What each mutation does**
+- A manager whose screen is up to date can book an open job for any clear run from today on, and for no other. They get the run that they chose, uncontested. They can keep a contested booking exactly when it's clear again.
+- No decision about a job is taken if its plan, its status or one of its neighbors' answers has changed since the manager saw it. No plan or answer is saved over one that has changed, and no answer for terms that have.
+- An open job takes an answer from any of its neighbors. Answers, plans and the days and repeat of dates to avoid are saved as they were entered. Adding or removing dates leaves that neighbor's others alone.
+
+**What no mutation can do,** including any that's added later. Apart from the last, these are also checked before each save.
 - Only a manager sets up, changes or books a job, or takes the contested mark off. The crew can't change the book.
-- An answer that changes after booking marks the booking as contested.
-- A booking that isn't contested is clear.
-- A booking is as long as its job, and lies within its possible dates.
-- Nobody is left as having agreed to a job that has grown longer, gained dates, or changed its kind or its place.
+- A job is only booked or moved to a clear run, which is as long as the job and lies within its possible dates.
+- An answer that changes after booking marks the booking as contested, and a booking that isn't contested is clear.
+- A booked job keeps its terms and its neighbors, and a finished job has the days that were booked.
+- A job has at least one neighbor, all from the book and none twice. No neighbor or job is ever deleted.
+- Nobody is left as having agreed to a job that's new, or that has grown longer, gained dates, or changed its kind or its place.
+- Saved dates to avoid are never edited, and new ones never get an id that the neighbor's other dates or exceptions use. For that, each new id is checked when it's made.
 - A finished job never changes, and a history is only ever added to.
+- Nothing is booked or moved to begin before today. Working out today from the time zone is only tested.
 
-The compiler checks that contact details and histories are opened only by one function, which needs a liaison or a manager.
+**What the crew can learn**
+- The calendar's reply, or its refusal, depends on nothing that's saved but the id, title, kind, place and days of each booked or finished job, and whether it's contested or done. That doesn't cover how long it takes, or a name that a manager types in a title.
+- The compiler checks that contact details and histories are opened only by one function, which needs a liaison or a manager. It also keeps jobs, answers and dates to avoid inside the state module. Apart from the calendar's, each way to read them needs a liaison or a manager too. Nothing stops someone from adding a way that doesn't, so review any change to src/confidential.stet and that module's other files.
+
+## What's only checked as it runs
+- Before each save, that only a manager sets someone else's name.
+- When a new release starts on saved data, the rules about a job's neighbors and its id, and that each uncontested booking is clear. The proofs are about changes, and take those rows as they find them.
 
 ## What's only tested
-- Which days a weekly or yearly repeat covers, and which days count as a job's possible dates. The proofs above rest on both. Repeats are compared with a day-by-day model.
-- That a booking doesn't start in the past, and that a clear run can in fact be booked.
-- That the crew and visitors learn nothing about neighbors from any route.
-- All that the page shows, and the server's code that turns runs into its lists, its chart and its calendar.
-- Screens that are out of date, two people acting at once, lost replies, crashes and restarts.
-- Speed. With 200 neighbors and 20 year-long jobs of 40 neighbors each, a job's chart took about 20 ms on our machine and the list of jobs 0.4 s (test/large_forest.py).
+A manager, a liaison and one of the crew take long series of drawn steps, some from old screens, while days pass and the server crashes. After each step, the jobs, lists, charts, "Who to ask" and the calendar are compared with a plain model (src/series.tests). That and the other tests cover:
+- That the other valid requests are accepted, and that new dates contest only the bookings that they fall on.
+- That no other route tells the crew or a visitor anything about a neighbor, even by a count or a refusal.
+- Accounts and invitations, names being unique, neighbors who have moved away, the limit of 366 days, and that a job isn't marked as done before it begins.
+- All that the page shows, and what histories say.
+- Edits of contact details from an old screen, several people acting at once, lost replies, crashes and restarts.
+- Speed. With 200 neighbors and 20 year-long jobs of 40 neighbors each, a job's chart took about 20 ms on our machine and the list of jobs 0.3 s (test/large_forest.py).
 
 `stet test --scripts` runs all of that.
 
 ## Reading the code
-Start with src/runs.stet, which finds the good days, then src/state.stet, which has the saved data and its rules, and src/access.stet, which says who may see what. The other files in src/ export what the screens in site/src/ call, and share/ has what both sides use. To look at the screens with a forest's worth of data:
+Start with src/verdicts.stet, which says what a good run is, and src/runs.stet, which finds them. Then read src/state.stet, which has the saved data and its rules, and src/access.stet and src/confidential.stet, which say who may see what. The other files in src/ export what the screens in site/src/ call, and share/ has what both sides use. To look at the screens with a forest's worth of data:
 
     stet eval src/main.stet <<'END'
     s = sample_forest(); tab = s.manager.open_tab("/jobs/{s.larch}"); tab.screenshot("job")

@@ -1,5 +1,5 @@
 // Who may see and do what. An export that takes `Staff` is closed to the crew, and the functions
-// here decide the rest.
+// here decide the rest. Jobs and dates to avoid are kept from the crew by confidential.stet.
 import calls
 import server/backend { Staff }
 import server/private_rows { Private }

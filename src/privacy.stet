@@ -1,5 +1,5 @@
-// Proves that what the crew are sent doesn't depend on any neighbor, answer or date to avoid.
-// Nothing calls this code.
+// Proves that the calendar tells nothing of any neighbor, answer or date to avoid, beyond whether
+// a booking is contested. Nothing calls this code.
 part of state
 
 // All that the crew may know of a job, as NOTES.md lists it.
