@@ -1,9 +1,11 @@
 import tasks
 import test_tabs { css }
 import server/scenarios { TestClient, kill, start }
+import ../share/period { days }
 import ../share/stance { Stance }
 import ./account { signed_in }
 import ./dates { avoid }
+import ./good_days { lambing_forest }
 import ./jobs
 import ./main { play }
 import ./neighbors { add_neighbor }
@@ -87,6 +89,22 @@ test "a yes has to be asked for again if the job grows, but not if it shrinks"
     expect tab.has_text(css(".alert"), "Morag will have to be asked again")
     tab.click("Save")
     expect tab.texts(css(".answers .badge")) == ["Ask again", "Said no"]
+  })
+}
+
+test "giving up this year's lambing doesn't give up next year's, if the job is put off"
+    with scenarios, test_tabs {
+  play(() => {
+    Forest { manager, lena, morag, tom, job } = lambing_forest()
+    exceptions = lena.send(Server.jobs.one(job)).affected[0].clashing_ids
+    _ = lena.send(answering(lena, job, morag, Answer { stance: :agreed, exceptions }))
+    change_plan(manager, job, plan => plan.terms.windows = [days("2028-04-01", "2028-04-30")])
+
+    say(lena, job, tom, :agreed)
+    tab = lena.open_tab("/jobs/{job}?ask={morag}")
+    tab.click("Agreed")
+    tab.click("Save answer")
+    expect tab.texts(css(".clear-runs strong")) == ["Tue, Apr 11 – Sun, Apr 30, 2028"]
   })
 }
 
