@@ -20,14 +20,15 @@ pub fn is_marked(was: Job?, now: Job?) -> Bool {
     or later.status.is_contested()
 }
 
-// If a job is new, or comes to ask for more, nobody is left as having agreed.
+// If a job is new, or comes to ask for more, nobody is left as having agreed to it, or as having
+// given up any dates for it.
 pub fn consent_is_fresh(was: Job?, now: Job?) -> Bool {
   later = now else return true
   if was is some(earlier) and not later.plan.terms.asks_more_than(earlier.plan.terms) {
     return true
   }
 
-  later.answers.all((_, answer) => answer.stance is not :agreed)
+  later.answers.all((_, answer) => answer.stance is not :agreed and answer.exceptions.is_empty())
 }
 
 pub fn fits(booked: Period?, terms: Terms) -> Bool {

@@ -2,6 +2,7 @@
 // Like plain.tests, it uses the app's records but none of its functions.
 import time { Date }
 import ../share/period { Period }
+import ../share/stance { Stance }
 import ../share/status { Booking, Objection, Status }
 import ../share/terms { Terms }
 import ./avoided { Avoided }
@@ -96,10 +97,10 @@ fn Model.replanned(self, job: Job, seen: Job, plan: Plan) -> Job? {
   asks_more =
     has_new_date or now.length > was.length or (now.kind, now.place) != (was.kind, was.place)
   var changed = Job { ..job, plan }
+  if not asks_more { return changed }
   for id, answer in job.answers {
-    if asks_more and answer.stance is :agreed {
-      changed.answers[id] = Answer { ..answer, stance: :ask_again }
-    }
+    stance: Stance = if answer.stance is :agreed { :ask_again } else { answer.stance }
+    changed.answers[id] = Answer { stance, conditions: answer.conditions }
   }
 
   changed

@@ -143,7 +143,7 @@ pub State is saved_state.Stored {
     proved require kept_marks
 
     is_fresh = jobs.all_changes(before.jobs, (_, was, now) => job_rules.consent_is_fresh(was, now))
-    kept_consent = tx.keeps_rule("no yes is carried over to a job that asks for more", is_fresh)
+    kept_consent = tx.keeps_rule("no consent is carried over to a job that asks for more", is_fresh)
     proved require kept_consent
 
     bookings_fit = jobs.all_new_values(

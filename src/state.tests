@@ -80,6 +80,16 @@ test "no yes is carried over to a job that asks for more" {
   expect is_allowed(:manager, db => db.jobs.put("thinning", longer))
 }
 
+test "no exception is carried over to a job that asks for more, even one that came with a no" {
+  var job = sample_job()
+  job.answers["morag"] = Answer { stance: each(:ask_again, :declined), exceptions: ["lambing"] }
+  var shorter = copy job, later = copy job
+  shorter.plan.terms.length = 2
+  later.plan.terms.windows = [days("2028-04-01", "2028-04-30")]
+  expect is_allowed(:manager, job: job, db => db.jobs.put("thinning", shorter))
+  expect not is_allowed(:manager, job: job, db => db.jobs.put("thinning", later))
+}
+
 fn booked(first: Str, last: Str) -> Job {
   Job { ..sample_job(), status: :booked(Booking { run: days(first, last) }) }
 }
