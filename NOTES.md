@@ -10,7 +10,8 @@ Each has a working answer, which is what the app does today.
 3. **Does a booking stop being contested if the neighbor changes back?** No. The manager has to
    look, and then keep, move or release it.
 4. **Does a yes survive a change to the job?** Not if the job asks for more: another kind of work or
-   place, more days, or a date that wasn't possible before. Those neighbors have to be asked again.
+   place, more days, or a date that wasn't possible before. Those neighbors have to be asked again,
+   and everyone's exceptions lapse.
 5. **Does a run skip weekends?** No. A run is consecutive calendar days, since a closed track stays
    closed on Sunday. A job of up to five days can be kept to weekdays.
 6. **May two jobs be booked for the same days?** Yes, and the manager is told before booking.
@@ -40,7 +41,7 @@ Who may see and do what:
 - An answer that changes after booking marks the booking as contested.
 - A booking that isn't marked as contested is clear.
 - Only the manager takes the contested mark off.
-- No yes is carried over to a new job, or one that asks for more than the neighbor agreed to.
+- No yes or exception is carried over to a new job, or one that asks for more than it did.
 - A finished job never changes, and nothing in a history is ever changed or removed.
 - Nobody overwrites, or decides on, something that has changed since they saw it.
 

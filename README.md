@@ -31,7 +31,7 @@ Those last three are about the server's replies. That it doesn't refuse instead,
 - An answer that changes after booking marks the booking as contested, and a booking that isn't contested is clear.
 - A booked job keeps its terms and its neighbors, and a finished job has the days that were booked.
 - A job has at least one neighbor, all from the book and none twice. No neighbor or job is ever deleted.
-- Nobody is left as having agreed to a job that's new, or that has grown longer, gained dates, or changed its kind or its place.
+- Nobody is left as having agreed to, or made an exception for, a job that's new, or that has grown longer, gained dates, or changed its kind or its place.
 - Saved dates to avoid are never edited, and new ones never get an id that the neighbor's other dates or exceptions use. For that, each new id is checked when it's made.
 - A finished job never changes, and a history is only ever added to.
 - Nothing is booked or moved to begin before today. Working out today from the time zone is only tested.

@@ -58,14 +58,15 @@ pub fn Job.change_answer(edit self, neighbor_id: Str, answer: Answer) {
 }
 
 pub fn Job.set_plan(edit self, take plan: Plan) {
-  // Nobody's yes is carried over to more than they agreed to.
+  // Nobody's yes or exception is carried over to more than they gave it for.
   claim if (old plan).terms.asks_more_than((old @plan).terms) {
-    every _, answer in @answers { answer.stance is not :agreed }
+    every _, answer in @answers { answer.stance is not :agreed and answer.exceptions.is_empty() }
   }
 
   if plan.terms.asks_more_than(@plan.terms) {
     for _, edit answer in @answers {
       if answer.stance is :agreed { answer.stance = :ask_again }
+      answer.exceptions = []
     }
   }
 
