@@ -4,6 +4,7 @@ import server/scenarios { TestClient, kill, start }
 import ../share/period { days }
 import ../share/stance { Stance }
 import ./account { signed_in }
+import ./booking { as_seen }
 import ./dates { avoid }
 import ./good_days { lambing_forest }
 import ./jobs
@@ -181,6 +182,18 @@ test "an answer is recorded once, even if it's sent again after a restart" with 
     _ = same_press.send(call)
     expect lena.send(Server.history.entries(job)).map(it => it.text)
       == ["Morag: Agreed.", "Set up."]
+  })
+}
+
+test "nobody can pad a yes until it can't be taken back, or its job canceled" with scenarios {
+  play(() => {
+    Forest { manager, lena, morag, tom, job } = small_forest()
+    padded = Answer { stance: :agreed, exceptions: ["x".repeat(1_020_000)] }
+    for id in [morag, tom] { _ = lena.send(answering(lena, job, id, padded)) }
+
+    no = Answer { ..answer_on(lena, job, morag), stance: :declined }
+    expect lena.post_call(answering(lena, job, morag, no)).status() < 300
+    expect manager.post_call(Server.booking.cancel(as_seen(manager, job))).status() < 300
   })
 }
 
