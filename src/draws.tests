@@ -33,7 +33,7 @@ pub fn step(edit rng: Rng, screen: Model) -> Step {
   id = neighbor(edit rng, screen, job)
   avoided = screen.dates_of(id)
   match rng.below(20) {
-    0..=6 => :answer(at, id, answer(edit rng, avoided))
+    0..=6 => :answer(at, id, answer(edit rng, model.said(job, id), avoided))
     7..=12 => :decide(at, decision(edit rng, screen, job))
     13..=15 => :change_plan(at, changed_plan(edit rng, screen, job.plan))
     16 => :set_left(id, one_in(edit rng, 3))
@@ -53,8 +53,11 @@ fn neighbor(edit rng: Rng, screen: Model, job: Job) -> Text {
   }
 }
 
-fn answer(edit rng: Rng, avoided: [Avoided]) -> Answer {
+// A form keeps the saved exceptions, even for dates that have gone. A direct call can send any.
+fn answer(edit rng: Rng, saved: Answer, avoided: [Avoided]) -> Answer {
   var exceptions = List<Text>()
+  if one_in(edit rng, 3) { exceptions.extend(saved.exceptions) }
+  if one_in(edit rng, 8) { exceptions.push("made up") }
   for dates in reverse avoided {
     if one_in(edit rng, 3) { exceptions.push(dates.id) }
   }

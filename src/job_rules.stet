@@ -2,6 +2,7 @@
 // `now` for one that's being removed.
 import ../share/period { Period }
 import ../share/terms { Terms }
+import ./avoided { Avoided }
 import ./job { Job }
 
 // All that a liaison may do is record answers, and contest a booking where it stands.
@@ -29,6 +30,14 @@ pub fn consent_is_fresh(was: Job?, now: Job?) -> Bool {
   }
 
   later.answers.all((_, answer) => answer.stance is not :agreed and answer.exceptions.is_empty())
+}
+
+// Each new exception names some of the neighbor's dates, and only once. An earlier one may stay
+// after its dates are removed.
+pub fn are_real_exceptions(earlier: [Text], later: [Text], avoided: [Avoided]) -> Bool {
+  if later == earlier { return true }
+  Set.of(later).size == later.size
+    and later.all(id => earlier.has(id) or avoided.any(dates => dates.id == id))
 }
 
 pub fn fits(booked: Period?, terms: Terms) -> Bool {

@@ -58,7 +58,7 @@ pub fn Model.take_step(edit self, role: Role, screen: Model, step: Step, new_id:
     :decide(at, decision) =>
       @jobs[at].status = @decided(@jobs[at], screen.jobs[at], decision) else return false
     :answer(at, id, answer) =>
-      @jobs[at] = answered(@jobs[at], screen.jobs[at], id, answer) else return false
+      @jobs[at] = @answered(@jobs[at], screen.jobs[at], id, answer) else return false
     :add_dates(id, dates) => {
       if dates.repeat is :once and dates.days.last < @today { return false }
       @add_dates(id, Avoided { ..dates, id: new_id })
@@ -125,10 +125,16 @@ fn Model.firm_booking(self, job: Job, run: [Date]) -> Status? {
   Status.booked(Booking { run: Period { first: run[0], last: run[run.size - 1] } })
 }
 
-fn answered(job: Job, seen: Job, id: Str, given: Answer) -> Job? {
+fn Model.answered(self, job: Job, seen: Job, id: Str, given: Answer) -> Job? {
   if job.status is :done(_) | :canceled or not job.plan.neighbor_ids.has(id) { return none }
   if seen.plan.terms != job.plan.terms or said(seen, id) != said(job, id) { return none }
-  answer = Answer { ..given, exceptions: given.exceptions.sorted() }
+  var answer = Answer { ..given, exceptions: [] }
+  for known in (said(job, id).exceptions + @dates_of(id).map(it => it.id)).sorted() {
+    if given.exceptions.has(known) and not answer.exceptions.has(known) {
+      answer.exceptions.push(known)
+    }
+  }
+
   if answer == said(job, id) { return job }
 
   var changed = copy job

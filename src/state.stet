@@ -190,6 +190,18 @@ pub State is saved_state.Stored {
     kept_ids = tx.keeps_rule("the id of some dates to avoid keeps its meaning", ids_keep_their_days)
     proved require kept_ids
 
+    // This also limits an answer's size, which matters since edits and decisions send it back.
+    exceptions_are_real = jobs.all_changes(before.jobs, (_, was, now) => {
+      job = now else return true
+      job.answers.all((neighbor_id, answer) => {
+        earlier = was?.answer_of(neighbor_id).exceptions else []
+        job_rules.are_real_exceptions(earlier, answer.exceptions, avoided.get(neighbor_id) else [])
+      })
+    })
+
+    kept_real = tx.keeps_rule("an exception is for its neighbor's own dates", exceptions_are_real)
+    proved require kept_real
+
     history_is_fixed = history.all_old_rows(before.history, _ => false)
     kept_history = tx.keeps_rule("a history is only ever added to", history_is_fixed)
     proved require kept_history

@@ -228,6 +228,23 @@ test "a job is saved under its own id, and is never removed" {
   expect not is_allowed(:manager, db => db.jobs.remove("thinning"))
 }
 
+// Morag avoids "lambing" and Tom avoids "wedding". Her exception for "vet" has outlived its dates.
+fn may_make_exceptions(exceptions: List<Text>) -> Bool {
+  var job = sample_job()
+  job.answers["morag"] = Answer { exceptions: ["vet"] }
+  var before = sample_state(job)
+  before.avoided.put("morag", [Avoided { ..avoiding("04-01", "04-10"), id: "lambing" }])
+  before.avoided.put("tom", [Avoided { ..avoiding("04-09", "04-12"), id: "wedding" }])
+  job.answers["morag"] = Answer { stance: :agreed, exceptions }
+  is_allowed_from(before, :liaison, db => db.jobs.put("thinning", job))
+}
+
+test "an exception is for its neighbor's own dates" {
+  expect may_make_exceptions([]) and may_make_exceptions(["lambing", "vet"])
+  expect not may_make_exceptions([each("wedding", "made up")])
+  expect not may_make_exceptions(["lambing", "lambing"])
+}
+
 // Morag has these dates to avoid, and has made an exception for "lambing".
 fn may_replace_dates(was: List<Avoided>, now: List<Avoided>) -> Bool {
   var job = sample_job()
