@@ -37,7 +37,8 @@ Who may see and do what:
   dates, that hasn't begun before today.
 - A job has at least one neighbor, all from the book and none twice. No neighbor or job is deleted.
 - A booked job keeps its terms and its neighbors, and a finished job has the days that were booked.
-- An exception never comes to stand for other days than those that the neighbor gave up.
+- An exception is for that neighbor's own dates, and never comes to stand for other days than those
+  that they gave up.
 - An answer that changes after booking marks the booking as contested.
 - A booking that isn't marked as contested is clear.
 - Only the manager takes the contested mark off.

@@ -23,7 +23,7 @@ Those last three are about the server's replies. That it doesn't refuse instead,
 **What each mutation does**
 - A manager whose screen is up to date can book an open job for any clear run from today on, and for no other. They get the run that they chose, uncontested. They can keep a contested booking exactly when it's clear again.
 - No decision about a job is taken if its plan, its status or one of its neighbors' answers has changed since the manager saw it. No plan or answer is saved over one that has changed, and no answer for terms that have.
-- An open job takes an answer from any of its neighbors. Answers, plans and the days and repeat of dates to avoid are saved as they were entered. Adding or removing dates leaves that neighbor's others alone.
+- An open job takes an answer from any of its neighbors. Answers, plans and the days and repeat of dates to avoid are saved as they were entered, less any new exception that names none of the neighbor's dates. Adding or removing dates leaves that neighbor's others alone.
 
 **What no mutation can do,** including any that's added later. Apart from the last, these are also checked before each save.
 - Only a manager sets up, changes or books a job, or takes the contested mark off. The crew can't change the book.
@@ -33,6 +33,7 @@ Those last three are about the server's replies. That it doesn't refuse instead,
 - A job has at least one neighbor, all from the book and none twice. No neighbor or job is ever deleted.
 - Nobody is left as having agreed to, or made an exception for, a job that's new, or that has grown longer, gained dates, or changed its kind or its place.
 - Saved dates to avoid are never edited, and new ones never get an id that the neighbor's other dates or exceptions use. For that, each new id is checked when it's made.
+- Each new exception names some of that neighbor's own dates, and names them once.
 - A finished job never changes, and a history is only ever added to.
 - Nothing is booked or moved to begin before today. Working out today from the time zone is only tested.
 

@@ -3,8 +3,10 @@ import calls { Edit, Seen }
 import server/backend { Staff, Tx }
 import ../share/terms { Terms }
 import ./access
+import ./avoided { Avoided }
 import ./history
 import ./job
+import ./job_rules
 import ./state { State }
 
 pub type Answer = job.Answer
@@ -29,13 +31,20 @@ export mutation record(
       and put_to_them.value == was.plan.terms
       and change.over(was.answer_of(neighbor_id)) succeeds)
 
-  // What's saved is what was entered, and nobody else's answer changes.
+  // What's saved is what was entered, less any exceptions that name nothing. Nobody else's answer
+  // changes.
   claim if succeeds {
     (old db).saved_job(job_id) is some(was)
       and db.saved_job(job_id) is some(now)
       and change.over(was.answer_of(neighbor_id)) returns entered
       and now.answer_of(neighbor_id)
-        == Answer { ..entered, exceptions: entered.exceptions.sorted() }
+        == Answer { ..entered, exceptions: now.answer_of(neighbor_id).exceptions }
+      and (every id: Text {
+        now.answer_of(neighbor_id).exceptions.has(id)
+          == (entered.exceptions.has(id)
+            and (was.answer_of(neighbor_id).exceptions.has(id)
+              or (any dates in (old db).saved_dates(neighbor_id) { dates.id == id })))
+      })
       and (every other: Text {
         other == neighbor_id or now.answers.get(other) == was.answers.get(other)
       })
@@ -54,7 +63,7 @@ export mutation record(
   )
 
   saved = job.answer_of(neighbor_id)
-  answer = tidied(change.over(saved))
+  answer = tidied(change.over(saved), saved, db.avoided_by(staff, neighbor_id))
   if answer == saved { return answer }
 
   said = describe(db, staff, neighbor_id, answer)
@@ -69,8 +78,16 @@ export mutation record(
   answer
 }
 
-// The order in which boxes were ticked doesn't make an answer different.
-fn tidied(answer: Answer) -> Answer { Answer { ..answer, exceptions: answer.exceptions.sorted() } }
+// An exception that names nothing is dropped and not refused, since a colleague may have just
+// removed its dates, and the form then has no box to untick. One that's already saved stays, so
+// that saving an answer again doesn't change it. Nor does the order in which boxes were ticked.
+fn tidied(entered: Answer, saved: Answer, avoided: [Avoided]) -> Answer {
+  claim job_rules.are_real_exceptions(saved.exceptions, result.exceptions, avoided)
+
+  known =
+    entered.exceptions.filter(id => saved.exceptions.has(id) or avoided.any(it => it.id == id))
+  Answer { ..entered, exceptions: Set.of(known).into_list().sorted() }
+}
 
 fn describe(db: State, staff: Staff, neighbor_id: Str, answer: Answer) -> Text {
   var parts: List<Text> = ["{answer.stance.label}."]

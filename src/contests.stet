@@ -16,6 +16,10 @@ pub fn add_avoided(edit db: State, edit tx: Tx, staff: Staff, neighbor_id: Str, 
   for done, id in ids {
     invariant if (old db).is_valid() { db.is_valid() }
     invariant every other: Text {
+      identical(db.saved_job(other)?.answers, (old db).saved_job(other)?.answers)
+    }
+
+    invariant every other: Text {
       if db.saved_job(other) is not none { ids.has(other) }
     }
 

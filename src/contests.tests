@@ -100,6 +100,21 @@ test "taking back an exception contests a booking that rested on it" with scenar
   })
 }
 
+test "saving an answer again doesn't contest it, even if its exception's dates have gone"
+    with scenarios, test_tabs {
+  play(() => {
+    Forest { manager, lena, morag, job, .. } = lambing_forest()
+    exceptions = lena.send(Server.jobs.one(job)).affected[0].clashing_ids
+    _ = lena.send(answering(lena, job, morag, Answer { stance: :agreed, exceptions }))
+    book_from(manager, job, "04-02")
+    lena.send(Server.dates.remove(morag, exceptions[0]))
+
+    tab = lena.open_tab("/jobs/{job}?ask={morag}")
+    tab.click("Save answer")
+    expect tab.count(css("dialog")) == 0 and not is_contested(lena, job)
+  })
+}
+
 test "rewording a job, or removing the dates, leaves it contested" with scenarios {
   play(() => {
     Forest { manager, lena, tom, job, .. } = booked_forest()

@@ -60,7 +60,9 @@ pub fn Job.change_answer(edit self, neighbor_id: Str, answer: Answer) {
 pub fn Job.set_plan(edit self, take plan: Plan) {
   // Nobody's yes or exception is carried over to more than they gave it for.
   claim if (old plan).terms.asks_more_than((old @plan).terms) {
-    every _, answer in @answers { answer.stance is not :agreed and answer.exceptions.is_empty() }
+    every _, answer in @answers {
+      answer.stance is not :agreed and answer.exceptions.is_empty()
+    }
   }
 
   if plan.terms.asks_more_than(@plan.terms) {
