@@ -35,8 +35,10 @@ test "nobody is in the book twice, however their name is typed" with scenarios {
   play(() => {
     manager = signed_in("admin")
     _ = add_neighbor(manager, "Morag Reid")
-    expect add_neighbor(manager, " morag  REID") fails e
-      and e.message.starts_with("Morag Reid is already in the book.")
+    for name in [" morag  REID", "Morag\u{a0}Reid", "Morag \u{202f}Reid", "Morag\u{3000}Reid"] {
+      expect add_neighbor(manager, name) fails e
+        and e.message.starts_with("Morag Reid is already in the book.")
+    }
   })
 }
 
