@@ -101,4 +101,4 @@ fn check_name_is_free(db: State, staff: Staff, id: Str, name: Str) {
   }
 }
 
-fn name_key(name: Str) -> Text { unicode.name_key(name.words().list().join(" ")) }
+fn name_key(name: Str) -> Text { unicode.name_key(unicode.words(name).join(" ")) }
