@@ -212,6 +212,24 @@ test "dates can be avoided for just one job" with scenarios, test_tabs {
   })
 }
 
+test "a yes isn't saved without the dates that were typed beside it" with scenarios, test_tabs {
+  play(() => {
+    Forest { lena, morag, job, .. } = small_forest()
+    tab = lena.open_tab("/jobs/{job}?ask={morag}")
+    tab.click("Add dates")
+    tab.type("First day", "2027-04-12")
+    tab.click("Agreed")
+    tab.click("Save answer")
+    expect answer_on(lena, job, morag).stance is :not_asked
+    expect tab.has_text(css("dialog"), "Save or cancel the new dates first.")
+
+    tab.click("Save dates")
+    tab.click("Save answer")
+    expect answer_on(lena, job, morag).stance is :agreed and tab.count(css("dialog")) == 0
+    expect lena.send(Server.dates.diary(morag)).listed.map(it => it.when) == ["Apr 12, 2027"]
+  })
+}
+
 test "an exception is offered only for dates that fall within the job's" with scenarios, test_tabs {
   play(() => {
     Forest { lena, morag, job, .. } = small_forest()
