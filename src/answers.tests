@@ -230,6 +230,39 @@ test "a yes isn't saved without the dates that were typed beside it" with scenar
   })
 }
 
+test "nothing typed in the sheet is lost, whatever is pressed next" with scenarios, test_tabs {
+  set_time_limit(2m)
+  play(() => {
+    Forest { lena, morag, job, .. } = small_forest()
+    (screen, opener) =
+      each(("/jobs/{job}", "Record Morag’s answer"), ("/ask", "Ask Morag about Thinning"))
+    tab = lena.open_tab(screen)
+    tab.click(opener)
+    tab.click("Add dates")
+    (has_dates, has_words) = each((true, false), (false, true), (true, true))
+    if has_dates { tab.type("First day", "2027-04-12") }
+    if has_words {
+      tab.type("Conditions, or their own words", "Keep the gates shut")
+    }
+
+    expect tab.count(css("dialog button")) == 4  // A new one has to be tried below.
+    pressed = each("escape", "Close", "Cancel", "Save dates", "Save answer")
+    if pressed == "escape" { tab.press("escape") } else { tab.click(pressed) }
+    if tab.is_visible("Close without saving?") { tab.click("Go back") }
+
+    if has_dates
+        and pressed != "Cancel"
+        and lena.send(Server.dates.diary(morag)).listed.is_empty() {
+      expect tab.is_visible("First day") and tab.value("First day") == "2027-04-12"
+    }
+
+    if has_words and answer_on(lena, job, morag).conditions.is_empty() {
+      expect tab.is_visible("Save answer")
+        and tab.value("Conditions, or their own words") == "Keep the gates shut"
+    }
+  })
+}
+
 test "an exception is offered only for dates that fall within the job's" with scenarios, test_tabs {
   play(() => {
     Forest { lena, morag, job, .. } = small_forest()
