@@ -51,6 +51,8 @@ Who may see and do what:
   can make an exception to them for one job, which is part of their answer.
 - Dates to avoid can be added and removed, but not edited. Those that repeat apply from their first
   time on. One-off dates are refused if they've passed, and drop off the list once they have.
+- An answer can't be saved while new dates beside it are unsaved, and their sheet asks before it
+  closes on anything that's unsaved.
 - Each name is in the book only once, whatever its capitals and spaces.
 - A neighbor who has moved away can't be added to a job, but still counts on the jobs that they're
   on, until the manager takes them off.

@@ -263,6 +263,30 @@ test "nothing typed in the sheet is lost, whatever is pressed next" with scenari
   })
 }
 
+test "the sheet asks before it closes only if something would be lost" with scenarios, test_tabs {
+  play(() => {
+    Forest { lena, morag, job, .. } = small_forest()
+    tab = lena.open_tab("/jobs/{job}?ask={morag}")
+    tab.click("Add dates")
+    tab.type("First day", "2027-04-12")
+    tab.click("Cancel")
+    tab.press("escape")
+    expect tab.count(css("dialog")) == 0
+
+    tab.click("Record Morag’s answer")
+    tab.click("Agreed")
+    tab.click("Close")
+    tab.click("Discard it")
+    expect tab.count(css("dialog")) == 0 and answer_on(lena, job, morag).stance is :not_asked
+
+    tab.click("Record Morag’s answer")
+    tab.click("Add dates")
+    tab.click("Said no")
+    tab.click("Save answer")
+    expect tab.count(css("dialog")) == 0 and answer_on(lena, job, morag).stance is :declined
+  })
+}
+
 test "an exception is offered only for dates that fall within the job's" with scenarios, test_tabs {
   play(() => {
     Forest { lena, morag, job, .. } = small_forest()

@@ -1,22 +1,43 @@
 // All that a liaison needs while talking to one neighbor about one job.
 import calls
 import editing { Draft }
+import form_state
 import icons { Icon }
 import widgets/dialog
 import ../../share/stance { Stance }
 import ../../src/answers
 import ../../src/jobs { Affected, JobPage }
 import ./contact { ContactLinks }
-import ./dates_panel { DatesList }
+import ./dates_panel { DatesList, new_dates_form }
+
+const answer_form = "answer"
 
 pub view AnswerSheet(job: JobPage, neighbor: Affected, on.close) {
   live contact = neighbor.contact
+
+  // A stray click outside the sheet comes here too.
+  action close() {
+    skip if running
+
+    if form_state.is_dirty(answer_form) or form_state.is_dirty(new_dates_form) {
+      is_sure = await dialog.confirm(
+        "Close without saving?",
+        "What you’ve entered will be lost.",
+        accept: "Discard it",
+        decline: "Go back",
+        is_destructive: true,
+      )
+      if not is_sure { return }
+    }
+
+    await on.close()
+  }
 
   <dialog.Sheet
     side={:right}
     class="answer-sheet"
     aria-label="{@contact.name}’s answer"
-    on.close={on.close()}
+    on.close={close()}
   >
     <div class="stack sheet-body">
       <header class="row">
@@ -24,7 +45,7 @@ pub view AnswerSheet(job: JobPage, neighbor: Affected, on.close) {
           <h2><a href="/neighbors/{neighbor.id}">{@contact.name}</a></h2>
           <p>{@contact.place}</p>
         </hgroup>
-        <button class="ghost icon end" aria-label="Close" autofocus on.click={on.close()}>
+        <button class="ghost icon end" aria-label="Close" autofocus on.click={close()}>
           <Icon name={icons.x}/>
         </button>
       </header>
@@ -51,9 +72,15 @@ view AnswerForm(job: JobPage, neighbor: Affected, on.close) {
   var draft = Draft.of(neighbor.answer)
 
   <form
+    id={answer_form}
     edits={edit @draft}
     key={neighbor.id}
     on.submit={
+      // A yes without the dates that came with it would make those days look clear.
+      if form_state.is_dirty(new_dates_form) {
+        fail calls.invalid("Save or cancel the new dates first.")
+      }
+
       await Server.answers.record(job.id, neighbor.id, @terms.seen, form)
       await on.close()
     }

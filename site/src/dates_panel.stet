@@ -51,8 +51,11 @@ view DatesRow(neighbor_id: Text, dates: ListedDates) {
   </li>
 }
 
+pub const new_dates_form = "new-dates"
+
 view NewDatesForm(neighbor_id: Text, job_id: Text?, on.close) {
   <form
+    id={new_dates_form}
     class="card"
     on.submit={
       await Server.dates.add(neighbor_id, form)
