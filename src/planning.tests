@@ -1,5 +1,6 @@
 import test_tabs { css }
 import server/scenarios { TestClient, wait }
+import ../share/period { days }
 import ../share/terms { lasting }
 import ./account { signed_in }
 import ./jobs
@@ -48,6 +49,19 @@ test "the manager sets up a job, and then changes it" with scenarios, test_tabs 
     tab.click("Save")
     expect tab.texts(css(".history p"))
       == ["Plan changed. It now needs 3 weekdays within Jun 7–11, 2027. Tom added.", "Set up."]
+  })
+}
+
+test "a double click on Remove takes away only that range" with scenarios, test_tabs {
+  play(() => {
+    manager = signed_in("admin")
+    id = manager.send(Server.planning.create(thinning([add_neighbor(manager, "Morag")])))
+    ranges = [days("04-01", "04-10"), days("05-01", "05-10"), days("06-01", "06-10")]
+    change_plan(manager, id, plan => plan.terms.windows = [ranges[0], ranges[1], ranges[2]])
+    tab = manager.open_tab("/jobs/{id}/edit")
+    tab.double_click("Remove range 1")
+    tab.click("Save")
+    expect manager.send(Server.jobs.one(id)).plan.terms.windows == [ranges[1], ranges[2]]
   })
 }
 
