@@ -52,16 +52,24 @@ test "the manager sets up a job, and then changes it" with scenarios, test_tabs 
   })
 }
 
-test "a double click on Remove takes away only that range" with scenarios, test_tabs {
+test "a double click on any Remove in the plan takes away only that row" with scenarios, test_tabs {
   play(() => {
-    manager = signed_in("admin")
-    id = manager.send(Server.planning.create(thinning([add_neighbor(manager, "Morag")])))
-    ranges = [days("04-01", "04-10"), days("05-01", "05-10"), days("06-01", "06-10")]
-    change_plan(manager, id, plan => plan.terms.windows = [ranges[0], ranges[1], ranges[2]])
+    (manager, names) = (signed_in("admin"), ["Morag", "Tom", "Priya"])
+    var plan = thinning(names.map(name => add_neighbor(manager, name)))
+    plan.terms.windows = [days("04-01", "04-10"), days("05-01", "05-10"), days("06-01", "06-10")]
+    id = manager.send(Server.planning.create(plan))
     tab = manager.open_tab("/jobs/{id}/edit")
-    tab.double_click("Remove range 1")
+    at = each(0..3)
+    if each(true, false) {
+      tab.double_click("Remove range {at + 1}")
+      _ = plan.terms.windows.remove(at)
+    } else {
+      tab.double_click("Remove {names[at]}")
+      _ = plan.neighbor_ids.remove(at)
+    }
+
     tab.click("Save")
-    expect manager.send(Server.jobs.one(id)).plan.terms.windows == [ranges[1], ranges[2]]
+    expect manager.send(Server.jobs.one(id)).plan == plan
   })
 }
 
