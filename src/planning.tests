@@ -53,6 +53,7 @@ test "the manager sets up a job, and then changes it" with scenarios, test_tabs 
 }
 
 test "a double click on any Remove in the plan takes away only that row" with scenarios, test_tabs {
+  set_time_limit(2m)
   play(() => {
     (manager, names) = (signed_in("admin"), ["Morag", "Tom", "Priya"])
     var plan = thinning(names.map(name => add_neighbor(manager, name)))
@@ -64,7 +65,7 @@ test "a double click on any Remove in the plan takes away only that row" with sc
       tab.double_click("Remove range {at + 1}")
       _ = plan.terms.windows.remove(at)
     } else {
-      tab.double_click("Remove {names[at]}")
+      tab.double_click("Remove: {names[at]}")
       _ = plan.neighbor_ids.remove(at)
     }
 

@@ -115,7 +115,7 @@ view PlanFields(edit plan: Draft<Plan>, choices: List<Choice>, is_booked: Bool =
 }
 
 view WindowFields(edit windows: Draft<Windows>) {
-  <div class="stack windows" role="group" aria-label="Possible dates">
+  <div class="stack windows" role="group" aria-label="Possible dates" tabindex="-1">
     <strong>"Possible dates"</strong>
     for i, _ in @windows key i {
       <div class="row">
@@ -133,7 +133,9 @@ view WindowFields(edit windows: Draft<Windows>) {
           required
         />
         if @windows.size > 1 {
+          // The page drops the rest of a double click only if it would land on another button.
           <button
+            key={@windows.size}
             type="button"
             class="ghost icon"
             aria-label="Remove range {i + 1}"
