@@ -77,6 +77,26 @@ test "a click on a green day chooses a clear run that has it" with scenarios, te
   })
 }
 
+// Tabs through the page, and presses the first control that would choose a run.
+fn choose_by_keyboard(tab: BrowserTab) {
+  for _ in 0..40 {
+    tab.press("tab")
+    if tab.count(css("button.day:focus, .clear-runs button:focus")) == 1 {
+      return tab.press("enter")
+    }
+  }
+}
+
+test "a keyboard can choose a run when none is clear" with scenarios, test_tabs {
+  set_time_limit(2m)
+  play(() => {
+    Forest { lena, job, .. } = small_forest()
+    tab = lena.open_tab("/jobs/{job}")
+    choose_by_keyboard(tab)
+    expect tab.texts(css(".choice p")) == ["Morag hasn’t been asked.", "Tom hasn’t been asked."]
+  })
+}
+
 test "the chart drops days that have passed, but keeps those of work that's under way"
     with scenarios, test_tabs {
   set_time_limit(2m)
