@@ -1,6 +1,6 @@
 import test_tabs { BrowserTab, css }
 import server/scenarios { wait }
-import ../share/terms { lasting }
+import ../share/terms { Terms, lasting }
 import ./booking { book_from }
 import ./overview { another_job }
 import ../share/period { days, on }
@@ -77,23 +77,31 @@ test "a click on a green day chooses a clear run that has it" with scenarios, te
   })
 }
 
-// Tabs through the page, and presses the first control that would choose a run.
-fn choose_by_keyboard(tab: BrowserTab) {
+// Tabs to the next control that matches, and presses it.
+fn press_by_keyboard(tab: BrowserTab, selector: Str) {
   for _ in 0..40 {
+    if tab.count(css(":is({selector}):focus")) == 1 { return tab.press("enter") }
     tab.press("tab")
-    if tab.count(css("button.day:focus, .clear-runs button:focus")) == 1 {
-      return tab.press("enter")
-    }
   }
+
+  panic("Tab never reaches it")
 }
 
-test "a keyboard can choose a run when none is clear" with scenarios, test_tabs {
+test "a keyboard can choose each run, whoever is in its way" with scenarios, test_tabs {
   set_time_limit(2m)
   play(() => {
-    Forest { lena, job, .. } = small_forest()
-    tab = lena.open_tab("/jobs/{job}")
-    choose_by_keyboard(tab)
-    expect tab.texts(css(".choice p")) == ["Morag hasn’t been asked.", "Tom hasn’t been asked."]
+    forest = small_forest()
+    (morag, tom) =
+      each<(Stance, Stance)>((:not_asked, :declined), (:agreed, :thinking), (:agreed, :agreed))
+
+    // The chart begins with a weekend, which isn't possible.
+    terms = Terms { ..lasting(3, "04-03", "04-09"), weekdays_only: true }
+    tab = forest.lena.open_tab("/jobs/{another_job(forest, "Haul", terms, morag, tom)}")
+    press_by_keyboard(tab, "button.day, .clear-runs button")
+    for run in [days("04-05", "04-07"), days("04-06", "04-08"), days("04-07", "04-09")] {
+      expect tab.texts(css(".choice strong")) == [run.long_label()]
+      press_by_keyboard(tab, "[aria-label='A day later']")
+    }
   })
 }
 
