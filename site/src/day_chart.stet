@@ -15,6 +15,7 @@ table describe(outlook: Outlook) -> Str {
 
 pub view DayChart(chart: Chart, booked: Period?, chosen: Period?, on.choose: Date, on.ask: Text) {
   live last_row = heading_rows + chart.rows.size
+  live first_possible = chart.columns.find_where(column => column.outlook is not :impossible)
 
   task follow_choice {
     restart on booked, chosen
@@ -32,7 +33,7 @@ pub view DayChart(chart: Chart, booked: Period?, chosen: Period?, on.choose: Dat
       <Months days={chart.days}/>
       <strong class="name everyone">"Everyone"</strong>
       for i, column in chart.columns key i {
-        <DayColumn column={column} position={i + 2} on.choose={on.choose(column.start)}/>
+        <DayColumn column={column} position={i + 2} is_tab_stop={i == @first_possible} on.choose={on.choose(column.start)}/>
       }
       for i, row in chart.rows {
         <NeighborRow
@@ -77,7 +78,7 @@ view Months(days: Period) {
   }
 }
 
-view DayColumn(column: Column, position: Int, on.choose) {
+view DayColumn(column: Column, position: Int, is_tab_stop: Bool, on.choose) {
   live tip = "{day_label(column.date)}: {describe(column.outlook)}"
 
   <div
@@ -89,11 +90,11 @@ view DayColumn(column: Column, position: Int, on.choose) {
     {weekday_name(column.date).first_bytes(1)}
   </div>
 
-  // Tab skips these, since there may be hundreds. The lists and the arrows choose any run too.
+  // Tab stops at only one of these, since there may be hundreds. The arrows go on to any other run.
   <button
     class="plain day {column.outlook.name}"
     style.grid-column-start="{position}"
-    tabindex="-1"
+    tabindex={if is_tab_stop { 0 } else { -1 }}
     aria-label={@tip}
     data-tip={@tip}
     disabled={column.outlook is :impossible}
