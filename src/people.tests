@@ -1,5 +1,5 @@
 import test_tabs { open_tab }
-import server/scenarios { TestClient, anonymous, checkpoint }
+import server/scenarios { TestClient, anonymous, checkpoint, wait }
 import ./account { mailed_code, signed_in }
 import ./main { play }
 import ./people
@@ -57,5 +57,18 @@ test "a manager can disable another, even the first, but not themselves" with sc
     ann.send(Server.people.set_disabled(id_of(ann, "admin"), true))
     expect first.send(Server.people.list()) fails e and e.kind is :signed_out
     expect ann.send(Server.people.set_disabled(ann_id, true)) fails e and e.kind is :forbidden
+  })
+}
+
+test "a late demotion doesn't give the book back to someone who has just lost it"
+    with scenarios, test_tabs {
+  play(() => {
+    (_, (bo, _)) = (invited("ann", :manager), invited("bo", :manager))
+    (slow, quick) = (bo.open_tab("/people"), signed_in("admin").open_tab("/people"))
+    slow.set_network(:late_request(5s))
+    slow.click("Make ann@example.com liaison")
+    quick.click("Make ann@example.com crew")
+    wait(20s)
+    expect signed_in("ann").send(Server.neighbors.list()) fails e and e.kind is :forbidden
   })
 }
