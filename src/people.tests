@@ -72,3 +72,23 @@ test "a late demotion doesn't give the book back to someone who has just lost it
     expect signed_in("ann").send(Server.neighbors.list()) fails e and e.kind is :forbidden
   })
 }
+
+test "no late press changes an account that another manager has just changed"
+    with scenarios, test_tabs {
+  set_time_limit(2m)
+  play(() => {
+    (admin, (bo, _)) = (signed_in("admin"), invited("bo", :manager))
+    admin.send(Server.people.invite("Ann", "ann@example.com", :crew))
+    quick = admin.open_tab("/people")
+    toggle = each("Disable ann@example.com", "Enable ann@example.com")
+    if toggle.starts_with("Enable") { quick.click("Disable ann@example.com") }
+
+    slow = bo.open_tab("/people")
+    slow.set_network(:late_request(5s))
+    slow.click(each<Text>("Make ann@example.com manager", toggle, "Delete ann@example.com"))
+    quick.click(each<Text>("Make ann@example.com liaison", toggle))
+    everyone = admin.send(Server.people.list())
+    wait(20s)
+    expect admin.send(Server.people.list()) == everyone
+  })
+}
