@@ -11,7 +11,7 @@ import ./contests { booked_forest }
 import ./dates { NewDates }
 import ./main { play }
 import ./neighbors { add_neighbor }
-import ./people { invited }
+import ./people { disabling, invited }
 import ./planning { change_plan, thinning }
 import ./state { Contact }
 import ./neighbors
@@ -112,6 +112,7 @@ fn set_up_users(name: Str) -> Customer {
   expect signed_out.post("/_calls/sign_out", "").status() == 204
   (liaison, _) = invited("liaison-{name}", :liaison)
   (leaver, leaver_id) = invited("left-{name}", :liaison)
+  dismissal = manager.new_call(disabling(manager, leaver_id))
   set_up_job(manager, name)
   Customer {
     people: [copy crew],
@@ -126,7 +127,7 @@ fn set_up_users(name: Str) -> Customer {
       (crew, closed_to_crew),
       (liaison, closed_to_liaisons),
     ],
-    leavers: [(leaver, manager.new_call(Server.people.set_disabled(leaver_id, true)))],
+    leavers: [(leaver, dismissal)],
   }
 }
 

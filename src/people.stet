@@ -3,6 +3,7 @@
 //
 // Nothing here sets a password or an address, since whoever can do that can sign in as anyone, and
 // read what's private to them. People choose their own passwords, by a link that's mailed to them.
+import calls { Seen }
 import server/backend { After, Staff, Tx }
 import server/members
 import server/password_reset
@@ -74,15 +75,37 @@ Invitation is backend.Change {
   }
 }
 
-// Removes someone who hasn't accepted, which ends their link and frees their address.
-export mutation withdraw(staff: Staff, edit db: State, edit tx: Tx, id: Text) {
+// What a manager's decision about an account depends on. The name is left out, or else someone
+// could keep changing theirs to avoid being disabled.
+pub data Account { id: Text, role: Role, is_disabled: Bool }
+
+// Returns the account's id, if the caller is a manager and has seen it as it is.
+fn id_to_change(tx: Tx, seen: Seen<Account>) -> Text {
   access.check_manager(tx.role)
+  member = tx.members.get(seen.value.id) else fail calls.not_found("There's no such account.")
+  seen.check_unchanged(
+    Account { id: member.id, role: roles.with_rank(member.role), is_disabled: member.disabled },
+    "Another manager has just changed this account. Have another look, and then try again.",
+  )
+
+  member.id
+}
+
+// Removes someone who hasn't accepted, which ends their link and frees their address.
+export mutation withdraw(staff: Staff, edit db: State, edit tx: Tx, seen: Seen<Account>) {
+  id = id_to_change(tx, seen)
   members.withdraw_invitation(edit tx, id, members.as_staff(staff), database)
   db.names.remove(id)
 }
 
-export mutation set_role(staff: Staff, edit _db: State, edit tx: Tx, id: Text, role: Role) {
-  access.check_manager(tx.role)
+export mutation set_role(
+  staff: Staff,
+  edit _db: State,
+  edit tx: Tx,
+  seen: Seen<Account>,
+  role: Role,
+) {
+  id = id_to_change(tx, seen)
   members.set_role(edit tx, id, role.rank(), members.as_staff(staff), database)
 }
 
@@ -91,10 +114,10 @@ export mutation set_disabled(
   staff: Staff,
   edit _db: State,
   edit tx: Tx,
-  id: Text,
+  seen: Seen<Account>,
   is_disabled: Bool,
 ) {
-  access.check_manager(tx.role)
+  id = id_to_change(tx, seen)
   if is_disabled {
     members.disable(edit tx, id, members.as_staff(staff), database)
   } else {

@@ -20,6 +20,14 @@ fn id_of(staff: TestClient, name: Str) -> Text {
   copy (everyone.first_where(it => it.email == "{name}@example.com") else panic("not listed")).id
 }
 
+// The call that a manager's page would make, if it were up to date now.
+pub fn disabling(manager: TestClient, id: Str) -> calls.ExportCall<()> {
+  everyone = manager.send(Server.people.list())
+  Person { role, is_disabled, .. } =
+    everyone.first_where(it => it.id == id) else panic("not listed")
+  Server.people.set_disabled(Seen.of(Account { id, role, is_disabled }), true)
+}
+
 test "a manager invites a liaison, demotes them, and disables them" with scenarios, test_tabs {
   play(() => {
     (office, since) = (signed_in("admin").open_tab("/account"), checkpoint())
@@ -45,8 +53,9 @@ test "a liaison can't invite anyone, or change anyone's account" with scenarios 
     ((ann, _), _, _) = (invited("ann", :liaison), invited("bo", :liaison), invited("di", :crew))
     inviting = Server.people.invite("cy", "cy@example.com", each(:crew, :liaison))
     expect ann.send(inviting) fails e and e.kind is :forbidden
-    for person in signed_in("admin").send(Server.people.list()) {
-      expect ann.send(Server.people.set_disabled(person.id, true)) fails e and e.kind is :forbidden
+    admin = signed_in("admin")
+    for person in admin.send(Server.people.list()) {
+      expect ann.send(disabling(admin, person.id)) fails e and e.kind is :forbidden
     }
   })
 }
@@ -54,9 +63,24 @@ test "a liaison can't invite anyone, or change anyone's account" with scenarios 
 test "a manager can disable another, even the first, but not themselves" with scenarios {
   play(() => {
     ((ann, ann_id), first) = (invited("ann", :manager), signed_in("admin"))
-    ann.send(Server.people.set_disabled(id_of(ann, "admin"), true))
+    ann.send(disabling(ann, id_of(ann, "admin")))
     expect first.send(Server.people.list()) fails e and e.kind is :signed_out
-    expect ann.send(Server.people.set_disabled(ann_id, true)) fails e and e.kind is :forbidden
+    expect ann.send(disabling(ann, ann_id)) fails e and e.kind is :forbidden
+  })
+}
+
+test "a manager disables an invitee, enables them, and deletes them" with scenarios, test_tabs {
+  play(() => {
+    admin = signed_in("admin")
+    admin.send(Server.people.invite("Ann", "ann@example.com", :crew))
+    tab = admin.open_tab("/people")
+    for (verb, are_disabled) in [("Disable", [false, true]), ("Enable", [false, false])] {
+      tab.click("{verb} ann@example.com")
+      expect admin.send(Server.people.list()).map(it => it.is_disabled) == are_disabled
+    }
+
+    tab.click("Delete ann@example.com")
+    expect admin.send(Server.people.list()).map(it => it.email) == ["admin@example.com"]
   })
 }
 

@@ -1,9 +1,10 @@
 // The manager's list of accounts. For anyone else the query is refused, and they get the error
 // page.
 import avatar { Avatar }
+import calls
 import icons { Icon }
 import widgets/dialog
-import ../../src/people { Person }
+import ../../src/people { Account, Person }
 import ../../src/roles { Role }
 import ./layout { Field, Shell }
 
@@ -73,11 +74,13 @@ view PersonRow(person: Person) {
 }
 
 view PersonButtons(person: Person) {
+  live decision = calls.deciding_on(Account { id: person.id, role: person.role, is_disabled: person.is_disabled })
+
   for role in Role.all if role != person.role {
     <button
       class="ghost small"
       aria-label="Make {person.email} {role.name}"
-      on.click={await Server.people.set_role(person.id, role)}
+      on.click={await Server.people.set_role(@decision.seen, role)}
     >
       "Make {role.name}"
     </button>
@@ -88,7 +91,7 @@ view PersonButtons(person: Person) {
   <button
     class="ghost small"
     aria-label="{verb} {person.email}"
-    on.click={await Server.people.set_disabled(person.id, not person.is_disabled)}
+    on.click={await Server.people.set_disabled(@decision.seen, not person.is_disabled)}
   >
     {verb}
   </button>
@@ -96,7 +99,7 @@ view PersonButtons(person: Person) {
     <button
       class="ghost small"
       aria-label="Delete {person.email}"
-      on.click={await Server.people.withdraw(person.id)}
+      on.click={await Server.people.withdraw(@decision.seen)}
     >
       "Delete"
     </button>
