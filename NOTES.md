@@ -4,7 +4,7 @@
 Each has a working answer, which is what the app does today.
 
 1. **May the manager book a run that isn't clear?** The forest only "likes to have" agreement. We
-   say no: there is no override.
+   say no. But they can take someone who said no off the job, and only the history shows it.
 2. **What counts as a changed answer?** Any change to it, even to its conditions while it stays a
    yes. New dates to avoid contest a booking only if they fall on its days.
 3. **Does a booking stop being contested if the neighbor changes back?** No. The manager has to
@@ -14,9 +14,23 @@ Each has a working answer, which is what the app does today.
    and everyone's exceptions lapse.
 5. **Does a run skip weekends?** No. A run is consecutive calendar days, since a closed track stays
    closed on Sunday. A job of up to five days can be kept to weekdays.
-6. **May two jobs be booked for the same days?** Yes, and the manager is told before booking.
+6. **May two jobs be booked for the same days?** Yes, and the manager is told before booking. They
+   aren't stopped if the other booking was made too recently to be on their screen.
 7. **Is February 29 part of a yearly season that ends on the 28th?** No. A season goes by month and
    day, so February 1 to 28 leaves a leap day free, and February 29 alone comes back in leap years.
+   A one-day job can thus be booked for February 29, 2028, between a neighbor's February and their
+   March. If this changes, move any such booking first, or the new release won't start.
+8. **Does a yes survive a new description?** Yes, even on a booked job, and the history doesn't keep
+   the old words. So "two trucks a day" can become "blasting all night" with everyone still agreed.
+   The alternative is to ask again, unless the manager says that it's only a correction.
+9. **May a job be marked as done while it's contested, or has days left?** Yes, from its first day.
+   The mark then goes, and nothing more can be recorded. The alternative is to wait for its last day.
+10. **Does a yes outlast the person who gave it?** Yes. Marking them as moved away, or typing a new
+    occupant's name over theirs, contests nothing. The alternative is to treat a move as a change.
+11. **Can a neighbor take back a yes while the job is canceled, or they're off it?** No, and it
+    counts again when the job or they come back. The alternative is to ask them again then.
+12. **Should a history show the name that its author had at the time?** It shows their name today,
+    which they can change to anything, even a colleague's.
 
 ## Rules that must always hold
 Who may see and do what:
@@ -44,7 +58,8 @@ Who may see and do what:
 - Only the manager takes the contested mark off.
 - No yes or exception is carried over to a new job, or one that asks for more than it did.
 - A finished job never changes, and nothing in a history is ever changed or removed.
-- Nobody overwrites, or decides on, something that has changed since they saw it.
+- Nobody overwrites, or decides on, a job, an answer, contact details or an account that differs
+  from what they saw. One that was changed and then changed back counts as the same.
 
 ## Other rules that a user would notice
 - A neighbor's dates to avoid hold up every job, unless they were recorded for just one. A neighbor

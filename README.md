@@ -22,7 +22,7 @@ Those last three are about the server's replies. That it doesn't refuse instead,
 
 **What each mutation does**
 - A manager whose screen is up to date can book an open job for any clear run from today on, and for no other. They get the run that they chose, uncontested. They can keep a contested booking exactly when it's clear again.
-- No decision about a job is taken if its plan, its status or one of its neighbors' answers has changed since the manager saw it. No plan or answer is saved over one that has changed, and no answer for terms that have.
+- No decision about a job is taken if its plan, its status or one of its neighbors' answers differs from what the manager saw. No plan or answer is saved over one that differs, and no answer for terms that do. The terms don't include the title or the description.
 - An open job takes an answer from any of its neighbors. Answers, plans and the days and repeat of dates to avoid are saved as they were entered, less any new exception that names none of the neighbor's dates. Adding or removing dates leaves that neighbor's others alone.
 
 **What no mutation can do,** including any that's added later. Apart from the last, these are also checked before each save.
@@ -35,7 +35,7 @@ Those last three are about the server's replies. That it doesn't refuse instead,
 - Saved dates to avoid are never edited, and new ones never get an id that the neighbor's other dates or exceptions use. For that, each new id is checked when it's made.
 - Each new exception names some of that neighbor's own dates, and names them once.
 - A finished job never changes, and a history is only ever added to.
-- Nothing is booked or moved to begin before today. Working out today from the time zone is only tested.
+- No code outside the state module books or moves a job to begin before today. Working out today from the time zone is only tested.
 
 **What the crew can learn**
 - The calendar's reply, or its refusal, depends on nothing that's saved but the id, title, kind, place and days of each booked or finished job, and whether it's contested or done. That doesn't cover how long it takes, or a name that a manager types in a title.
@@ -48,11 +48,13 @@ Those last three are about the server's replies. That it doesn't refuse instead,
 ## What's only tested
 A manager, a liaison and one of the crew take long series of drawn steps, some from old screens, while days pass and the server crashes. After each step, the jobs, lists, charts, "Who to ask" and the calendar are compared with a plain model (src/series.tests). That and the other tests cover:
 - That the other valid requests are accepted, and that new dates contest only the bookings that they fall on.
+- That a yes or an exception comes only from recording an answer, and that dates to avoid go only when someone removes them. A mutation that made up a yes for a job that isn't booked would pass the proofs.
+- That releasing, finishing, canceling and reopening a job give it the status that they should.
 - That no other route tells the crew or a visitor anything about a neighbor, even by a count or a refusal.
 - Accounts and invitations, names being unique, neighbors who have moved away, the limit of 366 days, and that a job isn't marked as done before it begins.
 - All that the page shows, and what histories say.
-- Edits of contact details from an old screen, several people acting at once, lost replies, crashes and restarts.
-- Speed. With 200 neighbors and 20 year-long jobs of 40 neighbors each, a job's chart took about 20 ms on our machine and the list of jobs 0.3 s (test/large_forest.py).
+- Changes to contact details and accounts from an old screen, several people acting at once, lost replies, crashes and restarts.
+- Speed. With 200 neighbors and 20 year-long jobs of 40 neighbors each, a job's chart took about 20 ms on our machine and the list of jobs 0.3 s (test/large_forest.py). The time grows with a job's length and its neighbors' repeating dates: 20 jobs of 170 days, with 400 yearly dates among their neighbors, took the list over 4 s.
 
 `stet test --scripts` runs all of that.
 
