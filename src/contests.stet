@@ -6,6 +6,7 @@ import ./access
 import ./avoided { Avoided }
 import ./history
 import ./job { Job }
+import ./job_rules
 import ./state { State }
 
 // Saves a neighbor's new dates to avoid, and contests every booking that they fall on.
@@ -15,8 +16,11 @@ pub fn add_avoided(edit db: State, edit tx: Tx, staff: Staff, neighbor_id: Str, 
   ids = db.job_ids(staff)
   for done, id in ids {
     invariant if (old db).is_valid() { db.is_valid() }
+
+    // Contesting a booking changes nobody's answer, and moves nothing.
     invariant every other: Text {
       identical(db.saved_job(other)?.answers, (old db).saved_job(other)?.answers)
+        and job_rules.new_run((old db).saved_job(other), db.saved_job(other)) is none
     }
 
     invariant every other: Text {

@@ -33,7 +33,12 @@ pub view DayChart(chart: Chart, booked: Period?, chosen: Period?, on.choose: Dat
       <Months days={chart.days}/>
       <strong class="name everyone">"Everyone"</strong>
       for i, column in chart.columns key i {
-        <DayColumn column={column} position={i + 2} is_tab_stop={i == @first_possible} on.choose={on.choose(column.start)}/>
+        <DayColumn
+          column={column}
+          position={i + 2}
+          is_tab_stop={i == @first_possible}
+          on.choose={on.choose(column.start)}
+        />
       }
       for i, row in chart.rows {
         <NeighborRow

@@ -74,7 +74,8 @@ view PersonRow(person: Person) {
 }
 
 view PersonButtons(person: Person) {
-  live decision = calls.deciding_on(Account { id: person.id, role: person.role, is_disabled: person.is_disabled })
+  live decision =
+    calls.deciding_on(Account { id: person.id, role: person.role, is_disabled: person.is_disabled })
 
   for role in Role.all if role != person.role {
     <button
