@@ -3,19 +3,6 @@
 ## Open questions about the spec
 Each has a working answer, which is what the app does today.
 
-1. **May the manager book a run that isn't clear?** The forest only "likes to have" agreement. We
-   say no. But they can take someone who said no off the job, and only the history shows it.
-2. **What counts as a changed answer?** Any change to it, even to its conditions while it stays a
-   yes. New dates to avoid contest a booking only if they fall on its days.
-3. **Does a booking stop being contested if the neighbor changes back?** No. The manager has to
-   look, and then keep, move or release it.
-4. **Does a yes survive a change to the job?** Not if the job asks for more: another kind of work or
-   place, more days, or a date that wasn't possible before. Those neighbors have to be asked again,
-   and everyone's exceptions lapse.
-5. **Does a run skip weekends?** No. A run is consecutive calendar days, since a closed track stays
-   closed on Sunday. A job of up to five days can be kept to weekdays.
-6. **May two jobs be booked for the same days?** Yes, and the manager is told before booking. They
-   aren't stopped if the other booking was made too recently to be on their screen.
 7. **Is February 29 part of a yearly season that ends on the 28th?** No. A season goes by month and
    day, so February 1 to 28 leaves a leap day free, and February 29 alone comes back in leap years.
    A one-day job can thus be booked for February 29, 2028, between a neighbor's February and their
@@ -29,8 +16,6 @@ Each has a working answer, which is what the app does today.
     occupant's name over theirs, contests nothing. The alternative is to treat a move as a change.
 11. **Can a neighbor take back a yes while the job is canceled, or they're off it?** No, and it
     counts again when the job or they come back. The alternative is to ask them again then.
-12. **Should a history show the name that its author had at the time?** It shows their name today,
-    which they can change to anything, even a colleague's.
 
 ## Rules that must always hold
 Who may see and do what:
@@ -72,13 +57,25 @@ Who may see and do what:
 - A neighbor who has moved away can't be added to a job, but still counts on the jobs that they're
   on, until the manager takes them off.
 - A job has up to 12 ranges of possible dates, all within 366 days.
-- The manager can take a neighbor off a job that isn't booked, even one who said no. The history
-  says so, and their answer comes back if they do.
-- Changing a job's title or description keeps everyone's answers. Changing its place doesn't.
+- The manager can't book a run that isn't clear, but can take a neighbor off a job that isn't
+  booked, even one who said no. Only the history shows it, and their answer comes back if they do.
+- A run is consecutive calendar days, since a closed track stays closed on Sunday. A job of up to
+  five days can be kept to weekdays.
+- A job asks for more if it has another kind of work or place, more days, or a date that wasn't
+  possible before. Each yes then becomes "Ask again", and every exception lapses.
+- Changing a job's title or description keeps everyone's answers.
+- Two jobs may be booked for the same days, and the manager is told before booking. They aren't
+  stopped if the other booking was made too recently to be on their screen.
+- Any change to an answer contests a booking, even one to its conditions while it stays a yes. New
+  dates to avoid contest it only if they fall on its days.
+- A booking stays contested if the neighbor changes back. The manager has to look, and then keep,
+  move or release it.
 - A booked job can be reworded, or moved to another clear run. Any other change needs its dates to
   be released first. Releasing, canceling and reopening all keep the answers.
 - A booking can be contested until the manager marks it as done, which they can from its first day.
 - The crew see a booked job's title, kind, place and days, and whether it's contested.
 - "Who to ask" has whoever is in the way of a booking. For a job that needs dates and has runs
   left, but no clear one, it also has whoever alone blocks a run, or hasn't given a yes or a no.
+- A history shows each author's name as it is today, which they can change to anything, even a
+  colleague's.
 - The app sends no mail to neighbors, and none about a contested booking. That shows in the top bar.
