@@ -150,7 +150,8 @@ fn job_to_decide(db: State, staff: Staff, rank: Int, seen: Seen<Standing>) -> Jo
 }
 
 fn decide(edit db: State, edit tx: Tx, job: Job, status: Status, summary: Str) {
-  proved require job_rules.new_run(db.saved_job(job.id), Job { ..job, status }) is none
+  proved require db.saved_job(job.id) == job
+  proved require job_rules.new_run(job, Job { ..job, status }) is none
 
   db.put_job(job.id, Job { ..job, status })
   history.record(edit db, edit tx, job.id, summary)

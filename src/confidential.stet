@@ -44,8 +44,10 @@ pub fn State.add_job(edit self, _: Staff, job: Job) {
   @jobs.insert(job.id, job)
 }
 
-pub fn State.put_job(edit self, id: Str, job: Job) {
+// What the manager said of any new words isn't saved with the job, so `State.rules` can't see it.
+pub fn State.put_job(edit self, id: Str, job: Job, rewording: Rewording? = none) {
   proved require job_rules.new_run(@jobs.row(id), job) is none
+  proved require job_rules.consent_fits_words(@jobs.row(id), job, rewording)
 
   @jobs.put(id, job)
 }
@@ -53,6 +55,7 @@ pub fn State.put_job(edit self, id: Str, job: Job) {
 // The only way to give a job new days. `State.rules` can't know the forest's time zone, so the rule
 // that nothing is booked in the past is here.
 pub fn State.put_booking(edit self, job: Job, run: Period, zone: ServerZone, tx: Tx) {
+  proved require @jobs.row(job.id) == job
   proved require run.start() >= forest_time.today(zone, tx.now)
 
   @jobs.put(job.id, Job { ..job, status: :booked(Booking { run }) })

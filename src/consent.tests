@@ -1,6 +1,5 @@
 // A yes or an exception lasts only as long as what it was given for.
 import server/scenarios { TestClient }
-import ../share/stance { Stance }
 import ../share/terms { lasting }
 import ./answers { Forest, say, small_forest }
 import ./booking { book_from }

@@ -12,11 +12,24 @@ pub type Title = Text
 // All that the manager sets up.
 pub data Plan { title: Title, description: Paragraph = "", terms: Terms, neighbor_ids: List<Text> }
 
+// What the manager says of a new title or description.
+pub table Rewording | label: Str {
+  correction        | "Only a correction"
+  changed_work      | "The work has changed"
+}
+
 // `exceptions` has the ids of any dates to avoid that the neighbor will give up for this job.
 pub data Answer {
   stance: Stance = :not_asked,
   conditions: Paragraph = "",
   exceptions: List<Text> = [],
+}
+
+// A yes and an exception are the two ways in which a neighbor can make room for a job.
+pub fn Answer.gives_consent(self) -> Bool {
+  claim result == (@stance is :agreed or @exceptions.size > 0)
+
+  @stance is :agreed or not @exceptions.is_empty()
 }
 
 // `answers` is by neighbor id. One stays when its neighbor is taken off the plan, so that putting

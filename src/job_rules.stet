@@ -3,7 +3,7 @@
 import ../share/period { Period }
 import ../share/terms { Terms }
 import ./avoided { Avoided }
-import ./job { Job }
+import ./job { Job, Rewording }
 
 // All that a liaison may do is record answers, and contest a booking where it stands.
 pub fn liaison_may(was: Job?, now: Job?) -> Bool {
@@ -30,6 +30,15 @@ pub fn consent_is_fresh(was: Job?, now: Job?) -> Bool {
   }
 
   later.answers.all((_, answer) => answer.stance is not :agreed and answer.exceptions.is_empty())
+}
+
+// Nobody who was on the job is left as having agreed to words that they never heard, unless the
+// manager has called those a correction.
+pub spec fn consent_fits_words(was: Job?, now: Job, rewording: Rewording?) -> Bool {
+  earlier = was else return true
+  (now.plan.title == earlier.plan.title and now.plan.description == earlier.plan.description)
+    or rewording is some(:correction)
+    or (every id in earlier.plan.neighbor_ids { not now.answer_of(id).gives_consent() })
 }
 
 // Each new exception names some of the neighbor's dates, and only once. An earlier one may stay
