@@ -7,9 +7,6 @@ Each has a working answer, which is what the app does today.
    day, so February 1 to 28 leaves a leap day free, and February 29 alone comes back in leap years.
    A one-day job can thus be booked for February 29, 2028, between a neighbor's February and their
    March. If this changes, move any such booking first, or the new release won't start.
-8. **Does a yes survive a new description?** Yes, even on a booked job, and the history doesn't keep
-   the old words. So "two trucks a day" can become "blasting all night" with everyone still agreed.
-   The alternative is to ask again, unless the manager says that it's only a correction.
 9. **May a job be marked as done while it's contested, or has days left?** Yes, from its first day.
    The mark then goes, and nothing more can be recorded. The alternative is to wait for its last day.
 10. **Does a yes outlast the person who gave it?** Yes. Marking them as moved away, or typing a new
@@ -42,6 +39,8 @@ Who may see and do what:
 - A booking that isn't marked as contested is clear.
 - Only the manager takes the contested mark off.
 - No yes or exception is carried over to a new job, or one that asks for more than it did.
+- No yes or exception is carried over to a new title or description, unless the manager calls that
+  only a correction.
 - A finished job never changes, and nothing in a history is ever changed or removed.
 - Nobody overwrites, or decides on, a job, an answer, contact details or an account that differs
   from what they saw. One that was changed and then changed back counts as the same.
@@ -63,7 +62,11 @@ Who may see and do what:
   five days can be kept to weekdays.
 - A job asks for more if it has another kind of work or place, more days, or a date that wasn't
   possible before. Each yes then becomes "Ask again", and every exception lapses.
-- Changing a job's title or description keeps everyone's answers.
+- To change the title or description while anyone on the job has a yes or an exception, the manager
+  must choose "Only a correction" or "The work has changed", unless that save asks for more anyway.
+  A correction keeps the answers and the booking. Changed work counts as asking for more, and any
+  booking keeps its days and is contested. The history has the old words, the new and any choice.
+- Whenever a yes or an exception lapses, a no stays a no, and conditions are kept.
 - Two jobs may be booked for the same days, and the manager is told before booking. They aren't
   stopped if the other booking was made too recently to be on their screen.
 - Any change to an answer contests a booking, even one to its conditions while it stays a yes. New

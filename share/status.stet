@@ -1,8 +1,10 @@
 // How far a job has got.
 import ./period { Period }
 
-pub type Cause = answer_changed | dates_added
-pub data Objection { neighbor_id: Text, cause: Cause }
+pub type Cause = answer_changed | dates_added | work_changed
+
+// Changed work is the manager's doing, so it names no neighbor.
+pub data Objection { neighbor_id: Text?, cause: Cause }
 
 // A booking is contested for as long as it has any objections.
 pub data Booking { run: Period, objections: List<Objection> = [] }

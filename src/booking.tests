@@ -118,7 +118,7 @@ test "a booked job can be reworded, but keeps its terms and its neighbors"
       and e.message.contains("Release")
     expect change_plan(manager, job, plan => plan.neighbor_ids = [morag]) fails e
       and e.message.contains("Release")
-    change_plan(manager, job, plan => plan.title = "Larch thinning")
+    change_plan(manager, job, rewording: :correction, plan => plan.title = "Larch thinning")
     expect status_of(manager, job).booked_run() == days("04-13", "04-15")
   })
 }

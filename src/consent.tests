@@ -1,12 +1,19 @@
 // A yes or an exception lasts only as long as what it was given for.
-import server/scenarios { TestClient }
+import test_tabs { css }
+import server/scenarios { TestClient, kill, start }
+import ../share/period { days }
+import ../share/stance { Stance }
 import ../share/terms { lasting }
-import ./answers { Forest, say, small_forest }
-import ./booking { book_from }
+import ./answers { Answer, Forest, answer_on, answering, say, small_forest }
+import ./asking
+import ./booking { as_seen, book_from, status_of }
+import ./dates { avoid }
 import ./history
 import ./jobs
 import ./main { play }
+import ./people { invited }
 import ./planning { change_plan }
+import ./calendar
 
 // The job takes three days within April 1 to 10, and both neighbors have agreed.
 pub fn agreed_forest() -> Forest {
@@ -28,6 +35,28 @@ pub fn agreed_and_booked() -> Forest {
   forest
 }
 
+// Morag's and Tom's, in that order.
+fn stances(office: TestClient, job_id: Str) -> List<Stance> {
+  office.send(Server.jobs.one(job_id)).affected.map(it => it.answer.stance)
+}
+
+// The newest line comes first.
+fn history_of(office: TestClient, job_id: Str) -> List<Text> {
+  office.send(Server.history.entries(job_id)).map(it => it.text)
+}
+
+// Morag avoids April 1 to 4, but makes an exception for this job.
+fn give_up_lambing(forest: Forest, stance: Stance, conditions: Str = "") {
+  Forest { lena, morag, job, .. } = copy forest
+  avoid(lena, morag, "04-01", "04-04", "Lambing")
+  exceptions = lena.send(Server.jobs.one(job)).affected[0].clashing_ids
+  _ = lena.send(answering(lena, job, morag, Answer { stance, conditions, exceptions }))
+}
+
+// ## New words
+
+const description_field = "What the neighbors should know"
+
 test "new words aren't saved over a yes unless the manager says what they mean" with scenarios {
   play(() => {
     Forest { manager, job, .. } = agreed_and_booked()
@@ -39,5 +68,141 @@ test "new words aren't saved over a yes unless the manager says what they mean" 
     }) fails e and e.kind is :invalid
 
     expect (manager.send(page), manager.send(history)) == before
+  })
+}
+
+test "changed work asks everyone again, and contests the booking until the manager keeps it"
+    with scenarios, test_tabs {
+  play(() => {
+    (Forest { manager, lena, morag, tom, job }, (crew, _)) =
+      (agreed_and_booked(), invited("cy", :crew))
+    tab = manager.open_tab("/jobs/{job}/edit")
+    tab.type(description_field, "Blasting all night")
+    expect not tab.is_checked("Only a correction") and not tab.is_checked("The work has changed")
+    tab.click("Save")
+    expect tab.is_visible("Say whether this is only a correction, or the work has changed.")
+    expect manager.send(Server.jobs.one(job)).plan.description == "Two trucks a day"
+
+    tab.click("The work has changed")
+    tab.click("Save")
+    expect tab.texts(css(".answers .badge")) == ["Ask again", "Ask again"]
+    expect tab.is_visible("Contested: Mon, Apr 5 – Wed, Apr 7, 2027")
+    expect tab.texts(css(".banner p")) == [
+      "Since it was booked, the work has changed.",
+      "Morag has to be asked again.",
+      "Tom has to be asked again.",
+    ]
+    expect tab.texts(css(".history p"))[..2] == [
+      "Booking contested: the work has changed.",
+      "Plan changed. The description was “Two trucks a day”, and is now “Blasting all night”. The work has changed. Anyone who agreed has to be asked again.",
+    ]
+    expect lena.send(Server.asking.calls()).map(it => it.id) == [morag, tom]
+    expect crew.send(Server.calendar.month_page(none)).upcoming.map(it => (it.run, it.firmness))
+      == [(days("04-05", "04-07"), :contested)]
+
+    kill()
+    start([])
+    for id in [morag, tom] {
+      expect manager.send(Server.booking.keep(as_seen(manager, job))) fails e
+        and e.message.contains("has to be asked again")
+      say(lena, job, id, :agreed)
+    }
+
+    expect status_of(lena, job).is_contested()
+    manager.send(Server.booking.keep(as_seen(manager, job)))
+    expect not status_of(lena, job).is_contested()
+  })
+}
+
+test "a correction keeps the answers and the booking, and isn't chosen the next time"
+    with scenarios, test_tabs {
+  play(() => {
+    Forest { manager, job, .. } = agreed_and_booked()
+    tab = manager.open_tab("/jobs/{job}/edit")
+    tab.type(description_field, "Two timber trucks a day")
+    tab.click("Only a correction")
+    tab.click("Save")
+    expect tab.texts(css(".answers .badge")) == ["Agreed", "Agreed"]
+    expect tab.is_visible("Booked for Mon, Apr 5 – Wed, Apr 7, 2027")
+    expect tab.texts(css(".history p"))[0]
+      == "Plan changed. The description was “Two trucks a day”, and is now “Two timber trucks a day”. Only a correction."
+
+    tab.click("Edit")
+    expect not tab.is_visible("Only a correction")
+    tab.type("Title", "Blasting")
+    expect not tab.is_checked("Only a correction") and not tab.is_checked("The work has changed")
+  })
+}
+
+test "an exception alone calls for a choice, and changed work ends it but keeps a no"
+    with scenarios {
+  play(() => {
+    forest = small_forest()
+    Forest { manager, lena, morag, job, .. } = copy forest
+    give_up_lambing(forest, :declined, "Not with that contractor")
+    expect change_plan(manager, job, plan => plan.title = "Blasting") fails e
+      and e.field == "rewording"
+    change_plan(manager, job, rewording: :changed_work, plan => plan.title = "Blasting")
+    expect answer_on(lena, job, morag)
+      == Answer { stance: :declined, conditions: "Not with that contractor" }
+    expect status_of(lena, job) is :planning
+  })
+}
+
+test "with no yes or exception, new words need no choice, and still go in the history"
+    with scenarios, test_tabs {
+  play(() => {
+    Forest { manager, lena, tom, job, .. } = small_forest()
+    say(lena, job, tom, :declined)
+    tab = manager.open_tab("/jobs/{job}/edit")
+    tab.type("Title", "Larch thinning")
+    tab.type(description_field, "Two trucks a day")
+    expect not tab.is_visible("Only a correction")
+    tab.click("Save")
+    expect tab.texts(css(".history p"))[0]
+      == "Plan changed. The title was “Thinning”, and is now “Larch thinning”. The description was blank, and is now “Two trucks a day”."
+  })
+}
+
+test "a save that asks for more needs no choice, and can't pass as a correction"
+    with scenarios, test_tabs {
+  play(() => {
+    Forest { manager, lena, job, .. } = agreed_forest()
+    if each(true, false) {
+      tab = manager.open_tab("/jobs/{job}/edit")
+      tab.type("Title", "Felling")
+      tab.click("Only a correction")
+      tab.type("Days in a row", "4")
+      expect not tab.is_visible("Only a correction")
+      tab.click("Save")
+    } else {
+      change_plan(manager, job, rewording: :correction, plan => {
+        plan.title = "Felling"
+        plan.terms.length = 4
+      })
+    }
+
+    expect stances(lena, job) == [:ask_again, :ask_again]
+    expect history_of(lena, job)[0]
+      == "Plan changed. The title was “Thinning”, and is now “Felling”. It now needs 4 days within Apr 1–10, 2027. Anyone who agreed has to be asked again."
+  })
+}
+
+test "a yes that comes in while new words are on their way calls for a choice too"
+    with scenarios, test_tabs {
+  play(() => {
+    Forest { manager, lena, morag, job, .. } = small_forest()
+    tab = manager.open_tab("/jobs/{job}/edit")
+    tab.type("Title", "Blasting")
+    tab.set_network(:late_request(5s))
+    tab.click("Save")
+    say(lena, job, morag, :agreed)
+    tab.set_network(:ok)
+    scenarios.wait(20s)
+    expect lena.send(Server.jobs.one(job)).plan.title == "Thinning"
+
+    tab.click("The work has changed")
+    tab.click("Save")
+    expect tab.is_visible("Blasting") and stances(lena, job) == [:ask_again, :not_asked]
   })
 }

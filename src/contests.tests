@@ -121,7 +121,7 @@ test "rewording a job, or removing the dates, leaves it contested" with scenario
     avoid(lena, tom, "04-14", "04-14", "Vet")
     vet = lena.send(Server.dates.diary(tom)).listed.first_where(it => it.reason == "Vet") else never
     lena.send(Server.dates.remove(tom, vet.id))
-    change_plan(manager, job, plan => plan.title = "Larch thinning")
+    change_plan(manager, job, rewording: :correction, plan => plan.title = "Larch thinning")
     expect is_contested(lena, job)
   })
 }

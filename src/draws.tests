@@ -5,7 +5,7 @@ import ../share/period { Period }
 import ../share/stance { Stance }
 import ../share/terms { Terms, Windows }
 import ./avoided { Avoided, Repeat }
-import ./job { Answer, Job, Plan }
+import ./job { Answer, Job, Plan, Rewording }
 import ./model { Decision, Model, Step }
 import ./plain
 
@@ -35,7 +35,7 @@ pub fn step(edit rng: Rng, screen: Model) -> Step {
   match rng.below(20) {
     0..=6 => :answer(at, id, answer(edit rng, model.said(job, id), avoided))
     7..=12 => :decide(at, decision(edit rng, screen, job))
-    13..=15 => :change_plan(at, changed_plan(edit rng, screen, job.plan))
+    13..=15 => :change_plan(at, changed_plan(edit rng, screen, job.plan), rewording(edit rng))
     16 => :set_left(id, one_in(edit rng, 3))
     _ if rng.below(4) < avoided.size => :remove_dates(id, pick(edit rng, avoided).id)
     else => :add_dates(id, dates(edit rng, screen))
@@ -115,7 +115,9 @@ fn neighbor_ids(edit rng: Rng, screen: Model) -> List<Text> {
 }
 
 fn changed_plan(edit rng: Rng, screen: Model, take plan: Plan) -> Plan {
-  match rng.below(10) {
+  // New words can come with any other change.
+  if one_in(edit rng, 4) { plan.description = "Description {rng.below(3)}" }
+  match rng.below(11) {
     0 | 1 => plan.title = "Title {rng.below(100)}"
     2 | 3 => plan.neighbor_ids = neighbor_ids(edit rng, screen)
     4 => plan.terms.length = 1 + rng.below(4)
@@ -123,10 +125,16 @@ fn changed_plan(edit rng: Rng, screen: Model, take plan: Plan) -> Plan {
     6 => plan.terms.windows = [plan.terms.windows[0]]
     7 => plan.terms.place = "Ride {rng.below(2)}"
     8 => plan.terms.kind = if plan.terms.kind is :felling { :closure } else { :felling }
-    else => plan.terms = terms(edit rng, screen)
+    9 => plan.terms = terms(edit rng, screen)
+    else => plan.description = "Description {rng.below(3)}"
   }
 
   plan
+}
+
+// A direct call can send a choice that nobody asked for.
+fn rewording(edit rng: Rng) -> Rewording? {
+  if one_in(edit rng, 3) { none } else { pick(edit rng, Rewording.all) }
 }
 
 fn dates(edit rng: Rng, screen: Model) -> Avoided {

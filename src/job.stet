@@ -12,6 +12,10 @@ pub type Title = Text
 // All that the manager sets up.
 pub data Plan { title: Title, description: Paragraph = "", terms: Terms, neighbor_ids: List<Text> }
 
+pub fn Plan.has_same_words(self, other: Plan) -> Bool {
+  @title == other.title and @description == other.description
+}
+
 // What the manager says of a new title or description.
 pub table Rewording | label: Str {
   correction        | "Only a correction"
@@ -32,6 +36,14 @@ pub fn Answer.gives_consent(self) -> Bool {
   @stance is :agreed or not @exceptions.is_empty()
 }
 
+// What's left of an answer once the thing that it was given for has gone.
+pub fn Answer.lapsed(self) -> Answer {
+  claim not result.gives_consent() and result.conditions == @conditions
+  claim if @stance is :agreed { result.stance is :ask_again } else { result.stance == @stance }
+
+  Answer { ..self, stance: if @stance is :agreed { :ask_again } else { @stance }, exceptions: [] }
+}
+
 // `answers` is by neighbor id. One stays when its neighbor is taken off the plan, so that putting
 // them back doesn't forget a no.
 pub data Job {
@@ -42,6 +54,11 @@ pub data Job {
 }
 
 pub fn Job.answer_of(self, neighbor_id: Str) -> Answer { @answers.get(neighbor_id) else Answer {} }
+
+// Someone who has been taken off the job doesn't count.
+pub fn Job.has_any_consent(self) -> Bool {
+  @plan.neighbor_ids.any(id => @answer_of(id).gives_consent())
+}
 
 // How the search for runs sees a neighbor, given all of their dates to avoid.
 pub fn Job.party(self, neighbor_id: Str, avoided: [Avoided]) -> Party {
@@ -70,19 +87,24 @@ pub fn Job.change_answer(edit self, neighbor_id: Str, answer: Answer) {
   @contest(Objection { neighbor_id, cause: :answer_changed })
 }
 
-pub fn Job.set_plan(edit self, take plan: Plan) {
+pub fn Job.ask_everyone_again(edit self) {
+  claim every id: Text { @answers.get(id) == (old @answers).get(id)?.lapsed() }
+
+  for _, edit answer in @answers { answer = answer.lapsed() }
+}
+
+pub fn Job.set_plan(edit self, take plan: Plan, rewording: Rewording?) {
   // Nobody's yes or exception is carried over to more than they gave it for.
-  claim if (old plan).terms.asks_more_than((old @plan).terms) {
+  claim if rewording is some(:changed_work) or (old plan).terms.asks_more_than((old @plan).terms) {
     every _, answer in @answers {
       answer.stance is not :agreed and answer.exceptions.is_empty()
     }
   }
 
-  if plan.terms.asks_more_than(@plan.terms) {
-    for _, edit answer in @answers {
-      if answer.stance is :agreed { answer.stance = :ask_again }
-      answer.exceptions = []
-    }
+  is_changed_work = rewording is some(:changed_work)
+  if is_changed_work or plan.terms.asks_more_than(@plan.terms) { @ask_everyone_again() }
+  if is_changed_work {
+    @contest(Objection { neighbor_id: none, cause: :work_changed })
   }
 
   @plan = plan

@@ -28,7 +28,8 @@ pub fn standing(job: Job) -> Standing {
   Standing { id: job.id, plan: job.plan, status: job.status, answers }
 }
 
-// `objectors` are those who are in the way of the booked run as things stand.
+// `objectors` are those who are in the way of the booked run as things stand. `has_any_consent`
+// says whether there's a yes or an exception that new words could undo.
 pub data JobPage {
   id: Text,
   plan: Plan,
@@ -36,6 +37,7 @@ pub data JobPage {
   affected: List<Affected>,
   objectors: List<Objector>,
   standing: Standing,
+  has_any_consent: Bool,
   today: Date,
 }
 
@@ -47,6 +49,7 @@ export query one(staff: Staff, db: State, zone: ServerZone, now: Now, id: Text) 
     status: job.status,
     objectors: job.status.booked_run().map(run => good_days.objectors(db, staff, job, run)) else [],
     standing: standing(job),
+    has_any_consent: job.has_any_consent(),
     today: Date.from_day_number(today),
     affected: job.plan.neighbor_ids.map(
       neighbor_id => affected(db, staff, job, neighbor_id, today)

@@ -2,11 +2,10 @@
 // Like plain.tests, it uses the app's records but none of its functions.
 import time { Date }
 import ../share/period { Period }
-import ../share/stance { Stance }
 import ../share/status { Booking, Objection, Status }
 import ../share/terms { Terms }
 import ./avoided { Avoided }
-import ./job { Answer, Job, Plan }
+import ./job { Answer, Job, Plan, Rewording }
 import ./plain
 import ./roles { Role }
 
@@ -23,7 +22,7 @@ pub type Decision = book(Date) | keep | release | finish | cancel | reopen
 // A job is named by its place in `Model.jobs`.
 pub type Step =
   | set_up(Plan)
-  | change_plan(job: Int, plan: Plan)
+  | change_plan(job: Int, plan: Plan, rewording: Rewording?)
   | decide(job: Int, decision: Decision)
   | answer(job: Int, neighbor: Text, answer: Answer)
   | add_dates(neighbor: Text, dates: Avoided)
@@ -46,15 +45,15 @@ pub fn Model.runs_left(self, terms: Terms) -> List<List<Date>> {
 // Takes the step if it's allowed, and returns whether it was. `screen` is how things stood when the
 // person last looked. A new job or new dates get the id `new_id`.
 pub fn Model.take_step(edit self, role: Role, screen: Model, step: Step, new_id: Str) -> Bool {
-  is_for_manager = step is :set_up(_) | :change_plan(_, _) | :decide(_, _)
+  is_for_manager = step is :set_up(_) | :change_plan(_, _, _) | :decide(_, _)
   if role is :crew or (role is :liaison and is_for_manager) { return false }
   match step {
     :set_up(plan) => {
       if not @could_be_done(plan.terms) or not @may_affect(plan.neighbor_ids, []) { return false }
       @jobs.push(Job { id: new_id, plan })
     }
-    :change_plan(at, plan) =>
-      @jobs[at] = @replanned(@jobs[at], screen.jobs[at], plan) else return false
+    :change_plan(at, plan, rewording) =>
+      @jobs[at] = @replanned(@jobs[at], screen.jobs[at], plan, rewording) else return false
     :decide(at, decision) =>
       @jobs[at].status = @decided(@jobs[at], screen.jobs[at], decision) else return false
     :answer(at, id, answer) =>
@@ -81,7 +80,7 @@ fn Model.may_affect(self, ids: [Text], already: [Text]) -> Bool {
     and ids.all(id => already.has(id) or not @moved_away.has(id))
 }
 
-fn Model.replanned(self, job: Job, seen: Job, plan: Plan) -> Job? {
+fn Model.replanned(self, job: Job, seen: Job, plan: Plan, rewording: Rewording?) -> Job? {
   if job.status is :done(_) | :canceled or seen.plan != job.plan { return none }
   (was, now) = (job.plan.terms, plan.terms)
   if job.status is :booked(_) and (now != was or plan.neighbor_ids != job.plan.neighbor_ids) {
@@ -97,13 +96,31 @@ fn Model.replanned(self, job: Job, seen: Job, plan: Plan) -> Job? {
   asks_more =
     has_new_date or now.length > was.length or (now.kind, now.place) != (was.kind, was.place)
   var changed = Job { ..job, plan }
-  if not asks_more { return changed }
-  for id, answer in job.answers {
-    stance: Stance = if answer.stance is :agreed { :ask_again } else { answer.stance }
-    changed.answers[id] = Answer { stance, conditions: answer.conditions }
+  var is_changed_work = false
+  if not asks_more and (plan.title, plan.description) != (job.plan.title, job.plan.description) {
+    answers = job.plan.neighbor_ids.map(id => said(job, id))
+    must_choose = answers.any(it => it.stance is :agreed or it.exceptions.size > 0)
+    if must_choose and rewording is none { return none }
+    is_changed_work = rewording is some(:changed_work)
+  }
+
+  if asks_more or is_changed_work {
+    for id in job.answers.keys() { ask_again(edit changed, id) }
+  }
+
+  if is_changed_work {
+    object(edit changed, Objection { neighbor_id: none, cause: :work_changed })
   }
 
   changed
+}
+
+fn ask_again(edit job: Job, id: Str) {
+  Answer { stance, conditions, .. } = said(job, id)
+  job.answers[id] = Answer {
+    stance: if stance is :agreed { :ask_again } else { stance },
+    conditions,
+  }
 }
 
 fn Model.decided(self, job: Job, seen: Job, decision: Decision) -> Status? {

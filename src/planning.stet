@@ -6,7 +6,7 @@ import ../share/terms { Terms, max_span }
 import ./access
 import ./forest_time
 import ./history
-import ./job { Job }
+import ./job { Job, Rewording }
 import ./state { State }
 
 pub type Plan = job.Plan
@@ -50,12 +50,19 @@ export mutation update(
   zone: ServerZone,
   id: Text,
   change: Edit<Plan>,
+  rewording: Rewording? = none,
 ) -> Plan {
   // What's saved is what was entered, over a plan that the manager had seen.
   claim if succeeds {
     (old db).saved_job(id) is some(was)
       and change.over(was.plan) returns entered
       and db.saved_job(id)?.plan == entered
+  }
+
+  claim if succeeds {
+    (old db).saved_job(id) is some(was)
+      and db.saved_job(id) is some(now)
+      and follows_from_new_plan(was, now, rewording)
   }
 
   access.check_manager(tx.role)
@@ -72,12 +79,46 @@ export mutation update(
   if plan.terms != saved.plan.terms { check_terms(plan.terms, forest_time.today(zone, tx.now)) }
   check_neighbors(db, staff, plan.neighbor_ids, saved.plan.neighbor_ids)
 
-  summary = describe_change(db, staff, saved.plan, plan)
+  chosen = rewording_to_apply(saved, plan, rewording)
+  summary = describe_change(db, staff, saved.plan, plan, chosen)
   var changed = saved
-  changed.set_plan(plan)
-  db.put_job(id, changed)
+  changed.set_plan(plan, chosen)
+  db.put_job(id, changed, chosen)
   history.record(edit db, edit tx, id, summary)
+  if chosen is some(:changed_work) and changed.status.is_contested() {
+    history.record(edit db, edit tx, id, "Booking contested: the work has changed.")
+  }
+
   plan
+}
+
+// Changed work or a bigger job lapses every answer, and contests any booking where it stands. Any
+// other change, such as a correction, leaves the answers and the booking as they are.
+spec fn follows_from_new_plan(was: Job, now: Job, rewording: Rewording?) -> Bool {
+  is_reworded = now.plan.title != was.plan.title or now.plan.description != was.plan.description
+  asks_again = (is_reworded and rewording is some(:changed_work))
+    or now.plan.terms.asks_more_than(was.plan.terms)
+  (every id: Text {
+    now.answer_of(id) == (if asks_again { was.answer_of(id).lapsed() } else { was.answer_of(id) })
+  })
+    and (if asks_again and was.status is :booked(booking) {
+      now.status.is_contested() and now.status.booked_run() == booking.run
+    } else {
+      now.status == was.status
+    })
+}
+
+// The manager's choice means nothing if the words are the same, or the job asks for more anyway.
+fn rewording_to_apply(job: Job, plan: Plan, chosen: Rewording?) -> Rewording? {
+  if plan.has_same_words(job.plan) or plan.terms.asks_more_than(job.plan.terms) { return none }
+  if chosen is none and job.has_any_consent() {
+    fail calls.invalid(
+      "Say whether this is only a correction, or the work has changed.",
+      field: "rewording",
+    )
+  }
+
+  chosen
 }
 
 fn check_terms(terms: Terms, today: Day) {
@@ -113,10 +154,20 @@ fn check_neighbors(db: State, staff: Staff, ids: [Text], already_affected: [Text
 }
 
 // It names whoever is taken off, since that makes their answer stop counting.
-fn describe_change(db: State, staff: Staff, before: Plan, after: Plan) -> Text {
+fn describe_change(db: State, staff: Staff, before: Plan, after: Plan, chosen: Rewording?) -> Text {
   var parts: List<Text> = ["Plan changed."]
+  if after.title != before.title {
+    parts.push("The title was {quoted(before.title)}, and is now {quoted(after.title)}.")
+  }
+
+  if after.description != before.description {
+    (was, now) = (quoted(before.description), quoted(after.description))
+    parts.push("The description was {was}, and is now {now}.")
+  }
+
+  if chosen is some(rewording) { parts.push("{rewording.label}.") }
   if after.terms != before.terms { parts.push("It now needs {after.terms.summary()}.") }
-  if after.terms.asks_more_than(before.terms) {
+  if chosen is some(:changed_work) or after.terms.asks_more_than(before.terms) {
     parts.push("Anyone who agreed has to be asked again.")
   }
 
@@ -129,4 +180,8 @@ fn describe_change(db: State, staff: Staff, before: Plan, after: Plan) -> Text {
   }
 
   parts.join(" ")
+}
+
+fn quoted(words: Str) -> Text {
+  if words.is_empty() { "blank" } else { "“{words}”" }
 }

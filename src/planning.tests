@@ -13,11 +13,16 @@ pub fn thinning(neighbor_ids: List<Text>) -> Plan {
   Plan { title: "Thinning", terms: lasting(3, "04-01", "04-30"), neighbor_ids }
 }
 
-pub fn change_plan(manager: TestClient, id: Str, make_edit: fn(edit Plan)) {
+pub fn change_plan(
+  manager: TestClient,
+  id: Str,
+  rewording: Rewording? = none,
+  make_edit: fn(edit Plan),
+) {
   saved = manager.send(Server.jobs.one(id)).plan
   var changed = copy saved
   make_edit(edit changed)
-  _ = manager.send(Server.planning.update(id, Edit.of(saved, changed)))
+  _ = manager.send(Server.planning.update(id, Edit.of(saved, changed), rewording))
 }
 
 test "the manager sets up a job, and then changes it" with scenarios, test_tabs {

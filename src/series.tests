@@ -85,9 +85,9 @@ fn take_steps(seed: u32, count: Int) -> Set<(Text, Bool)> {
 fn send(client: TestClient, screen: Model, step: Step) -> Reply {
   match step {
     :set_up(plan) => client.post_call(Server.planning.create(plan))
-    :change_plan(at, plan) => {
+    :change_plan(at, plan, rewording) => {
       job = screen.jobs[at]
-      client.post_call(Server.planning.update(job.id, Edit.of(job.plan, plan)))
+      client.post_call(Server.planning.update(job.id, Edit.of(job.plan, plan), rewording))
     }
     :decide(at, decision) => client.post_call(deciding(screen.jobs[at], decision))
     :answer(at, id, answer) => {
@@ -135,7 +135,7 @@ fn new_id(office: TestClient, step: Step, reply: Reply) -> Text {
 fn kind_of(step: Step) -> Text {
   match step {
     :set_up(_) => "set up"
-    :change_plan(_, _) => "change plan"
+    :change_plan(_, _, _) => "change plan"
     :decide(_, :book(_)) => "book"
     :decide(_, decision) => "{decision}"
     :answer(_, _, _) => "answer"

@@ -105,10 +105,11 @@ view BookedBanner(job: JobPage, booking: Booking, decide: decisions) {
 
 fn changes(job: JobPage, booking: Booking) -> List<Text> {
   booking.objections.filter_map(objection => {
-    name = (try job.affected.first_where(it => it.id == objection.neighbor_id)).contact.name
+    name = job.affected.first_where(it => it.id == objection.neighbor_id)?.contact.name
     match objection.cause {
-      :answer_changed => some("{name}’s answer has changed")
-      :dates_added => some("{name} has added dates to avoid")
+      :answer_changed => some("{try name}’s answer has changed")
+      :dates_added => some("{try name} has added dates to avoid")
+      :work_changed => some("the work has changed")
     }
   })
 }

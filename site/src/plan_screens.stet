@@ -6,6 +6,7 @@ import router
 import text_search
 import widgets/combobox { MultiSelect, Option }
 import ../../share/terms { Kind, Windows, max_windows }
+import ../../src/job { Rewording }
 import ../../src/jobs
 import ../../src/planning { Choice, Plan }
 import ./layout { Field, Shell }
@@ -39,6 +40,8 @@ view EditJobScreen(id: Text) at "/jobs/{id}/edit" in Shell {
   live job = await Server.jobs.one(id)
   var draft = Draft.of(@job.plan)
   live asks_more = @draft.terms.value()?.asks_more_than(@job.plan.terms) == true
+  live is_reworded =
+    @draft.title.text() != @job.plan.title or @draft.description.text() != @job.plan.description
   live agreed = @job.affected.filter(it => it.answer.stance is :agreed).map(it => it.contact.name)
 
   <title>"Edit {@job.plan.title}"</title>
@@ -58,11 +61,30 @@ view EditJobScreen(id: Text) at "/jobs/{id}/edit" in Shell {
         "This asks for more than before, so {locale.list(@agreed)} will have to be asked again."
       </p>
     }
+    if @is_reworded and @job.has_any_consent and not @asks_more {
+      <RewordingChoice is_booked={@job.status is :booked(_)}/>
+    }
     <footer>
       <button type="button" on.click={router.push("/jobs/{id}")}>"Cancel"</button>
       <button class="primary">"Save"</button>
     </footer>
   </form>
+}
+
+// Neither is chosen to begin with, so that nobody keeps a yes just by pressing Save.
+view RewordingChoice(is_booked: Bool) {
+  <fieldset name="rewording">
+    <legend>"The neighbors answered the old words. What do the new ones mean?"</legend>
+    for rewording in Rewording.all {
+      <label><input type="radio" name="rewording" value={rewording}/>{rewording.label}</label>
+    }
+    <small class="muted">
+      "A correction keeps the answers. If the work has changed, each yes becomes “Ask again”, and every exception ends."
+      if is_booked {
+        " The booking then keeps its days, and is marked as contested."
+      }
+    </small>
+  </fieldset>
 }
 
 view PlanFields(edit plan: Draft<Plan>, choices: List<Choice>, is_booked: Bool = false) {
