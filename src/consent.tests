@@ -206,3 +206,32 @@ test "a yes that comes in while new words are on their way calls for a choice to
     expect tab.is_visible("Blasting") and stances(lena, job) == [:ask_again, :not_asked]
   })
 }
+
+test "an answer from a screen that shows older words is refused, and what was typed stays"
+    with scenarios, test_tabs {
+  play(() => {
+    Forest { manager, lena, morag, job, .. } = agreed_and_booked()
+    (conditions, is_on_its_way) = ("Conditions, or their own words", each(true, false))
+    tab = lena.open_tab("/jobs/{job}?ask={morag}")
+    tab.type(conditions, "Keep the gates shut")
+    if is_on_its_way {
+      tab.set_network(:late_request(5s))
+      tab.click("Save answer")
+    }
+
+    change_plan(manager, job, rewording: :correction, plan => {
+      plan.description = "Two timber trucks a day"
+    })
+
+    tab.set_network(:ok)
+    scenarios.wait(20s)
+    if not is_on_its_way { tab.click("Save answer") }
+    expect answer_on(lena, job, morag) == Answer { stance: :agreed }
+    expect not status_of(lena, job).is_contested()
+    expect tab.has_text(css("dialog"), "Two timber trucks a day")
+    expect tab.value(conditions) == "Keep the gates shut"
+
+    tab.click("Save answer")
+    expect answer_on(lena, job, morag).conditions == "Keep the gates shut"
+  })
+}
