@@ -144,7 +144,10 @@ fn Model.firm_booking(self, job: Job, run: [Date]) -> Status? {
 
 fn Model.answered(self, job: Job, seen: Job, id: Str, given: Answer) -> Job? {
   if job.status is :done(_) | :canceled or not job.plan.neighbor_ids.has(id) { return none }
-  if seen.plan.terms != job.plan.terms or said(seen, id) != said(job, id) { return none }
+  if said(seen, id) != said(job, id) { return none }
+
+  // All of the plan is put to a neighbor, apart from who else is affected.
+  if seen.plan != (Plan { ..job.plan, neighbor_ids: seen.plan.neighbor_ids }) { return none }
   var answer = Answer { ..given, exceptions: [] }
   for known in (said(job, id).exceptions + @dates_of(id).map(it => it.id)).sorted() {
     if given.exceptions.has(known) and not answer.exceptions.has(known) {
