@@ -66,6 +66,7 @@ Who may see and do what:
   must choose "Only a correction" or "The work has changed", unless that save asks for more anyway.
   A correction keeps the answers and the booking. Changed work counts as asking for more, and any
   booking keeps its days and is contested. The history has the old words, the new and any choice.
+- An answer from a screen that shows older words is refused, even after a correction.
 - Whenever a yes or an exception lapses, a no stays a no, and conditions are kept.
 - Two jobs may be booked for the same days, and the manager is told before booking. They aren't
   stopped if the other booking was made too recently to be on their screen.

@@ -1,25 +1,24 @@
 // Recording what a neighbor has said about a job.
 import calls { Edit, Seen }
 import server/backend { Staff, Tx }
-import ../share/terms { Terms }
 import ./access
 import ./avoided { Avoided }
 import ./history
 import ./job
 import ./job_rules
+import ./jobs { Proposal }
 import ./state { State }
 
 pub type Answer = job.Answer
 
-// `put_to_them` is what the liaison's screen said that the job needs, since a yes is only a yes to
-// that.
+// `put_to_them` is what the liaison's screen said about the job, since a yes is only a yes to that.
 export mutation record(
   staff: Staff,
   edit db: State,
   edit tx: Tx,
   job_id: Text,
   neighbor_id: Text,
-  put_to_them: Seen<Terms>,
+  put_to_them: Seen<Proposal>,
   change: Edit<Answer>,
 ) -> Answer {
   // An open job takes an answer from any of its neighbors, unless the liaison's screen is behind.
@@ -28,7 +27,9 @@ export mutation record(
       and was.status is :planning | :booked(_)
       and was.plan.neighbor_ids.has(neighbor_id)
       and (old db).neighbors.has(neighbor_id)
-      and put_to_them.value == was.plan.terms
+      and put_to_them.value.title == was.plan.title
+      and put_to_them.value.description == was.plan.description
+      and put_to_them.value.terms == was.plan.terms
       and change.over(was.answer_of(neighbor_id)) succeeds)
 
   // What's saved is what was entered, less any exceptions that name nothing. Nobody else's answer
@@ -58,7 +59,7 @@ export mutation record(
   }
 
   put_to_them.check_unchanged(
-    job.plan.terms,
+    jobs.proposal(job.plan),
     "The manager has just changed this job. Check that the answer still stands, and save it again.",
   )
 

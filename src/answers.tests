@@ -35,7 +35,7 @@ pub fn answering(
   neighbor_id: Str,
   answer: Answer,
 ) -> calls.ExportCall<Answer> {
-  seen = Seen.of(office.send(Server.jobs.one(job_id)).plan.terms)
+  seen = Seen.of(office.send(Server.jobs.one(job_id)).proposal)
   Server.answers.record(
     job_id,
     neighbor_id,

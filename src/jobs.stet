@@ -3,6 +3,7 @@ import time { Date }
 import server/backend { Now, ServerZone, Staff }
 import ../share/period { Day }
 import ../share/status { Status }
+import ../share/terms { Terms }
 import ./access
 import ./dates { ListedDates }
 import ./forest_time
@@ -28,6 +29,13 @@ pub fn standing(job: Job) -> Standing {
   Standing { id: job.id, plan: job.plan, status: job.status, answers }
 }
 
+// All that a neighbor's answer is an answer to.
+pub data Proposal { title: Text, description: Text, terms: Terms }
+
+pub fn proposal(plan: Plan) -> Proposal {
+  Proposal { title: plan.title, description: plan.description, terms: plan.terms }
+}
+
 // `objectors` are those who are in the way of the booked run as things stand. `has_any_consent`
 // says whether there's a yes or an exception that new words could undo.
 pub data JobPage {
@@ -37,6 +45,7 @@ pub data JobPage {
   affected: List<Affected>,
   objectors: List<Objector>,
   standing: Standing,
+  proposal: Proposal,
   has_any_consent: Bool,
   today: Date,
 }
@@ -49,6 +58,7 @@ export query one(staff: Staff, db: State, zone: ServerZone, now: Now, id: Text) 
     status: job.status,
     objectors: job.status.booked_run().map(run => good_days.objectors(db, staff, job, run)) else [],
     standing: standing(job),
+    proposal: proposal(job.plan),
     has_any_consent: job.has_any_consent(),
     today: Date.from_day_number(today),
     affected: job.plan.neighbor_ids.map(

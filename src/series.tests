@@ -11,7 +11,8 @@ import ./avoided { Avoided }
 import ./booking
 import ./dates { NewDates }
 import ./draws { one_in, pick }
-import ./job { Job }
+import ./job { Job, Plan }
+import ./jobs { Proposal }
 import ./main { play }
 import ./model { Decision, Model, Step, said }
 import ./neighbors { add_neighbor }
@@ -93,7 +94,9 @@ fn send(client: TestClient, screen: Model, step: Step) -> Reply {
     :answer(at, id, answer) => {
       job = screen.jobs[at]
       change = Edit.of(said(job, id), answer)
-      client.post_call(Server.answers.record(job.id, id, Seen.of(job.plan.terms), change))
+      Plan { title, description, terms, .. } = job.plan
+      seen = Seen.of(Proposal { title, description, terms })
+      client.post_call(Server.answers.record(job.id, id, seen, change))
     }
     :add_dates(id, Avoided { days, repeat, only_for, .. }) => {
       client.post_call(Server.dates.add(id, NewDates {

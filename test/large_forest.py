@@ -38,11 +38,11 @@ def add_neighbor(number):
 
 def add_job(number, neighbor_ids):
     terms = {"length": LENGTH, "windows": [{"first": day(0), "last": day(365)}]}
-    plan = {"title": f"Job {number}", "terms": terms, "neighbor_ids": neighbor_ids}
-    id = call("planning/create", plan=plan)
+    proposal = {"title": f"Job {number}", "description": "", "terms": terms}
+    id = call("planning/create", plan={**proposal, "neighbor_ids": neighbor_ids})
     for neighbor_id in neighbor_ids:
         change = {"was": {}, "now": {"stance": "agreed"}}
-        call("answers/record", job_id=id, neighbor_id=neighbor_id, put_to_them=terms, change=change)
+        call("answers/record", job_id=id, neighbor_id=neighbor_id, put_to_them=proposal, change=change)
     return id
 
 

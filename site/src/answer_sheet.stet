@@ -67,7 +67,7 @@ pub view AnswerSheet(job: JobPage, neighbor: Affected, on.close) {
 }
 
 view AnswerForm(job: JobPage, neighbor: Affected, on.close) {
-  live terms = calls.deciding_on(job.plan.terms)
+  live proposal = calls.deciding_on(job.proposal)
   live in_the_way = neighbor.dates.filter(dates => neighbor.clashing_ids.has(dates.id))
   var draft = Draft.of(neighbor.answer)
 
@@ -81,7 +81,7 @@ view AnswerForm(job: JobPage, neighbor: Affected, on.close) {
         fail calls.invalid("Save or cancel the new dates first.")
       }
 
-      await Server.answers.record(job.id, neighbor.id, @terms.seen, form)
+      await Server.answers.record(job.id, neighbor.id, @proposal.seen, form)
       await on.close()
     }
   >
