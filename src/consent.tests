@@ -11,6 +11,8 @@ import ./dates { avoid }
 import ./history
 import ./jobs
 import ./main { play }
+import ./neighbors
+import ./overview { another_job }
 import ./people { invited }
 import ./planning { change_plan }
 import ./calendar
@@ -233,5 +235,36 @@ test "an answer from a screen that shows older words is refused, and what was ty
 
     tab.click("Save answer")
     expect answer_on(lena, job, morag).conditions == "Keep the gates shut"
+  })
+}
+
+// ## Moving away
+
+test "a yes doesn't outlast its neighbor, and moving back restores nothing"
+    with scenarios, test_tabs {
+  play(() => {
+    forest = agreed_and_booked()
+    Forest { manager, lena, tom, job, .. } = copy forest
+    refused = another_job(forest, "Gate", lasting(2, "05-01", "05-30"), :agreed, :declined)
+    finished = another_job(forest, "Haul", lasting(1, "03-01", "03-06"), :agreed, :agreed)
+    book_from(manager, finished, "03-01")
+    manager.send(Server.booking.finish(as_seen(manager, finished)))
+    others = [refused, finished].map(id => (as_seen(lena, id).value, history_of(lena, id)))
+
+    (tab, job_tab) = (lena.open_tab("/neighbors/{tom}"), manager.open_tab("/jobs/{job}"))
+    for button in ["Mark as moved away", "Mark as back"] {
+      tab.click(button)
+      job_tab.reload()
+      expect job_tab.texts(css(".answers .badge")) == ["Agreed", "Ask again"]
+      expect job_tab.is_visible("Contested: Mon, Apr 5 – Wed, Apr 7, 2027")
+      expect job_tab.texts(css(".banner p"))
+        == ["Since it was booked, Tom has moved away.", "Tom has to be asked again."]
+      expect history_of(lena, job)[..2] == [
+        "Booking contested: Tom has moved away.",
+        "Tom has moved away, which ends any yes or exception that they gave.",
+      ]
+      expect [refused, finished].map(id => (as_seen(lena, id).value, history_of(lena, id)))
+        == others
+    }
   })
 }
