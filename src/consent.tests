@@ -11,7 +11,6 @@ import ./dates { avoid }
 import ./history
 import ./jobs
 import ./main { play }
-import ./neighbors
 import ./overview { another_job }
 import ./people { invited }
 import ./planning { change_plan }

@@ -97,6 +97,26 @@ fn State.is_unused(self, neighbor_id: Str, id: Str) -> Bool {
     and @jobs.all().values().all(job => not job.answer_of(neighbor_id).exceptions.has(id))
 }
 
+spec fn State.has_moved_away(self, neighbor_id: Text) -> Bool {
+  @neighbors.row(neighbor_id) is some(stored)
+    and stored.read(private_rows.read_as(stored.owner))?.has_left == true
+}
+
+// Whoever has just moved away has no yes or exception left on any open job of theirs.
+spec fn leavers_give_no_consent(before: State, after: State) -> Bool {
+  every neighbor_id: Text {
+    if after.has_moved_away(neighbor_id) and not before.has_moved_away(neighbor_id) {
+      every job_id: Text {
+        if after.jobs.row(job_id) is some(job)
+            and job.status is :planning | :booked(_)
+            and job.plan.neighbor_ids.has(neighbor_id) {
+          not job.answer_of(neighbor_id).gives_consent()
+        }
+      }
+    }
+  }
+}
+
 pub proof fn new_state_is_valid() { claim State {}.is_valid() }
 
 pub const database = saved_state.Database<State>.new()
@@ -209,6 +229,11 @@ pub State is saved_state.Stored {
     // The guard for this one is in `invariants`, and no mutation ever trips it.
     if not tx.skips_proof {
       proved require if before.is_valid() { after.is_valid() }
+    }
+
+    // This one has no guard, since code that runs needs a `Staff` to look inside a neighbor's row.
+    if not tx.skips_proof {
+      proved require leavers_give_no_consent(before, after)
     }
   }
 
