@@ -9,8 +9,6 @@ Each has a working answer, which is what the app does today.
    March. If this changes, move any such booking first, or the new release won't start.
 9. **May a job be marked as done while it's contested, or has days left?** Yes, from its first day.
    The mark then goes, and nothing more can be recorded. The alternative is to wait for its last day.
-10. **Does a yes outlast the person who gave it?** Yes. Marking them as moved away, or typing a new
-    occupant's name over theirs, contests nothing. The alternative is to treat a move as a change.
 11. **Can a neighbor take back a yes while the job is canceled, or they're off it?** No, and it
     counts again when the job or they come back. The alternative is to ask them again then.
 
@@ -41,6 +39,8 @@ Who may see and do what:
 - No yes or exception is carried over to a new job, or one that asks for more than it did.
 - No yes or exception is carried over to a new title or description, unless the manager calls that
   only a correction.
+- After changed work or a move away, no yes or exception that it touches counts until it's recorded
+  again.
 - A finished job never changes, and nothing in a history is ever changed or removed.
 - Nobody overwrites, or decides on, a job, an answer, contact details or an account that differs
   from what they saw. One that was changed and then changed back counts as the same.
@@ -55,6 +55,9 @@ Who may see and do what:
 - Each name is in the book only once, whatever its capitals and spaces.
 - A neighbor who has moved away can't be added to a job, but still counts on the jobs that they're
   on, until the manager takes them off.
+- Moving away turns their yes into "Ask again", and ends their exceptions, on each job of theirs
+  that's booked or finding dates. Where that changes their answer, the job's history says why, and a
+  booking is contested. Moving back restores nothing, and editing a name keeps the answers.
 - A job has up to 12 ranges of possible dates, all within 366 days.
 - The manager can't book a run that isn't clear, but can take a neighbor off a job that isn't
   booked, even one who said no. Only the history shows it, and their answer comes back if they do.

@@ -2,6 +2,8 @@
 
 A research forest's neighbor book. The manager sets up a job, such as felling or closing a track, with its length, its possible dates and the neighbors it affects. Liaison staff record each neighbor's answer and their dates to avoid, which can come back every year or every week. The app charts the runs of days that suit everyone and those that just one person blocks, and lists who to ask next. The manager books a run, and a later change marks the booking as contested. The crew see only the calendar. NOTES.md has the rules, and the open questions.
 
+A new occupant needs their own entry. Editing a name keeps that neighbor's answers, since the app can't tell a correction from a new person. So mark the old neighbor as moved away, add the new one to the book, and have the manager swap them on each job.
+
 ## Starting it
 
     ADMIN_EMAIL=you@example.com ADMIN_PASSWORD=a-long-password stet run --watch

@@ -1,7 +1,7 @@
 // How far a job has got.
 import ./period { Period }
 
-pub type Cause = answer_changed | dates_added | work_changed
+pub type Cause = answer_changed | dates_added | work_changed | moved_away
 
 // Changed work is the manager's doing, so it names no neighbor.
 pub data Objection { neighbor_id: Text?, cause: Cause }
@@ -27,8 +27,10 @@ pub fn Status.is_contested(self) -> Bool {
   self is :booked(booking) and not booking.objections.is_empty()
 }
 
+// Someone who has only moved away hasn't objected to anything.
 pub fn Status.is_contested_by(self, neighbor_id: Str) -> Bool {
-  self is :booked(booking) and booking.objections.any(it => it.neighbor_id == neighbor_id)
+  self is :booked(booking)
+    and booking.objections.any(it => it.neighbor_id == neighbor_id and it.cause is not :moved_away)
 }
 
 pub fn Status.label(self) -> Str {

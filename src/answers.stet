@@ -70,7 +70,7 @@ export mutation record(
   said = describe(db, staff, neighbor_id, answer)
   history.record(edit db, edit tx, job_id, "{name}: {said}")
   history.record(edit db, edit tx, neighbor_id, "{job.plan.title}: {said}")
-  job.change_answer(neighbor_id, answer)
+  job.change_answer(neighbor_id, answer, :answer_changed)
   if job.status.is_contested() {
     history.record(edit db, edit tx, job_id, "Booking contested: {name}’s answer has changed.")
   }

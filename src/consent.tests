@@ -1,7 +1,8 @@
 // A yes or an exception lasts only as long as what it was given for.
+import tasks
 import test_tabs { css }
 import server/scenarios { TestClient, kill, start }
-import ../share/period { days }
+import ../share/period { days, on }
 import ../share/stance { Stance }
 import ../share/terms { lasting }
 import ./answers { Answer, Forest, answer_on, answering, say, small_forest }
@@ -11,6 +12,7 @@ import ./dates { avoid }
 import ./history
 import ./jobs
 import ./main { play }
+import ./neighbors
 import ./overview { another_job }
 import ./people { invited }
 import ./planning { change_plan }
@@ -265,5 +267,69 @@ test "a yes doesn't outlast its neighbor, and moving back restores nothing"
       expect [refused, finished].map(id => (as_seen(lena, id).value, history_of(lena, id)))
         == others
     }
+  })
+}
+
+test "moving away ends an exception too, and keeps the conditions and a no" with scenarios {
+  play(() => {
+    forest = agreed_forest()
+    Forest { lena, morag, job, .. } = copy forest
+    (given, left) = each((Stance.agreed, Stance.ask_again), (Stance.declined, Stance.declined))
+    give_up_lambing(forest, given, "Keep the gates shut")
+    lena.send(Server.neighbors.set_left(morag, true))
+    expect answer_on(lena, job, morag) == Answer { stance: left, conditions: "Keep the gates shut" }
+    expect status_of(lena, job) is :planning
+    expect history_of(lena, job)[0].starts_with("Morag has moved away")
+  })
+}
+
+test "a move doesn't contest a booking that the neighbor was taken off" with scenarios {
+  play(() => {
+    Forest { manager, lena, morag, tom, job } = agreed_forest()
+    change_plan(manager, job, plan => plan.neighbor_ids = [morag])
+    book_from(manager, job, "04-05")
+    lena.send(Server.neighbors.set_left(tom, true))
+    expect not status_of(lena, job).is_contested()
+      and history_of(lena, job)[0].starts_with("Booked")
+  })
+}
+
+test "the list of jobs doesn't say that a leaver has objected" with scenarios, test_tabs {
+  play(() => {
+    Forest { lena, morag, tom, job, .. } = agreed_and_booked()
+    lena.send(Server.neighbors.set_left(tom, true))
+    say(lena, job, morag, :declined)
+    expect lena.open_tab("/jobs").is_visible("Contested by Morag.")
+  })
+}
+
+test "if a move races with a booking, the job is left unbooked or contested" with scenarios {
+  play(() => {
+    Forest { manager, lena, tom, job, .. } = agreed_forest()
+    (booking, booker) = (Server.booking.book(as_seen(manager, job), on("04-05")), each(0, 1))
+    simulate(only: [], () => {
+      statuses = tasks.map_index(2, i => {
+        if i == booker { return manager.post_call(booking).status() }
+        lena.post_call(Server.neighbors.set_left(tom, true)).status()
+      })
+
+      status = status_of(lena, job)
+      expect statuses[1 - booker] < 300 and stances(lena, job) == [:agreed, :ask_again]
+      expect if statuses[booker] < 300 { status.is_contested() } else { status is :planning }
+    })
+  })
+}
+
+test "a new name keeps the answers, so the form says what to do for a new occupant"
+    with scenarios, test_tabs {
+  play(() => {
+    Forest { lena, tom, job, .. } = agreed_and_booked()
+    tab = lena.open_tab("/neighbors/{tom}")
+    tab.click("Edit details")
+    expect tab.has_text(css("dialog"), "A new occupant needs their own entry")
+    tab.type("Name", "Tom Hale")
+    tab.click("Save")
+    expect tab.texts(css("h1")) == ["Tom Hale"]
+    expect stances(lena, job) == [:agreed, :agreed] and not status_of(lena, job).is_contested()
   })
 }

@@ -71,3 +71,62 @@ fn clashing_run(job: Job, neighbor_id: Str, avoided: Avoided) -> Period? {
   is_affected = job.plan.neighbor_ids.has(neighbor_id) and avoided.concerns(job.id)
   if is_affected and avoided.touches(run) { run } else { none }
 }
+
+// Ends the yes and the exceptions of a neighbor who has moved away, on each open job of theirs.
+pub fn end_consent(edit db: State, edit tx: Tx, staff: Staff, neighbor_id: Str, name: Str) {
+  claim every id: Text {
+    follows_from_move((old db).saved_job(id), db.saved_job(id), neighbor_id)
+  }
+
+  ids = db.job_ids(staff)
+  for done, id in ids {
+    invariant every other: Text {
+      if ids[..done].has(other) {
+        follows_from_move((old db).saved_job(other), db.saved_job(other), neighbor_id)
+      } else {
+        identical(db.saved_job(other), (old db).saved_job(other))
+      }
+    }
+
+    var job = db.job(staff, id) else continue
+    answer = job.answer_of(neighbor_id)
+    is_affected = job.status.is_open() and job.plan.neighbor_ids.has(neighbor_id)
+    if not is_affected or not answer.gives_consent() { continue }
+
+    job.change_answer(neighbor_id, answer.lapsed(), :moved_away)
+    db.put_job(id, job)
+    history.record(
+      edit db,
+      edit tx,
+      id,
+      "{name} has moved away, which ends any yes or exception that they gave.",
+    )
+    if job.status.is_contested() {
+      history.record(edit db, edit tx, id, "Booking contested: {name} has moved away.")
+    }
+  }
+}
+
+// Their answer lapses, and any booking is contested where it stands. A job on which that would
+// change no answer is left alone.
+pub spec fn follows_from_move(before: Job?, after: Job?, neighbor_id: Text) -> Bool {
+  (some(was), some(now)) = (before, after) else return identical(before, after)
+  answer = was.answer_of(neighbor_id)
+  if was.status is :done(_) | :canceled
+      or not was.plan.neighbor_ids.has(neighbor_id)
+      or not answer.gives_consent() {
+    return identical(now, was)
+  }
+
+  now.answer_of(neighbor_id) == answer.lapsed()
+    and (every other: Text {
+      other == neighbor_id or now.answer_of(other) == was.answer_of(other)
+    })
+    and now.id == was.id
+    and now.plan == was.plan
+    and (if was.status is :booked(booking) {
+      now.status.is_contested() and now.status.booked_run() == booking.run
+    } else {
+      now.status is :planning
+    })
+}

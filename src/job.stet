@@ -1,6 +1,6 @@
 // A job as it's saved, and the ways in which it can change.
 import ../share/stance { Stance }
-import ../share/status { Objection, Status }
+import ../share/status { Cause, Objection, Status }
 import ../share/terms { Terms }
 import ./avoided { Avoided }
 import ./runs { Party }
@@ -80,11 +80,11 @@ pub fn Job.contest(edit self, objection: Objection) {
   }
 }
 
-pub fn Job.change_answer(edit self, neighbor_id: Str, answer: Answer) {
+pub fn Job.change_answer(edit self, neighbor_id: Str, answer: Answer, cause: Cause) {
   claim @answer_of(neighbor_id) == answer
 
   @answers[neighbor_id] = answer
-  @contest(Objection { neighbor_id, cause: :answer_changed })
+  @contest(Objection { neighbor_id, cause })
 }
 
 pub fn Job.ask_everyone_again(edit self) {

@@ -64,6 +64,7 @@ pub fn Model.take_step(edit self, role: Role, screen: Model, step: Step, new_id:
     }
     :remove_dates(id, dates_id) => @dates[id] = @dates_of(id).filter(it => it.id != dates_id)
     :set_left(id, has_left) => {
+      if has_left and not @moved_away.has(id) { @move_away(id) }
       @moved_away.retain(other => other != id)
       if has_left { @moved_away.push(id) }
     }
@@ -171,6 +172,17 @@ fn Model.add_dates(edit self, id: Str, dates: Avoided) {
     if job.plan.neighbor_ids.has(id)
         and days.any(date => plain.avoids(job.id, Answer {}, [dates], date)) {
       object(edit job, Objection { neighbor_id: id, cause: :dates_added })
+    }
+  }
+}
+
+fn Model.move_away(edit self, id: Str) {
+  for edit job in @jobs {
+    if job.status is :done(_) | :canceled or not job.plan.neighbor_ids.has(id) { continue }
+    before = said(job, id)
+    ask_again(edit job, id)
+    if said(job, id) != before {
+      object(edit job, Objection { neighbor_id: id, cause: :moved_away })
     }
   }
 }

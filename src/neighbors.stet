@@ -7,6 +7,7 @@ import server/private_rows { Private }
 import ../share/stance { Stance }
 import ../share/status { Status }
 import ./access
+import ./contests
 import ./history
 import ./state { Neighbor, State }
 
@@ -81,11 +82,25 @@ export mutation update(
 }
 
 export mutation set_left(staff: Staff, edit db: State, edit tx: Tx, id: Text, has_left: Bool) {
+  // Only moving away changes any job, so moving back restores nothing.
+  claim if succeeds {
+    every job_id: Text {
+      if has_left and not (old db).has_moved_away(id) {
+        contests.follows_from_move((old db).saved_job(job_id), db.saved_job(job_id), id)
+      } else {
+        identical(db.saved_job(job_id), (old db).saved_job(job_id))
+      }
+    }
+  }
+
   saved = access.neighbor(db, staff, id)
   if has_left == saved.has_left { return }
 
   db.neighbors.put(id, Private(state.office, Neighbor { ..saved, has_left }))
   history.record(edit db, edit tx, id, if has_left { "Moved away." } else { "Moved back." })
+  if has_left {
+    contests.end_consent(edit db, edit tx, staff, id, saved.contact.name)
+  }
 }
 
 // Lists and charts show only the name, so two that are alike would get each other's answers.

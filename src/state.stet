@@ -97,7 +97,7 @@ fn State.is_unused(self, neighbor_id: Str, id: Str) -> Bool {
     and @jobs.all().values().all(job => not job.answer_of(neighbor_id).exceptions.has(id))
 }
 
-spec fn State.has_moved_away(self, neighbor_id: Text) -> Bool {
+pub spec fn State.has_moved_away(self, neighbor_id: Text) -> Bool {
   @neighbors.row(neighbor_id) is some(stored)
     and stored.read(private_rows.read_as(stored.owner))?.has_left == true
 }

@@ -48,6 +48,9 @@ pub view EditContactDialog(id: Text, contact: Contact, on.close) {
 
   <dialog.AlertDialog aria-label="Contact details" on.close={on.close()}>
     <h2>"Contact details"</h2>
+    <p class="muted">
+      "A new occupant needs their own entry, since changing a name keeps the answers. Mark this neighbor as moved away, and add the new one to the book."
+    </p>
     <form
       edits={edit @draft}
       key={id}
