@@ -9,6 +9,7 @@ import ./answers { Answer, Forest, answer_on, answering, say, small_forest }
 import ./asking
 import ./booking { as_seen, book_from, status_of }
 import ./dates { avoid }
+import ./good_days { GoodDays }
 import ./history
 import ./jobs
 import ./main { play }
@@ -331,5 +332,52 @@ test "a new name keeps the answers, so the form says what to do for a new occupa
     tab.click("Save")
     expect tab.texts(css("h1")) == ["Tom Hale"]
     expect stances(lena, job) == [:agreed, :agreed] and not status_of(lena, job).is_contested()
+  })
+}
+
+// ## Coming back
+
+fn runs_of(office: TestClient, job_id: Str) -> GoodDays {
+  office.send(Server.good_days.of_job(job_id))
+}
+
+test "a reopened job has to be agreed afresh, as the manager is told before canceling"
+    with scenarios, test_tabs {
+  play(() => {
+    forest = agreed_forest()
+    Forest { manager, lena, morag, tom, job } = copy forest
+    give_up_lambing(forest, :agreed, "Keep the gates shut")
+    expect runs_of(lena, job).clear.sum(it => it.run_count) == 8
+
+    tab = manager.open_tab("/jobs/{job}")
+    tab.click("Cancel the job")
+    warning = tab.texts(css("dialog"))[0]
+    tab.click("Cancel it")
+    tab.click("Reopen")
+    expect tab.texts(css(".answers .badge")) == ["Ask again", "Ask again"]
+    expect warning.contains("each yes then becomes “Ask again”, and every exception ends")
+    expect answer_on(lena, job, morag)
+      == Answer { stance: :ask_again, conditions: "Keep the gates shut" }
+    expect runs_of(lena, job) == GoodDays {}
+    expect history_of(lena, job)[0] == "Reopened. Anyone who agreed has to be asked again."
+
+    for id in [morag, tom] { say(lena, job, id, :agreed) }
+    expect runs_of(lena, job).clear.map(it => (it.days, it.run_count))
+      == [(days("04-05", "04-10"), 4)]
+  })
+}
+
+test "a neighbor who is put back on a job has to be asked again, and nobody else does"
+    with scenarios {
+  play(() => {
+    Forest { manager, lena, morag, tom, job } = agreed_forest()
+    change_plan(manager, job, plan => plan.neighbor_ids = [morag])
+    change_plan(manager, job, plan => plan.neighbor_ids = [morag, tom])
+    expect stances(lena, job) == [:agreed, :ask_again]
+    found = runs_of(lena, job)
+    expect found.clear.is_empty()
+    expect found.near_misses.map(it => (it.name, it.stretch.run_count)) == [("Tom", 8)]
+    expect history_of(lena, job)[0]
+      == "Plan changed. Tom added. That ends any yes or exception that they gave before."
   })
 }
