@@ -32,6 +32,17 @@ pub fn consent_is_fresh(was: Job?, now: Job?) -> Bool {
   later.answers.all((_, answer) => answer.stance is not :agreed and answer.exceptions.is_empty())
 }
 
+// A neighbor can't take anything back while the job is closed or they're off it, so when either
+// ends, they're left with no yes or exception.
+pub fn consent_is_unbroken(was: Job?, now: Job?) -> Bool {
+  (some(earlier), some(later)) = (was, now) else return true
+  if later.status is :done(_) | :canceled { return true }
+  later.plan.neighbor_ids.all(id => {
+    could_withdraw = earlier.status is :planning | :booked(_) and earlier.plan.neighbor_ids.has(id)
+    could_withdraw or not later.answer_of(id).gives_consent()
+  })
+}
+
 // Nobody who was on the job is left as having agreed to words that they never heard, unless the
 // manager has called those a correction.
 pub spec fn consent_fits_words(was: Job?, now: Job, rewording: Rewording?) -> Bool {

@@ -54,8 +54,12 @@ pub fn Model.take_step(edit self, role: Role, screen: Model, step: Step, new_id:
     }
     :change_plan(at, plan, rewording) =>
       @jobs[at] = @replanned(@jobs[at], screen.jobs[at], plan, rewording) else return false
-    :decide(at, decision) =>
+    :decide(at, decision) => {
       @jobs[at].status = @decided(@jobs[at], screen.jobs[at], decision) else return false
+      if decision is :reopen {
+        for id in @jobs[at].answers.keys() { ask_again(edit @jobs[at], id) }
+      }
+    }
     :answer(at, id, answer) =>
       @jobs[at] = @answered(@jobs[at], screen.jobs[at], id, answer) else return false
     :add_dates(id, dates) => {
@@ -107,6 +111,10 @@ fn Model.replanned(self, job: Job, seen: Job, plan: Plan, rewording: Rewording?)
 
   if asks_more or is_changed_work {
     for id in job.answers.keys() { ask_again(edit changed, id) }
+  }
+
+  for id in plan.neighbor_ids {
+    if not job.plan.neighbor_ids.has(id) { ask_again(edit changed, id) }
   }
 
   if is_changed_work {

@@ -166,6 +166,11 @@ pub State is saved_state.Stored {
     kept_consent = tx.keeps_rule("no consent is carried over to a job that asks for more", is_fresh)
     proved require kept_consent
 
+    is_unbroken =
+      jobs.all_changes(before.jobs, (_, was, now) => job_rules.consent_is_unbroken(was, now))
+    kept_unbroken = tx.keeps_rule("no consent comes back that couldn't be withdrawn", is_unbroken)
+    proved require kept_unbroken
+
     bookings_fit = jobs.all_new_values(
       before.jobs,
       job => (job.status.booked_run(), job.plan.terms),

@@ -90,6 +90,19 @@ test "no exception is carried over to a job that asks for more, even one that ca
   expect not is_allowed(:manager, job: job, db => db.jobs.put("thinning", later))
 }
 
+test "no consent comes back that couldn't be withdrawn" {
+  var job = sample_job()
+  job.answers["morag"] =
+    each(Answer { stance: :agreed }, Answer { stance: :declined, exceptions: ["lambing"] })
+  var lapsed = copy job
+  lapsed.answers["morag"] = Answer { stance: :ask_again }
+  for from in [Job { ..job, status: :canceled }, Job { ..job, plan: thinning(["tom"]) }] {
+    expect is_allowed(:manager, job: job, db => db.jobs.put("thinning", from))
+    expect not is_allowed(:manager, job: from, db => db.jobs.put("thinning", job))
+    expect is_allowed(:manager, job: from, db => db.jobs.put("thinning", lapsed))
+  }
+}
+
 fn booked(first: Str, last: Str) -> Job {
   Job { ..sample_job(), status: :booked(Booking { run: days(first, last) }) }
 }
