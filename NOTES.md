@@ -9,8 +9,6 @@ Each has a working answer, which is what the app does today.
    March. If this changes, move any such booking first, or the new release won't start.
 9. **May a job be marked as done while it's contested, or has days left?** Yes, from its first day.
    The mark then goes, and nothing more can be recorded. The alternative is to wait for its last day.
-11. **Can a neighbor take back a yes while the job is canceled, or they're off it?** No, and it
-    counts again when the job or they come back. The alternative is to ask them again then.
 
 ## Rules that must always hold
 Who may see and do what:
@@ -39,8 +37,8 @@ Who may see and do what:
 - No yes or exception is carried over to a new job, or one that asks for more than it did.
 - No yes or exception is carried over to a new title or description, unless the manager calls that
   only a correction.
-- After changed work or a move away, no yes or exception that it touches counts until it's recorded
-  again.
+- After changed work, a move away, a reopening or a return to a job, no yes or exception that it
+  touches counts until it's recorded again.
 - A finished job never changes, and nothing in a history is ever changed or removed.
 - Nobody overwrites, or decides on, a job, an answer, contact details or an account that differs
   from what they saw. One that was changed and then changed back counts as the same.
@@ -60,7 +58,9 @@ Who may see and do what:
   booking is contested. Moving back restores nothing, and editing a name keeps the answers.
 - A job has up to 12 ranges of possible dates, all within 366 days.
 - The manager can't book a run that isn't clear, but can take a neighbor off a job that isn't
-  booked, even one who said no. Only the history shows it, and their answer comes back if they do.
+  booked, even one who said no. Only the history shows it.
+- Reopening a job turns each yes into "Ask again" and ends every exception, as the manager is told
+  before they cancel. Putting a neighbor back on a job does the same for that neighbor alone.
 - A run is consecutive calendar days, since a closed track stays closed on Sunday. A job of up to
   five days can be kept to weekdays.
 - A job asks for more if it has another kind of work or place, more days, or a date that wasn't
@@ -78,7 +78,7 @@ Who may see and do what:
 - A booking stays contested if the neighbor changes back. The manager has to look, and then keep,
   move or release it.
 - A booked job can be reworded, or moved to another clear run. Any other change needs its dates to
-  be released first. Releasing, canceling and reopening all keep the answers.
+  be released first. Releasing keeps the answers.
 - A booking can be contested until the manager marks it as done, which they can from its first day.
 - The crew see a booked job's title, kind, place and days, and whether it's contested.
 - "Who to ask" has whoever is in the way of a booking. For a job that needs dates and has runs

@@ -79,7 +79,10 @@ export mutation keep(staff: Staff, edit db: State, edit tx: Tx, seen: Seen<Stand
 }
 
 export mutation release(staff: Staff, edit db: State, edit tx: Tx, seen: Seen<Standing>) {
-  claim if succeeds { may_decide(old db, (old tx).role, seen) is not none }
+  claim if succeeds {
+    may_decide(old db, (old tx).role, seen) is some(job)
+      and db.saved_job(job.id) == Job { ..job, status: :planning }
+  }
 
   job = job_to_decide(db, staff, tx.role, seen)
   decide(edit db, edit tx, job, :planning, "Released {booked_run(job).label()}.")
@@ -114,9 +117,20 @@ export mutation cancel(staff: Staff, edit db: State, edit tx: Tx, seen: Seen<Sta
 export mutation reopen(staff: Staff, edit db: State, edit tx: Tx, seen: Seen<Standing>) {
   claim if succeeds { may_decide(old db, (old tx).role, seen) is not none }
 
+  // Nobody could take back a yes while the job was canceled, so every answer lapses.
+  claim if succeeds {
+    (old db).saved_job(seen.value.id) is some(was)
+      and db.saved_job(seen.value.id) is some(now)
+      and now.status is :planning
+      and (every id: Text { now.answer_of(id) == was.answer_of(id).lapsed() })
+  }
+
   job = job_to_decide(db, staff, tx.role, seen)
   if job.status is not :canceled { fail calls.invalid("Only a canceled job can be reopened.") }
-  decide(edit db, edit tx, job, :planning, "Reopened.")
+  var reopened = Job { ..job, status: :planning }
+  reopened.ask_everyone_again()
+  db.put_job(job.id, reopened)
+  history.record(edit db, edit tx, job.id, "Reopened. Anyone who agreed has to be asked again.")
 }
 
 // The job, if the caller is a manager and has seen its plan, its status and each answer as they

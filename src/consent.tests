@@ -381,3 +381,38 @@ test "a neighbor who is put back on a job has to be asked again, and nobody else
       == "Plan changed. Tom added. That ends any yes or exception that they gave before."
   })
 }
+
+test "a neighbor who is put back keeps their no and their conditions, but not an exception"
+    with scenarios {
+  play(() => {
+    forest = agreed_forest()
+    Forest { manager, lena, morag, tom, job } = copy forest
+    give_up_lambing(forest, :declined, "Not with that contractor")
+    change_plan(manager, job, plan => plan.neighbor_ids = [tom])
+    change_plan(manager, job, plan => plan.neighbor_ids = [morag, tom])
+    expect answer_on(lena, job, morag)
+      == Answer { stance: :declined, conditions: "Not with that contractor" }
+  })
+}
+
+test "new words need no choice if the only yes is from someone who is off the job" with scenarios {
+  play(() => {
+    Forest { manager, lena, morag, tom, job } = small_forest()
+    say(lena, job, tom, :agreed)
+    change_plan(manager, job, plan => plan.neighbor_ids = [morag])
+    change_plan(manager, job, plan => {
+      plan.title = "Blasting"
+      plan.neighbor_ids = [morag, tom]
+    })
+
+    expect stances(lena, job) == [:not_asked, :ask_again]
+  })
+}
+
+test "releasing the dates keeps the answers" with scenarios {
+  play(() => {
+    Forest { manager, lena, job, .. } = agreed_and_booked()
+    manager.send(Server.booking.release(as_seen(manager, job)))
+    expect stances(lena, job) == [:agreed, :agreed]
+  })
+}

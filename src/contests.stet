@@ -17,10 +17,11 @@ pub fn add_avoided(edit db: State, edit tx: Tx, staff: Staff, neighbor_id: Str, 
   for done, id in ids {
     invariant if (old db).is_valid() { db.is_valid() }
 
-    // Contesting a booking changes nobody's answer, and moves nothing.
+    // Contesting a booking changes nobody's answer, and moves or reopens nothing.
     invariant every other: Text {
       identical(db.saved_job(other)?.answers, (old db).saved_job(other)?.answers)
         and job_rules.new_run((old db).saved_job(other), db.saved_job(other)) is none
+        and job_rules.consent_is_unbroken((old db).saved_job(other), db.saved_job(other))
     }
 
     invariant every other: Text {

@@ -93,6 +93,23 @@ pub fn Job.ask_everyone_again(edit self) {
   for _, edit answer in @answers { answer = answer.lapsed() }
 }
 
+// Whoever is about to be put back on the job couldn't take anything back while they were off it.
+fn Job.ask_returners_again(edit self, neighbor_ids: [Text]) {
+  claim identical(self, Job { ..old self, answers: @answers })
+  claim if neighbor_ids == @plan.neighbor_ids { @answers == old @answers }
+  claim every id: Text {
+    if neighbor_ids.has(id) and not @plan.neighbor_ids.has(id) {
+      @answers.get(id) == (old @answers).get(id)?.lapsed()
+    } else {
+      @answers.get(id) == (old @answers).get(id)
+    }
+  }
+
+  for id, edit answer in @answers {
+    if neighbor_ids.has(id) and not @plan.neighbor_ids.has(id) { answer = answer.lapsed() }
+  }
+}
+
 pub fn Job.set_plan(edit self, take plan: Plan, rewording: Rewording?) {
   // Nobody's yes or exception is carried over to more than they gave it for.
   claim if rewording is some(:changed_work) or (old plan).terms.asks_more_than((old @plan).terms) {
@@ -103,6 +120,7 @@ pub fn Job.set_plan(edit self, take plan: Plan, rewording: Rewording?) {
 
   is_changed_work = rewording is some(:changed_work)
   if is_changed_work or plan.terms.asks_more_than(@plan.terms) { @ask_everyone_again() }
+  @ask_returners_again(plan.neighbor_ids)
   if is_changed_work {
     @contest(Objection { neighbor_id: none, cause: :work_changed })
   }

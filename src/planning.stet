@@ -7,6 +7,7 @@ import ./access
 import ./forest_time
 import ./history
 import ./job { Job, Rewording }
+import ./job_rules
 import ./state { State }
 
 pub type Plan = job.Plan
@@ -65,6 +66,12 @@ export mutation update(
       and follows_from_new_plan(was, now, rewording)
   }
 
+  // A new plan's neighbors are all in the book.
+  claim if succeeds and db.saved_job(id) is some(now) and (old db).saved_job(id) is some(was) {
+    now.plan == was.plan
+      or every neighbor_id in now.plan.neighbor_ids { db.neighbors.has(neighbor_id) }
+  }
+
   access.check_manager(tx.role)
   saved = access.job(db, staff, id)
   access.check_open(saved)
@@ -80,9 +87,10 @@ export mutation update(
   check_neighbors(db, staff, plan.neighbor_ids, saved.plan.neighbor_ids)
 
   chosen = rewording_to_apply(saved, plan, rewording)
-  summary = describe_change(db, staff, saved.plan, plan, chosen)
+  summary = describe_change(db, staff, saved, plan, chosen)
   var changed = saved
   changed.set_plan(plan, chosen)
+  prove every neighbor_id in changed.plan.neighbor_ids { db.neighbors.has(neighbor_id) }
   db.put_job(id, changed, chosen)
   history.record(edit db, edit tx, id, summary)
   if chosen is some(:changed_work) and changed.status.is_contested() {
@@ -92,14 +100,17 @@ export mutation update(
   plan
 }
 
-// Changed work or a bigger job lapses every answer, and contests any booking where it stands. Any
-// other change, such as a correction, leaves the answers and the booking as they are.
+// Changed work or a bigger job lapses every answer, and contests any booking where it stands.
+// Someone who is put back has just their own answer lapse. Any other change, such as a correction,
+// leaves the answers and the booking as they are.
 spec fn follows_from_new_plan(was: Job, now: Job, rewording: Rewording?) -> Bool {
   is_reworded = now.plan.title != was.plan.title or now.plan.description != was.plan.description
   asks_again = (is_reworded and rewording is some(:changed_work))
     or now.plan.terms.asks_more_than(was.plan.terms)
   (every id: Text {
-    now.answer_of(id) == (if asks_again { was.answer_of(id).lapsed() } else { was.answer_of(id) })
+    is_added = now.plan.neighbor_ids.has(id) and not was.plan.neighbor_ids.has(id)
+    now.answer_of(id)
+      == (if asks_again or is_added { was.answer_of(id).lapsed() } else { was.answer_of(id) })
   })
     and (if asks_again and was.status is :booked(booking) {
       now.status.is_contested() and now.status.booked_run() == booking.run
@@ -143,6 +154,10 @@ fn check_terms(terms: Terms, today: Day) {
 
 // With nobody to ask, every run would count as clear.
 fn check_neighbors(db: State, staff: Staff, ids: [Text], already_affected: [Text] = []) {
+  claim if succeeds {
+    job_rules.names_each_neighbor_once(ids) and every id in ids { db.neighbors.has(id) }
+  }
+
   if ids.is_empty() { fail calls.invalid("Choose the neighbors who are affected.") }
   if Set.of(ids).size < ids.size { fail calls.invalid("Choose each neighbor only once.") }
   for id in ids {
@@ -154,7 +169,8 @@ fn check_neighbors(db: State, staff: Staff, ids: [Text], already_affected: [Text
 }
 
 // It names whoever is taken off, since that makes their answer stop counting.
-fn describe_change(db: State, staff: Staff, before: Plan, after: Plan, chosen: Rewording?) -> Text {
+fn describe_change(db: State, staff: Staff, job: Job, after: Plan, chosen: Rewording?) -> Text {
+  before = job.plan
   var parts: List<Text> = ["Plan changed."]
   if after.title != before.title {
     parts.push("The title was {quoted(before.title)}, and is now {quoted(after.title)}.")
@@ -172,7 +188,11 @@ fn describe_change(db: State, staff: Staff, before: Plan, after: Plan, chosen: R
   }
 
   for id in after.neighbor_ids {
-    if not before.neighbor_ids.has(id) { parts.push("{access.name_of(db, staff, id)} added.") }
+    if before.neighbor_ids.has(id) { continue }
+    parts.push("{access.name_of(db, staff, id)} added.")
+    if job.answer_of(id).gives_consent() {
+      parts.push("That ends any yes or exception that they gave before.")
+    }
   }
 
   for id in before.neighbor_ids {

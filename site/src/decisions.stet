@@ -33,7 +33,7 @@ pub helper decisions(job: JobPage, is_manager: Bool) {
   }
 
   pub fn cancel() {
-    detail = "Any booking is released. You can reopen the job later."
+    detail = "Any booking is released. You can reopen the job later, but each yes then becomes “Ask again”, and every exception ends."
     if await dialog.confirm(
       "Cancel this job?",
       detail,
