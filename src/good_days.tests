@@ -1,11 +1,14 @@
 import test_tabs { BrowserTab, css }
 import server/scenarios { becomes_true, wait }
 import ./answers { Answer, Forest, answering, say, small_forest }
+import ./booking { book_from }
 import ./dates { NewDates, avoid }
 import ./jobs
 import ./main { play }
+import ./overview { another_job }
 import ./planning { change_plan, thinning }
 import ../share/period { days, on }
+import ../share/terms { lasting }
 import ./history
 
 // Both have agreed. Morag avoids April 1 to 10, and Tom avoids April 9 to 12 and April 27.
@@ -112,5 +115,46 @@ test "long lists of runs and of history start short, and can be shown in full"
     tab.click("Show 3 more")
     tab.click("Show all 7")
     expect clear_runs(tab).size == 8 and tab.texts(css(".history p")).last() == "Set up."
+  })
+}
+
+// A one-day job in February or March 2028, to which both neighbors have agreed.
+fn leap_year_forest() -> Forest {
+  forest = small_forest()
+  job = another_job(forest, "Gate", lasting(1, "2028-02-01", "2028-03-31"), :agreed, :agreed)
+  Forest { ..forest, job }
+}
+
+test "a leap day can't be booked between a neighbor's February and their March"
+    with scenarios, test_tabs {
+  play(() => {
+    Forest { manager, lena, morag, job, .. } = leap_year_forest()
+    (first, last) = each(("02-01", "02-28"), ("2028-02-01", "2028-02-28"), ("2026-12-01", "02-28"))
+    avoid(lena, morag, first, last, "Winter", :yearly)
+    avoid(lena, morag, "03-01", "03-31", "Lambing", :yearly)
+    found = lena.send(Server.good_days.of_job(job))
+    expect found.clear.is_empty()
+    expect found.near_misses.map(it => (it.name, it.stretch.run_count)) == [("Morag", 60)]
+    expect near_runs(lena.open_tab("/jobs/{job}")) == [
+      "Tue, Feb 1 – Fri, Mar 31, 2028 Morag avoids Feb 1–29 (Winter) and avoids Mar 1–31 (Lambing)",
+    ]
+    expect book_from(manager, job, "2028-02-29") fails e
+      and e.message == "That run isn't clear. Morag avoids Feb 29 (Winter)."
+  })
+}
+
+test "February 28 alone, and dates that come just once, leave a leap day free" with scenarios {
+  play(() => {
+    Forest { lena, morag, job, .. } = leap_year_forest()
+    from_leap_day = (days("2028-02-29", "2028-03-31"), 32)
+    if each(true, false) {
+      avoid(lena, morag, "02-28", "02-28", repeat: :yearly)
+      expect lena.send(Server.good_days.of_job(job)).clear.map(it => (it.days, it.run_count))
+        == [(days("2028-02-01", "2028-02-27"), 27), from_leap_day]
+    } else {
+      avoid(lena, morag, "2028-02-01", "2028-02-28")
+      expect lena.send(Server.good_days.of_job(job)).clear.map(it => (it.days, it.run_count))
+        == [from_leap_day]
+    }
   })
 }
