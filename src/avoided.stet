@@ -97,6 +97,17 @@ pub proof fn repeats_never_lapse(avoided: Avoided, first_time: Date, later: Date
   }
 }
 
+// Nobody whose season runs up to the end of February finds work booked on a leap day.
+pub proof fn leap_day_leaves_no_gap(avoided: Avoided, feb_27: Date, feb_28: Date, feb_29: Date) {
+  require avoided.repeat is :yearly and feb_27.year == feb_28.year and feb_28.year == feb_29.year
+  require feb_27.month == 2 and feb_28.month == 2 and feb_29.month == 2
+  require feb_27.day == 27 and feb_28.day == 28 and feb_29.day == 29
+
+  claim if avoided.covers(feb_27.day_number()) and avoided.covers(feb_28.day_number()) {
+    avoided.covers(feb_29.day_number())
+  }
+}
+
 pub fn Avoided.touches(self, run: Period) -> Bool {
   claim result == (any day in run.start()..=run.end() { @covers(day) })
 

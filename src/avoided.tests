@@ -1,4 +1,5 @@
 import ../share/period { days, on }
+import ./plain
 
 pub fn avoiding(first: Str, last: Str, repeat: Repeat = :once) -> Avoided {
   Avoided { id: first, days: days(first, last), repeat }
@@ -65,4 +66,15 @@ test "the longest season leaves out only a leap day, and a longer one would leav
     == ["Jun 1, 2031 – Feb 28, 2032", "Mar 1 – Jun 1, 2032"]
   expect covered(avoiding("12-01", "2029-01-05", :yearly), "2030-01-01", "2030-12-31")
     == ["Jan 1 – Dec 31, 2030"]
+}
+
+test "any dates that end near the end of February agree with the plain rules, in any year" {
+  last = plain.later(on("{each(2027, 2028, 2099)}-02-28"), each(-1..=2))
+  first = plain.later(last, 1 - each(1, 2, 3, 28, 90, 364, 365))
+  avoided = Avoided { id: "", days: Period { first, last }, repeat: each(:once, :yearly) }
+  for year in [2024, 2027, 2028, 2029, 2032, 2100, 2104] {
+    for date in on("{year}-02-25").through(on("{year}-03-03")) {
+      expect avoided.covers(date.day_number()) == plain.is_taken(avoided, date)
+    }
+  }
 }

@@ -18,11 +18,13 @@ pub fn is_taken(dates: Avoided, date: Date) -> Bool {
       back >= first
     }
     :yearly => {
+      last_day = if first < last and (last.month, last.day) == (2, 28) { 29 } else { last.day }
+
       // These are tuples, since February 29 has to be compared in years that don't have one.
       for year in first.year..=date.year {
         back = (Int(year), date.month, date.day)
         from = (Int(first.year), first.month, first.day)
-        if from <= back <= (Int(last.year), last.month, last.day) { return true }
+        if from <= back <= (Int(last.year), last.month, last_day) { return true }
       }
 
       false
