@@ -3,10 +3,6 @@
 ## Open questions about the spec
 Each has a working answer, which is what the app does today.
 
-7. **Is February 29 part of a yearly season that ends on the 28th?** No. A season goes by month and
-   day, so February 1 to 28 leaves a leap day free, and February 29 alone comes back in leap years.
-   A one-day job can thus be booked for February 29, 2028, between a neighbor's February and their
-   March. If this changes, move any such booking first, or the new release won't start.
 9. **May a job be marked as done while it's contested, or has days left?** Yes, from its first day.
    The mark then goes, and nothing more can be recorded. The alternative is to wait for its last day.
 
@@ -32,7 +28,7 @@ Who may see and do what:
 - An exception is for that neighbor's own dates, and never comes to stand for other days than those
   that they gave up.
 - An answer that changes after booking marks the booking as contested.
-- A booking that isn't marked as contested is clear.
+- A booking that isn't marked as contested is clear, leap days included.
 - Only the manager takes the contested mark off.
 - No yes or exception is carried over to a new job, or one that asks for more than it did.
 - No yes or exception is carried over to a new title or description, unless the manager calls that
@@ -48,6 +44,9 @@ Who may see and do what:
   can make an exception to them for one job, which is part of their answer.
 - Dates to avoid can be added and removed, but not edited. Those that repeat apply from their first
   time on. One-off dates are refused if they've passed, and drop off the list once they have.
+- A yearly season goes by month and day. One of two or more days that ends on February 28 takes in
+  February 29 too, in every leap year from its first time on. February 28 alone doesn't, and
+  February 29 alone comes back only in leap years.
 - An answer can't be saved while new dates beside it are unsaved, and their sheet asks before it
   closes on anything that's unsaved.
 - Each name is in the book only once, whatever its capitals and spaces.

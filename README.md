@@ -81,3 +81,12 @@ For a hosting service, run `stet release --verify --target x86_64-linux-gnu` and
 - TZ is the forest's time zone, such as Europe/London, which decides what day it is. Without it, that's the machine's.
 
 Managers can demote or disable each other. Invitations and forgotten passwords go by mail, so nobody learns another's password.
+
+### Before upgrading
+A yearly season that ends on February 28 now takes in February 29, even if it was saved earlier. If that makes an uncontested booking unclear, this release won't start, and its log names the rule "a booking that isn't contested is clear". Other saved data opens as it is. So, while the earlier release is still running:
+1. Take a backup. Once changed work or a move has contested a booking, an earlier release may need it to start.
+2. On the calendar, look at February 29 in each leap year that has bookings, such as 2028.
+3. For each job that's booked then, see whether one of its neighbors has a yearly season of two or more days that ends on February 28, and has made no exception for it.
+4. If so, move the booking or release its dates. Or add that February 29 to the neighbor's dates to avoid, which contests the booking and keeps its days.
+
+If the new release has already refused to start, it has changed nothing. Start the earlier one again and do the same. Don't use the log's `skip-invariants` line, which leaves the booking looking agreed.

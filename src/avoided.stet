@@ -18,7 +18,8 @@ pub data Avoided {
   only_for: Text? = none,
 }
 
-// What a repeat means: the first time, moved on by a whole number of weeks or of years.
+// What a repeat means: the first time, moved on by a whole number of weeks or of years. A yearly
+// season can also run on into a leap day.
 pub spec fn Avoided.falls_on(self, day: Day) -> Bool {
   opaque
 
@@ -26,7 +27,8 @@ pub spec fn Avoided.falls_on(self, day: Day) -> Bool {
     :once => @days.first <= Date.from_day_number(day) <= @days.last
     :weekly => any weeks: Int { weeks >= 0 and is_within_week(@days, weeks, day) }
     :yearly => any years: Int {
-      years >= 0 and is_within_year(@days, years, Date.from_day_number(day))
+      date = Date.from_day_number(day)
+      years >= 0 and (is_within_year(@days, years, date) or is_leap_day_after(@days, years, date))
     }
   }
 }
@@ -38,6 +40,14 @@ spec fn is_within_week(first_time: Period, weeks: Int, day: Day) -> Bool {
 // Whether the date is in the season that comes this many years after the first one.
 spec fn is_within_year(season: Period, years: Int, date: Date) -> Bool {
   is_in_order(season.first, date, years) and is_in_order(date, season.last, -years)
+}
+
+// Whether that season has two or more days and ends on February 28, and the date is its leap day.
+spec fn is_leap_day_after(season: Period, years: Int, date: Date) -> Bool {
+  season.first < season.last
+    and (season.last.month, season.last.day) == (2, 28)
+    and date.year == season.last.year + years
+    and (date.month, date.day) == (2, 29)
 }
 
 // Whether `earlier`, moved on by these years, comes no later than `later`.
@@ -67,7 +77,16 @@ pub fn Avoided.covers(self, day: Day) -> Bool {
 // Going by the month and the day keeps a season in place through leap years.
 fn is_same_season(season: Period, date: Date) -> Bool {
   proved require is_in_order(season.first, season.last, 0) and not is_in_order(date, season.last, 0)
-  claim result == (any years: Int { years >= 0 and is_within_year(season, years, date) })
+  claim result == (any years: Int {
+    years >= 0 and (is_within_year(season, years, date) or is_leap_day_after(season, years, date))
+  })
+
+  // Someone who says "until February 28" means until the end of February.
+  ends_with_february = season.length() > 1 and (season.last.month, season.last.day) == (2, 28)
+  if ends_with_february and (date.month, date.day) == (2, 29) {
+    prove is_leap_day_after(season, date.year - season.last.year, date)
+    return true
+  }
 
   has_begun = (date.month, date.day) >= (season.first.month, season.first.day)
   is_not_over = (date.month, date.day) <= (season.last.month, season.last.day)

@@ -54,16 +54,23 @@ test "a clash names just the days that are in the run" {
   expect market.clash_with(days("04-01", "04-30")) == "Apr 1 and 4 more (Market)"
 }
 
-test "a leap day is only avoided by a season that has it, or has days on both sides of it" {
-  expect covered(avoiding("02-01", "02-28", :yearly), "2028-01-01", "2028-12-31")
-    == ["Feb 1–28, 2028"]
+test "a season that ends on February 28 takes in each leap day from its first time on" {
+  expect covered(avoiding("02-01", "02-28", :yearly), "2028-01-01", "2029-12-31")
+    == ["Feb 1–29, 2028", "Feb 1–28, 2029"]
+  expect covered(avoiding("2028-02-27", "2028-02-28", :yearly), "2024-01-01", "2028-12-31")
+    == ["Feb 27–29, 2028"]
+}
+
+test "February 28 or 29 alone is just that day" {
+  expect covered(avoiding("02-28", "02-28", :yearly), "2028-01-01", "2028-12-31")
+    == ["Feb 28, 2028"]
   expect covered(avoiding("2028-02-29", "2028-02-29", :yearly), "2029-01-01", "2032-12-31")
     == ["Feb 29, 2032"]
 }
 
-test "the longest season leaves out only a leap day, and a longer one would leave out nothing" {
+test "the longest season leaves out nothing, and nor would a longer one" {
   expect covered(avoiding("03-01", "2028-02-28", :yearly), "2031-06-01", "2032-06-01")
-    == ["Jun 1, 2031 – Feb 28, 2032", "Mar 1 – Jun 1, 2032"]
+    == ["Jun 1, 2031 – Jun 1, 2032"]
   expect covered(avoiding("12-01", "2029-01-05", :yearly), "2030-01-01", "2030-12-31")
     == ["Jan 1 – Dec 31, 2030"]
 }
