@@ -1,8 +1,10 @@
 import test_tabs { css }
-import server/scenarios { TestClient, wait }
+import server/scenarios { TestClient, move_clock, wait }
 import ../share/period { days, on }
 import ../share/terms { lasting }
+import ./account { signed_in }
 import ./answers { Forest, say, small_forest }
+import ./consent { agreed_and_booked }
 import ./dates { avoid }
 import ./good_days { lambing_forest }
 import ./main { play, play_in }
@@ -156,6 +158,51 @@ test "a job can be marked as done once it has begun, and then stays as it is"
     expect change_plan(manager, job, plan => plan.title = "Other") fails e
       and e.message.contains("is done")
     expect manager.send(Server.booking.reopen(as_seen(manager, job))) fails e and e.kind is :invalid
+  })
+}
+
+// The job is booked for April 5 to 7, and it's now the 5th. The manager has had to sign in again.
+fn on_the_first_day() -> (TestClient, Forest) {
+  forest = agreed_and_booked()
+  move_clock(24h * 35)
+  (signed_in("admin"), forest)
+}
+
+test "a contested job can't be marked as done until its last day has passed"
+    with scenarios, test_tabs {
+  play(() => {
+    (manager, Forest { tom, job, .. }) = on_the_first_day()
+    say(manager, job, tom, :declined)
+    for _ in 5..=7 {
+      tab = manager.open_tab("/jobs/{job}")
+      tab.click("Mark as done")
+      tab.click("It’s done")
+      expect status_of(manager, job).is_contested()
+      expect tab.screen().contains(
+        "This booking is contested, so it can't be marked as done until Apr 7, 2027 has passed. Before then, you can keep its dates once they're clear again, move it to a clear run, or release its dates."
+      )
+      tab.close()
+      move_clock(24h)
+    }
+
+    manager.send(Server.booking.finish(as_seen(manager, job)))
+    expect status_of(manager, job) == :done(days("04-05", "04-07"))
+    expect manager.send(Server.history.entries(job))[0].text
+      == "Marked as done. It ended contested."
+  })
+}
+
+test "a job that isn't contested, or is no longer, can be marked as done on its first day"
+    with scenarios {
+  play(() => {
+    (manager, Forest { tom, job, .. }) = on_the_first_day()
+    if each(false, true) {
+      say(manager, job, tom, :agreed, "Not before ten")
+      manager.send(Server.booking.keep(as_seen(manager, job)))
+    }
+
+    manager.send(Server.booking.finish(as_seen(manager, job)))
+    expect manager.send(Server.history.entries(job))[0].text == "Marked as done."
   })
 }
 
