@@ -103,7 +103,8 @@ export mutation finish(
     fail calls.invalid("This job hasn't begun yet.")
   }
 
-  decide(edit db, edit tx, job, :done(run), "Marked as done.")
+  db.put_done(job, run, zone, tx)
+  history.record(edit db, edit tx, job.id, "Marked as done.")
 }
 
 export mutation cancel(staff: Staff, edit db: State, edit tx: Tx, seen: Seen<Standing>) {
@@ -164,7 +165,7 @@ fn job_to_decide(db: State, staff: Staff, rank: Int, seen: Seen<Standing>) -> Jo
 }
 
 fn decide(edit db: State, edit tx: Tx, job: Job, status: Status, summary: Str) {
-  proved require db.saved_job(job.id) == job
+  proved require db.saved_job(job.id) == job and status is not :done(_)
   proved require job_rules.new_run(job, Job { ..job, status }) is none
 
   db.put_job(job.id, Job { ..job, status })

@@ -47,6 +47,7 @@ pub fn State.add_job(edit self, _: Staff, job: Job) {
 // What the manager said of any new words isn't saved with the job, so `State.rules` can't see it.
 pub fn State.put_job(edit self, id: Str, job: Job, rewording: Rewording? = none) {
   proved require job_rules.new_run(@jobs.row(id), job) is none
+  proved require job.status is not :done(_)
   proved require job_rules.consent_fits_words(@jobs.row(id), job, rewording)
 
   @jobs.put(id, job)
@@ -59,6 +60,16 @@ pub fn State.put_booking(edit self, job: Job, run: Period, zone: ServerZone, tx:
   proved require run.start() >= forest_time.today(zone, tx.now)
 
   @jobs.put(job.id, Job { ..job, status: :booked(Booking { run }) })
+}
+
+// The only way to mark a job as done, which takes off any contested mark. Its rule needs the time
+// zone too.
+pub fn State.put_done(edit self, job: Job, run: Period, zone: ServerZone, tx: Tx) {
+  proved require @jobs.row(job.id) == job
+  proved require job.status is :booked(booking)
+    and (booking.objections.is_empty() or booking.run.end() < forest_time.today(zone, tx.now))
+
+  @jobs.put(job.id, Job { ..job, status: :done(run) })
 }
 
 pub fn State.put_avoided(edit self, neighbor_id: Str, all: List<Avoided>) {

@@ -140,7 +140,9 @@ fn Model.decided(self, job: Job, seen: Job, decision: Decision) -> Status? {
       @firm_booking(job, try plain.run_from(job.plan.terms, start))
     (:keep, :booked(booking)) => @firm_booking(job, booking.run.first.through(booking.run.last))
     (:release, :booked(_)) | (:reopen, :canceled) => Status.planning
-    (:finish, :booked(booking)) if booking.run.first <= @today => Status.done(booking.run)
+    (:finish, :booked(booking)) if booking.run.last < @today => Status.done(booking.run)
+    (:finish, :booked(booking)) if booking.run.first <= @today and booking.objections.is_empty() =>
+      Status.done(booking.run)
     (:cancel, :planning | :booked(_)) => Status.canceled
     else => none
   }
