@@ -1,10 +1,7 @@
 # Notes
 
 ## Open questions about the spec
-Each has a working answer, which is what the app does today.
-
-9. **May a job be marked as done while it's contested, or has days left?** Yes, from its first day.
-   The mark then goes, and nothing more can be recorded. The alternative is to wait for its last day.
+There are none.
 
 ## Rules that must always hold
 Who may see and do what:
@@ -30,6 +27,7 @@ Who may see and do what:
 - An answer that changes after booking marks the booking as contested.
 - A booking that isn't marked as contested is clear, leap days included.
 - Only the manager takes the contested mark off.
+- A contested job is never marked as done before its last day has passed.
 - No yes or exception is carried over to a new job, or one that asks for more than it did.
 - No yes or exception is carried over to a new title or description, unless the manager calls that
   only a correction.
@@ -78,7 +76,9 @@ Who may see and do what:
   move or release it.
 - A booked job can be reworded, or moved to another clear run. Any other change needs its dates to
   be released first. Releasing keeps the answers.
-- A booking can be contested until the manager marks it as done, which they can from its first day.
+- A booking can be contested until the manager marks it as done, which they can from its first day
+  if it isn't contested. If it is, they're told what they can do until its last day has passed, and
+  its history then says that it ended contested.
 - The crew see a booked job's title, kind, place and days, and whether it's contested.
 - "Who to ask" has whoever is in the way of a booking. For a job that needs dates and has runs
   left, but no clear one, it also has whoever alone blocks a run, or hasn't given a yes or a no.

@@ -3,7 +3,7 @@
 import calls { Seen }
 import time { Date }
 import server/backend { ServerZone, Staff, Tx }
-import ../share/period { Day, Period }
+import ../share/period { Day, Period, date_label }
 import ../share/status { Booking, Status }
 import ./access
 import ./forest_time
@@ -95,16 +95,30 @@ export mutation finish(
   zone: ServerZone,
   seen: Seen<Standing>,
 ) {
-  claim if succeeds { may_decide(old db, (old tx).role, seen) is not none }
+  // A job can be finished from its first day, or once its last has passed if it's contested.
+  spec now = forest_time.today(zone, (old tx).now)
+  claim succeeds
+    == (may_decide(old db, (old tx).role, seen) is some(job)
+      and job.status is :booked(booking)
+      and (if booking.objections.is_empty() {
+        booking.run.start() <= now
+      } else {
+        booking.run.end() < now
+      }))
 
   job = job_to_decide(db, staff, tx.role, seen)
-  run = booked_run(job)
-  if run.start() > forest_time.today(zone, tx.now) {
-    fail calls.invalid("This job hasn't begun yet.")
+  (run, today) = (booked_run(job), forest_time.today(zone, tx.now))
+  if job.status.is_contested() and run.end() >= today {
+    fail calls.invalid(
+      "This booking is contested, so it can't be marked as done until {date_label(run.last)} has passed. Before then, you can keep its dates once they're clear again, move it to a clear run, or release its dates."
+    )
   }
 
+  if run.start() > today { fail calls.invalid("This job hasn't begun yet.") }
+
+  ending = if job.status.is_contested() { " It ended contested." } else { "" }
   db.put_done(job, run, zone, tx)
-  history.record(edit db, edit tx, job.id, "Marked as done.")
+  history.record(edit db, edit tx, job.id, "Marked as done.{ending}")
 }
 
 export mutation cancel(staff: Staff, edit db: State, edit tx: Tx, seen: Seen<Standing>) {
