@@ -51,7 +51,7 @@ export mutation record(
       })
   }
 
-  var job = access.job(db, staff, job_id)
+  job = access.job(db, staff, job_id)
   access.check_open(job)
   name = access.name_of(db, staff, neighbor_id)
   if not job.plan.neighbor_ids.has(neighbor_id) {
@@ -70,12 +70,11 @@ export mutation record(
   said = describe(db, staff, neighbor_id, answer)
   history.record(edit db, edit tx, job_id, "{name}: {said}")
   history.record(edit db, edit tx, neighbor_id, "{job.plan.title}: {said}")
-  job.change_answer(neighbor_id, answer, :answer_changed)
-  if job.status.is_contested() {
+  if job.status is :booked(_) {
     history.record(edit db, edit tx, job_id, "Booking contested: {name}’s answer has changed.")
   }
 
-  db.put_job(job_id, job)
+  db.put_answer(job_id, job, neighbor_id, answer)
   answer
 }
 
@@ -84,6 +83,11 @@ export mutation record(
 // that saving an answer again doesn't change it. Nor does the order in which boxes were ticked.
 fn tidied(entered: Answer, saved: Answer, avoided: [Avoided]) -> Answer {
   claim job_rules.are_real_exceptions(saved.exceptions, result.exceptions, avoided)
+  claim every id: Text {
+    result.exceptions.has(id)
+      == (entered.exceptions.has(id)
+        and (saved.exceptions.has(id) or (any dates in avoided { dates.id == id })))
+  }
 
   known =
     entered.exceptions.filter(id => saved.exceptions.has(id) or avoided.any(it => it.id == id))

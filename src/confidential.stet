@@ -49,7 +49,16 @@ pub fn State.put_job(edit self, id: Str, job: Job, rewording: Rewording? = none)
   proved require job_rules.new_run(@jobs.row(id), job) is none
   proved require job.status is not :done(_)
   proved require job_rules.consent_fits_words(@jobs.row(id), job, rewording)
+  proved require job_rules.adds_no_consent(@jobs.row(id), job)
 
+  @jobs.put(id, job)
+}
+
+// The only way to save a yes or an exception. main.stet says who may call it.
+pub fn State.put_answer(edit self, id: Str, take job: Job, neighbor_id: Str, answer: Answer) {
+  proved require @jobs.row(id) == job
+
+  job.change_answer(neighbor_id, answer, :answer_changed)
   @jobs.put(id, job)
 }
 

@@ -52,6 +52,13 @@ pub spec fn consent_fits_words(was: Job?, now: Job, rewording: Rewording?) -> Bo
     or (every id in earlier.plan.neighbor_ids { not now.answer_of(id).gives_consent() })
 }
 
+// Any answer that has a yes or an exception is just as it was.
+pub spec fn adds_no_consent(was: Job?, now: Job) -> Bool {
+  every id: Text {
+    not now.answer_of(id).gives_consent() or was?.answer_of(id) == now.answer_of(id)
+  }
+}
+
 // Each new exception names some of the neighbor's dates, and only once. An earlier one may stay
 // after its dates are removed.
 pub fn are_real_exceptions(earlier: [Text], later: [Text], avoided: [Avoided]) -> Bool {

@@ -13,12 +13,16 @@ import server/http
 import server/private_rows
 import server/saved_state
 import ./access
+import ./answers
 import ./people
 import ./routes
 import ./state { database }
 
 // Only access.open can look inside a private row, and it needs a caller from the office.
 claim never uses private_rows.read_as except [access.open]
+
+// A yes or an exception that has lapsed only comes back by being recorded again.
+claim never uses state.State.put_answer except [answers.record]
 
 fn main() {
   system.private_file_modes()  // so that this machine's other users can't read what it saves

@@ -14,7 +14,7 @@ import ../share/terms { Kind }
 import ./avoided { Avoided }
 import ./calendar { Firmness, Work }
 import ./forest_time
-import ./job { Job, Rewording }
+import ./job { Answer, Job, Rewording }
 import ./job_rules
 import ./roles { Role }
 import ./runs { Opening, Party, Verdict }
