@@ -82,8 +82,8 @@ fn is_same_season(season: Period, date: Date) -> Bool {
   })
 
   // Someone who says "until February 28" means until the end of February.
-  ends_with_february = season.length() > 1 and (season.last.month, season.last.day) == (2, 28)
-  if ends_with_february and (date.month, date.day) == (2, 29) {
+  is_leap_day = (date.month, date.day) == (2, 29)
+  if is_leap_day and (season.last.month, season.last.day) == (2, 28) and season.length() > 1 {
     prove is_leap_day_after(season, date.year - season.last.year, date)
     return true
   }

@@ -64,6 +64,32 @@ def wait_until_serving():
     sys.exit("the server didn't start")
 
 
+def standing(id):
+    return call("jobs/one", id=id)["standing"]
+
+
+def count_agreed(id):
+    return [answer["stance"] for answer in standing(id)["answers"]].count("agreed")
+
+
+def check_lapses(neighbors, jobs):
+    for id in jobs:
+        call("booking/book", seen=standing(id), start=day(90))
+
+    # This neighbor is on the first five jobs.
+    timed("neighbors/set_left", id=neighbors[AFFECTED - 1], has_left=True)
+    assert call("overview/contested_count") == 5 and count_agreed(jobs[0]) == AFFECTED - 1
+
+    plan = standing(jobs[5])["plan"]
+    change = {"was": plan, "now": {**plan, "title": "🌲" * 100, "description": "🌲" * 2000}}
+    timed("planning/update", id=jobs[5], change=change, rewording="changed_work")
+    assert call("overview/contested_count") == 6 and count_agreed(jobs[5]) == 0
+
+    call("booking/cancel", seen=standing(jobs[6]))
+    timed("booking/reopen", seen=standing(jobs[6]))
+    assert count_agreed(jobs[6]) == 0
+
+
 def check():
     wait_until_serving()
     call("account/sign_in", email=EMAIL, password=PASSWORD)
@@ -76,6 +102,7 @@ def check():
     assert len(timed("chart/of_job", id=jobs[0])["columns"]) == 366
     assert len(timed("overview/all")) == JOBS
     assert timed("asking/calls") == []
+    check_lapses(neighbors, jobs)
 
 
 with tempfile.TemporaryDirectory() as folder:
