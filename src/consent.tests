@@ -416,3 +416,42 @@ test "releasing the dates keeps the answers" with scenarios {
     expect stances(lena, job) == [:agreed, :agreed]
   })
 }
+
+test "a sheet that was left open doesn't bring back a yes or an exception that has lapsed"
+    with scenarios, test_tabs {
+  set_time_limit(2m)
+  play(() => {
+    forest = agreed_forest()
+    Forest { manager, lena, morag, tom, job } = copy forest
+    give_up_lambing(forest, :agreed)
+    tab = lena.open_tab("/jobs/{job}?ask={morag}")
+    tab.type("Conditions, or their own words", "Keep the gates shut")
+    tab.set_network(:late_request(5s))
+    tab.click("Save answer")
+    match each("changed work", "move", "reopening", "return") {
+      "changed work" =>
+        change_plan(manager, job, rewording: :changed_work, plan => plan.title = "Blasting")
+      "move" => manager.send(Server.neighbors.set_left(morag, true))
+      "reopening" => {
+        manager.send(Server.booking.cancel(as_seen(manager, job)))
+        manager.send(Server.booking.reopen(as_seen(manager, job)))
+      }
+      else => {
+        change_plan(manager, job, plan => plan.neighbor_ids = [tom])
+        change_plan(manager, job, plan => plan.neighbor_ids = [morag, tom])
+      }
+    }
+
+    tab.set_network(:ok)
+    scenarios.wait(20s)
+    expect answer_on(lena, job, morag) == Answer { stance: :ask_again }
+
+    // The page stops a press or two, to point out what has changed.
+    for _ in 0..3 {
+      if tab.is_visible("Save answer") { tab.click("Save answer") }
+    }
+
+    expect answer_on(lena, job, morag)
+      == Answer { stance: :ask_again, conditions: "Keep the gates shut" }
+  })
+}
