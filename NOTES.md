@@ -49,7 +49,7 @@ Who may see and do what:
   closes on anything that's unsaved.
 - Each name is in the book only once, whatever its capitals and spaces.
 - A neighbor who has moved away can't be added to a job, but still counts on the jobs that they're
-  on, until the manager takes them off.
+  on, until the manager takes them off. A new answer can still be recorded for them.
 - Moving away turns their yes into "Ask again", and ends their exceptions, on each job of theirs
   that's booked or finding dates. Where that changes their answer, the job's history says why, and a
   booking is contested. Moving back restores nothing, and editing a name keeps the answers.

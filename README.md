@@ -1,6 +1,6 @@
 # Every Neighbor's Good Days
 
-A research forest's neighbor book. The manager sets up a job, such as felling or closing a track, with its length, its possible dates and the neighbors it affects. Liaison staff record each neighbor's answer and their dates to avoid, which can come back every year or every week. The app charts the runs of days that suit everyone and those that just one person blocks, and lists who to ask next. The manager books a run, and a later change marks the booking as contested. The crew see only the calendar. NOTES.md has the rules, and the open questions.
+A research forest's neighbor book. The manager sets up a job, such as felling or closing a track, with its length, its possible dates and the neighbors it affects. Liaison staff record each neighbor's answer and their dates to avoid, which can come back every year or every week. The app charts the runs of days that suit everyone and those that just one person blocks, and lists who to ask next. The manager books a run, and a later change marks the booking as contested. The crew see only the calendar. A yes has to be asked for again once the work changes, the neighbor moves away, the job is reopened or they're put back on it. NOTES.md has the rules.
 
 A new occupant needs their own entry. Editing a name keeps that neighbor's answers, since the app can't tell a correction from a new person. So mark the old neighbor as moved away, add the new one to the book, and have the manager swap them on each job.
 
@@ -14,7 +14,7 @@ Open http://127.0.0.1:8081, sign in as that first manager, and invite the others
 `stet prove` shows these for every input. It takes the word of Stet's libraries for the store, the calendar and accounts. The proofs are about the server, and about calls that don't panic.
 
 **Which runs are good**
-- Dates that repeat cover just their first time and each time a whole number of weeks or years after it. A day is possible just when it's in one of the job's ranges, and is a weekday if the job keeps to those.
+- Dates that repeat cover just their first time and each time a whole number of weeks or years after it. A yearly season of two or more days that ends on February 28 also covers any leap day that follows one of those times. A day is possible just when it's in one of the job's ranges, and is a weekday if the job keeps to those.
 - A run is judged clear exactly when every affected neighbor has agreed and none avoids any day of it, leaving out dates that are for another job or that they've made an exception for. It's judged one person away exactly when one neighbor is in its way.
 - A job's two lists have every such run from today on and no other, each near miss under the right neighbor. A job that needs dates has the same lists on the list of jobs. A chosen run comes with just those who are in its way.
 - The chart has each possible day from today on, in the color of the best run that it's in, and offers such a run to choose. Each neighbor's row has their answer, and bars for just the days that they avoid.
@@ -24,20 +24,31 @@ Those last three are about the server's replies. That it doesn't refuse instead,
 
 **What each mutation does**
 - A manager whose screen is up to date can book an open job for any clear run from today on, and for no other. They get the run that they chose, uncontested. They can keep a contested booking exactly when it's clear again.
-- No decision about a job is taken if its plan, its status or one of its neighbors' answers differs from what the manager saw. No plan or answer is saved over one that differs, and no answer for terms that do. The terms don't include the title or the description.
+- No decision about a job is taken if its plan, its status or one of its neighbors' answers differs from what the manager saw. No plan or answer is saved over one that differs, and no answer for a title, a description or terms that do.
 - An open job takes an answer from any of its neighbors. Answers, plans and the days and repeat of dates to avoid are saved as they were entered, less any new exception that names none of the neighbor's dates. Adding or removing dates leaves that neighbor's others alone.
+- When an answer lapses, a yes becomes "Ask again" and its exceptions end, while a no stays a no and conditions are kept. Changed work, asking for more and reopening each lapse all of a job's answers, and putting a neighbor back lapses only theirs. Changed work also contests any booking, which keeps its days.
+- Any other change of plan, such as a correction, keeps the answers and the booking. Releasing dates keeps the answers.
+- Moving away lapses that neighbor's answer on each open job of theirs, and contests any booking on which that changes it. Other jobs and answers stay as they are, and moving back changes no job.
+- A manager whose screen is up to date can mark a booked job as done exactly from its first day, or once its last day has passed if it's contested.
 
-**What no mutation can do,** including any that's added later. Apart from the last, these are also checked before each save.
+**What no mutation can do,** including any that's added later. These are also checked before each save.
 - Only a manager sets up, changes or books a job, or takes the contested mark off. The crew can't change the book.
 - A job is only booked or moved to a clear run, which is as long as the job and lies within its possible dates.
 - An answer that changes after booking marks the booking as contested, and a booking that isn't contested is clear.
 - A booked job keeps its terms and its neighbors, and a finished job has the days that were booked.
 - A job has at least one neighbor, all from the book and none twice. No neighbor or job is ever deleted.
 - Nobody is left as having agreed to, or made an exception for, a job that's new, or that has grown longer, gained dates, or changed its kind or its place.
+- Nobody is left with a yes or an exception on a job that has just been reopened, or that they've just been put back on.
 - Saved dates to avoid are never edited, and new ones never get an id that the neighbor's other dates or exceptions use. For that, each new id is checked when it's made.
 - Each new exception names some of that neighbor's own dates, and names them once.
 - A finished job never changes, and a history is only ever added to.
-- No code outside the state module books or moves a job to begin before today. Working out today from the time zone is only tested.
+
+**What's proved of every mutation too, but not checked as it runs.** Apart from the first, these cover only code outside the state module. Working out today from the time zone is only tested.
+- Someone who has just moved away is left with no yes or exception on any open job that they're on.
+- A yes or an exception comes only from recording an answer, so one that has lapsed doesn't count until it's recorded again.
+- A new title or description leaves nobody who was on the job with a yes or an exception, unless it's saved as a correction. Editing a plan saves it as one only if the manager's request said so.
+- No job is booked or moved to begin before today.
+- No contested job is marked as done before its last day has passed.
 
 **What the crew can learn**
 - The calendar's reply, or its refusal, depends on nothing that's saved but the id, title, kind, place and days of each booked or finished job, and whether it's contested or done. That doesn't cover how long it takes, or a name that a manager types in a title.
@@ -50,10 +61,11 @@ Those last three are about the server's replies. That it doesn't refuse instead,
 ## What's only tested
 A manager, a liaison and one of the crew take long series of drawn steps, some from old screens, while days pass and the server crashes. After each step, the jobs, lists, charts, "Who to ask" and the calendar are compared with a plain model (src/series.tests). That and the other tests cover:
 - That the other valid requests are accepted, and that new dates contest only the bookings that they fall on.
-- That a yes or an exception comes only from recording an answer, and that dates to avoid go only when someone removes them. A mutation that made up a yes for a job that isn't booked would pass the proofs.
-- That releasing, finishing, canceling and reopening a job give it the status that they should.
+- That dates to avoid go only when someone removes them.
+- That new words need no choice when nobody on the job has a yes or an exception, or the same save asks for more.
+- That finishing and canceling a job give it the status that they should.
 - That no other route tells the crew or a visitor anything about a neighbor, even by a count or a refusal.
-- Accounts and invitations, names being unique, neighbors who have moved away, the limit of 366 days, and that a job isn't marked as done before it begins.
+- Accounts and invitations, names being unique, that someone who has moved away can't be added to a job, and the limit of 366 days.
 - All that the page shows, and what histories say.
 - Changes to contact details and accounts from an old screen, several people acting at once, lost replies, crashes and restarts.
 - Speed. With 200 neighbors and 20 year-long jobs of 40 neighbors each, a job's chart took about 20 ms on our machine and the list of jobs 0.3 s (test/large_forest.py). The time grows with a job's length and its neighbors' repeating dates: 20 jobs of 170 days, with 400 yearly dates among their neighbors, took the list over 4 s.
@@ -90,3 +102,5 @@ A yearly season that ends on February 28 now takes in February 29, even if it wa
 4. If so, move the booking or release its dates. Or add that February 29 to the neighbor's dates to avoid, which contests the booking and keeps its days.
 
 If the new release has already refused to start, it has changed nothing. Start the earlier one again and do the same. Don't use the log's `skip-invariants` line, which leaves the booking looking agreed.
+
+Upgrading changes no answer. A yes that an earlier release kept through new words, a move away, a reopening or a return stays until someone records "Ask again". For a neighbor who has already moved away, marking them as back and then as moved away does that on all their jobs.
