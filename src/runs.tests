@@ -74,6 +74,10 @@ fn written_out(avoided: Avoided) -> List<Date> {
       from = Date.of(first.year + year, first.month, first.day) else continue
       all.append(from.through(last.plus_months(12 * year) else never))
     }
+
+    if first < last and (last.month, last.day) == (2, 28) {
+      for year in 0..=2 { all.push(Date.of(last.year + year, 2, 29) else continue) }
+    }
   }
 
   all
