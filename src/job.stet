@@ -111,6 +111,8 @@ fn Job.ask_returners_again(edit self, neighbor_ids: [Text]) {
 }
 
 pub fn Job.set_plan(edit self, take plan: Plan, rewording: Rewording?) {
+  claim identical(@plan, old plan) and @status.is_open() == (old @status).is_open()
+
   // Nobody's yes or exception is carried over to more than they gave it for.
   claim if rewording is some(:changed_work) or (old plan).terms.asks_more_than((old @plan).terms) {
     every _, answer in @answers {

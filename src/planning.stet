@@ -90,7 +90,6 @@ export mutation update(
   summary = describe_change(db, staff, saved, plan, chosen)
   var changed = saved
   changed.set_plan(plan, chosen)
-  prove every neighbor_id in changed.plan.neighbor_ids { db.neighbors.has(neighbor_id) }
   db.put_job(id, changed, chosen)
   history.record(edit db, edit tx, id, summary)
   if chosen is some(:changed_work) and changed.status.is_contested() {
