@@ -64,6 +64,7 @@ export mutation update(
     (old db).saved_job(id) is some(was)
       and db.saved_job(id) is some(now)
       and follows_from_new_plan(was, now, rewording)
+      and job_rules.consent_fits_words(was, now, rewording)
   }
 
   // A new plan's neighbors are all in the book.
