@@ -15,7 +15,7 @@ Who may see and do what:
 | Invite people, give roles and disable accounts | | | yes |
 
 - Nobody gets in without an invitation, and a visitor sees nothing. Neighbors have no accounts.
-- The crew never learn who a neighbor is, or what they said.
+- The crew never learn who a neighbor is, what they said, or which days they gave up.
 - A run is clear only if every affected neighbor has agreed, and none avoids any day in it.
 - A run is "one person away" only if exactly one affected neighbor stands in its way.
 - Only the manager books a job, and only for a clear run of the job's length, within its possible
@@ -24,6 +24,9 @@ Who may see and do what:
 - A booked job keeps its terms and its neighbors, and a finished job has the days that were booked.
 - An exception is for that neighbor's own dates, and never comes to stand for other days than those
   that they gave up.
+- An exception frees only the days that the neighbor gave up, of those dates, for that job.
+- A neighbor who grants exactly what a run asks of them is no longer in its way.
+- No run that the smallest ask was chosen from needs fewer of their days.
 - An answer that changes after booking marks the booking as contested.
 - A booking that isn't marked as contested is clear, leap days included.
 - Only the manager takes the contested mark off.
@@ -39,7 +42,17 @@ Who may see and do what:
 
 ## Other rules that a user would notice
 - A neighbor's dates to avoid hold up every job, unless they were recorded for just one. A neighbor
-  can make an exception to them for one job, which is part of their answer.
+  can make an exception to them for one job, which is part of their answer. It's either for all of
+  those dates or for ranges of days, and every rule here about exceptions covers both kinds.
+- A range gives up the days in it that those dates cover and that are possible for the job. It never
+  repeats or stands in for a yes, and the neighbor's other dates to avoid still count on those days.
+- A new range is refused if it ends before it starts, or gives up no day. It's dropped instead if its
+  dates have been removed, or the same answer gives up all of them.
+- Ranges are saved as just the days that they give up, so April 5–12 of someone's Saturdays comes
+  back as April 10. Saving the same days again isn't a change, however they're split or ordered.
+- If the possible dates shrink, a saved range gives up only what's still possible, and the answer
+  can be saved again as it stands. The rest is dropped when the answer next changes.
+- A job's list of answers, its history and the neighbor's history name the days that are given up.
 - Dates to avoid can be added and removed, but not edited. Those that repeat apply from their first
   time on. One-off dates are refused if they've passed, and drop off the list once they have.
 - A yearly season goes by month and day. One of two or more days that ends on February 28 takes in
@@ -50,6 +63,7 @@ Who may see and do what:
 - Each name is in the book only once, whatever its capitals and spaces.
 - A neighbor who has moved away can't be added to a job, but still counts on the jobs that they're
   on, until the manager takes them off. A new answer can still be recorded for them.
+- "Mark as moved away" asks first, and says that it ends their yeses and exceptions.
 - Moving away turns their yes into "Ask again", and ends their exceptions, on each job of theirs
   that's booked or finding dates. Where that changes their answer, the job's history says why, and a
   booking is contested. Moving back restores nothing, and editing a name keeps the answers.
@@ -82,6 +96,18 @@ Who may see and do what:
 - The crew see a booked job's title, kind, place and days, and whether it's contested.
 - "Who to ask" has whoever is in the way of a booking. For a job that needs dates and has runs
   left, but no clear one, it also has whoever alone blocks a run, or hasn't given a yes or a no.
+- A run asks a neighbor for the days in it that they still avoid, each counted once, and for their
+  yes if they haven't given it. The smallest ask has the fewest days, and the earliest run wins a tie.
+- Each entry under "One person away" gives the smallest ask among its runs. "Who to ask" gives a
+  neighbor's smallest in the whole job, or what the booked run asks if they're in its way.
+- The answer sheet has the ask at its top when it's opened from either list, or for the only one in
+  the way of the chosen run. "Ask" on an entry also chooses that ask's run on the chart.
+- The sheet's button adds the days that are asked for to those already in the form. It doesn't
+  choose "Agreed" or save.
+- On the chart, a day that was given up shows as avoided if other dates still count on it. With
+  nothing chosen or booked, it opens at the first clear run, else the first that's one person away.
+- A chosen run and a booking say whose given-up days they use, and which, whether those came from a
+  range or from an exception for all of the dates.
 - A history shows each author's name as it is today, which they can change to anything, even a
   colleague's.
 - The app sends no mail to neighbors, and none about a contested booking. That shows in the top bar.
