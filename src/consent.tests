@@ -254,7 +254,8 @@ test "a yes doesn't outlast its neighbor, and moving back restores nothing"
     others = [refused, finished].map(id => (as_seen(lena, id).value, history_of(lena, id)))
 
     (tab, job_tab) = (lena.open_tab("/neighbors/{tom}"), manager.open_tab("/jobs/{job}"))
-    for button in ["Mark as moved away", "Mark as back"] {
+    tab.click("Mark as moved away")
+    for button in ["They’ve moved away", "Mark as back"] {
       tab.click(button)
       job_tab.reload()
       expect job_tab.texts(css(".answers .badge")) == ["Agreed", "Ask again"]
@@ -268,6 +269,25 @@ test "a yes doesn't outlast its neighbor, and moving back restores nothing"
       expect [refused, finished].map(id => (as_seen(lena, id).value, history_of(lena, id)))
         == others
     }
+  })
+}
+
+test "marking someone as moved away asks first, and a new yes can still be recorded for them"
+    with scenarios, test_tabs {
+  play(() => {
+    Forest { lena, tom, job, .. } = agreed_forest()
+    tab = lena.open_tab("/neighbors/{tom}")
+    tab.click("Mark as moved away")
+    expect tab.has_text(css("dialog"), "This ends their yeses and exceptions")
+    tab.click("Cancel")
+    expect not lena.send(Server.neighbors.one(tom)).has_left
+    expect stances(lena, job) == [:agreed, :agreed]
+
+    tab.click("Mark as moved away")
+    tab.click("They’ve moved away")
+    expect stances(lena, job) == [:agreed, :ask_again]
+    say(lena, job, tom, :agreed)
+    expect stances(lena, job) == [:agreed, :agreed]
   })
 }
 

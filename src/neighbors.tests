@@ -60,6 +60,7 @@ test "a neighbor's page shows how to reach them, and the notes about them"
     tab.type("Note", "Left a message")
     tab.click("Add note")
     tab.click("Mark as moved away")
+    tab.click("They’ve moved away")
     expect tab.texts(css(".history p"))
       == ["Moved away.", "Left a message", "Contact details changed.", "Added to the book."]
     expect tab.texts(css(".history small"))[0].starts_with("lena, ")

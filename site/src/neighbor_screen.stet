@@ -1,6 +1,7 @@
 // One neighbor's page of the book.
 import avatar { Avatar }
 import icons { Icon }
+import widgets/dialog
 import ../../src/dates
 import ../../src/history
 import ../../src/neighbors { AffectingJob }
@@ -17,6 +18,17 @@ view NeighborScreen(id: Text) at "/neighbors/{id}" in Shell {
   live contact = @neighbor.contact
   var is_editing = false
 
+  fn mark_as_moved_away() {
+    if await dialog.confirm(
+      "Has {@contact.name} moved away?",
+      "This ends their yeses and exceptions on every job that’s booked or finding dates, and contests any booking that had one. Marking them as back won’t restore those.",
+      accept: "They’ve moved away",
+      is_destructive: true,
+    ) {
+      await Server.neighbors.set_left(id, true)
+    }
+  }
+
   <title>{@contact.name}</title>
   <header>
     <Avatar name={@contact.name} class="large"/>
@@ -27,7 +39,16 @@ view NeighborScreen(id: Text) at "/neighbors/{id}" in Shell {
         if @neighbor.has_left { <span class="badge">"Moved away"</span> }
       </p>
     </hgroup>
-    <button class="ghost" on.click={await Server.neighbors.set_left(id, not @neighbor.has_left)}>
+    <button
+      class="ghost"
+      on.click={
+        if @neighbor.has_left {
+          await Server.neighbors.set_left(id, false)
+        } else {
+          await mark_as_moved_away()
+        }
+      }
+    >
       if @neighbor.has_left { "Mark as back" } else { "Mark as moved away" }
     </button>
     <button on.click={@is_editing = true}><Icon name={icons.pencil}/>"Edit details"</button>
