@@ -102,6 +102,17 @@ pub fn Period.label(self) -> Text {
   "{date_label(@first)} – {date_label(@last)}"
 }
 
+// As in "Apr 10, Apr 17–18, 2027". The periods have to be in order.
+pub fn list_label(periods: [Period]) -> Text {
+  var labels = List<Text>()
+  for i, period in periods {
+    next_has_its_year = periods.get(i + 1)?.first.year == period.first.year
+    labels.push(if next_has_its_year { period.short_label() } else { period.label() })
+  }
+
+  labels.join(", ")
+}
+
 // As in "Mon, Apr 12 – Wed, Apr 14, 2027".
 pub fn Period.long_label(self) -> Text {
   ending = "{day_label(@last)}, {@last.year}"

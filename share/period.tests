@@ -16,6 +16,12 @@ test "a period is written without repeating its month or its year" {
   expect days("12-31", "2028-01-01").long_label() == "Fri, Dec 31, 2027 – Sat, Jan 1, 2028"
 }
 
+test "a list of periods has each year once" {
+  expect list_label([days("04-10", "04-10"), days("04-17", "04-18")]) == "Apr 10, Apr 17–18, 2027"
+  expect list_label([days("12-25", "12-25"), days("2028-01-01", "2028-01-01")])
+    == "Dec 25, 2027, Jan 1, 2028"
+}
+
 test "periods overlap if they share even one day" {
   expect days("04-01", "04-05").overlaps(days("04-05", "04-09"))
   expect days("04-05", "04-09").overlaps(days("04-01", "04-05"))

@@ -1,12 +1,15 @@
 // Recording what a neighbor has said about a job.
 import calls { Edit, Seen }
 import server/backend { Staff, Tx }
+import ../share/period { Day }
+import ../share/terms { Terms }
 import ./access
 import ./avoided { Avoided }
 import ./history
 import ./job
 import ./job_rules
 import ./jobs { Proposal }
+import ./ranges { Range }
 import ./state { State }
 
 pub type Answer = job.Answer
@@ -21,7 +24,8 @@ export mutation record(
   put_to_them: Seen<Proposal>,
   change: Edit<Answer>,
 ) -> Answer {
-  // An open job takes an answer from any of its neighbors, unless the liaison's screen is behind.
+  // An open job takes an answer from any of its neighbors, unless the liaison's screen is behind,
+  // or a new range gives up no day.
   claim succeeds
     == ((old db).saved_job(job_id) is some(was)
       and was.status is :planning | :booked(_)
@@ -30,16 +34,31 @@ export mutation record(
       and put_to_them.value.title == was.plan.title
       and put_to_them.value.description == was.plan.description
       and put_to_them.value.terms == was.plan.terms
-      and change.over(was.answer_of(neighbor_id)) succeeds)
+      and change.over(was.answer_of(neighbor_id)) returns entered
+      and not has_idle_range(
+        entered,
+        was.answer_of(neighbor_id),
+        (old db).saved_dates(neighbor_id),
+        was.plan.terms,
+      ))
 
-  // What's saved is what was entered, less any exceptions that name nothing. Nobody else's answer
-  // changes.
+  // What's saved is what was entered, less any exceptions that name nothing, and with ranges that
+  // give up the same days. Nobody else's answer changes.
   claim if succeeds {
     (old db).saved_job(job_id) is some(was)
       and db.saved_job(job_id) is some(now)
       and change.over(was.answer_of(neighbor_id)) returns entered
-      and now.answer_of(neighbor_id)
-        == Answer { ..entered, exceptions: now.answer_of(neighbor_id).exceptions }
+      and now.answer_of(neighbor_id) == Answer {
+        ..entered,
+        exceptions: now.answer_of(neighbor_id).exceptions,
+        ranges: now.answer_of(neighbor_id).ranges,
+      }
+      and give_up_the_same(
+        now.answer_of(neighbor_id),
+        entered,
+        (old db).saved_dates(neighbor_id),
+        was.plan.terms,
+      )
       and (every id: Text {
         now.answer_of(neighbor_id).exceptions.has(id)
           == (entered.exceptions.has(id)
@@ -63,11 +82,16 @@ export mutation record(
     "The manager has just changed this job. Check that the answer still stands, and save it again.",
   )
 
-  saved = job.answer_of(neighbor_id)
-  answer = tidied(change.over(saved), saved, db.avoided_by(staff, neighbor_id))
-  if answer == saved { return answer }
+  (saved, avoided, terms) =
+    (job.answer_of(neighbor_id), db.avoided_by(staff, neighbor_id), job.plan.terms)
+  entered = change.over(saved)
+  check_ranges(entered, saved, avoided, terms)
+  answer = with_exact_ranges(tidied(entered, saved, avoided), avoided, terms)
 
-  said = describe(db, staff, neighbor_id, answer)
+  // The saved ranges may have days that have stopped counting, which make no difference.
+  if answer == with_exact_ranges(saved, avoided, terms) { return saved }
+
+  said = describe(answer, avoided, terms)
   history.record(edit db, edit tx, job_id, "{name}: {said}")
   history.record(edit db, edit tx, neighbor_id, "{job.plan.title}: {said}")
   if job.status is :booked(_) {
@@ -76,6 +100,55 @@ export mutation record(
 
   db.put_answer(job_id, job, neighbor_id, answer)
   answer
+}
+
+// A new range, of dates that aren't given up altogether, has no day that it could give up.
+spec fn has_idle_range(entered: Answer, saved: Answer, avoided: [Avoided], terms: Terms) -> Bool {
+  any range in entered.ranges {
+    not saved.ranges.has(range)
+      and not entered.exceptions.has(range.dates_id)
+      and any dates in avoided {
+        dates.id == range.dates_id and every day: Day {
+          not (range.days.has(day) and dates.covers(day) and terms.allows(day))
+        }
+      }
+  }
+}
+
+spec fn give_up_the_same(a: Answer, b: Answer, avoided: [Avoided], terms: Terms) -> Bool {
+  every dates in avoided {
+    every day: Day {
+      if dates.covers(day) and terms.allows(day) {
+        a.gives_up(dates.id, day) == b.gives_up(dates.id, day)
+      }
+    }
+  }
+}
+
+fn check_ranges(entered: Answer, saved: Answer, avoided: [Avoided], terms: Terms) {
+  claim fails == has_idle_range(entered, saved, avoided, terms)
+
+  for i, range in entered.ranges {
+    is_idle = avoided.any(
+      dates => dates.id == range.dates_id and ranges.days_given_up([range], dates, terms).is_empty()
+    )
+    if is_idle and not saved.ranges.has(range) and not entered.exceptions.has(range.dates_id) {
+      fail calls.invalid(
+        "That range gives up no day. It needs one that these dates cover, and that's possible for this job.",
+        field: "ranges[{i}].days.first",
+      )
+    }
+  }
+}
+
+// An exception is for all of some dates or for ranges of them, and never both.
+fn with_exact_ranges(answer: Answer, avoided: [Avoided], terms: Terms) -> Answer {
+  claim result == Answer { ..answer, ranges: result.ranges }
+  claim give_up_the_same(result, answer, avoided, terms)
+  claim job_rules.are_real_ranges([], result.ranges, avoided, terms)
+
+  others = avoided.filter(dates => not answer.exceptions.has(dates.id))
+  Answer { ..answer, ranges: ranges.exact(answer.ranges, others, terms) }
 }
 
 // An exception that names nothing is dropped and not refused, since a colleague may have just
@@ -94,12 +167,9 @@ fn tidied(entered: Answer, saved: Answer, avoided: [Avoided]) -> Answer {
   Answer { ..entered, exceptions: Set.of(known).into_list().sorted() }
 }
 
-fn describe(db: State, staff: Staff, neighbor_id: Str, answer: Answer) -> Text {
+fn describe(answer: Answer, avoided: [Avoided], terms: Terms) -> Text {
   var parts: List<Text> = ["{answer.stance.label}."]
   if not answer.conditions.is_blank() { parts.push("“{answer.conditions.trim()}”") }
-  for avoided in db.avoided_by(staff, neighbor_id) {
-    if answer.exceptions.has(avoided.id) { parts.push("Makes an exception for {avoided.name()}.") }
-  }
-
+  parts.append(answer.describe_exceptions(avoided, terms))
   parts.join(" ")
 }

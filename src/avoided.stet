@@ -1,6 +1,7 @@
 // A neighbor's dates to avoid, and which days they cover.
 import time { Date }
 import ../share/period { Day, Period, date_label, weekday_name }
+import ./ranges { Range }
 
 pub table Repeat | label: Str   | max_length: Int? {
   once           | "Just once"  | none
@@ -149,9 +150,14 @@ pub fn Avoided.name(self) -> Text {
 }
 
 // Which of a run's days these dates take, and why, as in "Apr 9–10 (Lambing)".
-pub fn Avoided.clash_with(self, run: Period) -> Text {
-  taken = run.stretches(day => @covers(day)).map(stretch => stretch.short_label())
-  days = if taken.size > 2 { "{taken[0]} and {taken.size - 1} more" } else { taken.join(" and ") }
+pub fn Avoided.clash_with(self, run: Period, given_up: [Range] = []) -> Text {
+  taken = run.stretches(day => ranges.leave(given_up, self, day)).map(it => it.short_label())
+  @with_reason(
+    if taken.size > 2 { "{taken[0]} and {taken.size - 1} more" } else { taken.join(" and ") }
+  )
+}
+
+pub fn Avoided.with_reason(self, days: Str) -> Text {
   if @reason.is_blank() { days } else { "{days} ({@reason.trim()})" }
 }
 

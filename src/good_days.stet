@@ -5,6 +5,7 @@ import ../share/period { Day, Period }
 import ./access
 import ./forest_time
 import ./job { Job }
+import ./ranges
 import ./runs { Opening, Verdict }
 import ./state { State }
 
@@ -102,7 +103,9 @@ fn objector(db: State, staff: Staff, job: Job, id: Str, days: Period) -> Objecto
   var reasons = List<Text>()
   if not party.has_agreed { reasons.push(job.answer_of(id).stance.phrase) }
   for avoided in party.avoided {
-    if avoided.touches(days) { reasons.push("avoids {avoided.clash_with(days)}") }
+    if ranges.leave_any(party.given_up, avoided, days) {
+      reasons.push("avoids {avoided.clash_with(days, party.given_up)}")
+    }
   }
 
   Objector { neighbor_id: id, name: access.name_of(db, staff, id), reasons }

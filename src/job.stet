@@ -1,8 +1,10 @@
 // A job as it's saved, and the ways in which it can change.
+import ../share/period { Day, list_label }
 import ../share/stance { Stance }
 import ../share/status { Cause, Objection, Status }
 import ../share/terms { Terms }
 import ./avoided { Avoided }
+import ./ranges { Range }
 import ./runs { Party }
 import ./state { Paragraph }
 
@@ -22,18 +24,32 @@ pub table Rewording | label: Str {
   changed_work      | "The work has changed"
 }
 
-// `exceptions` has the ids of any dates to avoid that the neighbor will give up for this job.
+// `exceptions` has the ids of any dates to avoid that the neighbor will give up altogether for this
+// job, and `ranges` has the exceptions that are for just some days.
 pub data Answer {
   stance: Stance = :not_asked,
   conditions: Paragraph = "",
   exceptions: List<Text> = [],
+  ranges: List<Range> = [],
 }
 
 // A yes and an exception are the two ways in which a neighbor can make room for a job.
 pub fn Answer.gives_consent(self) -> Bool {
-  claim result == (@stance is :agreed or @exceptions.size > 0)
+  claim result == (@stance is :agreed or @exceptions.size > 0 or @ranges.size > 0)
 
-  @stance is :agreed or not @exceptions.is_empty()
+  @stance is :agreed or not @exceptions.is_empty() or not @ranges.is_empty()
+}
+
+// This is for a day that the dates cover, and that's possible for the job.
+pub fn Answer.gives_up(self, dates_id: Str, day: Day) -> Bool {
+  @exceptions.has(dates_id) or ranges.include(@ranges, dates_id, day)
+}
+
+// Whether it has an exception of either kind for these dates.
+pub fn Answer.names(self, dates_id: Str) -> Bool {
+  claim result == (@exceptions.has(dates_id) or any range in @ranges { range.dates_id == dates_id })
+
+  @exceptions.has(dates_id) or @ranges.any(range => range.dates_id == dates_id)
 }
 
 // What's left of an answer once the thing that it was given for has gone.
@@ -41,7 +57,17 @@ pub fn Answer.lapsed(self) -> Answer {
   claim not result.gives_consent() and result.conditions == @conditions
   claim if @stance is :agreed { result.stance is :ask_again } else { result.stance == @stance }
 
-  Answer { ..self, stance: if @stance is :agreed { :ask_again } else { @stance }, exceptions: [] }
+  stance: Stance = if @stance is :agreed { :ask_again } else { @stance }
+  Answer { ..self, stance, exceptions: [], ranges: [] }
+}
+
+// A sentence for each of these dates that the answer makes an exception for.
+pub fn Answer.describe_exceptions(self, avoided: [Avoided], terms: Terms) -> List<Text> {
+  avoided.filter_map(dates => {
+    if @exceptions.has(dates.id) { return "Makes an exception for {dates.name()}." }
+    days = ranges.days_given_up(@ranges, dates, terms)
+    if days.is_empty() { none } else { some("Gives up {dates.with_reason(list_label(days))}.") }
+  })
 }
 
 // `answers` is by neighbor id. One stays when its neighbor is taken off the plan, so that putting
@@ -67,6 +93,7 @@ pub fn Job.party(self, neighbor_id: Str, avoided: [Avoided]) -> Party {
     id: neighbor_id,
     has_agreed: answer.stance is :agreed,
     avoided: avoided.filter(dates => dates.concerns(@id) and not answer.exceptions.has(dates.id)),
+    given_up: answer.ranges,
   }
 }
 
@@ -115,9 +142,7 @@ pub fn Job.set_plan(edit self, take plan: Plan, rewording: Rewording?) {
 
   // Nobody's yes or exception is carried over to more than they gave it for.
   claim if rewording is some(:changed_work) or (old plan).terms.asks_more_than((old @plan).terms) {
-    every _, answer in @answers {
-      answer.stance is not :agreed and answer.exceptions.is_empty()
-    }
+    every _, answer in @answers { not answer.gives_consent() }
   }
 
   is_changed_work = rewording is some(:changed_work)

@@ -4,6 +4,7 @@ import ../share/period { Period }
 import ../share/terms { Terms }
 import ./avoided { Avoided }
 import ./job { Job, Rewording }
+import ./ranges { Range }
 
 // All that a liaison may do is record answers, and contest a booking where it stands.
 pub fn liaison_may(was: Job?, now: Job?) -> Bool {
@@ -29,7 +30,7 @@ pub fn consent_is_fresh(was: Job?, now: Job?) -> Bool {
     return true
   }
 
-  later.answers.all((_, answer) => answer.stance is not :agreed and answer.exceptions.is_empty())
+  later.answers.all((_, answer) => not answer.gives_consent())
 }
 
 // A neighbor can't take anything back while the job is closed or they're off it, so when either
@@ -65,6 +66,37 @@ pub fn are_real_exceptions(earlier: [Text], later: [Text], avoided: [Avoided]) -
   if later == earlier { return true }
   Set.of(later).size == later.size
     and later.all(id => earlier.has(id) or avoided.any(dates => dates.id == id))
+}
+
+// When ranges change, each has only days that its dates cover and that are possible. They may stay
+// as they are after their dates are removed, or the possible dates shrink.
+pub fn are_real_ranges(earlier: [Range], later: [Range], avoided: [Avoided], terms: Terms) -> Bool {
+  claim result
+    == (later == earlier or every range in later {
+      any dates in avoided {
+        dates.id == range.dates_id and every day in range.days.start()..=range.days.end() {
+          dates.covers(day) and terms.allows(day)
+        }
+      }
+    })
+
+  later == earlier
+    or later.all(
+      range => avoided.any(
+        dates => dates.id == range.dates_id and can_give_up(dates, range.days, terms)
+      )
+    )
+}
+
+fn can_give_up(dates: Avoided, days: Period, terms: Terms) -> Bool {
+  claim result
+    == (every day in days.start()..=days.end() { dates.covers(day) and terms.allows(day) })
+
+  for day in days.start()..=days.end() {
+    if not dates.covers(day) or not terms.allows(day) { return false }
+  }
+
+  true
 }
 
 pub fn fits(booked: Period?, terms: Terms) -> Bool {

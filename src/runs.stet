@@ -2,22 +2,26 @@
 import ../share/period { Day, Period }
 import ../share/terms { Terms }
 import ./avoided { Avoided }
+import ./ranges { Range }
 
-// An affected neighbor, with those of their dates to avoid that apply to the job.
-pub data Party { id: Text, has_agreed: Bool, avoided: List<Avoided> }
+// An affected neighbor, with those of their dates to avoid that apply to the job, and any days of
+// those that they've given up.
+pub data Party { id: Text, has_agreed: Bool, avoided: List<Avoided>, given_up: List<Range> = [] }
 
 // The brief's rule, for one neighbor. The code below is proved against this, and doesn't use it.
 pub spec fn can_live_with(party: Party, run: Period) -> Bool {
   party.has_agreed
     and (every avoided in party.avoided {
-      every day in run.start()..=run.end() { not avoided.covers(day) }
+      every day in run.start()..=run.end() {
+        not avoided.covers(day) or ranges.include(party.given_up, avoided.id, day)
+      }
     })
 }
 
 pub fn Party.blocks(self, run: Period) -> Bool {
   claim result == (not can_live_with(self, run))
 
-  not @has_agreed or @avoided.any(avoided => avoided.touches(run))
+  not @has_agreed or @avoided.any(avoided => ranges.leave_any(@given_up, avoided, run))
 }
 
 // `one_away` has the id of the only neighbor who's in the way.

@@ -16,6 +16,7 @@ import ./calendar { Firmness, Work }
 import ./forest_time
 import ./job { Answer, Job, Rewording }
 import ./job_rules
+import ./ranges
 import ./roles { Role }
 import ./runs { Opening, Party, Verdict }
 
@@ -85,7 +86,7 @@ pub spec fn State.has_no_use_for(self, neighbor_id: Text, id: Text) -> Bool {
   (every dates in (@avoided.row(neighbor_id) else []) { dates.id != id })
     and (every job_id: Text {
       if @jobs.row(job_id) is some(job) and job.answers.get(neighbor_id) is some(answer) {
-        not answer.exceptions.has(id)
+        not answer.names(id)
       }
     })
 }
@@ -94,7 +95,7 @@ fn State.is_unused(self, neighbor_id: Str, id: Str) -> Bool {
   claim result == @has_no_use_for(neighbor_id, id)
 
   (@avoided.get(neighbor_id) else []).all(dates => dates.id != id)
-    and @jobs.all().values().all(job => not job.answer_of(neighbor_id).exceptions.has(id))
+    and @jobs.all().values().all(job => not job.answer_of(neighbor_id).names(id))
 }
 
 pub spec fn State.has_moved_away(self, neighbor_id: Text) -> Bool {
@@ -226,6 +227,18 @@ pub State is saved_state.Stored {
 
     kept_real = tx.keeps_rule("an exception is for its neighbor's own dates", exceptions_are_real)
     proved require kept_real
+
+    ranges_are_real = jobs.all_changes(before.jobs, (_, was, now) => {
+      job = now else return true
+      job.answers.all((neighbor_id, answer) => {
+        (earlier, all) =
+          (was?.answer_of(neighbor_id).ranges else [], avoided.get(neighbor_id) else [])
+        job_rules.are_real_ranges(earlier, answer.ranges, all, job.plan.terms)
+      })
+    })
+
+    kept_ranges = tx.keeps_rule("a range has only days that can be given up", ranges_are_real)
+    proved require kept_ranges
 
     history_is_fixed = history.all_old_rows(before.history, _ => false)
     kept_history = tx.keeps_rule("a history is only ever added to", history_is_fixed)

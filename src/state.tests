@@ -5,6 +5,7 @@ import ../share/status { Booking, Objection }
 import ./avoided { avoiding }
 import ./job { Answer, Plan }
 import ./planning { thinning }
+import ./ranges { Range }
 
 // Returns whether the rules let Bo make this edit, if Bo has this role.
 fn is_allowed(role: Role, job: Job = sample_job(), make_edit: fn(edit State)) -> Bool {
@@ -80,9 +81,15 @@ test "no yes is carried over to a job that asks for more" {
   expect is_allowed(:manager, db => db.jobs.put("thinning", longer))
 }
 
+// An exception for all of "lambing", or for some days of it.
+fn either_exception() -> Answer {
+  some_days = Range { dates_id: "lambing", days: days("04-01", "04-03") }
+  each(Answer { exceptions: ["lambing"] }, Answer { ranges: [some_days] })
+}
+
 test "no exception is carried over to a job that asks for more, even one that came with a no" {
   var job = sample_job()
-  job.answers["morag"] = Answer { stance: each(:ask_again, :declined), exceptions: ["lambing"] }
+  job.answers["morag"] = Answer { ..either_exception(), stance: each(:ask_again, :declined) }
   var shorter = copy job, later = copy job
   shorter.plan.terms.length = 2
   later.plan.terms.windows = [days("2028-04-01", "2028-04-30")]
@@ -93,7 +100,7 @@ test "no exception is carried over to a job that asks for more, even one that ca
 test "no consent comes back that couldn't be withdrawn" {
   var job = sample_job()
   job.answers["morag"] =
-    each(Answer { stance: :agreed }, Answer { stance: :declined, exceptions: ["lambing"] })
+    each(Answer { stance: :agreed }, Answer { ..either_exception(), stance: :declined })
   var lapsed = copy job
   lapsed.answers["morag"] = Answer { stance: :ask_again }
   for from in [Job { ..job, status: :canceled }, Job { ..job, plan: thinning(["tom"]) }] {
@@ -258,10 +265,30 @@ test "an exception is for its neighbor's own dates" {
   expect not may_make_exceptions(["lambing", "lambing"])
 }
 
+test "a range has only days that can be given up" {
+  var before = sample_state(sample_job())
+  before.avoided.put("morag", [Avoided { ..avoiding("03-20", "04-10"), id: "lambing" }])
+  before.avoided.put("tom", [Avoided { ..avoiding("04-01", "04-12"), id: "wedding" }])
+  for (dates_id, given, is_real) in [
+    ("lambing", days("04-01", "04-10"), true),
+    ("lambing", days("04-01", "04-11"), false),
+    ("lambing", days("03-31", "04-10"), false),
+    ("wedding", days("04-01", "04-10"), false),
+  ] {
+    var job = sample_job()
+    job.answers["morag"] = Answer { ranges: [Range { dates_id, days: given }] }
+    expect is_allowed_from(before, :liaison, db => db.jobs.put("thinning", job)) == is_real
+  }
+}
+
 // Morag has these dates to avoid, and has made an exception for "lambing".
-fn may_replace_dates(was: List<Avoided>, now: List<Avoided>) -> Bool {
+fn may_replace_dates(
+  was: List<Avoided>,
+  now: List<Avoided>,
+  answer: Answer = Answer { exceptions: ["lambing"] },
+) -> Bool {
   var job = sample_job()
-  job.answers["morag"] = Answer { stance: :agreed, exceptions: ["lambing"] }
+  job.answers["morag"] = answer
   var before = sample_state(job)
   before.avoided.put("morag", was)
   is_allowed_from(before, :liaison, db => db.avoided.put("morag", now))
@@ -278,7 +305,7 @@ test "the id of some dates to avoid keeps its meaning" {
   expect not may_replace_dates([lambing], [lambing, longer])
 
   // The first dates have been removed, but the exception for them is still there.
-  expect not may_replace_dates([], [longer])
+  expect not may_replace_dates([], [longer], either_exception())
 
   // An exception for these may be on its way from someone's screen.
   other_vet = Avoided { ..vet, days: days("04-21", "04-21") }

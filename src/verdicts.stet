@@ -3,14 +3,16 @@
 part of state
 
 // The brief's rule, in terms of what's saved: the neighbor has agreed, and avoids no day of the
-// run, apart from dates that are for another job or that they've given up.
+// run, apart from dates that are for another job, and dates or days that they've given up.
 pub spec fn State.suits(self, job: Job, neighbor_id: Text, run: Period) -> Bool {
   job.answers.get(neighbor_id) is some(answer)
     and answer.stance is :agreed
     and (every dates in (@avoided.row(neighbor_id) else []) {
       (dates.only_for is some(other) and other != job.id)
         or answer.exceptions.has(dates.id)
-        or (every day in run.start()..=run.end() { not dates.covers(day) })
+        or (every day in run.start()..=run.end() {
+          not dates.covers(day) or ranges.include(answer.ranges, dates.id, day)
+        })
     })
 }
 

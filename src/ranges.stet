@@ -1,0 +1,60 @@
+// Exceptions that are for just some days of a neighbor's dates to avoid.
+import ../share/period { Day, Period }
+import ../share/terms { Terms }
+import ./avoided { Avoided }
+
+pub data Range { dates_id: Text, days: Period }
+
+pub fn include(ranges: [Range], dates_id: Str, day: Day) -> Bool {
+  claim result == (any range in ranges { range.dates_id == dates_id and range.days.has(day) })
+
+  ranges.any(range => range.days.has(day) and range.dates_id == dates_id)
+}
+
+// Whether these dates still take the day, which has to be a possible one.
+pub fn leave(ranges: [Range], dates: Avoided, day: Day) -> Bool {
+  dates.covers(day) and not include(ranges, dates.id, day)
+}
+
+pub fn leave_any(ranges: [Range], dates: Avoided, run: Period) -> Bool {
+  claim result == (any day in run.start()..=run.end() { leave(ranges, dates, day) })
+
+  if not dates.touches(run) { return false }
+  if ranges.is_empty() { return true }
+  for day in run.start()..=run.end() {
+    if leave(ranges, dates, day) { return true }
+  }
+
+  false
+}
+
+// Which days of these dates the ranges give up, for a job with these terms.
+pub fn days_given_up(ranges: [Range], dates: Avoided, terms: Terms) -> List<Period> {
+  claim every day: Day {
+    (any stretch in result { stretch.has(day) })
+      == (include(ranges, dates.id, day) and dates.covers(day) and terms.allows(day))
+  }
+
+  own = ranges.filter(range => range.dates_id == dates.id)
+  if own.is_empty() { return [] }
+  terms.span()
+    .stretches(day => dates.covers(day) and terms.allows(day) and include(own, dates.id, day))
+}
+
+// The same days always come out as the same ranges, however they were split, ordered or padded.
+pub fn exact(ranges: [Range], avoided: [Avoided], terms: Terms) -> List<Range> {
+  claim every id: Text {
+    every day: Day {
+      include(result, id, day)
+        == (include(ranges, id, day)
+          and terms.allows(day)
+          and (any dates in avoided { dates.id == id and dates.covers(day) }))
+    }
+  }
+
+  avoided.flat_map(dates => of(dates, days_given_up(ranges, dates, terms)))
+}
+
+pub fn of(dates: Avoided, stretches: [Period]) -> List<Range> {
+  stretches.map(days => Range { dates_id: dates.id, days })
+}

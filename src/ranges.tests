@@ -1,0 +1,264 @@
+// Giving up just some days. In the ticket's cases, A is Morag and B is Tom.
+import server/scenarios { TestClient, kill, start }
+import ../share/period { days, on }
+import ../share/stance { Stance }
+import ../share/terms { lasting }
+import ./answers { Answer, Forest, answer_on, answering, say, small_forest }
+import ./booking { as_seen, book_from, status_of }
+import ./dates { avoid }
+import ./good_days
+import ./history
+import ./jobs
+import ./main { play }
+import ./neighbors
+import ./overview { another_job }
+import ./planning { change_plan }
+
+// The job has these terms, and both have agreed to it.
+pub fn forest_with(terms: Terms) -> Forest {
+  forest = small_forest()
+  change_plan(forest.manager, forest.job, plan => plan.terms = terms)
+  for id in [forest.morag, forest.tom] { say(forest.lena, forest.job, id, :agreed) }
+  forest
+}
+
+// The job takes three days in April, and Morag avoids all of April.
+pub fn april_forest() -> Forest {
+  forest = forest_with(lasting(3, "04-01", "04-30"))
+  avoid(forest.lena, forest.morag, "04-01", "04-30", "Lambing")
+  forest
+}
+
+// It takes ten days in April, and Morag avoids Saturdays.
+pub fn saturday_forest() -> Forest {
+  forest = forest_with(lasting(10, "04-01", "04-30"))
+  avoid(forest.lena, forest.morag, "04-03", "04-03", "Market", :weekly)
+  forest
+}
+
+// A range of Morag's dates that have this reason.
+pub fn range(forest: Forest, reason: Str, first: Str, last: Str) -> Range {
+  listed = forest.lena.send(Server.jobs.one(forest.job)).affected[0].dates
+  dates = listed.first_where(it => it.reason == reason) else panic("she has no such dates")
+  Range { dates_id: dates.id, days: days(first, last) }
+}
+
+// Saves these as all of Morag's ranges.
+pub fn give_up(forest: Forest, given: List<Range>, stance: Stance = :agreed) {
+  _ = forest.lena.send(answering(forest.lena, forest.job, forest.morag, Answer {
+    stance,
+    ranges: given,
+  }))
+}
+
+pub fn give_up_lambing(forest: Forest, first: Str, last: Str) {
+  give_up(forest, [range(forest, "Lambing", first, last)])
+}
+
+// How many runs are clear, and how many are one person away.
+pub fn run_counts(forest: Forest) -> (Int, Int) {
+  found = forest.lena.send(Server.good_days.of_job(forest.job))
+  (found.clear.sum(it => it.run_count), found.near_misses.sum(it => it.stretch.run_count))
+}
+
+pub fn clear_days(forest: Forest) -> List<Period> {
+  forest.lena.send(Server.good_days.of_job(forest.job)).clear.map(it => it.days)
+}
+
+fn history_of(office: TestClient, id: Str) -> List<Text> {
+  office.send(Server.history.entries(id)).map(it => it.text)
+}
+
+test "the last three days of lambing clear one run, of just that job" with scenarios {
+  play(() => {
+    forest = april_forest()
+    Forest { manager, lena, morag, job, .. } = copy forest
+    other = another_job(forest, "Gate", lasting(3, "04-01", "04-30"), :agreed, :agreed)
+    expect run_counts(forest) == (0, 28)
+
+    give_up_lambing(forest, "04-28", "04-30")
+    kill()
+    start([])
+    expect run_counts(forest) == (1, 27) and run_counts(Forest { ..forest, job: other }) == (0, 28)
+    expect history_of(lena, job)[0] == "Morag: Agreed. Gives up Apr 28–30, 2027 (Lambing)."
+    expect history_of(lena, morag)[0] == "Thinning: Agreed. Gives up Apr 28–30, 2027 (Lambing)."
+    expect book_from(manager, job, "04-27") fails e
+      and e.message == "That run isn't clear. Morag avoids Apr 27 (Lambing)."
+    book_from(manager, job, "04-28")
+  })
+}
+
+test "one Saturday isn't every Saturday, however wide its range" with scenarios {
+  play(() => {
+    forest = saturday_forest()
+    Forest { lena, morag, job, .. } = copy forest
+    saturday = range(forest, "Market", "04-10", "04-10")
+    give_up(forest, [saturday])
+    before = history_of(lena, job)
+    give_up(forest, [range(forest, "Market", "04-05", "04-12")])
+    expect clear_days(forest) == [days("04-04", "04-16")] and run_counts(forest).0 == 4
+    expect history_of(lena, job) == before
+
+    for idle in [("04-05", "04-09"), ("05-01", "9999-12-31")] {
+      expect give_up(forest, [saturday, range(forest, "Market", idle.0, idle.1)]) fails e
+        and e.field == "ranges[1].days.first"
+    }
+
+    whole = Answer { stance: :agreed, exceptions: [saturday.dates_id] }
+    expect lena.send(answering(lena, job, morag, Answer { ..whole, ranges: [saturday] })) == whole
+    expect run_counts(forest) == (21, 0)
+  })
+}
+
+test "other dates still count on days that are given up, and a range isn't a yes" with scenarios {
+  play(() => {
+    forest = april_forest()
+    give_up(forest, [range(forest, "Lambing", "04-01", "04-03")], :thinking)
+    expect run_counts(forest) == (0, 28)
+    give_up_lambing(forest, "04-01", "04-03")
+    expect run_counts(forest) == (1, 27)
+    avoid(forest.lena, forest.morag, "04-02", "04-02", "Vet")
+    expect run_counts(forest) == (0, 28)
+  })
+}
+
+test "the same days in other ranges aren't a change, but fewer days contest a booking"
+    with scenarios {
+  play(() => {
+    forest = april_forest()
+    Forest { manager, lena, job, .. } = copy forest
+    (early, late) =
+      (range(forest, "Lambing", "04-20", "04-22"), range(forest, "Lambing", "04-23", "04-25"))
+    give_up(forest, [late, early])
+    expect run_counts(forest).0 == 4
+    book_from(manager, job, "04-21")
+
+    before = history_of(lena, job)
+    give_up_lambing(forest, "04-20", "04-25")
+    give_up(forest, [range(forest, "Lambing", "04-21", "04-25"), early, early])
+    expect history_of(lena, job) == before and not status_of(lena, job).is_contested()
+
+    give_up(forest, [early])
+    expect status_of(lena, job).is_contested()
+    expect manager.send(Server.booking.keep(as_seen(manager, job))) fails e
+      and e.message == "That run isn't clear. Morag avoids Apr 23 (Lambing)."
+  })
+}
+
+test "days that were given up lapse like any other exception" with scenarios {
+  play(() => {
+    forest = april_forest()
+    Forest { manager, lena, morag, tom, job } = copy forest
+    give_up_lambing(forest, "04-28", "04-30")
+    match each("longer", "changed work", "reopening", "return", "move") {
+      "longer" => change_plan(manager, job, plan => plan.terms.length = 4)
+      "changed work" =>
+        change_plan(manager, job, rewording: :changed_work, plan => plan.title = "Blasting")
+      "reopening" => {
+        manager.send(Server.booking.cancel(as_seen(manager, job)))
+        manager.send(Server.booking.reopen(as_seen(manager, job)))
+      }
+      "return" => {
+        change_plan(manager, job, plan => plan.neighbor_ids = [tom])
+        change_plan(manager, job, plan => plan.neighbor_ids = [morag, tom])
+      }
+      else => lena.send(Server.neighbors.set_left(morag, true))
+    }
+
+    for id in [morag, tom] {
+      _ = lena.send(answering(lena, job, id, Answer {
+        ..answer_on(lena, job, id),
+        stance: :agreed,
+      }))
+    }
+
+    expect answer_on(lena, job, morag) == Answer { stance: :agreed } and run_counts(forest).0 == 0
+  })
+}
+
+test "a range alone calls for a choice of rewording, and outlasts a correction or a shorter job"
+    with scenarios {
+  play(() => {
+    forest = april_forest()
+    Forest { manager, lena, tom, job, .. } = copy forest
+    say(lena, job, tom, :thinking)
+    give_up(forest, [range(forest, "Lambing", "04-28", "04-30")], :thinking)
+    expect change_plan(manager, job, plan => plan.title = "Larch") fails e
+      and e.field == "rewording"
+
+    say(lena, job, tom, :agreed)
+    give_up_lambing(forest, "04-28", "04-30")
+    change_plan(manager, job, rewording: :correction, plan => plan.title = "Larch")
+    expect run_counts(forest).0 == 1
+    change_plan(manager, job, plan => plan.terms.length = 2)
+    expect run_counts(forest).0 == 2
+  })
+}
+
+test "days that have stopped being possible don't stop an answer, or make it a change"
+    with scenarios {
+  play(() => {
+    forest = april_forest()
+    Forest { manager, lena, morag, job, .. } = copy forest
+    given = [range(forest, "Lambing", "04-18", "04-22"), range(forest, "Lambing", "04-28", "04-30")]
+    give_up(forest, given)
+    change_plan(manager, job, plan => plan.terms.windows = [days("04-01", "04-20")])
+    book_from(manager, job, "04-18")
+
+    before = history_of(lena, job)
+    give_up(forest, given)
+    give_up_lambing(forest, "04-18", "04-20")
+    expect history_of(lena, job) == before and not status_of(lena, job).is_contested()
+    expect give_up_lambing(forest, "04-25", "04-27") fails e and e.kind is :invalid
+
+    give_up(forest, given, :thinking)
+    expect answer_on(lena, job, morag).ranges == [range(forest, "Lambing", "04-18", "04-20")]
+  })
+}
+
+test "a range whose dates have gone is dropped, and doesn't pass to the same dates added again"
+    with scenarios {
+  play(() => {
+    forest = april_forest()
+    Forest { lena, morag, job, .. } = copy forest
+    (saved, new) =
+      (range(forest, "Lambing", "04-28", "04-30"), range(forest, "Lambing", "04-01", "04-03"))
+    give_up(forest, [saved])
+    lena.send(Server.dates.remove(morag, saved.dates_id))
+    avoid(lena, morag, "04-01", "04-30", "Lambing")
+
+    before = history_of(lena, job)
+    give_up(forest, [saved, new])
+    expect history_of(lena, job) == before and run_counts(forest).0 == 0
+  })
+}
+
+test "an old screen can't save over a range, or book on one that has changed" with scenarios {
+  play(() => {
+    forest = april_forest()
+    Forest { manager, lena, morag, job, .. } = copy forest
+    give_up_lambing(forest, "04-27", "04-30")
+    (late, seen) = (answering(lena, job, morag, answer_on(lena, job, morag)), as_seen(manager, job))
+    give_up_lambing(forest, "04-28", "04-30")
+    expect lena.send(late) fails e and e.code == "changed_elsewhere"
+    expect manager.send(Server.booking.book(seen, on("04-28"))) fails e
+      and e.code == "changed_elsewhere"
+  })
+}
+
+test "a range of a yearly season is for one year, and gives up a leap day only by naming it"
+    with scenarios {
+  play(() => {
+    forest = forest_with(lasting(1, "2028-02-01", "2028-03-31"))
+    avoid(forest.lena, forest.morag, "02-01", "02-28", "Winter", :yearly)
+    expect run_counts(forest).0 == 31
+    expect give_up(forest, [range(forest, "Winter", "02-27", "02-28")]) fails e
+      and e.kind is :invalid
+
+    give_up(forest, [range(forest, "Winter", "2028-02-28", "2028-02-29")])
+    expect run_counts(forest).0 == 33
+    give_up(forest, [range(forest, "Winter", "2028-02-28", "2028-02-28")])
+    expect clear_days(forest)
+      == [days("2028-02-28", "2028-02-28"), days("2028-03-01", "2028-03-31")]
+  })
+}
