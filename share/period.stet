@@ -38,6 +38,16 @@ pub fn is_weekend(day: Day) -> Bool {
   Date.from_day_number(day).weekday() >= 6
 }
 
+pub fn Period.has_any(self, passes: fn(Day) -> Bool) -> Bool {
+  claim result == (any day in @start()..=@end() { passes(day) })
+
+  for day in @start()..=@end() {
+    if passes(day) { return true }
+  }
+
+  false
+}
+
 // The days of this period that pass a test, joined up into stretches, in order.
 pub fn Period.stretches(self, passes: fn(Day) -> Bool) -> List<Period> {
   claim every day: Day {

@@ -14,6 +14,8 @@
   --chart-booked: light-dark(#2b5fa8, #7fb0f0);
   --avoided: light-dark(#b4543a, #d07a60);
   --avoided-soft: light-dark(#f6ddd4, #48271e);
+  --given-up: light-dark(#6b4aa8, #b79df0);
+  --given-up-soft: light-dark(#e4d9f8, #3a2d58);
 }
 
 .brand { font-family: var(--font-heading); font-size: 1.2rem }

@@ -118,8 +118,8 @@ spec fn has_idle_range(entered: Answer, saved: Answer, avoided: [Avoided], terms
 spec fn give_up_the_same(a: Answer, b: Answer, avoided: [Avoided], terms: Terms) -> Bool {
   every dates in avoided {
     every day: Day {
-      if dates.covers(day) and terms.allows(day) {
-        a.gives_up(dates.id, day) == b.gives_up(dates.id, day)
+      if dates.covers(day) {
+        a.gives_up(dates.id, day, terms) == b.gives_up(dates.id, day, terms)
       }
     }
   }

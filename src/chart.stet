@@ -18,7 +18,8 @@ pub data Column { date: Date, outlook: Outlook, start: Date }
 
 pub data Bar { days: Period, label: Text }
 
-// `given_up` has the dates to avoid for which the neighbor makes an exception.
+// `given_up` has the days for which the neighbor makes an exception. Their other dates may still
+// take one of those, which is then in `avoided` too.
 pub data Row { key id: Text, name: Text, stance: Stance, avoided: List<Bar>, given_up: List<Bar> }
 
 pub data Chart { days: Period, columns: List<Column>, rows: List<Row> }
@@ -63,19 +64,18 @@ spec fn is_in_run(job: Job, start: Day, day: Day) -> Bool {
   start <= day < start + job.plan.terms.length
 }
 
-// A row has the neighbor's answer, and bars under just the days that they avoid for this job.
+// A row has the neighbor's answer, and bars under just the days that they avoid for this job, and
+// just those that they've given up.
 spec fn Row.is_right(self, db: State, job: Job, days: Period) -> Bool {
   opaque
 
-  answer = job.answer_of(@id)
-  @stance == answer.stance
+  @stance == job.answer_of(@id).stance
     and (every day: Day {
-      (any bar in @avoided { bar.days.has(day) })
-        == (days.has(day) and any dates in db.saved_dates(@id) {
-          dates.covers(day)
-            and (dates.only_for is none or dates.only_for == job.id)
-            and not answer.exceptions.has(dates.id)
-        })
+      (any bar in @avoided { bar.days.has(day) }) == (days.has(day) and db.avoids(job, @id, day))
+    })
+    and (every day: Day {
+      (any bar in @given_up { bar.days.has(day) })
+        == (days.has(day) and db.has_given_up(job, @id, day))
     })
 }
 
@@ -127,26 +127,32 @@ fn column(job: Job, openings: [Opening], today: Day, date: Date) -> Column {
 fn row(db: State, staff: Staff, job: Job, id: Str, days: Period) -> Row {
   claim if succeeds { result.id == id and result.is_right(db, job, days) }
 
-  (all, answer) = (db.avoided_by(staff, id), job.answer_of(id))
+  (answer, terms) = (job.answer_of(id), job.plan.terms)
+  all = db.avoided_by(staff, id).filter(dates => dates.concerns(job.id))
+  with_exceptions = all.filter(dates => answer.names(dates.id))
   Row {
     id,
     name: access.name_of(db, staff, id),
     stance: answer.stance,
-    avoided: bars(job.party(id, all).avoided, days),
-    given_up: bars(all.filter(it => it.concerns(job.id) and answer.exceptions.has(it.id)), days),
+    avoided: bars(all, days, (dates, day) => not answer.gives_up(dates.id, day, terms)),
+    given_up: bars(with_exceptions, days, (dates, day) => answer.gives_up(dates.id, day, terms)),
   }
 }
 
 // Dates that touch or overlap become one bar, which has all their reasons.
-fn bars(all: [Avoided], days: Period) -> List<Bar> {
+fn bars(all: [Avoided], days: Period, counts: fn(Avoided, Day) -> Bool) -> List<Bar> {
   claim every day: Day {
     (any bar in result { bar.days.has(day) })
-      == (days.has(day) and any dates in all { dates.covers(day) })
+      == (days.has(day) and any dates in all { dates.covers(day) and counts(dates, day) })
   }
 
-  days.stretches(day => all.any(avoided => avoided.covers(day))).map(stretch => {
-    reasons =
-      all.filter(it => it.touches(stretch) and not it.reason.is_blank()).map(it => it.reason)
+  days.stretches(day => all.any(dates => dates.covers(day) and counts(dates, day))).map(stretch => {
+    reasons = all
+      .filter(
+        it => not it.reason.is_blank()
+          and stretch.has_any(day => it.covers(day) and counts(it, day))
+      )
+      .map(it => it.reason)
     Bar { days: stretch, label: reasons.join(", ") }
   })
 }

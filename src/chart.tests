@@ -10,6 +10,7 @@ import ./good_days { lambing_forest }
 import ./jobs
 import ./main { play }
 import ./planning { change_plan, thinning }
+import ./ranges { april_forest, give_up_lambing }
 
 fn numbers(tab: BrowserTab, outlook: Str) -> Text {
   tab.texts(css(".chart button.{outlook}")).join(" ")
@@ -48,7 +49,29 @@ test "each neighbor's row has their answer, and bars under the right days"
     exceptions = lena.send(Server.jobs.one(job)).affected[0].clashing_ids
     _ = lena.send(answering(lena, job, morag, Answer { stance: :agreed, exceptions }))
     tab.reload()
-    expect tab.texts(css(".given-up")) == ["Lambing"] and tab.count(css(".chart .bar")) == 3
+    expect tab.texts(css(".chart .given-up")) == ["Lambing"] and tab.count(css(".chart .bar")) == 3
+  })
+}
+
+test "days that were given up have a bar of their own, which the legend explains"
+    with scenarios, test_tabs {
+  set_time_limit(2m)
+  play(() => {
+    forest = april_forest()
+    give_up_lambing(forest, "04-28", "04-30")
+    tab = forest.lena.open_tab("/jobs/{forest.job}")
+    expect tab.count(css(".chart .bar")) == 2 and numbers(tab, "clear") == "28 29 30"
+    expect lines(tab, "[data-tip='Lambing: Apr 1–27, 2027']") == "grid-column: 2 / 29;"
+    expect lines(tab, ".chart .given-up") == "grid-column: 29 / 32;"
+    expect tab.texts(css(".legend li:has(.given-up)")) == ["Given up for this job"]
+
+    // A day that has stopped being possible isn't given up.
+    change_plan(forest.manager, forest.job, plan => plan.terms.windows = [
+      days("04-01", "04-28"), days("04-30", "04-30"),
+    ])
+    row = forest.lena.send(Server.chart.of_job(forest.job)).rows[0]
+    expect row.avoided.map(it => it.days.short_label()) == ["Apr 1–27", "Apr 29"]
+    expect row.given_up.map(it => it.days.short_label()) == ["Apr 28", "Apr 30"]
   })
 }
 

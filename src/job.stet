@@ -40,9 +40,9 @@ pub fn Answer.gives_consent(self) -> Bool {
   @stance is :agreed or not @exceptions.is_empty() or not @ranges.is_empty()
 }
 
-// This is for a day that the dates cover, and that's possible for the job.
-pub fn Answer.gives_up(self, dates_id: Str, day: Day) -> Bool {
-  @exceptions.has(dates_id) or ranges.include(@ranges, dates_id, day)
+// This is for a day that the dates cover.
+pub fn Answer.gives_up(self, dates_id: Str, day: Day, terms: Terms) -> Bool {
+  @exceptions.has(dates_id) or (ranges.include(@ranges, dates_id, day) and terms.allows(day))
 }
 
 // Whether it has an exception of either kind for these dates.

@@ -71,32 +71,10 @@ pub fn are_real_exceptions(earlier: [Text], later: [Text], avoided: [Avoided]) -
 // When ranges change, each has only days that its dates cover and that are possible. They may stay
 // as they are after their dates are removed, or the possible dates shrink.
 pub fn are_real_ranges(earlier: [Range], later: [Range], avoided: [Avoided], terms: Terms) -> Bool {
-  claim result
-    == (later == earlier or every range in later {
-      any dates in avoided {
-        dates.id == range.dates_id and every day in range.days.start()..=range.days.end() {
-          dates.covers(day) and terms.allows(day)
-        }
-      }
-    })
-
-  later == earlier
-    or later.all(
-      range => avoided.any(
-        dates => dates.id == range.dates_id and can_give_up(dates, range.days, terms)
-      )
-    )
-}
-
-fn can_give_up(dates: Avoided, days: Period, terms: Terms) -> Bool {
-  claim result
-    == (every day in days.start()..=days.end() { dates.covers(day) and terms.allows(day) })
-
-  for day in days.start()..=days.end() {
-    if not dates.covers(day) or not terms.allows(day) { return false }
-  }
-
-  true
+  later == earlier or later.all(range => avoided.any(dates => {
+    dates.id == range.dates_id
+      and not range.days.has_any(day => not dates.covers(day) or not terms.allows(day))
+  }))
 }
 
 pub fn fits(booked: Period?, terms: Terms) -> Bool {

@@ -19,13 +19,7 @@ pub fn leave(ranges: [Range], dates: Avoided, day: Day) -> Bool {
 pub fn leave_any(ranges: [Range], dates: Avoided, run: Period) -> Bool {
   claim result == (any day in run.start()..=run.end() { leave(ranges, dates, day) })
 
-  if not dates.touches(run) { return false }
-  if ranges.is_empty() { return true }
-  for day in run.start()..=run.end() {
-    if leave(ranges, dates, day) { return true }
-  }
-
-  false
+  dates.touches(run) and (ranges.is_empty() or run.has_any(day => leave(ranges, dates, day)))
 }
 
 // Which days of these dates the ranges give up, for a job with these terms.

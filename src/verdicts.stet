@@ -16,6 +16,31 @@ pub spec fn State.suits(self, job: Job, neighbor_id: Text, run: Period) -> Bool 
     })
 }
 
+// Whether some of their dates take this day from the job, and they haven't given it up.
+pub spec fn State.avoids(self, job: Job, neighbor_id: Text, day: Day) -> Bool {
+  any dates in (@avoided.row(neighbor_id) else []) {
+    counts_on(job, dates, day) and not is_given_up(job, neighbor_id, dates, day)
+  }
+}
+
+// Whether some of their dates would take it, but for an exception.
+pub spec fn State.has_given_up(self, job: Job, neighbor_id: Text, day: Day) -> Bool {
+  any dates in (@avoided.row(neighbor_id) else []) {
+    counts_on(job, dates, day) and is_given_up(job, neighbor_id, dates, day)
+  }
+}
+
+spec fn counts_on(job: Job, dates: Avoided, day: Day) -> Bool {
+  dates.covers(day) and (dates.only_for is none or dates.only_for == job.id)
+}
+
+spec fn is_given_up(job: Job, neighbor_id: Text, dates: Avoided, day: Day) -> Bool {
+  answer = job.answer_of(neighbor_id)
+  answer.exceptions.has(dates.id)
+    or (job.plan.terms.allows(day)
+      and any range in answer.ranges { range.dates_id == dates.id and range.days.has(day) })
+}
+
 pub spec fn State.suits_everyone(self, job: Job, run: Period) -> Bool {
   every id in job.plan.neighbor_ids { @suits(job, id, run) }
 }

@@ -84,7 +84,7 @@ button.day:enabled:hover { outline: 2px solid var(--foreground) }
   white-space: nowrap;
   min-width: 0;
 }
-.given-up { border-style: dashed; background: var(--card); color: var(--muted-foreground); text-decoration: line-through }
+.given-up { border: 1px dashed var(--given-up); background: var(--given-up-soft); text-decoration: line-through }
 
 .booked { grid-row: 2 / -1; border: 2px solid var(--chart-booked); border-radius: 5px; background: color-mix(in srgb, var(--chart-booked) 7%, transparent); pointer-events: none; z-index: 1 }
 .chosen { scroll-margin-top: 7rem; grid-row: 2 / -1; z-index: 1; border: 2px solid var(--foreground); border-radius: 5px; pointer-events: none }

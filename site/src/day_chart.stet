@@ -61,6 +61,7 @@ pub view DayChart(chart: Chart, booked: Period?, chosen: Period?, on.choose: Dat
       <li><i class="day {outlook.name}"></i>{describe(outlook)}</li>
     }
     <li><i class="bar"></i>"Dates to avoid"</li>
+    <li><i class="bar given-up"></i>"Given up for this job"</li>
     <li><i class="lane"></i>"Hasn’t agreed"</li>
     if booked is not none { <li><i class="booked"></i>"Booked"</li> }
   </ul>
@@ -121,9 +122,9 @@ view NeighborRow(row: Row, days: Period, position: Int, on.ask) {
         class="bar given-up"
         days={bar.days}
         within={days}
-        data-tip="{tip(bar)} (an exception is made)"
+        data-tip="{tip(bar)} (given up for this job)"
       >
-        {bar.label}
+        if bar.days.length() > 2 { {bar.label} }
       </Span>
     }
     for i, bar in row.avoided key i {
