@@ -8,6 +8,7 @@ import ./avoided { Avoided, Repeat }
 import ./job { Answer, Job, Plan, Rewording }
 import ./model { Decision, Model, Step }
 import ./plain
+import ./ranges { Range }
 
 const max_live_jobs = 3
 
@@ -33,7 +34,7 @@ pub fn step(edit rng: Rng, screen: Model) -> Step {
   id = neighbor(edit rng, screen, job)
   avoided = screen.dates_of(id)
   match rng.below(20) {
-    0..=6 => :answer(at, id, answer(edit rng, model.said(job, id), avoided))
+    0..=6 => :answer(at, id, answer(edit rng, job, model.said(job, id), avoided))
     7..=12 => :decide(at, decision(edit rng, screen, job))
     13..=15 => :change_plan(at, changed_plan(edit rng, screen, job.plan), rewording(edit rng))
     16 => :set_left(id, one_in(edit rng, 3))
@@ -54,7 +55,7 @@ fn neighbor(edit rng: Rng, screen: Model, job: Job) -> Text {
 }
 
 // A form keeps the saved exceptions, even for dates that have gone. A direct call can send any.
-fn answer(edit rng: Rng, saved: Answer, avoided: [Avoided]) -> Answer {
+fn answer(edit rng: Rng, job: Job, saved: Answer, avoided: [Avoided]) -> Answer {
   var exceptions = List<Text>()
   if one_in(edit rng, 3) { exceptions.extend(saved.exceptions) }
   if one_in(edit rng, 8) { exceptions.push("made up") }
@@ -66,7 +67,30 @@ fn answer(edit rng: Rng, saved: Answer, avoided: [Avoided]) -> Answer {
     stance: if one_in(edit rng, 4) { pick(edit rng, Stance.all) } else { :agreed },
     conditions: if one_in(edit rng, 4) { "Not before ten" } else { "" },
     exceptions,
+    ranges: given_ranges(edit rng, job.plan.terms, saved, avoided),
   }
+}
+
+// Most are around a day that can be given up. They may overlap, and come in any order.
+fn given_ranges(edit rng: Rng, terms: Terms, saved: Answer, avoided: [Avoided]) -> List<Range> {
+  var given = if one_in(edit rng, 3) { List<Range>() } else { copy saved.ranges }
+  if one_in(edit rng, 12) {
+    given.push(Range { dates_id: "made up", days: terms.windows[0] })
+  }
+
+  named = terms.windows.flat_map(window => window.first.through(window.last))
+  for dates in avoided {
+    useful = named.filter(date => plain.is_taken(dates, date) and plain.is_possible(terms, date))
+    choices = if one_in(edit rng, 12) { named } else { useful }
+    while not choices.is_empty() and one_in(edit rng, 2) {
+      day = pick(edit rng, choices)
+      days = Period { first: plain.later(day, -rng.below(2)), last: plain.later(day, rng.below(3)) }
+      given.push(Range { dates_id: dates.id, days })
+    }
+  }
+
+  rng.shuffle(edit given)
+  given
 }
 
 fn decision(edit rng: Rng, screen: Model, job: Job) -> Decision {

@@ -20,6 +20,7 @@ data DrawnDates {
   repeat: Repeat,
   scope: Scope,
   is_given_up: Bool,
+  ranges: ((Offset, Offset)?, (Offset, Offset)?),
 }
 
 data DrawnNeighbor { stance: Stance, dates: (DrawnDates?, DrawnDates?) }
@@ -27,13 +28,16 @@ data DrawnTerms { length: Few, weekdays_only: Bool, ranges: [(Offset, Offset); 3
 
 fn date_at(offset: Int) -> Date { plain.later(on("12-01"), offset) }
 
+fn between(a: Int, b: Int) -> Period {
+  Period { first: date_at(min(a, b)), last: date_at(max(a, b)) }
+}
+
 fn terms_of(drawn: DrawnTerms) -> Terms {
-  ranges =
-    drawn.ranges.map(((a, b)) => Period { first: date_at(min(a, b)), last: date_at(max(a, b)) })
+  windows = drawn.ranges.map(((a, b)) => between(a, b))
   Terms {
     length: drawn.length,
     weekdays_only: drawn.weekdays_only,
-    windows: Windows.of(ranges) else never,
+    windows: Windows.of(windows) else never,
   }
 }
 
@@ -63,6 +67,10 @@ fn neighbor_of(drawn: DrawnNeighbor, is_first: Bool) -> (Answer, List<Avoided>) 
     dates = maybe else continue
     avoided.push(dates_of("{i}", dates))
     if dates.is_given_up { answer.exceptions.push("{i}") }
+    for range in [dates.ranges.0, dates.ranges.1] {
+      (a, b) = range else continue
+      answer.ranges.push(Range { dates_id: "{i}", days: between(a, b) })
+    }
   }
 
   (answer, avoided)
@@ -85,7 +93,7 @@ test "the search agrees with the plain rules on any ranges, seasons and exceptio
     if start >= date_at(today) and plain.run_from(terms, start) is some(run) {
       var in_the_way = List<Text>()
       for i, (answer, avoided) in neighbors {
-        if plain.is_in_the_way("this", answer, avoided, run) { in_the_way.push(ids[i]) }
+        if plain.is_in_the_way(job, answer, avoided, run) { in_the_way.push(ids[i]) }
       }
 
       if in_the_way.is_empty() { expected.push(:clear) }

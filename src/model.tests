@@ -7,6 +7,7 @@ import ../share/terms { Terms }
 import ./avoided { Avoided }
 import ./job { Answer, Job, Plan, Rewording }
 import ./plain
+import ./ranges { Range }
 import ./roles { Role }
 
 pub data Model {
@@ -33,7 +34,7 @@ pub fn said(job: Job, neighbor: Str) -> Answer { job.answers.get(neighbor) else 
 pub fn Model.dates_of(self, neighbor: Str) -> List<Avoided> { @dates.get(neighbor) else [] }
 
 pub fn Model.in_the_way(self, job: Job, run: [Date]) -> List<Text> {
-  job.plan.neighbor_ids.filter(id => plain.is_in_the_way(job.id, said(job, id), @dates_of(id), run))
+  job.plan.neighbor_ids.filter(id => plain.is_in_the_way(job, said(job, id), @dates_of(id), run))
 }
 
 // Every run that fits the terms and hasn't begun before today.
@@ -104,7 +105,7 @@ fn Model.replanned(self, job: Job, seen: Job, plan: Plan, rewording: Rewording?)
   var is_changed_work = false
   if not asks_more and (plan.title, plan.description) != (job.plan.title, job.plan.description) {
     answers = job.plan.neighbor_ids.map(id => said(job, id))
-    must_choose = answers.any(it => it.stance is :agreed or it.exceptions.size > 0)
+    must_choose = answers.any(it => it.stance is :agreed or it.exceptions.size + it.ranges.size > 0)
     if must_choose and rewording is none { return none }
     is_changed_work = rewording is some(:changed_work)
   }
@@ -166,12 +167,41 @@ fn Model.answered(self, job: Job, seen: Job, id: Str, given: Answer) -> Job? {
     }
   }
 
-  if answer == said(job, id) { return job }
+  (saved, terms) = (said(job, id), job.plan.terms)
+  partly = @dates_of(id).filter(dates => not answer.exceptions.has(dates.id))
+  for range in given.ranges {
+    is_new = not saved.ranges.has(range) and partly.any(dates => dates.id == range.dates_id)
+    if is_new and written_out(terms, Answer { ranges: [range] }, partly).is_empty() { return none }
+  }
+
+  answer.ranges = written_out(terms, given, partly)
+  if answer == (Answer { ..saved, ranges: written_out(terms, saved, partly) }) { return job }
 
   var changed = copy job
   changed.answers[id] = answer
   object(edit changed, Objection { neighbor_id: id, cause: :answer_changed })
   changed
+}
+
+// The days that the answer's ranges give up, each joined to any that comes just before it.
+fn written_out(terms: Terms, answer: Answer, all: [Avoided]) -> List<Range> {
+  named = terms.windows.flat_map(window => window.first.through(window.last))
+  var found = List<Range>()
+  for dates in all {
+    for date in Set.of(named).into_list().sorted() {
+      if not plain.is_in_range(terms, answer, dates, date) { continue }
+      var first = date
+      if found.last() is some(latest)
+          and (latest.dates_id, plain.later(latest.days.last, 1)) == (dates.id, date) {
+        first = latest.days.first
+        _ = found.pop()
+      }
+
+      found.push(Range { dates_id: dates.id, days: Period { first, last: date } })
+    }
+  }
+
+  found
 }
 
 fn Model.add_dates(edit self, id: Str, dates: Avoided) {
@@ -180,7 +210,7 @@ fn Model.add_dates(edit self, id: Str, dates: Avoided) {
     :booked(booking) = copy job.status else continue
     days = booking.run.first.through(booking.run.last)
     if job.plan.neighbor_ids.has(id)
-        and days.any(date => plain.avoids(job.id, Answer {}, [dates], date)) {
+        and days.any(date => plain.avoids(job, Answer {}, [dates], date)) {
       object(edit job, Objection { neighbor_id: id, cause: :dates_added })
     }
   }

@@ -3,7 +3,7 @@
 import time { Date }
 import ../share/terms { Terms }
 import ./avoided { Avoided }
-import ./job { Answer }
+import ./job { Answer, Job }
 
 pub fn later(date: Date, days: Int) -> Date { date.plus_days(days) else never }
 
@@ -43,17 +43,37 @@ pub fn run_from(terms: Terms, start: Date) -> List<Date>? {
   if run.all(date => is_possible(terms, date)) { run } else { none }
 }
 
-// Whether a neighbor who gave this answer, and has these dates, keeps the day free of this job.
-pub fn avoids(job_id: Str, answer: Answer, all: [Avoided], date: Date) -> Bool {
-  for dates in all {
-    if dates.only_for is some(other) and other != job_id { continue }
-    if answer.exceptions.has(dates.id) { continue }
-    if is_taken(dates, date) { return true }
-  }
-
-  false
+// Whether one of the answer's ranges gives up this day of these dates.
+pub fn is_in_range(terms: Terms, answer: Answer, dates: Avoided, date: Date) -> Bool {
+  answer.ranges.any(it => it.dates_id == dates.id and it.days.first <= date <= it.days.last)
+    and is_taken(dates, date)
+    and is_possible(terms, date)
 }
 
-pub fn is_in_the_way(job_id: Str, answer: Answer, all: [Avoided], run: [Date]) -> Bool {
-  answer.stance is not :agreed or run.any(date => avoids(job_id, answer, all, date))
+// A neighbor's dates that fall on the day, either those that they've given up or the others.
+pub fn dates_on(
+  job: Job,
+  answer: Answer,
+  all: [Avoided],
+  date: Date,
+  is_given_up: Bool,
+) -> List<Avoided> {
+  all.filter(dates => {
+    if (dates.only_for else job.id) != job.id or not is_taken(dates, date) { return false }
+    is_given_up
+      == (answer.exceptions.has(dates.id) or is_in_range(job.plan.terms, answer, dates, date))
+  })
+}
+
+// Whether a neighbor who gave this answer, and has these dates, keeps the day free of this job.
+pub fn avoids(job: Job, answer: Answer, all: [Avoided], date: Date) -> Bool {
+  not dates_on(job, answer, all, date, is_given_up: false).is_empty()
+}
+
+pub fn has_given_up(job: Job, answer: Answer, all: [Avoided], date: Date) -> Bool {
+  not dates_on(job, answer, all, date, is_given_up: true).is_empty()
+}
+
+pub fn is_in_the_way(job: Job, answer: Answer, all: [Avoided], run: [Date]) -> Bool {
+  answer.stance is not :agreed or run.any(date => avoids(job, answer, all, date))
 }

@@ -111,12 +111,9 @@ fn compare_chart(office: TestClient, model: Model, job: Job, runs: [Run]) {
   for row in chart.rows {
     (answer, all) = (said(job, row.id), model.dates_of(row.id))
     expect row.name == model.names[row.id] and row.stance == answer.stance
-    expect days_under(row.avoided) == shown.filter(date => plain.avoids(job.id, answer, all, date))
-
-    given_up =
-      all.filter(it => answer.exceptions.has(it.id) and (it.only_for else job.id) == job.id)
+    expect days_under(row.avoided) == shown.filter(date => plain.avoids(job, answer, all, date))
     expect days_under(row.given_up)
-      == shown.filter(date => given_up.any(it => plain.is_taken(it, date)))
+      == shown.filter(date => plain.has_given_up(job, answer, all, date))
   }
 }
 

@@ -36,7 +36,7 @@ test "a long series tries every kind of step, and has each both allowed and refu
     tried = take_steps(1, 800)
     for kind in [
       "set up", "change plan", "book", "keep", "release", "finish", "cancel", "reopen", "answer",
-      "add dates", "remove dates", "set left",
+      "give up days", "add dates", "remove dates", "set left",
     ] {
       expect tried.has((kind, true)) and tried.has((kind, false))
     }
@@ -141,7 +141,7 @@ fn kind_of(step: Step) -> Text {
     :change_plan(_, _, _) => "change plan"
     :decide(_, :book(_)) => "book"
     :decide(_, decision) => "{decision}"
-    :answer(_, _, _) => "answer"
+    :answer(_, _, answer) => if answer.ranges.is_empty() { "answer" } else { "give up days" }
     :add_dates(_, _) => "add dates"
     :remove_dates(_, _) => "remove dates"
     :set_left(_, _) => "set left"
