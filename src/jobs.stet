@@ -12,13 +12,17 @@ import ./job { Answer, Job, Plan }
 import ./state { Contact, State }
 
 // `clashing_ids` says which of the `dates` fall within the job's, and so could use an exception.
+// So could `passed_dates`, which are over, but fell on a booked run. `exceptions` has a sentence
+// for each one that they've made.
 pub data Affected {
   key id: Text,
   contact: Contact,
   has_left: Bool,
   answer: Answer,
   dates: List<ListedDates>,
+  passed_dates: List<ListedDates>,
   clashing_ids: List<Text>,
+  exceptions: List<Text>,
 }
 
 // All that a manager's decision depends on, apart from the dates to avoid, which it tests afresh.
@@ -70,13 +74,24 @@ export query one(staff: Staff, db: State, zone: ServerZone, now: Now, id: Text) 
 fn affected(db: State, staff: Staff, job: Job, id: Str, today: Day) -> Affected {
   neighbor = access.neighbor(db, staff, id)
   avoided = db.avoided_by(staff, id).filter(it => it.concerns(job.id))
-  span = job.plan.terms.span()
+  (span, answer) = (job.plan.terms.span(), job.answer_of(id))
+  passed_dates = job.status.booked_run().map(run => {
+    dates.listed(
+      db,
+      staff,
+      avoided.filter(it => it.is_over(today) and it.touches(run)),
+      run.start(),
+    )
+  })
+
   Affected {
     id,
     contact: neighbor.contact,
     has_left: neighbor.has_left,
-    answer: job.answer_of(id),
+    answer,
     dates: dates.listed(db, staff, avoided, today),
+    passed_dates: passed_dates else [],
     clashing_ids: avoided.filter(it => it.touches(span)).map(it => it.id),
+    exceptions: answer.describe_exceptions(avoided, job.plan.terms),
   }
 }

@@ -1,4 +1,5 @@
 // Giving up just some days. In the ticket's cases, A is Morag and B is Tom.
+import test_tabs { BrowserTab, css }
 import server/scenarios { TestClient, kill, start }
 import ../share/period { days, on }
 import ../share/stance { Stance }
@@ -260,5 +261,128 @@ test "a range of a yearly season is for one year, and gives up a leap day only b
     give_up(forest, [range(forest, "Winter", "2028-02-28", "2028-02-28")])
     expect clear_days(forest)
       == [days("2028-02-28", "2028-02-28"), days("2028-03-01", "2028-03-31")]
+  })
+}
+
+// ## The sheet
+
+pub fn open_sheet(forest: Forest) -> BrowserTab {
+  forest.lena.open_tab("/jobs/{forest.job}?ask={forest.morag}")
+}
+
+fn type_range(tab: BrowserTab, row: Str, first: Str, last: Str) {
+  tab.type("{row}, first day", "{on(first)}")
+  tab.type("{row}, last day", "{on(last)}")
+}
+
+pub fn range_in(tab: BrowserTab, row: Str) -> Period {
+  days(tab.value("{row}, first day"), tab.value("{row}, last day"))
+}
+
+test "a liaison records ranges under each of the dates, and the list of answers names them"
+    with scenarios, test_tabs {
+  play(() => {
+    forest = april_forest()
+    avoid(forest.lena, forest.morag, "04-03", "04-03", "Market", :weekly)
+    tab = open_sheet(forest)
+    tab.click("Just some days of Lambing")
+    type_range(tab, "Lambing, range 1", "04-28", "04-30")
+    tab.click("Just some days of Market")
+    type_range(tab, "Market, range 1", "04-05", "04-20")
+    tab.click("Add another range of Lambing")
+    type_range(tab, "Lambing, range 2", "04-09", "04-11")
+    tab.click("Save answer")
+    expect tab.texts(css(".answers .exception")) == [
+      "Gives up Apr 9–11, Apr 28–30, 2027 (Lambing).",
+      "Gives up Apr 10, Apr 17, 2027 (Market).",
+    ]
+    expect clear_days(forest) == [days("04-09", "04-11"), days("04-28", "04-30")]
+
+    tab.click("Record Morag’s answer")
+    tab.click("Remove Lambing, range 1")
+    expect range_in(tab, "Lambing, range 1") == days("04-28", "04-30")
+    tab.click("Market (Every Saturday from Apr 3, 2027)")
+    tab.click("Save answer")
+    expect tab.texts(css(".answers .exception"))
+      == ["Gives up Apr 28–30, 2027 (Lambing).", "Makes an exception for Market."]
+  })
+}
+
+test "a range that's refused says why, and stays in the form" with scenarios, test_tabs {
+  play(() => {
+    forest = saturday_forest()
+    (first, last, why) = each(
+      ("04-05", "04-09", "That range gives up no day."),
+      ("04-12", "04-05", "The last day can't come before the first."),
+    )
+    tab = open_sheet(forest)
+    tab.type("Conditions, or their own words", "Just this once")
+    tab.click("Just some days of Market")
+    type_range(tab, "Market, range 1", first, last)
+    tab.click("Save answer")
+    expect tab.has_text(css(".ranges"), why)
+    expect answer_on(forest.lena, forest.job, forest.morag) == Answer { stance: :agreed }
+    expect tab.value("Market, range 1, first day") == "2027-{first}"
+    expect tab.value("Market, range 1, last day") == "2027-{last}"
+
+    type_range(tab, "Market, range 1", "04-05", "04-12")
+    tab.click("Save answer")
+    expect run_counts(forest).0 == 4 and tab.has_text(css(".answers"), "Just this once")
+  })
+}
+
+test "an unfinished range doesn't stop the form once it's out of sight" with scenarios, test_tabs {
+  play(() => {
+    forest = april_forest()
+    tab = open_sheet(forest)
+    tab.click("Just some days of Lambing")
+    tab.type("Lambing, range 1, first day", "2027-04-28")
+    if each(true, false) {
+      tab.click("Lambing (Apr 1–30, 2027)")
+    } else {
+      tab.click("Remove Apr 1–30, 2027")
+      tab.click("Remove")
+    }
+
+    tab.click("Save answer")
+    expect tab.count(css("dialog")) == 0 and run_counts(forest).0 == 28
+  })
+}
+
+test "a sheet saves an answer as it stands after the possible dates shrink"
+    with scenarios, test_tabs {
+  play(() => {
+    forest = april_forest()
+    Forest { manager, lena, job, .. } = copy forest
+    give_up_lambing(forest, "04-28", "04-30")
+    change_plan(manager, job, plan => plan.terms.windows = [days("04-01", "04-20")])
+    before = history_of(lena, job)
+    tab = open_sheet(forest)
+    expect tab.is_visible("Apr 28–30, 2027: no longer possible for this job.")
+    tab.click("Save answer")
+    expect tab.count(css("dialog")) == 0 and history_of(lena, job) == before
+    expect tab.count(css(".answers .exception")) == 0
+  })
+}
+
+test "a sheet that was left open doesn't bring back a range that has lapsed"
+    with scenarios, test_tabs {
+  set_time_limit(2m)
+  play(() => {
+    forest = april_forest()
+    Forest { manager, lena, morag, job, .. } = copy forest
+    give_up_lambing(forest, "04-28", "04-30")
+    tab = open_sheet(forest)
+    tab.type("Conditions, or their own words", "Keep the gates shut")
+    change_plan(manager, job, rewording: :changed_work, plan => plan.title = "Blasting")
+    scenarios.wait(20s)
+
+    // The page stops a press or two, to point out what has changed.
+    for _ in 0..3 {
+      if tab.is_visible("Save answer") { tab.click("Save answer") }
+    }
+
+    expect answer_on(lena, job, morag)
+      == Answer { stance: :ask_again, conditions: "Keep the gates shut" }
   })
 }

@@ -9,6 +9,7 @@ import ../../src/answers
 import ../../src/jobs { Affected, JobPage }
 import ./contact { ContactLinks }
 import ./dates_panel { DatesList, new_dates_form }
+import ./exception_fields { ExceptionFields }
 
 const answer_form = "answer"
 
@@ -68,7 +69,6 @@ pub view AnswerSheet(job: JobPage, neighbor: Affected, on.close) {
 
 view AnswerForm(job: JobPage, neighbor: Affected, on.close) {
   live proposal = calls.deciding_on(job.proposal)
-  live in_the_way = neighbor.dates.filter(dates => neighbor.clashing_ids.has(dates.id))
   var draft = Draft.of(neighbor.answer)
 
   <form
@@ -95,17 +95,7 @@ view AnswerForm(job: JobPage, neighbor: Affected, on.close) {
     <label>
       "Conditions, or their own words" <textarea value={edit @draft.conditions}></textarea>
     </label>
-    if not @in_the_way.is_empty() {
-      <fieldset>
-        <legend>"For this job, they’ll make an exception for"</legend>
-        for dates in @in_the_way {
-          <label>
-            <input type="checkbox" value={dates.id} checked={edit @draft.exceptions}/>
-            if dates.reason.is_blank() { {dates.when} } else { "{dates.reason} ({dates.when})" }
-          </label>
-        }
-      </fieldset>
-    }
+    <ExceptionFields answer={edit @draft} neighbor={neighbor} terms={job.plan.terms}/>
     if job.status is :booked(_) {
       <p class="alert warning">"Changing this answer marks the booking as contested."</p>
     }

@@ -31,6 +31,7 @@ view AnswerRow(neighbor: Affected, is_open: Bool, on.ask) {
         if neighbor.has_left { "Moved away" } else { {neighbor.contact.place} }
       </small>
       if not @answer.conditions.is_blank() { <p class="typed quote">"“{@answer.conditions}”"</p> }
+      for i, sentence in neighbor.exceptions key i { <p class="exception">{sentence}</p> }
     </div>
     <StanceBadge stance={@answer.stance}/>
     if is_open {

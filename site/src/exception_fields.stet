@@ -1,0 +1,93 @@
+// The part of an answer that says which dates to avoid, or which days of them, are given up.
+import editing { Draft }
+import icons { Icon }
+import ../../share/terms { Terms }
+import ../../src/answers { Answer }
+import ../../src/dates { ListedDates }
+import ../../src/jobs { Affected }
+import ../../src/ranges { Range }
+
+pub view ExceptionFields(edit answer: Draft<Answer>, neighbor: Affected, terms: Terms) {
+  live offered =
+    (neighbor.passed_dates + neighbor.dates).filter(dates => neighbor.clashing_ids.has(dates.id))
+  live whole = @answer.exceptions.value() else []
+  live unticked = @offered.map(dates => dates.id).filter(id => not @whole.has(id))
+  live saved = neighbor.answer.ranges
+  live spent = @saved.filter(range => not range.days.has_any(day => terms.allows(day)))
+
+  // A row that can't be seen mustn't stop the form, since nobody could mend it.
+  task drop_hidden_rows {
+    restart on @unticked
+
+    @answer.ranges.retain(row => {
+      if @unticked.has(row.dates_id.text()) { return true }
+      row.value() is some(range) and (@saved.has(range) or @whole.has(range.dates_id))
+    })
+  }
+
+  if not @offered.is_empty() {
+    <fieldset>
+      <legend>"For this job, they’ll make an exception for"</legend>
+      for dates in @offered {
+        <label>
+          <input type="checkbox" value={dates.id} checked={edit @answer.exceptions}/>
+          if dates.reason.is_blank() { {dates.when} } else { "{dates.reason} ({dates.when})" }
+        </label>
+        if @unticked.has(dates.id) {
+          <RangeFields rows={edit @answer.ranges} dates={dates} spent={@spent}/>
+        }
+      }
+      <small class="muted">"Ticking a box gives up all of those dates."</small>
+    </fieldset>
+  }
+}
+
+// `rows` has the ranges of all the dates. Those that are `spent` were saved before the possible
+// dates shrank, and give up nothing now.
+view RangeFields(edit rows: Draft<List<Range>>, dates: ListedDates, spent: List<Range>) {
+  live name: Text = if dates.reason.is_blank() { dates.when } else { dates.reason }
+  live own = List.filled_by(@rows.size, i => i).filter(i => @rows[i].dates_id.text() == dates.id)
+
+  <div class="stack ranges" role="group" aria-label="Days of {@name}" tabindex="-1">
+    for number, i in @own key i {
+      if @rows[i].value() is some(range) and spent.has(range) {
+        <small class="muted">"{range.days.label()}: no longer possible for this job."</small>
+        continue
+      }
+      label = "{@name}, range {number + 1}"
+      <div class="row">
+        <input
+          type="date"
+          aria-label="{label}, first day"
+          value={edit @rows[i].days.first}
+          required
+        />
+        "to"
+        <input type="date" aria-label="{label}, last day" value={edit @rows[i].days.last} required/>
+
+        // The page drops the rest of a double click only if it would land on another button.
+        <button
+          key={@rows.size}
+          type="button"
+          class="ghost icon"
+          aria-label="Remove {label}"
+          on.click={_ = @rows.remove(i)}
+        >
+          <Icon name={icons.x}/>
+        </button>
+      </div>
+    }
+    <div>
+      <button
+        type="button"
+        class="link"
+        aria-label={
+          if @own.is_empty() { "Just some days of {@name}" } else { "Add another range of {@name}" }
+        }
+        on.click={@rows.add().dates_id.set(dates.id)}
+      >
+        if @own.is_empty() { "Just some days" } else { "Add another range" }
+      </button>
+    </div>
+  </div>
+}
