@@ -23,6 +23,7 @@
 .me small { display: block; color: var(--muted-foreground) }
 .shell nav .count { padding-inline: 0.4rem; border-radius: 1rem; background: var(--avoided); color: var(--card) }
 .list small { white-space: normal }
+.list small.ask { color: var(--foreground) }
 .refusal { max-width: 40rem; margin-inline: auto; padding: 3rem 1rem; text-align: center }
 .top { align-items: start }
 .pair { display: grid; grid-template-columns: repeat(auto-fit, minmax(10rem, 1fr)); gap: 1rem }

@@ -3,6 +3,7 @@ import server/backend { Now, ServerZone, Staff }
 import ../share/period { Day }
 import ../share/stance { Stance }
 import ./access
+import ./asks { Ask }
 import ./forest_time
 import ./good_days { GoodDays }
 import ./history { Entry }
@@ -12,7 +13,14 @@ import ./state { Contact, State }
 // The most urgent comes first.
 pub type Need = contests_booking | holds_up_job | has_not_answered
 
-pub data Question { key job_id: Text, title: Text, stance: Stance, need: Need, detail: Text }
+pub data Question {
+  key job_id: Text,
+  title: Text,
+  stance: Stance,
+  need: Need,
+  detail: Text,
+  ask: Ask?,
+}
 
 // `last_note` shows whether a colleague has just rung.
 pub data Call { key id: Text, contact: Contact, questions: List<Question>, last_note: Entry? }
@@ -35,14 +43,35 @@ spec fn need_to_ask(db: State, job: Job, today: Day, id: Text) -> Need? {
   if job.answer_of(id).stance is :agreed | :declined { none } else { some(:has_not_answered) }
 }
 
-spec fn is_worth_asking(db: State, today: Day, id: Text, question: Question) -> Bool {
-  any (_, job) in db.saved_jobs() {
-    question.job_id == job.id and need_to_ask(db, job, today, id) == question.need
+// Whoever is in the way of a booking is asked for that run. Whoever alone blocks some runs gets the
+// smallest ask among all of those.
+spec fn has_right_ask(db: State, job: Job, today: Day, id: Text, question: Question) -> Bool {
+  opaque
+
+  ask = question.ask else return question.need is :has_not_answered
+  ask.is_right(db, job, id) and match question.need {
+    :contests_booking => ask.run == job.status.booked_run()
+    :holds_up_job => ask.run.length() == job.plan.terms.length
+      and db.verdict_on(job, today, ask.run.start()) == :one_away(id)
+      and (every start: Day {
+        if db.verdict_on(job, today, start) == :one_away(id) { ask.beats(db, job, id, start) }
+      })
+    :has_not_answered => false
   }
 }
 
+spec fn is_right_for(db: State, job: Job, today: Day, id: Text, question: Question) -> Bool {
+  question.job_id == job.id
+    and need_to_ask(db, job, today, id) == question.need
+    and has_right_ask(db, job, today, id, question)
+}
+
+spec fn is_worth_asking(db: State, today: Day, id: Text, question: Question) -> Bool {
+  any (_, job) in db.saved_jobs() { is_right_for(db, job, today, id, question) }
+}
+
 export query calls(staff: Staff, db: State, zone: ServerZone, now: Now) -> List<Call> {
-  // Nobody is troubled for nothing.
+  // Nobody is troubled for nothing, or asked for more than is needed.
   claim if succeeds {
     every call in result {
       every question in call.questions {
@@ -133,9 +162,7 @@ fn all_questions(db: State, staff: Staff, today: Day) -> List<(Text, Question)> 
 // Each question comes with the id of the neighbor that it's for.
 fn questions_about(db: State, staff: Staff, job: Job, today: Day) -> List<(Text, Question)> {
   claim if succeeds {
-    every (id, question) in result {
-      question.job_id == job.id and need_to_ask(db, job, today, id) == question.need
-    }
+    every (id, question) in result { is_right_for(db, job, today, id, question) }
   }
 
   claim if succeeds {
@@ -149,7 +176,7 @@ fn questions_about(db: State, staff: Staff, job: Job, today: Day) -> List<(Text,
   if job.status.booked_run() is some(run) {
     return good_days.objectors(db, staff, job, run).map(objector => {
       detail = "Booked for {run.label()}, but {objector.reasons.join(" and ")}."
-      question(job, objector.neighbor_id, :contests_booking, detail)
+      question(job, objector.neighbor_id, :contests_booking, detail, objector.ask)
     })
   }
 
@@ -162,16 +189,17 @@ fn questions_about(db: State, staff: Staff, job: Job, today: Day) -> List<(Text,
 }
 
 fn question_while_planning(job: Job, id: Str, found: GoodDays) -> (Text, Question)? {
-  if found.near_misses.first_where(miss => miss.neighbor_id == id) is some(miss) {
+  own = found.near_misses.filter(miss => miss.neighbor_id == id)
+  if own.min_by(miss => (miss.ask.day_count, miss.ask.run.start())) is some(miss) {
     detail = "The only one in the way of {miss.stretch.days.label()}: {miss.reasons.join(" and ")}."
-    return question(job, id, :holds_up_job, detail)
+    return question(job, id, :holds_up_job, detail, miss.ask)
   }
 
   if job.answer_of(id).stance is :agreed | :declined { return none }
   question(job, id, :has_not_answered, "{job.plan.terms.summary()}.")
 }
 
-fn question(job: Job, id: Str, need: Need, detail: Str) -> (Text, Question) {
+fn question(job: Job, id: Str, need: Need, detail: Str, ask: Ask? = none) -> (Text, Question) {
   stance = job.answer_of(id).stance
-  (Text(id), Question { job_id: job.id, title: job.plan.title, stance, need, detail })
+  (Text(id), Question { job_id: job.id, title: job.plan.title, stance, need, detail, ask })
 }

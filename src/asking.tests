@@ -23,9 +23,9 @@ test "the list has one card for each neighbor, with the most urgent first"
     tab = forest.lena.open_tab("/ask")
     expect tab.texts(css(".call h2")) == ["Tom", "Morag"]
     expect tab.texts(css(".question div")) == [
-      "Thinning Booked for Apr 13–15, 2027, but said no.",
+      "Thinning Booked for Apr 13–15, 2027, but said no. Ask: just their yes, for the run Apr 13–15, 2027.",
       "Gate 2 days within May 1–30, 2027.",
-      "Culvert The only one in the way of Jun 1–30, 2027: said no.",
+      "Culvert The only one in the way of Jun 1–30, 2027: said no. Smallest ask: just their yes, for the run Jun 1–2, 2027.",
       "Gate 2 days within May 1–30, 2027.",
     ]
     expect tab.texts(css(".question .badge"))

@@ -3,6 +3,7 @@ import time { Date }
 import server/backend { Now, ServerZone, Staff }
 import ../share/period { Day, Period }
 import ./access
+import ./asks { Ask }
 import ./forest_time
 import ./job { Job }
 import ./ranges
@@ -12,8 +13,8 @@ import ./state { State }
 // Any run of the job's length within `days` will do, and there are `run_count` of those.
 pub data Stretch { days: Period, run_count: Int }
 
-// A stretch that only one neighbor is in the way of, and why they are.
-pub data NearMiss { neighbor_id: Text, name: Text, stretch: Stretch, reasons: List<Text> }
+// A stretch that only one neighbor is in the way of, why they are, and its smallest ask.
+pub data NearMiss { neighbor_id: Text, name: Text, stretch: Stretch, reasons: List<Text>, ask: Ask }
 
 pub data GoodDays { clear: List<Stretch> = [], near_misses: List<NearMiss> = [] }
 
@@ -22,13 +23,16 @@ pub spec fn Stretch.offers(self, job: Job, start: Day) -> Bool {
 }
 
 // The lists offer each clear run and each that's one person away, under the right name, and no
-// other.
+// other. Each near miss has the smallest ask among its runs.
 pub spec fn GoodDays.is_right(self, db: State, job: Job, today: Day) -> Bool {
   (every stretch in @clear { stretch.has_only(db, job, today, :clear) })
-    and (every miss in @near_misses {
-      miss.stretch.has_only(db, job, today, :one_away(miss.neighbor_id))
-    })
+    and (every miss in @near_misses { miss.is_right(db, job, today) })
     and (every start: Day { @has(job, start, db.verdict_on(job, today, start)) })
+}
+
+spec fn NearMiss.is_right(self, db: State, job: Job, today: Day) -> Bool {
+  @stretch.has_only(db, job, today, :one_away(@neighbor_id))
+    and @ask.is_smallest_in(db, job, @neighbor_id, @stretch.days)
 }
 
 spec fn Stretch.has_only(self, db: State, job: Job, today: Day, verdict: Verdict) -> Bool {
@@ -65,10 +69,7 @@ pub fn find(db: State, staff: Staff, job: Job, today: Day) -> GoodDays {
   var found = GoodDays {}
   for done, opening in openings {
     invariant every stretch in found.clear { stretch.has_only(db, job, today, :clear) }
-    invariant every miss in found.near_misses {
-      miss.stretch.has_only(db, job, today, :one_away(miss.neighbor_id))
-    }
-
+    invariant every miss in found.near_misses { miss.is_right(db, job, today) }
     invariant every i in 0..done {
       every start: Day {
         if openings[i].has(start) { found.has(job, start, openings[i].verdict) }
@@ -78,8 +79,13 @@ pub fn find(db: State, staff: Staff, job: Job, today: Day) -> GoodDays {
     stretch = stretch_of(opening, job.plan.terms.length)
     if opening.verdict is :clear { found.clear.push(stretch) }
     if opening.verdict is :one_away(neighbor_id) {
-      Objector { name, reasons, .. } = objector(db, staff, job, neighbor_id, stretch.days)
-      found.near_misses.push(NearMiss { neighbor_id, name, stretch, reasons })
+      found.near_misses.push(NearMiss {
+        neighbor_id,
+        name: access.name_of(db, staff, neighbor_id),
+        stretch,
+        reasons: reasons_against(db, staff, job, neighbor_id, stretch.days),
+        ask: asks.smallest(db, staff, job, neighbor_id, stretch.days),
+      })
     }
   }
 
@@ -94,11 +100,26 @@ fn stretch_of(opening: Opening, length: Int) -> Stretch {
 }
 
 // Each reason follows the name, as in "said no" or "avoids Apr 9–10 (Lambing)".
-pub data Objector { key neighbor_id: Text, name: Text, reasons: List<Text> }
+pub data Objector { key neighbor_id: Text, name: Text, reasons: List<Text>, ask: Ask }
 
-fn objector(db: State, staff: Staff, job: Job, id: Str, days: Period) -> Objector {
-  claim if succeeds { result.neighbor_id == id }
+pub spec fn Objector.is_asked_for(self, db: State, job: Job, run: Period) -> Bool {
+  @ask.run == run and @ask.is_right(db, job, @neighbor_id)
+}
 
+fn objector(db: State, staff: Staff, job: Job, id: Str, run: Period) -> Objector {
+  claim if succeeds {
+    result.neighbor_id == id and result.is_asked_for(db, job, run)
+  }
+
+  Objector {
+    neighbor_id: id,
+    name: access.name_of(db, staff, id),
+    reasons: reasons_against(db, staff, job, id, run),
+    ask: asks.of_run(db, staff, job, id, run),
+  }
+}
+
+fn reasons_against(db: State, staff: Staff, job: Job, id: Str, days: Period) -> List<Text> {
   party = job.party(id, db.avoided_by(staff, id))
   var reasons = List<Text>()
   if not party.has_agreed { reasons.push(job.answer_of(id).stance.phrase) }
@@ -108,11 +129,14 @@ fn objector(db: State, staff: Staff, job: Job, id: Str, days: Period) -> Objecto
     }
   }
 
-  Objector { neighbor_id: id, name: access.name_of(db, staff, id), reasons }
+  reasons
 }
 
 pub fn objectors(db: State, staff: Staff, job: Job, run: Period) -> List<Objector> {
   claim if succeeds { result.map(it => it.neighbor_id) == db.in_the_way(job, run) }
+  claim if succeeds {
+    every objector in result { objector.is_asked_for(db, job, run) }
+  }
 
   db.blockers(staff, job, run).map(id => objector(db, staff, job, id, run))
 }
@@ -131,7 +155,7 @@ export query choice(
   id: Text,
   start: Date?,
 ) -> Choice? {
-  // A run that's possible comes with just those who are in its way.
+  // A run that's possible comes with just those who are in its way, and what it asks of each.
   claim if succeeds and start is some(date) {
     db.saved_job(id) is some(job) and match result {
       some(:passed) => date.day_number() < forest_time.today(zone, now)
@@ -139,6 +163,7 @@ export query choice(
       some(:possible(possible)) => date.day_number() >= forest_time.today(zone, now)
         and job.plan.terms.run_from(date.day_number()) == possible.run
         and possible.objectors.map(it => it.neighbor_id) == db.in_the_way(job, possible.run)
+        and (every objector in possible.objectors { objector.is_asked_for(db, job, possible.run) })
       none => false
     }
   }

@@ -35,9 +35,9 @@ test "a job lists the runs that suit everyone, and who is in the way of the othe
       "Wed, Apr 28 – Fri, Apr 30, 2027 Fits exactly",
     ]
     expect near_runs(tab) == [
-      "Thu, Apr 1 – Thu, Apr 8, 2027 Morag avoids Apr 1–8 (Lambing)",
-      "Sun, Apr 11 – Wed, Apr 14, 2027 Tom avoids Apr 11–12 (Wedding)",
-      "Sun, Apr 25 – Thu, Apr 29, 2027 Tom avoids Apr 27",
+      "Thu, Apr 1 – Thu, Apr 8, 2027 Morag avoids Apr 1–8 (Lambing) Smallest ask: 3 days, Apr 1–3 (Lambing), for the run Apr 1–3, 2027.",
+      "Sun, Apr 11 – Wed, Apr 14, 2027 Tom avoids Apr 11–12 (Wedding) Smallest ask: 1 day, Apr 12 (Wedding), for the run Apr 12–14, 2027.",
+      "Sun, Apr 25 – Thu, Apr 29, 2027 Tom avoids Apr 27 Smallest ask: 1 day, Apr 27, for the run Apr 25–27, 2027.",
     ]
   })
 }
@@ -52,7 +52,9 @@ test "nothing is clear until the last yes, which shows on the manager's screen a
     say(lena, job, morag, :agreed)
     expect becomes_true(
       3s,
-      () => near_runs(tab) == ["Thu, Apr 1 – Fri, Apr 30, 2027 Tom hasn’t been asked"],
+      () => near_runs(tab) == [
+        "Thu, Apr 1 – Fri, Apr 30, 2027 Tom hasn’t been asked Smallest ask: just their yes, for the run Apr 1–3, 2027.",
+      ],
     )
     expect clear_runs(tab).is_empty()
 
@@ -136,7 +138,7 @@ test "a leap day can't be booked between a neighbor's February and their March"
     expect found.clear.is_empty()
     expect found.near_misses.map(it => (it.name, it.stretch.run_count)) == [("Morag", 60)]
     expect near_runs(lena.open_tab("/jobs/{job}")) == [
-      "Tue, Feb 1 – Fri, Mar 31, 2028 Morag avoids Feb 1–29 (Winter) and avoids Mar 1–31 (Lambing)",
+      "Tue, Feb 1 – Fri, Mar 31, 2028 Morag avoids Feb 1–29 (Winter) and avoids Mar 1–31 (Lambing) Smallest ask: 1 day, Feb 1 (Winter), for the run Feb 1, 2028.",
     ]
     expect book_from(manager, job, "2028-02-29") fails e
       and e.message == "That run isn't clear. Morag avoids Feb 29 (Winter)."

@@ -3,6 +3,7 @@ import time { Date }
 import server/scenarios { TestClient }
 import ../share/period { Period }
 import ./asking { Need }
+import ./asks { Ask }
 import ./calendar { Firmness }
 import ./chart { Bar, Outlook }
 import ./good_days { GoodDays, Stretch }
@@ -65,6 +66,10 @@ fn compare_page(office: TestClient, model: Model, job: Job) {
     expect page.objectors.map(it => (it.neighbor_id, it.name))
       == in_the_way.map(id => (id, model.names[id]))
     expect page.objectors.all(it => not it.reasons.is_empty())
+    for it in page.objectors {
+      compare_ask(model, job, it.neighbor_id, [days_of(booking.run)], it.ask)
+    }
+
     expect in_the_way.is_empty() or not booking.objections.is_empty()
   }
 }
@@ -85,6 +90,26 @@ fn compare_lists(model: Model, job: Job, runs: [Run], found: GoodDays) {
   expect found.near_misses.all(
     it => it.name == model.names[it.neighbor_id] and not it.reasons.is_empty()
   )
+  for miss in found.near_misses {
+    own = runs.filter(run => starts_in(miss.stretch, job).has(run.days[0])).map(run => run.days)
+    compare_ask(model, job, miss.neighbor_id, own, miss.ask)
+  }
+}
+
+// The ask has to be the smallest among these runs, which are in order.
+fn compare_ask(model: Model, job: Job, id: Str, runs: [List<Date>], ask: Ask) {
+  (answer, all) = (said(job, id), model.dates_of(id))
+  counts = runs.map(run => run.count(date => plain.avoids(job, answer, all, date)))
+  best = counts.find(counts.min() else never) else never
+  expect days_of(ask.run) == runs[best] and ask.day_count == counts[best]
+  expect ask.needs_yes == (answer.stance is not :agreed)
+
+  needed = runs[best].flat_map(date => {
+    plain.dates_on(job, answer, all, date, is_given_up: false).map(dates => (dates.id, date))
+  })
+
+  asked = ask.ranges.flat_map(range => days_of(range.days).map(date => (range.dates_id, date)))
+  expect asked.sorted() == needed.sorted()
 }
 
 fn compare_chart(office: TestClient, model: Model, job: Job, runs: [Run]) {
@@ -148,6 +173,20 @@ fn compare_asking(office: TestClient, model: Model) {
   listed =
     calls.map(call => call.questions.map(it => (Int(it.need), Text(call.contact.name), it.job_id)))
   expect listed.flat_map(questions => questions).sorted() == expected.sorted()
+
+  for call in calls {
+    for question in call.questions {
+      expect (question.ask is none) == (question.need is :has_not_answered)
+      ask = question.ask else continue
+      job = model.jobs.first_where(it => it.id == question.job_id) else never
+      runs: List<List<Date>> = match job.status {
+        :booked(booking) => [days_of(booking.run)]
+        else => runs_of(model, job).filter(run => run.in_the_way == [call.id]).map(run => run.days)
+      }
+
+      compare_ask(model, job, call.id, runs, ask)
+    }
+  }
 
   // Each neighbor has one card, and the most urgent come first.
   expect Set.of(calls.map(call => call.id)).size == calls.size

@@ -18,9 +18,13 @@ pub spec fn State.suits(self, job: Job, neighbor_id: Text, run: Period) -> Bool 
 
 // Whether some of their dates take this day from the job, and they haven't given it up.
 pub spec fn State.avoids(self, job: Job, neighbor_id: Text, day: Day) -> Bool {
-  any dates in (@avoided.row(neighbor_id) else []) {
-    counts_on(job, dates, day) and not is_given_up(job, neighbor_id, dates, day)
-  }
+  any dates in (@avoided.row(neighbor_id) else []) { still_takes(job, neighbor_id, dates, day) }
+}
+
+// How many days they avoid in the run that has this start and length.
+pub spec fn State.days_asked(self, job: Job, neighbor_id: Text, start: Int, length: Int) -> Int {
+  range_list(start, start + length)
+    .count(day => Day.of(day) is some(it) and @avoids(job, neighbor_id, it))
 }
 
 // Whether some of their dates would take it, but for an exception.
@@ -28,6 +32,10 @@ pub spec fn State.has_given_up(self, job: Job, neighbor_id: Text, day: Day) -> B
   any dates in (@avoided.row(neighbor_id) else []) {
     counts_on(job, dates, day) and is_given_up(job, neighbor_id, dates, day)
   }
+}
+
+pub spec fn still_takes(job: Job, neighbor_id: Text, dates: Avoided, day: Day) -> Bool {
+  counts_on(job, dates, day) and not is_given_up(job, neighbor_id, dates, day)
 }
 
 spec fn counts_on(job: Job, dates: Avoided, day: Day) -> Bool {

@@ -70,6 +70,10 @@ view QuestionRow(name: Str, question: Question, on.ask) {
     <div>
       <a href="/jobs/{question.job_id}">{question.title}</a>
       <small>{question.detail}</small>
+      if question.ask is some(ask) {
+        lead = if question.need is :holds_up_job { "Smallest ask" } else { "Ask" }
+        <small class="ask">"{lead}: {ask.words}."</small>
+      }
     </div>
     match question.need {
       :contests_booking => <span class="badge danger">"Contested"</span>

@@ -45,6 +45,7 @@ view NearMissRow(miss: NearMiss, on.ask) {
   <div>
     <strong>{miss.stretch.days.long_label()}</strong>
     <small>"{miss.name} {miss.reasons.join(" and ")}"</small>
+    <small class="ask">"Smallest ask: {miss.ask.words}."</small>
   </div>
   <button
     class="small"
