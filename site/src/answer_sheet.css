@@ -10,3 +10,7 @@
 .stances label { padding: 0.4rem 0.75rem; border: 1px solid var(--border); border-radius: 2rem }
 .stances label:has(:checked) { border-color: var(--foreground); background: var(--muted) }
 .question span { display: block }
+.ask-box { --gap: 0.5rem; padding: 0.75rem 1rem; border-radius: var(--radius); background: var(--near-soft) }
+.ask-box p { margin: 0; overflow-wrap: anywhere }
+.ask-box button { background: var(--card) }
+#save-answer { scroll-margin-block: 1rem }

@@ -5,7 +5,8 @@ import form_state
 import icons { Icon }
 import widgets/dialog
 import ../../share/stance { Stance }
-import ../../src/answers
+import ../../src/answers { Answer }
+import ../../src/asks { Ask }
 import ../../src/jobs { Affected, JobPage }
 import ./contact { ContactLinks }
 import ./dates_panel { DatesList, new_dates_form }
@@ -13,7 +14,7 @@ import ./exception_fields { ExceptionFields }
 
 const answer_form = "answer"
 
-pub view AnswerSheet(job: JobPage, neighbor: Affected, on.close) {
+pub view AnswerSheet(job: JobPage, neighbor: Affected, ask: Ask?, on.close) {
   live contact = neighbor.contact
 
   // A stray click outside the sheet comes here too.
@@ -51,26 +52,30 @@ pub view AnswerSheet(job: JobPage, neighbor: Affected, on.close) {
         </button>
       </header>
       <ContactLinks contact={@contact}/>
-      if not @contact.notes.is_blank() { <p class="typed muted">{@contact.notes}</p> }
-      <p class="question">
-        <strong>{job.plan.title}</strong>
-        "{job.plan.terms.work()}. {job.plan.terms.summary()}."
-        if not job.plan.description.is_blank() {
-          <span class="typed muted">{job.plan.description}</span>
-        }
-      </p>
-      <h3>"Dates to avoid"</h3>
-      <DatesList neighbor_id={neighbor.id} listed={neighbor.dates} job_id={job.id}/>
-      <h3>"Their answer"</h3>
-      <AnswerForm job={job} neighbor={neighbor} on.close={on.close()}/>
+      <AnswerForm job={job} neighbor={neighbor} ask={ask} on.close={on.close()}>
+        if not @contact.notes.is_blank() { <p class="typed muted">{@contact.notes}</p> }
+        <p class="question">
+          <strong>{job.plan.title}</strong>
+          "{job.plan.terms.work()}. {job.plan.terms.summary()}."
+          if not job.plan.description.is_blank() {
+            <span class="typed muted">{job.plan.description}</span>
+          }
+        </p>
+        <h3>"Dates to avoid"</h3>
+        <DatesList neighbor_id={neighbor.id} listed={neighbor.dates} job_id={job.id}/>
+        <h3>"Their answer"</h3>
+      </AnswerForm>
     </div>
   </dialog.Sheet>
 }
 
-view AnswerForm(job: JobPage, neighbor: Affected, on.close) {
+// The ask comes first, so that it needs no scrolling. `children` go between it and the form.
+view AnswerForm(job: JobPage, neighbor: Affected, ask: Ask?, children: view(), on.close) {
   live proposal = calls.deciding_on(job.proposal)
   var draft = Draft.of(neighbor.answer)
 
+  if ask is some(needed) { <AskBox ask={needed} answer={edit @draft}/> }
+  children()
   <form
     id={answer_form}
     edits={edit @draft}
@@ -99,6 +104,25 @@ view AnswerForm(job: JobPage, neighbor: Affected, on.close) {
     if job.status is :booked(_) {
       <p class="alert warning">"Changing this answer marks the booking as contested."</p>
     }
-    <footer><button class="primary">"Save answer"</button></footer>
+    <footer><button id="save-answer" class="primary">"Save answer"</button></footer>
   </form>
+}
+
+view AskBox(ask: Ask, edit answer: Draft<Answer>) {
+  fn fill_in() {
+    // A row that was added and left blank would only stop the form.
+    @answer.ranges.retain(row => row.days.first.text() != "" or row.days.last.text() != "")
+    for range in ask.ranges {
+      if not @answer.ranges.any(row => row.value() == range) { @answer.ranges.add().set(range) }
+    }
+
+    Window.scroll_into_view("save-answer")
+  }
+
+  <div class="stack ask-box">
+    <p><strong>"Ask for "</strong> "{ask.words}."</p>
+    if not ask.ranges.is_empty() {
+      <div><button on.click={fill_in()}>"Fill in these days"</button></div>
+    }
+  </div>
 }

@@ -3,6 +3,7 @@ import avatar { Avatar }
 import icons { Icon }
 import widgets/relative_time { RelativeTime }
 import ../../src/asking { Call, Question }
+import ../../src/asks { Ask }
 import ../../src/jobs
 import ./answer_sheet { AnswerSheet }
 import ./answers_panel { StanceBadge }
@@ -35,7 +36,9 @@ view AskingScreen() at "/ask" in Shell {
     }
   </ul>
   if @open is some(open) {
-    <ConversationSheet about={open} on.close={@open = none}/>
+    questions = @calls.first_where(call => call.id == open.neighbor_id)?.questions else []
+    ask = copy questions.first_where(question => question.job_id == open.job_id)?.ask
+    <ConversationSheet about={open} ask={ask} on.close={@open = none}/>
   }
 }
 
@@ -86,11 +89,11 @@ view QuestionRow(name: Str, question: Question, on.ask) {
   </li>
 }
 
-view ConversationSheet(about: Conversation, on.close) {
+view ConversationSheet(about: Conversation, ask: Ask?, on.close) {
   live job = Server.jobs.one(about.job_id)
 
   if @job is some(job)
       and job.affected.first_where(it => it.id == about.neighbor_id) is some(neighbor) {
-    <AnswerSheet job={job} neighbor={neighbor} key={neighbor.id} on.close={on.close()}/>
+    <AnswerSheet job={job} neighbor={neighbor} ask={ask} key={neighbor.id} on.close={on.close()}/>
   }
 }

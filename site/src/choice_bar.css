@@ -3,5 +3,5 @@
 .is-near { background: var(--near-soft) }
 .steps { --gap: 0.25rem; flex-wrap: nowrap; align-self: start }
 .verdict { flex: 1 1 12rem }
-.steps button { background: var(--card) }
+.steps button, .is-near > :global(button) { background: var(--card) }
 .verdict p { margin: 0 }

@@ -2,6 +2,7 @@
 import icons { Icon }
 import time { Date }
 import ../../src/account
+import ../../src/asks { Ask }
 import ../../src/chart { Chart }
 import ../../src/good_days { Choice }
 import ../../src/history
@@ -44,13 +45,30 @@ view JobScreen(
     />
     <RunsPanel found={@found} on.choose={@start = value} on.ask={@ask = value}/>
     if @job.affected.first_where(it => it.id == @ask) is some(neighbor) {
-      <AnswerSheet job={@job} neighbor={neighbor} key={neighbor.id} on.close={@ask = none}/>
+      <AnswerSheet
+        job={@job}
+        neighbor={neighbor}
+        ask={ask_of(neighbor.id, @job, @choice)}
+        key={neighbor.id}
+        on.close={@ask = none}
+      />
     }
   }
   <div class="columns">
     <AnswersPanel job={@job} on.ask={@ask = value}/>
     <HistoryPanel subject_id={id} entries={@entries} hint="The contractor prefers May"/>
   </div>
+}
+
+// What the chosen run asks of the only one in its way, or else what the booked run asks of them.
+fn ask_of(neighbor_id: Str, job: JobPage, choice: Choice?) -> Ask? {
+  if choice is some(:possible(possible))
+      and possible.objectors is [only]
+      and only.neighbor_id == neighbor_id {
+    return only.ask
+  }
+
+  job.objectors.first_where(it => it.neighbor_id == neighbor_id)?.ask
 }
 
 view JobHeader(job: JobPage, decide: decisions) {
@@ -101,6 +119,9 @@ view RunPicker(
           >
             if @booked is none { "Book these days" } else { "Move the booking here" }
           </button>
+        }
+        if @possible is some(possible) and possible.objectors is [only] {
+          <button on.click={on.ask(only.neighbor_id)}>"Ask {only.name}"</button>
         }
       </ChoiceBar>
     } else {

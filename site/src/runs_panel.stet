@@ -34,7 +34,13 @@ pub view RunsPanel(found: GoodDays, on.choose: Date, on.ask: Text) {
       }
       <ShortList items={found.near_misses}>
         view row(miss) {
-          <NearMissRow miss={miss} on.ask={on.ask(miss.neighbor_id)}/>
+          <NearMissRow
+            miss={miss}
+            on.ask={
+              on.choose(miss.ask.run.first)
+              on.ask(miss.neighbor_id)
+            }
+          />
         }
       </ShortList>
     </section>
