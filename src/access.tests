@@ -6,13 +6,14 @@ import ./account { joined, signed_in }
 import ../share/period { on }
 import ../share/terms { Kind }
 import ./answers { Answer, Forest, answering, say, small_forest }
-import ./booking { book_from }
+import ./booking { as_seen, book_from }
 import ./contests { booked_forest }
 import ./dates { NewDates }
 import ./main { play }
 import ./neighbors { add_neighbor }
 import ./people { disabling, invited }
 import ./planning { change_plan, thinning }
+import ./ranges { april_forest, range }
 import ./state { Contact }
 import ./neighbors
 import ./good_days
@@ -86,6 +87,31 @@ test "the crew can't tell that a neighbor has set a condition, or has dates to a
     })
 
     look_at_calendar(crew)
+  })
+}
+
+test "the crew can't tell that a booking uses days that were given up" with scenarios {
+  set_time_limit(5m)
+  two_worlds.run(play, worlds => {
+    (forest, (crew, _)) = (april_forest(), invited("cy", :crew))
+    Forest { manager, morag, job, .. } = copy forest
+    seen = as_seen(manager, job)
+    given = range(forest, "Lambing", "04-28", "04-30")
+    giving = answering(manager, job, morag, Answer { stance: :agreed, ranges: [given] })
+    _ = worlds.secretly_either(
+      owner: manager,
+      outsiders: [crew, anonymous()],
+      () => manager.post_call(giving),
+      () => manager.post_call(Server.dates.remove(morag, given.dates_id)),
+    )
+    book_from(manager, job, "04-28")
+    look_at_calendar(crew)
+    for outsider in [crew, anonymous()] {
+      _ = outsider.post_call(Server.booking.keep(seen))
+      _ = outsider.post_call(Server.booking.release(seen))
+      _ = outsider.post_call(Server.booking.finish(seen))
+      _ = outsider.post_call(Server.booking.reopen(seen))
+    }
   })
 }
 

@@ -9,6 +9,7 @@ import ./job { Job }
 import ./ranges
 import ./runs { Opening, Verdict }
 import ./state { State }
+import ./thanks { Thanks }
 
 // Any run of the job's length within `days` will do, and there are `run_count` of those.
 pub data Stretch { days: Period, run_count: Int }
@@ -142,7 +143,12 @@ pub fn objectors(db: State, staff: Staff, job: Job, run: Period) -> List<Objecto
 }
 
 // `also_booked` has the titles of other jobs that share a day with the run.
-pub data Possible { run: Period, objectors: List<Objector>, also_booked: List<Text> }
+pub data Possible {
+  run: Period,
+  objectors: List<Objector>,
+  thanks: List<Thanks>,
+  also_booked: List<Text>,
+}
 
 // What there is to say about the run that starts on a day that someone has chosen.
 pub type Choice = passed | does_not_fit | possible(Possible)
@@ -155,7 +161,8 @@ export query choice(
   id: Text,
   start: Date?,
 ) -> Choice? {
-  // A run that's possible comes with just those who are in its way, and what it asks of each.
+  // A run that's possible comes with just those who are in its way, what it asks of each, and whose
+  // given-up days it uses.
   claim if succeeds and start is some(date) {
     db.saved_job(id) is some(job) and match result {
       some(:passed) => date.day_number() < forest_time.today(zone, now)
@@ -164,6 +171,7 @@ export query choice(
         and job.plan.terms.run_from(date.day_number()) == possible.run
         and possible.objectors.map(it => it.neighbor_id) == db.in_the_way(job, possible.run)
         and (every objector in possible.objectors { objector.is_asked_for(db, job, possible.run) })
+        and thanks.are_right(possible.thanks, db, job, possible.run)
       none => false
     }
   }
@@ -175,5 +183,10 @@ export query choice(
   others =
     db.all_jobs(staff).filter(it => it.id != id and it.status.booked_run()?.overlaps(run) == true)
   also_booked = others.map(other => Text(other.plan.title))
-  Choice.possible(Possible { run, objectors: objectors(db, staff, job, run), also_booked })
+  Choice.possible(Possible {
+    run,
+    objectors: objectors(db, staff, job, run),
+    thanks: thanks.owed_for(db, staff, job, run),
+    also_booked,
+  })
 }

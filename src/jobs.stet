@@ -10,6 +10,7 @@ import ./forest_time
 import ./good_days { Objector }
 import ./job { Answer, Job, Plan }
 import ./state { Contact, State }
+import ./thanks { Thanks }
 
 // `clashing_ids` says which of the `dates` fall within the job's, and so could use an exception.
 // So could `passed_dates`, which are over, but fell on a booked run. `exceptions` has a sentence
@@ -40,14 +41,16 @@ pub fn proposal(plan: Plan) -> Proposal {
   Proposal { title: plan.title, description: plan.description, terms: plan.terms }
 }
 
-// `objectors` are those who are in the way of the booked run as things stand. `has_any_consent`
-// says whether there's a yes or an exception that new words could undo.
+// `objectors` are those who are in the way of the booked run as things stand, and `thanks` are
+// for the given-up days that it uses. `has_any_consent` says whether there's a yes or an exception
+// that new words could undo.
 pub data JobPage {
   id: Text,
   plan: Plan,
   status: Status,
   affected: List<Affected>,
   objectors: List<Objector>,
+  thanks: List<Thanks>,
   standing: Standing,
   proposal: Proposal,
   has_any_consent: Bool,
@@ -55,12 +58,17 @@ pub data JobPage {
 }
 
 export query one(staff: Staff, db: State, zone: ServerZone, now: Now, id: Text) -> JobPage {
+  claim if succeeds and db.saved_job(id) is some(job) and job.status is :booked(booking) {
+    thanks.are_right(result.thanks, db, job, booking.run)
+  }
+
   (job, today) = (access.job(db, staff, id), forest_time.today(zone, now))
   JobPage {
     id,
     plan: job.plan,
     status: job.status,
     objectors: job.status.booked_run().map(run => good_days.objectors(db, staff, job, run)) else [],
+    thanks: job.status.booked_run().map(run => thanks.owed_for(db, staff, job, run)) else [],
     standing: standing(job),
     proposal: proposal(job.plan),
     has_any_consent: job.has_any_consent(),

@@ -70,6 +70,16 @@ fn compare_page(office: TestClient, model: Model, job: Job) {
       compare_ask(model, job, it.neighbor_id, [days_of(booking.run)], it.ask)
     }
 
+    used = job.plan.neighbor_ids.map(id => {
+      (answer, all) = (said(job, id), model.dates_of(id))
+      (
+        model.names[id],
+        days_of(booking.run).filter(date => plain.has_given_up(job, answer, all, date)),
+      )
+    })
+
+    expect page.thanks.map(it => (it.name, it.days.flat_map(days_of)))
+      == used.filter(it => not it.1.is_empty())
     expect in_the_way.is_empty() or not booking.objections.is_empty()
   }
 }

@@ -2,8 +2,9 @@
 import icons { Icon }
 import locale
 import time { Date }
-import ../../share/period { date_label }
+import ../../share/period { date_label, list_label }
 import ../../src/good_days { Choice, Objector, Possible }
+import ../../src/thanks { Thanks }
 
 // `children` is for a button that acts on the run.
 pub view ChoiceBar(start: Date, choice: Choice, on.choose: Date?, children: view()) {
@@ -41,6 +42,7 @@ view Verdict(possible: Possible) {
     <p>"Clear. Everyone has agreed, and nobody avoids these days."</p>
   }
   <Objections objectors={possible.objectors}/>
+  <DaysUsed owed={possible.thanks}/>
   if not possible.also_booked.is_empty() {
     <p>"Also booked then: {locale.list(possible.also_booked)}."</p>
   }
@@ -48,4 +50,10 @@ view Verdict(possible: Possible) {
 
 pub view Objections(objectors: List<Objector>) {
   for objector in objectors { <p>"{objector.name} {objector.reasons.join(" and ")}."</p> }
+}
+
+pub view DaysUsed(owed: List<Thanks>) {
+  for thanks in owed {
+    <p class="thanks">"Uses days that {thanks.name} gave up: {list_label(thanks.days)}."</p>
+  }
 }

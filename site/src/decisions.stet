@@ -7,7 +7,7 @@ import widgets/dialog
 import ../../share/status { Booking, Status }
 import ../../src/booking
 import ../../src/jobs { JobPage }
-import ./choice_bar { Objections }
+import ./choice_bar { DaysUsed, Objections }
 
 // One of these serves a whole screen, so that each button knows if the job has changed under it.
 pub helper decisions(job: JobPage, is_manager: Bool) {
@@ -83,12 +83,14 @@ view BookedBanner(job: JobPage, booking: Booking, decide: decisions) {
           <p>"These days are clear as things stand, so the manager can keep them."</p>
         }
         <Objections objectors={job.objectors}/>
+        <DaysUsed owed={job.thanks}/>
       </div>
     } else {
       <Icon name={icons.calendar_check}/>
       <div>
         <h2>"Booked for {booking.run.long_label()}"</h2>
         <p>"Everyone has agreed, and nobody avoids these days."</p>
+        <DaysUsed owed={job.thanks}/>
       </div>
     }
     if decide.is_allowed {
