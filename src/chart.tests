@@ -5,12 +5,12 @@ import ./booking { book_from }
 import ./overview { another_job }
 import ../share/period { days, on }
 import ./answers { Answer, Forest, answering, say, small_forest }
-import ./dates { NewDates }
+import ./dates { NewDates, avoid }
 import ./good_days { lambing_forest }
 import ./jobs
 import ./main { play }
 import ./planning { change_plan, thinning }
-import ./ranges { april_forest, give_up_lambing }
+import ./ranges { april_forest, forest_with, give_up_lambing }
 
 fn numbers(tab: BrowserTab, outlook: Str) -> Text {
   tab.texts(css(".chart button.{outlook}")).join(" ")
@@ -143,5 +143,31 @@ test "the chart drops days that have passed, but keeps those of work that's unde
     tab = forest.lena.open_tab("/jobs/{job}")
     expect numbers(tab, "impossible") == "1" and numbers(tab, "clear") == "2 3 4 5 6"
     expect lines(tab, ".chart .booked") == "grid-column: 2 / 5;"
+  })
+}
+
+test "on a phone, the chart opens at the first clear run, else the first that's one person away"
+    with scenarios, test_tabs {
+  set_time_limit(2m)
+  play(() => {
+    forest = forest_with(lasting(3, "04-01", "07-31"))
+    Forest { manager, lena, morag, tom, job } = copy forest
+    change_plan(manager, job, rewording: :correction, plan => {
+      plan.description = "Chainsaws from eight to four. ".repeat(60)
+    })
+
+    (last_avoided, first_day) =
+      each(("06-13", "Mon, Jun 14: Suits everyone"), ("07-31", "Mon, May 10: One person away"))
+    avoid(lena, morag, "04-01", last_avoided)
+    avoid(lena, tom, "04-01", "05-09")
+    tab = lena.open_tab("/jobs")
+    tab.resize(390, 700)
+    tab.click("Thinning")
+    wait(1s)
+    (names, day) = (tab.bounding_box(css(".everyone")), tab.bounding_box(first_day))
+    expect 0 <= day.x - (names.x + names.width) <= 60
+
+    // Nothing is chosen, and the page itself stays at its top.
+    expect tab.count(css(".choice")) == 0 and tab.bounding_box(css("h1")).y > 0
   })
 }

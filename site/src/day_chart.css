@@ -89,6 +89,9 @@ button.day:enabled:hover { outline: 2px solid var(--foreground) }
 .booked { grid-row: 2 / -1; border: 2px solid var(--chart-booked); border-radius: 5px; background: color-mix(in srgb, var(--chart-booked) 7%, transparent); pointer-events: none; z-index: 1 }
 .chosen { scroll-margin-top: 7rem; grid-row: 2 / -1; z-index: 1; border: 2px solid var(--foreground); border-radius: 5px; pointer-events: none }
 
+/* With this margin it's never above or below the screen, so scrolling to it only goes sideways. */
+.opening { grid-row: 3; scroll-margin-block: 1000vh; pointer-events: none }
+
 .legend { --gap: 0.25rem 1.1rem; padding: 0; color: var(--muted-foreground); font-size: 0.8rem; list-style: none }
 .legend li { display: flex; align-items: center; gap: 0.35rem; margin: 0 }
 .legend i { width: 0.9rem; height: 0.9rem; margin: 0; border-radius: 3px }

@@ -16,6 +16,8 @@ table describe(outlook: Outlook) -> Str {
 pub view DayChart(chart: Chart, booked: Period?, chosen: Period?, on.choose: Date, on.ask: Text) {
   live last_row = heading_rows + chart.rows.size
   live first_possible = chart.columns.find_where(column => column.outlook is not :impossible)
+  live most_hopeful = chart.columns.first_where(column => column.outlook is :clear)?.date
+    else chart.columns.first_where(column => column.outlook is :one_away)?.date
 
   task follow_choice {
     restart on booked, chosen
@@ -24,6 +26,8 @@ pub view DayChart(chart: Chart, booked: Period?, chosen: Period?, on.choose: Dat
       Window.scroll_into_view("chosen-days")
     } else if booked is not none {
       Window.scroll_into_view("booked-days")
+    } else if @most_hopeful is not none {
+      Window.scroll_into_view("opening-days")
     }
   }
 
@@ -47,6 +51,12 @@ pub view DayChart(chart: Chart, booked: Period?, chosen: Period?, on.choose: Dat
           position={heading_rows + i + 1}
           on.ask={on.ask(row.id)}
         />
+      }
+      if @most_hopeful is some(first) {
+        // This reaches the chart's end, so that scrolling to it brings its first day beside the
+        // names.
+        rest = Period { first, last: chart.days.last }
+        <Span id="opening-days" class="opening" days={rest} within={chart.days}/>
       }
       if booked is some(run) {
         <Span id="booked-days" class="booked" days={run} within={chart.days}/>
