@@ -4,12 +4,13 @@ import server/backend { Staff, Tx }
 import ../share/period { Day }
 import ../share/terms { Terms }
 import ./access
+import ./asks { Ask }
 import ./avoided { Avoided }
 import ./history
-import ./job
+import ./job { Job }
 import ./job_rules
 import ./jobs { Proposal }
-import ./ranges { Range }
+import ./ranges
 import ./state { State }
 
 pub type Answer = job.Answer
@@ -70,6 +71,11 @@ export mutation record(
       })
   }
 
+  // An exception frees nothing for another job.
+  claim every other: Text {
+    other == job_id or identical(db.saved_job(other), (old db).saved_job(other))
+  }
+
   job = access.job(db, staff, job_id)
   access.check_open(job)
   name = access.name_of(db, staff, neighbor_id)
@@ -102,16 +108,85 @@ export mutation record(
   answer
 }
 
+// A neighbor who grants exactly what a run asks of them is no longer in its way. `entered` is their
+// answer with the ask added, which `record` doesn't refuse, and `now` is the job as it saves it.
+pub proof fn granting_an_ask_is_enough(
+  db: State,
+  was: Job,
+  now: Job,
+  id: Text,
+  ask: Ask,
+  entered: Answer,
+) {
+  spec saved = was.answer_of(id)
+  spec avoided = db.saved_dates(id)
+  spec terms = was.plan.terms
+
+  require ask.is_right(db, was, id) and terms.run_from(ask.run.start()) == ask.run
+  require entered.stance == (if ask.needs_yes { :agreed } else { saved.stance })
+  require entered.exceptions == saved.exceptions
+  require entered.ranges == saved.ranges + ask.ranges
+
+  claim not has_idle_range(entered, saved, avoided, terms)
+  claim if now.id == was.id
+      and now.answer_of(id).stance == entered.stance
+      and give_up_the_same(now.answer_of(id), entered, avoided, terms) {
+    db.suits(now, id, ask.run)
+  }
+
+  prove every day: Day {
+    if ask.run.has(day) { terms.allows(day) }
+  }
+
+  prove every range in ask.ranges {
+    ranges.include(ask.ranges, range.dates_id, range.days.start())
+  }
+
+  prove every range in ask.ranges {
+    any dates in avoided {
+      dates.id == range.dates_id and range.gives_a_day(dates, terms)
+    }
+  } by {
+    spec day = range.days.start()
+    prove ranges.include(ask.ranges, range.dates_id, day)
+    prove ask.run.has(day) and range.days.has(day) and terms.allows(day)
+    prove any dates in avoided { dates.id == range.dates_id and dates.covers(day) }
+  }
+
+  prove every dates_id: Text {
+    every day: Day {
+      ranges.include(entered.ranges, dates_id, day)
+        == (ranges.include(saved.ranges, dates_id, day)
+          or ranges.include(ask.ranges, dates_id, day))
+    }
+  }
+
+  prove every dates in avoided {
+    every day: Day {
+      if ask.run.has(day) and state.still_takes(was, id, dates, day) {
+        ranges.include(ask.ranges, dates.id, day)
+      }
+    }
+  }
+
+  prove every dates in avoided {
+    every day: Day {
+      if ask.run.has(day) and dates.covers(day) and dates.concerns(was.id) {
+        entered.gives_up(dates.id, day, terms)
+      }
+    }
+  }
+}
+
 // A new range, of dates that aren't given up altogether, has no day that it could give up.
 spec fn has_idle_range(entered: Answer, saved: Answer, avoided: [Avoided], terms: Terms) -> Bool {
   any range in entered.ranges {
     not saved.ranges.has(range)
       and not entered.exceptions.has(range.dates_id)
-      and any dates in avoided {
-        dates.id == range.dates_id and every day: Day {
-          not (range.days.has(day) and dates.covers(day) and terms.allows(day))
-        }
-      }
+      and (any dates in avoided { dates.id == range.dates_id })
+      and not (any dates in avoided {
+        dates.id == range.dates_id and range.gives_a_day(dates, terms)
+      })
   }
 }
 
@@ -129,9 +204,8 @@ fn check_ranges(entered: Answer, saved: Answer, avoided: [Avoided], terms: Terms
   claim fails == has_idle_range(entered, saved, avoided, terms)
 
   for i, range in entered.ranges {
-    is_idle = avoided.any(
-      dates => dates.id == range.dates_id and ranges.days_given_up([range], dates, terms).is_empty()
-    )
+    is_idle = avoided.any(dates => dates.id == range.dates_id)
+      and not avoided.any(dates => dates.id == range.dates_id and range.gives_a_day(dates, terms))
     if is_idle and not saved.ranges.has(range) and not entered.exceptions.has(range.dates_id) {
       fail calls.invalid(
         "That range gives up no day. It needs one that these dates cover, and that's possible for this job.",

@@ -46,16 +46,10 @@ spec fn need_to_ask(db: State, job: Job, today: Day, id: Text) -> Need? {
 // Whoever is in the way of a booking is asked for that run. Whoever alone blocks some runs gets the
 // smallest ask among all of those.
 spec fn has_right_ask(db: State, job: Job, today: Day, id: Text, question: Question) -> Bool {
-  opaque
-
   ask = question.ask else return question.need is :has_not_answered
-  ask.is_right(db, job, id) and match question.need {
-    :contests_booking => ask.run == job.status.booked_run()
-    :holds_up_job => ask.run.length() == job.plan.terms.length
-      and db.verdict_on(job, today, ask.run.start()) == :one_away(id)
-      and (every start: Day {
-        if db.verdict_on(job, today, start) == :one_away(id) { ask.beats(db, job, id, start) }
-      })
+  match question.need {
+    :contests_booking => ask.run == job.status.booked_run() and ask.is_right(db, job, id)
+    :holds_up_job => ask.is_smallest_in_job(db, job, today, id)
     :has_not_answered => false
   }
 }
@@ -185,12 +179,31 @@ fn questions_about(db: State, staff: Staff, job: Job, today: Day) -> List<(Text,
   // Once a job has a clear run, there's no need to trouble anyone again.
   found = good_days.find(db, staff, job, today)
   if not found.clear.is_empty() { return [] }
-  job.plan.neighbor_ids.filter_map(id => question_while_planning(job, id, found))
+  job.plan.neighbor_ids.filter_map(id => question_while_planning(db, job, today, id, found))
 }
 
-fn question_while_planning(job: Job, id: Str, found: GoodDays) -> (Text, Question)? {
-  own = found.near_misses.filter(miss => miss.neighbor_id == id)
-  if own.min_by(miss => (miss.ask.day_count, miss.ask.run.start())) is some(miss) {
+// Only the claims use `db` and `today`.
+fn question_while_planning(
+  db: State,
+  job: Job,
+  today: Day,
+  id: Str,
+  found: GoodDays,
+) -> (Text, Question)? {
+  proved require job.status is :planning and job.plan.terms.has_room_from(today)
+  proved require job.plan.neighbor_ids.has(id)
+    and found.is_right(db, job, today)
+    and found.clear.is_empty()
+  claim (result is none) == (need_to_ask(db, job, today, id) is none)
+  claim if result is some((asked, question)) {
+    asked == id and is_right_for(db, job, today, id, question)
+  }
+
+  prove every start: Day { db.verdict_on(job, today, start) is not :clear }
+  prove (any miss in found.near_misses { miss.neighbor_id == id })
+    == (any start: Day { db.verdict_on(job, today, start) == :one_away(id) })
+
+  if found.with_smallest_ask(id) is some(miss) {
     detail = "The only one in the way of {miss.stretch.days.label()}: {miss.reasons.join(" and ")}."
     return question(job, id, :holds_up_job, detail, miss.ask)
   }

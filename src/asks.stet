@@ -41,6 +41,18 @@ pub spec fn Ask.is_smallest_in(self, db: State, job: Job, id: Text, days: Period
     and (every start in days.start()..=days.end() - length + 1 { @beats(db, job, id, start) })
 }
 
+// It's the smallest among all the runs that this neighbor alone blocks.
+pub spec fn Ask.is_smallest_in_job(self, db: State, job: Job, today: Day, id: Text) -> Bool {
+  opaque
+
+  @is_right(db, job, id)
+    and @run.length() == job.plan.terms.length
+    and db.verdict_on(job, today, @run.start()) == :one_away(id)
+    and (every start: Day {
+      if db.verdict_on(job, today, start) == :one_away(id) { @beats(db, job, id, start) }
+    })
+}
+
 pub fn of_run(db: State, staff: Staff, job: Job, id: Str, run: Period) -> Ask {
   claim result.run == run and result.is_right(db, job, id)
 
@@ -50,12 +62,21 @@ pub fn of_run(db: State, staff: Staff, job: Job, id: Str, run: Period) -> Ask {
   Ask {
     run,
     needs_yes,
-    ranges: avoided.flat_map(
-      dates => ranges.of(dates, run.stretches(day => takes(job, id, dates, day)))
-    ),
+    ranges: avoided.flat_map(dates => ranges_taken(job, id, dates, run)),
     day_count,
     words: "{describe(job, id, avoided, run, needs_yes, day_count)}, for the run {run.label()}",
   }
+}
+
+fn ranges_taken(job: Job, id: Str, dates: Avoided, run: Period) -> List<Range> {
+  claim every dates_id: Text {
+    every day: Day {
+      ranges.include(result, dates_id, day)
+        == (dates.id == dates_id and run.has(day) and state.still_takes(job, id, dates, day))
+    }
+  }
+
+  ranges.of(dates, run.stretches(day => takes(job, id, dates, day)))
 }
 
 // The smallest ask of any run within these days.
@@ -70,6 +91,14 @@ pub fn smallest(db: State, staff: Staff, job: Job, id: Str, days: Period) -> Ask
 
   // Each run has the days of the one before, less one at its start and with one more at its end.
   for start in days.start() + 1..=days.end() - length + 1 {
+    invariant count == db.days_asked(job, id, start - 1, length)
+    invariant days.start() <= best < start and fewest == db.days_asked(job, id, best, length)
+    invariant every other in days.start()..start {
+      fewest < db.days_asked(job, id, other, length)
+        or (fewest == db.days_asked(job, id, other, length) and best <= other)
+    }
+
+    proof one_day_later(db, job, id, start - 1, length)
     if avoids(job, id, avoided, start - 1) { count -= 1 }
     if avoids(job, id, avoided, start + length - 1) { count += 1 }
     if count < fewest { (best, fewest) = (start, count) }
@@ -78,12 +107,22 @@ pub fn smallest(db: State, staff: Staff, job: Job, id: Str, days: Period) -> Ask
   of_run(db, staff, job, id, Period.between(best, best + length - 1))
 }
 
+proof fn one_day_later(db: State, job: Job, id: Text, start: Int, length: Int) {
+  require length >= 0
+  claim db.days_asked(job, id, start, 1) + db.days_asked(job, id, start + 1, length)
+    == db.days_asked(job, id, start, length) + db.days_asked(job, id, start + length, 1)
+
+  if length > 0 { one_day_later(db, job, id, start, length - 1) }
+}
+
 fn count_days(db: State, staff: Staff, job: Job, id: Str, run: Period) -> Int {
   claim result == db.days_asked(job, id, run.start(), run.length())
 
   avoided = db.avoided_by(staff, id)
   var count = 0
   for day in run.start()..=run.end() {
+    invariant count == db.days_asked(job, id, run.start(), day - run.start())
+
     if avoids(job, id, avoided, day) { count += 1 }
   }
 
@@ -91,10 +130,14 @@ fn count_days(db: State, staff: Staff, job: Job, id: Str, run: Period) -> Int {
 }
 
 fn avoids(job: Job, id: Str, avoided: [Avoided], day: Day) -> Bool {
+  claim result == (any dates in avoided { state.still_takes(job, id, dates, day) })
+
   avoided.any(dates => takes(job, id, dates, day))
 }
 
 fn takes(job: Job, id: Str, dates: Avoided, day: Day) -> Bool {
+  claim result == state.still_takes(job, id, dates, day)
+
   dates.covers(day)
     and dates.concerns(job.id)
     and not (job.answers.get(id) is some(answer) and answer.gives_up(dates.id, day, job.plan.terms))

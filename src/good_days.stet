@@ -93,6 +93,23 @@ pub fn find(db: State, staff: Staff, job: Job, today: Day) -> GoodDays {
   found
 }
 
+// The one of this neighbor's near misses that asks the least of them.
+pub fn GoodDays.with_smallest_ask(self, id: Str) -> NearMiss? {
+  claim (result is none) == (every miss in @near_misses { miss.neighbor_id != id })
+  claim every db: State {
+    every job: Job {
+      every today: Day {
+        if @is_right(db, job, today) and result is some(miss) {
+          miss.ask.is_smallest_in_job(db, job, today, id)
+        }
+      }
+    }
+  }
+
+  own = @near_misses.filter(miss => miss.neighbor_id == id)
+  own.min_by(miss => (miss.ask.day_count, miss.ask.run.start()))
+}
+
 fn stretch_of(opening: Opening, length: Int) -> Stretch {
   Stretch {
     days: Period.between(opening.first_start, opening.last_start + length - 1),

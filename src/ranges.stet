@@ -22,6 +22,13 @@ pub fn leave_any(ranges: [Range], dates: Avoided, run: Period) -> Bool {
   dates.touches(run) and (ranges.is_empty() or run.has_any(day => leave(ranges, dates, day)))
 }
 
+pub fn Range.gives_a_day(self, dates: Avoided, terms: Terms) -> Bool {
+  claim result == (any day: Day { @days.has(day) and dates.covers(day) and terms.allows(day) })
+
+  // A range that was typed may be thousands of years long.
+  terms.span().has_any(day => @days.has(day) and dates.covers(day) and terms.allows(day))
+}
+
 // Which days of these dates the ranges give up, for a job with these terms.
 pub fn days_given_up(ranges: [Range], dates: Avoided, terms: Terms) -> List<Period> {
   claim every day: Day {
@@ -46,9 +53,24 @@ pub fn exact(ranges: [Range], avoided: [Avoided], terms: Terms) -> List<Range> {
     }
   }
 
+  claim every range in result {
+    any dates in avoided {
+      dates.id == range.dates_id and every day: Day {
+        if range.days.has(day) { dates.covers(day) and terms.allows(day) }
+      }
+    }
+  }
+
   avoided.flat_map(dates => of(dates, days_given_up(ranges, dates, terms)))
 }
 
 pub fn of(dates: Avoided, stretches: [Period]) -> List<Range> {
+  claim every range in result { range.dates_id == dates.id and stretches.has(range.days) }
+  claim every id: Text {
+    every day: Day {
+      include(result, id, day) == (id == dates.id and any days in stretches { days.has(day) })
+    }
+  }
+
   stretches.map(days => Range { dates_id: dates.id, days })
 }

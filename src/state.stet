@@ -2,7 +2,7 @@
 // synced to a log on disk before the reply is sent.
 part confidential, privacy, verdicts
 
-import time { YearMonth }
+import time { Date, YearMonth }
 import server/backend { Now, ServerZone, Staff, Tx, User }
 import server/members
 import server/private_rows { Private }

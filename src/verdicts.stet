@@ -79,6 +79,30 @@ pub spec fn State.are_the_openings(self, job: Job, today: Day, openings: [Openin
     })
 }
 
+// Nobody finds work offered on a day of their dates unless they gave up that very day, of those
+// dates, in their answer to that job.
+pub proof fn only_given_days_are_freed(
+  db: State,
+  job: Job,
+  run: Period,
+  id: Text,
+  dates: Avoided,
+  date: Date,
+) {
+  require db.suits_everyone(job, run) and job.plan.neighbor_ids.has(id)
+  require db.saved_dates(id).has(dates) and (dates.only_for is none or dates.only_for == job.id)
+  require run.first <= date <= run.last and dates.falls_on(date.day_number())
+
+  claim job.answers.get(id) is some(answer)
+    and (answer.exceptions.has(dates.id) or any range in answer.ranges {
+      range.dates_id == dates.id and range.days.first <= date <= range.days.last
+    })
+
+  prove db.suits(job, id, run) and run.has(date.day_number()) and dates.covers(date.day_number())
+  prove job.answer_of(id).exceptions.has(dates.id)
+    or ranges.include(job.answer_of(id).ranges, dates.id, date.day_number())
+}
+
 // ## From the saved rows to the search
 
 fn State.is_clear(self, job: Job, run: Period) -> Bool {

@@ -13,7 +13,7 @@ pub view ExceptionFields(edit answer: Draft<Answer>, neighbor: Affected, terms: 
   live whole = @answer.exceptions.value() else []
   live unticked = @offered.map(dates => dates.id).filter(id => not @whole.has(id))
   live saved = neighbor.answer.ranges
-  live spent = @saved.filter(range => not range.days.has_any(day => terms.allows(day)))
+  live spent = @saved.filter(range => is_spent(range, terms))
 
   // A row that can't be seen mustn't stop the form, since nobody could mend it.
   task drop_hidden_rows {
@@ -42,8 +42,10 @@ pub view ExceptionFields(edit answer: Draft<Answer>, neighbor: Affected, terms: 
   }
 }
 
-// `rows` has the ranges of all the dates. Those that are `spent` were saved before the possible
-// dates shrank, and give up nothing now.
+// Whether a saved range gives up nothing now, because the possible dates have shrunk.
+fn is_spent(range: Range, terms: Terms) -> Bool { not range.days.has_any(day => terms.allows(day)) }
+
+// `rows` has the ranges of all the dates.
 view RangeFields(edit rows: Draft<List<Range>>, dates: ListedDates, spent: List<Range>) {
   live name: Text = if dates.reason.is_blank() { dates.when } else { dates.reason }
   live own = List.filled_by(@rows.size, i => i).filter(i => @rows[i].dates_id.text() == dates.id)
