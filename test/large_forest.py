@@ -90,6 +90,37 @@ def check_lapses(neighbors, jobs):
     assert count_agreed(jobs[6]) == 0
 
 
+def give_up(job_id, neighbor_id, ranges):
+    page = call("jobs/one", id=job_id)
+    was = next(it["answer"] for it in page["affected"] if it["id"] == neighbor_id)
+    change = {"was": was, "now": {**was, "ranges": was["ranges"] + ranges}}
+    return dict(job_id=job_id, neighbor_id=neighbor_id, put_to_them=page["proposal"], change=change)
+
+
+def check_asks():
+    """Everyone avoids the whole year, and the last gives up only every other day of it."""
+    neighbors = [call("neighbors/add", contact={"name": f"Farmer {number}"}) for number in range(AFFECTED)]
+    job = add_job(JOBS, neighbors)
+    for id in neighbors:
+        call("dates/add", neighbor_id=id, dates={"first": day(0), "last": day(364), "repeat": "yearly"})
+        dates_id = call("dates/diary", neighbor_id=id)["listed"][0]["id"]
+        offsets = range(0, 366, 2 if id == neighbors[-1] else 1)
+        ranges = [{"dates_id": dates_id, "days": {"first": day(at), "last": day(at)}} for at in offsets]
+        (timed if id == neighbors[0] else call)("answers/record", **give_up(job, id, ranges))
+
+    assert len(timed("chart/of_job", id=job)["rows"][-1]["given_up"]) == 183
+    [miss] = timed("good_days/of_job", id=job)["near_misses"]
+    assert any(question.get("ask") == miss["ask"] for it in timed("asking/calls") for question in it["questions"])
+    assert miss["ask"]["day_count"] <= LENGTH / 2
+    timed("overview/all")
+
+    start = miss["ask"]["run"]["first"]
+    timed("good_days/choice", id=job, start=start)
+    timed("answers/record", **give_up(job, neighbors[-1], miss["ask"]["ranges"]))
+    timed("booking/book", seen=standing(job), start=start)
+    assert len(timed("jobs/one", id=job)["thanks"]) == AFFECTED
+
+
 def check():
     wait_until_serving()
     call("account/sign_in", email=EMAIL, password=PASSWORD)
@@ -103,6 +134,7 @@ def check():
     assert len(timed("overview/all")) == JOBS
     assert timed("asking/calls") == []
     check_lapses(neighbors, jobs)
+    check_asks()
 
 
 with tempfile.TemporaryDirectory() as folder:
