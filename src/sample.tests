@@ -5,12 +5,14 @@ import server/scenarios { TestClient }
 import ../share/period { days }
 import ../share/terms { Terms }
 import ./account { signed_in }
-import ./answers { say }
+import ./answers { Answer, answering, say }
 import ./booking { book_from }
 import ./dates { avoid }
 import ./job { Plan }
 import ./people { invited }
+import ./ranges { Range }
 import ./state { Contact }
+import ./jobs
 import ./history
 import ./neighbors
 import ./planning
@@ -48,6 +50,9 @@ pub fn sample_forest() -> Sample {
   )
   for id in [morag, tom, priya, abbey] { say(lena, larch, id, :agreed) }
   say(lena, larch, owen, :agreed, "No saws before nine, while the guests have breakfast.")
+  lambing = lena.send(Server.jobs.one(larch)).affected[0].clashing_ids[0]
+  last_days = Range { dates_id: lambing, days: days("04-13", "04-16") }
+  _ = lena.send(answering(lena, larch, morag, Answer { stance: :agreed, ranges: [last_days] }))
 
   track = set_up(
     manager,
