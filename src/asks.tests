@@ -135,6 +135,20 @@ test "a run that's chosen on the chart has its own ask, for just the one in its 
   })
 }
 
+test "on a bad line, a sheet never shows the ask of the run that was chosen before"
+    with scenarios, test_tabs {
+  play(() => {
+    forest = april_forest()
+    tab = forest.lena.open_tab("/jobs/{forest.job}?start=2027-04-20")
+    tab.set_network(:offline)
+    tab.click("Ask Morag about Apr 1–30, 2027")
+    expect ask_shown(tab).is_empty()
+    tab.set_network(:ok)
+    wait(20s)
+    expect ask_shown(tab) == ["Ask for 3 days, Apr 1–3 (Lambing), for the run Apr 1–3, 2027."]
+  })
+}
+
 test "the button doesn't say yes for someone who is thinking it over" with scenarios, test_tabs {
   play(() => {
     forest = april_forest()

@@ -1,4 +1,5 @@
 // Giving up just some days. In the ticket's cases, A is Morag and B is Tom.
+import tasks
 import test_tabs { BrowserTab, css }
 import server/scenarios { TestClient, kill, start }
 import ../share/period { days, on }
@@ -247,6 +248,31 @@ test "an old screen can't save over a range, or book on one that has changed" wi
   })
 }
 
+test "if taking a day back races with a booking, the job is left unbooked or contested"
+    with scenarios {
+  play(() => {
+    forest = april_forest()
+    Forest { manager, lena, morag, job, .. } = copy forest
+    give_up_lambing(forest, "04-28", "04-30")
+    fewer = Answer { stance: :agreed, ranges: [range(forest, "Lambing", "04-29", "04-30")] }
+    taking_back = answering(lena, job, morag, fewer)
+    (booking, booker) = (Server.booking.book(as_seen(manager, job), on("04-28")), each(0, 1))
+    simulate(only: [], () => {
+      statuses = tasks.map_index(2, i => {
+        if i == booker {
+          manager.post_call(booking).status()
+        } else {
+          lena.post_call(taking_back).status()
+        }
+      })
+
+      status = status_of(lena, job)
+      expect answer_on(lena, job, morag) == fewer
+      expect if statuses[booker] < 300 { status.is_contested() } else { status is :planning }
+    })
+  })
+}
+
 test "a range of a yearly season is for one year, and gives up a leap day only by naming it"
     with scenarios {
   play(() => {
@@ -297,6 +323,11 @@ test "a liaison records ranges under each of the dates, and the list of answers 
       "Gives up Apr 10, Apr 17, 2027 (Market).",
     ]
     expect clear_days(forest) == [days("04-09", "04-11"), days("04-28", "04-30")]
+
+    // Saved ranges aren't taken for unsaved typing.
+    tab.click("Record Morag’s answer")
+    tab.click("Close")
+    expect tab.count(css("dialog")) == 0
 
     tab.click("Record Morag’s answer")
     tab.click("Remove Lambing, range 1")

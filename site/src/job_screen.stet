@@ -48,7 +48,7 @@ view JobScreen(
       <AnswerSheet
         job={@job}
         neighbor={neighbor}
-        ask={ask_of(neighbor.id, @job, @choice)}
+        ask={ask_of(neighbor.id, @job, @start, @choice)}
         key={neighbor.id}
         on.close={@ask = none}
       />
@@ -61,8 +61,10 @@ view JobScreen(
 }
 
 // What the chosen run asks of the only one in its way, or else what the booked run asks of them.
-fn ask_of(neighbor_id: Str, job: JobPage, choice: Choice?) -> Ask? {
+fn ask_of(neighbor_id: Str, job: JobPage, start: Date?, choice: Choice?) -> Ask? {
+  // Until the server replies, `choice` is still about the run that was chosen before.
   if choice is some(:possible(possible))
+      and possible.run.first == start
       and possible.objectors is [only]
       and only.neighbor_id == neighbor_id {
     return only.ask
