@@ -1,7 +1,9 @@
 # Notes
 
 ## Open questions about the spec
-There are none.
+- Should a job have a limit on its ranges? None was given, so there's none. With some 10,000 separate
+  stretches of given-up days on one job, or half that in one answer, saves and decisions become too
+  large to send. Saving the plan as changed work, or marking that neighbor as moved away, ends them.
 
 ## Rules that must always hold
 Who may see and do what:
@@ -101,9 +103,11 @@ Who may see and do what:
 - Each entry under "One person away" gives the smallest ask among its runs. "Who to ask" gives a
   neighbor's smallest in the whole job, or what the booked run asks if they're in its way.
 - The answer sheet has the ask at its top when it's opened from either list, or for the only one in
-  the way of the chosen run. "Ask" on an entry also chooses that ask's run on the chart.
+  the way of the chosen run, or else for anyone in the way of the booking. "Ask" on an entry also
+  chooses that ask's run on the chart.
 - The sheet's button adds the days that are asked for to those already in the form. It doesn't
   choose "Agreed" or save.
+- One-off dates that have passed can still be given up if they fell on the booked run.
 - On the chart, a day that was given up shows as avoided if other dates still count on it. With
   nothing chosen or booked, it opens at the first clear run, else the first that's one person away.
 - A chosen run and a booking say whose given-up days they use, and which, whether those came from a
