@@ -1,7 +1,7 @@
 # Notes
 
 ## Open questions about the spec
-- Should a job have a limit on its ranges? None was given, so there's none. With some 10,000 separate
+- Should a job have a limit on its ranges? None was given, so there's none. With some 20,000 separate
   stretches of given-up days on one job, or half that in one answer, saves and decisions become too
   large to send. Saving the plan as changed work, or marking that neighbor as moved away, ends them.
 

@@ -73,7 +73,7 @@ A manager, a liaison and one of the crew take long series of drawn steps, some f
 - Accounts and invitations, names being unique, that someone who has moved away can't be added to a job, and the limit of 366 days.
 - All that the page shows, and what histories say.
 - Changes to contact details and accounts from an old screen, several people acting at once, lost replies, crashes and restarts.
-- Speed. With 200 neighbors and 20 year-long jobs of 40 neighbors each, a job's chart took about 20 ms on our machine and the list of jobs 0.3 s (test/large_forest.py). The time grows with a job's length and its neighbors' repeating dates: 20 jobs of 170 days, with 400 yearly dates among their neighbors, took the list over 4 s. With 40 neighbors who had each given up days all through a year, no call took over 20 ms. With 12,000 ranges in one answer, the chart took 2 s, and the job was too large to decide on (NOTES.md).
+- Speed. With 200 neighbors and 20 year-long jobs of 40 neighbors each, a job's chart took about 20 ms on our machine and the list of jobs 0.3 s (test/large_forest.py). The time grows with a job's length and its neighbors' repeating dates: 20 jobs of 170 days, with 400 yearly dates among their neighbors, took the list over 4 s. With 40 neighbors who had each given up days all through a year, no call took over 20 ms. With 12,000 ranges in one answer, the chart took 2 s, and that answer was too large to save again (NOTES.md).
 
 `stet test --scripts` runs all of that.
 
