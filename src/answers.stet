@@ -93,6 +93,7 @@ export mutation record(
   entered = change.over(saved)
   check_ranges(entered, saved, avoided, terms)
   answer = with_exact_ranges(tidied(entered, saved, avoided), avoided, terms)
+  prove give_up_the_same(answer, entered, avoided, terms)
 
   // The saved ranges may have days that have stopped counting, which make no difference.
   if answer == with_exact_ranges(saved, avoided, terms) { return saved }

@@ -34,6 +34,17 @@ export mutation create(
 ) -> Text {
   claim if succeeds { db.saved_job(result)?.plan == plan }
 
+  // A new job's neighbors are all in the book, and no other job changes.
+  claim if succeeds {
+    every id in plan.neighbor_ids { db.neighbors.has(id) }
+  }
+
+  claim if succeeds {
+    every other: Text {
+      other == result or identical(db.saved_job(other), (old db).saved_job(other))
+    }
+  }
+
   access.check_manager(tx.role)
   check_terms(plan.terms, forest_time.today(zone, tx.now))
   check_neighbors(db, staff, plan.neighbor_ids, already_affected: [])
