@@ -1,9 +1,9 @@
 # Notes
 
 ## Open questions about the spec
-- Should a job have a limit on its ranges? None was given, so there's none. With some 20,000 separate
-  stretches of given-up days on one job, or half that in one answer, saves and decisions become too
-  large to send. Saving the plan as changed work, or marking that neighbor as moved away, ends them.
+- Should an exception for all of some dates grow when an edit moves or lengthens them? The ticket says
+  that exceptions stay, but an exception must never come to stand for other days. So it stays for
+  just the days that those dates had when it was made, and the neighbor has to be asked for the rest.
 
 ## Rules that must always hold
 Who may see and do what:
@@ -27,6 +27,8 @@ Who may see and do what:
 - An exception is for that neighbor's own dates, and never comes to stand for other days than those
   that they gave up.
 - An exception frees only the days that the neighbor gave up, of those dates, for that job.
+- Correcting only the reason for some dates to avoid changes no run, answer or booking.
+- An edit changes no other dates to avoid, of that neighbor or of anyone else.
 - A neighbor who grants exactly what a run asks of them is no longer in its way.
 - No run that the smallest ask was chosen from needs fewer of their days.
 - An answer that changes after booking marks the booking as contested.
@@ -40,7 +42,8 @@ Who may see and do what:
   touches counts until it's recorded again.
 - A finished job never changes, and nothing in a history is ever changed or removed.
 - Nobody overwrites, or decides on, a job, an answer, contact details or an account that differs
-  from what they saw. One that was changed and then changed back counts as the same.
+  from what they saw, or edits or removes dates to avoid that do. One that was changed and then
+  changed back counts as the same.
 
 ## Other rules that a user would notice
 - A neighbor's dates to avoid hold up every job, unless they were recorded for just one. A neighbor
@@ -54,14 +57,24 @@ Who may see and do what:
   back as April 10. Saving the same days again isn't a change, however they're split or ordered.
 - If the possible dates shrink, a saved range gives up only what's still possible, and the answer
   can be saved again as it stands. The rest is dropped when the answer next changes.
+- There's no limit on how many ranges an answer or a job has.
 - A job's list of answers, its history and the neighbor's history name the days that are given up.
-- Dates to avoid can be added and removed, but not edited. Those that repeat apply from their first
-  time on. One-off dates are refused if they've passed, and drop off the list once they have.
+- Dates to avoid that repeat apply from their first time on. One-off dates are refused if they've
+  passed, and drop off the list once they have.
+- An edit can change the reason, the days and the repeat of some dates, but not which jobs they apply
+  to. It's checked as new dates are, and refused if they've been changed or removed since its form
+  was opened. Only one form for dates is open at a time.
+- The neighbor's history has edited dates as they were and as they are, unless nothing changed.
+- An edit changes no answer. An exception for all of April 1–10 still gives up those days once the
+  dates are April 8–20, and no others, even if it was saved later from a screen that was behind.
+  The sheet then has a box for the dates as they were, and another for them as they are.
+- Given-up days that an edit takes out of the dates count again if another puts them back. Until
+  then, taking them back is a change to the answer, and any other change drops them from a range.
 - A yearly season goes by month and day. One of two or more days that ends on February 28 takes in
   February 29 too, in every leap year from its first time on. February 28 alone doesn't, and
   February 29 alone comes back only in leap years.
-- An answer can't be saved while new dates beside it are unsaved, and their sheet asks before it
-  closes on anything that's unsaved.
+- An answer can't be saved while new or edited dates beside it are unsaved, and their sheet asks
+  before it closes on anything that's unsaved.
 - Each name is in the book only once, whatever its capitals and spaces.
 - A neighbor who has moved away can't be added to a job, but still counts on the jobs that they're
   on, until the manager takes them off. A new answer can still be recorded for them.
@@ -87,7 +100,8 @@ Who may see and do what:
 - Two jobs may be booked for the same days, and the manager is told before booking. They aren't
   stopped if the other booking was made too recently to be on their screen.
 - Any change to an answer contests a booking, even one to its conditions while it stays a yes. New
-  dates to avoid contest it only if they fall on its days.
+  dates to avoid contest it only if they fall on its days. An edit does only if it makes them take
+  one of its days that they didn't before, and that hasn't been given up.
 - A booking stays contested if the neighbor changes back. The manager has to look, and then keep,
   move or release it.
 - A booked job can be reworded, or moved to another clear run. Any other change needs its dates to
