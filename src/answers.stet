@@ -64,7 +64,7 @@ export mutation record(
         now.answer_of(neighbor_id).exceptions.has(id)
           == (entered.exceptions.has(id)
             and (was.answer_of(neighbor_id).exceptions.has(id)
-              or (any dates in (old db).saved_dates(neighbor_id) { dates.id == id })))
+              or (any dates in (old db).saved_dates(neighbor_id) { dates.has_id(id) })))
       })
       and (every other: Text {
         other == neighbor_id or now.answers.get(other) == was.answers.get(other)
@@ -173,7 +173,7 @@ pub proof fn granting_an_ask_is_enough(
   prove every dates in avoided {
     every day: Day {
       if ask.run.has(day) and dates.covers(day) and dates.concerns(was.id) {
-        entered.gives_up(dates.id, day, terms)
+        entered.gives_up(dates, day, terms)
       }
     }
   }
@@ -183,8 +183,9 @@ pub proof fn granting_an_ask_is_enough(
 spec fn has_idle_range(entered: Answer, saved: Answer, avoided: [Avoided], terms: Terms) -> Bool {
   any range in entered.ranges {
     not saved.ranges.has(range)
-      and not entered.exceptions.has(range.dates_id)
-      and (any dates in avoided { dates.id == range.dates_id })
+      and (any dates in avoided {
+        dates.id == range.dates_id and not entered.exceptions.has(dates.version())
+      })
       and not (any dates in avoided {
         dates.id == range.dates_id and range.gives_a_day(dates, terms)
       })
@@ -195,7 +196,7 @@ spec fn give_up_the_same(a: Answer, b: Answer, avoided: [Avoided], terms: Terms)
   every dates in avoided {
     every day: Day {
       if dates.covers(day) {
-        a.gives_up(dates.id, day, terms) == b.gives_up(dates.id, day, terms)
+        a.gives_up(dates, day, terms) == b.gives_up(dates, day, terms)
       }
     }
   }
@@ -205,9 +206,10 @@ fn check_ranges(entered: Answer, saved: Answer, avoided: [Avoided], terms: Terms
   claim fails == has_idle_range(entered, saved, avoided, terms)
 
   for i, range in entered.ranges {
-    is_idle = avoided.any(dates => dates.id == range.dates_id)
-      and not avoided.any(dates => dates.id == range.dates_id and range.gives_a_day(dates, terms))
-    if is_idle and not saved.ranges.has(range) and not entered.exceptions.has(range.dates_id) {
+    is_idle = avoided.any(
+      dates => dates.id == range.dates_id and not entered.exceptions.has(dates.version())
+    ) and not avoided.any(dates => dates.id == range.dates_id and range.gives_a_day(dates, terms))
+    if is_idle and not saved.ranges.has(range) {
       fail calls.invalid(
         "That range gives up no day. It needs one that these dates cover, and that's possible for this job.",
         field: "ranges[{i}].days.first",
@@ -216,13 +218,13 @@ fn check_ranges(entered: Answer, saved: Answer, avoided: [Avoided], terms: Terms
   }
 }
 
-// An exception is for all of some dates or for ranges of them, and never both.
+// An exception is for all of some dates as they are, or for ranges of them, and never both.
 fn with_exact_ranges(answer: Answer, avoided: [Avoided], terms: Terms) -> Answer {
   claim result == Answer { ..answer, ranges: result.ranges }
   claim give_up_the_same(result, answer, avoided, terms)
   claim job_rules.are_real_ranges([], result.ranges, avoided, terms)
 
-  others = avoided.filter(dates => not answer.exceptions.has(dates.id))
+  others = avoided.filter(dates => not answer.exceptions.has(dates.version()))
   Answer { ..answer, ranges: ranges.exact(answer.ranges, others, terms) }
 }
 
@@ -234,11 +236,11 @@ fn tidied(entered: Answer, saved: Answer, avoided: [Avoided]) -> Answer {
   claim every id: Text {
     result.exceptions.has(id)
       == (entered.exceptions.has(id)
-        and (saved.exceptions.has(id) or (any dates in avoided { dates.id == id })))
+        and (saved.exceptions.has(id) or (any dates in avoided { dates.has_id(id) })))
   }
 
   known =
-    entered.exceptions.filter(id => saved.exceptions.has(id) or avoided.any(it => it.id == id))
+    entered.exceptions.filter(id => saved.exceptions.has(id) or avoided.any(it => it.has_id(id)))
   Answer { ..entered, exceptions: Set.of(known).into_list().sorted() }
 }
 

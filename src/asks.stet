@@ -140,7 +140,7 @@ fn takes(job: Job, id: Str, dates: Avoided, day: Day) -> Bool {
 
   dates.covers(day)
     and dates.concerns(job.id)
-    and not (job.answers.get(id) is some(answer) and answer.gives_up(dates.id, day, job.plan.terms))
+    and not (job.answers.get(id) is some(answer) and answer.gives_up(dates, day, job.plan.terms))
 }
 
 // As in "their yes and 3 days, Apr 1–3 (Lambing, Vet)".

@@ -11,12 +11,53 @@ pub table Repeat | label: Str   | max_length: Int? {
 
 // Dates that repeat do so from `days` onward, and never reach back before it. If they're
 // `only_for` one job, they don't hold up any other.
+//
+// An edit that changes their days or their repeat begins a new version. An exception for all of the
+// dates names the version that it was made for, so it never comes to stand for other days. The
+// first version has the dates' own id.
 pub data Avoided {
   id: Text,
   days: Period,
   repeat: Repeat = :once,
   reason: Text = "",
   only_for: Text? = none,
+  version_id: Text? = none,
+  earlier: List<Version> = [],
+}
+
+pub data Version { id: Text, days: Period, repeat: Repeat }
+
+pub fn Version.dates(self) -> Avoided { Avoided { id: "", days: @days, repeat: @repeat } }
+
+// The id that an exception for all of these dates, as they are now, has to name.
+pub fn Avoided.version(self) -> Str {
+  if @version_id is some(id) { id } else { @id }
+}
+
+pub fn Avoided.has_id(self, id: Str) -> Bool {
+  @id == id or @version() == id or @earlier.any(version => version.id == id)
+}
+
+pub fn Avoided.moved(self, version_id: Text, days: Period, repeat: Repeat) -> Avoided {
+  was = Version { id: @version(), days: @days, repeat: @repeat }
+  Avoided { ..self, days, repeat, version_id, earlier: @earlier + [was] }
+}
+
+// Whether one of these exceptions, each for all of some dates, gives up a day that these cover.
+pub fn Avoided.is_excepted(self, exceptions: [Text], day: Day) -> Bool {
+  claim result
+    == (exceptions.has(@version())
+      or any version in @earlier { exceptions.has(version.id) and version.dates().falls_on(day) })
+
+  exceptions.has(@version()) or @earlier.any(it => exceptions.has(it.id) and it.dates().covers(day))
+}
+
+// Whether these dates have only been shortened since they were `other`. It may miss rarer ways in
+// which they could have no day that those lacked, so it only decides how an exception is shown.
+pub fn Avoided.lies_within(self, other: Avoided) -> Bool {
+  (@repeat == other.repeat or @repeat is :once)
+    and other.days.first <= @days.first
+    and @days.last <= other.days.last
 }
 
 // What a repeat means: the first time, moved on by a whole number of weeks or of years. A yearly
@@ -150,8 +191,14 @@ pub fn Avoided.name(self) -> Text {
 }
 
 // Which of a run's days these dates take, and why, as in "Apr 9–10 (Lambing)".
-pub fn Avoided.clash_with(self, run: Period, given_up: [Range] = []) -> Text {
-  taken = run.stretches(day => ranges.leave(given_up, self, day)).map(it => it.short_label())
+pub fn Avoided.clash_with(
+  self,
+  run: Period,
+  given_up: [Range] = [],
+  exceptions: [Text] = [],
+) -> Text {
+  taken =
+    run.stretches(day => ranges.leave(given_up, exceptions, self, day)).map(it => it.short_label())
   @with_reason(
     if taken.size > 2 { "{taken[0]} and {taken.size - 1} more" } else { taken.join(" and ") }
   )

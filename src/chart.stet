@@ -129,13 +129,13 @@ fn row(db: State, staff: Staff, job: Job, id: Str, days: Period) -> Row {
 
   (answer, terms) = (job.answer_of(id), job.plan.terms)
   all = db.avoided_by(staff, id).filter(dates => dates.concerns(job.id))
-  with_exceptions = all.filter(dates => answer.names(dates.id))
+  with_exceptions = all.filter(dates => answer.is_about(dates))
   Row {
     id,
     name: access.name_of(db, staff, id),
     stance: answer.stance,
-    avoided: bars(all, days, (dates, day) => not answer.gives_up(dates.id, day, terms)),
-    given_up: bars(with_exceptions, days, (dates, day) => answer.gives_up(dates.id, day, terms)),
+    avoided: bars(all, days, (dates, day) => not answer.gives_up(dates, day, terms)),
+    given_up: bars(with_exceptions, days, (dates, day) => answer.gives_up(dates, day, terms)),
   }
 }
 

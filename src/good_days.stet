@@ -142,8 +142,8 @@ fn reasons_against(db: State, staff: Staff, job: Job, id: Str, days: Period) -> 
   var reasons = List<Text>()
   if not party.has_agreed { reasons.push(job.answer_of(id).stance.phrase) }
   for avoided in party.avoided {
-    if ranges.leave_any(party.given_up, avoided, days) {
-      reasons.push("avoids {avoided.clash_with(days, party.given_up)}")
+    if ranges.leave_any(party.given_up, party.exceptions, avoided, days) {
+      reasons.push("avoids {avoided.clash_with(days, party.given_up, party.exceptions)}")
     }
   }
 

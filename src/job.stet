@@ -24,8 +24,8 @@ pub table Rewording | label: Str {
   changed_work      | "The work has changed"
 }
 
-// `exceptions` has the ids of any dates to avoid that the neighbor will give up altogether for this
-// job, and `ranges` has the exceptions that are for just some days.
+// `exceptions` has the ids of any versions of dates to avoid that the neighbor will give up
+// altogether for this job, and `ranges` has the exceptions that are for just some days.
 pub data Answer {
   stance: Stance = :not_asked,
   conditions: Paragraph = "",
@@ -41,15 +41,23 @@ pub fn Answer.gives_consent(self) -> Bool {
 }
 
 // This is for a day that the dates cover.
-pub fn Answer.gives_up(self, dates_id: Str, day: Day, terms: Terms) -> Bool {
-  @exceptions.has(dates_id) or (ranges.include(@ranges, dates_id, day) and terms.allows(day))
+pub fn Answer.gives_up(self, dates: Avoided, day: Day, terms: Terms) -> Bool {
+  dates.is_excepted(@exceptions, day)
+    or (ranges.include(@ranges, dates.id, day) and terms.allows(day))
 }
 
-// Whether it has an exception of either kind for these dates.
+// Whether it has an exception of either kind with this id.
 pub fn Answer.names(self, dates_id: Str) -> Bool {
   claim result == (@exceptions.has(dates_id) or any range in @ranges { range.dates_id == dates_id })
 
   @exceptions.has(dates_id) or @ranges.any(range => range.dates_id == dates_id)
+}
+
+// Whether it has one for these dates, as they are or as they were.
+pub fn Answer.is_about(self, dates: Avoided) -> Bool {
+  @names(dates.id)
+    or @exceptions.has(dates.version())
+    or dates.earlier.any(it => @exceptions.has(it.id))
 }
 
 // What's left of an answer once the thing that it was given for has gone.
@@ -64,8 +72,17 @@ pub fn Answer.lapsed(self) -> Answer {
 // A sentence for each of these dates that the answer makes an exception for.
 pub fn Answer.describe_exceptions(self, avoided: [Avoided], terms: Terms) -> List<Text> {
   avoided.filter_map(dates => {
-    if @exceptions.has(dates.id) { return "Makes an exception for {dates.name()}." }
-    days = ranges.days_given_up(@ranges, dates, terms)
+    if not @is_about(dates) { return none }
+    if @exceptions.has(dates.version())
+        or dates.earlier.any(it => @exceptions.has(it.id) and dates.lies_within(it.dates())) {
+      return "Makes an exception for {dates.name()}."
+    }
+
+    own = @ranges.filter(range => range.dates_id == dates.id)
+    days = terms.span().stretches(day => {
+      dates.covers(day) and terms.allows(day) and not ranges.leave(own, @exceptions, dates, day)
+    })
+
     if days.is_empty() { none } else { some("Gives up {dates.with_reason(list_label(days))}.") }
   })
 }
@@ -92,8 +109,11 @@ pub fn Job.party(self, neighbor_id: Str, avoided: [Avoided]) -> Party {
   Party {
     id: neighbor_id,
     has_agreed: answer.stance is :agreed,
-    avoided: avoided.filter(dates => dates.concerns(@id) and not answer.exceptions.has(dates.id)),
+    avoided: avoided.filter(
+      dates => dates.concerns(@id) and not answer.exceptions.has(dates.version())
+    ),
     given_up: answer.ranges,
+    exceptions: answer.exceptions,
   }
 }
 

@@ -1,8 +1,8 @@
 // Compares the search with plain.tests, on jobs that have everything which can hold up a run.
 import time { Date }
 import ../share/period { Period, on }
-import ../share/terms { Windows }
-import ./avoided { Repeat }
+import ../share/terms { Windows, lasting }
+import ./avoided { Repeat, avoiding }
 import ./plain
 import ./runs { Verdict }
 
@@ -23,7 +23,8 @@ data DrawnDates {
   ranges: ((Offset, Offset)?, (Offset, Offset)?),
 }
 
-data DrawnNeighbor { stance: Stance, dates: (DrawnDates?, DrawnDates?) }
+// `edit_to` has the days to which the first of the dates are then edited.
+data DrawnNeighbor { stance: Stance, dates: (DrawnDates?, DrawnDates?), edit_to: DrawnDates? }
 data DrawnTerms { length: Few, weekdays_only: Bool, ranges: [(Offset, Offset); 3] }
 
 fn date_at(offset: Int) -> Date { plain.later(on("12-01"), offset) }
@@ -73,6 +74,12 @@ fn neighbor_of(drawn: DrawnNeighbor, is_first: Bool) -> (Answer, List<Avoided>) 
     }
   }
 
+  if drawn.edit_to is some(edit_to) and not avoided.is_empty() {
+    Avoided { days, repeat, .. } = dates_of("", edit_to)
+    avoided[0] = avoided[0].moved("edited", days, repeat)
+    if edit_to.is_given_up { answer.exceptions.push("edited") }
+  }
+
   (answer, avoided)
 }
 
@@ -101,5 +108,19 @@ test "the search agrees with the plain rules on any ranges, seasons and exceptio
     }
 
     expect found.filter(it => it.has(start.day_number())).map(it => it.verdict) == expected
+  }
+}
+
+test "an exception from before an edit is named by the days that it still gives up" {
+  (was, terms) =
+    (Avoided { ..avoiding("04-01", "04-10"), reason: "Lambing" }, lasting(3, "04-01", "04-30"))
+  for (now, said) in [
+    (avoiding("04-01", "04-05"), "Makes an exception for Lambing."),
+    (avoiding("04-08", "04-20"), "Gives up Apr 8–10, 2027 (Lambing)."),
+    (avoiding("04-03", "04-03", :weekly), "Gives up Apr 3, Apr 10, 2027 (Lambing)."),
+    (avoiding("04-11", "04-20"), ""),
+  ] {
+    edited = was.moved("edited", now.days, now.repeat)
+    expect Answer { exceptions: [was.id] }.describe_exceptions([edited], terms).join(" ") == said
   }
 }

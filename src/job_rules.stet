@@ -65,7 +65,7 @@ pub spec fn adds_no_consent(was: Job?, now: Job) -> Bool {
 pub fn are_real_exceptions(earlier: [Text], later: [Text], avoided: [Avoided]) -> Bool {
   if later == earlier { return true }
   Set.of(later).size == later.size
-    and later.all(id => earlier.has(id) or avoided.any(dates => dates.id == id))
+    and later.all(id => earlier.has(id) or avoided.any(dates => dates.has_id(id)))
 }
 
 // When ranges change, each has only days that its dates cover and that are possible. They may stay

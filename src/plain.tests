@@ -50,6 +50,13 @@ pub fn is_in_range(terms: Terms, answer: Answer, dates: Avoided, date: Date) -> 
     and is_possible(terms, date)
 }
 
+// Whether they gave up all of these dates at a time when this was one of their days.
+fn is_in_exception(answer: Answer, dates: Avoided, date: Date) -> Bool {
+  versions = dates.earlier.map(it => Avoided { id: it.id, days: it.days, repeat: it.repeat })
+    + [Avoided { ..dates, id: dates.version_id else dates.id }]
+  versions.any(version => answer.exceptions.has(version.id) and is_taken(version, date))
+}
+
 // A neighbor's dates that fall on the day, either those that they've given up or the others.
 pub fn dates_on(
   job: Job,
@@ -61,7 +68,7 @@ pub fn dates_on(
   all.filter(dates => {
     if (dates.only_for else job.id) != job.id or not is_taken(dates, date) { return false }
     is_given_up
-      == (answer.exceptions.has(dates.id) or is_in_range(job.plan.terms, answer, dates, date))
+      == (is_in_exception(answer, dates, date) or is_in_range(job.plan.terms, answer, dates, date))
   })
 }
 

@@ -12,14 +12,18 @@ pub fn include(ranges: [Range], dates_id: Str, day: Day) -> Bool {
 }
 
 // Whether these dates still take the day, which has to be a possible one.
-pub fn leave(ranges: [Range], dates: Avoided, day: Day) -> Bool {
-  dates.covers(day) and not include(ranges, dates.id, day)
+pub fn leave(ranges: [Range], exceptions: [Text], dates: Avoided, day: Day) -> Bool {
+  dates.covers(day)
+    and not include(ranges, dates.id, day)
+    and not dates.is_excepted(exceptions, day)
 }
 
-pub fn leave_any(ranges: [Range], dates: Avoided, run: Period) -> Bool {
-  claim result == (any day in run.start()..=run.end() { leave(ranges, dates, day) })
+pub fn leave_any(ranges: [Range], exceptions: [Text], dates: Avoided, run: Period) -> Bool {
+  claim result == (any day in run.start()..=run.end() { leave(ranges, exceptions, dates, day) })
 
-  dates.touches(run) and (ranges.is_empty() or run.has_any(day => leave(ranges, dates, day)))
+  if not dates.touches(run) { return false }
+  if ranges.is_empty() and dates.earlier.is_empty() { return not exceptions.has(dates.version()) }
+  run.has_any(day => leave(ranges, exceptions, dates, day))
 }
 
 pub fn Range.gives_a_day(self, dates: Avoided, terms: Terms) -> Bool {
@@ -30,7 +34,7 @@ pub fn Range.gives_a_day(self, dates: Avoided, terms: Terms) -> Bool {
 }
 
 // Which days of these dates the ranges give up, for a job with these terms.
-pub fn days_given_up(ranges: [Range], dates: Avoided, terms: Terms) -> List<Period> {
+fn days_given_up(ranges: [Range], dates: Avoided, terms: Terms) -> List<Period> {
   claim every day: Day {
     (any stretch in result { stretch.has(day) })
       == (include(ranges, dates.id, day) and dates.covers(day) and terms.allows(day))

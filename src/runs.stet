@@ -5,15 +5,23 @@ import ./avoided { Avoided }
 import ./ranges { Range }
 
 // An affected neighbor, with those of their dates to avoid that apply to the job, and any days of
-// those that they've given up.
-pub data Party { id: Text, has_agreed: Bool, avoided: List<Avoided>, given_up: List<Range> = [] }
+// those that they've given up, by a range or by an exception from before an edit.
+pub data Party {
+  id: Text,
+  has_agreed: Bool,
+  avoided: List<Avoided>,
+  given_up: List<Range> = [],
+  exceptions: List<Text> = [],
+}
 
 // The brief's rule, for one neighbor. The code below is proved against this, and doesn't use it.
 pub spec fn can_live_with(party: Party, run: Period) -> Bool {
   party.has_agreed
     and (every avoided in party.avoided {
       every day in run.start()..=run.end() {
-        not avoided.covers(day) or ranges.include(party.given_up, avoided.id, day)
+        not avoided.covers(day)
+          or avoided.is_excepted(party.exceptions, day)
+          or ranges.include(party.given_up, avoided.id, day)
       }
     })
 }
@@ -21,7 +29,7 @@ pub spec fn can_live_with(party: Party, run: Period) -> Bool {
 pub fn Party.blocks(self, run: Period) -> Bool {
   claim result == (not can_live_with(self, run))
 
-  not @has_agreed or @avoided.any(avoided => ranges.leave_any(@given_up, avoided, run))
+  not @has_agreed or @avoided.any(avoided => ranges.leave_any(@given_up, @exceptions, avoided, run))
 }
 
 // `one_away` has the id of the only neighbor who's in the way.

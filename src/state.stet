@@ -83,7 +83,7 @@ fn State.has_only_sound_bookings(self) -> Bool {
 // None of this neighbor's dates to avoid has the id, and none of their exceptions names it, as one
 // still may after its dates are removed.
 pub spec fn State.has_no_use_for(self, neighbor_id: Text, id: Text) -> Bool {
-  (every dates in (@avoided.row(neighbor_id) else []) { dates.id != id })
+  (every dates in (@avoided.row(neighbor_id) else []) { not dates.has_id(id) })
     and (every job_id: Text {
       if @jobs.row(job_id) is some(job) and job.answers.get(neighbor_id) is some(answer) {
         not answer.names(id)
@@ -94,7 +94,7 @@ pub spec fn State.has_no_use_for(self, neighbor_id: Text, id: Text) -> Bool {
 fn State.is_unused(self, neighbor_id: Str, id: Str) -> Bool {
   claim result == @has_no_use_for(neighbor_id, id)
 
-  (@avoided.get(neighbor_id) else []).all(dates => dates.id != id)
+  (@avoided.get(neighbor_id) else []).all(dates => not dates.has_id(id))
     and @jobs.all().values().all(job => not job.answer_of(neighbor_id).names(id))
 }
 

@@ -39,9 +39,9 @@ fn owed_to(db: State, staff: Staff, job: Job, id: Str, run: Period) -> Thanks {
   }
 
   answer = job.answer_of(id)
-  all = db.avoided_by(staff, id).filter(dates => dates.concerns(job.id) and answer.names(dates.id))
+  all = db.avoided_by(staff, id).filter(dates => dates.concerns(job.id) and answer.is_about(dates))
   days = run.stretches(
-    day => all.any(dates => dates.covers(day) and answer.gives_up(dates.id, day, job.plan.terms))
+    day => all.any(dates => dates.covers(day) and answer.gives_up(dates, day, job.plan.terms))
   )
   Thanks { neighbor_id: id, name: access.name_of(db, staff, id), days }
 }

@@ -9,9 +9,10 @@ pub spec fn State.suits(self, job: Job, neighbor_id: Text, run: Period) -> Bool 
     and answer.stance is :agreed
     and (every dates in (@avoided.row(neighbor_id) else []) {
       (dates.only_for is some(other) and other != job.id)
-        or answer.exceptions.has(dates.id)
         or (every day in run.start()..=run.end() {
-          not dates.covers(day) or ranges.include(answer.ranges, dates.id, day)
+          not dates.covers(day)
+            or dates.is_excepted(answer.exceptions, day)
+            or ranges.include(answer.ranges, dates.id, day)
         })
     })
 }
@@ -44,7 +45,7 @@ spec fn counts_on(job: Job, dates: Avoided, day: Day) -> Bool {
 
 spec fn is_given_up(job: Job, neighbor_id: Text, dates: Avoided, day: Day) -> Bool {
   answer = job.answer_of(neighbor_id)
-  answer.exceptions.has(dates.id)
+  dates.is_excepted(answer.exceptions, day)
     or (job.plan.terms.allows(day)
       and any range in answer.ranges { range.dates_id == dates.id and range.days.has(day) })
 }
@@ -80,7 +81,8 @@ pub spec fn State.are_the_openings(self, job: Job, today: Day, openings: [Openin
 }
 
 // Nobody finds work offered on a day of their dates unless they gave up that very day, of those
-// dates, in their answer to that job.
+// dates, in their answer to that job. If they gave up all of them before an edit, that has to have
+// been one of their days then.
 pub proof fn only_given_days_are_freed(
   db: State,
   job: Job,
@@ -94,12 +96,16 @@ pub proof fn only_given_days_are_freed(
   require run.first <= date <= run.last and dates.falls_on(date.day_number())
 
   claim job.answers.get(id) is some(answer)
-    and (answer.exceptions.has(dates.id) or any range in answer.ranges {
-      range.dates_id == dates.id and range.days.first <= date <= range.days.last
-    })
+    and (answer.exceptions.has(dates.version())
+      or (any was in dates.earlier {
+        answer.exceptions.has(was.id) and was.dates().falls_on(date.day_number())
+      })
+      or (any range in answer.ranges {
+        range.dates_id == dates.id and range.days.first <= date <= range.days.last
+      }))
 
   prove db.suits(job, id, run) and run.has(date.day_number()) and dates.covers(date.day_number())
-  prove job.answer_of(id).exceptions.has(dates.id)
+  prove dates.is_excepted(job.answer_of(id).exceptions, date.day_number())
     or ranges.include(job.answer_of(id).ranges, dates.id, date.day_number())
 }
 
