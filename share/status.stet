@@ -1,7 +1,7 @@
 // How far a job has got.
 import ./period { Period }
 
-pub type Cause = answer_changed | dates_added | work_changed | moved_away
+pub type Cause = answer_changed | dates_added | work_changed | moved_away | dates_changed
 
 // Changed work is the manager's doing, so it names no neighbor.
 pub data Objection { neighbor_id: Text?, cause: Cause }

@@ -8,7 +8,7 @@ import ../share/terms { Kind }
 import ./answers { Answer, Forest, answering, say, small_forest }
 import ./booking { as_seen, book_from }
 import ./contests { booked_forest }
-import ./dates { NewDates }
+import ./dates { Details, NewDates }
 import ./main { play }
 import ./neighbors { add_neighbor }
 import ./people { disabling, invited }
@@ -70,6 +70,7 @@ test "the crew can't tell which neighbor contests a booking, or why" with scenar
       () => lena.post_call(new_dates),
     )
     look_at_calendar(crew)
+    try_to_edit(crew, lena, morag)
   })
 }
 
@@ -87,6 +88,7 @@ test "the crew can't tell that a neighbor has set a condition, or has dates to a
     })
 
     look_at_calendar(crew)
+    try_to_edit(crew, lena, morag)
   })
 }
 
@@ -106,6 +108,7 @@ test "the crew can't tell that a booking uses days that were given up" with scen
     )
     book_from(manager, job, "04-28")
     look_at_calendar(crew)
+    try_to_edit(crew, manager, morag)
     for outsider in [crew, anonymous()] {
       _ = outsider.post_call(Server.booking.keep(seen))
       _ = outsider.post_call(Server.booking.release(seen))
@@ -119,6 +122,16 @@ test "the crew can't tell that a booking uses days that were given up" with scen
 // names the secret.
 fn look_at_calendar(crew: TestClient) {
   _ = crew.post_call(Server.calendar.month_page(on("04-01").year_month()))
+}
+
+// These are the neighbor's last dates to avoid, if they have any.
+fn try_to_edit(crew: TestClient, office: TestClient, neighbor_id: Str) {
+  (listed, guess) =
+    (office.send(Server.dates.diary(neighbor_id)).listed, Details { first: on("04-14") })
+  change = Edit.of(listed.last()?.details else guess, guess)
+  for outsider in [crew, anonymous()] {
+    _ = outsider.post_call(Server.dates.update(neighbor_id, listed.last()?.id else "none", change))
+  }
 }
 
 // What a role may use comes after `except`, so that a route that's added later is refused too.

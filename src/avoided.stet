@@ -38,7 +38,7 @@ pub fn Avoided.has_id(self, id: Str) -> Bool {
   @id == id or @version() == id or @earlier.any(version => version.id == id)
 }
 
-pub fn Avoided.moved(self, version_id: Text, days: Period, repeat: Repeat) -> Avoided {
+pub fn Avoided.moved(take self, version_id: Text, days: Period, repeat: Repeat) -> Avoided {
   was = Version { id: @version(), days: @days, repeat: @repeat }
   Avoided { ..self, days, repeat, version_id, earlier: @earlier + [was] }
 }
@@ -211,14 +211,18 @@ pub fn Avoided.with_reason(self, days: Str) -> Text {
 pub fn Avoided.is_over(self, today: Day) -> Bool { @repeat is :once and @days.end() < today }
 
 // Says when the dates are. It names the first time for those that repeat and haven't begun.
-pub fn Avoided.when(self, today: Day) -> Text {
-  is_ahead = @days.start() > today
+pub fn Avoided.when(self, today: Day) -> Text { @wording(names_first: @days.start() > today) }
+
+// This always names the first time, since an edit may change nothing else.
+pub fn Avoided.when_in_full(self) -> Text { @wording(names_first: true) }
+
+fn Avoided.wording(self, names_first: Bool) -> Text {
   (first, last) = (@days.first, @days.last)
   match @repeat {
     :once => @days.label()
-    :yearly if is_ahead => "{@days.short_label()}, every year from {first.year}"
+    :yearly if names_first => "{@days.short_label()}, every year from {first.year}"
     :yearly => "{@days.short_label()}, every year"
-    :weekly if is_ahead => "{every_week(first, last)} from {date_label(first)}"
+    :weekly if names_first => "{every_week(first, last)} from {date_label(first)}"
     :weekly => every_week(first, last)
   }
 }

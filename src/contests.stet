@@ -1,16 +1,25 @@
 // Marking a booking as contested. Nothing here takes the mark off, which is up to the manager.
 import server/backend { Staff, Tx }
 import ../share/period { Period }
-import ../share/status { Objection }
+import ../share/status { Cause, Objection }
 import ./access
+import ./asks
 import ./avoided { Avoided }
 import ./history
 import ./job { Job }
 import ./job_rules
 import ./state { State }
 
-// Saves a neighbor's new dates to avoid, and contests every booking that they fall on.
-pub fn add_avoided(edit db: State, edit tx: Tx, staff: Staff, neighbor_id: Str, added: Avoided) {
+// Saves a neighbor's dates to avoid, in place of `was` unless they're new, and contests every
+// booking that they've come to take a day from.
+pub fn save_avoided(
+  edit db: State,
+  edit tx: Tx,
+  staff: Staff,
+  neighbor_id: Str,
+  was: Avoided?,
+  now: Avoided,
+) {
   claim if succeeds and (old db).is_valid() { db.is_valid() }
 
   ids = db.job_ids(staff)
@@ -29,22 +38,31 @@ pub fn add_avoided(edit db: State, edit tx: Tx, staff: Staff, neighbor_id: Str, 
     }
 
     invariant every i in 0..done {
-      if db.saved_job(ids[i]) is some(job) and clashing_run(job, neighbor_id, added) is not none {
+      if db.saved_job(ids[i]) is some(job)
+          and clashing_run(job, neighbor_id, was, now) is not none {
         job.status.is_contested()
       }
     }
 
     var job = db.job(staff, id) else continue
-    run = clashing_run(job, neighbor_id, added) else continue
-    job.contest(Objection { neighbor_id, cause: :dates_added })
+    run = clashing_run(job, neighbor_id, was, now) else continue
+    cause: Cause = if was is none { :dates_added } else { :dates_changed }
+    job.contest(Objection { neighbor_id, cause })
     db.put_job(id, job)
 
-    (name, clash) = (access.name_of(db, staff, neighbor_id), added.clash_with(run))
-    history.record(edit db, edit tx, id, "Booking contested: {name} now avoids {clash}.")
+    (name, answer) = (access.name_of(db, staff, neighbor_id), job.answer_of(neighbor_id))
+    clash = now.clash_with(run, answer.ranges, answer.exceptions)
+    how = if was is none { "" } else { " has changed their dates, and" }
+    history.record(edit db, edit tx, id, "Booking contested: {name}{how} now avoids {clash}.")
   }
 
-  var all = db.avoided_by(staff, neighbor_id)
-  all.push(added)
+  saved = db.avoided_by(staff, neighbor_id)
+  all = if was is none {
+    saved + [now]
+  } else {
+    saved.map(it => if it == was { now } else { it })
+  }
+
   spec marked = db
   db.put_avoided(neighbor_id, all)
 
@@ -53,24 +71,29 @@ pub fn add_avoided(edit db: State, edit tx: Tx, staff: Staff, neighbor_id: Str, 
     if db.saved_job(id) is some(job)
         and job.status is :booked(booking)
         and booking.objections.is_empty() {
-      clashing_run(job, neighbor_id, added) is none
+      clashing_run(job, neighbor_id, was, now) is none
     }
   }
 
   prove every job: Job {
     if job.status is :booked(booking)
-        and clashing_run(job, neighbor_id, added) is none
+        and clashing_run(job, neighbor_id, was, now) is none
         and marked.suits_everyone(job, booking.run) {
       db.suits_everyone(job, booking.run)
     }
   }
 }
 
-// The job's booked run, if this neighbor's dates count against it.
-fn clashing_run(job: Job, neighbor_id: Str, avoided: Avoided) -> Period? {
+// The job's booked run, if this neighbor's dates take a day of it that they didn't before.
+fn clashing_run(job: Job, neighbor_id: Str, was: Avoided?, now: Avoided) -> Period? {
   run = try job.status.booked_run()
-  is_affected = job.plan.neighbor_ids.has(neighbor_id) and avoided.concerns(job.id)
-  if is_affected and avoided.touches(run) { run } else { none }
+  if not job.plan.neighbor_ids.has(neighbor_id) { return none }
+  takes_more = run.has_any(day => {
+    asks.takes(job, neighbor_id, now, day)
+      and not (was is some(earlier) and asks.takes(job, neighbor_id, earlier, day))
+  })
+
+  if takes_more { run } else { none }
 }
 
 // Ends the yes and the exceptions of a neighbor who has moved away, on each open job of theirs.

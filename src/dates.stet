@@ -1,6 +1,5 @@
-// Recording a neighbor's dates to avoid. They can be added and removed but not edited, so an id
-// always stands for the same days.
-import calls
+// Adding, editing and removing a neighbor's dates to avoid.
+import calls { Edit }
 import time { Date }
 import server/backend { Now, ServerZone, Staff, Tx }
 import ../share/period { Day, Period }
@@ -11,8 +10,21 @@ import ./forest_time
 import ./history
 import ./state { Line, State }
 
+// All that an edit can change. With no `last`, it's a single day.
+pub data Details { first: Date, last: Date? = none, repeat: Repeat = :once, reason: Line = "" }
+
+fn details_of(avoided: Avoided) -> Details {
+  Period { first, last } = avoided.days
+  Details {
+    first,
+    last: if last == first { none } else { last },
+    repeat: avoided.repeat,
+    reason: avoided.reason,
+  }
+}
+
 // `only_for` is a job's title.
-pub data ListedDates { key id: Text, when: Text, reason: Text, only_for: Text? }
+pub data ListedDates { key id: Text, when: Text, reason: Text, only_for: Text?, details: Details }
 
 // Those that aren't over, in order.
 pub fn listed(db: State, staff: Staff, all: [Avoided], today: Day) -> List<ListedDates> {
@@ -22,6 +34,7 @@ pub fn listed(db: State, staff: Staff, all: [Avoided], today: Day) -> List<Liste
     when: avoided.when(today),
     reason: avoided.reason,
     only_for: db.job(staff, avoided.only_for else "")?.plan.title,
+    details: details_of(avoided),
   })
 }
 
@@ -85,21 +98,57 @@ export mutation add(
   today = forest_time.today(zone, tx.now)
   added = Avoided {
     id: db.new_dates_id(staff, edit tx, neighbor_id),
-    days: days_of(dates),
+    days: checked_days(
+      Details { first: dates.first, last: dates.last, repeat: dates.repeat },
+      today,
+    ),
     repeat: dates.repeat,
     reason: dates.reason,
     only_for: dates.only_for,
   }
 
-  if added.is_over(today) {
-    fail calls.invalid("Those dates have already passed.", field: "first")
-  }
-
-  contests.add_avoided(edit db, edit tx, staff, neighbor_id, added)
+  contests.save_avoided(edit db, edit tx, staff, neighbor_id, none, added)
   history.record(edit db, edit tx, neighbor_id, "Dates to avoid added: {describe(added, today)}")
 }
 
-fn days_of(dates: NewDates) -> Period {
+export mutation update(
+  staff: Staff,
+  edit db: State,
+  edit tx: Tx,
+  zone: ServerZone,
+  neighbor_id: Text,
+  id: Text,
+  change: Edit<Details>,
+) -> Details {
+  _ = access.neighbor(db, staff, neighbor_id)
+  was = db.avoided_by(staff, neighbor_id).first_where(avoided => avoided.id == id)
+    else fail calls.invalid("Someone has removed these dates, so they can't be edited.")
+  entered = change.over(
+    details_of(was),
+    message: "Someone has changed these dates since you began. Cancel, and then edit them as they are now.",
+  )
+
+  days = checked_days(entered, forest_time.today(zone, tx.now))
+  var now = Avoided { ..was, reason: entered.reason }
+  if days != was.days or entered.repeat != was.repeat {
+    now = now.moved(db.new_dates_id(staff, edit tx, neighbor_id), days, entered.repeat)
+  }
+
+  if now != was {
+    contests.save_avoided(edit db, edit tx, staff, neighbor_id, was, now)
+    (before, after) = (was.with_reason(was.when_in_full()), now.with_reason(now.when_in_full()))
+    history.record(
+      edit db,
+      edit tx,
+      neighbor_id,
+      "Dates to avoid changed from {before} to {after}.",
+    )
+  }
+
+  details_of(now)
+}
+
+fn checked_days(dates: Details, today: Day) -> Period {
   (start, end) = (dates.first.day_number(), (dates.last else dates.first).day_number())
   if end < start {
     fail calls.invalid("The last day can't come before the first.", field: "last")
@@ -111,6 +160,10 @@ fn days_of(dates: NewDates) -> Period {
       "Dates that come back {dates.repeat.label.lower_ascii()} can last up to {limit} days. Enter just the first time.",
       field: "last",
     )
+  }
+
+  if dates.repeat is :once and end < today {
+    fail calls.invalid("Those dates have already passed.", field: "first")
   }
 
   days

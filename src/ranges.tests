@@ -67,7 +67,7 @@ pub fn clear_days(forest: Forest) -> List<Period> {
   forest.lena.send(Server.good_days.of_job(forest.job)).clear.map(it => it.days)
 }
 
-fn history_of(office: TestClient, id: Str) -> List<Text> {
+pub fn history_of(office: TestClient, id: Str) -> List<Text> {
   office.send(Server.history.entries(id)).map(it => it.text)
 }
 

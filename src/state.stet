@@ -11,7 +11,7 @@ import server/store
 import ../share/period { Day, Period }
 import ../share/status { Booking }
 import ../share/terms { Kind }
-import ./avoided { Avoided }
+import ./avoided { Avoided, Version }
 import ./calendar { Firmness, Work }
 import ./forest_time
 import ./job { Answer, Job, Rewording }
@@ -118,6 +118,17 @@ spec fn leavers_give_no_consent(before: State, after: State) -> Bool {
   }
 }
 
+// An edit changes only the reason, or else keeps the days as they were and gives the new ones an
+// id.
+fn is_edit(was: Avoided, now: Avoided, has_new_id: Bool) -> Bool {
+  kept = Version { id: was.version(), days: was.days, repeat: was.repeat }
+  now == (Avoided { ..was, reason: now.reason })
+    or (has_new_id
+      and now.id == was.id
+      and now.only_for == was.only_for
+      and now.earlier == was.earlier + [kept])
+}
+
 pub proof fn new_state_is_valid() { claim State {}.is_valid() }
 
 pub const database = saved_state.Database<State>.new()
@@ -207,9 +218,12 @@ pub State is saved_state.Stored {
     ids_keep_their_days = avoided.all_changes(before.avoided, (neighbor_id, was, now) => {
       (earlier, later) = (was else [], now else [])
       later.all(dates => {
-        earlier.has(dates)
-          or (before.is_unused(neighbor_id, dates.id)
-            and later.all(other => other.id != dates.id or other == dates))
+        if earlier.has(dates) { return true }
+        id = dates.version()
+        has_new_id = before.is_unused(neighbor_id, id)
+          and later.all(other => not other.has_id(id) or other == dates)
+        (has_new_id and id == dates.id and dates.earlier.is_empty())
+          or earlier.any(it => not later.has(it) and is_edit(it, dates, has_new_id))
       })
     })
 

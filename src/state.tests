@@ -311,3 +311,29 @@ test "the id of some dates to avoid keeps its meaning" {
   other_vet = Avoided { ..vet, days: days("04-21", "04-21") }
   expect not may_replace_dates([vet], [other_vet]) and not may_replace_dates([], [vet, other_vet])
 }
+
+test "an edit keeps the days that dates had, under their id, and the jobs that they apply to" {
+  lambing = Avoided { ..avoiding("04-01", "04-10"), id: "lambing" }
+  vet = Avoided { ..avoiding("04-20", "04-20"), id: "vet" }
+  longer = lambing.moved("longer", days("04-01", "04-30"), :once)
+  expect may_replace_dates([lambing, vet], [Avoided { ..lambing, reason: "Lambing" }, vet])
+  expect may_replace_dates([lambing, vet], [longer, vet])
+
+  stretched = Version { id: "lambing", days: longer.days, repeat: :once }
+  for wrong in [
+    Avoided { ..longer, earlier: [] },
+    Avoided { ..longer, earlier: [stretched] },
+    Avoided { ..longer, version_id: each("lambing", "vet") },
+    Avoided { ..longer, only_for: "thinning" },
+    Avoided { ..lambing, only_for: "thinning" },
+  ] {
+    expect not may_replace_dates([lambing, vet], [wrong, vet])
+  }
+
+  expect not may_replace_dates([lambing], [lambing, longer])
+  expect not may_replace_dates([lambing], [longer], Answer { exceptions: ["longer"] })
+  expect not may_replace_dates([longer], [longer.moved("lambing", vet.days, :once)], Answer {})
+
+  // New dates can't pass themselves off as an edit of some that have been removed.
+  expect not may_replace_dates([], [Avoided { ..longer, id: "longer" }])
+}

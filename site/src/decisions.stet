@@ -111,6 +111,7 @@ fn changes(job: JobPage, booking: Booking) -> List<Text> {
     match objection.cause {
       :answer_changed => some("{try name}’s answer has changed")
       :dates_added => some("{try name} has added dates to avoid")
+      :dates_changed => some("{try name}’s dates to avoid have changed")
       :moved_away => some("{try name} has moved away")
       :work_changed => some("the work has changed")
     }

@@ -1,0 +1,258 @@
+// Editing dates to avoid. In the ticket's cases, A is Morag and B is Tom.
+import calls { Edit }
+import tasks
+import server/scenarios { kill, start }
+import ../share/period { days, on }
+import ../share/terms { lasting }
+import ./answers { Answer, Forest, answer_on, answering }
+import ./asking
+import ./avoided { Repeat }
+import ./booking { as_seen, book_from, status_of }
+import ./chart
+import ./dates { Details, ListedDates, NewDates, avoid }
+import ./jobs
+import ./main { play }
+import ./overview { another_job }
+import ./people { invited }
+import ./ranges { clear_days, forest_with, give_up, history_of, range, run_counts }
+
+// The job takes three days in April, and Morag avoids April 1 to 10.
+pub fn lamming_forest() -> Forest {
+  forest = forest_with(lasting(3, "04-01", "04-30"))
+  avoid(forest.lena, forest.morag, "04-01", "04-10", "Lamming")
+  forest
+}
+
+fn listed(forest: Forest) -> List<ListedDates> {
+  forest.lena.send(Server.dates.diary(forest.morag)).listed
+}
+
+fn entry(first: Str, last: Str, reason: Str = "Lamming", repeat: Repeat = :once) -> Details {
+  Details { first: on(first), last: on(last), repeat, reason }
+}
+
+// The call that a form for Morag's first dates would make, if it were opened now.
+fn editing(forest: Forest, details: Details) -> calls.ExportCall<Details> {
+  dates = listed(forest)[0]
+  Server.dates.update(forest.morag, dates.id, Edit.of(dates.details, details))
+}
+
+fn change_to(
+  forest: Forest,
+  first: Str,
+  last: Str,
+  reason: Str = "Lamming",
+  repeat: Repeat = :once,
+) {
+  _ = forest.lena.send(editing(forest, entry(first, last, reason, repeat)))
+}
+
+// The call that gives up all of Morag's first dates, as they are now.
+fn giving_up_all(forest: Forest) -> calls.ExportCall<Answer> {
+  answer = Answer { stance: :agreed, exceptions: [listed(forest)[0].id] }
+  answering(forest.lena, forest.job, forest.morag, answer)
+}
+
+fn give_up_all(forest: Forest) { _ = forest.lena.send(giving_up_all(forest)) }
+
+fn give_up_last_days(forest: Forest) {
+  give_up(forest, [range(forest, "Lamming", "04-08", "04-10")])
+}
+
+fn clear_count(forest: Forest) -> Int { run_counts(forest).0 }
+fn is_contested(forest: Forest) -> Bool { status_of(forest.lena, forest.job).is_contested() }
+
+test "correcting a reason leaves the runs, the answer and the booking as they were" with scenarios {
+  play(() => {
+    forest = lamming_forest()
+    Forest { manager, lena, job, .. } = copy forest
+    (is_whole, clear) = each((false, 21), (true, 28))
+    if is_whole { give_up_all(forest) } else { give_up_last_days(forest) }
+    book_from(manager, job, "04-08")
+    (before, history) = (as_seen(lena, job), history_of(lena, job))
+    expect clear_count(forest) == clear
+
+    change_to(forest, "04-01", "04-10", "Lambing")
+    page = lena.send(Server.jobs.one(job))
+    expect clear_count(forest) == clear and not is_contested(forest)
+    expect page.standing == before.value and history_of(lena, job) == history
+    expect page.thanks.map(it => (it.name, it.days)) == [("Morag", [days("04-08", "04-10")])]
+    row = lena.send(Server.chart.of_job(job)).rows[0]
+    expect (row.avoided + row.given_up).map(it => it.label)
+      == List.filled(if is_whole { 1 } else { 2 }, Text("Lambing"))
+  })
+}
+
+test "shortened dates keep their exceptions, and so do those that are then put back"
+    with scenarios {
+  play(() => {
+    forest = lamming_forest()
+    (is_whole, last, clear) = each((true, "04-05", 28), (false, "04-09", 21))
+    if is_whole {
+      give_up_all(forest)
+      book_from(forest.manager, forest.job, "04-02")
+    } else {
+      give_up_last_days(forest)
+    }
+
+    for day in [last, "04-10"] {
+      change_to(forest, "04-01", day)
+      expect clear_count(forest) == clear and not is_contested(forest)
+    }
+  })
+}
+
+test "an exception doesn't grow with its dates, even if it's saved after they've grown"
+    with scenarios {
+  play(() => {
+    forest = lamming_forest()
+    Forest { lena, job, .. } = copy forest
+    (giving, is_late) = (giving_up_all(forest), each(false, true))
+    if not is_late { _ = lena.send(giving) }
+    change_to(forest, "04-01", "04-20")
+    if is_late { _ = lena.send(giving) }
+    kill()
+    start([])
+    expect clear_days(forest) == [days("04-01", "04-10"), days("04-21", "04-30")]
+
+    change_to(forest, "04-08", "04-20")
+    expect clear_days(forest) == [days("04-01", "04-10"), days("04-21", "04-30")]
+    expect lena.send(Server.jobs.one(job)).affected[0].exceptions
+      == ["Gives up Apr 8–10, 2027 (Lamming)."]
+    row = lena.send(Server.chart.of_job(job)).rows[0]
+    expect row.given_up.map(it => it.days) == [days("04-08", "04-10")]
+    expect row.avoided.map(it => it.days) == [days("04-11", "04-20")]
+
+    change_to(forest, "04-03", "04-03", repeat: :weekly)
+    expect clear_days(forest)
+      == [days("04-01", "04-16"), days("04-18", "04-23"), days("04-25", "04-30")]
+  })
+}
+
+test "dates that grow contest a booking only on a day that wasn't given up" with scenarios {
+  play(() => {
+    forest = lamming_forest()
+    Forest { manager, lena, job, .. } = copy forest
+    if each(true, false) { give_up_all(forest) } else { give_up_last_days(forest) }
+    book_from(manager, job, "04-10")
+    change_to(forest, "03-20", "04-10")
+    expect not is_contested(forest)
+
+    change_to(forest, "03-20", "04-11")
+    expect is_contested(forest)
+    expect history_of(lena, job)[0]
+      == "Booking contested: Morag has changed their dates, and now avoids Apr 11 (Lamming)."
+  })
+}
+
+test "an edit that gets in a booking's way contests it, until the manager keeps it" with scenarios {
+  play(() => {
+    forest = lamming_forest()
+    Forest { manager, lena, morag, job, .. } = copy forest
+    book_from(manager, job, "04-12")
+    change_to(forest, "04-01", "04-11")
+    expect not is_contested(forest)
+
+    change_to(forest, "04-01", "04-12")
+    [call] = lena.send(Server.asking.calls()) else panic("only Morag is in the way")
+    expect is_contested(forest) and call.id == morag
+    expect call.questions[0].ask?.ranges == [range(forest, "Lamming", "04-12", "04-12")]
+
+    // These take no more of its days, so they give the job's history nothing to add.
+    history = history_of(lena, job)
+    change_to(forest, "04-01", "04-12", "Lambing")
+    change_to(forest, "04-01", "04-10")
+    expect is_contested(forest) and history_of(lena, job) == history
+    manager.send(Server.booking.keep(as_seen(manager, job)))
+    expect not is_contested(forest)
+  })
+}
+
+test "an edit is checked as new dates are, and the crew can't make one" with scenarios {
+  play(() => {
+    (forest, (crew, _)) = (lamming_forest(), invited("cy", :crew))
+    Forest { lena, morag, tom, .. } = copy forest
+    (before, history) = (listed(forest), history_of(lena, morag))
+    expect change_to(forest, "04-10", "04-01") fails e and e.field == "last"
+    expect change_to(forest, "02-01", "02-10") fails e and e.field == "first"
+    expect change_to(forest, "04-01", "04-10", repeat: :weekly) fails e and e.field == "last"
+    expect crew.send(editing(forest, entry("04-01", "04-05"))) fails e and e.kind is :forbidden
+    change = Edit.of(before[0].details, entry("04-01", "04-05"))
+    expect lena.send(Server.dates.update(tom, before[0].id, change)) fails e and e.kind is :invalid
+    expect listed(forest) == before
+      and history_of(lena, morag) == history
+      and clear_count(forest) == 18
+
+    change_to(forest, "02-01", "02-10", repeat: :yearly)
+    expect clear_count(forest) == 28
+  })
+}
+
+test "the history shows a change to just the first time of dates that repeat" with scenarios {
+  play(() => {
+    forest = lamming_forest()
+    change_to(forest, "2026-02-01", "2026-02-10", "", :yearly)
+    change_to(forest, "02-01", "02-10", "", :yearly)
+    expect history_of(forest.lena, forest.morag)[0]
+      == "Dates to avoid changed from Feb 1–10, every year from 2026 to Feb 1–10, every year from 2027."
+  })
+}
+
+test "dates that are for one job stay so, and no others change" with scenarios {
+  play(() => {
+    forest = forest_with(lasting(3, "04-01", "04-30"))
+    Forest { lena, morag, tom, job, .. } = copy forest
+    other = another_job(forest, "Gate", lasting(3, "04-01", "04-30"), :agreed, :agreed)
+    lena.send(Server.dates.add(morag, NewDates {
+      first: on("04-01"),
+      last: on("04-10"),
+      only_for: job,
+    }))
+
+    for id in [morag, tom] { avoid(lena, id, "06-01", "06-10") }
+    (hers, his) = (listed(forest)[1], lena.send(Server.dates.diary(tom)))
+
+    change_to(forest, "04-01", "04-20")
+    expect clear_count(forest) == 8 and clear_count(Forest { ..forest, job: other }) == 28
+    expect listed(forest)[1..] == [hers] and lena.send(Server.dates.diary(tom)) == his
+  })
+}
+
+test "of two edits at once, just one is saved" with scenarios {
+  play(() => {
+    forest = lamming_forest()
+    entries = [entry("04-01", "04-12"), entry("04-01", "04-10", "Lambing")]
+    (edits, clients) = (entries.map(it => editing(forest, it)), [forest.lena, forest.manager])
+    simulate(only: [], () => {
+      are_saved = tasks.map_index(2, i => clients[i].post_call(edits[i]).status() < 300)
+      expect are_saved[0] != are_saved[1]
+      expect listed(forest).map(it => it.details) == [entries[if are_saved[0] { 0 } else { 1 }]]
+    })
+  })
+}
+
+test "if an edit races with a booking that it falls on, the job is left unbooked or contested"
+    with scenarios {
+  play(() => {
+    forest = lamming_forest()
+    Forest { manager, lena, job, .. } = copy forest
+    longer = editing(forest, entry("04-01", "04-12"))
+    (booking, booker) = (Server.booking.book(as_seen(manager, job), on("04-12")), each(0, 1))
+    simulate(only: [], () => {
+      statuses = tasks.map_index(2, i => {
+        if i == booker {
+          manager.post_call(booking).status()
+        } else {
+          lena.post_call(longer).status()
+        }
+      })
+
+      expect statuses[1 - booker] < 300
+      expect if statuses[booker] < 300 {
+        is_contested(forest)
+      } else {
+        status_of(lena, job) is :planning
+      }
+    })
+  })
+}
