@@ -1,7 +1,8 @@
 // Editing dates to avoid. In the ticket's cases, A is Morag and B is Tom.
 import calls { Edit }
 import tasks
-import server/scenarios { kill, start }
+import test_tabs { BrowserTab, css }
+import server/scenarios { TestClient, kill, start, wait }
 import ../share/period { days, on }
 import ../share/terms { lasting }
 import ./answers { Answer, Forest, answer_on, answering }
@@ -14,7 +15,7 @@ import ./jobs
 import ./main { play }
 import ./overview { another_job }
 import ./people { invited }
-import ./ranges { clear_days, forest_with, give_up, history_of, range, run_counts }
+import ./ranges { clear_days, forest_with, give_up, history_of, open_sheet, range, run_counts }
 
 // The job takes three days in April, and Morag avoids April 1 to 10.
 pub fn lamming_forest() -> Forest {
@@ -254,5 +255,144 @@ test "if an edit races with a booking that it falls on, the job is left unbooked
         status_of(lena, job) is :planning
       }
     })
+  })
+}
+
+// ## The form
+
+const last_day = "Last day, if it’s more than one"
+
+fn open_form(office: TestClient, forest: Forest, is_on_sheet: Bool = false) -> BrowserTab {
+  Forest { morag, job, .. } = copy forest
+  tab = office.open_tab(if is_on_sheet { "/jobs/{job}?ask={morag}" } else { "/neighbors/{morag}" })
+  tab.click("Edit Apr 1–10, 2027")
+  tab
+}
+
+fn fields_of(tab: BrowserTab) -> List<Text> {
+  ["Reason", "First day", last_day, "How often"].map(label => tab.value(label))
+}
+
+test "a liaison moves lambing and corrects its name, and saving it again adds nothing"
+    with scenarios, test_tabs {
+  play(() => {
+    forest = lamming_forest()
+    Forest { lena, morag, job, .. } = copy forest
+    before = history_of(lena, morag)
+    tab = open_form(lena, forest, is_on_sheet: each(false, true))
+    expect fields_of(tab) == ["Lamming", "2027-04-01", "2027-04-10", "once"]
+    tab.type("Reason", "Lambing")
+    tab.type("First day", "2027-04-08")
+    tab.type(last_day, "2027-04-20")
+    tab.click("Save dates")
+    expect tab.texts(css(".dates li div")) == ["Apr 8–20, 2027 Lambing"]
+    expect answer_on(lena, job, morag).stance is :agreed and clear_count(forest) == 13
+    expect clear_days(forest) == [days("04-01", "04-07"), days("04-21", "04-30")]
+
+    tab.click("Edit Apr 8–20, 2027")
+    expect fields_of(tab) == ["Lambing", "2027-04-08", "2027-04-20", "once"]
+    tab.click("Save dates")
+    expect not tab.is_visible("Save dates")
+    expect history_of(lena, morag)
+      == [Text("Dates to avoid changed from Apr 1–10, 2027 (Lamming) to Apr 8–20, 2027 (Lambing).")]
+        + before
+  })
+}
+
+test "dates can become one day of every week" with scenarios, test_tabs {
+  play(() => {
+    forest = lamming_forest()
+    tab = open_form(forest.manager, forest)
+    tab.type("First day", "2027-04-03")
+    tab.type(last_day, "")
+    tab.type("How often", "weekly")
+    tab.click("Save dates")
+    expect clear_count(forest) == 16
+    expect clear_days(forest) == [
+      days("04-04", "04-09"), days("04-11", "04-16"), days("04-18", "04-23"),
+      days("04-25", "04-30"),
+    ]
+    tab.click("Edit Every Saturday from Apr 3, 2027")
+    expect fields_of(tab) == ["Lamming", "2027-04-03", "", "weekly"]
+  })
+}
+
+test "an edit that's refused says why, and stays in the form" with scenarios, test_tabs {
+  play(() => {
+    forest = lamming_forest()
+    (first, last, repeat, why) = each(
+      ("2027-04-10", "2027-04-01", "once", "The last day can't come before the first."),
+      ("2027-02-01", "2027-02-10", "once", "Those dates have already passed."),
+      ("2027-04-01", "2027-04-10", "weekly", "can last up to 6 days"),
+    )
+    tab = open_form(forest.lena, forest)
+    tab.type("First day", first)
+    tab.type(last_day, last)
+    tab.type("How often", repeat)
+    tab.click("Save dates")
+    expect tab.has_text(css(".pair"), why) and fields_of(tab) == ["Lamming", first, last, repeat]
+    expect clear_count(forest) == 18
+  })
+}
+
+test "a form can't save over a colleague's edit or removal, even once its screen shows that"
+    with scenarios, test_tabs {
+  play(() => {
+    forest = lamming_forest()
+    (tab, is_removed) =
+      (open_form(forest.manager, forest, is_on_sheet: each(false, true)), each(false, true))
+    if is_removed {
+      forest.lena.send(Server.dates.remove(forest.morag, listed(forest)[0].id))
+    } else {
+      change_to(forest, "04-01", "04-12")
+    }
+
+    wait(each(0s, 20s))
+    tab.type("Reason", "Lambing")
+    for _ in 0..2 {
+      tab.click("Save dates")
+      expect tab.has_text(
+        css("#edited-dates"),
+        if is_removed { "Someone has removed" } else { "Someone has changed" },
+      )
+      expect fields_of(tab) == ["Lambing", "2027-04-01", "2027-04-10", "once"]
+      expect listed(forest).map(it => it.details)
+        == [entry("04-01", "04-12")].filter(_ => not is_removed)
+    }
+
+    tab.click("Cancel")
+    if not is_removed {
+      tab.click("Edit Apr 1–12, 2027")
+      expect fields_of(tab) == ["Lamming", "2027-04-01", "2027-04-12", "once"]
+    }
+  })
+}
+
+test "an unsaved edit stops the answer, and the sheet asks before it closes on one"
+    with scenarios, test_tabs {
+  play(() => {
+    forest = lamming_forest()
+    Forest { manager, lena, morag, job, .. } = copy forest
+    avoid(lena, morag, "06-01", "06-02")
+    book_from(manager, job, "04-12")
+    tab = open_form(lena, forest, is_on_sheet: true)
+    tab.type(last_day, "2027-04-12")
+    expect tab.is_disabled("Edit Jun 1–2, 2027") and not tab.is_visible("Add dates")
+    tab.click("Thinking it over")
+    tab.click("Save answer")
+    expect tab.has_text(css("dialog"), "Save or cancel the edited dates first.")
+    expect answer_on(lena, job, morag).stance is :agreed
+
+    tab.click("Agreed")
+    tab.click("Close")
+    tab.click("Go back")
+    tab.click("Save dates")
+    tab.click("Edit Apr 1–12, 2027")
+    tab.click("Save answer")
+    expect tab.count(css("dialog")) == 0
+    expect tab.texts(css(".banner p")) == [
+      "Since it was booked, Morag’s dates to avoid have changed.",
+      "Morag avoids Apr 12 (Lamming).",
+    ]
   })
 }

@@ -9,7 +9,7 @@ import ../../src/answers { Answer }
 import ../../src/asks { Ask }
 import ../../src/jobs { Affected, JobPage }
 import ./contact { ContactLinks }
-import ./dates_panel { DatesList, new_dates_form }
+import ./dates_panel { DatesList, edited_dates_form, new_dates_form }
 import ./exception_fields { ExceptionFields }
 
 const answer_form = "answer"
@@ -21,7 +21,9 @@ pub view AnswerSheet(job: JobPage, neighbor: Affected, ask: Ask?, on.close) {
   action close() {
     skip if running
 
-    if form_state.is_dirty(answer_form) or form_state.is_dirty(new_dates_form) {
+    if form_state.is_dirty(answer_form)
+        or form_state.is_dirty(new_dates_form)
+        or form_state.is_dirty(edited_dates_form) {
       is_sure = await dialog.confirm(
         "Close without saving?",
         "What you’ve entered will be lost.",
@@ -84,6 +86,10 @@ view AnswerForm(job: JobPage, neighbor: Affected, ask: Ask?, children: view(), o
       // A yes without the dates that came with it would make those days look clear.
       if form_state.is_dirty(new_dates_form) {
         fail calls.invalid("Save or cancel the new dates first.")
+      }
+
+      if form_state.is_dirty(edited_dates_form) {
+        fail calls.invalid("Save or cancel the edited dates first.")
       }
 
       await Server.answers.record(job.id, neighbor.id, @proposal.seen, form)

@@ -1,4 +1,5 @@
-// A neighbor's dates to avoid, with the form that adds some.
+// A neighbor's dates to avoid, with the forms that add and edit them.
+import editing { Draft }
 import icons { Icon }
 import widgets/dialog
 import ../../share/period { Period, month_name }
@@ -10,21 +11,34 @@ import ./layout { Field }
 pub view DatesList(neighbor_id: Text, listed: List<ListedDates>, job_id: Text? = none) {
   var is_adding = false
 
+  // These are as they were when their form was opened, so a save is refused if a colleague has
+  // changed or removed them since.
+  var opened: ListedDates? = none
+
   if listed.is_empty() {
     <p class="muted">"No dates to avoid."</p>
   } else {
     <ul class="list dates" tabindex="-1">
-      for dates in listed { <DatesRow neighbor_id={neighbor_id} dates={dates}/> }
+      for dates in listed {
+        <DatesRow
+          neighbor_id={neighbor_id}
+          dates={dates}
+          may_edit={not @is_adding and @opened is none}
+          on.edit={@opened = dates}
+        />
+      }
     </ul>
   }
   if @is_adding {
     <NewDatesForm neighbor_id={neighbor_id} job_id={job_id} on.close={@is_adding = false}/>
+  } else if @opened is some(dates) {
+    <EditDatesForm neighbor_id={neighbor_id} dates={dates} on.close={@opened = none}/>
   } else {
     <div><button on.click={@is_adding = true}><Icon name={icons.plus}/>"Add dates"</button></div>
   }
 }
 
-view DatesRow(neighbor_id: Text, dates: ListedDates) {
+view DatesRow(neighbor_id: Text, dates: ListedDates, may_edit: Bool, on.edit) {
   action remove() {
     skip if running
 
@@ -45,6 +59,14 @@ view DatesRow(neighbor_id: Text, dates: ListedDates) {
       if dates.only_for is some(title) { <span class="badge">"Only for {title}"</span> }
       <small>{dates.reason}</small>
     </div>
+    <button
+      class="ghost small"
+      aria-label="Edit {dates.when}"
+      disabled={not may_edit}
+      on.click={on.edit()}
+    >
+      "Edit"
+    </button>
     <button class="ghost icon" aria-label="Remove {dates.when}" on.click={remove()}>
       <Icon name={icons.x}/>
     </button>
@@ -83,6 +105,43 @@ view NewDatesForm(neighbor_id: Text, job_id: Text?, on.close) {
         </select>
       </label>
     }
+    <footer>
+      <button type="button" on.click={on.close()}>"Cancel"</button>
+      <button class="primary">"Save dates"</button>
+    </footer>
+  </form>
+}
+
+pub const edited_dates_form = "edited-dates"
+
+view EditDatesForm(neighbor_id: Text, dates: ListedDates, on.close) {
+  var draft = Draft.of(dates.details)
+
+  <form
+    id={edited_dates_form}
+    class="card"
+    edits={edit @draft}
+    key={dates.id}
+    on.submit={
+      await Server.dates.update(neighbor_id, dates.id, form)
+      await on.close()
+    }
+  >
+    <p>
+      <strong>"Editing {dates.when} "</strong>
+      if dates.only_for is some(title) { <span class="badge">"Only for {title}"</span> }
+    </p>
+    <Field label="Reason" value={edit @draft.reason} autocomplete="off" autofocus/>
+    <div class="pair">
+      <Field label="First day" type="date" value={edit @draft.first} required/>
+      <Field label="Last day, if it’s more than one" type="date" value={edit @draft.last}/>
+    </div>
+    <label>
+      "How often"
+      <select value={edit @draft.repeat}>
+        for repeat in Repeat.all { <option value={repeat}>{repeat.label}</option> }
+      </select>
+    </label>
     <footer>
       <button type="button" on.click={on.close()}>"Cancel"</button>
       <button class="primary">"Save dates"</button>
