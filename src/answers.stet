@@ -96,7 +96,10 @@ export mutation record(
   prove give_up_the_same(answer, entered, avoided, terms)
 
   // The saved ranges may have days that have stopped counting, which make no difference.
-  if answer == with_exact_ranges(saved, avoided, terms) { return saved }
+  if answer == with_exact_ranges(saved, avoided, terms)
+      and not takes_back_idle_day(entered, saved, avoided, terms) {
+    return saved
+  }
 
   said = describe(answer, avoided, terms)
   history.record(edit db, edit tx, job_id, "{name}: {said}")
@@ -216,6 +219,19 @@ fn check_ranges(entered: Answer, saved: Answer, avoided: [Avoided], terms: Terms
       )
     }
   }
+}
+
+// Whether it takes back a day that an edit has taken out of its dates. That has to be saved, or the
+// day would be given up again if another edit put it back.
+fn takes_back_idle_day(entered: Answer, saved: Answer, avoided: [Avoided], terms: Terms) -> Bool {
+  avoided.any(
+    dates => not dates.earlier.is_empty() and terms.span().has_any(day => {
+      not dates.covers(day)
+        and terms.allows(day)
+        and ranges.include(saved.ranges, dates.id, day)
+        and not ranges.include(entered.ranges, dates.id, day)
+    })
+  )
 }
 
 // An exception is for all of some dates as they are, or for ranges of them, and never both.

@@ -23,8 +23,19 @@ fn details_of(avoided: Avoided) -> Details {
   }
 }
 
-// `only_for` is a job's title.
-pub data ListedDates { key id: Text, when: Text, reason: Text, only_for: Text?, details: Details }
+// Some dates as they were before an edit. `has_all` says that they've only been shortened since.
+pub data EarlierDates { key id: Text, when: Text, has_all: Bool }
+
+// `only_for` is a job's title, and `version` is what a new exception for all of them has to name.
+pub data ListedDates {
+  key id: Text,
+  when: Text,
+  reason: Text,
+  only_for: Text?,
+  details: Details,
+  version: Text,
+  earlier: List<EarlierDates>,
+}
 
 // Those that aren't over, in order.
 pub fn listed(db: State, staff: Staff, all: [Avoided], today: Day) -> List<ListedDates> {
@@ -35,6 +46,12 @@ pub fn listed(db: State, staff: Staff, all: [Avoided], today: Day) -> List<Liste
     reason: avoided.reason,
     only_for: db.job(staff, avoided.only_for else "")?.plan.title,
     details: details_of(avoided),
+    version: avoided.version(),
+    earlier: avoided.earlier.map(was => EarlierDates {
+      id: was.id,
+      when: was.dates().when_in_full(),
+      has_all: avoided.lies_within(was.dates()),
+    }),
   })
 }
 

@@ -50,7 +50,7 @@ fn change_to(
 
 // The call that gives up all of Morag's first dates, as they are now.
 fn giving_up_all(forest: Forest) -> calls.ExportCall<Answer> {
-  answer = Answer { stance: :agreed, exceptions: [listed(forest)[0].id] }
+  answer = Answer { stance: :agreed, exceptions: [listed(forest)[0].version] }
   answering(forest.lena, forest.job, forest.morag, answer)
 }
 
@@ -394,5 +394,94 @@ test "an unsaved edit stops the answer, and the sheet asks before it closes on o
       "Since it was booked, Morag’s dates to avoid have changed.",
       "Morag avoids Apr 12 (Lamming).",
     ]
+  })
+}
+
+// ## Exceptions on the sheet
+
+const as_it_was = "Lamming (Apr 1–10, 2027), before the dates were edited"
+
+fn boxes_of(tab: BrowserTab) -> List<(Text, Bool)> {
+  tab.texts(css("dialog legend ~ label")).map(label => (label, tab.is_checked(label)))
+}
+
+test "an exception for dates that were shortened keeps their box, and can be saved as it stands"
+    with scenarios, test_tabs {
+  play(() => {
+    forest = lamming_forest()
+    give_up_all(forest)
+    book_from(forest.manager, forest.job, "04-02")
+    change_to(forest, "04-01", "04-05")
+    tab = open_sheet(forest)
+    expect boxes_of(tab) == [("Lamming (Apr 1–5, 2027)", true)]
+    tab.click("Save answer")
+    expect tab.texts(css(".answers .exception")) == ["Makes an exception for Lamming."]
+    expect not is_contested(forest)
+
+    tab.click("Record Morag’s answer")
+    tab.click("Lamming (Apr 1–5, 2027)")
+    tab.click("Save answer")
+    expect is_contested(forest) and clear_count(forest) == 23
+  })
+}
+
+test "dates that have grown have a box of their own, and more of their days can be given up"
+    with scenarios, test_tabs {
+  play(() => {
+    forest = lamming_forest()
+    give_up_all(forest)
+    book_from(forest.manager, forest.job, "04-10")
+    change_to(forest, "04-01", "04-20")
+    tab = open_sheet(forest)
+    expect boxes_of(tab) == [("Lamming (Apr 1–20, 2027)", false), (as_it_was, true)]
+    expect tab.has_text(css(".ask-box"), "2 days, Apr 11–12 (Lamming)")
+
+    (pressed, clear, said) = each(
+      ("Fill in these days", 18, "Gives up Apr 1–12, 2027 (Lamming)."),
+      ("Lamming (Apr 1–20, 2027)", 28, "Makes an exception for Lamming."),
+      (as_it_was, 8, ""),
+    )
+    tab.click(pressed)
+    tab.click("Save answer")
+    expect clear_count(forest) == clear and tab.texts(css(".answers .exception")).join(" ") == said
+  })
+}
+
+test "a box that's ticked before an edit arrives gives up only the days that it showed"
+    with scenarios, test_tabs {
+  play(() => {
+    forest = lamming_forest()
+    tab = open_sheet(forest)
+    tab.click("Lamming (Apr 1–10, 2027)")
+    change_to(forest, "04-01", "04-20")
+    if each(false, true) {
+      wait(20s)
+      expect boxes_of(tab) == [("Lamming (Apr 1–20, 2027)", false), (as_it_was, true)]
+    }
+
+    tab.click("Save answer")
+    expect clear_days(forest) == [days("04-01", "04-10"), days("04-21", "04-30")]
+  })
+}
+
+test "days that are taken back while their dates are elsewhere stay taken back"
+    with scenarios, test_tabs {
+  play(() => {
+    forest = lamming_forest()
+    (is_whole, takes_back) = (each(true, false), each(true, false))
+    if is_whole { give_up_all(forest) } else { give_up_last_days(forest) }
+    change_to(forest, "05-01", "05-10")
+    history = history_of(forest.lena, forest.job)
+    tab = open_sheet(forest)
+    if takes_back {
+      tab.click(if is_whole { as_it_was } else { "Remove Lamming, range 1" })
+    }
+
+    tab.click("Save answer")
+    expect tab.count(css("dialog")) == 0
+    expect (history_of(forest.lena, forest.job) != history) == takes_back
+
+    change_to(forest, "04-01", "04-10")
+    expect clear_count(forest) == (if takes_back { 18 } else if is_whole { 28 } else { 21 })
   })
 }

@@ -12,9 +12,9 @@ import ./job { Answer, Job, Plan }
 import ./state { Contact, State }
 import ./thanks { Thanks }
 
-// `clashing_ids` says which of the `dates` fall within the job's, and so could use an exception.
-// So could `passed_dates`, which are over, but fell on a booked run. `exceptions` has a sentence
-// for each one that they've made.
+// `clashing_ids` says which of the `dates` fall within the job's, and so could use an exception,
+// or have one that another edit could bring back into use. `passed_dates` are over, but fell on a
+// booked run, so they could use one too. `exceptions` has a sentence for each that they've made.
 pub data Affected {
   key id: Text,
   contact: Contact,
@@ -99,7 +99,9 @@ fn affected(db: State, staff: Staff, job: Job, id: Str, today: Day) -> Affected 
     answer,
     dates: dates.listed(db, staff, avoided, today),
     passed_dates: passed_dates else [],
-    clashing_ids: avoided.filter(it => it.touches(span)).map(it => it.id),
+    clashing_ids: avoided
+      .filter(it => it.touches(span) or (not it.earlier.is_empty() and answer.is_about(it)))
+      .map(it => it.id),
     exceptions: answer.describe_exceptions(avoided, job.plan.terms),
   }
 }

@@ -11,7 +11,8 @@ pub view ExceptionFields(edit answer: Draft<Answer>, neighbor: Affected, terms: 
   live offered =
     (neighbor.passed_dates + neighbor.dates).filter(dates => neighbor.clashing_ids.has(dates.id))
   live whole = @answer.exceptions.value() else []
-  live unticked = @offered.map(dates => dates.id).filter(id => not @whole.has(id))
+  live unticked =
+    @offered.filter(dates => not @whole.has(box_of(dates, neighbor.answer))).map(dates => dates.id)
   live saved = neighbor.answer.ranges
   live spent = @saved.filter(range => is_spent(range, terms))
 
@@ -21,7 +22,8 @@ pub view ExceptionFields(edit answer: Draft<Answer>, neighbor: Affected, terms: 
 
     @answer.ranges.retain(row => {
       if @unticked.has(row.dates_id.text()) { return true }
-      row.value() is some(range) and (@saved.has(range) or @whole.has(range.dates_id))
+      range = row.value() else return false
+      @saved.has(range) or @offered.any(it => it.id == range.dates_id and @whole.has(it.version))
     })
   }
 
@@ -29,17 +31,37 @@ pub view ExceptionFields(edit answer: Draft<Answer>, neighbor: Affected, terms: 
     <fieldset>
       <legend>"For this job, they’ll make an exception for"</legend>
       for dates in @offered {
+        box = box_of(dates, neighbor.answer)
         <label>
-          <input type="checkbox" value={dates.id} checked={edit @answer.exceptions}/>
-          if dates.reason.is_blank() { {dates.when} } else { "{dates.reason} ({dates.when})" }
+          <input key={box} type="checkbox" value={box} checked={edit @answer.exceptions}/>
+          {label_of(dates.reason, dates.when)}
         </label>
         if @unticked.has(dates.id) {
           <RangeFields rows={edit @answer.ranges} dates={dates} spent={@spent}/>
+        }
+        for was in dates.earlier
+            if was.id != box and (neighbor.answer.exceptions + @whole).has(was.id) {
+          <label>
+            <input type="checkbox" value={was.id} checked={edit @answer.exceptions}/>
+            "{label_of(dates.reason, was.when)}, before the dates were edited"
+          </label>
         }
       }
       <small class="muted">"Ticking a box gives up all of those dates."</small>
     </fieldset>
   }
+}
+
+fn label_of(reason: Str, when: Str) -> Text {
+  if reason.is_blank() { when } else { "{reason} ({when})" }
+}
+
+// The id that the dates' own box stands for. An exception from before they were shortened is still
+// for all of them, so it keeps that box.
+fn box_of(dates: ListedDates, saved: Answer) -> Text {
+  if saved.exceptions.has(dates.version) { return dates.version }
+  dates.earlier.first_where(was => was.has_all and saved.exceptions.has(was.id))?.id
+    else dates.version
 }
 
 // Whether a saved range gives up nothing now, because the possible dates have shrunk.
