@@ -8,7 +8,7 @@ import ../share/terms { Kind }
 import ./answers { Answer, Forest, answering, say, small_forest }
 import ./booking { as_seen, book_from }
 import ./contests { booked_forest }
-import ./dates { Details, NewDates }
+import ./dates { Details, NewDates, avoid, removing }
 import ./main { play }
 import ./neighbors { add_neighbor }
 import ./people { disabling, invited }
@@ -99,12 +99,13 @@ test "the crew can't tell that a booking uses days that were given up" with scen
     Forest { manager, morag, job, .. } = copy forest
     seen = as_seen(manager, job)
     given = range(forest, "Lambing", "04-28", "04-30")
+    removal = removing(manager, morag, given.dates_id)
     giving = answering(manager, job, morag, Answer { stance: :agreed, ranges: [given] })
     _ = worlds.secretly_either(
       owner: manager,
       outsiders: [crew, anonymous()],
       () => manager.post_call(giving),
-      () => manager.post_call(Server.dates.remove(morag, given.dates_id)),
+      () => manager.post_call(removal),
     )
     book_from(manager, job, "04-28")
     look_at_calendar(crew)
@@ -184,4 +185,10 @@ fn set_up_job(manager: TestClient, name: Str) {
   for id in [neighbor, other] { say(manager, job, id, :agreed) }
   _ = manager.send(Server.good_days.choice(job, on("04-13")))
   book_from(manager, job, "04-13")
+
+  for last in ["06-02", "06-03"] { avoid(manager, neighbor, "06-01", last, name) }
+  listed = manager.send(Server.dates.diary(neighbor)).listed
+  longer = Edit.of(listed[0].details, Details { ..listed[0].details, last: on("06-10") })
+  _ = manager.send(Server.dates.update(neighbor, listed[0].id, longer))
+  manager.send(removing(manager, neighbor, listed[1].id))
 }

@@ -5,7 +5,7 @@ import ../share/period { days, on }
 import ../share/stance { Stance }
 import ./answers { Answer, Forest, answer_on, answering, say }
 import ./booking { as_seen, book_from, status_of }
-import ./dates { NewDates, avoid }
+import ./dates { NewDates, avoid, removing }
 import ./good_days { lambing_forest }
 import ./jobs
 import ./main { play }
@@ -107,7 +107,7 @@ test "saving an answer again doesn't contest it, even if its exception's dates h
     exceptions = lena.send(Server.jobs.one(job)).affected[0].clashing_ids
     _ = lena.send(answering(lena, job, morag, Answer { stance: :agreed, exceptions }))
     book_from(manager, job, "04-02")
-    lena.send(Server.dates.remove(morag, exceptions[0]))
+    lena.send(removing(lena, morag, exceptions[0]))
 
     tab = lena.open_tab("/jobs/{job}?ask={morag}")
     tab.click("Save answer")
@@ -120,7 +120,7 @@ test "rewording a job, or removing the dates, leaves it contested" with scenario
     Forest { manager, lena, tom, job, .. } = booked_forest()
     avoid(lena, tom, "04-14", "04-14", "Vet")
     vet = lena.send(Server.dates.diary(tom)).listed.first_where(it => it.reason == "Vet") else never
-    lena.send(Server.dates.remove(tom, vet.id))
+    lena.send(removing(lena, tom, vet.id))
     change_plan(manager, job, rewording: :correction, plan => plan.title = "Larch thinning")
     expect is_contested(lena, job)
   })

@@ -1,5 +1,5 @@
 // Adding, editing and removing a neighbor's dates to avoid.
-import calls { Edit }
+import calls { Edit, Seen }
 import time { Date }
 import server/backend { Now, ServerZone, Staff, Tx }
 import ../share/period { Day, Period }
@@ -186,7 +186,8 @@ fn checked_days(dates: Details, today: Day) -> Period {
   days
 }
 
-// If someone else has already removed them, there's nothing left to do.
+// If someone else has already removed them, there's nothing left to do. If they've edited them, the
+// dates may have days that the caller doesn't know of.
 export mutation remove(
   staff: Staff,
   edit db: State,
@@ -194,6 +195,7 @@ export mutation remove(
   zone: ServerZone,
   neighbor_id: Text,
   id: Text,
+  seen: Seen<Details>,
 ) {
   claim if succeeds {
     db.saved_dates(neighbor_id) == (old db).saved_dates(neighbor_id).filter(it => it.id != id)
@@ -202,6 +204,11 @@ export mutation remove(
   _ = access.neighbor(db, staff, neighbor_id)
   all = db.avoided_by(staff, neighbor_id)
   removed = all.first_where(avoided => avoided.id == id) else return
+  seen.check_unchanged(
+    details_of(removed),
+    "Someone has just changed these dates. Have another look, and then try again.",
+  )
+
   db.put_avoided(neighbor_id, all.filter(avoided => avoided.id != id))
 
   description = describe(removed, forest_time.today(zone, tx.now))

@@ -18,6 +18,13 @@ pub fn avoid(
   office.send(Server.dates.add(neighbor_id, dates))
 }
 
+// The call that the page would make, if it were up to date now.
+pub fn removing(office: TestClient, neighbor_id: Str, id: Str) -> calls.ExportCall<()> {
+  dates = office.send(Server.dates.diary(neighbor_id)).listed.first_where(it => it.id == id)
+    else panic("they have no such dates")
+  Server.dates.remove(neighbor_id, id, Seen.of(dates.details))
+}
+
 test "a liaison records lambing time, and removes it again" with scenarios, test_tabs {
   play(() => {
     (lena, _) = invited("lena", :liaison)

@@ -10,7 +10,7 @@ import ./asking
 import ./avoided { Repeat }
 import ./booking { as_seen, book_from, status_of }
 import ./chart
-import ./dates { Details, ListedDates, NewDates, avoid }
+import ./dates { Details, ListedDates, NewDates, avoid, removing }
 import ./jobs
 import ./main { play }
 import ./overview { another_job }
@@ -342,7 +342,7 @@ test "a form can't save over a colleague's edit or removal, even once its screen
     (tab, is_removed) =
       (open_form(forest.manager, forest, is_on_sheet: each(false, true)), each(false, true))
     if is_removed {
-      forest.lena.send(Server.dates.remove(forest.morag, listed(forest)[0].id))
+      forest.lena.send(removing(forest.lena, forest.morag, listed(forest)[0].id))
     } else {
       change_to(forest, "04-01", "04-12")
     }
@@ -365,6 +365,23 @@ test "a form can't save over a colleague's edit or removal, even once its screen
       tab.click("Edit Apr 1–12, 2027")
       expect fields_of(tab) == ["Lamming", "2027-04-01", "2027-04-12", "once"]
     }
+  })
+}
+
+test "dates that a colleague has just edited aren't removed unseen" with scenarios, test_tabs {
+  play(() => {
+    forest = lamming_forest()
+    tab = forest.manager.open_tab("/neighbors/{forest.morag}")
+    tab.click("Remove Apr 1–10, 2027")
+    change_to(forest, "04-01", "04-20")
+    wait(each(0s, 20s))
+    tab.click("Remove")
+    expect tab.screen().contains("Someone has just changed these dates.")
+      and clear_count(forest) == 8
+
+    tab.click("Remove Apr 1–20, 2027")
+    tab.click("Remove")
+    expect clear_count(forest) == 28
   })
 }
 

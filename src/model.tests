@@ -33,6 +33,10 @@ pub type Step =
 pub fn said(job: Job, neighbor: Str) -> Answer { job.answers.get(neighbor) else Answer {} }
 pub fn Model.dates_of(self, neighbor: Str) -> List<Avoided> { @dates.get(neighbor) else [] }
 
+pub fn Model.find_dates(self, neighbor: Str, id: Str) -> Avoided? {
+  @dates_of(neighbor).first_where(it => it.id == id)
+}
+
 pub fn Model.in_the_way(self, job: Job, run: [Date]) -> List<Text> {
   job.plan.neighbor_ids.filter(id => plain.is_in_the_way(job, said(job, id), @dates_of(id), run))
 }

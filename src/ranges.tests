@@ -7,7 +7,7 @@ import ../share/stance { Stance }
 import ../share/terms { lasting }
 import ./answers { Answer, Forest, answer_on, answering, say, small_forest }
 import ./booking { as_seen, book_from, status_of }
-import ./dates { avoid }
+import ./dates { avoid, removing }
 import ./good_days
 import ./history
 import ./jobs
@@ -226,7 +226,7 @@ test "a range whose dates have gone is dropped, and doesn't pass to the same dat
     (saved, new) =
       (range(forest, "Lambing", "04-28", "04-30"), range(forest, "Lambing", "04-01", "04-03"))
     give_up(forest, [saved])
-    lena.send(Server.dates.remove(morag, saved.dates_id))
+    lena.send(removing(lena, morag, saved.dates_id))
     avoid(lena, morag, "04-01", "04-30", "Lambing")
 
     before = history_of(lena, job)

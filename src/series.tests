@@ -9,7 +9,7 @@ import ./account { signed_in }
 import ./answers
 import ./avoided { Avoided }
 import ./booking
-import ./dates { NewDates }
+import ./dates { Details, NewDates }
 import ./draws { one_in, pick }
 import ./job { Job, Plan }
 import ./jobs { Proposal }
@@ -106,8 +106,21 @@ fn send(client: TestClient, screen: Model, step: Step) -> Reply {
         only_for,
       }))
     }
-    :remove_dates(id, dates_id) => client.post_call(Server.dates.remove(id, dates_id))
+    :remove_dates(id, dates_id) => {
+      seen = Seen.of(form_for(screen.find_dates(id, dates_id) else never))
+      client.post_call(Server.dates.remove(id, dates_id, seen))
+    }
     :set_left(id, has_left) => client.post_call(Server.neighbors.set_left(id, has_left))
+  }
+}
+
+fn form_for(dates: Avoided) -> Details {
+  (first, last) = (dates.days.first, dates.days.last)
+  Details {
+    first,
+    last: if first < last { last } else { none },
+    repeat: dates.repeat,
+    reason: dates.reason,
   }
 }
 

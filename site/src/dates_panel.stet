@@ -1,4 +1,5 @@
 // A neighbor's dates to avoid, with the forms that add and edit them.
+import calls { Seen }
 import editing { Draft }
 import icons { Icon }
 import widgets/dialog
@@ -42,6 +43,7 @@ view DatesRow(neighbor_id: Text, dates: ListedDates, may_edit: Bool, on.edit) {
   action remove() {
     skip if running
 
+    seen = Seen.of(dates.details)  // as the question names them
     detail = "Work could then be booked on these days."
     if await dialog.confirm(
       "Stop avoiding {dates.when}?",
@@ -49,7 +51,7 @@ view DatesRow(neighbor_id: Text, dates: ListedDates, may_edit: Bool, on.edit) {
       accept: "Remove",
       is_destructive: true,
     ) {
-      await Server.dates.remove(neighbor_id, dates.id)
+      await Server.dates.remove(neighbor_id, dates.id, seen)
     }
   }
 
