@@ -31,13 +31,23 @@ pub fn step(edit rng: Rng, screen: Model) -> Step {
 
   at = if one_in(edit rng, 10) { rng.below(screen.jobs.size) } else { pick(edit rng, live) }
   job = screen.jobs[at]
+
+  // A clear run seldom lasts, so the manager is quick to take one.
+  if job.status is :planning
+      and screen.runs_left(job.plan.terms).any(run => screen.in_the_way(job, run).is_empty())
+      and one_in(edit rng, 2) {
+    return :decide(at, decision(edit rng, screen, job))
+  }
+
   id = neighbor(edit rng, screen, job)
   avoided = screen.dates_of(id)
-  match rng.below(20) {
+  match rng.below(24) {
     0..=6 => :answer(at, id, answer(edit rng, job, model.said(job, id), avoided))
     7..=12 => :decide(at, decision(edit rng, screen, job))
     13..=15 => :change_plan(at, changed_plan(edit rng, screen, job.plan), rewording(edit rng))
     16 => :set_left(id, one_in(edit rng, 3))
+    17..=20 if not avoided.is_empty() =>
+      :edit_dates(id, edited_dates(edit rng, screen, job, pick(edit rng, avoided)))
     _ if rng.below(4) < avoided.size => :remove_dates(id, pick(edit rng, avoided).id)
     else => :add_dates(id, dates(edit rng, screen))
   }
@@ -60,7 +70,8 @@ fn answer(edit rng: Rng, job: Job, saved: Answer, avoided: [Avoided]) -> Answer 
   if one_in(edit rng, 3) { exceptions.extend(saved.exceptions) }
   if one_in(edit rng, 8) { exceptions.push("made up") }
   for dates in reverse avoided {
-    if one_in(edit rng, 3) { exceptions.push(dates.id) }
+    if one_in(edit rng, 3) { exceptions.push(dates.version_id else dates.id) }
+    if one_in(edit rng, 8) { exceptions.push(pick(edit rng, plain.versions(dates)).id) }
   }
 
   Answer {
@@ -168,4 +179,30 @@ fn dates(edit rng: Rng, screen: Model) -> Avoided {
   only_for: Text? = if one_in(edit rng, 4) { pick(edit rng, screen.jobs).id } else { none }
   days = Period { first: plain.later(first, earlier), last: plain.later(last, earlier) }
   Avoided { id: "", days, repeat, only_for }
+}
+
+// Most edits leave some of the days. Some bring back earlier ones, or reach into the booking.
+fn edited_dates(edit rng: Rng, screen: Model, job: Job, take saved: Avoided) -> Avoided {
+  if one_in(edit rng, 3) { saved.reason = "Reason {rng.below(2)}" }
+  Period { first, last } = copy saved.days
+  shift = rng.below(7) - 3
+  match rng.below(8) {
+    0 | 1 => saved.days = Period {
+      first: plain.later(first, shift),
+      last: plain.later(last, shift),
+    }
+    2 | 3 => saved.days = Period { first, last: plain.later(first, rng.below(9)) }
+    4 => saved.repeat = pick(edit rng, Repeat.all)
+    5 => {
+      other = pick(edit rng, plain.versions(saved) + [dates(edit rng, screen)])
+      (saved.days, saved.repeat) = (other.days, other.repeat)
+    }
+    6 if job.status.booked_run() is some(run) => saved.days = Period {
+      first: min(first, run.first),
+      last: run.first,
+    }
+    else => {}
+  }
+
+  saved
 }

@@ -4,7 +4,7 @@ import time { Date }
 import ../share/period { Period }
 import ../share/status { Booking, Objection, Status }
 import ../share/terms { Terms }
-import ./avoided { Avoided }
+import ./avoided { Avoided, Version }
 import ./job { Answer, Job, Plan, Rewording }
 import ./plain
 import ./ranges { Range }
@@ -27,6 +27,7 @@ pub type Step =
   | decide(job: Int, decision: Decision)
   | answer(job: Int, neighbor: Text, answer: Answer)
   | add_dates(neighbor: Text, dates: Avoided)
+  | edit_dates(neighbor: Text, dates: Avoided)
   | remove_dates(neighbor: Text, id: Text)
   | set_left(neighbor: Text, has_left: Bool)
 
@@ -48,7 +49,7 @@ pub fn Model.runs_left(self, terms: Terms) -> List<List<Date>> {
 }
 
 // Takes the step if it's allowed, and returns whether it was. `screen` is how things stood when the
-// person last looked. A new job or new dates get the id `new_id`.
+// person last looked. A new job, new dates or the new days of edited ones get the id `new_id`.
 pub fn Model.take_step(edit self, role: Role, screen: Model, step: Step, new_id: Str) -> Bool {
   is_for_manager = step is :set_up(_) | :change_plan(_, _, _) | :decide(_, _)
   if role is :crew or (role is :liaison and is_for_manager) { return false }
@@ -68,10 +69,18 @@ pub fn Model.take_step(edit self, role: Role, screen: Model, step: Step, new_id:
     :answer(at, id, answer) =>
       @jobs[at] = @answered(@jobs[at], screen.jobs[at], id, answer) else return false
     :add_dates(id, dates) => {
-      if dates.repeat is :once and dates.days.last < @today { return false }
+      if not @may_avoid(dates) { return false }
       @add_dates(id, Avoided { ..dates, id: new_id })
     }
-    :remove_dates(id, dates_id) => @dates[id] = @dates_of(id).filter(it => it.id != dates_id)
+    :edit_dates(id, dates) => {
+      saved = @find_dates(id, dates.id) else return false
+      if not screen.shows(id, saved) or not @may_avoid(dates) { return false }
+      @edit_dates(id, saved, dates, new_id)
+    }
+    :remove_dates(id, dates_id) => {
+      if @find_dates(id, dates_id) is some(saved) and not screen.shows(id, saved) { return false }
+      @dates[id] = @dates_of(id).filter(it => it.id != dates_id)
+    }
     :set_left(id, has_left) => {
       if has_left and not @moved_away.has(id) { @move_away(id) }
       @moved_away.retain(other => other != id)
@@ -80,6 +89,19 @@ pub fn Model.take_step(edit self, role: Role, screen: Model, step: Step, new_id:
   }
 
   true
+}
+
+fn Model.may_avoid(self, dates: Avoided) -> Bool {
+  match dates.repeat {
+    :once => dates.days.last >= @today
+    :weekly => dates.days.last < plain.later(dates.days.first, 6)
+    :yearly => dates.days.last < plain.later(dates.days.first, 365)
+  }
+}
+
+fn Model.shows(self, neighbor: Str, dates: Avoided) -> Bool {
+  @find_dates(neighbor, dates.id) is some(seen)
+    and (seen.days, seen.repeat, seen.reason) == (dates.days, dates.repeat, dates.reason)
 }
 
 fn Model.could_be_done(self, terms: Terms) -> Bool { not @runs_left(terms).is_empty() }
@@ -165,21 +187,38 @@ fn Model.answered(self, job: Job, seen: Job, id: Str, given: Answer) -> Job? {
   // All of the plan is put to a neighbor, apart from who else is affected.
   if seen.plan != (Plan { ..job.plan, neighbor_ids: seen.plan.neighbor_ids }) { return none }
   var answer = Answer { ..given, exceptions: [] }
-  for known in (said(job, id).exceptions + @dates_of(id).map(it => it.id)).sorted() {
+  for known in (
+    said(job, id).exceptions + @dates_of(id).flat_map(plain.versions).map(it => it.id)
+  ).sorted() {
     if given.exceptions.has(known) and not answer.exceptions.has(known) {
       answer.exceptions.push(known)
     }
   }
 
   (saved, terms) = (said(job, id), job.plan.terms)
-  partly = @dates_of(id).filter(dates => not answer.exceptions.has(dates.id))
+  partly = @dates_of(id).filter(dates => not answer.exceptions.has(dates.version_id else dates.id))
   for range in given.ranges {
     is_new = not saved.ranges.has(range) and partly.any(dates => dates.id == range.dates_id)
     if is_new and written_out(terms, Answer { ranges: [range] }, partly).is_empty() { return none }
   }
 
   answer.ranges = written_out(terms, given, partly)
-  if answer == (Answer { ..saved, ranges: written_out(terms, saved, partly) }) { return job }
+
+  // Ranges can also have days that an edit has taken out of their dates, and could put back.
+  takes_one_back = @dates_of(id).any(dates => {
+    named = terms.windows.flat_map(window => window.first.through(window.last))
+    named.any(
+      date => plain.is_possible(terms, date)
+        and not plain.is_taken(dates, date)
+        and plain.names(saved, dates, date)
+        and not plain.names(given, dates, date)
+    )
+  })
+
+  if answer == (Answer { ..saved, ranges: written_out(terms, saved, partly) })
+      and not takes_one_back {
+    return job
+  }
 
   var changed = copy job
   changed.answers[id] = answer
@@ -216,6 +255,26 @@ fn Model.add_dates(edit self, id: Str, dates: Avoided) {
     if job.plan.neighbor_ids.has(id)
         and days.any(date => plain.avoids(job, Answer {}, [dates], date)) {
       object(edit job, Objection { neighbor_id: id, cause: :dates_added })
+    }
+  }
+}
+
+fn Model.edit_dates(edit self, id: Str, was: Avoided, entered: Avoided, new_id: Str) {
+  var now = Avoided { ..was, days: entered.days, repeat: entered.repeat, reason: entered.reason }
+  if (now.days, now.repeat) != (was.days, was.repeat) {
+    now.earlier.push(Version { id: was.version_id else was.id, days: was.days, repeat: was.repeat })
+    now.version_id = Text(new_id)
+  }
+
+  @dates[id] = @dates_of(id).map(it => if it.id == was.id { now } else { it })
+  for edit job in @jobs {
+    :booked(booking) = copy job.status else continue
+    (days, answer) = (booking.run.first.through(booking.run.last), said(job, id))
+    if job.plan.neighbor_ids.has(id)
+        and days.any(
+          date => plain.avoids(job, answer, [now], date) and not plain.is_taken(was, date)
+        ) {
+      object(edit job, Objection { neighbor_id: id, cause: :dates_changed })
     }
   }
 }

@@ -45,16 +45,22 @@ pub fn run_from(terms: Terms, start: Date) -> List<Date>? {
 
 // Whether one of the answer's ranges gives up this day of these dates.
 pub fn is_in_range(terms: Terms, answer: Answer, dates: Avoided, date: Date) -> Bool {
+  names(answer, dates, date) and is_taken(dates, date) and is_possible(terms, date)
+}
+
+pub fn names(answer: Answer, dates: Avoided, date: Date) -> Bool {
   answer.ranges.any(it => it.dates_id == dates.id and it.days.first <= date <= it.days.last)
-    and is_taken(dates, date)
-    and is_possible(terms, date)
+}
+
+// The dates as they've been and as they are, each under the id that an exception for them names.
+pub fn versions(dates: Avoided) -> List<Avoided> {
+  dates.earlier.map(it => Avoided { id: it.id, days: it.days, repeat: it.repeat })
+    + [Avoided { ..dates, id: dates.version_id else dates.id }]
 }
 
 // Whether they gave up all of these dates at a time when this was one of their days.
 fn is_in_exception(answer: Answer, dates: Avoided, date: Date) -> Bool {
-  versions = dates.earlier.map(it => Avoided { id: it.id, days: it.days, repeat: it.repeat })
-    + [Avoided { ..dates, id: dates.version_id else dates.id }]
-  versions.any(version => answer.exceptions.has(version.id) and is_taken(version, date))
+  versions(dates).any(version => answer.exceptions.has(version.id) and is_taken(version, date))
 }
 
 // A neighbor's dates that fall on the day, either those that they've given up or the others.

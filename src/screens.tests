@@ -59,6 +59,11 @@ fn compare_page(office: TestClient, model: Model, job: Job) {
       .filter(it => it.repeat is not :once or it.days.last >= model.today)
     for_this_job = current.filter(it => (it.only_for else job.id) == job.id)
     expect affected.dates.map(it => it.id).sorted() == for_this_job.map(it => it.id).sorted()
+    for listed in affected.dates {
+      (form, dates) = (listed.details, model.find_dates(affected.id, listed.id) else never)
+      expect (form.first, form.last else form.first) == (dates.days.first, dates.days.last)
+      expect (form.repeat, form.reason) == (dates.repeat, dates.reason)
+    }
   }
 
   if job.status is :booked(booking) {

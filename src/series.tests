@@ -36,7 +36,7 @@ test "a long series tries every kind of step, and has each both allowed and refu
     tried = take_steps(1, 800)
     for kind in [
       "set up", "change plan", "book", "keep", "release", "finish", "cancel", "reopen", "answer",
-      "give up days", "add dates", "remove dates", "set left",
+      "give up days", "add dates", "edit dates", "contest by an edit", "remove dates", "set left",
     ] {
       expect tried.has((kind, true)) and tried.has((kind, false))
     }
@@ -72,10 +72,14 @@ fn take_steps(seed: u32, count: Int) -> Set<(Text, Bool)> {
       else => (Role.manager, manager)
     }
 
-    reply = send(client, screen, step)
+    (reply, jobs_before) = (send(client, screen, step), copy model.jobs)
     is_allowed = model.take_step(role, screen, step, new_id(lena, step, reply))
     expect reply.status() / 100 == (if is_allowed { 2 } else { 4 })
     _ = tried.add((kind_of(step), is_allowed))
+    if step is :edit_dates(_, _) and is_allowed {
+      _ = tried.add(("contest by an edit", model.jobs != jobs_before))
+    }
+
     screens.compare_all(lena, crew, model)
   }
 
@@ -105,6 +109,10 @@ fn send(client: TestClient, screen: Model, step: Step) -> Reply {
         repeat,
         only_for,
       }))
+    }
+    :edit_dates(id, dates) => {
+      change = Edit.of(form_for(screen.find_dates(id, dates.id) else never), form_for(dates))
+      client.post_call(Server.dates.update(id, dates.id, change))
     }
     :remove_dates(id, dates_id) => {
       seen = Seen.of(form_for(screen.find_dates(id, dates_id) else never))
@@ -142,6 +150,7 @@ fn new_id(office: TestClient, step: Step, reply: Reply) -> Text {
   ids = match step {
     :set_up(_) => office.send(Server.overview.all()).map(it => it.id)
     :add_dates(id, _) => office.send(Server.dates.diary(id)).listed.map(it => it.id)
+    :edit_dates(id, _) => office.send(Server.dates.diary(id)).listed.map(it => it.version)
     else => []
   }
 
@@ -156,6 +165,7 @@ fn kind_of(step: Step) -> Text {
     :decide(_, decision) => "{decision}"
     :answer(_, _, answer) => if answer.ranges.is_empty() { "answer" } else { "give up days" }
     :add_dates(_, _) => "add dates"
+    :edit_dates(_, _) => "edit dates"
     :remove_dates(_, _) => "remove dates"
     :set_left(_, _) => "set left"
   }
