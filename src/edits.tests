@@ -374,11 +374,20 @@ test "dates that a colleague has just edited aren't removed unseen" with scenari
     tab = forest.manager.open_tab("/neighbors/{forest.morag}")
     tab.click("Remove Apr 1–10, 2027")
     change_to(forest, "04-01", "04-20")
-    wait(each(0s, 20s))
-    tab.click("Remove")
-    expect tab.screen().contains("Someone has just changed these dates.")
-      and clear_count(forest) == 8
 
+    // The server refuses it, or else the page does, once the edit has reached it.
+    (delay, why) = each(
+      (0s, "Someone has just changed these dates."),
+      (20s, "this has changed since you opened it"),
+    )
+    wait(delay)
+    tab.click("Remove")
+    expect tab.screen().contains(why) and clear_count(forest) == 8
+
+    // An edit of their own doesn't stop them.
+    tab.click("Edit Apr 1–20, 2027")
+    tab.type("Reason", "Lambing")
+    tab.click("Save dates")
     tab.click("Remove Apr 1–20, 2027")
     tab.click("Remove")
     expect clear_count(forest) == 28

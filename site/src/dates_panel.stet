@@ -1,5 +1,5 @@
 // A neighbor's dates to avoid, with the forms that add and edit them.
-import calls { Seen }
+import calls
 import editing { Draft }
 import icons { Icon }
 import widgets/dialog
@@ -40,10 +40,11 @@ pub view DatesList(neighbor_id: Text, listed: List<ListedDates>, job_id: Text? =
 }
 
 view DatesRow(neighbor_id: Text, dates: ListedDates, may_edit: Bool, on.edit) {
+  live decision = calls.deciding_on(dates.details)
+
   action remove() {
     skip if running
 
-    seen = Seen.of(dates.details)  // as the question names them
     detail = "Work could then be booked on these days."
     if await dialog.confirm(
       "Stop avoiding {dates.when}?",
@@ -51,7 +52,7 @@ view DatesRow(neighbor_id: Text, dates: ListedDates, may_edit: Bool, on.edit) {
       accept: "Remove",
       is_destructive: true,
     ) {
-      await Server.dates.remove(neighbor_id, dates.id, seen)
+      await Server.dates.remove(neighbor_id, dates.id, @decision.seen)
     }
   }
 

@@ -40,7 +40,7 @@ pub view ExceptionFields(edit answer: Draft<Answer>, neighbor: Affected, terms: 
           <RangeFields rows={edit @answer.ranges} dates={dates} spent={@spent}/>
         }
         for was in dates.earlier
-            if was.id != box and (neighbor.answer.exceptions + @whole).has(was.id) {
+            if was.id != box and (neighbor.answer.exceptions.has(was.id) or @whole.has(was.id)) {
           <label>
             <input type="checkbox" value={was.id} checked={edit @answer.exceptions}/>
             "{label_of(dates.reason, was.when)}, before the dates were edited"
