@@ -42,6 +42,8 @@ pub fn Period.has_any(self, passes: fn(Day) -> Bool) -> Bool {
   claim result == (any day in @start()..=@end() { passes(day) })
 
   for day in @start()..=@end() {
+    invariant every earlier in @start()..day { not passes(earlier) }
+
     if passes(day) { return true }
   }
 

@@ -135,7 +135,7 @@ fn avoids(job: Job, id: Str, avoided: [Avoided], day: Day) -> Bool {
   avoided.any(dates => takes(job, id, dates, day))
 }
 
-pub fn takes(job: Job, id: Str, dates: Avoided, day: Day) -> Bool {
+fn takes(job: Job, id: Str, dates: Avoided, day: Day) -> Bool {
   claim result == state.still_takes(job, id, dates, day)
 
   dates.covers(day)

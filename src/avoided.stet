@@ -38,9 +38,11 @@ pub fn Avoided.has_id(self, id: Str) -> Bool {
   @id == id or @version() == id or @earlier.any(version => version.id == id)
 }
 
-pub fn Avoided.moved(take self, version_id: Text, days: Period, repeat: Repeat) -> Avoided {
+// `new_id` is only used if the days or the repeat change.
+pub fn Avoided.edited(self, days: Period, repeat: Repeat, reason: Str, new_id: Str) -> Avoided {
+  if days == @days and repeat == @repeat { return Avoided { ..self, reason } }
   was = Version { id: @version(), days: @days, repeat: @repeat }
-  Avoided { ..self, days, repeat, version_id, earlier: @earlier + [was] }
+  Avoided { ..self, days, repeat, reason, version_id: Text(new_id), earlier: @earlier + [was] }
 }
 
 // Whether one of these exceptions, each for all of some dates, gives up a day that these cover.
@@ -55,6 +57,10 @@ pub fn Avoided.is_excepted(self, exceptions: [Text], day: Day) -> Bool {
 // Whether these dates have only been shortened since they were `other`. It may miss rarer ways in
 // which they could have no day that those lacked, so it only decides how an exception is shown.
 pub fn Avoided.lies_within(self, other: Avoided) -> Bool {
+  claim every day: Day {
+    if result and @falls_on(day) { other.falls_on(day) }
+  }
+
   (@repeat == other.repeat or @repeat is :once)
     and other.days.first <= @days.first
     and @days.last <= other.days.last

@@ -8,12 +8,16 @@ import ./avoided { Avoided, Repeat }
 import ./contests
 import ./forest_time
 import ./history
+import ./job { Answer, Job }
 import ./state { Line, State }
 
 // All that an edit can change. With no `last`, it's a single day.
 pub data Details { first: Date, last: Date? = none, repeat: Repeat = :once, reason: Line = "" }
 
 fn details_of(avoided: Avoided) -> Details {
+  claim (result.first, result.last else result.first) == (avoided.days.first, avoided.days.last)
+  claim result.repeat == avoided.repeat and result.reason == avoided.reason
+
   Period { first, last } = avoided.days
   Details {
     first,
@@ -110,7 +114,7 @@ export mutation add(
       and saved.only_for == dates.only_for
   }
 
-  _ = access.neighbor(db, staff, neighbor_id)
+  name = access.name_of(db, staff, neighbor_id)
   if dates.only_for is some(job_id) { _ = access.job(db, staff, job_id) }
   today = forest_time.today(zone, tx.now)
   added = Avoided {
@@ -124,7 +128,7 @@ export mutation add(
     only_for: dates.only_for,
   }
 
-  contests.save_avoided(edit db, edit tx, staff, neighbor_id, none, added)
+  contests.save_avoided(edit db, edit tx, staff, neighbor_id, name, none, added)
   history.record(edit db, edit tx, neighbor_id, "Dates to avoid added: {describe(added, today)}")
 }
 
@@ -137,7 +141,80 @@ export mutation update(
   id: Text,
   change: Edit<Details>,
 ) -> Details {
-  _ = access.neighbor(db, staff, neighbor_id)
+  spec found = (old db).saved_dates(neighbor_id).first_where(it => it.id == id)
+
+  // It's refused only if the dates have gone, aren't as the form showed them, or wouldn't do as new
+  // ones.
+  claim succeeds
+    == ((old db).neighbors.has(neighbor_id)
+      and found is some(saved)
+      and change.over(details_of(saved)) returns typed
+      and would_do(typed, forest_time.today(zone, (old tx).now)))
+
+  // They're the same dates, as they were entered, and this neighbor's others are as they were.
+  claim if succeeds {
+    db.saved_dates(neighbor_id).size == (old db).saved_dates(neighbor_id).size
+      and found is some(saved)
+      and change.over(details_of(saved)) returns typed
+      and (every i, before in (old db).saved_dates(neighbor_id) {
+        after = db.saved_dates(neighbor_id)[i]
+        if before == saved { is_edited_to(before, after, typed) } else { after == before }
+      })
+  }
+
+  claim if succeeds {
+    every other: Text {
+      other == neighbor_id or db.saved_dates(other) == (old db).saved_dates(other)
+    }
+  }
+
+  // No yes or exception is lost, and no booking moves.
+  claim if succeeds {
+    every job_id: Text {
+      identical(db.saved_job(job_id)?.answers, (old db).saved_job(job_id)?.answers)
+        and db.saved_job(job_id)?.status.booked_run()
+          == (old db).saved_job(job_id)?.status.booked_run()
+    }
+  }
+
+  // Nobody finds that their exception has come to stand for other days, or for fewer.
+  claim if succeeds {
+    every job_id: Text {
+      if (old db).saved_job(job_id) is some(job) {
+        every i, before in (old db).saved_dates(neighbor_id) {
+          every day: Day {
+            stands_for(job.answer_of(neighbor_id), db.saved_dates(neighbor_id)[i], day)
+              == stands_for(job.answer_of(neighbor_id), before, day)
+          }
+        }
+      }
+    }
+  }
+
+  claim if succeeds {
+    contests.marks_just_those_in_the_way(old db, db, neighbor_id)
+  }
+
+  // Correcting only the reason changes no job, and no run for anyone.
+  claim if succeeds
+      and found is some(saved)
+      and result == (Details { ..details_of(saved), reason: result.reason }) {
+    (every job_id: Text { identical(db.saved_job(job_id), (old db).saved_job(job_id)) })
+      and has_same_runs(old db, db)
+  }
+
+  // The store's rules need these.
+  claim if succeeds and (old db).is_valid() { db.is_valid() }
+  claim if succeeds { history.is_only_added_to(old db, db) }
+  claim if succeeds {
+    (old db).ids_keep_meaning(
+      neighbor_id,
+      (old db).saved_dates(neighbor_id),
+      db.saved_dates(neighbor_id),
+    )
+  }
+
+  name = access.name_of(db, staff, neighbor_id)
   was = db.avoided_by(staff, neighbor_id).first_where(avoided => avoided.id == id)
     else fail calls.invalid("Someone has removed these dates, so they can't be edited.")
   entered = change.over(
@@ -146,26 +223,97 @@ export mutation update(
   )
 
   days = checked_days(entered, forest_time.today(zone, tx.now))
-  var now = Avoided { ..was, reason: entered.reason }
-  if days != was.days or entered.repeat != was.repeat {
-    now = now.moved(db.new_dates_id(staff, edit tx, neighbor_id), days, entered.repeat)
+  version_id = db.new_dates_id(staff, edit tx, neighbor_id)
+  now = was.edited(days, entered.repeat, entered.reason, version_id)
+  if now == was { return details_of(was) }
+
+  spec before = db
+  contests.save_avoided(edit db, edit tx, staff, neighbor_id, name, was, now)
+  proof edit_keeps_ids(before, neighbor_id, was, now, version_id)
+  prove every job_id: Text {
+    if before.saved_job(job_id) is some(job) {
+      every day: Day {
+        stands_for(job.answer_of(neighbor_id), now, day)
+          == stands_for(job.answer_of(neighbor_id), was, day)
+      }
+    }
+  } by {
+    if before.saved_job(job_id) is some(job) {
+      edit_keeps_exceptions(job.answer_of(neighbor_id), was, now, version_id)
+    }
   }
 
-  if now != was {
-    contests.save_avoided(edit db, edit tx, staff, neighbor_id, was, now)
-    (before, after) = (was.with_reason(was.when_in_full()), now.with_reason(now.when_in_full()))
-    history.record(
-      edit db,
-      edit tx,
-      neighbor_id,
-      "Dates to avoid changed from {before} to {after}.",
-    )
+  prove if now.days == was.days and now.repeat == was.repeat { has_same_runs(before, db) } by {
+    if now.days == was.days and now.repeat == was.repeat {
+      reason_changes_no_run(before, db, neighbor_id, was, now)
+    }
   }
 
+  (from, to) = (was.with_reason(was.when_in_full()), now.with_reason(now.when_in_full()))
+  history.record(edit db, edit tx, neighbor_id, "Dates to avoid changed from {from} to {to}.")
   details_of(now)
 }
 
+proof fn edit_keeps_ids(db: State, neighbor_id: Text, was: Avoided, now: Avoided, new_id: Text) {
+  spec earlier = db.saved_dates(neighbor_id)
+
+  require earlier.has(was) and now != was and db.has_no_use_for(neighbor_id, new_id)
+  require now == was.edited(now.days, now.repeat, now.reason, new_id)
+
+  claim db.ids_keep_meaning(neighbor_id, earlier, contests.with_dates(earlier, was, now))
+}
+
+proof fn edit_keeps_exceptions(answer: Answer, was: Avoided, now: Avoided, new_id: Text) {
+  require now == was.edited(now.days, now.repeat, now.reason, new_id) and not answer.names(new_id)
+  claim every day: Day { stands_for(answer, now, day) == stands_for(answer, was, day) }
+}
+
+proof fn reason_changes_no_run(before: State, after: State, id: Text, was: Avoided, now: Avoided) {
+  require now == Avoided { ..was, reason: now.reason }
+  require after.saved_dates(id) == contests.with_dates(before.saved_dates(id), was, now)
+  require every other: Text {
+    other == id or after.saved_dates(other) == before.saved_dates(other)
+  }
+
+  claim has_same_runs(before, after)
+  claim every job: Job {
+    every run: Period { not contests.takes_more(job, id, was, now, run) }
+  }
+}
+
+spec fn has_same_runs(before: State, after: State) -> Bool {
+  every job: Job {
+    every id: Text {
+      every run: Period { after.suits(job, id, run) == before.suits(job, id, run) }
+    }
+  }
+}
+
+spec fn is_edited_to(before: Avoided, after: Avoided, typed: Details) -> Bool {
+  (after.id, after.only_for) == (before.id, before.only_for)
+    and (after.days.first, after.days.last) == (typed.first, typed.last else typed.first)
+    and (after.repeat, after.reason) == (typed.repeat, typed.reason)
+}
+
+// Whether the answer has an exception to these dates for this day, even if they no longer cover it.
+spec fn stands_for(answer: Answer, dates: Avoided, day: Day) -> Bool {
+  (answer.exceptions.has(dates.version()) and dates.falls_on(day))
+    or (any was in dates.earlier { answer.exceptions.has(was.id) and was.dates().falls_on(day) })
+    or (any range in answer.ranges { range.dates_id == dates.id and range.days.has(day) })
+}
+
+spec fn would_do(dates: Details, today: Day) -> Bool {
+  (start, end) = (dates.first.day_number(), (dates.last else dates.first).day_number())
+  start <= end and match dates.repeat {
+    :once => today <= end
+    :weekly => end - start < 6
+    :yearly => end - start < 365
+  }
+}
+
 fn checked_days(dates: Details, today: Day) -> Period {
+  claim succeeds == would_do(dates, today)
+
   (start, end) = (dates.first.day_number(), (dates.last else dates.first).day_number())
   if end < start {
     fail calls.invalid("The last day can't come before the first.", field: "last")

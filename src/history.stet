@@ -43,3 +43,9 @@ pub fn record(edit db: State, edit tx: Tx, subject_id: Str, text: Str, is_note: 
   event = Event { at: tx.now, author_id: tx.user_id, text, is_note }
   db.history.insert((subject_id, tx.new_id()), Private(state.office, event))
 }
+
+pub spec fn is_only_added_to(before: State, after: State) -> Bool {
+  every key: (Text, Text) {
+    before.history.row(key) is none or identical(after.history.row(key), before.history.row(key))
+  }
+}

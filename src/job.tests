@@ -76,7 +76,7 @@ fn neighbor_of(drawn: DrawnNeighbor, is_first: Bool) -> (Answer, List<Avoided>) 
 
   if drawn.edit_to is some(edit_to) and not avoided.is_empty() {
     Avoided { days, repeat, .. } = dates_of("", edit_to)
-    avoided[0] = avoided[0].moved("edited", days, repeat)
+    avoided[0] = avoided[0].edited(days, repeat, "", "edited")
     if edit_to.is_given_up { answer.exceptions.push("edited") }
   }
 
@@ -120,7 +120,7 @@ test "an exception from before an edit is named by the days that it still gives 
     (avoiding("04-03", "04-03", :weekly), "Gives up Apr 3, Apr 10, 2027 (Lambing)."),
     (avoiding("04-11", "04-20"), ""),
   ] {
-    edited = was.moved("edited", now.days, now.repeat)
+    edited = was.edited(now.days, now.repeat, was.reason, "edited")
     expect Answer { exceptions: [was.id] }.describe_exceptions([edited], terms).join(" ") == said
   }
 }

@@ -98,6 +98,55 @@ fn State.is_unused(self, neighbor_id: Str, id: Str) -> Bool {
     and @jobs.all().values().all(job => not job.answer_of(neighbor_id).names(id))
 }
 
+// Each of a neighbor's later dates is as it was, or is new under an id that's new, or is an edit.
+fn State.keeps_ids(self, neighbor_id: Str, earlier: [Avoided], later: [Avoided]) -> Bool {
+  claim result == @ids_keep_meaning(neighbor_id, earlier, later)
+
+  later.all(dates => {
+    if earlier.has(dates) { return true }
+    has_new_id = @is_unused(neighbor_id, dates.version()) and has_own_version(dates, later)
+    is_new(dates, has_new_id)
+      or earlier.any(it => not later.has(it) and is_edit(it, dates, has_new_id))
+  })
+}
+
+pub spec fn State.ids_keep_meaning(
+  self,
+  neighbor_id: Text,
+  earlier: [Avoided],
+  later: [Avoided],
+) -> Bool {
+  opaque
+
+  every dates in later {
+    has_new_id = @has_no_use_for(neighbor_id, dates.version()) and has_own_version(dates, later)
+    earlier.has(dates)
+      or is_new(dates, has_new_id)
+      or (any it in earlier { not later.has(it) and is_edit(it, dates, has_new_id) })
+  }
+}
+
+fn has_own_version(dates: Avoided, all: [Avoided]) -> Bool {
+  all.all(other => not other.has_id(dates.version()) or other == dates)
+}
+
+fn is_new(dates: Avoided, has_new_id: Bool) -> Bool {
+  has_new_id and dates.version() == dates.id and dates.earlier.is_empty()
+}
+
+// An edit changes only the reason, or else keeps the days as they were and gives the new ones an
+// id.
+fn is_edit(was: Avoided, now: Avoided, has_new_id: Bool) -> Bool {
+  kept = Version { id: was.version(), days: was.days, repeat: was.repeat }
+  now == (Avoided { ..was, reason: now.reason })
+    or (has_new_id
+      and now.id == was.id
+      and now.only_for == was.only_for
+      and now.earlier.size == was.earlier.size + 1
+      and now.earlier[..was.earlier.size] == was.earlier
+      and now.earlier.last() == kept)
+}
+
 pub spec fn State.has_moved_away(self, neighbor_id: Text) -> Bool {
   @neighbors.row(neighbor_id) is some(stored)
     and stored.read(private_rows.read_as(stored.owner))?.has_left == true
@@ -116,17 +165,6 @@ spec fn leavers_give_no_consent(before: State, after: State) -> Bool {
       }
     }
   }
-}
-
-// An edit changes only the reason, or else keeps the days as they were and gives the new ones an
-// id.
-fn is_edit(was: Avoided, now: Avoided, has_new_id: Bool) -> Bool {
-  kept = Version { id: was.version(), days: was.days, repeat: was.repeat }
-  now == (Avoided { ..was, reason: now.reason })
-    or (has_new_id
-      and now.id == was.id
-      and now.only_for == was.only_for
-      and now.earlier == was.earlier + [kept])
 }
 
 pub proof fn new_state_is_valid() { claim State {}.is_valid() }
@@ -216,15 +254,7 @@ pub State is saved_state.Stored {
 
     // Otherwise an exception for one set of days could be turned into one for another.
     ids_keep_their_days = avoided.all_changes(before.avoided, (neighbor_id, was, now) => {
-      (earlier, later) = (was else [], now else [])
-      later.all(dates => {
-        if earlier.has(dates) { return true }
-        id = dates.version()
-        has_new_id = before.is_unused(neighbor_id, id)
-          and later.all(other => not other.has_id(id) or other == dates)
-        (has_new_id and id == dates.id and dates.earlier.is_empty())
-          or earlier.any(it => not later.has(it) and is_edit(it, dates, has_new_id))
-      })
+      before.keeps_ids(neighbor_id, was else [], now else [])
     })
 
     kept_ids = tx.keeps_rule("the id of some dates to avoid keeps its meaning", ids_keep_their_days)

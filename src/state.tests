@@ -315,7 +315,7 @@ test "the id of some dates to avoid keeps its meaning" {
 test "an edit keeps the days that dates had, under their id, and the jobs that they apply to" {
   lambing = Avoided { ..avoiding("04-01", "04-10"), id: "lambing" }
   vet = Avoided { ..avoiding("04-20", "04-20"), id: "vet" }
-  longer = lambing.moved("longer", days("04-01", "04-30"), :once)
+  longer = lambing.edited(days("04-01", "04-30"), :once, "", "longer")
   expect may_replace_dates([lambing, vet], [Avoided { ..lambing, reason: "Lambing" }, vet])
   expect may_replace_dates([lambing, vet], [longer, vet])
 
@@ -332,7 +332,7 @@ test "an edit keeps the days that dates had, under their id, and the jobs that t
 
   expect not may_replace_dates([lambing], [lambing, longer])
   expect not may_replace_dates([lambing], [longer], Answer { exceptions: ["longer"] })
-  expect not may_replace_dates([longer], [longer.moved("lambing", vet.days, :once)], Answer {})
+  expect not may_replace_dates([longer], [longer.edited(vet.days, :once, "", "lambing")], Answer {})
 
   // New dates can't pass themselves off as an edit of some that have been removed.
   expect not may_replace_dates([], [Avoided { ..longer, id: "longer" }])

@@ -130,10 +130,10 @@ view EditDatesForm(neighbor_id: Text, dates: ListedDates, on.close) {
       await on.close()
     }
   >
-    <p>
+    <div>
       <strong>"Editing {dates.when} "</strong>
       if dates.only_for is some(title) { <span class="badge">"Only for {title}"</span> }
-    </p>
+    </div>
     <Field label="Reason" value={edit @draft.reason} autocomplete="off" autofocus/>
     <div class="pair">
       <Field label="First day" type="date" value={edit @draft.first} required/>
