@@ -121,6 +121,36 @@ def check_asks():
     assert len(timed("jobs/one", id=job)["thanks"]) == AFFECTED
 
 
+def editing(neighbor_id, **changes):
+    dates = call("dates/diary", neighbor_id=neighbor_id)["listed"][0]
+    change = {"was": dates["details"], "now": {**dates["details"], **changes}}
+    return dict(neighbor_id=neighbor_id, id=dates["id"], change=change)
+
+
+def check_edits():
+    """Everyone gives up all of their dates, which then grow by a day at a time."""
+    neighbors = [call("neighbors/add", contact={"name": f"Shepherd {number}"}) for number in range(AFFECTED)]
+    job = add_job(JOBS + 1, neighbors)
+    for id in neighbors:
+        call("dates/add", neighbor_id=id, dates={"first": day(0), "last": day(99), "repeat": "yearly"})
+        answer = give_up(job, id, [])
+        answer["change"]["now"]["exceptions"] = [call("dates/diary", neighbor_id=id)["listed"][0]["version"]]
+        call("answers/record", **answer)
+
+    call("booking/book", seen=standing(job), start=day(0))
+    for id in neighbors:
+        for last in range(100, 360 if id == neighbors[0] else 110):
+            call("dates/update", **editing(id, last=day(last)))
+
+    timed("dates/update", **editing(neighbors[0], first=day(-10), last=day(300), reason="🐑" * 200))
+    assert timed("jobs/one", id=job)["status"]["booked"]["objections"] == []
+    assert timed("chart/of_job", id=job)["rows"][0]["given_up"][0]["days"] == {"first": day(0), "last": day(99)}
+    assert timed("good_days/of_job", id=job)["clear"][0]["days"]["last"] == day(99)
+
+    removal = editing(neighbors[0])
+    timed("dates/remove", neighbor_id=neighbors[0], id=removal["id"], seen=removal["change"]["was"])
+
+
 def check():
     wait_until_serving()
     call("account/sign_in", email=EMAIL, password=PASSWORD)
@@ -135,6 +165,7 @@ def check():
     assert timed("asking/calls") == []
     check_lapses(neighbors, jobs)
     check_asks()
+    check_edits()
 
 
 with tempfile.TemporaryDirectory() as folder:
