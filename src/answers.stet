@@ -224,14 +224,16 @@ fn check_ranges(entered: Answer, saved: Answer, avoided: [Avoided], terms: Terms
 // Whether it takes back a day that an edit has taken out of its dates. That has to be saved, or the
 // day would be given up again if another edit put it back.
 fn takes_back_idle_day(entered: Answer, saved: Answer, avoided: [Avoided], terms: Terms) -> Bool {
-  avoided.any(
-    dates => not dates.earlier.is_empty() and terms.span().has_any(day => {
+  avoided.any(dates => {
+    if dates.earlier.is_empty() { return false }
+    own = saved.ranges.filter(range => range.dates_id == dates.id)
+    terms.span().has_any(day => {
       not dates.covers(day)
         and terms.allows(day)
-        and ranges.include(saved.ranges, dates.id, day)
+        and ranges.include(own, dates.id, day)
         and not ranges.include(entered.ranges, dates.id, day)
     })
-  )
+  })
 }
 
 // An exception is for all of some dates as they are, or for ranges of them, and never both.
