@@ -67,7 +67,8 @@ Who may see and do what:
 - The neighbor's history has edited dates as they were and as they are, unless nothing changed.
 - An edit changes no answer. An exception for all of April 1–10 still gives up those days once the
   dates are April 8–20, and no others, even if it was saved later from a screen that was behind.
-  The sheet then has a box for the dates as they were, and another for them as they are.
+  The sheet then has a box for the dates as they were, and another for them as they are. Dates that
+  have only been shortened keep their one ticked box.
 - Given-up days that an edit takes out of the dates count again if another puts them back. Until
   then, taking them back is a change to the answer, and any other change drops them from a range.
 - A yearly season goes by month and day. One of two or more days that ends on February 28 takes in

@@ -1,6 +1,6 @@
 # Every Neighbor's Good Days
 
-A research forest's neighbor book. The manager sets up a job, such as felling or closing a track, with its length, its possible dates and the neighbors it affects. Liaison staff record each neighbor's answer and their dates to avoid, which can come back every year or every week. The app charts the runs of days that suit everyone and those that just one person blocks, and lists who to ask next, with the fewest days that would clear a run. A neighbor can give up just those days, or any others, for that one job. The manager books a run, and a later change marks the booking as contested. The crew see only the calendar. A yes has to be asked for again once the work changes, the neighbor moves away, the job is reopened or they're put back on it. NOTES.md has the rules.
+A research forest's neighbor book. The manager sets up a job, such as felling or closing a track, with its length, its possible dates and the neighbors it affects. Liaison staff record each neighbor's answer and their dates to avoid, which can come back every year or every week. The app charts the runs of days that suit everyone and those that just one person blocks, and lists who to ask next, with the fewest days that would clear a run. A neighbor can give up just those days, or any others, for that one job. Dates to avoid can be edited, and an exception then stays for just the days that were given up. The manager books a run, and a later change marks the booking as contested. The crew see only the calendar. A yes has to be asked for again once the work changes, the neighbor moves away, the job is reopened or they're put back on it. NOTES.md has the rules.
 
 A new occupant needs their own entry. Editing a name keeps that neighbor's answers, since the app can't tell a correction from a new person. So mark the old neighbor as moved away, add the new one to the book, and have the manager swap them on each job.
 
@@ -16,7 +16,7 @@ Open http://127.0.0.1:8081, sign in as that first manager, and invite the others
 **Which runs are good**
 - Dates that repeat cover just their first time and each time a whole number of weeks or years after it. A yearly season of two or more days that ends on February 28 also covers any leap day that follows one of those times. A day is possible just when it's in one of the job's ranges, and is a weekday if the job keeps to those.
 - A run is judged clear exactly when every affected neighbor has agreed and none avoids any day of it, leaving out dates that are for another job, and dates or days that they've given up. It's judged one person away exactly when one neighbor is in its way.
-- A day of someone's dates is in a clear run only if their answer to that job gives up all of those dates, or has a range of them with that day in it.
+- A day of someone's dates is in a clear run only if their answer to that job gives up all of those dates, as they are or as they were when it was one of their days, or has a range of them with that day in it.
 - A job's two lists have every such run from today on and no other, each near miss under the right neighbor. A job that needs dates has the same lists on the list of jobs. A chosen run comes with just those who are in its way.
 - The chart has each possible day from today on, in the color of the best run that it's in, and offers such a run to choose. Each neighbor's row has their answer, and bars for just the days that they avoid and just those that they've given up.
 - "Who to ask" has exactly the neighbors and jobs that NOTES.md says it should.
@@ -30,6 +30,8 @@ Those on the lists, the chart, asks and thanks are about the server's replies. T
 - A manager whose screen is up to date can book an open job for any clear run from today on, and for no other. They get the run that they chose, uncontested. They can keep a contested booking exactly when it's clear again.
 - No decision about a job is taken if its plan, its status or one of its neighbors' answers differs from what the manager saw. No plan or answer is saved over one that differs, and no answer for a title, a description or terms that do.
 - An open job takes an answer from any of its neighbors, unless it has a new range of their dates that gives up no day. Answers, plans and the days and repeat of dates to avoid are saved as they were entered, less any new exception that names none of the neighbor's dates. Ranges may be rewritten, but give up exactly the days that were entered. An answer changes no other job. Adding or removing dates leaves that neighbor's others alone.
+- An edit to some dates to avoid is refused exactly when they or their neighbor aren't there, they differ from what its request says was shown, or they wouldn't do as new dates. Otherwise they're saved as entered, for the same jobs, and nobody's other dates change. That the form sends them as they were when it was opened is only tested.
+- An edit changes no answer and moves no booking, and each saved exception stands for exactly the days that it did before. It contests any booking that it puts the neighbor in the way of, and leaves alone any that they're not in the way of. Correcting only a reason changes no job, and no run for anyone.
 - When an answer lapses, a yes becomes "Ask again" and its exceptions end, while a no stays a no and conditions are kept. Changed work, asking for more and reopening each lapse all of a job's answers, and putting a neighbor back lapses only theirs. Changed work also contests any booking, which keeps its days.
 - Any other change of plan, such as a correction, keeps the answers and the booking. Releasing dates keeps the answers.
 - Moving away lapses that neighbor's answer on each open job of theirs, and contests any booking on which that changes it. Other jobs and answers stay as they are, and moving back changes no job.
@@ -43,7 +45,7 @@ Those on the lists, the chart, asks and thanks are about the server's replies. T
 - A job has at least one neighbor, all from the book and none twice. No neighbor or job is ever deleted.
 - Nobody is left as having agreed to, or made an exception for, a job that's new, or that has grown longer, gained dates, or changed its kind or its place.
 - Nobody is left with a yes or an exception on a job that has just been reopened, or that they've just been put back on.
-- Saved dates to avoid are never edited, and new ones never get an id that the neighbor's other dates or exceptions use. For that, each new id is checked when it's made.
+- Saved dates to avoid keep the jobs that they apply to. If their days or their repeat change, the old ones are kept under the id that exceptions know them by. New dates, and the new days of edited ones, never get an id that the neighbor's other dates or exceptions use. For that, each new id is checked when it's made.
 - Each new exception for all of some dates names that neighbor's own, and names them once. Each new range has only days that some of their own dates cover, and that are possible for the job.
 - A finished job never changes, and a history is only ever added to.
 
@@ -66,19 +68,20 @@ Those on the lists, the chart, asks and thanks are about the server's replies. T
 A manager, a liaison and one of the crew take long series of drawn steps, some from old screens, while days pass and the server crashes. After each step, the jobs, lists, charts, "Who to ask" and the calendar are compared with a plain model (src/series.tests). That and the other tests cover:
 - That the other valid requests are accepted, and that new dates contest only the bookings that they fall on.
 - That saving the same days again, however they're split or ordered, isn't a change.
-- That dates to avoid go only when someone removes them.
+- That dates to avoid go only when someone removes them, and not if they've been edited since that person saw them.
+- That an exception which is saved after an edit, from a screen that was behind, is for the days on that screen, and that days which are taken back while an edit has them out of use stay taken back.
 - That new words need no choice when nobody on the job has a yes or an exception, or the same save asks for more.
 - That finishing and canceling a job give it the status that they should.
 - That no other route tells the crew or a visitor anything about a neighbor, even by a count or a refusal.
 - Accounts and invitations, names being unique, that someone who has moved away can't be added to a job, and the limit of 366 days.
 - All that the page shows, and what histories say.
 - Changes to contact details and accounts from an old screen, several people acting at once, lost replies, crashes and restarts.
-- Speed. With 200 neighbors and 20 year-long jobs of 40 neighbors each, a job's chart took about 20 ms on our machine and the list of jobs 0.3 s (test/large_forest.py). The time grows with a job's length and its neighbors' repeating dates: 20 jobs of 170 days, with 400 yearly dates among their neighbors, took the list over 4 s. With 40 neighbors who had each given up days all through a year, no call took over 20 ms. With 12,000 ranges in one answer, the chart took 2 s, and that answer was too large to save again (NOTES.md).
+- Speed. With 200 neighbors and 20 year-long jobs of 40 neighbors each, a job's chart took about 20 ms on our machine and the list of jobs 0.3 s (test/large_forest.py). The time grows with a job's length and its neighbors' repeating dates: 20 jobs of 170 days, with 400 yearly dates among their neighbors, took the list over 4 s. With 40 neighbors who had each given up days all through a year, no call took over 20 ms. With 12,000 ranges in one answer, the chart took 2 s, and that answer was too large to save again. Some dates that had been edited 3,000 times made no call take over 5 ms.
 
 `stet test --scripts` runs all of that.
 
 ## Reading the code
-Start with src/verdicts.stet, which says what a good run is, src/runs.stet, which finds them, and src/asks.stet, which works out what to ask for. Then read src/state.stet, which has the saved data and its rules, and src/access.stet and src/confidential.stet, which say who may see what. The other files in src/ export what the screens in site/src/ call, and share/ has what both sides use. To look at the screens with a forest's worth of data:
+Start with src/verdicts.stet, which says what a good run is, src/runs.stet, which finds them, and src/asks.stet, which works out what to ask for. src/avoided.stet says how an exception keeps its days through an edit. Then read src/state.stet, which has the saved data and its rules, and src/access.stet and src/confidential.stet, which say who may see what. The other files in src/ export what the screens in site/src/ call, and share/ has what both sides use. To look at the screens with a forest's worth of data:
 
     stet eval src/main.stet <<'END'
     s = sample_forest(); tab = s.manager.open_tab("/jobs/{s.larch}"); tab.screenshot("job")
@@ -100,7 +103,7 @@ For a hosting service, run `stet release --verify --target x86_64-linux-gnu` and
 Managers can demote or disable each other. Invitations and forgotten passwords go by mail, so nobody learns another's password.
 
 ### Before upgrading
-Saved exceptions open as they are, and stay whole. We tried that with the built servers of both releases. Take a backup first, since an earlier release won't start once anyone has given up a range of days.
+Saved dates and exceptions open as they are, and can be edited. We tried that with the built servers of this release and the last. Take a backup first, since an earlier release won't start once anyone has edited the days of some dates to avoid. One from before ranges won't start once anyone has given up a range of days. A page that was open during the upgrade has to be reloaded before it can remove dates.
 
 The rest of this section is for data from before the leap-day and lapsing rules.
 
