@@ -11,45 +11,50 @@ A new occupant needs their own entry. Editing a name keeps that neighbor's answe
 Open http://127.0.0.1:8081, sign in as that first manager, and invite the others on the People screen. `stet run` prints the mail that it would send. The server also starts with no settings, but nobody can sign in until it has a manager. `--watch` and the tests need Node 22.15 or later.
 
 ## What's proved
-`stet prove` shows these for every input. It takes the word of Stet's libraries for the store, the calendar and accounts. The proofs are about the server, and about calls that don't panic.
+`stet prove` shows these for every input. It takes the word of Stet's libraries for the store, the calendar and accounts. The proofs are about the server, and about calls that don't panic. What the page shows and sends is only tested.
 
 **Which runs are good**
-- Dates that repeat cover just their first time and each time a whole number of weeks or years after it. A yearly season of two or more days that ends on February 28 also covers any leap day that follows one of those times. A day is possible just when it's in one of the job's ranges, and is a weekday if the job keeps to those.
+- Dates that repeat cover just their first time and each time a whole number of weeks or years after it. A yearly season of two or more days that ends on February 28 also covers any leap day that follows one of those times.
+- A day is possible for a job exactly when it's among the job's possible dates, and is a weekday if the job keeps to those.
 - A run is judged clear exactly when every affected neighbor has agreed and none avoids any day of it, leaving out dates that are for another job, and dates or days that they've given up. It's judged one person away exactly when one neighbor is in its way.
-- A day of someone's dates is in a clear run only if their answer to that job gives up all of those dates, as they are or as they were when it was one of their days, or has a range of them with that day in it.
-- A job's two lists have every such run from today on and no other, each near miss under the right neighbor. A job that needs dates has the same lists on the list of jobs. A chosen run comes with just those who are in its way.
+- A clear run has a day of someone's dates to avoid only if their answer to that job gives up that day. An exception for all of the dates gives up just the days that they had when it was made.
+- "Suits everyone" and "One person away" have every such run from today on and no other, and the second names the right neighbor. The list of jobs has the same runs for each job that needs dates. A chosen run comes with just those who are in its way.
 - The chart has each possible day from today on, in the color of the best run that it's in, and offers such a run to choose. Each neighbor's row has their answer, and bars for just the days that they avoid and just those that they've given up.
 - "Who to ask" has exactly the neighbors and jobs that NOTES.md says it should.
-- An ask has just the days of its run that the neighbor still avoids, under each of the dates that take them, and their yes if it's missing. A near miss has the smallest ask among its runs. "Who to ask" has a neighbor's smallest in the job, or the booked run's. No run that it was chosen from needs fewer days, and none that's earlier needs as few.
-- For a run within the possible dates, an answer with its ask added has no range that's refused, and once it's saved the neighbor is no longer in that run's way. That the sheet's button adds the ask is only tested.
+- What a run asks of a neighbor is just its days that they still avoid, and their yes if it's missing.
+- The smallest ask has the fewest days, and the earliest run wins a tie. Each entry under "One person away" has the smallest among its runs. "Who to ask" has a neighbor's smallest in the whole job, or what the booked run asks.
+- If a neighbor grants what a possible run asks of them, those days are accepted, and they're no longer in its way.
 - A chosen run and a booked job's page name just the neighbors whose given-up days the run uses, and just those days.
 
-Those on the lists, the chart, asks and thanks are about the server's replies. That it doesn't refuse instead, that every job is listed, and the order, names and wording in a reply, are only tested.
+For the lists, the chart, asks and given-up days, the proofs cover the days and neighbors in the server's reply. It's only tested that the server replies at all, that every job is listed, and that the order, names and sentences are right.
 
-**What each mutation does**
+**What each kind of change does**
 - A manager whose screen is up to date can book an open job for any clear run from today on, and for no other. They get the run that they chose, uncontested. They can keep a contested booking exactly when it's clear again.
-- No decision about a job is taken if its plan, its status or one of its neighbors' answers differs from what the manager saw. No plan or answer is saved over one that differs, and no answer for a title, a description or terms that do.
-- An open job takes an answer from any of its neighbors, unless it has a new range of their dates that gives up no day. Answers, plans and the days and repeat of dates to avoid are saved as they were entered, less any new exception that names none of the neighbor's dates. Ranges may be rewritten, but give up exactly the days that were entered. An answer changes no other job. Adding or removing dates leaves that neighbor's others alone.
-- An edit to some dates to avoid is refused exactly when they or their neighbor aren't there, they differ from what its request says was shown, or they wouldn't do as new dates. Otherwise they're saved as entered, for the same jobs, and nobody's other dates change. That the form sends them as they were when it was opened is only tested.
+- No decision about a job is taken if its plan, its status or one of its neighbors' answers differs from what the manager saw. Nobody saves over a plan or an answer that differs from what they saw. An answer is also refused if the job's title, description or terms differ, but not if the neighbor's dates to avoid do.
+- Otherwise an open job takes an answer from any of its neighbors, unless the answer has a new range that gives up no day. An answer changes no other job.
+- Plans and answers are saved as they were entered, except that a new exception is dropped if it's for none of the neighbor's dates. A range gives up its possible days that the dates cover when it's saved. If a colleague has just edited the dates, those may not be the days that the liaison saw.
+- New dates to avoid are saved with the days and the repeat that were entered. Adding or removing dates leaves that neighbor's others alone.
+- An edit to some dates to avoid is refused exactly when they've been removed, they differ from what the editor saw, or what was entered wouldn't do as new dates. Otherwise it's saved as entered, for the same jobs, and no other dates change.
 - An edit changes no answer and moves no booking, and each saved exception stands for exactly the days that it did before. It contests any booking that it puts the neighbor in the way of, and leaves alone any that they're not in the way of. Correcting only a reason changes no job, and no run for anyone.
 - When an answer lapses, a yes becomes "Ask again" and its exceptions end, while a no stays a no and conditions are kept. Changed work, asking for more and reopening each lapse all of a job's answers, and putting a neighbor back lapses only theirs. Changed work also contests any booking, which keeps its days.
 - Any other change of plan, such as a correction, keeps the answers and the booking. Releasing dates keeps the answers.
 - Moving away lapses that neighbor's answer on each open job of theirs, and contests any booking on which that changes it. Other jobs and answers stay as they are, and moving back changes no job.
 - A manager whose screen is up to date can mark a booked job as done exactly from its first day, or once its last day has passed if it's contested.
 
-**What no mutation can do,** including any that's added later. These are also checked before each save.
+**What every change has to keep,** including any kind that's added later. These are also checked before each save.
 - Only a manager sets up, changes or books a job, or takes the contested mark off. The crew can't change the book.
 - A job is only booked or moved to a clear run, which is as long as the job and lies within its possible dates.
-- An answer that changes after booking marks the booking as contested, and a booking that isn't contested is clear.
+- An answer that changes after booking marks the booking as contested, and a booking that isn't contested is clear. Once a job is marked as done, even on its first day, new dates to avoid can fall on it unmarked.
 - A booked job keeps its terms and its neighbors, and a finished job has the days that were booked.
 - A job has at least one neighbor, all from the book and none twice. No neighbor or job is ever deleted.
 - Nobody is left as having agreed to, or made an exception for, a job that's new, or that has grown longer, gained dates, or changed its kind or its place.
 - Nobody is left with a yes or an exception on a job that has just been reopened, or that they've just been put back on.
-- Saved dates to avoid keep the jobs that they apply to. If their days or their repeat change, the old ones are kept under the id that exceptions know them by. New dates, and the new days of edited ones, never get an id that the neighbor's other dates or exceptions use. For that, each new id is checked when it's made.
-- Each new exception for all of some dates names that neighbor's own, and names them once. Each new range has only days that some of their own dates cover, and that are possible for the job.
-- A finished job never changes, and a history is only ever added to.
+- Saved dates to avoid keep the jobs that they apply to. An exception for all of them keeps its days through an edit, and no saved exception passes to new dates. That relies on new ids being unused, which is checked as each is made.
+- Each new exception is for that neighbor's own dates. Each new range has only days that those dates cover, and that are possible for the job.
+- A finished job's saved plan, days and answers never change. What its page says was given up can, since that's worked out from the neighbor's dates as they are today.
+- A history is only ever added to.
 
-**What's proved of every mutation too, but not checked as it runs.** Apart from the first, these cover only code outside the state module. Working out today from the time zone is only tested.
+**What's proved of every change too, but not checked as it runs.** New code inside the state module could get round all but the first of these. Working out today from the time zone is only tested.
 - Someone who has just moved away is left with no yes or exception on any open job that they're on.
 - A yes or an exception comes only from recording an answer, so one that has lapsed doesn't count until it's recorded again.
 - A new title or description leaves nobody who was on the job with a yes or an exception, unless it's saved as a correction. Editing a plan saves it as one only if the manager's request said so.
@@ -69,7 +74,7 @@ A manager, a liaison and one of the crew take long series of drawn steps, some f
 - That the other valid requests are accepted, and that new dates contest only the bookings that they fall on.
 - That saving the same days again, however they're split or ordered, isn't a change.
 - That dates to avoid go only when someone removes them, and not if they've been edited since that person saw them.
-- That an exception which is saved after an edit, from a screen that was behind, is for the days on that screen, and that days which are taken back while an edit has them out of use stay taken back.
+- That an exception for all of some dates is for the days that the screen showed, even if they've just been edited, and that days which are taken back while an edit has them out of use stay taken back.
 - That new words need no choice when nobody on the job has a yes or an exception, or the same save asks for more.
 - That finishing and canceling a job give it the status that they should.
 - That no other route tells the crew or a visitor anything about a neighbor, even by a count or a refusal.
