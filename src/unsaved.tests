@@ -1,0 +1,86 @@
+// What becomes of unsaved work on the answer sheet. In the ticket's cases, A is Morag and B is Tom.
+import test_tabs { BrowserTab, css }
+import server/scenarios
+import ../share/stance { Stance }
+import ./answers { Forest, answer_on, say }
+import ./booking { book_from, status_of }
+import ./edits { lamming_forest }
+import ./main { play }
+import ./ranges { open_sheet, run_counts }
+
+const last_day = "Last day, if it’s more than one"
+const name_link = "dialog h2 a"
+const question = "Close without saving?"
+
+fn stance_of(forest: Forest) -> Stance { answer_on(forest.lena, forest.job, forest.morag).stance }
+
+// Opens Morag's sheet from her own page, so that Back has somewhere to go.
+fn come_to_sheet(forest: Forest) -> BrowserTab {
+  tab = forest.lena.open_tab("/neighbors/{forest.morag}")
+  tab.click("Record their answer to Thinning")
+  tab
+}
+
+fn leave(tab: BrowserTab, is_by_link: Bool) {
+  if is_by_link { tab.click(css(name_link)) } else { tab.back() }
+}
+
+// ## Leaving
+
+test "the sheet asks before a link or Back loses a no, and only then" with scenarios, test_tabs {
+  play(() => {
+    forest = lamming_forest()
+    Forest { manager, lena, morag, job, .. } = copy forest
+    book_from(manager, job, "04-12")
+    (tab, is_by_link) = (come_to_sheet(forest), each(true, false))
+    tab.click("Said no")
+    leave(tab, is_by_link)
+    expect tab.is_visible(question)
+    tab.click("Go back")
+    expect tab.is_checked("Said no") and tab.address() == "/jobs/{job}?ask={morag}"
+    tab.click("Save answer")
+    expect status_of(lena, job).is_contested()
+
+    tab.click("Record Morag’s answer")
+    leave(tab, is_by_link)
+    expect tab.address() == "/neighbors/{morag}" and tab.browser_messages().is_empty()
+  })
+}
+
+test "a yes doesn't come back without the dates that were typed beside it"
+    with scenarios, test_tabs {
+  set_time_limit(2m)
+  play(() => {
+    forest = lamming_forest()
+    say(forest.lena, forest.job, forest.morag, :thinking)
+    (tab, is_edit) = (come_to_sheet(forest), each(true, false))
+    type_dates(tab, is_edit)
+    tab.click("Agreed")
+    way = each("reload", "link", "back")
+    if way == "reload" {
+      tab.reload()
+    } else {
+      leave(tab, way == "link")
+      if tab.is_visible(question) { tab.click("Discard it") }
+      expect tab.address() == "/neighbors/{forest.morag}"
+      if way == "link" { tab.back() } else { tab.forward() }
+    }
+
+    tab.click("Save answer")
+    expect stance_of(forest) is :thinking and run_counts(forest).0 == 0
+
+    tab.click("Record Morag’s answer")
+    type_dates(tab, is_edit)
+    tab.click("Save dates")
+    tab.click("Agreed")
+    tab.click("Save answer")
+    expect run_counts(forest).0 == 8
+  })
+}
+
+// Either way, she would then avoid April 1 to 20.
+fn type_dates(tab: BrowserTab, is_edit: Bool) {
+  tab.click(if is_edit { "Edit Apr 1–10, 2027" } else { "Add dates" })
+  if not is_edit { tab.type("First day", "2027-04-11") }
+  tab.type(last_day, "2027-04-20")
+}
