@@ -1,11 +1,12 @@
 // What becomes of unsaved work on the answer sheet. In the ticket's cases, A is Morag and B is Tom.
-import test_tabs { BrowserTab, css }
+import test_tabs { BrowserTab, css, wait }
 import server/scenarios
 import ../share/stance { Stance }
-import ./answers { Forest, answer_on, say }
+import ./answers { Answer, Forest, answer_on, say, small_forest }
 import ./booking { book_from, status_of }
 import ./edits { lamming_forest }
 import ./main { play }
+import ./planning { change_plan }
 import ./ranges { open_sheet, run_counts }
 
 const last_day = "Last day, if it’s more than one"
@@ -83,4 +84,63 @@ fn type_dates(tab: BrowserTab, is_edit: Bool) {
   tab.click(if is_edit { "Edit Apr 1–10, 2027" } else { "Add dates" })
   if not is_edit { tab.type("First day", "2027-04-11") }
   tab.type(last_day, "2027-04-20")
+}
+
+// ## A job that changes
+
+const conditions = "Conditions, or their own words"
+
+fn say_yes_to_three_days(tab: BrowserTab) {
+  tab.click("Agreed")
+  tab.type(conditions, "Fine for three days")
+}
+
+test "a reload doesn't let a yes through for a job that has changed" with scenarios, test_tabs {
+  set_time_limit(2m)
+  play(() => {
+    forest = small_forest()
+    Forest { manager, lena, morag, tom, job } = copy forest
+    tab = open_sheet(forest)
+    say_yes_to_three_days(tab)
+    if each(false, true) {
+      tab.set_network(:offline)
+      tab.click("Save answer")
+      wait(1m)
+    }
+
+    change = each("length", "description", "title", "place")
+    change_plan(manager, job, plan => match change {
+      "length" => plan.terms.length = 20
+      "description" => plan.description = "With blasting"
+      "title" => plan.title = "Clear felling"
+      else => plan.terms.place = "Mill Lane"
+    })
+
+    tab.set_network(:ok)
+    tab.reload()
+    tab.click("Save answer")
+    expect answer_on(lena, job, morag) == Answer {}
+
+    for id in [morag, tom] { say(lena, job, id, :agreed) }
+    expect run_counts(forest).0 == (if change == "length" { 11 } else { 28 })
+  })
+}
+
+test "a yes is stopped once if the job grows, even if that reaches the sheet with a save of dates"
+    with scenarios, test_tabs {
+  play(() => {
+    forest = small_forest()
+    tab = open_sheet(forest)
+    say_yes_to_three_days(tab)
+    tab.click("Add dates")
+    tab.type("First day", "2027-06-01")
+    change_plan(forest.manager, forest.job, plan => plan.terms.length = 20)
+    tab.click("Save dates")
+    tab.click("Save answer")
+    expect stance_of(forest) is :not_asked
+    expect tab.has_text(css("#answer"), "The manager has just changed this job.")
+
+    tab.click("Save answer")
+    expect stance_of(forest) is :agreed
+  })
 }
