@@ -1,11 +1,17 @@
 // What becomes of unsaved work on the answer sheet. In the ticket's cases, A is Morag and B is Tom.
+import random { Rng }
 import test_tabs { BrowserTab, css, wait }
 import server/scenarios
+import ../share/period { on }
 import ../share/stance { Stance }
 import ./answers { Answer, Forest, answer_on, say, small_forest }
 import ./booking { book_from, status_of }
+import ./draws { one_in, pick }
 import ./edits { lamming_forest }
+import ./job { Rewording }
+import ./jobs { Proposal }
 import ./main { play }
+import ./plain
 import ./planning { change_plan }
 import ./ranges { open_sheet, run_counts }
 
@@ -143,4 +149,115 @@ test "a yes is stopped once if the job grows, even if that reaches the sheet wit
     tab.click("Save answer")
     expect stance_of(forest) is :agreed
   })
+}
+
+// ## Whatever happens before the save
+
+// An answer that has been entered and not saved, which is known by its words. `work` is the job
+// that it was entered for, or that the liaison was last warned of.
+data Entry { words: Text, work: Proposal, has_dates: Bool = false }
+
+test "no answer is saved for other work, or without the dates beside it" with scenarios, test_tabs {
+  set_time_limit(5m)
+  play(() => {
+    forest = lamming_forest()
+    say(forest.lena, forest.job, forest.morag, :thinking)
+    tab = come_to_sheet(forest)
+    var rng = random.new(each(0..24)), entry = enter_answer(tab, forest, "First call")
+    var warned_of = work_of(forest)
+    for step in 0..25 {
+      match rng.below(8) {
+        0 | 1 => work_on_dates(edit rng, tab, edit entry)
+        2 => change_work(edit rng, forest, step)
+        3 => tab.reload()
+        4 => leave_and_return(edit rng, tab)
+        5 => wait(5s)
+        6 if one_in(edit rng, 2) => save_with_no_signal(tab)
+        else => save_and_check(tab, forest, edit entry, edit warned_of)
+      }
+
+      wait(1s)
+      if not tab.is_visible("Save answer") { tab.click("Record Morag’s answer") }
+      is_saved = answer_on(forest.lena, forest.job, forest.morag).conditions == entry.words
+      if is_saved or tab.value(conditions) != entry.words {
+        entry = enter_answer(tab, forest, "Call {step}")
+      }
+    }
+  })
+}
+
+fn work_of(forest: Forest) -> Proposal { forest.lena.send(Server.jobs.one(forest.job)).proposal }
+
+// A saved yes would lapse with the work, and the form would then stop for that too.
+fn enter_answer(tab: BrowserTab, forest: Forest, words: Str) -> Entry {
+  tab.click(if tab.is_checked("Said no") { "Thinking it over" } else { "Said no" })
+  tab.type(conditions, words)
+  Entry { words, work: work_of(forest) }
+}
+
+fn work_on_dates(edit rng: Rng, tab: BrowserTab, edit entry: Entry) {
+  if tab.is_visible("Save dates") {
+    tab.click(pick<Text>(edit rng, ["Save dates", "Cancel"]))
+    entry.has_dates = false
+    return
+  }
+
+  if one_in(edit rng, 2) {
+    tab.click("Add dates")
+    tab.type("First day", "2027-06-01")
+  } else {
+    tab.click(css(".dates li:first-child button", text: "Edit"))
+    tab.type(last_day, "{plain.later(on(tab.value(last_day)), 1)}")
+  }
+
+  entry.has_dates = true
+}
+
+fn change_work(edit rng: Rng, forest: Forest, step: Int) {
+  (part, rewording) = (rng.below(4), pick(edit rng, Rewording.all))
+  change_plan(forest.manager, forest.job, rewording: rewording, plan => match part {
+    0 => plan.title = "Title {step}"
+    1 => plan.description = "Description {step}"
+    2 => plan.terms.place = "Ride {step}"
+    else => plan.terms.length += 1
+  })
+}
+
+// Every way out has to ask, since there's always an unsaved answer.
+fn leave_and_return(edit rng: Rng, tab: BrowserTab) {
+  way = pick<Text>(edit rng, ["link", "back", "Close"])
+  if way == "Close" { tab.click("Close") } else { leave(tab, way == "link") }
+  expect tab.is_visible(question)
+  if one_in(edit rng, 2) {
+    words = tab.value(conditions)
+    tab.click("Go back")
+    expect tab.value(conditions) == words
+    return
+  }
+
+  tab.click("Discard it")
+  if way == "link" { tab.back() }
+  if way == "back" { tab.forward() }
+}
+
+fn save_with_no_signal(tab: BrowserTab) {
+  tab.set_network(:offline)
+  tab.click("Save answer")
+  wait(35s)
+  tab.set_network(:ok)
+  wait(5s)
+}
+
+// `warned_of` is the job as it was at the last warning, or else at the start.
+fn save_and_check(tab: BrowserTab, forest: Forest, edit entry: Entry, edit warned_of: Proposal) {
+  work = work_of(forest)
+  tab.click("Save answer")
+  if answer_on(forest.lena, forest.job, forest.morag).conditions == entry.words {
+    expect work == entry.work and not entry.has_dates
+  } else if entry.has_dates {
+    expect tab.has_text(css("#answer"), "dates first.")
+  } else {
+    expect tab.has_text(css("#answer"), "changed") and work != warned_of
+    (entry.work, warned_of) = (work, work)
+  }
 }
