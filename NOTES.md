@@ -75,7 +75,7 @@ Who may see and do what:
   February 29 too, in every leap year from its first time on. February 28 alone doesn't, and
   February 29 alone comes back only in leap years.
 - An answer can't be saved while new or edited dates beside it are unsaved, and their sheet asks
-  before it closes on anything that's unsaved.
+  before it closes on anything that's unsaved, or is left by a link, Back or a reload.
 - Each name is in the book only once, whatever its capitals and spaces.
 - A neighbor who has moved away can't be added to a job, but still counts on the jobs that they're
   on, until the manager takes them off. A new answer can still be recorded for them.

@@ -3,6 +3,7 @@ import calls
 import editing { Draft }
 import form_state
 import icons { Icon }
+import router
 import widgets/dialog
 import ../../share/stance { Stance }
 import ../../src/answers { Answer }
@@ -13,28 +14,27 @@ import ./dates_panel { DatesList, edited_dates_form, new_dates_form }
 import ./exception_fields { ExceptionFields }
 
 const answer_form = "answer"
+const question = "Close without saving?"
 
 pub view AnswerSheet(job: JobPage, neighbor: Affected, ask: Ask?, on.close) {
   live contact = neighbor.contact
+
+  live is_unsaved = form_state.is_dirty(answer_form)
+    or form_state.is_dirty(new_dates_form)
+    or form_state.is_dirty(edited_dates_form)
+  live leaving = router.hold_before_leaving(@is_unsaved, question)
 
   // A stray click outside the sheet comes here too.
   action close() {
     skip if running
 
-    if form_state.is_dirty(answer_form)
-        or form_state.is_dirty(new_dates_form)
-        or form_state.is_dirty(edited_dates_form) {
-      is_sure = await dialog.confirm(
-        "Close without saving?",
-        "What you’ve entered will be lost.",
-        accept: "Discard it",
-        decline: "Go back",
-        is_destructive: true,
-      )
-      if not is_sure { return }
-    }
+    if not @is_unsaved or await may_discard() { await on.close() }
+  }
 
-    await on.close()
+  task ask_at_link_or_back {
+    run while @leaving.is_held
+
+    if await may_discard() { @leaving.go_on() } else { @leaving.cancel() }
   }
 
   <dialog.Sheet
@@ -69,6 +69,16 @@ pub view AnswerSheet(job: JobPage, neighbor: Affected, ask: Ask?, on.close) {
       </AnswerForm>
     </div>
   </dialog.Sheet>
+}
+
+fn may_discard() -> Bool {
+  await dialog.confirm(
+    question,
+    "What you’ve entered will be lost.",
+    accept: "Discard it",
+    decline: "Go back",
+    is_destructive: true,
+  )
 }
 
 // The ask comes first, so that it needs no scrolling. `children` go between it and the form.
