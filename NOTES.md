@@ -40,6 +40,7 @@ Who may see and do what:
   only a correction.
 - After changed work, a move away, a reopening or a return to a job, no yes or exception that it
   touches counts until it's recorded again.
+- An answer is never saved without the dates that were typed beside it, unless they were discarded.
 - A finished job never changes, and nothing in a history is ever changed or removed.
 - Nobody overwrites, or decides on, a job, an answer, contact details or an account that differs
   from what they saw, or edits or removes dates to avoid that do. One that was changed and then
@@ -76,6 +77,7 @@ Who may see and do what:
   February 29 alone comes back only in leap years.
 - An answer can't be saved while new or edited dates beside it are unsaved, and their sheet asks
   before it closes on anything that's unsaved, or is left by a link, Back or a reload.
+- A sheet always opens with the answer as it's saved. Nothing unsaved is put back in it.
 - Each name is in the book only once, whatever its capitals and spaces.
 - A neighbor who has moved away can't be added to a job, but still counts on the jobs that they're
   on, until the manager takes them off. A new answer can still be recorded for them.

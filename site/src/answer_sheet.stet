@@ -86,12 +86,16 @@ view AnswerForm(job: JobPage, neighbor: Affected, ask: Ask?, children: view(), o
   live proposal = calls.deciding_on(job.proposal)
   var draft = Draft.of(neighbor.answer)
 
+  // The page puts typing back after a reload or Back, if its form has the same key. An answer would
+  // then come back without the dates beside it, and perhaps to other work, so no key is used twice.
+  var opening = Random.below(1 << 50)
+
   if ask is some(needed) { <AskBox ask={needed} answer={edit @draft}/> }
   children()
   <form
     id={answer_form}
     edits={edit @draft}
-    key={neighbor.id}
+    key={@opening}
     on.submit={
       // A yes without the dates that came with it would make those days look clear.
       if form_state.is_dirty(new_dates_form) {
