@@ -40,6 +40,8 @@ Who may see and do what:
   only a correction.
 - After changed work, a move away, a reopening or a return to a job, no yes or exception that it
   touches counts until it's recorded again.
+- A yes or a given-up day is never saved, without warning, for other work or other days than it was
+  entered for.
 - An answer is never saved without the dates that were typed beside it, unless they were discarded.
 - A finished job never changes, and nothing in a history is ever changed or removed.
 - Nobody overwrites, or decides on, a job, an answer, contact details or an account that differs
@@ -98,7 +100,8 @@ Who may see and do what:
   must choose "Only a correction" or "The work has changed", unless that save asks for more anyway.
   A correction keeps the answers and the booking. Changed work counts as asking for more, and any
   booking keeps its days and is contested. The history has the old words, the new and any choice.
-- An answer from a screen that shows older words is refused, even after a correction.
+- An answer from a screen that shows older words is refused, even after a correction. So is one
+  from a sheet that has shown other words or terms since it opened, but it can then be saved again.
 - Whenever a yes or an exception lapses, a no stays a no, and conditions are kept.
 - Two jobs may be booked for the same days, and the manager is told before booking. They aren't
   stopped if the other booking was made too recently to be on their screen.

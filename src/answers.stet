@@ -3,6 +3,7 @@ import calls { Edit, Seen }
 import server/backend { Staff, Tx }
 import ../share/period { Day }
 import ../share/terms { Terms }
+import ../share/warnings { job_has_changed }
 import ./access
 import ./asks { Ask }
 import ./avoided { Avoided }
@@ -83,10 +84,7 @@ export mutation record(
     fail calls.invalid("{name} isn't one of this job's neighbors.")
   }
 
-  put_to_them.check_unchanged(
-    jobs.proposal(job.plan),
-    "The manager has just changed this job. Check that the answer still stands, and save it again.",
-  )
+  put_to_them.check_unchanged(jobs.proposal(job.plan), job_has_changed)
 
   (saved, avoided, terms) =
     (job.answer_of(neighbor_id), db.avoided_by(staff, neighbor_id), job.plan.terms)

@@ -8,12 +8,12 @@ import ./answers { Answer, Forest, answer_on, say, small_forest }
 import ./booking { book_from, status_of }
 import ./draws { one_in, pick }
 import ./edits { lamming_forest }
-import ./job { Rewording }
-import ./jobs { Proposal }
+import ./job { Plan, Rewording }
 import ./main { play }
 import ./plain
 import ./planning { change_plan }
 import ./ranges { open_sheet, run_counts }
+import ./jobs
 
 const last_day = "Last day, if it’s more than one"
 const name_link = "dialog h2 a"
@@ -151,11 +151,27 @@ test "a yes is stopped once if the job grows, even if that reaches the sheet wit
   })
 }
 
+test "a yes is stopped if it was entered while the job was briefly smaller"
+    with scenarios, test_tabs {
+  play(() => {
+    forest = small_forest()
+    change_plan(forest.manager, forest.job, plan => plan.terms.length = 20)
+    tab = open_sheet(forest)
+    change_plan(forest.manager, forest.job, plan => plan.terms.length = 3)
+    wait(20s)
+    say_yes_to_three_days(tab)
+    change_plan(forest.manager, forest.job, plan => plan.terms.length = 20)
+    wait(each(0s, 20s))
+    tab.click("Save answer")
+    expect stance_of(forest) is :not_asked
+  })
+}
+
 // ## Whatever happens before the save
 
 // An answer that has been entered and not saved, which is known by its words. `work` is the job
 // that it was entered for, or that the liaison was last warned of.
-data Entry { words: Text, work: Proposal, has_dates: Bool = false }
+data Entry { words: Text, work: Text, has_dates: Bool = false }
 
 test "no answer is saved for other work, or without the dates beside it" with scenarios, test_tabs {
   set_time_limit(5m)
@@ -163,7 +179,7 @@ test "no answer is saved for other work, or without the dates beside it" with sc
     forest = lamming_forest()
     say(forest.lena, forest.job, forest.morag, :thinking)
     tab = come_to_sheet(forest)
-    var rng = random.new(each(0..24)), entry = enter_answer(tab, forest, "First call")
+    var rng = random.new(each(0..24)), entry = enter_answer(tab, "First call")
     var warned_of = work_of(forest)
     for step in 0..25 {
       match rng.below(8) {
@@ -172,27 +188,31 @@ test "no answer is saved for other work, or without the dates beside it" with sc
         3 => tab.reload()
         4 => leave_and_return(edit rng, tab)
         5 => wait(5s)
-        6 if one_in(edit rng, 2) => save_with_no_signal(tab)
-        else => save_and_check(tab, forest, edit entry, edit warned_of)
+        else => save_and_check(tab, forest, not one_in(edit rng, 4), edit entry, edit warned_of)
       }
 
       wait(1s)
       if not tab.is_visible("Save answer") { tab.click("Record Morag’s answer") }
       is_saved = answer_on(forest.lena, forest.job, forest.morag).conditions == entry.words
       if is_saved or tab.value(conditions) != entry.words {
-        entry = enter_answer(tab, forest, "Call {step}")
+        entry = enter_answer(tab, "Call {step}")
       }
     }
   })
 }
 
-fn work_of(forest: Forest) -> Proposal { forest.lena.send(Server.jobs.one(forest.job)).proposal }
+fn work_on(tab: BrowserTab) -> Text { tab.texts(css("dialog .question"))[0] }
+
+fn work_of(forest: Forest) -> Text {
+  Plan { title, description, terms, .. } = forest.lena.send(Server.jobs.one(forest.job)).plan
+  "{title} {terms.work()}. {terms.summary()}. {description}".trim()
+}
 
 // A saved yes would lapse with the work, and the form would then stop for that too.
-fn enter_answer(tab: BrowserTab, forest: Forest, words: Str) -> Entry {
+fn enter_answer(tab: BrowserTab, words: Str) -> Entry {
   tab.click(if tab.is_checked("Said no") { "Thinking it over" } else { "Said no" })
   tab.type(conditions, words)
-  Entry { words, work: work_of(forest) }
+  Entry { words, work: work_on(tab) }
 }
 
 fn work_on_dates(edit rng: Rng, tab: BrowserTab, edit entry: Entry) {
@@ -240,24 +260,28 @@ fn leave_and_return(edit rng: Rng, tab: BrowserTab) {
   if way == "back" { tab.forward() }
 }
 
-fn save_with_no_signal(tab: BrowserTab) {
-  tab.set_network(:offline)
+// `warned_of` is the work that was shown at the last warning, or else at the start.
+fn save_and_check(
+  tab: BrowserTab,
+  forest: Forest,
+  has_signal: Bool,
+  edit entry: Entry,
+  edit warned_of: Text,
+) {
+  if not has_signal { tab.set_network(:offline, optional: true) }
   tab.click("Save answer")
-  wait(35s)
-  tab.set_network(:ok)
-  wait(5s)
-}
+  if not has_signal { wait(35s) }
 
-// `warned_of` is the job as it was at the last warning, or else at the start.
-fn save_and_check(tab: BrowserTab, forest: Forest, edit entry: Entry, edit warned_of: Proposal) {
-  work = work_of(forest)
-  tab.click("Save answer")
   if answer_on(forest.lena, forest.job, forest.morag).conditions == entry.words {
-    expect work == entry.work and not entry.has_dates
+    expect work_of(forest) == entry.work and not entry.has_dates
   } else if entry.has_dates {
     expect tab.has_text(css("#answer"), "dates first.")
+  } else if tab.has_text(css("#answer"), "changed") {
+    expect work_on(tab) != warned_of
+    (entry.work, warned_of) = (work_on(tab), work_on(tab))
   } else {
-    expect tab.has_text(css("#answer"), "changed") and work != warned_of
-    (entry.work, warned_of) = (work, work)
+    expect not has_signal
   }
+
+  tab.set_network(:ok)
 }

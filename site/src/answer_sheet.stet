@@ -1,14 +1,15 @@
 // All that a liaison needs while talking to one neighbor about one job.
-import calls
+import calls { Seen }
 import editing { Draft }
 import form_state
 import icons { Icon }
 import router
 import widgets/dialog
 import ../../share/stance { Stance }
+import ../../share/warnings { job_has_changed }
 import ../../src/answers { Answer }
 import ../../src/asks { Ask }
-import ../../src/jobs { Affected, JobPage }
+import ../../src/jobs { Affected, JobPage, Proposal }
 import ./contact { ContactLinks }
 import ./dates_panel { DatesList, edited_dates_form, new_dates_form }
 import ./exception_fields { ExceptionFields }
@@ -83,7 +84,7 @@ fn may_discard() -> Bool {
 
 // The ask comes first, so that it needs no scrolling. `children` go between it and the form.
 view AnswerForm(job: JobPage, neighbor: Affected, ask: Ask?, children: view(), on.close) {
-  live proposal = calls.deciding_on(job.proposal)
+  live proposal = heard(job.proposal)
   var draft = Draft.of(neighbor.answer)
 
   // The page puts typing back after a reload or Back, if its form has the same key. An answer would
@@ -106,7 +107,12 @@ view AnswerForm(job: JobPage, neighbor: Affected, ask: Ask?, children: view(), o
         fail calls.invalid("Save or cancel the edited dates first.")
       }
 
-      await Server.answers.record(job.id, neighbor.id, @proposal.seen, form)
+      @proposal.check_unchanged()
+      _ = await Server.answers.record(job.id, neighbor.id, Seen.of(job.proposal), form) catch e {
+        if e.code == "changed_elsewhere" { @proposal.start_afresh() }
+        fail e
+      }
+
       await on.close()
     }
   >
@@ -126,6 +132,27 @@ view AnswerForm(job: JobPage, neighbor: Affected, ask: Ask?, children: view(), o
     }
     <footer><button id="save-answer" class="primary">"Save answer"</button></footer>
   </form>
+}
+
+// What a neighbor may have been told of the job: all that the sheet has shown since it opened, or
+// since the liaison was last warned. `calls.deciding_on` would miss a change that came with the
+// reply to a save of dates.
+helper heard(shown: Proposal) {
+  var all: List<Proposal> = [shown]
+
+  task follow {
+    restart on shown, @all
+
+    if not @all.has(shown) { @all.push(shown) }
+  }
+
+  pub fn start_afresh() { @all = [] }
+
+  pub fn check_unchanged() {
+    if @all.all(it => it == shown) { return }
+    @all = [shown]
+    fail calls.invalid(job_has_changed)
+  }
 }
 
 view AskBox(ask: Ask, edit answer: Draft<Answer>) {
