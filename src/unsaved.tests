@@ -6,6 +6,7 @@ import ../share/period { on }
 import ../share/stance { Stance }
 import ./answers { Answer, Forest, answer_on, say, small_forest }
 import ./booking { book_from, status_of }
+import ./dates { avoid }
 import ./draws { one_in, pick }
 import ./edits { lamming_forest }
 import ./job { Plan, Rewording }
@@ -164,6 +165,59 @@ test "a yes is stopped if it was entered while the job was briefly smaller"
     wait(each(0s, 20s))
     tab.click("Save answer")
     expect stance_of(forest) is :not_asked
+  })
+}
+
+// ## Dates that aren't saved
+
+// `type` takes only a real date, so this presses each key, in Chromium.
+fn key_in(tab: BrowserTab, field: Str, digits: Str) {
+  _ = tab.bounding_box(field)
+  tab.focus(field)
+  for digit in digits.chars { tab.press("{digit}") }
+}
+
+test "a mistyped or unfinished last day stops the answer, and the sheet asks before it closes"
+    with scenarios, test_tabs {
+  set_time_limit(3m)
+  play(() => {
+    forest = small_forest()
+    say(forest.lena, forest.job, forest.tom, :agreed)
+    avoid(forest.lena, forest.morag, "04-01", "04-01", "Lambing")
+    tab = open_sheet(forest)
+    tab.click("Edit Apr 1, 2027")
+    key_in(tab, last_day, each("04312027", "0420"))
+    tab.click("Close")
+    expect tab.is_visible(question)
+    tab.click("Go back")
+
+    tab.click("Save dates")
+    tab.click("Agreed")
+    tab.click("Save answer")
+    expect tab.has_text(css("#answer"), "Save or cancel the edited dates first.")
+    expect stance_of(forest) is :not_asked
+
+    tab.type(last_day, "2027-04-30")
+    tab.click("Save dates")
+    tab.click("Save answer")
+    expect stance_of(forest) is :agreed and run_counts(forest).0 == 0
+  })
+}
+
+test "dates that are begun while an answer is on its way aren't lost when it's saved"
+    with scenarios, test_tabs {
+  play(() => {
+    forest = lamming_forest()
+    tab = open_sheet(forest)
+    tab.type(conditions, "Keep the gates shut")
+    tab.set_network(:late_request(5s))
+    tab.click("Save answer")
+    type_dates(tab, each(true, false))
+    tab.set_network(:ok)
+    wait(20s)
+    expect tab.is_visible(last_day) and tab.value(last_day) == "2027-04-20"
+    tab.click("Save dates")
+    expect run_counts(forest).0 == 8
   })
 }
 
