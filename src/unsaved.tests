@@ -204,6 +204,29 @@ test "a mistyped or unfinished last day stops the answer, and the sheet asks bef
   })
 }
 
+// A page can't see what's in a date field that doesn't read, so no open form is taken for empty.
+test "either form for dates is unsaved work, whatever it holds and whichever way out is tried"
+    with scenarios, test_tabs {
+  play(() => {
+    forest = lamming_forest()
+    tab = come_to_sheet(forest)
+    tab.click(each("Add dates", "Edit Apr 1–10, 2027"))
+    way = each("Close", "escape", "link", "back", "reload", "Save answer")
+    match way {
+      "Close" | "Save answer" => tab.click(way)
+      "escape" => tab.press(way)
+      "reload" => tab.reload()
+      else => leave(tab, way == "link")
+    }
+
+    expect match way {
+      "Save answer" => tab.is_visible(way) and tab.has_text(css("#answer"), "dates first.")
+      "reload" => tab.browser_messages() == ["Leave site?"]
+      else => tab.is_visible(question)
+    }
+  })
+}
+
 test "dates that are begun while an answer is on its way aren't lost when it's saved"
     with scenarios, test_tabs {
   play(() => {
