@@ -3,6 +3,7 @@ import calls { Seen }
 import editing { Draft }
 import form_state
 import icons { Icon }
+import page
 import router
 import widgets/dialog
 import ../../share/stance { Stance }
@@ -89,7 +90,7 @@ view AnswerForm(job: JobPage, neighbor: Affected, ask: Ask?, children: view(), o
 
   // The page puts typing back after a reload or Back, if its form has the same key. An answer would
   // then come back without the dates beside it, and perhaps to other work, so no key is used twice.
-  var opening = Random.below(1 << 50)
+  var opening = page.uuid()
 
   if ask is some(needed) { <AskBox ask={needed} answer={edit @draft}/> }
   children()
@@ -108,6 +109,8 @@ view AnswerForm(job: JobPage, neighbor: Affected, ask: Ask?, children: view(), o
       }
 
       @proposal.check_unchanged()
+
+      // allow(unchecked-edit): the line above has stopped any change that has reached the sheet.
       _ = await Server.answers.record(job.id, neighbor.id, Seen.of(job.proposal), form) catch e {
         if e.code == "changed_elsewhere" { @proposal.start_afresh() }
         fail e
