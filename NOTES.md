@@ -77,8 +77,9 @@ Who may see and do what:
 - A yearly season goes by month and day. One of two or more days that ends on February 28 takes in
   February 29 too, in every leap year from its first time on. February 28 alone doesn't, and
   February 29 alone comes back only in leap years.
-- An answer can't be saved while new or edited dates beside it are unsaved, and their sheet asks
-  before it closes on anything that's unsaved, or is left by a link, Back or a reload.
+- An answer can't be saved while a form for new or edited dates is open beside it, even one that
+  looks untouched. Their sheet asks before such a form or an unsaved answer is lost by closing it,
+  a link, Back or a reload. It stays open after a save if dates were begun meanwhile.
 - A sheet always opens with the answer as it's saved. Nothing unsaved is put back in it.
 - Each name is in the book only once, whatever its capitals and spaces.
 - A neighbor who has moved away can't be added to a job, but still counts on the jobs that they're

@@ -282,6 +282,7 @@ test "the sheet asks before it closes only if something would be lost" with scen
     tab.click("Record Morag’s answer")
     tab.click("Add dates")
     tab.click("Said no")
+    tab.click("Cancel")
     tab.click("Save answer")
     expect tab.count(css("dialog")) == 0 and answer_on(lena, job, morag).stance is :declined
   })

@@ -414,6 +414,7 @@ test "an unsaved edit stops the answer, and the sheet asks before it closes on o
     tab.click("Go back")
     tab.click("Save dates")
     tab.click("Edit Apr 1–12, 2027")
+    tab.click("Cancel")
     tab.click("Save answer")
     expect tab.count(css("dialog")) == 0
     expect tab.texts(css(".banner p")) == [

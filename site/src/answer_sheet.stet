@@ -12,7 +12,7 @@ import ../../src/answers { Answer }
 import ../../src/asks { Ask }
 import ../../src/jobs { Affected, JobPage, Proposal }
 import ./contact { ContactLinks }
-import ./dates_panel { DatesList, edited_dates_form, new_dates_form }
+import ./dates_panel { DatesForm, DatesList }
 import ./exception_fields { ExceptionFields }
 
 const answer_form = "answer"
@@ -21,9 +21,9 @@ const question = "Close without saving?"
 pub view AnswerSheet(job: JobPage, neighbor: Affected, ask: Ask?, on.close) {
   live contact = neighbor.contact
 
-  live is_unsaved = form_state.is_dirty(answer_form)
-    or form_state.is_dirty(new_dates_form)
-    or form_state.is_dirty(edited_dates_form)
+  // A mistyped or unfinished date reads as blank, so any open form for dates counts as unsaved.
+  var dates_form: DatesForm? = none
+  live is_unsaved = form_state.is_dirty(answer_form) or @dates_form is not none
   live leaving = router.hold_before_leaving(@is_unsaved, question)
 
   // A stray click outside the sheet comes here too.
@@ -56,7 +56,16 @@ pub view AnswerSheet(job: JobPage, neighbor: Affected, ask: Ask?, on.close) {
         </button>
       </header>
       <ContactLinks contact={@contact}/>
-      <AnswerForm job={job} neighbor={neighbor} ask={ask} on.close={on.close()}>
+      <AnswerForm
+        job={job}
+        neighbor={neighbor}
+        ask={ask}
+        dates_form={@dates_form}
+        on.saved={
+          // Dates may have been begun while the answer was on its way.
+          if @dates_form is none { await on.close() }
+        }
+      >
         if not @contact.notes.is_blank() { <p class="typed muted">{@contact.notes}</p> }
         <p class="question">
           <strong>{job.plan.title}</strong>
@@ -66,7 +75,12 @@ pub view AnswerSheet(job: JobPage, neighbor: Affected, ask: Ask?, on.close) {
           }
         </p>
         <h3>"Dates to avoid"</h3>
-        <DatesList neighbor_id={neighbor.id} listed={neighbor.dates} job_id={job.id}/>
+        <DatesList
+          neighbor_id={neighbor.id}
+          listed={neighbor.dates}
+          open={edit @dates_form}
+          job_id={job.id}
+        />
         <h3>"Their answer"</h3>
       </AnswerForm>
     </div>
@@ -84,7 +98,14 @@ fn may_discard() -> Bool {
 }
 
 // The ask comes first, so that it needs no scrolling. `children` go between it and the form.
-view AnswerForm(job: JobPage, neighbor: Affected, ask: Ask?, children: view(), on.close) {
+view AnswerForm(
+  job: JobPage,
+  neighbor: Affected,
+  ask: Ask?,
+  dates_form: DatesForm?,
+  children: view(),
+  on.saved,
+) {
   live proposal = heard(job.proposal)
   var draft = Draft.of(neighbor.answer)
 
@@ -100,12 +121,10 @@ view AnswerForm(job: JobPage, neighbor: Affected, ask: Ask?, children: view(), o
     key={@opening}
     on.submit={
       // A yes without the dates that came with it would make those days look clear.
-      if form_state.is_dirty(new_dates_form) {
-        fail calls.invalid("Save or cancel the new dates first.")
-      }
-
-      if form_state.is_dirty(edited_dates_form) {
-        fail calls.invalid("Save or cancel the edited dates first.")
+      match dates_form {
+        some(:new) => fail calls.invalid("Save or cancel the new dates first.")
+        some(:edited(_)) => fail calls.invalid("Save or cancel the edited dates first.")
+        none => {}
       }
 
       @proposal.check_unchanged()
@@ -116,7 +135,7 @@ view AnswerForm(job: JobPage, neighbor: Affected, ask: Ask?, children: view(), o
         fail e
       }
 
-      await on.close()
+      await on.saved()
     }
   >
     <fieldset class="stances" aria-label="Answer">

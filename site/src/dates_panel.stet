@@ -8,14 +8,17 @@ import ../../src/avoided { Repeat }
 import ../../src/dates { ListedDates }
 import ./layout { Field }
 
+// Edited dates are as they were when their form was opened, so a save is refused if a colleague has
+// changed or removed them since.
+pub type DatesForm = new | edited(ListedDates)
+
 // With a `job_id`, new dates can be for just that job.
-pub view DatesList(neighbor_id: Text, listed: List<ListedDates>, job_id: Text? = none) {
-  var is_adding = false
-
-  // These are as they were when their form was opened, so a save is refused if a colleague has
-  // changed or removed them since.
-  var opened: ListedDates? = none
-
+pub view DatesList(
+  neighbor_id: Text,
+  listed: List<ListedDates>,
+  edit open: DatesForm?,
+  job_id: Text? = none,
+) {
   if listed.is_empty() {
     <p class="muted">"No dates to avoid."</p>
   } else {
@@ -24,18 +27,18 @@ pub view DatesList(neighbor_id: Text, listed: List<ListedDates>, job_id: Text? =
         <DatesRow
           neighbor_id={neighbor_id}
           dates={dates}
-          may_edit={not @is_adding and @opened is none}
-          on.edit={@opened = dates}
+          may_edit={@open is none}
+          on.edit={@open = :edited(dates)}
         />
       }
     </ul>
   }
-  if @is_adding {
-    <NewDatesForm neighbor_id={neighbor_id} job_id={job_id} on.close={@is_adding = false}/>
-  } else if @opened is some(dates) {
-    <EditDatesForm neighbor_id={neighbor_id} dates={dates} on.close={@opened = none}/>
+  if @open is some(:new) {
+    <NewDatesForm neighbor_id={neighbor_id} job_id={job_id} on.close={@open = none}/>
+  } else if @open is some(:edited(dates)) {
+    <EditDatesForm neighbor_id={neighbor_id} dates={dates} on.close={@open = none}/>
   } else {
-    <div><button on.click={@is_adding = true}><Icon name={icons.plus}/>"Add dates"</button></div>
+    <div><button on.click={@open = :new}><Icon name={icons.plus}/>"Add dates"</button></div>
   }
 }
 
@@ -76,11 +79,8 @@ view DatesRow(neighbor_id: Text, dates: ListedDates, may_edit: Bool, on.edit) {
   </li>
 }
 
-pub const new_dates_form = "new-dates"
-
 view NewDatesForm(neighbor_id: Text, job_id: Text?, on.close) {
   <form
-    id={new_dates_form}
     class="card"
     on.submit={
       await Server.dates.add(neighbor_id, form)
@@ -115,13 +115,11 @@ view NewDatesForm(neighbor_id: Text, job_id: Text?, on.close) {
   </form>
 }
 
-pub const edited_dates_form = "edited-dates"
-
 view EditDatesForm(neighbor_id: Text, dates: ListedDates, on.close) {
   var draft = Draft.of(dates.details)
 
   <form
-    id={edited_dates_form}
+    id="edited-dates"
     class="card"
     edits={edit @draft}
     key={dates.id}

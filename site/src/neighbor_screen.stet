@@ -7,7 +7,7 @@ import ../../src/history
 import ../../src/neighbors { AffectingJob }
 import ./answers_panel { StanceBadge }
 import ./contact { ContactLinks, EditContactDialog }
-import ./dates_panel { DatesList, YearStrip }
+import ./dates_panel { DatesForm, DatesList, YearStrip }
 import ./history_panel { HistoryPanel }
 import ./layout { Shell }
 
@@ -17,6 +17,7 @@ view NeighborScreen(id: Text) at "/neighbors/{id}" in Shell {
   live entries = await Server.history.entries(id)
   live contact = @neighbor.contact
   var is_editing = false
+  var dates_form: DatesForm? = none
 
   fn mark_as_moved_away() {
     if await dialog.confirm(
@@ -61,7 +62,7 @@ view NeighborScreen(id: Text) at "/neighbors/{id}" in Shell {
     <section>
       <h2>"Dates to avoid"</h2>
       <YearStrip year={@diary.year} taken={@diary.taken}/>
-      <DatesList neighbor_id={id} listed={@diary.listed}/>
+      <DatesList neighbor_id={id} listed={@diary.listed} open={edit @dates_form}/>
       <h2 class="second">"Jobs that affect them"</h2>
       <AffectingJobs neighbor_id={id} jobs={@neighbor.jobs}/>
     </section>
