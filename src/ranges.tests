@@ -296,7 +296,7 @@ pub fn open_sheet(forest: Forest) -> BrowserTab {
   forest.lena.open_tab("/jobs/{forest.job}?ask={forest.morag}")
 }
 
-fn type_range(tab: BrowserTab, row: Str, first: Str, last: Str) {
+pub fn type_range(tab: BrowserTab, row: Str, first: Str, last: Str) {
   tab.type("{row}, first day", "{on(first)}")
   tab.type("{row}, last day", "{on(last)}")
 }

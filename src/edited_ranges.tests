@@ -1,0 +1,109 @@
+// A range that's entered just as its dates are edited. In the ticket's cases, A is Morag.
+import calls { Edit }
+import test_tabs { BrowserTab, css, wait }
+import server/scenarios
+import ../share/period { days, on }
+import ../share/terms { lasting }
+import ./answers { Answer, Forest, answer_on }
+import ./booking { book_from }
+import ./dates { Details, avoid }
+import ./main { play }
+import ./ranges { forest_with, open_sheet, range_in, run_counts, type_range }
+
+const row = "Market, range 1"
+const saturdays = Details { first: on("04-03"), repeat: :weekly, reason: "Market" }
+const wednesdays = Details { ..saturdays, first: on("04-07") }
+
+// The job takes three days in April, and Morag avoids Saturdays.
+fn market_forest() -> Forest {
+  forest = forest_with(lasting(3, "04-01", "04-30"))
+  avoid(forest.lena, forest.morag, "04-03", "04-03", "Market", :weekly)
+  forest
+}
+
+// The manager edits those of Morag's dates that have this reason.
+fn edit_dates(forest: Forest, reason: Str, details: Details) {
+  listed = forest.manager.send(Server.dates.diary(forest.morag)).listed
+  dates = listed.first_where(it => it.reason == reason) else panic("she has no such dates")
+  change = Edit.of(dates.details, details)
+  _ = forest.manager.send(Server.dates.update(forest.morag, dates.id, change))
+}
+
+fn enter_range(tab: BrowserTab) {
+  tab.click("Just some days of Market")
+  type_range(tab, row, "04-05", "04-12")
+}
+
+fn given_up(tab: BrowserTab) -> List<Text> { tab.texts(css(".answers .exception")) }
+
+fn expect_refusal(tab: BrowserTab, forest: Forest) {
+  expect answer_on(forest.lena, forest.job, forest.morag) == Answer { stance: :agreed }
+  expect tab.has_text(css("#answer"), "have been edited since")
+  expect range_in(tab, row) == days("04-05", "04-12")
+}
+
+test "a range is refused once if its dates have been edited since it was entered"
+    with scenarios, test_tabs {
+  play(() => {
+    forest = market_forest()
+    tab = open_sheet(forest)
+    enter_range(tab)
+    edit_dates(forest, "Market", wednesdays)
+    wait(each(0s, 20s))
+    tab.click("Save answer")
+    expect_refusal(tab, forest)
+    expect run_counts(forest).0 == 16 and tab.has_text(css(".dates"), "Every Wednesday")
+    expect book_from(forest.manager, forest.job, "04-06") fails e and e.kind is :invalid
+
+    tab.click("Save answer")
+    expect given_up(tab) == ["Gives up Apr 7, 2027 (Market)."] and run_counts(forest).0 == 19
+  })
+}
+
+test "a range stays in the form even if an edit takes its dates out of the job's"
+    with scenarios, test_tabs {
+  play(() => {
+    forest = market_forest()
+    tab = open_sheet(forest)
+    enter_range(tab)
+    edit_dates(forest, "Market", Details { ..saturdays, first: on("06-05") })
+    wait(each(0s, 20s))
+    tab.click("Save answer")
+    expect_refusal(tab, forest)
+
+    tab.click("Save answer")
+    expect tab.has_text(css(".ranges"), "That range gives up no day.")
+    tab.click("Remove {row}")
+    tab.click("Save answer")
+    expect tab.count(css("dialog")) == 0
+  })
+}
+
+test "a range isn't stopped by a corrected reason, or by an edit to other dates"
+    with scenarios, test_tabs {
+  play(() => {
+    forest = market_forest()
+    avoid(forest.lena, forest.morag, "06-01", "06-02", "Vet")
+    tab = open_sheet(forest)
+    enter_range(tab)
+    edit_dates(forest, "Market", Details { ..saturdays, reason: "Farmers' market" })
+    edit_dates(forest, "Vet", Details { first: on("06-08"), reason: "Vet" })
+    wait(each(0s, 20s))
+    tab.click("Save answer")
+    expect given_up(tab) == ["Gives up Apr 10, 2027 (Farmers' market)."]
+    expect run_counts(forest).0 == 19
+  })
+}
+
+test "a ticked box isn't stopped by an edit, and gives up none of the new days"
+    with scenarios, test_tabs {
+  play(() => {
+    forest = market_forest()
+    tab = open_sheet(forest)
+    tab.click("Market (Every Saturday from Apr 3, 2027)")
+    edit_dates(forest, "Market", wednesdays)
+    wait(each(0s, 20s))
+    tab.click("Save answer")
+    expect tab.count(css("dialog")) == 0 and run_counts(forest).0 == 16
+  })
+}
