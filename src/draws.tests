@@ -53,6 +53,15 @@ pub fn step(edit rng: Rng, screen: Model) -> Step {
   }
 }
 
+// An answer of this neighbor's, if they're on an open job.
+pub fn answer_from(edit rng: Rng, screen: Model, id: Str) -> Step? {
+  at = try screen.jobs.find_last_where(
+    job => job.status is :planning | :booked(_) and job.plan.neighbor_ids.has(id)
+  )
+  job = screen.jobs[at]
+  Step.answer(at, id, answer(edit rng, job, model.said(job, id), screen.dates_of(id)))
+}
+
 // It's likeliest to be one of the job's who hasn't agreed yet.
 fn neighbor(edit rng: Rng, screen: Model, job: Job) -> Text {
   if one_in(edit rng, 8) { return pick(edit rng, screen.names.keys()) }

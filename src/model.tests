@@ -66,8 +66,7 @@ pub fn Model.take_step(edit self, role: Role, screen: Model, step: Step, new_id:
         for id in @jobs[at].answers.keys() { ask_again(edit @jobs[at], id) }
       }
     }
-    :answer(at, id, answer) =>
-      @jobs[at] = @answered(@jobs[at], screen.jobs[at], id, answer) else return false
+    :answer(at, id, answer) => @jobs[at] = @answered(screen, at, id, answer) else return false
     :add_dates(id, dates) => {
       if not @may_avoid(dates) { return false }
       @add_dates(id, Avoided { ..dates, id: new_id })
@@ -102,6 +101,13 @@ fn Model.may_avoid(self, dates: Avoided) -> Bool {
 fn Model.shows(self, neighbor: Str, dates: Avoided) -> Bool {
   @find_dates(neighbor, dates.id) is some(seen)
     and (seen.days, seen.repeat, seen.reason) == (dates.days, dates.repeat, dates.reason)
+}
+
+// Whether the days or the repeat of these dates have been edited since the screen showed them.
+pub fn Model.has_edited_days(self, screen: Model, neighbor: Str, id: Str) -> Bool {
+  @find_dates(neighbor, id) is some(now)
+    and screen.find_dates(neighbor, id) is some(seen)
+    and now.earlier.size > seen.earlier.size
 }
 
 fn Model.could_be_done(self, terms: Terms) -> Bool { not @runs_left(terms).is_empty() }
@@ -180,7 +186,8 @@ fn Model.firm_booking(self, job: Job, run: [Date]) -> Status? {
   Status.booked(Booking { run: Period { first: run[0], last: run[run.size - 1] } })
 }
 
-fn Model.answered(self, job: Job, seen: Job, id: Str, given: Answer) -> Job? {
+fn Model.answered(self, screen: Model, at: Int, id: Str, given: Answer) -> Job? {
+  (job, seen) = (@jobs[at], screen.jobs[at])
   if job.status is :done(_) | :canceled or not job.plan.neighbor_ids.has(id) { return none }
   if said(seen, id) != said(job, id) { return none }
 
@@ -200,6 +207,7 @@ fn Model.answered(self, job: Job, seen: Job, id: Str, given: Answer) -> Job? {
   for range in given.ranges {
     is_new = not saved.ranges.has(range) and partly.any(dates => dates.id == range.dates_id)
     if is_new and written_out(terms, Answer { ranges: [range] }, partly).is_empty() { return none }
+    if is_new and @has_edited_days(screen, id, range.dates_id) { return none }
   }
 
   answer.ranges = written_out(terms, given, partly)

@@ -37,6 +37,7 @@ test "a long series tries every kind of step, and has each both allowed and refu
     for kind in [
       "set up", "change plan", "book", "keep", "release", "finish", "cancel", "reopen", "answer",
       "give up days", "add dates", "edit dates", "contest by an edit", "remove dates", "set left",
+      "give up days of edited dates",
     ] {
       expect tried.has((kind, true)) and tried.has((kind, false))
     }
@@ -50,7 +51,7 @@ fn take_steps(seed: u32, count: Int) -> Set<(Text, Bool)> {
   names = Map.of(["Tom", "Morag", "Priya"], name => (add_neighbor(lena, name), Text(name)))
   var rng = random.new(seed), tried = Set<(Text, Bool)>()
   var model = Model { today: on("03-01"), names }
-  var old_screen = copy model
+  var old_screen = copy model, late_answer: Step? = none
   for _ in 0..count {
     // Nobody stays signed in for more than 30 days.
     if one_in(edit rng, 20) and model.today < on("03-28") {
@@ -63,19 +64,36 @@ fn take_steps(seed: u32, count: Int) -> Set<(Text, Bool)> {
       start([])
     }
 
-    if one_in(edit rng, 10) { old_screen = model }
-    screen = if one_in(edit rng, 6) { copy old_screen } else { copy model }
-    step = draws.step(edit rng, screen)
+    if late_answer is none and one_in(edit rng, 10) { old_screen = model }
+    screen = if late_answer is not none or one_in(edit rng, 6) {
+      copy old_screen
+    } else {
+      copy model
+    }
+
+    step = late_answer.take() else draws.step(edit rng, screen)
+
+    // An answer is often being entered as its neighbor's dates are edited.
+    if step is :edit_dates(id, _) and one_in(edit rng, 2) {
+      (old_screen, late_answer) = (model, draws.answer_from(edit rng, model, id))
+    }
+
+    var kind = kind_of(step)
     (role, client) = match rng.below(12) {
       0 | 1 => (Role.crew, crew)
       2 | 3 => (Role.liaison, lena)
       else => (Role.manager, manager)
     }
 
+    if step is :answer(_, id, answer)
+        and answer.ranges.any(range => model.has_edited_days(screen, id, range.dates_id)) {
+      kind = "give up days of edited dates"
+    }
+
     (reply, jobs_before) = (send(client, screen, step), copy model.jobs)
     is_allowed = model.take_step(role, screen, step, new_id(lena, step, reply))
     expect reply.status() / 100 == (if is_allowed { 2 } else { 4 })
-    _ = tried.add((kind_of(step), is_allowed))
+    _ = tried.add((kind, is_allowed))
     if step is :edit_dates(_, _) and is_allowed {
       _ = tried.add(("contest by an edit", model.jobs != jobs_before))
     }
