@@ -56,6 +56,9 @@ Who may see and do what:
   repeats or stands in for a yes, and the neighbor's other dates to avoid still count on those days.
 - A new range is refused if it ends before it starts, or gives up no day. It's dropped instead if its
   dates have been removed, or the same answer gives up all of them.
+- A new range is also refused if the days or the repeat of its dates have been edited since it was
+  entered, even on the same sheet or back again. It stays in the form, even if the dates have left
+  the job's, and the next save takes it as being for the dates that the sheet then shows.
 - Ranges are saved as just the days that they give up, so April 5–12 of someone's Saturdays comes
   back as April 10. Saving the same days again isn't a change, however they're split or ordered.
 - If the possible dates shrink, a saved range gives up only what's still possible, and the answer

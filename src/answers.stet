@@ -17,6 +17,8 @@ import ./state { State }
 pub type Answer = job.Answer
 
 // `put_to_them` is what the liaison's screen said about the job, since a yes is only a yes to that.
+// `entered_for` has the version that some dates had on that screen, each time that a new range of
+// them was entered. It needn't name dates that have never been edited.
 export mutation record(
   staff: Staff,
   edit db: State,
@@ -25,9 +27,10 @@ export mutation record(
   neighbor_id: Text,
   put_to_them: Seen<Proposal>,
   change: Edit<Answer>,
+  entered_for: List<Text> = [],
 ) -> Answer {
   // An open job takes an answer from any of its neighbors, unless the liaison's screen is behind,
-  // or a new range gives up no day.
+  // or a new range was entered before its dates were edited, or gives up no day.
   claim succeeds
     == ((old db).saved_job(job_id) is some(was)
       and was.status is :planning | :booked(_)
@@ -37,6 +40,12 @@ export mutation record(
       and put_to_them.value.description == was.plan.description
       and put_to_them.value.terms == was.plan.terms
       and change.over(was.answer_of(neighbor_id)) returns entered
+      and not has_outdated_range(
+        entered,
+        was.answer_of(neighbor_id),
+        (old db).saved_dates(neighbor_id),
+        entered_for,
+      )
       and not has_idle_range(
         entered,
         was.answer_of(neighbor_id),
@@ -89,6 +98,7 @@ export mutation record(
   (saved, avoided, terms) =
     (job.answer_of(neighbor_id), db.avoided_by(staff, neighbor_id), job.plan.terms)
   entered = change.over(saved)
+  check_not_edited(entered, saved, avoided, entered_for, name)
   check_ranges(entered, saved, avoided, terms)
   answer = with_exact_ranges(tidied(entered, saved, avoided), avoided, terms)
   prove give_up_the_same(answer, entered, avoided, terms)
@@ -180,6 +190,49 @@ pub proof fn granting_an_ask_is_enough(
   }
 }
 
+// Nobody finds that a range has given up a day of other dates than those that it was entered for.
+// `entered` is an answer that `record` doesn't refuse, and `now` is what it saves.
+pub proof fn no_day_is_given_up_unseen(
+  saved: Answer,
+  entered: Answer,
+  now: Answer,
+  avoided: [Avoided],
+  terms: Terms,
+  entered_for: [Text],
+) {
+  require not has_outdated_range(entered, saved, avoided, entered_for)
+  require give_up_the_same(now, entered, avoided, terms)
+
+  claim every dates in avoided {
+    every day: Day {
+      if dates.covers(day) and now.gives_up(dates, day, terms) {
+        dates.is_excepted(entered.exceptions, day)
+          or ranges.include(saved.ranges, dates.id, day)
+          or dates.earlier.is_empty()
+          or (entered_for.has(dates.version())
+            and not dates.earlier.any(it => entered_for.has(it.id)))
+      }
+    }
+  }
+}
+
+// A new range, of dates that aren't given up altogether, may have been entered for other days than
+// they have now.
+spec fn has_outdated_range(
+  entered: Answer,
+  saved: Answer,
+  avoided: [Avoided],
+  entered_for: [Text],
+) -> Bool {
+  any dates in avoided {
+    (any range in entered.ranges { range.dates_id == dates.id and not saved.ranges.has(range) })
+      and not entered.exceptions.has(dates.version())
+      and (any version in dates.earlier {
+        entered_for.has(version.id) or not entered_for.has(dates.version())
+      })
+  }
+}
+
 // A new range, of dates that aren't given up altogether, has no day that it could give up.
 spec fn has_idle_range(entered: Answer, saved: Answer, avoided: [Avoided], terms: Terms) -> Bool {
   any range in entered.ranges {
@@ -201,6 +254,28 @@ spec fn give_up_the_same(a: Answer, b: Answer, avoided: [Avoided], terms: Terms)
       }
     }
   }
+}
+
+fn check_not_edited(
+  entered: Answer,
+  saved: Answer,
+  avoided: [Avoided],
+  entered_for: [Text],
+  name: Str,
+) {
+  claim fails == has_outdated_range(entered, saved, avoided, entered_for)
+
+  edited = avoided.filter(dates => {
+    if dates.earlier.is_empty() or entered.exceptions.has(dates.version()) { return false }
+    (not entered_for.has(dates.version()) or dates.earlier.any(it => entered_for.has(it.id)))
+      and entered.ranges.any(range => range.dates_id == dates.id and not saved.ranges.has(range))
+  })
+
+  if edited.is_empty() { return }
+  now = edited.map(dates => dates.with_reason(dates.when_in_full())).join(" and ")
+  fail calls.invalid(
+    "Some dates have been edited since you entered a range of them, and are now: {now}. Check those days with {name}, and save again."
+  ).with_code("dates_edited")
 }
 
 fn check_ranges(entered: Answer, saved: Answer, avoided: [Avoided], terms: Terms) {

@@ -35,12 +35,13 @@ pub fn answering(
   neighbor_id: Str,
   answer: Answer,
 ) -> calls.ExportCall<Answer> {
-  seen = Seen.of(office.send(Server.jobs.one(job_id)).proposal)
+  page = office.send(Server.jobs.one(job_id))
   Server.answers.record(
     job_id,
     neighbor_id,
-    seen,
+    Seen.of(page.proposal),
     Edit.of(answer_on(office, job_id, neighbor_id), answer),
+    page.affected.flat_map(it => it.dates).map(dates => dates.version),
   )
 }
 

@@ -1,14 +1,15 @@
 // A range that's entered just as its dates are edited. In the ticket's cases, A is Morag.
 import calls { Edit }
+import tasks
 import test_tabs { BrowserTab, css, wait }
 import server/scenarios
 import ../share/period { days, on }
 import ../share/terms { lasting }
-import ./answers { Answer, Forest, answer_on }
+import ./answers { Answer, Forest, answer_on, answering }
 import ./booking { book_from }
 import ./dates { Details, avoid }
 import ./main { play }
-import ./ranges { forest_with, open_sheet, range_in, run_counts, type_range }
+import ./ranges { forest_with, open_sheet, range, range_in, run_counts, type_range }
 
 const row = "Market, range 1"
 const saturdays = Details { first: on("04-03"), repeat: :weekly, reason: "Market" }
@@ -105,5 +106,88 @@ test "a ticked box isn't stopped by an edit, and gives up none of the new days"
     wait(each(0s, 20s))
     tab.click("Save answer")
     expect tab.count(css("dialog")) == 0 and run_counts(forest).0 == 16
+  })
+}
+
+test "it's when a range was entered that counts, and not when its sheet or its row was opened"
+    with scenarios, test_tabs {
+  play(() => {
+    forest = market_forest()
+    tab = open_sheet(forest)
+    tab.click("Just some days of Market")
+    if each(false, true) { type_range(tab, row, "04-10", "04-10") }
+    edit_dates(forest, "Market", wednesdays)
+    wait(20s)
+    type_range(tab, row, "04-05", "04-12")
+    tab.click("Save answer")
+    expect given_up(tab) == ["Gives up Apr 7, 2027 (Market)."]
+  })
+}
+
+test "a range is refused after any edit to its days, whatever else is done before the save"
+    with scenarios, test_tabs {
+  set_time_limit(2m)
+  play(() => {
+    forest = market_forest()
+    tab = open_sheet(forest)
+    enter_range(tab)
+    way = each("own edit", "later range", "no signal", "second edit", "ticked box")
+    if way == "own edit" {
+      tab.click("Edit Every Saturday from Apr 3, 2027")
+      tab.type("First day", "2027-04-07")
+      tab.click("Save dates")
+    } else {
+      if way == "ticked box" { tab.click("Market (Every Saturday from Apr 3, 2027)") }
+      edit_dates(forest, "Market", wednesdays)
+      wait(20s)
+    }
+
+    match way {
+      "later range" => {
+        tab.click("Add another range of Market")
+        type_range(tab, "Market, range 2", "04-14", "04-14")
+      }
+      "no signal" => {
+        tab.set_network(:offline)
+        tab.click("Save answer")
+        wait(1m)
+        tab.set_network(:ok)
+      }
+      "second edit" => {
+        tab.click("Save answer")
+        wait(1s)
+        edit_dates(forest, "Market", Details { ..saturdays, first: on("04-08") })
+      }
+      else => {}
+    }
+
+    tab.click("Save answer")
+    expect_refusal(tab, forest)
+    tab.click("Save answer")
+    expect tab.count(css("dialog")) == 0
+  })
+}
+
+test "if a range races with an edit, it gives up the Saturday or nothing" with scenarios {
+  play(() => {
+    forest = market_forest()
+    Forest { manager, lena, morag, job, .. } = copy forest
+    given = range(forest, "Market", "04-05", "04-12")
+    giving = answering(lena, job, morag, Answer { stance: :agreed, ranges: [given] })
+    editing = Server.dates.update(morag, given.dates_id, Edit.of(saturdays, wednesdays))
+    editor = each(0, 1)
+    simulate(only: [], () => {
+      statuses = tasks.map_index(2, i => {
+        if i == editor {
+          manager.post_call(editing).status()
+        } else {
+          lena.post_call(giving).status()
+        }
+      })
+
+      expect statuses[editor] < 300 and run_counts(forest).0 == 16
+      expect answer_on(lena, job, morag).ranges.map(it => it.days)
+        == [days("04-10", "04-10")].filter(_ => statuses[1 - editor] < 300)
+    })
   })
 }

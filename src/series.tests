@@ -37,10 +37,11 @@ test "a long series tries every kind of step, and has each both allowed and refu
     for kind in [
       "set up", "change plan", "book", "keep", "release", "finish", "cancel", "reopen", "answer",
       "give up days", "add dates", "edit dates", "contest by an edit", "remove dates", "set left",
-      "give up days of edited dates",
     ] {
       expect tried.has((kind, true)) and tried.has((kind, false))
     }
+
+    expect tried.has(("give up days of edited dates", false))
   })
 }
 
@@ -118,7 +119,8 @@ fn send(client: TestClient, screen: Model, step: Step) -> Reply {
       change = Edit.of(said(job, id), answer)
       Plan { title, description, terms, .. } = job.plan
       seen = Seen.of(Proposal { title, description, terms })
-      client.post_call(Server.answers.record(job.id, id, seen, change))
+      versions = screen.dates_of(id).map(dates => dates.version_id else dates.id)
+      client.post_call(Server.answers.record(job.id, id, seen, change, versions))
     }
     :add_dates(id, Avoided { days, repeat, only_for, .. }) => {
       client.post_call(Server.dates.add(id, NewDates {

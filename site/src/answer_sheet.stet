@@ -13,7 +13,7 @@ import ../../src/asks { Ask }
 import ../../src/jobs { Affected, JobPage, Proposal }
 import ./contact { ContactLinks }
 import ./dates_panel { DatesForm, DatesList }
-import ./exception_fields { ExceptionFields }
+import ./exception_fields { ExceptionFields, entered_ranges }
 
 const answer_form = "answer"
 const question = "Close without saving?"
@@ -108,6 +108,7 @@ view AnswerForm(
 ) {
   live proposal = heard(job.proposal)
   var draft = Draft.of(neighbor.answer)
+  live entered = entered_ranges(@draft, neighbor)
 
   // The page puts typing back after a reload or Back, if its form has the same key. An answer would
   // then come back without the dates beside it, and perhaps to other work, so no key is used twice.
@@ -130,8 +131,16 @@ view AnswerForm(
       @proposal.check_unchanged()
 
       // allow(unchecked-edit): the line above has stopped any change that has reached the sheet.
-      _ = await Server.answers.record(job.id, neighbor.id, Seen.of(job.proposal), form) catch e {
+      seen = Seen.of(job.proposal)
+      _ = await Server.answers.record(
+        job.id,
+        neighbor.id,
+        seen,
+        form,
+        entered_for: @entered.versions,
+      ) catch e {
         if e.code == "changed_elsewhere" { @proposal.start_afresh() }
+        if e.code == "dates_edited" { @entered.start_afresh() }
         fail e
       }
 

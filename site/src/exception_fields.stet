@@ -8,8 +8,11 @@ import ../../src/jobs { Affected }
 import ../../src/ranges { Range }
 
 pub view ExceptionFields(edit answer: Draft<Answer>, neighbor: Affected, terms: Terms) {
-  live offered =
-    (neighbor.passed_dates + neighbor.dates).filter(dates => neighbor.clashing_ids.has(dates.id))
+  // A new range stays in sight even if an edit takes its dates out of the job's.
+  live begun = new_rows(@answer, neighbor.answer).map(row => Text(row.dates_id.text()))
+  live offered = (neighbor.passed_dates + neighbor.dates).filter(
+    dates => neighbor.clashing_ids.has(dates.id) or @begun.has(dates.id)
+  )
   live whole = @answer.exceptions.value() else []
   live unticked =
     @offered.filter(dates => not @whole.has(box_of(dates, neighbor.answer))).map(dates => dates.id)
@@ -50,6 +53,41 @@ pub view ExceptionFields(edit answer: Draft<Answer>, neighbor: Affected, terms: 
       <small class="muted">"Ticking a box gives up all of those dates."</small>
     </fieldset>
   }
+}
+
+// The versions that the neighbor's dates had on the sheet as their new ranges were entered.
+pub helper entered_ranges(answer: Draft<Answer>, neighbor: Affected) {
+  live ends = new_rows(answer, neighbor.answer).flat_map(row => ends_of(row))
+  var version_at = Map<RangeEnd, Text>()
+  pub live versions = Set.of(@version_at.values()).into_list()
+
+  task follow {
+    restart on @ends, @version_at
+
+    shown = Map.of(neighbor.passed_dates + neighbor.dates, dates => (dates.id, dates.version))
+    @version_at.retain((end, _) => @ends.has(end))
+    for end in @ends {
+      if not @version_at.has(end) and shown.get(end.dates_id) is some(version) {
+        @version_at[end] = version
+      }
+    }
+  }
+
+  // Takes the ranges as having been entered for the dates as they're now shown.
+  pub fn start_afresh() { @version_at = Map() }
+}
+
+// The first or the last day of a range, as it is in its field.
+data RangeEnd { dates_id: Text, day: Text }
+
+fn ends_of(row: Draft<Range>) -> List<RangeEnd> {
+  [row.days.first.text(), row.days.last.text()]
+    .filter(day => day != "")
+    .map(day => RangeEnd { dates_id: row.dates_id.text(), day })
+}
+
+fn new_rows(answer: Draft<Answer>, saved: Answer) -> List<Draft<Range>> {
+  answer.ranges.filter(row => not (row.value() is some(range) and saved.ranges.has(range)))
 }
 
 fn label_of(reason: Str, when: Str) -> Text {
