@@ -1,16 +1,21 @@
 // What a finished job says was given up. In the ticket's cases, A is Morag.
 import calls { Edit }
+import random { Rng }
 import test_tabs { css }
-import server/scenarios { kill, start }
-import ../share/period { on }
+import server/scenarios { TestClient, kill, move_clock, start }
+import ../share/period { Period, on }
 import ../share/terms { lasting }
-import ./answers { Answer, Forest, answering }
+import ./answers { Answer, Forest, answer_on, answering }
+import ./avoided { Repeat }
 import ./booking { as_seen, book_from }
-import ./dates { Details, avoid, removing }
+import ./dates { Details, NewDates, avoid, removing }
+import ./draws { one_in, pick }
 import ./main { play }
-import ./ranges { forest_with, range }
+import ./plain
+import ./ranges { Range, forest_with, range }
 import ./state { Contact }
 import ./neighbors
+import ./jobs
 
 test "a finished job keeps its words while their dates are edited and removed, but follows a name"
     with scenarios, test_tabs {
@@ -59,4 +64,71 @@ test "a finished job keeps its words while their dates are edited and removed, b
 
     expect tab.texts(css(".answers a")) == ["Morag Reid", "Tom"]
   })
+}
+
+test "whatever was given up, a finished job says what it did as it was marked as done" (seed: u32)
+    with scenarios {
+  play(() => {
+    forest = forest_with(lasting(1, "03-01", "03-30"))
+    Forest { manager, lena, morag, tom, job } = copy forest
+    book_from(manager, job, "03-01")
+    var rng = random.new(seed)
+    for _ in 0..8 {
+      id = pick(edit rng, [morag, tom])
+      change_dates(edit rng, lena, id)
+      if one_in(edit rng, 2) { give_up_some(edit rng, forest, id) }
+    }
+
+    // By now it's contested, so it can't be finished until its day has passed.
+    move_clock(24h)
+    words = words_of(forest)
+    manager.send(Server.booking.finish(as_seen(manager, job)))
+    for _ in 0..8 {
+      expect words_of(forest) == words
+      id = pick(edit rng, [morag, tom])
+      change_dates(edit rng, lena, id)
+      if one_in(edit rng, 4) {
+        lena.send(Server.neighbors.set_left(id, one_in(edit rng, 2)))
+      }
+    }
+  })
+}
+
+fn words_of(forest: Forest) -> List<List<Text>> {
+  forest.lena.send(Server.jobs.one(forest.job)).affected.map(it => it.exceptions)
+}
+
+// Adds, edits or removes some dates, which always have a day in March.
+fn change_dates(edit rng: Rng, office: TestClient, id: Text) {
+  first = plain.later(on("03-02"), rng.below(20))
+  (last, repeat) = (plain.later(first, rng.below(5)), pick(edit rng, Repeat.all))
+  reason = pick<Text>(edit rng, ["", "Lambing", "Calving"])
+  listed = office.send(Server.dates.diary(id)).listed
+  if listed.is_empty() or one_in(edit rng, 4) {
+    office.send(Server.dates.add(id, NewDates { first, last, repeat, reason }))
+    return
+  }
+
+  dates = pick(edit rng, listed)
+  if one_in(edit rng, 5) {
+    office.send(removing(office, id, dates.id))
+  } else {
+    change = Edit.of(dates.details, Details { first, last, repeat, reason })
+    _ = office.send(Server.dates.update(id, dates.id, change))
+  }
+}
+
+fn give_up_some(edit rng: Rng, forest: Forest, id: Text) {
+  var answer = answer_on(forest.lena, forest.job, id)
+  for dates in forest.lena.send(Server.dates.diary(id)).listed {
+    first = dates.details.first
+    if one_in(edit rng, 3) {
+      answer.exceptions.push(dates.version)
+    } else {
+      days = Period { first, last: plain.later(first, rng.below(10)) }
+      answer.ranges.push(Range { dates_id: dates.id, days })
+    }
+  }
+
+  _ = forest.lena.send(answering(forest.lena, forest.job, id, answer))
 }
