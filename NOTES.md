@@ -1,9 +1,7 @@
 # Notes
 
 ## Open questions about the spec
-- Should an exception for all of some dates grow when an edit moves or lengthens them? The ticket says
-  that exceptions stay, but an exception must never come to stand for other days. So it stays for
-  just the days that those dates had when it was made, and the neighbor has to be asked for the rest.
+None.
 
 ## Rules that must always hold
 Who may see and do what:
@@ -44,6 +42,7 @@ Who may see and do what:
   entered for.
 - An answer is never saved without the dates that were typed beside it, unless they were discarded.
 - A finished job never changes, and nothing in a history is ever changed or removed.
+- What a finished job says was given up never changes.
 - Nobody overwrites, or decides on, a job, an answer, contact details or an account that differs
   from what they saw, or edits or removes dates to avoid that do. One that was changed and then
   changed back counts as the same.
@@ -119,6 +118,8 @@ Who may see and do what:
 - A booking can be contested until the manager marks it as done, which they can from its first day
   if it isn't contested. If it is, they're told what they can do until its last day has passed, and
   its history then says that it ended contested.
+- A finished job's list of answers keeps the sentences about exceptions that it had when it was marked
+  as done, even if a reason is corrected later. Its names and contact details follow the book.
 - The crew see a booked job's title, kind, place and days, and whether it's contested.
 - "Who to ask" has whoever is in the way of a booking. For a job that needs dates and has runs
   left, but no clear one, it also has whoever alone blocks a run, or hasn't given a yes or a no.

@@ -1,5 +1,6 @@
-// The only ways to the jobs and the dates to avoid, which hold what the neighbors have said. Those
-// tables are private to this module, so keep exports and searches out of it.
+// The only ways to the jobs, the dates to avoid and what was given up, which hold what the
+// neighbors have said. Those tables are private to this module, so keep exports and searches out of
+// it.
 //
 // Whatever reads them here has to take a `Staff`, which the server gives only to an export that a
 // liaison or a manager has called. The one exception is `booked_work`.
@@ -13,6 +14,11 @@ pub fn State.job_ids(self, _: Staff) -> List<Text> { @jobs.all().keys() }
 
 pub fn State.avoided_by(self, _: Staff, neighbor_id: Str) -> List<Avoided> {
   @avoided.get(neighbor_id) else []
+}
+
+// A finished job keeps the words that it had when it was marked as done.
+pub fn State.given_up_for(self, _: Staff, job: Job) -> GivenUp {
+  @given_up.get(job.id) else @describe_given_up(job)
 }
 
 pub fn State.blockers(self, _: Staff, job: Job, run: Period) -> List<Text> {
@@ -78,11 +84,24 @@ pub fn State.put_done(edit self, job: Job, run: Period, zone: ServerZone, tx: Tx
   proved require job.status is :booked(booking)
     and (booking.objections.is_empty() or booking.run.end() < forest_time.today(zone, tx.now))
 
+  @given_up.insert(job.id, @describe_given_up(job))
   @jobs.put(job.id, Job { ..job, status: :done(run) })
 }
 
 pub fn State.put_avoided(edit self, neighbor_id: Str, all: List<Avoided>) {
   @avoided.put(neighbor_id, all)
+}
+
+// ## As the server starts
+
+// Earlier releases saved no words with a finished job, so it keeps those that it has now.
+pub fn State.save_missing_words(edit self) {
+  for id in @jobs.all().keys() {
+    job = @jobs.get(id) else continue
+    if job.status is :done(_) and not @given_up.has(id) {
+      @given_up.insert(id, @describe_given_up(job))
+    }
+  }
 }
 
 // ## For everyone who is signed in
@@ -110,6 +129,8 @@ fn work_of(job: Job) -> Work? {
 // ## For claims, which never run
 
 pub spec fn State.saved_job(self, id: Text) -> Job? { @jobs.row(id) }
+
+pub spec fn State.saved_words(self, job_id: Text) -> GivenUp? { @given_up.row(job_id) }
 
 pub spec fn State.saved_jobs(self) -> List<(Text, Job)> { @jobs.entries() }
 

@@ -62,7 +62,13 @@ export query one(staff: Staff, db: State, zone: ServerZone, now: Now, id: Text) 
     thanks.are_right(result.thanks, db, job, booking.run)
   }
 
+  // Once a job's words have been saved, no dates to avoid have a say in them.
+  claim if succeeds and db.saved_job(id) is some(job) and db.saved_words(job.id) is some(words) {
+    every neighbor in result.affected { words.get(neighbor.id) == neighbor.exceptions }
+  }
+
   (job, today) = (access.job(db, staff, id), forest_time.today(zone, now))
+  given_up = db.given_up_for(staff, job)
   JobPage {
     id,
     plan: job.plan,
@@ -74,12 +80,19 @@ export query one(staff: Staff, db: State, zone: ServerZone, now: Now, id: Text) 
     has_any_consent: job.has_any_consent(),
     today: Date.from_day_number(today),
     affected: job.plan.neighbor_ids.map(
-      neighbor_id => affected(db, staff, job, neighbor_id, today)
+      neighbor_id => affected(db, staff, job, neighbor_id, given_up[neighbor_id], today)
     ),
   }
 }
 
-fn affected(db: State, staff: Staff, job: Job, id: Str, today: Day) -> Affected {
+fn affected(
+  db: State,
+  staff: Staff,
+  job: Job,
+  id: Str,
+  exceptions: List<Text>,
+  today: Day,
+) -> Affected {
   neighbor = access.neighbor(db, staff, id)
   avoided = db.avoided_by(staff, id).filter(it => it.concerns(job.id))
   (span, answer) = (job.plan.terms.span(), job.answer_of(id))
@@ -102,6 +115,6 @@ fn affected(db: State, staff: Staff, job: Job, id: Str, today: Day) -> Affected 
     clashing_ids: avoided
       .filter(it => it.touches(span) or (not it.earlier.is_empty() and answer.is_about(it)))
       .map(it => it.id),
-    exceptions: answer.describe_exceptions(avoided, job.plan.terms),
+    exceptions,
   }
 }

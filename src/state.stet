@@ -43,6 +43,9 @@ pub data Neighbor { contact: Contact, has_left: Bool = false }
 // A line of a history. A note is one that its author typed.
 pub data Event { at: Moment, author_id: Text, text: Text, is_note: Bool = false }
 
+// What a job's page says was given up for it: a sentence for each exception, by neighbor id.
+pub type GivenUp = Map<Text, List<Text>>
+
 // The owner of every private row. The liaisons and the managers share them all.
 pub const office = "office"
 
@@ -50,9 +53,10 @@ pub type State {
   pub names: store.Table<Text, Name> = store.Table(),                   // by user id
   pub neighbors: store.Table<Text, Private<Neighbor>> = store.Table(),  // by id
 
-  // Other modules reach these two through confidential.stet.
+  // Other modules reach these three through confidential.stet.
   avoided: store.Table<Text, List<Avoided>> = store.Table(),  // by neighbor id
   jobs: store.Table<Text, Job> = store.Table(),               // by id
+  given_up: store.Table<Text, GivenUp> = store.Table(),       // by the id of a finished job
 
   // By the id of the neighbor or the job that it's about, and then in order of time.
   pub history: store.Table<(Text, Text), Private<Event>> = store.Table(),
@@ -77,6 +81,14 @@ fn State.has_only_sound_bookings(self) -> Bool {
   @jobs.all().values().all(job => {
     run = job.status.booked_run() else return true
     job.status.is_contested() or @is_clear(job, run)
+  })
+}
+
+// This goes by the neighbors' dates as they are now.
+fn State.describe_given_up(self, job: Job) -> GivenUp {
+  Map.of(job.plan.neighbor_ids, id => {
+    own = (@avoided.get(id) else []).filter(dates => dates.concerns(job.id))
+    (id, job.answer_of(id).describe_exceptions(own, job.plan.terms))
   })
 }
 
@@ -167,6 +179,17 @@ spec fn leavers_give_no_consent(before: State, after: State) -> Bool {
   }
 }
 
+// A job that has just been marked as done is saved with the words that its page had.
+spec fn finishing_saves_words(before: State, after: State) -> Bool {
+  every id: Text {
+    if before.jobs.row(id) is some(was)
+        and was.status is not :done(_)
+        and after.jobs.row(id)?.status is some(:done(_)) {
+      identical(after.given_up.row(id), some(before.describe_given_up(was)))
+    }
+  }
+}
+
 pub proof fn new_state_is_valid() { claim State {}.is_valid() }
 
 pub const database = saved_state.Database<State>.new()
@@ -188,7 +211,7 @@ pub State is saved_state.Stored {
   // These run after every change, and if one is broken, nothing is saved. Each `proved require` has
   // the prover show that no mutation can break its rule, including any that's added later.
   fn rules(before: State, after: State, edit tx: saved_state.Tx) {
-    State { names, neighbors, avoided, jobs, history } = after
+    State { names, neighbors, avoided, jobs, given_up, history } = after
     is_manager = tx.role >= Role.manager.rank()
     is_in_office = tx.role >= Role.liaison.rank()
 
@@ -251,6 +274,19 @@ pub State is saved_state.Stored {
     done_is_final = jobs.all_old_rows(before.jobs, job => job.status is not :done(_))
     kept_done = tx.keeps_rule("a finished job never changes", done_is_final)
     proved require kept_done
+
+    // A finished job's page is read from these, and not from dates that can still be edited.
+    words_are_fixed = given_up.all_changes(before.given_up, (id, was, _) => {
+      was is none and jobs.get(id)?.status is some(:done(_))
+    })
+
+    kept_words =
+      tx.keeps_rule("what a finished job says was given up never changes", words_are_fixed)
+    proved require kept_words
+
+    if not tx.skips_proof {
+      proved require finishing_saves_words(before, after)
+    }
 
     // Otherwise an exception for one set of days could be turned into one for another.
     ids_keep_their_days = avoided.all_changes(before.avoided, (neighbor_id, was, now) => {
