@@ -36,8 +36,8 @@ def add_neighbor(number):
     return id
 
 
-def add_job(number, neighbor_ids):
-    terms = {"length": LENGTH, "windows": [{"first": day(0), "last": day(365)}]}
+def add_job(number, neighbor_ids, start=0):
+    terms = {"length": LENGTH, "windows": [{"first": day(start), "last": day(start + 365)}]}
     proposal = {"title": f"Job {number}", "description": "", "terms": terms}
     id = call("planning/create", plan={**proposal, "neighbor_ids": neighbor_ids})
     for neighbor_id in neighbor_ids:
@@ -97,6 +97,10 @@ def give_up(job_id, neighbor_id, ranges):
     return dict(job_id=job_id, neighbor_id=neighbor_id, put_to_them=page["proposal"], change=change)
 
 
+def single_days(dates_id, offsets):
+    return [{"dates_id": dates_id, "days": {"first": day(at), "last": day(at)}} for at in offsets]
+
+
 def check_asks():
     """Everyone avoids the whole year, and the last gives up only every other day of it."""
     neighbors = [call("neighbors/add", contact={"name": f"Farmer {number}"}) for number in range(AFFECTED)]
@@ -104,8 +108,7 @@ def check_asks():
     for id in neighbors:
         call("dates/add", neighbor_id=id, dates={"first": day(0), "last": day(364), "repeat": "yearly"})
         dates_id = call("dates/diary", neighbor_id=id)["listed"][0]["id"]
-        offsets = range(0, 366, 2 if id == neighbors[-1] else 1)
-        ranges = [{"dates_id": dates_id, "days": {"first": day(at), "last": day(at)}} for at in offsets]
+        ranges = single_days(dates_id, range(0, 366, 2 if id == neighbors[-1] else 1))
         (timed if id == neighbors[0] else call)("answers/record", **give_up(job, id, ranges))
 
     assert len(timed("chart/of_job", id=job)["rows"][-1]["given_up"]) == 183
@@ -147,8 +150,33 @@ def check_edits():
     assert timed("chart/of_job", id=job)["rows"][0]["given_up"][0]["days"] == {"first": day(0), "last": day(99)}
     assert timed("good_days/of_job", id=job)["clear"][0]["days"]["last"] == day(99)
 
+    answer = give_up(job, neighbors[0], [])
+    dates = call("dates/diary", neighbor_id=neighbors[0])["listed"][0]
+    answer["change"]["now"]["ranges"] = single_days(dates["id"], range(100, 300, 2))
+    timed("answers/record", **answer, entered_for=[dates["version"]])
+
     removal = editing(neighbors[0])
     timed("dates/remove", neighbor_id=neighbors[0], id=removal["id"], seen=removal["change"]["was"])
+
+
+def check_finishing():
+    """Everyone gives up every other day after the run, and then stops avoiding any."""
+    neighbors = [call("neighbors/add", contact={"name": f"Crofter {number}"}) for number in range(AFFECTED)]
+    job = add_job(JOBS + 2, neighbors, start=-10)
+    for id in neighbors:
+        call("dates/add", neighbor_id=id, dates={"first": day(LENGTH), "last": day(355), "reason": "🐑" * 200})
+        dates_id = call("dates/diary", neighbor_id=id)["listed"][0]["id"]
+        call("answers/record", **give_up(job, id, single_days(dates_id, range(LENGTH, 355, 2))))
+
+    page = call("jobs/one", id=job)
+    call("booking/book", seen=page["standing"], start=page["today"])
+    timed("booking/finish", seen=standing(job))
+    for id in neighbors:
+        removal = editing(id)
+        call("dates/remove", neighbor_id=id, id=removal["id"], seen=removal["change"]["was"])
+
+    words = [it["exceptions"] for it in timed("jobs/one", id=job)["affected"]]
+    assert all(words) and words == [it["exceptions"] for it in page["affected"]]
 
 
 def check():
@@ -166,6 +194,7 @@ def check():
     check_lapses(neighbors, jobs)
     check_asks()
     check_edits()
+    check_finishing()
 
 
 with tempfile.TemporaryDirectory() as folder:
