@@ -30,9 +30,9 @@ For the lists, the chart, asks and given-up days, the proofs cover the days and 
 
 **What each kind of change does**
 - A manager whose screen is up to date can book an open job for any clear run from today on, and for no other. They get the run that they chose, uncontested. They can keep a contested booking exactly when it's clear again.
-- No decision about a job is taken if its plan, its status or one of its neighbors' answers differs from what the manager saw. Nobody saves over a plan or an answer that differs from what they saw. An answer is also refused if the job's title, description or terms differ, but not if the neighbor's dates to avoid do.
-- Otherwise an open job takes an answer from any of its neighbors, unless the answer has a new range that gives up no day. An answer changes no other job.
-- Plans and answers are saved as they were entered, except that a new exception is dropped if it's for none of the neighbor's dates. A range gives up its possible days that the dates cover when it's saved. If a colleague has just edited the dates, those may not be the days that the liaison saw.
+- No decision about a job is taken if its plan, its status or one of its neighbors' answers differs from what the manager saw. Nobody saves over a plan or an answer that differs from what they saw. An answer is also refused if the job's title, description or terms differ.
+- Otherwise an open job takes an answer from any of its neighbors, unless it has a new range that gives up no day, or whose dates have had their days or their repeat edited since it was entered. The page tells the server when that was, which is only tested. An answer changes no other job.
+- Plans and answers are saved as they were entered, except that a new exception is dropped if it's for none of the neighbor's dates. A range gives up its possible days that the dates cover when it's saved, so a new one gives up days only of the dates that it was entered for.
 - New dates to avoid are saved with the days and the repeat that were entered. Adding or removing dates leaves that neighbor's others alone.
 - An edit to some dates to avoid is refused exactly when they've been removed, they differ from what the editor saw, or what was entered wouldn't do as new dates. Otherwise it's saved as entered, for the same jobs, and no other dates change.
 - An edit changes no answer and moves no booking, and each saved exception stands for exactly the days that it did before. It contests any booking that it puts the neighbor in the way of, and leaves alone any that they're not in the way of. Correcting only a reason changes no job, and no run for anyone.
@@ -51,7 +51,7 @@ For the lists, the chart, asks and given-up days, the proofs cover the days and 
 - Nobody is left with a yes or an exception on a job that has just been reopened, or that they've just been put back on.
 - Saved dates to avoid keep the jobs that they apply to. An exception for all of them keeps its days through an edit, and no saved exception passes to new dates. That relies on new ids being unused, which is checked as each is made.
 - Each new exception is for that neighbor's own dates. Each new range has only days that those dates cover, and that are possible for the job.
-- A finished job's saved plan, days and answers never change. What its page says was given up can, since that's worked out from the neighbor's dates as they are today.
+- A finished job's saved plan, days and answers never change. Nor do the saved words about what was given up for it.
 - A history is only ever added to.
 
 **What's proved of every change too, but not checked as it runs.** New code inside the state module could get round all but the first of these. Working out today from the time zone is only tested.
@@ -60,10 +60,11 @@ For the lists, the chart, asks and given-up days, the proofs cover the days and 
 - A new title or description leaves nobody who was on the job with a yes or an exception, unless it's saved as a correction. Editing a plan saves it as one only if the manager's request said so.
 - No job is booked or moved to begin before today.
 - No contested job is marked as done before its last day has passed.
+- A job that's marked as done is saved with the words that it then had about what was given up, and its page is sent those whatever becomes of the dates. That the words are right is only tested, and so is saving them for jobs that were finished earlier.
 
 **What the crew can learn**
 - The calendar's reply, or its refusal, depends on nothing that's saved but the id, title, kind, place and days of each booked or finished job, and whether it's contested or done. That doesn't cover how long it takes, or a name that a manager types in a title.
-- The compiler checks that contact details and histories are opened only by one function, which needs a liaison or a manager. It also keeps jobs, answers and dates to avoid inside the state module. Apart from the calendar's, each way to read them needs a liaison or a manager too. Nothing stops someone from adding a way that doesn't, so review any change to src/confidential.stet and that module's other files.
+- The compiler checks that contact details and histories are opened only by one function, which needs a liaison or a manager. It also keeps jobs, answers, dates to avoid and what was given up inside the state module. Apart from the calendar's, each way to read them needs a liaison or a manager too. Nothing stops someone from adding a way that doesn't, so review any change to src/confidential.stet and that module's other files.
 
 ## What's only checked as it runs
 - Before each save, that only a manager sets someone else's name.
@@ -79,9 +80,10 @@ A manager, a liaison and one of the crew take long series of drawn steps, some f
 - That finishing and canceling a job give it the status that they should.
 - That no other route tells the crew or a visitor anything about a neighbor, even by a count or a refusal.
 - Accounts and invitations, names being unique, that someone who has moved away can't be added to a job, and the limit of 366 days.
+- That the answer sheet asks before unsaved work is left, and saves no answer for other work than it was entered for, or without the dates beside it. src/unsaved.tests draws series of reloads, links, lost signal and changes to the job, and types wrong dates in Chromium.
 - All that the page shows, and what histories say.
 - Changes to contact details and accounts from an old screen, several people acting at once, lost replies, crashes and restarts.
-- Speed. With 200 neighbors and 20 year-long jobs of 40 neighbors each, a job's chart took about 20 ms on our machine and the list of jobs 0.3 s (test/large_forest.py). The time grows with a job's length and its neighbors' repeating dates: 20 jobs of 170 days, with 400 yearly dates among their neighbors, took the list over 4 s. With 40 neighbors who had each given up days all through a year, no call took over 20 ms. With 12,000 ranges in one answer, the chart took 2 s, and that answer was too large to save again. Some dates that had been edited 3,000 times made no call take over 5 ms.
+- Speed. With 200 neighbors and 20 year-long jobs of 40 neighbors each, a job's chart took about 20 ms on our machine and the list of jobs 0.3 s (test/large_forest.py). The time grows with a job's length and its neighbors' repeating dates: 20 jobs of 170 days, with 400 yearly dates among their neighbors, took the list over 4 s. With 40 neighbors who had each given up days all through a year, no call took over 20 ms. With 12,000 ranges in one answer, the chart took 2 s, and that answer was too large to save again. Some dates that had been edited 3,000 times made no call take over 5 ms. Finishing a job with 6,500 ranges took about 50 ms.
 
 `stet test --scripts` runs all of that.
 
@@ -108,7 +110,11 @@ For a hosting service, run `stet release --verify --target x86_64-linux-gnu` and
 Managers can demote or disable each other. Invitations and forgotten passwords go by mail, so nobody learns another's password.
 
 ### Before upgrading
-Saved dates and exceptions open as they are, and can be edited. We tried that with the built servers of this release and the last. Take a backup first, since an earlier release won't start once anyone has edited the days of some dates to avoid. One from before ranges won't start once anyone has given up a range of days. A page that was open during the upgrade has to be reloaded before it can remove dates.
+Saved data opens as it is. Take a backup first, since an earlier release won't start once this one has run with any finished job. One from before edits won't start once anyone has edited the days of some dates to avoid, and one from before ranges once anyone has given up a range of days.
+
+**A job that was finished under an earlier release** keeps what its page says was given up when this release first starts. We tried that with the built servers of both. If the neighbor's dates were edited or removed between finishing and upgrading, those words may already be wrong or missing, and they stay so. The job's history has each answer as it was recorded.
+
+Have everyone reload any page that was open during the upgrade. Until then, its answer sheet can still lose unsaved work, and can't give up new days of dates that have been edited.
 
 The rest of this section is for data from before the leap-day and lapsing rules.
 
