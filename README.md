@@ -87,6 +87,21 @@ A manager, a liaison and one of the crew take long series of drawn steps, some f
 
 `stet test --scripts` runs all of that.
 
+## Known limits
+These three are bugs, which have been left as they are.
+- An exception for all of some dates doesn't name its days in the list of answers or the histories. It gives only their reason, so two sets of "Guests" read alike. If they have no reason, it gives only their first time, so every Saturday reads as "Makes an exception for Apr 3, 2027."
+- If the first day of some weekly dates is moved to a later week, an exception for all of them shows as a second box, "before the dates were edited", and their own box is unticked. Ticking it gives up nothing more, but contests any booking.
+- If the manager finishes or cancels a job, or takes a neighbor off it, that neighbor's open answer sheet vanishes without asking, and whatever was unsaved on it is lost.
+
+These are for the owner to decide on, since each could hurt someone.
+- One-off dates can't be edited or removed once they've passed, even if they were a mistake and contest a booking.
+- A new occupant needs their own entry, since a new name keeps the old answers, and the history doesn't say what the name was. So mark the old neighbor as moved away, add the new one, and have the manager swap them on each job. A job that's under way can't do that and keep its days, since its dates have to be released, and a run that has begun can't be booked again.
+- "Who to ask" and the answer sheet don't say that a neighbor has moved away, so a yes from whoever now answers their phone is saved as theirs.
+- Inviting an address again gives it the role in the form, which starts at "Liaison". That can open the neighbor book to an invited member of the crew, with no warning.
+- A job's history doesn't record a new place or kind of work, so what the neighbors had agreed to is recorded nowhere.
+- Marking a job as done can't be undone, and takes it off the crew's "Coming up" even if it has days left.
+- Long jobs are slow if their neighbors have many repeating dates. With 20 jobs of 170 days, and 400 yearly dates among their 40 neighbors, the list of jobs and "Who to ask" each took over 4 s. With 60 jobs, each took 13 s.
+
 ## Reading the code
 Start with src/verdicts.stet, which says what a good run is, src/runs.stet, which finds them, and src/asks.stet, which works out what to ask for. src/avoided.stet says how an exception keeps its days through an edit. Then read src/state.stet, which has the saved data and its rules, and src/access.stet and src/confidential.stet, which say who may see what. The other files in src/ export what the screens in site/src/ call, and share/ has what both sides use. To look at the screens with a forest's worth of data:
 
