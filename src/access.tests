@@ -2,22 +2,23 @@ import calls { Edit }
 import server/access_test { Customer }
 import server/scenarios { TestClient, anonymous }
 import server/two_worlds
-import ./account { joined, signed_in }
 import ../share/period { on }
 import ../share/terms { Kind }
-import ./answers { Answer, Forest, answering, say, small_forest }
-import ./booking { as_seen, book_from }
-import ./contests { booked_forest }
-import ./dates { Details, NewDates, avoid, removing }
-import ./main { play }
-import ./neighbors { add_neighbor }
-import ./people { disabling, invited }
-import ./planning { change_plan, thinning }
-import ./ranges { april_forest, range }
-import ./state { Contact }
-import ./neighbors
-import ./good_days
+import ./answers { Answer }
+import ./booking
 import ./calendar
+import ./dates { Details, NewDates }
+import ./good_days
+import ./main { play }
+import ./neighbors
+import ./people
+import ./planning
+import ./state { Contact }
+import ./helpers/forests { Forest, april_forest, booked_forest, range, small_forest }
+import ./helpers/office {
+  add_neighbor, answering, as_seen, avoid, book_from, change_plan, removing, say, thinning,
+}
+import ./helpers/users { disabling, invited, joined, signed_in }
 
 // This fails if someone can use what's only for a higher role. It finds each export by itself.
 test "each route keeps users apart" with scenarios {

@@ -3,57 +3,13 @@ import test_tabs { css }
 import server/scenarios { TestClient, kill, start }
 import ../share/period { days }
 import ../share/stance { Stance }
-import ./account { signed_in }
-import ./booking { as_seen }
-import ./dates { avoid }
-import ./good_days { lambing_forest }
+import ./booking
+import ./dates
 import ./jobs
 import ./main { play }
-import ./neighbors { add_neighbor }
-import ./people { invited }
-import ./planning { change_plan, thinning }
-
-// A job in April that affects Morag and Tom, neither of whom has been asked. Lena is a liaison.
-pub data Forest { manager: TestClient, lena: TestClient, morag: Text, tom: Text, job: Text }
-
-pub fn small_forest() -> Forest {
-  (manager, (lena, _)) = (signed_in("admin"), invited("lena", :liaison))
-  (morag, tom) = (add_neighbor(lena, "Morag"), add_neighbor(lena, "Tom"))
-  job = manager.send(Server.planning.create(thinning([morag, tom])))
-  Forest { manager, lena, morag, tom, job }
-}
-
-pub fn answer_on(office: TestClient, job_id: Str, neighbor_id: Str) -> Answer {
-  affected = office.send(Server.jobs.one(job_id)).affected
-  affected.first_where(it => it.id == neighbor_id)?.answer else Answer {}
-}
-
-// The call that the page would make, if it were up to date now.
-pub fn answering(
-  office: TestClient,
-  job_id: Str,
-  neighbor_id: Str,
-  answer: Answer,
-) -> calls.ExportCall<Answer> {
-  page = office.send(Server.jobs.one(job_id))
-  Server.answers.record(
-    job_id,
-    neighbor_id,
-    Seen.of(page.proposal),
-    Edit.of(answer_on(office, job_id, neighbor_id), answer),
-    page.affected.flat_map(it => it.dates).map(dates => dates.version),
-  )
-}
-
-pub fn say(
-  office: TestClient,
-  job_id: Str,
-  neighbor_id: Str,
-  stance: Stance,
-  conditions: Str = "",
-) {
-  _ = office.send(answering(office, job_id, neighbor_id, Answer { stance, conditions }))
-}
+import ./planning
+import ./helpers/forests { Forest, lambing_forest, small_forest }
+import ./helpers/office { answer_on, answering, as_seen, avoid, change_plan, say, thinning }
 
 test "a liaison records a yes, with a condition and an exception" with scenarios, test_tabs {
   play(() => {

@@ -1,12 +1,10 @@
 import test_tabs { css }
 import server/scenarios
 import ../share/terms { lasting }
-import ./answers { Forest, say, small_forest }
-import ./booking { as_seen }
-import ./contests { booked_forest }
-import ./good_days { lambing_forest }
+import ./booking
 import ./main { play }
-import ./overview { another_job }
+import ./helpers/forests { another_job, booked_forest, lambing_forest, small_forest }
+import ./helpers/office { as_seen, say }
 
 test "the list has one card for each neighbor, with the most urgent first"
     with scenarios, test_tabs {

@@ -3,18 +3,18 @@ import calls { Edit }
 import test_tabs { BrowserTab, css }
 import server/scenarios { becomes_true, wait }
 import ../share/period { days }
-import ./booking { as_seen, book_from, status_of }
-import ./neighbors
-import ./state { Contact }
 import ../share/terms { lasting }
-import ./answers { Forest, answer_on, say }
-import ./dates { avoid }
+import ./booking
 import ./good_days
 import ./main { play }
-import ./ranges {
-  april_forest, clear_days, forest_with, give_up, give_up_lambing, range, range_in, run_counts,
+import ./neighbors
+import ./state { Contact }
+import ./helpers/forests {
+  Forest, april_forest, clear_days, forest_with, give_up_lambing, range, run_counts,
   saturday_forest,
 }
+import ./helpers/office { answer_on, as_seen, avoid, book_from, say, status_of }
+import ./helpers/sheet { range_in }
 
 // The ask of each entry under "One person away".
 fn asks_of(forest: Forest) -> List<Text> {

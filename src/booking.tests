@@ -2,26 +2,11 @@ import test_tabs { css }
 import server/scenarios { TestClient, move_clock, wait }
 import ../share/period { days, on }
 import ../share/terms { lasting }
-import ./account { signed_in }
-import ./answers { Forest, say, small_forest }
-import ./consent { agreed_and_booked }
-import ./dates { avoid }
-import ./good_days { lambing_forest }
 import ./main { play, play_in }
-import ./overview { another_job }
-import ./planning { change_plan, thinning }
-
-pub fn as_seen(office: TestClient, job_id: Str) -> Seen<Standing> {
-  Seen.of(office.send(Server.jobs.one(job_id)).standing)
-}
-
-pub fn book_from(manager: TestClient, job_id: Str, start: Str) {
-  manager.send(Server.booking.book(as_seen(manager, job_id), on(start)))
-}
-
-pub fn status_of(office: TestClient, job_id: Str) -> Status {
-  office.send(Server.jobs.one(job_id)).status
-}
+import ./planning
+import ./helpers/forests { Forest, agreed_and_booked, another_job, lambing_forest, small_forest }
+import ./helpers/office { as_seen, avoid, book_from, change_plan, say, status_of, thinning }
+import ./helpers/users { signed_in }
 
 test "the manager books a clear run, moves it, and releases it" with scenarios, test_tabs {
   play(() => {

@@ -1,12 +1,11 @@
 import test_tabs { BrowserTab, css }
 import server/scenarios { wait }
 import ../share/terms { lasting }
-import ./answers { say, small_forest }
-import ./booking { as_seen, book_from }
-import ./contests { booked_forest }
+import ./booking
 import ./main { play, play_in }
-import ./overview { another_job }
-import ./people { invited }
+import ./helpers/forests { another_job, booked_forest, small_forest }
+import ./helpers/office { as_seen, book_from, say }
+import ./helpers/users { invited }
 
 // Reading a style takes Chromium, so the tests that use this are given more time.
 // The grid lines that a bar lies between in the month's nth week. Monday begins at line 1.

@@ -1,16 +1,16 @@
 import test_tabs { BrowserTab, css }
 import server/scenarios { wait }
-import ../share/terms { Terms, lasting }
-import ./booking { book_from }
-import ./overview { another_job }
 import ../share/period { days, on }
-import ./answers { Answer, Forest, answering, say, small_forest }
-import ./dates { NewDates, avoid }
-import ./good_days { lambing_forest }
+import ../share/terms { Terms, lasting }
+import ./answers { Answer }
+import ./dates { NewDates }
 import ./jobs
 import ./main { play }
-import ./planning { change_plan, thinning }
-import ./ranges { april_forest, forest_with, give_up_lambing }
+import ./planning
+import ./helpers/forests {
+  Forest, another_job, april_forest, forest_with, give_up_lambing, lambing_forest, small_forest,
+}
+import ./helpers/office { answering, avoid, book_from, change_plan, say, thinning }
 
 fn numbers(tab: BrowserTab, outlook: Str) -> Text {
   tab.texts(css(".chart button.{outlook}")).join(" ")

@@ -5,52 +5,28 @@ import server/scenarios { TestClient, kill, start }
 import ../share/period { days, on }
 import ../share/stance { Stance }
 import ../share/terms { lasting }
-import ./answers { Answer, Forest, answer_on, answering, say, small_forest }
+import ./answers { Answer }
 import ./asking
-import ./booking { as_seen, book_from, status_of }
-import ./dates { avoid }
+import ./booking
+import ./calendar
 import ./good_days { GoodDays }
 import ./history
 import ./jobs
 import ./main { play }
 import ./neighbors
-import ./overview { another_job }
-import ./people { invited }
-import ./planning { change_plan }
-import ./calendar
-
-// The job takes three days within April 1 to 10, and both neighbors have agreed.
-pub fn agreed_forest() -> Forest {
-  forest = small_forest()
-  Forest { manager, lena, morag, tom, job } = copy forest
-  change_plan(manager, job, plan => {
-    plan.description = "Two trucks a day"
-    plan.terms = lasting(3, "04-01", "04-10")
-  })
-
-  for id in [morag, tom] { say(lena, job, id, :agreed) }
-  forest
+import ./helpers/forests { Forest, agreed_and_booked, agreed_forest, another_job, small_forest }
+import ./helpers/office {
+  answer_on, answering, as_seen, avoid, book_from, change_plan, history_of, say, status_of,
 }
-
-// The same job, booked for April 5 to 7.
-pub fn agreed_and_booked() -> Forest {
-  forest = agreed_forest()
-  book_from(forest.manager, forest.job, "04-05")
-  forest
-}
+import ./helpers/users { invited }
 
 // Morag's and Tom's, in that order.
 fn stances(office: TestClient, job_id: Str) -> List<Stance> {
   office.send(Server.jobs.one(job_id)).affected.map(it => it.answer.stance)
 }
 
-// The newest line comes first.
-fn history_of(office: TestClient, job_id: Str) -> List<Text> {
-  office.send(Server.history.entries(job_id)).map(it => it.text)
-}
-
 // Morag avoids April 1 to 4, but makes an exception for this job.
-fn give_up_lambing(forest: Forest, stance: Stance, conditions: Str = "") {
+fn answer_with_exception(forest: Forest, stance: Stance, conditions: Str = "") {
   Forest { lena, morag, job, .. } = copy forest
   avoid(lena, morag, "04-01", "04-04", "Lambing")
   exceptions = lena.send(Server.jobs.one(job)).affected[0].clashing_ids
@@ -143,7 +119,7 @@ test "an exception alone calls for a choice, and changed work ends it but keeps 
   play(() => {
     forest = small_forest()
     Forest { manager, lena, morag, job, .. } = copy forest
-    give_up_lambing(forest, :declined, "Not with that contractor")
+    answer_with_exception(forest, :declined, "Not with that contractor")
     expect change_plan(manager, job, plan => plan.title = "Blasting") fails e
       and e.field == "rewording"
     change_plan(manager, job, rewording: :changed_work, plan => plan.title = "Blasting")
@@ -296,7 +272,7 @@ test "moving away ends an exception too, and keeps the conditions and a no" with
     forest = agreed_forest()
     Forest { lena, morag, job, .. } = copy forest
     (given, left) = each((Stance.agreed, Stance.ask_again), (Stance.declined, Stance.declined))
-    give_up_lambing(forest, given, "Keep the gates shut")
+    answer_with_exception(forest, given, "Keep the gates shut")
     lena.send(Server.neighbors.set_left(morag, true))
     expect answer_on(lena, job, morag) == Answer { stance: left, conditions: "Keep the gates shut" }
     expect status_of(lena, job) is :planning
@@ -366,7 +342,7 @@ test "a reopened job has to be agreed afresh, as the manager is told before canc
   play(() => {
     forest = agreed_forest()
     Forest { manager, lena, morag, tom, job } = copy forest
-    give_up_lambing(forest, :agreed, "Keep the gates shut")
+    answer_with_exception(forest, :agreed, "Keep the gates shut")
     expect runs_of(lena, job).clear.sum(it => it.run_count) == 8
 
     tab = manager.open_tab("/jobs/{job}")
@@ -407,7 +383,7 @@ test "a neighbor who is put back keeps their no and their conditions, but not an
   play(() => {
     forest = agreed_forest()
     Forest { manager, lena, morag, tom, job } = copy forest
-    give_up_lambing(forest, :declined, "Not with that contractor")
+    answer_with_exception(forest, :declined, "Not with that contractor")
     change_plan(manager, job, plan => plan.neighbor_ids = [tom])
     change_plan(manager, job, plan => plan.neighbor_ids = [morag, tom])
     expect answer_on(lena, job, morag)
@@ -443,7 +419,7 @@ test "a sheet that was left open doesn't bring back a yes or an exception that h
   play(() => {
     forest = agreed_forest()
     Forest { manager, lena, morag, tom, job } = copy forest
-    give_up_lambing(forest, :agreed)
+    answer_with_exception(forest, :agreed)
     tab = lena.open_tab("/jobs/{job}?ask={morag}")
     tab.type("Conditions, or their own words", "Keep the gates shut")
     tab.set_network(:late_request(5s))

@@ -3,24 +3,15 @@ import test_tabs { css }
 import server/scenarios { TestClient, becomes_true, kill, start }
 import ../share/period { days, on }
 import ../share/stance { Stance }
-import ./answers { Answer, Forest, answer_on, answering, say }
-import ./booking { as_seen, book_from, status_of }
-import ./dates { NewDates, avoid, removing }
-import ./good_days { lambing_forest }
+import ./booking
+import ./dates { NewDates }
 import ./jobs
 import ./main { play }
-import ./neighbors { add_neighbor }
-import ./planning { change_plan, thinning }
-
-// The job is booked for April 13 to 15.
-pub fn booked_forest() -> Forest {
-  forest = lambing_forest()
-  book_from(forest.manager, forest.job, "04-13")
-  forest
-}
-
-fn is_contested(office: TestClient, job_id: Str) -> Bool {
-  status_of(office, job_id).is_contested()
+import ./planning
+import ./helpers/forests { Forest, booked_forest, lambing_forest }
+import ./helpers/office {
+  add_neighbor, answer_on, answering, as_seen, avoid, book_from, change_plan, is_contested,
+  removing, say, status_of, thinning,
 }
 
 test "any change to an answer contests the booking, and saving it as it was doesn't"

@@ -1,29 +1,8 @@
 import test_tabs { css }
-import server/scenarios { TestClient, wait }
-import ../share/period { on }
-import ./account { signed_in }
+import server/scenarios { wait }
 import ./main { play }
-import ./neighbors { add_neighbor }
-import ./people { invited }
-
-pub fn avoid(
-  office: TestClient,
-  neighbor_id: Str,
-  first: Str,
-  last: Str,
-  reason: Str = "",
-  repeat: Repeat = :once,
-) {
-  dates = NewDates { first: on(first), last: on(last), repeat, reason }
-  office.send(Server.dates.add(neighbor_id, dates))
-}
-
-// The call that the page would make, if it were up to date now.
-pub fn removing(office: TestClient, neighbor_id: Str, id: Str) -> calls.ExportCall<()> {
-  dates = office.send(Server.dates.diary(neighbor_id)).listed.first_where(it => it.id == id)
-    else panic("they have no such dates")
-  Server.dates.remove(neighbor_id, id, Seen.of(dates.details))
-}
+import ./helpers/office { add_neighbor, avoid }
+import ./helpers/users { invited, signed_in }
 
 test "a liaison records lambing time, and removes it again" with scenarios, test_tabs {
   play(() => {

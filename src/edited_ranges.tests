@@ -5,11 +5,12 @@ import test_tabs { BrowserTab, css, wait }
 import server/scenarios
 import ../share/period { days, on }
 import ../share/terms { lasting }
-import ./answers { Answer, Forest, answer_on, answering }
-import ./booking { book_from }
-import ./dates { Details, avoid }
+import ./answers { Answer }
+import ./dates { Details }
 import ./main { play }
-import ./ranges { forest_with, open_sheet, range, range_in, run_counts, type_range }
+import ./helpers/forests { Forest, forest_with, range, run_counts }
+import ./helpers/office { answer_on, answering, avoid, book_from }
+import ./helpers/sheet { open_sheet, range_in, type_range }
 
 const row = "Market, range 1"
 const saturdays = Details { first: on("04-03"), repeat: :weekly, reason: "Market" }

@@ -5,24 +5,22 @@ import test_tabs { BrowserTab, css }
 import server/scenarios { TestClient, kill, start, wait }
 import ../share/period { days, on }
 import ../share/terms { lasting }
-import ./answers { Answer, Forest, answer_on, answering }
+import ./answers { Answer }
 import ./asking
 import ./avoided { Repeat }
-import ./booking { as_seen, book_from, status_of }
+import ./booking
 import ./chart
-import ./dates { Details, ListedDates, NewDates, avoid, removing }
+import ./dates { Details, ListedDates, NewDates }
 import ./jobs
 import ./main { play }
-import ./overview { another_job }
-import ./people { invited }
-import ./ranges { clear_days, forest_with, give_up, history_of, open_sheet, range, run_counts }
-
-// The job takes three days in April, and Morag avoids April 1 to 10.
-pub fn lamming_forest() -> Forest {
-  forest = forest_with(lasting(3, "04-01", "04-30"))
-  avoid(forest.lena, forest.morag, "04-01", "04-10", "Lamming")
-  forest
+import ./helpers/forests {
+  Forest, another_job, clear_days, forest_with, give_up, lamming_forest, range, run_counts,
 }
+import ./helpers/office {
+  answer_on, answering, as_seen, avoid, book_from, history_of, is_contested, removing, status_of,
+}
+import ./helpers/sheet { last_day_field, open_sheet }
+import ./helpers/users { invited }
 
 fn listed(forest: Forest) -> List<ListedDates> {
   forest.lena.send(Server.dates.diary(forest.morag)).listed
@@ -61,7 +59,6 @@ fn give_up_last_days(forest: Forest) {
 }
 
 fn clear_count(forest: Forest) -> Int { run_counts(forest).0 }
-fn is_contested(forest: Forest) -> Bool { status_of(forest.lena, forest.job).is_contested() }
 
 test "correcting a reason leaves the runs, the answer and the booking as they were" with scenarios {
   play(() => {
@@ -75,7 +72,7 @@ test "correcting a reason leaves the runs, the answer and the booking as they we
 
     change_to(forest, "04-01", "04-10", "Lambing")
     page = lena.send(Server.jobs.one(job))
-    expect clear_count(forest) == clear and not is_contested(forest)
+    expect clear_count(forest) == clear and not is_contested(forest.lena, forest.job)
     expect page.standing == before.value and history_of(lena, job) == history
     expect page.thanks.map(it => (it.name, it.days)) == [("Morag", [days("04-08", "04-10")])]
     row = lena.send(Server.chart.of_job(job)).rows[0]
@@ -98,7 +95,7 @@ test "shortened dates keep their exceptions, and so do those that are then put b
 
     for day in [last, "04-10"] {
       change_to(forest, "04-01", day)
-      expect clear_count(forest) == clear and not is_contested(forest)
+      expect clear_count(forest) == clear and not is_contested(forest.lena, forest.job)
     }
   })
 }
@@ -137,10 +134,10 @@ test "dates that grow contest a booking only on a day that wasn't given up" with
     if each(true, false) { give_up_all(forest) } else { give_up_last_days(forest) }
     book_from(manager, job, "04-10")
     change_to(forest, "03-20", "04-10")
-    expect not is_contested(forest)
+    expect not is_contested(forest.lena, forest.job)
 
     change_to(forest, "03-20", "04-11")
-    expect is_contested(forest)
+    expect is_contested(forest.lena, forest.job)
     expect history_of(lena, job)[0]
       == "Booking contested: Morag has changed their dates, and now avoids Apr 11 (Lamming)."
   })
@@ -152,20 +149,20 @@ test "an edit that gets in a booking's way contests it, until the manager keeps 
     Forest { manager, lena, morag, job, .. } = copy forest
     book_from(manager, job, "04-12")
     change_to(forest, "04-01", "04-11")
-    expect not is_contested(forest)
+    expect not is_contested(forest.lena, forest.job)
 
     change_to(forest, "04-01", "04-12")
     [call] = lena.send(Server.asking.calls()) else panic("only Morag is in the way")
-    expect is_contested(forest) and call.id == morag
+    expect is_contested(forest.lena, forest.job) and call.id == morag
     expect call.questions[0].ask?.ranges == [range(forest, "Lamming", "04-12", "04-12")]
 
     // These take no more of its days, so they give the job's history nothing to add.
     history = history_of(lena, job)
     change_to(forest, "04-01", "04-12", "Lambing")
     change_to(forest, "04-01", "04-10")
-    expect is_contested(forest) and history_of(lena, job) == history
+    expect is_contested(forest.lena, forest.job) and history_of(lena, job) == history
     manager.send(Server.booking.keep(as_seen(manager, job)))
-    expect not is_contested(forest)
+    expect not is_contested(forest.lena, forest.job)
   })
 }
 
@@ -250,7 +247,7 @@ test "if an edit races with a booking that it falls on, the job is left unbooked
 
       expect statuses[1 - booker] < 300
       expect if statuses[booker] < 300 {
-        is_contested(forest)
+        is_contested(forest.lena, forest.job)
       } else {
         status_of(lena, job) is :planning
       }
@@ -260,8 +257,6 @@ test "if an edit races with a booking that it falls on, the job is left unbooked
 
 // ## The form
 
-const last_day = "Last day, if it’s more than one"
-
 fn open_form(office: TestClient, forest: Forest, is_on_sheet: Bool = false) -> BrowserTab {
   Forest { morag, job, .. } = copy forest
   tab = office.open_tab(if is_on_sheet { "/jobs/{job}?ask={morag}" } else { "/neighbors/{morag}" })
@@ -270,7 +265,7 @@ fn open_form(office: TestClient, forest: Forest, is_on_sheet: Bool = false) -> B
 }
 
 fn fields_of(tab: BrowserTab) -> List<Text> {
-  ["Reason", "First day", last_day, "How often"].map(label => tab.value(label))
+  ["Reason", "First day", last_day_field, "How often"].map(label => tab.value(label))
 }
 
 test "a liaison moves lambing and corrects its name, and saving it again adds nothing"
@@ -283,7 +278,7 @@ test "a liaison moves lambing and corrects its name, and saving it again adds no
     expect fields_of(tab) == ["Lamming", "2027-04-01", "2027-04-10", "once"]
     tab.type("Reason", "Lambing")
     tab.type("First day", "2027-04-08")
-    tab.type(last_day, "2027-04-20")
+    tab.type(last_day_field, "2027-04-20")
     tab.click("Save dates")
     expect tab.texts(css(".dates li div")) == ["Apr 8–20, 2027 Lambing"]
     expect answer_on(lena, job, morag).stance is :agreed and clear_count(forest) == 13
@@ -304,7 +299,7 @@ test "dates can become one day of every week" with scenarios, test_tabs {
     forest = lamming_forest()
     tab = open_form(forest.manager, forest)
     tab.type("First day", "2027-04-03")
-    tab.type(last_day, "")
+    tab.type(last_day_field, "")
     tab.type("How often", "weekly")
     tab.click("Save dates")
     expect clear_count(forest) == 16
@@ -327,7 +322,7 @@ test "an edit that's refused says why, and stays in the form" with scenarios, te
     )
     tab = open_form(forest.lena, forest)
     tab.type("First day", first)
-    tab.type(last_day, last)
+    tab.type(last_day_field, last)
     tab.type("How often", repeat)
     tab.click("Save dates")
     expect tab.has_text(css(".pair"), why) and fields_of(tab) == ["Lamming", first, last, repeat]
@@ -402,7 +397,7 @@ test "an unsaved edit stops the answer, and the sheet asks before it closes on o
     avoid(lena, morag, "06-01", "06-02")
     book_from(manager, job, "04-12")
     tab = open_form(lena, forest, is_on_sheet: true)
-    tab.type(last_day, "2027-04-12")
+    tab.type(last_day_field, "2027-04-12")
     expect tab.is_disabled("Edit Jun 1–2, 2027") and not tab.is_visible("Add dates")
     tab.click("Thinking it over")
     tab.click("Save answer")
@@ -443,12 +438,12 @@ test "an exception for dates that were shortened keeps their box, and can be sav
     expect boxes_of(tab) == [("Lamming (Apr 1–5, 2027)", true)]
     tab.click("Save answer")
     expect tab.texts(css(".answers .exception")) == ["Makes an exception for Lamming."]
-    expect not is_contested(forest)
+    expect not is_contested(forest.lena, forest.job)
 
     tab.click("Record Morag’s answer")
     tab.click("Lamming (Apr 1–5, 2027)")
     tab.click("Save answer")
-    expect is_contested(forest) and clear_count(forest) == 23
+    expect is_contested(forest.lena, forest.job) and clear_count(forest) == 23
   })
 }
 

@@ -5,17 +5,19 @@ import test_tabs { css }
 import server/scenarios { TestClient, kill, move_clock, start }
 import ../share/period { Period, on }
 import ../share/terms { lasting }
-import ./answers { Answer, Forest, answer_on, answering }
+import ./answers { Answer }
 import ./avoided { Repeat }
-import ./booking { as_seen, book_from }
-import ./dates { Details, NewDates, avoid, removing }
+import ./booking
+import ./dates { Details, NewDates }
 import ./draws { one_in, pick }
-import ./main { play }
-import ./plain
-import ./ranges { Range, forest_with, range }
-import ./state { Contact }
-import ./neighbors
 import ./jobs
+import ./main { play }
+import ./neighbors
+import ./plain
+import ./ranges { Range }
+import ./state { Contact }
+import ./helpers/forests { Forest, forest_with, range }
+import ./helpers/office { answer_on, answering, as_seen, avoid, book_from, removing }
 
 test "a finished job keeps its words while their dates are edited and removed, but follows a name"
     with scenarios, test_tabs {

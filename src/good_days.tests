@@ -1,26 +1,15 @@
 import test_tabs { BrowserTab, css }
 import server/scenarios { becomes_true, wait }
-import ./answers { Answer, Forest, answering, say, small_forest }
-import ./booking { book_from }
-import ./dates { NewDates, avoid }
-import ./jobs
-import ./main { play }
-import ./overview { another_job }
-import ./planning { change_plan, thinning }
 import ../share/period { days, on }
 import ../share/terms { lasting }
+import ./answers { Answer }
+import ./dates { NewDates }
 import ./history
-
-// Both have agreed. Morag avoids April 1 to 10, and Tom avoids April 9 to 12 and April 27.
-pub fn lambing_forest() -> Forest {
-  forest = small_forest()
-  Forest { lena, morag, tom, job, .. } = copy forest
-  for id in [morag, tom] { say(lena, job, id, :agreed) }
-  avoid(lena, morag, "2026-04-01", "2026-04-10", "Lambing", :yearly)
-  avoid(lena, tom, "04-09", "04-12", "Wedding")
-  avoid(lena, tom, "04-27", "04-27")
-  forest
-}
+import ./jobs
+import ./main { play }
+import ./planning
+import ./helpers/forests { Forest, another_job, lambing_forest, small_forest }
+import ./helpers/office { answering, avoid, book_from, change_plan, say, thinning }
 
 fn clear_runs(tab: BrowserTab) -> List<Text> { tab.texts(css(".clear-runs li div")) }
 fn near_runs(tab: BrowserTab) -> List<Text> { tab.texts(css(".near-runs li div")) }

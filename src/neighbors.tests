@@ -1,16 +1,11 @@
 import test_tabs { css }
 import server/scenarios { TestClient }
-import ./account { signed_in }
 import ../share/terms { lasting }
-import ./contests { booked_forest }
-import ./overview { another_job }
-import ./planning { thinning }
 import ./main { play }
-import ./people { invited }
-
-pub fn add_neighbor(office: TestClient, name: Str) -> Text {
-  office.send(Server.neighbors.add(Contact { name }))
-}
+import ./planning
+import ./helpers/forests { another_job, booked_forest }
+import ./helpers/office { add_neighbor, thinning }
+import ./helpers/users { invited, signed_in }
 
 test "a liaison adds neighbors, and finds them in order of name" with scenarios, test_tabs {
   play(() => {

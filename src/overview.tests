@@ -2,27 +2,11 @@ import test_tabs { BrowserTab, css }
 import server/scenarios { becomes_true, wait }
 import ../share/period { days }
 import ../share/terms { lasting }
-import ./account { signed_in }
-import ./answers { Forest, say, small_forest }
-import ./booking { as_seen, book_from }
-import ./contests { booked_forest }
-import ./good_days { lambing_forest }
-import ./job { Plan }
+import ./booking
 import ./main { play }
-import ./planning { change_plan }
-
-// Sets up a job that affects Morag and Tom, who give these answers.
-pub fn another_job(forest: Forest, title: Str, terms: Terms, morag: Stance, tom: Stance) -> Text {
-  id = forest.manager.send(Server.planning.create(Plan {
-    title,
-    terms,
-    neighbor_ids: [forest.morag, forest.tom],
-  }))
-
-  say(forest.lena, id, forest.morag, morag)
-  say(forest.lena, id, forest.tom, tom)
-  id
-}
+import ./helpers/forests { Forest, another_job, booked_forest, lambing_forest, small_forest }
+import ./helpers/office { as_seen, book_from, change_plan, say }
+import ./helpers/users { signed_in }
 
 fn cards(tab: BrowserTab, stage: Str, part: Str) -> List<Text> {
   tab.texts(css(".stage-{stage} {part}"))

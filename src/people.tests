@@ -1,32 +1,10 @@
 import test_tabs { open_tab }
 import server/scenarios { TestClient, anonymous, checkpoint, wait }
-import ./account { mailed_code, signed_in }
 import ./main { play }
+import ./neighbors
 import ./people
 import ./reset
-import ./roles { Role }
-import ./neighbors
-
-// Returns someone whom the manager has invited, and their account's id.
-pub fn invited(name: Str, role: Role = :crew) -> (TestClient, Text) {
-  (admin, since) = (signed_in("admin"), checkpoint())
-  admin.send(Server.people.invite(name, "{name}@example.com", role))
-  anonymous().send(Server.reset.set_password(mailed_code(name, since), "a-password"))
-  (signed_in(name), id_of(admin, name))
-}
-
-fn id_of(staff: TestClient, name: Str) -> Text {
-  everyone = staff.send(Server.people.list())
-  copy (everyone.first_where(it => it.email == "{name}@example.com") else panic("not listed")).id
-}
-
-// The call that a manager's page would make, if it were up to date now.
-pub fn disabling(manager: TestClient, id: Str) -> calls.ExportCall<()> {
-  everyone = manager.send(Server.people.list())
-  Person { role, is_disabled, .. } =
-    everyone.first_where(it => it.id == id) else panic("not listed")
-  Server.people.set_disabled(Seen.of(Account { id, role, is_disabled }), true)
-}
+import ./helpers/users { disabling, id_of, invited, mailed_code, signed_in }
 
 test "a manager invites a liaison, demotes them, and disables them" with scenarios, test_tabs {
   play(() => {

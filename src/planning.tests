@@ -2,28 +2,11 @@ import test_tabs { css }
 import server/scenarios { TestClient, wait }
 import ../share/period { days }
 import ../share/terms { lasting }
-import ./account { signed_in }
 import ./jobs
 import ./main { play }
-import ./neighbors { add_neighbor }
-import ./people { invited }
-
-// Three days, some time in April 2027.
-pub fn thinning(neighbor_ids: List<Text>) -> Plan {
-  Plan { title: "Thinning", terms: lasting(3, "04-01", "04-30"), neighbor_ids }
-}
-
-pub fn change_plan(
-  manager: TestClient,
-  id: Str,
-  rewording: Rewording? = none,
-  make_edit: fn(edit Plan),
-) {
-  saved = manager.send(Server.jobs.one(id)).plan
-  var changed = copy saved
-  make_edit(edit changed)
-  _ = manager.send(Server.planning.update(id, Edit.of(saved, changed), rewording))
-}
+import ./neighbors
+import ./helpers/office { add_neighbor, change_plan, thinning }
+import ./helpers/users { invited, signed_in }
 
 test "the manager sets up a job, and then changes it" with scenarios, test_tabs {
   play(() => {

@@ -3,73 +3,20 @@ import tasks
 import test_tabs { BrowserTab, css }
 import server/scenarios { TestClient, kill, start }
 import ../share/period { days, on }
-import ../share/stance { Stance }
 import ../share/terms { lasting }
-import ./answers { Answer, Forest, answer_on, answering, say, small_forest }
-import ./booking { as_seen, book_from, status_of }
-import ./dates { avoid, removing }
-import ./good_days
-import ./history
-import ./jobs
+import ./answers { Answer }
+import ./booking
 import ./main { play }
 import ./neighbors
-import ./overview { another_job }
-import ./planning { change_plan }
-
-// The job has these terms, and both have agreed to it.
-pub fn forest_with(terms: Terms) -> Forest {
-  forest = small_forest()
-  change_plan(forest.manager, forest.job, plan => plan.terms = terms)
-  for id in [forest.morag, forest.tom] { say(forest.lena, forest.job, id, :agreed) }
-  forest
+import ./helpers/forests {
+  Forest, another_job, april_forest, clear_days, forest_with, give_up, give_up_lambing, range,
+  run_counts, saturday_forest,
 }
-
-// The job takes three days in April, and Morag avoids all of April.
-pub fn april_forest() -> Forest {
-  forest = forest_with(lasting(3, "04-01", "04-30"))
-  avoid(forest.lena, forest.morag, "04-01", "04-30", "Lambing")
-  forest
+import ./helpers/office {
+  answer_on, answering, as_seen, avoid, book_from, change_plan, history_of, removing, say,
+  status_of,
 }
-
-// It takes ten days in April, and Morag avoids Saturdays.
-pub fn saturday_forest() -> Forest {
-  forest = forest_with(lasting(10, "04-01", "04-30"))
-  avoid(forest.lena, forest.morag, "04-03", "04-03", "Market", :weekly)
-  forest
-}
-
-// A range of Morag's dates that have this reason.
-pub fn range(forest: Forest, reason: Str, first: Str, last: Str) -> Range {
-  listed = forest.lena.send(Server.jobs.one(forest.job)).affected[0].dates
-  dates = listed.first_where(it => it.reason == reason) else panic("she has no such dates")
-  Range { dates_id: dates.id, days: days(first, last) }
-}
-
-// Saves these as all of Morag's ranges.
-pub fn give_up(forest: Forest, given: List<Range>, stance: Stance = :agreed) {
-  _ = forest.lena.send(answering(forest.lena, forest.job, forest.morag, Answer {
-    stance,
-    ranges: given,
-  }))
-}
-
-pub fn give_up_lambing(forest: Forest, first: Str, last: Str) {
-  give_up(forest, [range(forest, "Lambing", first, last)])
-}
-
-// How many runs are clear, and how many are one person away.
-pub fn run_counts(forest: Forest) -> (Int, Int) {
-  found = forest.lena.send(Server.good_days.of_job(forest.job))
-  (found.clear.sum(it => it.run_count), found.near_misses.sum(it => it.stretch.run_count))
-}
-
-pub fn clear_days(forest: Forest) -> List<Period> {
-  forest.lena.send(Server.good_days.of_job(forest.job)).clear.map(it => it.days)
-}
-
-pub fn history_of(office: TestClient, id: Str) -> List<Text> {
-  office.send(Server.history.entries(id)).map(it => it.text)
-}
+import ./helpers/sheet { open_sheet, range_in, type_range }
 
 test "the last three days of lambing clear one run, of just that job" with scenarios {
   play(() => {
@@ -291,19 +238,6 @@ test "a range of a yearly season is for one year, and gives up a leap day only b
 }
 
 // ## The sheet
-
-pub fn open_sheet(forest: Forest) -> BrowserTab {
-  forest.lena.open_tab("/jobs/{forest.job}?ask={forest.morag}")
-}
-
-pub fn type_range(tab: BrowserTab, row: Str, first: Str, last: Str) {
-  tab.type("{row}, first day", "{on(first)}")
-  tab.type("{row}, last day", "{on(last)}")
-}
-
-pub fn range_in(tab: BrowserTab, row: Str) -> Period {
-  days(tab.value("{row}, first day"), tab.value("{row}, last day"))
-}
 
 test "a liaison records ranges under each of the dates, and the list of answers names them"
     with scenarios, test_tabs {

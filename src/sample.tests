@@ -4,18 +4,17 @@ import calls { Edit }
 import server/scenarios { TestClient }
 import ../share/period { days }
 import ../share/terms { Terms }
-import ./account { signed_in }
-import ./answers { Answer, answering, say }
-import ./booking { book_from }
-import ./dates { avoid }
-import ./job { Plan }
-import ./people { invited }
-import ./ranges { Range }
-import ./state { Contact }
-import ./jobs
+import ./account
+import ./answers { Answer }
 import ./history
+import ./job { Plan }
+import ./jobs
 import ./neighbors
 import ./planning
+import ./ranges { Range }
+import ./state { Contact }
+import ./helpers/office { answering, avoid, book_from, say }
+import ./helpers/users { invited, signed_in }
 
 pub data Sample {
   manager: TestClient,

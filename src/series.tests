@@ -5,7 +5,6 @@ import calls { Edit, Seen }
 import random
 import server/scenarios { Reply, TestClient, kill, move_clock, start }
 import ../share/period { on }
-import ./account { signed_in }
 import ./answers
 import ./avoided { Avoided }
 import ./booking
@@ -15,13 +14,14 @@ import ./job { Job, Plan }
 import ./jobs { Proposal }
 import ./main { play }
 import ./model { Decision, Model, Step, said }
-import ./neighbors { add_neighbor }
+import ./neighbors
 import ./overview
-import ./people { invited }
 import ./plain
 import ./planning
 import ./roles { Role }
 import ./screens { standing_of }
+import ./helpers/office { add_neighbor }
+import ./helpers/users { invited, signed_in }
 
 test "the server agrees with a plain model over a drawn series of steps" (seed: u32)
     with scenarios {

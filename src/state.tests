@@ -4,8 +4,8 @@ import ../share/period { days }
 import ../share/status { Booking, Objection }
 import ./avoided { avoiding }
 import ./job { Answer, Plan }
-import ./planning { thinning }
 import ./ranges { Range }
+import ./helpers/office { thinning }
 
 // Returns whether the rules let Bo make this edit, if Bo has this role.
 fn is_allowed(role: Role, job: Job = sample_job(), make_edit: fn(edit State)) -> Bool {

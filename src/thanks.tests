@@ -1,10 +1,10 @@
 import test_tabs { css }
 import server/scenarios
-import ./answers { Answer, Forest, answering }
-import ./dates { avoid }
+import ./answers { Answer }
 import ./jobs
 import ./main { play }
-import ./ranges { april_forest, give_up_lambing }
+import ./helpers/forests { Forest, april_forest, give_up_lambing }
+import ./helpers/office { answering, avoid }
 
 test "a run says whose given-up days it uses, before it's booked and after"
     with scenarios, test_tabs {

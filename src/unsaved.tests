@@ -4,19 +4,16 @@ import test_tabs { BrowserTab, css, wait }
 import server/scenarios
 import ../share/period { on }
 import ../share/stance { Stance }
-import ./answers { Answer, Forest, answer_on, say, small_forest }
-import ./booking { book_from, status_of }
-import ./dates { avoid }
+import ./answers { Answer }
 import ./draws { one_in, pick }
-import ./edits { lamming_forest }
 import ./job { Plan, Rewording }
+import ./jobs
 import ./main { play }
 import ./plain
-import ./planning { change_plan }
-import ./ranges { open_sheet, run_counts }
-import ./jobs
+import ./helpers/forests { Forest, lamming_forest, run_counts, small_forest }
+import ./helpers/office { answer_on, avoid, book_from, change_plan, say, status_of }
+import ./helpers/sheet { last_day_field, open_sheet }
 
-const last_day = "Last day, if it’s more than one"
 const name_link = "dialog h2 a"
 const question = "Close without saving?"
 
@@ -90,7 +87,7 @@ test "a yes doesn't come back without the dates that were typed beside it"
 fn type_dates(tab: BrowserTab, is_edit: Bool) {
   tab.click(if is_edit { "Edit Apr 1–10, 2027" } else { "Add dates" })
   if not is_edit { tab.type("First day", "2027-04-11") }
-  tab.type(last_day, "2027-04-20")
+  tab.type(last_day_field, "2027-04-20")
 }
 
 // ## A job that changes
@@ -186,7 +183,7 @@ test "a mistyped or unfinished last day stops the answer, and the sheet asks bef
     avoid(forest.lena, forest.morag, "04-01", "04-01", "Lambing")
     tab = open_sheet(forest)
     tab.click("Edit Apr 1, 2027")
-    key_in(tab, last_day, each("04312027", "0420"))
+    key_in(tab, last_day_field, each("04312027", "0420"))
     tab.click("Close")
     expect tab.is_visible(question)
     tab.click("Go back")
@@ -197,7 +194,7 @@ test "a mistyped or unfinished last day stops the answer, and the sheet asks bef
     expect tab.has_text(css("#answer"), "Save or cancel the edited dates first.")
     expect stance_of(forest) is :not_asked
 
-    tab.type(last_day, "2027-04-30")
+    tab.type(last_day_field, "2027-04-30")
     tab.click("Save dates")
     tab.click("Save answer")
     expect stance_of(forest) is :agreed and run_counts(forest).0 == 0
@@ -238,7 +235,7 @@ test "dates that are begun while an answer is on its way aren't lost when it's s
     type_dates(tab, each(true, false))
     tab.set_network(:ok)
     wait(20s)
-    expect tab.is_visible(last_day) and tab.value(last_day) == "2027-04-20"
+    expect tab.is_visible(last_day_field) and tab.value(last_day_field) == "2027-04-20"
     tab.click("Save dates")
     expect run_counts(forest).0 == 8
   })
@@ -304,7 +301,7 @@ fn work_on_dates(edit rng: Rng, tab: BrowserTab, edit entry: Entry) {
     tab.type("First day", "2027-06-01")
   } else {
     tab.click(css(".dates li:first-child button", text: "Edit"))
-    tab.type(last_day, "{plain.later(on(tab.value(last_day)), 1)}")
+    tab.type(last_day_field, "{plain.later(on(tab.value(last_day_field)), 1)}")
   }
 
   entry.has_dates = true

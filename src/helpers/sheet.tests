@@ -1,0 +1,19 @@
+// The answer sheet, and its forms for dates.
+import test_tabs { BrowserTab }
+import ../../share/period { Period, days, on }
+import ./forests { Forest }
+
+pub const last_day_field = "Last day, if it’s more than one"
+
+pub fn open_sheet(forest: Forest) -> BrowserTab {
+  forest.lena.open_tab("/jobs/{forest.job}?ask={forest.morag}")
+}
+
+pub fn type_range(tab: BrowserTab, row: Str, first: Str, last: Str) {
+  tab.type("{row}, first day", "{on(first)}")
+  tab.type("{row}, last day", "{on(last)}")
+}
+
+pub fn range_in(tab: BrowserTab, row: Str) -> Period {
+  days(tab.value("{row}, first day"), tab.value("{row}, last day"))
+}
