@@ -8,7 +8,7 @@ import ./dates
 import ./jobs
 import ./main { play }
 import ./planning
-import ./helpers/forests { Forest, lambing_forest, small_forest }
+import ./helpers/forests { Forest, small_forest, wedding_forest }
 import ./helpers/office { answer_on, answering, as_seen, avoid, change_plan, say, thinning }
 
 test "a liaison records a yes, with a condition and an exception" with scenarios, test_tabs {
@@ -53,7 +53,7 @@ test "a yes has to be asked for again if the job grows, but not if it shrinks"
 test "giving up this year's lambing doesn't give up next year's, if the job is put off"
     with scenarios, test_tabs {
   play(() => {
-    Forest { manager, lena, morag, tom, job } = lambing_forest()
+    Forest { manager, lena, morag, tom, job } = wedding_forest()
     exceptions = lena.send(Server.jobs.one(job)).affected[0].clashing_ids
     _ = lena.send(answering(lena, job, morag, Answer { stance: :agreed, exceptions }))
     change_plan(manager, job, plan => plan.terms.windows = [days("2028-04-01", "2028-04-30")])

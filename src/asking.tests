@@ -3,7 +3,7 @@ import server/scenarios
 import ../share/terms { lasting }
 import ./booking
 import ./main { play }
-import ./helpers/forests { another_job, booked_forest, lambing_forest, small_forest }
+import ./helpers/forests { another_job, booked_forest, small_forest, wedding_forest }
 import ./helpers/office { as_seen, say }
 
 test "the list has one card for each neighbor, with the most urgent first"
@@ -34,7 +34,7 @@ test "the list has one card for each neighbor, with the most urgent first"
 
 test "nobody is asked again if it wouldn't help" with scenarios, test_tabs {
   play(() => {
-    forest = lambing_forest()
+    forest = wedding_forest()
     _ = another_job(forest, "Hopeless", lasting(2, "05-01", "05-30"), :declined, :declined)
     dropped = another_job(forest, "Dropped", lasting(2, "05-01", "05-30"), :thinking, :agreed)
     forest.manager.send(Server.booking.cancel(as_seen(forest.manager, dropped)))

@@ -26,7 +26,8 @@ test "the smallest ask has the fewest days, and the earliest run wins a tie" wit
     if each(true, false) {
       expect asks_of(april_forest()) == ["3 days, Apr 1–3 (Lambing), for the run Apr 1–3, 2027"]
     } else {
-      expect asks_of(saturday_forest()) == ["1 day, Apr 10 (Market), for the run Apr 4–13, 2027"]
+      expect asks_of(saturday_forest(length: 10))
+        == ["1 day, Apr 10 (Market), for the run Apr 4–13, 2027"]
     }
   })
 }
@@ -81,7 +82,7 @@ fn grant(tab: BrowserTab) {
 test "the button fills in just the Saturday that's needed, and saves nothing by itself"
     with scenarios, test_tabs {
   play(() => {
-    forest = saturday_forest()
+    forest = saturday_forest(length: 10)
     tab = forest.lena.open_tab("/jobs/{forest.job}")
     tab.click("Ask Morag about Apr 1–30, 2027")
     expect ask_shown(tab) == ["Ask for 1 day, Apr 10 (Market), for the run Apr 4–13, 2027."]

@@ -4,13 +4,13 @@ import ../share/period { days, on }
 import ../share/terms { lasting }
 import ./main { play, play_in }
 import ./planning
-import ./helpers/forests { Forest, agreed_and_booked, another_job, lambing_forest, small_forest }
+import ./helpers/forests { Forest, agreed_and_booked, another_job, small_forest, wedding_forest }
 import ./helpers/office { as_seen, avoid, book_from, change_plan, say, status_of, thinning }
 import ./helpers/users { signed_in }
 
 test "the manager books a clear run, moves it, and releases it" with scenarios, test_tabs {
   play(() => {
-    Forest { manager, job, .. } = lambing_forest()
+    Forest { manager, job, .. } = wedding_forest()
     tab = manager.open_tab("/jobs/{job}?start=2027-04-12")
     expect not tab.is_visible("Book these days")
     tab.click("A day later")
@@ -34,7 +34,7 @@ test "the manager books a clear run, moves it, and releases it" with scenarios, 
 
 test "a liaison is offered no decision, and the server refuses each one" with scenarios, test_tabs {
   play(() => {
-    Forest { manager, lena, job, .. } = lambing_forest()
+    Forest { manager, lena, job, .. } = wedding_forest()
     book_from(manager, job, "04-13")
     tab = lena.open_tab("/jobs/{job}?start=2027-04-20")
     expect tab.count(css(".banner button")) == 0 and tab.count(css(".choice .primary")) == 0
@@ -55,7 +55,7 @@ test "a liaison is offered no decision, and the server refuses each one" with sc
 
 test "a run that isn't clear, doesn't fit or has passed is refused, with a reason" with scenarios {
   play(() => {
-    Forest { manager, lena, tom, job, .. } = lambing_forest()
+    Forest { manager, lena, tom, job, .. } = wedding_forest()
     expect book_from(manager, job, "04-10") fails e
       and e.message
         == "That run isn't clear. Morag avoids Apr 10 (Lambing). Tom avoids Apr 10–12 (Wedding)."
@@ -84,7 +84,7 @@ test "a run may begin on the forest's own today, whatever the date is in UTC" wi
 
 test "nothing is booked from a screen that's behind" with scenarios {
   play(() => {
-    Forest { manager, lena, morag, tom, job } = lambing_forest()
+    Forest { manager, lena, morag, tom, job } = wedding_forest()
     seen = as_seen(manager, job)
     avoid(lena, morag, "04-14", "04-14", "Vet")
     expect manager.send(Server.booking.book(seen, on("04-13"))) fails e
@@ -98,7 +98,7 @@ test "nothing is booked from a screen that's behind" with scenarios {
 test "a booked job can be reworded, but keeps its terms and its neighbors"
     with scenarios, test_tabs {
   play(() => {
-    Forest { manager, morag, job, .. } = lambing_forest()
+    Forest { manager, morag, job, .. } = wedding_forest()
     book_from(manager, job, "04-13")
     expect manager.open_tab("/jobs/{job}/edit").is_disabled("Days in a row")
     expect change_plan(manager, job, plan => plan.terms.length = 2) fails e
@@ -112,7 +112,7 @@ test "a booked job can be reworded, but keeps its terms and its neighbors"
 
 test "the manager is told of other work on the same days" with scenarios, test_tabs {
   play(() => {
-    Forest { manager, morag, job, .. } = lambing_forest()
+    Forest { manager, morag, job, .. } = wedding_forest()
     book_from(manager, job, "04-13")
     other = manager.send(Server.planning.create(thinning([morag])))
     tab = manager.open_tab("/jobs/{other}?start=2027-04-15")
@@ -193,7 +193,7 @@ test "a job that isn't contested, or is no longer, can be marked as done on its 
 
 test "a canceled job loses its booking, and can be reopened" with scenarios, test_tabs {
   play(() => {
-    Forest { manager, job, .. } = lambing_forest()
+    Forest { manager, job, .. } = wedding_forest()
     book_from(manager, job, "04-13")
     tab = manager.open_tab("/jobs/{job}")
     tab.click("Cancel the job")

@@ -7,9 +7,7 @@ import ./dates { NewDates }
 import ./jobs
 import ./main { play }
 import ./planning
-import ./helpers/forests {
-  Forest, another_job, april_forest, forest_with, give_up_lambing, lambing_forest, small_forest,
-}
+import ./helpers/forests { Forest, another_job, april_forest, forest_with, give_up_lambing, small_forest, wedding_forest }
 import ./helpers/office { answering, avoid, book_from, change_plan, say, thinning }
 
 fn numbers(tab: BrowserTab, outlook: Str) -> Text {
@@ -22,7 +20,7 @@ fn lines(tab: BrowserTab, selector: Str) -> Text { tab.attribute(css(selector), 
 
 test "each day is colored by the best run that it's in" with scenarios, test_tabs {
   play(() => {
-    Forest { manager, lena, job, .. } = lambing_forest()
+    Forest { manager, lena, job, .. } = wedding_forest()
     change_plan(manager, job, plan => plan.terms.windows = [
       days("04-01", "04-19"), days("04-22", "04-30"),
     ])
@@ -38,7 +36,7 @@ test "each neighbor's row has their answer, and bars under the right days"
     with scenarios, test_tabs {
   set_time_limit(2m)
   play(() => {
-    Forest { lena, morag, tom, job, .. } = lambing_forest()
+    Forest { lena, morag, tom, job, .. } = wedding_forest()
     say(lena, job, tom, :declined)
     tab = lena.open_tab("/jobs/{job}")
     expect tab.texts(css(".neighbor .name")) == ["Morag Agreed", "Tom Said no"]
@@ -90,7 +88,7 @@ test "dates that are for another job aren't drawn, even if an exception names th
 test "a click on a green day chooses a clear run that has it" with scenarios, test_tabs {
   set_time_limit(2m)
   play(() => {
-    Forest { lena, job, .. } = lambing_forest()
+    Forest { lena, job, .. } = wedding_forest()
     tab = lena.open_tab("/jobs/{job}")
     tab.click("Mon, Apr 26: Suits everyone")
     expect tab.texts(css(".choice strong")) == ["Sat, Apr 24 – Mon, Apr 26, 2027"]

@@ -8,11 +8,8 @@ import ./dates { NewDates }
 import ./jobs
 import ./main { play }
 import ./planning
-import ./helpers/forests { Forest, booked_forest, lambing_forest }
-import ./helpers/office {
-  add_neighbor, answer_on, answering, as_seen, avoid, book_from, change_plan, is_contested,
-  removing, say, status_of, thinning,
-}
+import ./helpers/forests { Forest, booked_forest, wedding_forest }
+import ./helpers/office { add_neighbor, answer_on, answering, as_seen, avoid, book_from, change_plan, is_contested, removing, say, status_of, thinning }
 
 test "any change to an answer contests the booking, and saving it as it was doesn't"
     with scenarios {
@@ -77,7 +74,7 @@ test "new dates contest just the bookings that they fall on" with scenarios {
 
 test "taking back an exception contests a booking that rested on it" with scenarios, test_tabs {
   play(() => {
-    Forest { manager, lena, morag, job, .. } = lambing_forest()
+    Forest { manager, lena, morag, job, .. } = wedding_forest()
     exceptions = lena.send(Server.jobs.one(job)).affected[0].clashing_ids
     _ = lena.send(answering(lena, job, morag, Answer { stance: :agreed, exceptions }))
     book_from(manager, job, "04-02")
@@ -94,7 +91,7 @@ test "taking back an exception contests a booking that rested on it" with scenar
 test "saving an answer again doesn't contest it, even if its exception's dates have gone"
     with scenarios, test_tabs {
   play(() => {
-    Forest { manager, lena, morag, job, .. } = lambing_forest()
+    Forest { manager, lena, morag, job, .. } = wedding_forest()
     exceptions = lena.send(Server.jobs.one(job)).affected[0].clashing_ids
     _ = lena.send(answering(lena, job, morag, Answer { stance: :agreed, exceptions }))
     book_from(manager, job, "04-02")
@@ -119,7 +116,7 @@ test "rewording a job, or removing the dates, leaves it contested" with scenario
 
 test "if an objection races with a booking, the job is left unbooked or contested" with scenarios {
   play(() => {
-    Forest { manager, lena, tom, job, .. } = lambing_forest()
+    Forest { manager, lena, tom, job, .. } = wedding_forest()
     booking = Server.booking.book(as_seen(manager, job), on("04-13"))
     refusal = answering(lena, job, tom, Answer { stance: :declined })
     new_dates = Server.dates.add(tom, NewDates { first: on("04-15") })
@@ -156,7 +153,7 @@ test "a no is never saved without its mark, even if the server crashes or its di
 
 test "a booking is made once, whatever the network does" with scenarios, test_tabs {
   play(() => {
-    Forest { manager, job, .. } = lambing_forest()
+    Forest { manager, job, .. } = wedding_forest()
     tab = manager.open_tab("/jobs/{job}?start=2027-04-13")
     tab.set_network(each(:lost_request(1), :lost_reply(1), :repeat(5s)))
     tab.click("Book these days")

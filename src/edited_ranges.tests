@@ -8,20 +8,13 @@ import ../share/terms { lasting }
 import ./answers { Answer }
 import ./dates { Details }
 import ./main { play }
-import ./helpers/forests { Forest, forest_with, range, run_counts }
+import ./helpers/forests { Forest, range, run_counts, saturday_forest }
 import ./helpers/office { answer_on, answering, avoid, book_from }
 import ./helpers/sheet { open_sheet, range_in, type_range }
 
 const row = "Market, range 1"
 const saturdays = Details { first: on("04-03"), repeat: :weekly, reason: "Market" }
 const wednesdays = Details { ..saturdays, first: on("04-07") }
-
-// The job takes three days in April, and Morag avoids Saturdays.
-fn market_forest() -> Forest {
-  forest = forest_with(lasting(3, "04-01", "04-30"))
-  avoid(forest.lena, forest.morag, "04-03", "04-03", "Market", :weekly)
-  forest
-}
 
 // The manager edits those of Morag's dates that have this reason.
 fn edit_dates(forest: Forest, reason: Str, details: Details) {
@@ -47,7 +40,7 @@ fn expect_refusal(tab: BrowserTab, forest: Forest) {
 test "a range is refused once if its dates have been edited since it was entered"
     with scenarios, test_tabs {
   play(() => {
-    forest = market_forest()
+    forest = saturday_forest(length: 3)
     tab = open_sheet(forest)
     enter_range(tab)
     edit_dates(forest, "Market", wednesdays)
@@ -65,7 +58,7 @@ test "a range is refused once if its dates have been edited since it was entered
 test "a range stays in the form even if an edit takes its dates out of the job's"
     with scenarios, test_tabs {
   play(() => {
-    forest = market_forest()
+    forest = saturday_forest(length: 3)
     tab = open_sheet(forest)
     enter_range(tab)
     edit_dates(forest, "Market", Details { ..saturdays, first: on("06-05") })
@@ -84,7 +77,7 @@ test "a range stays in the form even if an edit takes its dates out of the job's
 test "a range isn't stopped by a corrected reason, or by an edit to other dates"
     with scenarios, test_tabs {
   play(() => {
-    forest = market_forest()
+    forest = saturday_forest(length: 3)
     avoid(forest.lena, forest.morag, "06-01", "06-02", "Vet")
     tab = open_sheet(forest)
     enter_range(tab)
@@ -100,7 +93,7 @@ test "a range isn't stopped by a corrected reason, or by an edit to other dates"
 test "a ticked box isn't stopped by an edit, and gives up none of the new days"
     with scenarios, test_tabs {
   play(() => {
-    forest = market_forest()
+    forest = saturday_forest(length: 3)
     tab = open_sheet(forest)
     tab.click("Market (Every Saturday from Apr 3, 2027)")
     edit_dates(forest, "Market", wednesdays)
@@ -113,7 +106,7 @@ test "a ticked box isn't stopped by an edit, and gives up none of the new days"
 test "it's when a range was entered that counts, and not when its sheet or its row was opened"
     with scenarios, test_tabs {
   play(() => {
-    forest = market_forest()
+    forest = saturday_forest(length: 3)
     tab = open_sheet(forest)
     tab.click("Just some days of Market")
     if each(false, true) { type_range(tab, row, "04-10", "04-10") }
@@ -129,7 +122,7 @@ test "a range is refused after any edit to its days, whatever else is done befor
     with scenarios, test_tabs {
   set_time_limit(2m)
   play(() => {
-    forest = market_forest()
+    forest = saturday_forest(length: 3)
     tab = open_sheet(forest)
     enter_range(tab)
     way = each("own edit", "later range", "no signal", "second edit", "ticked box")
@@ -171,7 +164,7 @@ test "a range is refused after any edit to its days, whatever else is done befor
 
 test "if a range races with an edit, it gives up the Saturday or nothing" with scenarios {
   play(() => {
-    forest = market_forest()
+    forest = saturday_forest(length: 3)
     Forest { manager, lena, morag, job, .. } = copy forest
     given = range(forest, "Market", "04-05", "04-12")
     giving = answering(lena, job, morag, Answer { stance: :agreed, ranges: [given] })

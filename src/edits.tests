@@ -14,7 +14,7 @@ import ./dates { Details, ListedDates, NewDates }
 import ./jobs
 import ./main { play }
 import ./helpers/forests {
-  Forest, another_job, clear_days, forest_with, give_up, lamming_forest, range, run_counts,
+  Forest, another_job, clear_days, early_april_forest, forest_with, give_up, range, run_counts,
 }
 import ./helpers/office {
   answer_on, answering, as_seen, avoid, book_from, history_of, is_contested, removing, status_of,
@@ -26,7 +26,7 @@ fn listed(forest: Forest) -> List<ListedDates> {
   forest.lena.send(Server.dates.diary(forest.morag)).listed
 }
 
-fn entry(first: Str, last: Str, reason: Str = "Lamming", repeat: Repeat = :once) -> Details {
+fn entry(first: Str, last: Str, reason: Str = "Lambing", repeat: Repeat = :once) -> Details {
   Details { first: on(first), last: on(last), repeat, reason }
 }
 
@@ -40,7 +40,7 @@ fn change_to(
   forest: Forest,
   first: Str,
   last: Str,
-  reason: Str = "Lamming",
+  reason: Str = "Lambing",
   repeat: Repeat = :once,
 ) {
   _ = forest.lena.send(editing(forest, entry(first, last, reason, repeat)))
@@ -55,14 +55,14 @@ fn giving_up_all(forest: Forest) -> calls.ExportCall<Answer> {
 fn give_up_all(forest: Forest) { _ = forest.lena.send(giving_up_all(forest)) }
 
 fn give_up_last_days(forest: Forest) {
-  give_up(forest, [range(forest, "Lamming", "04-08", "04-10")])
+  give_up(forest, [range(forest, "Lambing", "04-08", "04-10")])
 }
 
 fn clear_count(forest: Forest) -> Int { run_counts(forest).0 }
 
 test "correcting a reason leaves the runs, the answer and the booking as they were" with scenarios {
   play(() => {
-    forest = lamming_forest()
+    forest = early_april_forest()
     Forest { manager, lena, job, .. } = copy forest
     (is_whole, clear) = each((false, 21), (true, 28))
     if is_whole { give_up_all(forest) } else { give_up_last_days(forest) }
@@ -70,21 +70,21 @@ test "correcting a reason leaves the runs, the answer and the booking as they we
     (before, history) = (as_seen(lena, job), history_of(lena, job))
     expect clear_count(forest) == clear
 
-    change_to(forest, "04-01", "04-10", "Lambing")
+    change_to(forest, "04-01", "04-10", "Calving")
     page = lena.send(Server.jobs.one(job))
     expect clear_count(forest) == clear and not is_contested(forest.lena, forest.job)
     expect page.standing == before.value and history_of(lena, job) == history
     expect page.thanks.map(it => (it.name, it.days)) == [("Morag", [days("04-08", "04-10")])]
     row = lena.send(Server.chart.of_job(job)).rows[0]
     expect (row.avoided + row.given_up).map(it => it.label)
-      == List.filled(if is_whole { 1 } else { 2 }, Text("Lambing"))
+      == List.filled(if is_whole { 1 } else { 2 }, Text("Calving"))
   })
 }
 
 test "shortened dates keep their exceptions, and so do those that are then put back"
     with scenarios {
   play(() => {
-    forest = lamming_forest()
+    forest = early_april_forest()
     (is_whole, last, clear) = each((true, "04-05", 28), (false, "04-09", 21))
     if is_whole {
       give_up_all(forest)
@@ -103,7 +103,7 @@ test "shortened dates keep their exceptions, and so do those that are then put b
 test "an exception doesn't grow with its dates, even if it's saved after they've grown"
     with scenarios {
   play(() => {
-    forest = lamming_forest()
+    forest = early_april_forest()
     Forest { lena, job, .. } = copy forest
     (giving, is_late) = (giving_up_all(forest), each(false, true))
     if not is_late { _ = lena.send(giving) }
@@ -116,7 +116,7 @@ test "an exception doesn't grow with its dates, even if it's saved after they've
     change_to(forest, "04-08", "04-20")
     expect clear_days(forest) == [days("04-01", "04-10"), days("04-21", "04-30")]
     expect lena.send(Server.jobs.one(job)).affected[0].exceptions
-      == ["Gives up Apr 8–10, 2027 (Lamming)."]
+      == ["Gives up Apr 8–10, 2027 (Lambing)."]
     row = lena.send(Server.chart.of_job(job)).rows[0]
     expect row.given_up.map(it => it.days) == [days("04-08", "04-10")]
     expect row.avoided.map(it => it.days) == [days("04-11", "04-20")]
@@ -129,7 +129,7 @@ test "an exception doesn't grow with its dates, even if it's saved after they've
 
 test "dates that grow contest a booking only on a day that wasn't given up" with scenarios {
   play(() => {
-    forest = lamming_forest()
+    forest = early_april_forest()
     Forest { manager, lena, job, .. } = copy forest
     if each(true, false) { give_up_all(forest) } else { give_up_last_days(forest) }
     book_from(manager, job, "04-10")
@@ -139,13 +139,13 @@ test "dates that grow contest a booking only on a day that wasn't given up" with
     change_to(forest, "03-20", "04-11")
     expect is_contested(forest.lena, forest.job)
     expect history_of(lena, job)[0]
-      == "Booking contested: Morag has changed their dates, and now avoids Apr 11 (Lamming)."
+      == "Booking contested: Morag has changed their dates, and now avoids Apr 11 (Lambing)."
   })
 }
 
 test "an edit that gets in a booking's way contests it, until the manager keeps it" with scenarios {
   play(() => {
-    forest = lamming_forest()
+    forest = early_april_forest()
     Forest { manager, lena, morag, job, .. } = copy forest
     book_from(manager, job, "04-12")
     change_to(forest, "04-01", "04-11")
@@ -154,11 +154,11 @@ test "an edit that gets in a booking's way contests it, until the manager keeps 
     change_to(forest, "04-01", "04-12")
     [call] = lena.send(Server.asking.calls()) else panic("only Morag is in the way")
     expect is_contested(forest.lena, forest.job) and call.id == morag
-    expect call.questions[0].ask?.ranges == [range(forest, "Lamming", "04-12", "04-12")]
+    expect call.questions[0].ask?.ranges == [range(forest, "Lambing", "04-12", "04-12")]
 
     // These take no more of its days, so they give the job's history nothing to add.
     history = history_of(lena, job)
-    change_to(forest, "04-01", "04-12", "Lambing")
+    change_to(forest, "04-01", "04-12", "Calving")
     change_to(forest, "04-01", "04-10")
     expect is_contested(forest.lena, forest.job) and history_of(lena, job) == history
     manager.send(Server.booking.keep(as_seen(manager, job)))
@@ -168,7 +168,7 @@ test "an edit that gets in a booking's way contests it, until the manager keeps 
 
 test "an edit is checked as new dates are, and the crew can't make one" with scenarios {
   play(() => {
-    (forest, (crew, _)) = (lamming_forest(), invited("cy", :crew))
+    (forest, (crew, _)) = (early_april_forest(), invited("cy", :crew))
     Forest { lena, morag, tom, .. } = copy forest
     (before, history) = (listed(forest), history_of(lena, morag))
     expect change_to(forest, "04-10", "04-01") fails e and e.field == "last"
@@ -188,7 +188,7 @@ test "an edit is checked as new dates are, and the crew can't make one" with sce
 
 test "the history shows a change to just the first time of dates that repeat" with scenarios {
   play(() => {
-    forest = lamming_forest()
+    forest = early_april_forest()
     change_to(forest, "2026-02-01", "2026-02-10", "", :yearly)
     change_to(forest, "02-01", "02-10", "", :yearly)
     expect history_of(forest.lena, forest.morag)[0]
@@ -218,8 +218,8 @@ test "dates that are for one job stay so, and no others change" with scenarios {
 
 test "of two edits at once, just one is saved" with scenarios {
   play(() => {
-    forest = lamming_forest()
-    entries = [entry("04-01", "04-12"), entry("04-01", "04-10", "Lambing")]
+    forest = early_april_forest()
+    entries = [entry("04-01", "04-12"), entry("04-01", "04-10", "Calving")]
     (edits, clients) = (entries.map(it => editing(forest, it)), [forest.lena, forest.manager])
     simulate(only: [], () => {
       are_saved = tasks.map_index(2, i => clients[i].post_call(edits[i]).status() < 300)
@@ -232,7 +232,7 @@ test "of two edits at once, just one is saved" with scenarios {
 test "if an edit races with a booking that it falls on, the job is left unbooked or contested"
     with scenarios {
   play(() => {
-    forest = lamming_forest()
+    forest = early_april_forest()
     Forest { manager, lena, job, .. } = copy forest
     longer = editing(forest, entry("04-01", "04-12"))
     (booking, booker) = (Server.booking.book(as_seen(manager, job), on("04-12")), each(0, 1))
@@ -271,32 +271,32 @@ fn fields_of(tab: BrowserTab) -> List<Text> {
 test "a liaison moves lambing and corrects its name, and saving it again adds nothing"
     with scenarios, test_tabs {
   play(() => {
-    forest = lamming_forest()
+    forest = early_april_forest()
     Forest { lena, morag, job, .. } = copy forest
     before = history_of(lena, morag)
     tab = open_form(lena, forest, is_on_sheet: each(false, true))
-    expect fields_of(tab) == ["Lamming", "2027-04-01", "2027-04-10", "once"]
-    tab.type("Reason", "Lambing")
+    expect fields_of(tab) == ["Lambing", "2027-04-01", "2027-04-10", "once"]
+    tab.type("Reason", "Calving")
     tab.type("First day", "2027-04-08")
     tab.type(last_day_field, "2027-04-20")
     tab.click("Save dates")
-    expect tab.texts(css(".dates li div")) == ["Apr 8–20, 2027 Lambing"]
+    expect tab.texts(css(".dates li div")) == ["Apr 8–20, 2027 Calving"]
     expect answer_on(lena, job, morag).stance is :agreed and clear_count(forest) == 13
     expect clear_days(forest) == [days("04-01", "04-07"), days("04-21", "04-30")]
 
     tab.click("Edit Apr 8–20, 2027")
-    expect fields_of(tab) == ["Lambing", "2027-04-08", "2027-04-20", "once"]
+    expect fields_of(tab) == ["Calving", "2027-04-08", "2027-04-20", "once"]
     tab.click("Save dates")
     expect not tab.is_visible("Save dates")
     expect history_of(lena, morag)
-      == [Text("Dates to avoid changed from Apr 1–10, 2027 (Lamming) to Apr 8–20, 2027 (Lambing).")]
+      == [Text("Dates to avoid changed from Apr 1–10, 2027 (Lambing) to Apr 8–20, 2027 (Calving).")]
         + before
   })
 }
 
 test "dates can become one day of every week" with scenarios, test_tabs {
   play(() => {
-    forest = lamming_forest()
+    forest = early_april_forest()
     tab = open_form(forest.manager, forest)
     tab.type("First day", "2027-04-03")
     tab.type(last_day_field, "")
@@ -308,13 +308,13 @@ test "dates can become one day of every week" with scenarios, test_tabs {
       days("04-25", "04-30"),
     ]
     tab.click("Edit Every Saturday from Apr 3, 2027")
-    expect fields_of(tab) == ["Lamming", "2027-04-03", "", "weekly"]
+    expect fields_of(tab) == ["Lambing", "2027-04-03", "", "weekly"]
   })
 }
 
 test "an edit that's refused says why, and stays in the form" with scenarios, test_tabs {
   play(() => {
-    forest = lamming_forest()
+    forest = early_april_forest()
     (first, last, repeat, why) = each(
       ("2027-04-10", "2027-04-01", "once", "The last day can't come before the first."),
       ("2027-02-01", "2027-02-10", "once", "Those dates have already passed."),
@@ -325,7 +325,7 @@ test "an edit that's refused says why, and stays in the form" with scenarios, te
     tab.type(last_day_field, last)
     tab.type("How often", repeat)
     tab.click("Save dates")
-    expect tab.has_text(css(".pair"), why) and fields_of(tab) == ["Lamming", first, last, repeat]
+    expect tab.has_text(css(".pair"), why) and fields_of(tab) == ["Lambing", first, last, repeat]
     expect clear_count(forest) == 18
   })
 }
@@ -333,7 +333,7 @@ test "an edit that's refused says why, and stays in the form" with scenarios, te
 test "a form can't save over a colleague's edit or removal, even once its screen shows that"
     with scenarios, test_tabs {
   play(() => {
-    forest = lamming_forest()
+    forest = early_april_forest()
     (tab, is_removed) =
       (open_form(forest.manager, forest, is_on_sheet: each(false, true)), each(false, true))
     if is_removed {
@@ -343,14 +343,14 @@ test "a form can't save over a colleague's edit or removal, even once its screen
     }
 
     wait(each(0s, 20s))
-    tab.type("Reason", "Lambing")
+    tab.type("Reason", "Calving")
     for _ in 0..2 {
       tab.click("Save dates")
       expect tab.has_text(
         css("#edited-dates"),
         if is_removed { "Someone has removed" } else { "Someone has changed" },
       )
-      expect fields_of(tab) == ["Lambing", "2027-04-01", "2027-04-10", "once"]
+      expect fields_of(tab) == ["Calving", "2027-04-01", "2027-04-10", "once"]
       expect listed(forest).map(it => it.details)
         == [entry("04-01", "04-12")].filter(_ => not is_removed)
     }
@@ -358,14 +358,14 @@ test "a form can't save over a colleague's edit or removal, even once its screen
     tab.click("Cancel")
     if not is_removed {
       tab.click("Edit Apr 1–12, 2027")
-      expect fields_of(tab) == ["Lamming", "2027-04-01", "2027-04-12", "once"]
+      expect fields_of(tab) == ["Lambing", "2027-04-01", "2027-04-12", "once"]
     }
   })
 }
 
 test "dates that a colleague has just edited aren't removed unseen" with scenarios, test_tabs {
   play(() => {
-    forest = lamming_forest()
+    forest = early_april_forest()
     tab = forest.manager.open_tab("/neighbors/{forest.morag}")
     tab.click("Remove Apr 1–10, 2027")
     change_to(forest, "04-01", "04-20")
@@ -381,7 +381,7 @@ test "dates that a colleague has just edited aren't removed unseen" with scenari
 
     // An edit of their own doesn't stop them.
     tab.click("Edit Apr 1–20, 2027")
-    tab.type("Reason", "Lambing")
+    tab.type("Reason", "Calving")
     tab.click("Save dates")
     tab.click("Remove Apr 1–20, 2027")
     tab.click("Remove")
@@ -392,7 +392,7 @@ test "dates that a colleague has just edited aren't removed unseen" with scenari
 test "an unsaved edit stops the answer, and the sheet asks before it closes on one"
     with scenarios, test_tabs {
   play(() => {
-    forest = lamming_forest()
+    forest = early_april_forest()
     Forest { manager, lena, morag, job, .. } = copy forest
     avoid(lena, morag, "06-01", "06-02")
     book_from(manager, job, "04-12")
@@ -414,14 +414,14 @@ test "an unsaved edit stops the answer, and the sheet asks before it closes on o
     expect tab.count(css("dialog")) == 0
     expect tab.texts(css(".banner p")) == [
       "Since it was booked, Morag’s dates to avoid have changed.",
-      "Morag avoids Apr 12 (Lamming).",
+      "Morag avoids Apr 12 (Lambing).",
     ]
   })
 }
 
 // ## Exceptions on the sheet
 
-const as_it_was = "Lamming (Apr 1–10, 2027), before the dates were edited"
+const as_it_was = "Lambing (Apr 1–10, 2027), before the dates were edited"
 
 fn boxes_of(tab: BrowserTab) -> List<(Text, Bool)> {
   tab.texts(css("dialog legend ~ label")).map(label => (label, tab.is_checked(label)))
@@ -430,18 +430,18 @@ fn boxes_of(tab: BrowserTab) -> List<(Text, Bool)> {
 test "an exception for dates that were shortened keeps their box, and can be saved as it stands"
     with scenarios, test_tabs {
   play(() => {
-    forest = lamming_forest()
+    forest = early_april_forest()
     give_up_all(forest)
     book_from(forest.manager, forest.job, "04-02")
     change_to(forest, "04-01", "04-05")
     tab = open_sheet(forest)
-    expect boxes_of(tab) == [("Lamming (Apr 1–5, 2027)", true)]
+    expect boxes_of(tab) == [("Lambing (Apr 1–5, 2027)", true)]
     tab.click("Save answer")
-    expect tab.texts(css(".answers .exception")) == ["Makes an exception for Lamming."]
+    expect tab.texts(css(".answers .exception")) == ["Makes an exception for Lambing."]
     expect not is_contested(forest.lena, forest.job)
 
     tab.click("Record Morag’s answer")
-    tab.click("Lamming (Apr 1–5, 2027)")
+    tab.click("Lambing (Apr 1–5, 2027)")
     tab.click("Save answer")
     expect is_contested(forest.lena, forest.job) and clear_count(forest) == 23
   })
@@ -450,17 +450,17 @@ test "an exception for dates that were shortened keeps their box, and can be sav
 test "dates that have grown have a box of their own, and more of their days can be given up"
     with scenarios, test_tabs {
   play(() => {
-    forest = lamming_forest()
+    forest = early_april_forest()
     give_up_all(forest)
     book_from(forest.manager, forest.job, "04-10")
     change_to(forest, "04-01", "04-20")
     tab = open_sheet(forest)
-    expect boxes_of(tab) == [("Lamming (Apr 1–20, 2027)", false), (as_it_was, true)]
-    expect tab.has_text(css(".ask-box"), "2 days, Apr 11–12 (Lamming)")
+    expect boxes_of(tab) == [("Lambing (Apr 1–20, 2027)", false), (as_it_was, true)]
+    expect tab.has_text(css(".ask-box"), "2 days, Apr 11–12 (Lambing)")
 
     (pressed, clear, said) = each(
-      ("Fill in these days", 18, "Gives up Apr 1–12, 2027 (Lamming)."),
-      ("Lamming (Apr 1–20, 2027)", 28, "Makes an exception for Lamming."),
+      ("Fill in these days", 18, "Gives up Apr 1–12, 2027 (Lambing)."),
+      ("Lambing (Apr 1–20, 2027)", 28, "Makes an exception for Lambing."),
       (as_it_was, 8, ""),
     )
     tab.click(pressed)
@@ -472,13 +472,13 @@ test "dates that have grown have a box of their own, and more of their days can 
 test "a box that's ticked before an edit arrives gives up only the days that it showed"
     with scenarios, test_tabs {
   play(() => {
-    forest = lamming_forest()
+    forest = early_april_forest()
     tab = open_sheet(forest)
-    tab.click("Lamming (Apr 1–10, 2027)")
+    tab.click("Lambing (Apr 1–10, 2027)")
     change_to(forest, "04-01", "04-20")
     if each(false, true) {
       wait(20s)
-      expect boxes_of(tab) == [("Lamming (Apr 1–20, 2027)", false), (as_it_was, true)]
+      expect boxes_of(tab) == [("Lambing (Apr 1–20, 2027)", false), (as_it_was, true)]
     }
 
     tab.click("Save answer")
@@ -489,14 +489,14 @@ test "a box that's ticked before an edit arrives gives up only the days that it 
 test "days that are taken back while their dates are elsewhere stay taken back"
     with scenarios, test_tabs {
   play(() => {
-    forest = lamming_forest()
+    forest = early_april_forest()
     (is_whole, takes_back) = (each(true, false), each(true, false))
     if is_whole { give_up_all(forest) } else { give_up_last_days(forest) }
     change_to(forest, "05-01", "05-10")
     history = history_of(forest.lena, forest.job)
     tab = open_sheet(forest)
     if takes_back {
-      tab.click(if is_whole { as_it_was } else { "Remove Lamming, range 1" })
+      tab.click(if is_whole { as_it_was } else { "Remove Lambing, range 1" })
     }
 
     tab.click("Save answer")

@@ -8,7 +8,7 @@ import ./history
 import ./jobs
 import ./main { play }
 import ./planning
-import ./helpers/forests { Forest, another_job, lambing_forest, small_forest }
+import ./helpers/forests { Forest, another_job, small_forest, wedding_forest }
 import ./helpers/office { answering, avoid, book_from, change_plan, say, thinning }
 
 fn clear_runs(tab: BrowserTab) -> List<Text> { tab.texts(css(".clear-runs li div")) }
@@ -17,7 +17,7 @@ fn near_runs(tab: BrowserTab) -> List<Text> { tab.texts(css(".near-runs li div")
 test "a job lists the runs that suit everyone, and who is in the way of the others"
     with scenarios, test_tabs {
   play(() => {
-    Forest { lena, job, .. } = lambing_forest()
+    Forest { lena, job, .. } = wedding_forest()
     tab = lena.open_tab("/jobs/{job}")
     expect clear_runs(tab) == [
       "Tue, Apr 13 – Mon, Apr 26, 2027 12 days to start on",
@@ -57,7 +57,7 @@ test "nothing is clear until the last yes, which shows on the manager's screen a
 
 test "an exception, or dates for one job, make no difference to another job" with scenarios {
   play(() => {
-    Forest { manager, lena, morag, job, .. } = lambing_forest()
+    Forest { manager, lena, morag, job, .. } = wedding_forest()
     other = manager.send(Server.planning.create(thinning([morag])))
     say(lena, other, morag, :agreed)
     exceptions = lena.send(Server.jobs.one(job)).affected[0].clashing_ids
@@ -73,7 +73,7 @@ test "an exception, or dates for one job, make no difference to another job" wit
 
 test "stepping through the days says who is in the way of each run" with scenarios, test_tabs {
   play(() => {
-    Forest { lena, job, .. } = lambing_forest()
+    Forest { lena, job, .. } = wedding_forest()
     tab = lena.open_tab("/jobs/{job}")
     tab.click("Choose Apr 13–26, 2027")
     expect tab.texts(css(".choice .verdict")) == [

@@ -9,6 +9,7 @@ import ./job { Answer, Job, Plan, Rewording }
 import ./plain
 import ./ranges { Range }
 import ./roles { Role }
+import ./helpers/office { change_plan }
 
 pub data Model {
   today: Date,

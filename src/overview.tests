@@ -4,7 +4,7 @@ import ../share/period { days }
 import ../share/terms { lasting }
 import ./booking
 import ./main { play }
-import ./helpers/forests { Forest, another_job, booked_forest, lambing_forest, small_forest }
+import ./helpers/forests { Forest, another_job, booked_forest, small_forest, wedding_forest }
 import ./helpers/office { as_seen, book_from, change_plan, say }
 import ./helpers/users { signed_in }
 
@@ -21,7 +21,7 @@ test "with no jobs, the first screen says how to begin" with scenarios, test_tab
 
 test "jobs are grouped by what they're waiting for, soonest first" with scenarios, test_tabs {
   play(() => {
-    forest = lambing_forest()
+    forest = wedding_forest()
     _ = another_job(forest, "Culvert", lasting(2, "06-01", "06-30"), :agreed, :declined)
     _ = another_job(forest, "Gate", lasting(2, "05-01", "05-30"), :thinking, :declined)
     _ = another_job(forest, "Ditch", lasting(2, "07-01", "07-30"), :declined, :declined)

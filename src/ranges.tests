@@ -39,7 +39,7 @@ test "the last three days of lambing clear one run, of just that job" with scena
 
 test "one Saturday isn't every Saturday, however wide its range" with scenarios {
   play(() => {
-    forest = saturday_forest()
+    forest = saturday_forest(length: 10)
     Forest { lena, morag, job, .. } = copy forest
     saturday = range(forest, "Market", "04-10", "04-10")
     give_up(forest, [saturday])
@@ -275,7 +275,7 @@ test "a liaison records ranges under each of the dates, and the list of answers 
 
 test "a range that's refused says why, and stays in the form" with scenarios, test_tabs {
   play(() => {
-    forest = saturday_forest()
+    forest = saturday_forest(length: 10)
     (first, last, why) = each(
       ("04-05", "04-09", "That range gives up no day."),
       ("04-12", "04-05", "The last day can't come before the first."),

@@ -10,7 +10,7 @@ import ./job { Plan, Rewording }
 import ./jobs
 import ./main { play }
 import ./plain
-import ./helpers/forests { Forest, lamming_forest, run_counts, small_forest }
+import ./helpers/forests { Forest, early_april_forest, run_counts, small_forest }
 import ./helpers/office { answer_on, avoid, book_from, change_plan, say, status_of }
 import ./helpers/sheet { last_day_field, open_sheet }
 
@@ -34,7 +34,7 @@ fn leave(tab: BrowserTab, is_by_link: Bool) {
 
 test "the sheet asks before a link or Back loses a no, and only then" with scenarios, test_tabs {
   play(() => {
-    forest = lamming_forest()
+    forest = early_april_forest()
     Forest { manager, lena, morag, job, .. } = copy forest
     book_from(manager, job, "04-12")
     (tab, is_by_link) = (come_to_sheet(forest), each(true, false))
@@ -56,7 +56,7 @@ test "a yes doesn't come back without the dates that were typed beside it"
     with scenarios, test_tabs {
   set_time_limit(2m)
   play(() => {
-    forest = lamming_forest()
+    forest = early_april_forest()
     say(forest.lena, forest.job, forest.morag, :thinking)
     (tab, is_edit) = (come_to_sheet(forest), each(true, false))
     type_dates(tab, is_edit)
@@ -205,7 +205,7 @@ test "a mistyped or unfinished last day stops the answer, and the sheet asks bef
 test "either form for dates is unsaved work, whatever it holds and whichever way out is tried"
     with scenarios, test_tabs {
   play(() => {
-    forest = lamming_forest()
+    forest = early_april_forest()
     tab = come_to_sheet(forest)
     tab.click(each("Add dates", "Edit Apr 1–10, 2027"))
     way = each("Close", "escape", "link", "back", "reload", "Save answer")
@@ -227,7 +227,7 @@ test "either form for dates is unsaved work, whatever it holds and whichever way
 test "dates that are begun while an answer is on its way aren't lost when it's saved"
     with scenarios, test_tabs {
   play(() => {
-    forest = lamming_forest()
+    forest = early_april_forest()
     tab = open_sheet(forest)
     tab.type(conditions, "Keep the gates shut")
     tab.set_network(:late_request(5s))
@@ -250,7 +250,7 @@ data Entry { words: Text, work: Text, has_dates: Bool = false }
 test "no answer is saved for other work, or without the dates beside it" with scenarios, test_tabs {
   set_time_limit(5m)
   play(() => {
-    forest = lamming_forest()
+    forest = early_april_forest()
     say(forest.lena, forest.job, forest.morag, :thinking)
     tab = come_to_sheet(forest)
     var rng = random.new(each(0..24)), entry = enter_answer(tab, "First call")

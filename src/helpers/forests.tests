@@ -2,7 +2,7 @@
 import server/scenarios { TestClient }
 import ../../share/period { Period, days }
 import ../../share/stance { Stance }
-import ../../share/terms { Terms, lasting }
+import ../../share/terms { Length, Terms, lasting }
 import ../good_days
 import ../job { Answer, Plan }
 import ../jobs
@@ -37,21 +37,22 @@ pub fn april_forest() -> Forest {
 }
 
 // The job takes three days in April, and Morag avoids April 1 to 10.
-pub fn lamming_forest() -> Forest {
+pub fn early_april_forest() -> Forest {
   forest = forest_with(lasting(3, "04-01", "04-30"))
-  avoid(forest.lena, forest.morag, "04-01", "04-10", "Lamming")
+  avoid(forest.lena, forest.morag, "04-01", "04-10", "Lambing")
   forest
 }
 
-// It takes ten days in April, and Morag avoids Saturdays.
-pub fn saturday_forest() -> Forest {
-  forest = forest_with(lasting(10, "04-01", "04-30"))
+// The job takes this many days in April, and Morag avoids Saturdays.
+pub fn saturday_forest(length: Length) -> Forest {
+  forest = forest_with(lasting(length, "04-01", "04-30"))
   avoid(forest.lena, forest.morag, "04-03", "04-03", "Market", :weekly)
   forest
 }
 
-// Both have agreed. Morag avoids April 1 to 10, and Tom avoids April 9 to 12 and April 27.
-pub fn lambing_forest() -> Forest {
+// Both have agreed to three days in April. Morag avoids April 1 to 10 every year, and Tom avoids
+// April 9 to 12, for a wedding, and April 27.
+pub fn wedding_forest() -> Forest {
   forest = small_forest()
   Forest { lena, morag, tom, job, .. } = copy forest
   for id in [morag, tom] { say(lena, job, id, :agreed) }
@@ -61,9 +62,9 @@ pub fn lambing_forest() -> Forest {
   forest
 }
 
-// The job is booked for April 13 to 15.
+// The same job, booked for April 13 to 15.
 pub fn booked_forest() -> Forest {
-  forest = lambing_forest()
+  forest = wedding_forest()
   book_from(forest.manager, forest.job, "04-13")
   forest
 }
