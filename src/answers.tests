@@ -9,7 +9,9 @@ import ./jobs
 import ./main { play }
 import ./planning
 import ./helpers/forests { Forest, small_forest, wedding_forest }
-import ./helpers/office { answer_on, answering, as_seen, avoid, change_plan, say, thinning }
+import ./helpers/office {
+  answer_on, answering, as_seen, avoid, change_plan, give_up_all, say, thinning,
+}
 
 test "a liaison records a yes, with a condition and an exception" with scenarios, test_tabs {
   play(() => {
@@ -54,8 +56,7 @@ test "giving up this year's lambing doesn't give up next year's, if the job is p
     with scenarios, test_tabs {
   play(() => {
     Forest { manager, lena, morag, tom, job } = wedding_forest()
-    exceptions = lena.send(Server.jobs.one(job)).affected[0].clashing_ids
-    _ = lena.send(answering(lena, job, morag, Answer { stance: :agreed, exceptions }))
+    give_up_all(lena, job, morag, "Lambing")
     change_plan(manager, job, plan => plan.terms.windows = [days("2028-04-01", "2028-04-30")])
 
     say(lena, job, tom, :agreed)

@@ -7,8 +7,10 @@ import ./dates { NewDates }
 import ./jobs
 import ./main { play }
 import ./planning
-import ./helpers/forests { Forest, another_job, april_forest, forest_with, give_up_lambing, small_forest, wedding_forest }
-import ./helpers/office { answering, avoid, book_from, change_plan, say, thinning }
+import ./helpers/forests {
+  Forest, another_job, april_forest, forest_with, give_up_lambing, small_forest, wedding_forest,
+}
+import ./helpers/office { avoid, book_from, change_plan, give_up_all, say, thinning }
 
 fn numbers(tab: BrowserTab, outlook: Str) -> Text {
   tab.texts(css(".chart button.{outlook}")).join(" ")
@@ -44,8 +46,7 @@ test "each neighbor's row has their answer, and bars under the right days"
     expect lines(tab, "[data-tip='Lambing: Apr 1–10, 2027']") == "grid-column: 2 / 12;"
     expect lines(tab, "[data-tip='Wedding: Apr 9–12, 2027']") == "grid-column: 10 / 14;"
 
-    exceptions = lena.send(Server.jobs.one(job)).affected[0].clashing_ids
-    _ = lena.send(answering(lena, job, morag, Answer { stance: :agreed, exceptions }))
+    give_up_all(lena, job, morag, "Lambing")
     tab.reload()
     expect tab.texts(css(".chart .given-up")) == ["Lambing"] and tab.count(css(".chart .bar")) == 3
   })
@@ -77,11 +78,16 @@ test "dates that are for another job aren't drawn, even if an exception names th
   play(() => {
     Forest { manager, lena, morag, job, .. } = small_forest()
     other = manager.send(Server.planning.create(thinning([morag])))
-    lena.send(Server.dates.add(morag, NewDates { first: on("04-14"), only_for: other }))
-    exceptions = lena.send(Server.jobs.one(other)).affected[0].clashing_ids
-    _ = lena.send(answering(lena, job, morag, Answer { stance: :agreed, exceptions }))
+    lena.send(Server.dates.add(morag, NewDates {
+      first: on("04-14"),
+      reason: "Vet",
+      only_for: other,
+    }))
+
+    expect lena.send(Server.jobs.one(other)).affected[0].clashing_ids.size == 1
+    give_up_all(lena, job, morag, "Vet")
     row = lena.send(Server.chart.of_job(job)).rows[0]
-    expect exceptions.size == 1 and row.avoided.is_empty() and row.given_up.is_empty()
+    expect row.avoided.is_empty() and row.given_up.is_empty()
   })
 }
 

@@ -15,7 +15,10 @@ import ./jobs
 import ./main { play }
 import ./neighbors
 import ./helpers/forests { Forest, agreed_and_booked, agreed_forest, another_job, small_forest }
-import ./helpers/office { answer_on, answering, as_seen, avoid, book_from, change_plan, history_of, say, status_of }
+import ./helpers/office {
+  answer_on, answering, as_seen, avoid, book_from, change_plan, dates_named, history_of, say,
+  status_of,
+}
 import ./helpers/users { invited }
 
 // Morag's and Tom's, in that order.
@@ -27,7 +30,7 @@ fn stances(office: TestClient, job_id: Str) -> List<Stance> {
 fn answer_with_exception(forest: Forest, stance: Stance, conditions: Str = "") {
   Forest { lena, morag, job, .. } = copy forest
   avoid(lena, morag, "04-01", "04-04", "Lambing")
-  exceptions = lena.send(Server.jobs.one(job)).affected[0].clashing_ids
+  exceptions = [dates_named(lena, morag, "Lambing").version]
   _ = lena.send(answering(lena, job, morag, Answer { stance, conditions, exceptions }))
 }
 

@@ -9,7 +9,10 @@ import ./jobs
 import ./main { play }
 import ./planning
 import ./helpers/forests { Forest, booked_forest, wedding_forest }
-import ./helpers/office { add_neighbor, answer_on, answering, as_seen, avoid, book_from, change_plan, is_contested, removing, say, status_of, thinning }
+import ./helpers/office {
+  add_neighbor, answer_on, answering, as_seen, avoid, book_from, change_plan, dates_named,
+  give_up_all, is_contested, removing, say, status_of, thinning,
+}
 
 test "any change to an answer contests the booking, and saving it as it was doesn't"
     with scenarios {
@@ -75,8 +78,7 @@ test "new dates contest just the bookings that they fall on" with scenarios {
 test "taking back an exception contests a booking that rested on it" with scenarios, test_tabs {
   play(() => {
     Forest { manager, lena, morag, job, .. } = wedding_forest()
-    exceptions = lena.send(Server.jobs.one(job)).affected[0].clashing_ids
-    _ = lena.send(answering(lena, job, morag, Answer { stance: :agreed, exceptions }))
+    give_up_all(lena, job, morag, "Lambing")
     book_from(manager, job, "04-02")
 
     tab = lena.open_tab("/jobs/{job}?ask={morag}")
@@ -92,10 +94,9 @@ test "saving an answer again doesn't contest it, even if its exception's dates h
     with scenarios, test_tabs {
   play(() => {
     Forest { manager, lena, morag, job, .. } = wedding_forest()
-    exceptions = lena.send(Server.jobs.one(job)).affected[0].clashing_ids
-    _ = lena.send(answering(lena, job, morag, Answer { stance: :agreed, exceptions }))
+    give_up_all(lena, job, morag, "Lambing")
     book_from(manager, job, "04-02")
-    lena.send(removing(lena, morag, exceptions[0]))
+    lena.send(removing(lena, morag, dates_named(lena, morag, "Lambing").id))
 
     tab = lena.open_tab("/jobs/{job}?ask={morag}")
     tab.click("Save answer")
@@ -107,8 +108,7 @@ test "rewording a job, or removing the dates, leaves it contested" with scenario
   play(() => {
     Forest { manager, lena, tom, job, .. } = booked_forest()
     avoid(lena, tom, "04-14", "04-14", "Vet")
-    vet = lena.send(Server.dates.diary(tom)).listed.first_where(it => it.reason == "Vet") else never
-    lena.send(removing(lena, tom, vet.id))
+    lena.send(removing(lena, tom, dates_named(lena, tom, "Vet").id))
     change_plan(manager, job, rewording: :correction, plan => plan.title = "Larch thinning")
     expect is_contested(lena, job)
   })

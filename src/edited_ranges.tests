@@ -8,21 +8,13 @@ import ../share/terms { lasting }
 import ./answers { Answer }
 import ./dates { Details }
 import ./main { play }
-import ./helpers/forests { Forest, range, run_counts, saturday_forest }
+import ./helpers/forests { Forest, edit_dates, range, run_counts, saturday_forest }
 import ./helpers/office { answer_on, answering, avoid, book_from }
 import ./helpers/sheet { open_sheet, range_in, type_range }
 
 const row = "Market, range 1"
 const saturdays = Details { first: on("04-03"), repeat: :weekly, reason: "Market" }
 const wednesdays = Details { ..saturdays, first: on("04-07") }
-
-// The manager edits those of Morag's dates that have this reason.
-fn edit_dates(forest: Forest, reason: Str, details: Details) {
-  listed = forest.manager.send(Server.dates.diary(forest.morag)).listed
-  dates = listed.first_where(it => it.reason == reason) else panic("she has no such dates")
-  change = Edit.of(dates.details, details)
-  _ = forest.manager.send(Server.dates.update(forest.morag, dates.id, change))
-}
 
 fn enter_range(tab: BrowserTab) {
   tab.click("Just some days of Market")

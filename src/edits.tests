@@ -17,7 +17,8 @@ import ./helpers/forests {
   Forest, another_job, clear_days, early_april_forest, forest_with, give_up, range, run_counts,
 }
 import ./helpers/office {
-  answer_on, answering, as_seen, avoid, book_from, history_of, is_contested, removing, status_of,
+  answer_on, as_seen, avoid, book_from, give_up_all, giving_up_all, history_of, is_contested,
+  removing, status_of,
 }
 import ./helpers/sheet { last_day_field, open_sheet }
 import ./helpers/users { invited }
@@ -46,13 +47,9 @@ fn change_to(
   _ = forest.lena.send(editing(forest, entry(first, last, reason, repeat)))
 }
 
-// The call that gives up all of Morag's first dates, as they are now.
-fn giving_up_all(forest: Forest) -> calls.ExportCall<Answer> {
-  answer = Answer { stance: :agreed, exceptions: [listed(forest)[0].version] }
-  answering(forest.lena, forest.job, forest.morag, answer)
+fn give_up_every_day(forest: Forest) {
+  give_up_all(forest.lena, forest.job, forest.morag, "Lambing")
 }
-
-fn give_up_all(forest: Forest) { _ = forest.lena.send(giving_up_all(forest)) }
 
 fn give_up_last_days(forest: Forest) {
   give_up(forest, [range(forest, "Lambing", "04-08", "04-10")])
@@ -65,7 +62,7 @@ test "correcting a reason leaves the runs, the answer and the booking as they we
     forest = early_april_forest()
     Forest { manager, lena, job, .. } = copy forest
     (is_whole, clear) = each((false, 21), (true, 28))
-    if is_whole { give_up_all(forest) } else { give_up_last_days(forest) }
+    if is_whole { give_up_every_day(forest) } else { give_up_last_days(forest) }
     book_from(manager, job, "04-08")
     (before, history) = (as_seen(lena, job), history_of(lena, job))
     expect clear_count(forest) == clear
@@ -87,7 +84,7 @@ test "shortened dates keep their exceptions, and so do those that are then put b
     forest = early_april_forest()
     (is_whole, last, clear) = each((true, "04-05", 28), (false, "04-09", 21))
     if is_whole {
-      give_up_all(forest)
+      give_up_every_day(forest)
       book_from(forest.manager, forest.job, "04-02")
     } else {
       give_up_last_days(forest)
@@ -105,7 +102,7 @@ test "an exception doesn't grow with its dates, even if it's saved after they've
   play(() => {
     forest = early_april_forest()
     Forest { lena, job, .. } = copy forest
-    (giving, is_late) = (giving_up_all(forest), each(false, true))
+    (giving, is_late) = (giving_up_all(lena, job, forest.morag, "Lambing"), each(false, true))
     if not is_late { _ = lena.send(giving) }
     change_to(forest, "04-01", "04-20")
     if is_late { _ = lena.send(giving) }
@@ -131,7 +128,7 @@ test "dates that grow contest a booking only on a day that wasn't given up" with
   play(() => {
     forest = early_april_forest()
     Forest { manager, lena, job, .. } = copy forest
-    if each(true, false) { give_up_all(forest) } else { give_up_last_days(forest) }
+    if each(true, false) { give_up_every_day(forest) } else { give_up_last_days(forest) }
     book_from(manager, job, "04-10")
     change_to(forest, "03-20", "04-10")
     expect not is_contested(forest.lena, forest.job)
@@ -431,7 +428,7 @@ test "an exception for dates that were shortened keeps their box, and can be sav
     with scenarios, test_tabs {
   play(() => {
     forest = early_april_forest()
-    give_up_all(forest)
+    give_up_every_day(forest)
     book_from(forest.manager, forest.job, "04-02")
     change_to(forest, "04-01", "04-05")
     tab = open_sheet(forest)
@@ -451,7 +448,7 @@ test "dates that have grown have a box of their own, and more of their days can 
     with scenarios, test_tabs {
   play(() => {
     forest = early_april_forest()
-    give_up_all(forest)
+    give_up_every_day(forest)
     book_from(forest.manager, forest.job, "04-10")
     change_to(forest, "04-01", "04-20")
     tab = open_sheet(forest)
@@ -491,7 +488,7 @@ test "days that are taken back while their dates are elsewhere stay taken back"
   play(() => {
     forest = early_april_forest()
     (is_whole, takes_back) = (each(true, false), each(true, false))
-    if is_whole { give_up_all(forest) } else { give_up_last_days(forest) }
+    if is_whole { give_up_every_day(forest) } else { give_up_last_days(forest) }
     change_to(forest, "05-01", "05-10")
     history = history_of(forest.lena, forest.job)
     tab = open_sheet(forest)

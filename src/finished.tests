@@ -17,7 +17,7 @@ import ./plain
 import ./ranges { Range }
 import ./state { Contact }
 import ./helpers/forests { Forest, forest_with, range }
-import ./helpers/office { answer_on, answering, as_seen, avoid, book_from, removing }
+import ./helpers/office { answer_on, answering, as_seen, avoid, book_from, dates_named, removing }
 
 test "a finished job keeps its words while their dates are edited and removed, but follows a name"
     with scenarios, test_tabs {
@@ -28,7 +28,10 @@ test "a finished job keeps its words while their dates are edited and removed, b
     given = range(forest, "Lambing", "03-01", "03-03")
     (answer, words) = each(
       (Answer { ranges: [given] }, "Gives up Mar 1–3, 2027 (Lambing)."),
-      (Answer { exceptions: [given.dates_id] }, "Makes an exception for Lambing."),
+      (
+        Answer { exceptions: [dates_named(lena, morag, "Lambing").version] },
+        "Makes an exception for Lambing.",
+      ),
     )
     _ = lena.send(answering(lena, job, morag, Answer { ..answer, stance: :agreed }))
     book_from(manager, job, "03-01")

@@ -9,7 +9,7 @@ import ./jobs
 import ./main { play }
 import ./planning
 import ./helpers/forests { Forest, another_job, small_forest, wedding_forest }
-import ./helpers/office { answering, avoid, book_from, change_plan, say, thinning }
+import ./helpers/office { avoid, book_from, change_plan, give_up_all, say, thinning }
 
 fn clear_runs(tab: BrowserTab) -> List<Text> { tab.texts(css(".clear-runs li div")) }
 fn near_runs(tab: BrowserTab) -> List<Text> { tab.texts(css(".near-runs li div")) }
@@ -60,8 +60,7 @@ test "an exception, or dates for one job, make no difference to another job" wit
     Forest { manager, lena, morag, job, .. } = wedding_forest()
     other = manager.send(Server.planning.create(thinning([morag])))
     say(lena, other, morag, :agreed)
-    exceptions = lena.send(Server.jobs.one(job)).affected[0].clashing_ids
-    _ = lena.send(answering(lena, job, morag, Answer { stance: :agreed, exceptions }))
+    give_up_all(lena, job, morag, "Lambing")
     lena.send(Server.dates.add(morag, NewDates { first: on("04-20"), only_for: job }))
 
     expect lena.send(Server.good_days.of_job(job)).clear.map(it => it.days.short_label())

@@ -9,6 +9,7 @@ import ./job { Answer, Job, Plan, Rewording }
 import ./plain
 import ./ranges { Range }
 import ./roles { Role }
+import ./helpers/forests { edit_dates }
 import ./helpers/office { change_plan }
 
 pub data Model {

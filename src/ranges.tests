@@ -13,8 +13,8 @@ import ./helpers/forests {
   run_counts, saturday_forest,
 }
 import ./helpers/office {
-  answer_on, answering, as_seen, avoid, book_from, change_plan, history_of, removing, say,
-  status_of,
+  answer_on, answering, as_seen, avoid, book_from, change_plan, dates_named, history_of, removing,
+  say, status_of,
 }
 import ./helpers/sheet { open_sheet, range_in, type_range }
 
@@ -53,7 +53,7 @@ test "one Saturday isn't every Saturday, however wide its range" with scenarios 
         and e.field == "ranges[1].days.first"
     }
 
-    whole = Answer { stance: :agreed, exceptions: [saturday.dates_id] }
+    whole = Answer { stance: :agreed, exceptions: [dates_named(lena, morag, "Market").version] }
     expect lena.send(answering(lena, job, morag, Answer { ..whole, ranges: [saturday] })) == whole
     expect run_counts(forest) == (21, 0)
   })

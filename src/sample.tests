@@ -13,7 +13,7 @@ import ./neighbors
 import ./planning
 import ./ranges { Range }
 import ./state { Contact }
-import ./helpers/office { answering, avoid, book_from, say }
+import ./helpers/office { answering, avoid, book_from, dates_named, say }
 import ./helpers/users { invited, signed_in }
 
 pub data Sample {
@@ -49,7 +49,7 @@ pub fn sample_forest() -> Sample {
   )
   for id in [morag, tom, priya, abbey] { say(lena, larch, id, :agreed) }
   say(lena, larch, owen, :agreed, "No saws before nine, while the guests have breakfast.")
-  lambing = lena.send(Server.jobs.one(larch)).affected[0].clashing_ids[0]
+  lambing = dates_named(lena, morag, "Lambing").id
   last_days = Range { dates_id: lambing, days: days("04-13", "04-16") }
   _ = lena.send(answering(lena, larch, morag, Answer { stance: :agreed, ranges: [last_days] }))
 

@@ -4,7 +4,7 @@ import ./answers { Answer }
 import ./jobs
 import ./main { play }
 import ./helpers/forests { Forest, april_forest, give_up_lambing }
-import ./helpers/office { answering, avoid }
+import ./helpers/office { avoid, give_up_all }
 
 test "a run says whose given-up days it uses, before it's booked and after"
     with scenarios, test_tabs {
@@ -26,8 +26,7 @@ test "an exception for all of some dates earns thanks for just the days that it 
     Forest { lena, tom, job, .. } = copy forest
     give_up_lambing(forest, "04-01", "04-03")
     avoid(lena, tom, "04-03", "04-03", "Market", :weekly)
-    exceptions = lena.send(Server.jobs.one(job)).affected[1].clashing_ids
-    _ = lena.send(answering(lena, job, tom, Answer { stance: :agreed, exceptions }))
+    give_up_all(lena, job, tom, "Market")
     tab = lena.open_tab("/jobs/{job}?start=2027-04-01")
     expect tab.texts(css(".thanks")) == [
       "Uses days that Morag gave up: Apr 1–3, 2027.",

@@ -1,14 +1,16 @@
 // The forests that scenes begin with, and shorthands for their job. It's March 1, 2027.
+import calls { Edit }
 import server/scenarios { TestClient }
 import ../../share/period { Period, days }
 import ../../share/stance { Stance }
 import ../../share/terms { Length, Terms, lasting }
+import ../dates { Details }
 import ../good_days
 import ../job { Answer, Plan }
 import ../jobs
 import ../planning
 import ../ranges { Range }
-import ./office { add_neighbor, answering, avoid, book_from, change_plan, say, thinning }
+import ./office { add_neighbor, answering, avoid, book_from, change_plan, dates_named, say, thinning }
 import ./users { invited, signed_in }
 
 // A job in April that affects Morag and Tom, neither of whom has been asked. Lena is a liaison.
@@ -102,16 +104,21 @@ pub fn another_job(forest: Forest, title: Str, terms: Terms, morag: Stance, tom:
   id
 }
 
-// ## Morag's exceptions
+// ## Morag's dates and exceptions
 
-// A range of Morag's dates that have this reason.
-pub fn range(forest: Forest, reason: Str, first: Str, last: Str) -> Range {
-  listed = forest.lena.send(Server.jobs.one(forest.job)).affected[0].dates
-  dates = listed.first_where(it => it.reason == reason) else panic("she has no such dates")
-  Range { dates_id: dates.id, days: days(first, last) }
+// The manager edits those of her dates that have this reason.
+pub fn edit_dates(forest: Forest, reason: Str, details: Details) {
+  dates = dates_named(forest.manager, forest.morag, reason)
+  change = Edit.of(dates.details, details)
+  _ = forest.manager.send(Server.dates.update(forest.morag, dates.id, change))
 }
 
-// Saves these as all of Morag's ranges.
+// A range of her dates that have this reason.
+pub fn range(forest: Forest, reason: Str, first: Str, last: Str) -> Range {
+  Range { dates_id: dates_named(forest.lena, forest.morag, reason).id, days: days(first, last) }
+}
+
+// Saves these as all of her ranges.
 pub fn give_up(forest: Forest, given: List<Range>, stance: Stance = :agreed) {
   _ = forest.lena.send(answering(forest.lena, forest.job, forest.morag, Answer {
     stance,

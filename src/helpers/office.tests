@@ -8,7 +8,7 @@ import ../../share/terms { lasting }
 import ../answers
 import ../avoided { Repeat }
 import ../booking
-import ../dates { NewDates }
+import ../dates { ListedDates, NewDates }
 import ../history
 import ../job { Answer, Plan, Rewording }
 import ../jobs { Standing }
@@ -32,6 +32,11 @@ pub fn avoid(
 ) {
   dates = NewDates { first: on(first), last: on(last), repeat, reason }
   office.send(Server.dates.add(neighbor_id, dates))
+}
+
+pub fn dates_named(office: TestClient, neighbor_id: Str, reason: Str) -> ListedDates {
+  office.send(Server.dates.diary(neighbor_id)).listed.first_where(it => it.reason == reason)
+    else panic("they have no such dates")
 }
 
 // The call that the page would make, if it were up to date now.
@@ -113,4 +118,19 @@ pub fn say(
   conditions: Str = "",
 ) {
   _ = office.send(answering(office, job_id, neighbor_id, Answer { stance, conditions }))
+}
+
+// A yes, with an exception for all of the dates that have this reason, as they are now.
+pub fn giving_up_all(
+  office: TestClient,
+  job_id: Str,
+  neighbor_id: Str,
+  reason: Str,
+) -> calls.ExportCall<Answer> {
+  exceptions = [dates_named(office, neighbor_id, reason).version]
+  answering(office, job_id, neighbor_id, Answer { stance: :agreed, exceptions })
+}
+
+pub fn give_up_all(office: TestClient, job_id: Str, neighbor_id: Str, reason: Str) {
+  _ = office.send(giving_up_all(office, job_id, neighbor_id, reason))
 }
