@@ -7,9 +7,7 @@ import ./dates { NewDates }
 import ./jobs
 import ./main { play }
 import ./planning
-import ./helpers/forests {
-  Forest, another_job, april_forest, forest_with, give_up_lambing, small_forest, wedding_forest,
-}
+import ./helpers/forests { Forest, another_job, april_forest, forest_with, give_up_lambing, small_forest, wedding_forest }
 import ./helpers/office { avoid, book_from, change_plan, give_up_all, say, thinning }
 
 fn numbers(tab: BrowserTab, outlook: Str) -> Text {

@@ -19,6 +19,7 @@ import ./helpers/office {
   answer_on, answering, as_seen, avoid, book_from, change_plan, dates_named, history_of, say,
   status_of,
 }
+import ./helpers/races { race_with_booking }
 import ./helpers/users { invited }
 
 // Morag's and Tom's, in that order.
@@ -303,17 +304,9 @@ test "the list of jobs doesn't say that a leaver has objected" with scenarios, t
 
 test "if a move races with a booking, the job is left unbooked or contested" with scenarios {
   play(() => {
-    Forest { manager, lena, tom, job, .. } = agreed_forest()
-    (booking, booker) = (Server.booking.book(as_seen(manager, job), on("04-05")), each(0, 1))
-    simulate(only: [], () => {
-      statuses = tasks.map_index(2, i => {
-        if i == booker { return manager.post_call(booking).status() }
-        lena.post_call(Server.neighbors.set_left(tom, true)).status()
-      })
-
-      status = status_of(lena, job)
-      expect statuses[1 - booker] < 300 and stances(lena, job) == [:agreed, :ask_again]
-      expect if statuses[booker] < 300 { status.is_contested() } else { status is :planning }
+    forest = agreed_forest()
+    race_with_booking(forest, "04-05", Server.neighbors.set_left(forest.tom, true), () => {
+      expect stances(forest.lena, forest.job) == [:agreed, :ask_again]
     })
   })
 }

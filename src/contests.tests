@@ -13,6 +13,7 @@ import ./helpers/office {
   add_neighbor, answer_on, answering, as_seen, avoid, book_from, change_plan, dates_named,
   give_up_all, is_contested, removing, say, status_of, thinning,
 }
+import ./helpers/races { race_with_booking }
 
 test "any change to an answer contests the booking, and saving it as it was doesn't"
     with scenarios {
@@ -116,28 +117,19 @@ test "rewording a job, or removing the dates, leaves it contested" with scenario
 
 test "if an objection races with a booking, the job is left unbooked or contested" with scenarios {
   play(() => {
-    Forest { manager, lena, tom, job, .. } = wedding_forest()
-    booking = Server.booking.book(as_seen(manager, job), on("04-13"))
-    refusal = answering(lena, job, tom, Answer { stance: :declined })
-    new_dates = Server.dates.add(tom, NewDates { first: on("04-15") })
-    (is_refusal, booker) = (each(true, false), each(0, 1))
-    simulate(only: [], () => {
-      statuses = tasks.map_index(2, i => {
-        if i == booker { return manager.post_call(booking).status() }
-        if is_refusal {
-          lena.post_call(refusal).status()
-        } else {
-          lena.post_call(new_dates).status()
-        }
+    forest = wedding_forest()
+    Forest { lena, tom, job, .. } = copy forest
+    if each(true, false) {
+      refusal = answering(lena, job, tom, Answer { stance: :declined })
+      race_with_booking(forest, "04-13", refusal, () => {
+        expect answer_on(lena, job, tom).stance is :declined
       })
-
-      expect statuses[1 - booker] < 300
-      expect if statuses[booker] < 300 {
-        is_contested(lena, job)
-      } else {
-        status_of(lena, job) is :planning
-      }
-    })
+    } else {
+      new_dates = Server.dates.add(tom, NewDates { first: on("04-15"), reason: "Vet" })
+      race_with_booking(forest, "04-13", new_dates, () => {
+        expect dates_named(lena, tom, "Vet").when == "Apr 15, 2027"
+      })
+    }
   })
 }
 

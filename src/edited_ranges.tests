@@ -10,6 +10,7 @@ import ./dates { Details }
 import ./main { play }
 import ./helpers/forests { Forest, edit_dates, range, run_counts, saturday_forest }
 import ./helpers/office { answer_on, answering, avoid, book_from }
+import ./helpers/races { race }
 import ./helpers/sheet { open_sheet, range_in, type_range }
 
 const row = "Market, range 1"
@@ -161,19 +162,10 @@ test "if a range races with an edit, it gives up the Saturday or nothing" with s
     given = range(forest, "Market", "04-05", "04-12")
     giving = answering(lena, job, morag, Answer { stance: :agreed, ranges: [given] })
     editing = Server.dates.update(morag, given.dates_id, Edit.of(saturdays, wednesdays))
-    editor = each(0, 1)
-    simulate(only: [], () => {
-      statuses = tasks.map_index(2, i => {
-        if i == editor {
-          manager.post_call(editing).status()
-        } else {
-          lena.post_call(giving).status()
-        }
-      })
-
-      expect statuses[editor] < 300 and run_counts(forest).0 == 16
+    race(manager, editing, lena, giving, (is_edited, is_given) => {
+      expect is_edited and run_counts(forest).0 == 16
       expect answer_on(lena, job, morag).ranges.map(it => it.days)
-        == [days("04-10", "04-10")].filter(_ => statuses[1 - editor] < 300)
+        == [days("04-10", "04-10")].filter(_ => is_given)
     })
   })
 }

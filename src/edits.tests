@@ -18,8 +18,9 @@ import ./helpers/forests {
 }
 import ./helpers/office {
   answer_on, as_seen, avoid, book_from, give_up_all, giving_up_all, history_of, is_contested,
-  removing, status_of,
+  removing,
 }
+import ./helpers/races { race, race_with_booking }
 import ./helpers/sheet { last_day_field, open_sheet }
 import ./helpers/users { invited }
 
@@ -217,11 +218,10 @@ test "of two edits at once, just one is saved" with scenarios {
   play(() => {
     forest = early_april_forest()
     entries = [entry("04-01", "04-12"), entry("04-01", "04-10", "Calving")]
-    (edits, clients) = (entries.map(it => editing(forest, it)), [forest.lena, forest.manager])
-    simulate(only: [], () => {
-      are_saved = tasks.map_index(2, i => clients[i].post_call(edits[i]).status() < 300)
-      expect are_saved[0] != are_saved[1]
-      expect listed(forest).map(it => it.details) == [entries[if are_saved[0] { 0 } else { 1 }]]
+    edits = entries.map(it => editing(forest, it))
+    race(forest.lena, edits[0], forest.manager, edits[1], (is_first, is_second) => {
+      expect is_first != is_second
+      expect listed(forest).map(it => it.details) == [entries[if is_first { 0 } else { 1 }]]
     })
   })
 }
@@ -230,24 +230,9 @@ test "if an edit races with a booking that it falls on, the job is left unbooked
     with scenarios {
   play(() => {
     forest = early_april_forest()
-    Forest { manager, lena, job, .. } = copy forest
-    longer = editing(forest, entry("04-01", "04-12"))
-    (booking, booker) = (Server.booking.book(as_seen(manager, job), on("04-12")), each(0, 1))
-    simulate(only: [], () => {
-      statuses = tasks.map_index(2, i => {
-        if i == booker {
-          manager.post_call(booking).status()
-        } else {
-          lena.post_call(longer).status()
-        }
-      })
-
-      expect statuses[1 - booker] < 300
-      expect if statuses[booker] < 300 {
-        is_contested(forest.lena, forest.job)
-      } else {
-        status_of(lena, job) is :planning
-      }
+    longer = entry("04-01", "04-12")
+    race_with_booking(forest, "04-12", editing(forest, longer), () => {
+      expect listed(forest).map(it => it.details) == [longer]
     })
   })
 }

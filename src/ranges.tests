@@ -16,6 +16,7 @@ import ./helpers/office {
   answer_on, answering, as_seen, avoid, book_from, change_plan, dates_named, history_of, removing,
   say, status_of,
 }
+import ./helpers/races { race_with_booking }
 import ./helpers/sheet { open_sheet, range_in, type_range }
 
 test "the last three days of lambing clear one run, of just that job" with scenarios {
@@ -199,23 +200,11 @@ test "if taking a day back races with a booking, the job is left unbooked or con
     with scenarios {
   play(() => {
     forest = april_forest()
-    Forest { manager, lena, morag, job, .. } = copy forest
+    Forest { lena, morag, job, .. } = copy forest
     give_up_lambing(forest, "04-28", "04-30")
     fewer = Answer { stance: :agreed, ranges: [range(forest, "Lambing", "04-29", "04-30")] }
-    taking_back = answering(lena, job, morag, fewer)
-    (booking, booker) = (Server.booking.book(as_seen(manager, job), on("04-28")), each(0, 1))
-    simulate(only: [], () => {
-      statuses = tasks.map_index(2, i => {
-        if i == booker {
-          manager.post_call(booking).status()
-        } else {
-          lena.post_call(taking_back).status()
-        }
-      })
-
-      status = status_of(lena, job)
+    race_with_booking(forest, "04-28", answering(lena, job, morag, fewer), () => {
       expect answer_on(lena, job, morag) == fewer
-      expect if statuses[booker] < 300 { status.is_contested() } else { status is :planning }
     })
   })
 }
