@@ -9,7 +9,9 @@ import ./jobs
 import ./main { play }
 import ./planning
 import ./helpers/forests { Forest, small_forest, wedding_forest }
-import ./helpers/office { answer_on, answering, as_seen, avoid, change_plan, give_up_all, say, thinning }
+import ./helpers/office {
+  answer_on, answering, as_seen, avoid, change_plan, give_up_all, say, thinning,
+}
 
 test "a liaison records a yes, with a condition and an exception" with scenarios, test_tabs {
   play(() => {
@@ -165,82 +167,6 @@ test "dates can be avoided for just one job" with scenarios, test_tabs {
     expect tab.texts(css(".dates li div")) == ["Apr 12, 2027 Only for Thinning"]
     expect lena.send(Server.jobs.one(other)).affected[0].dates.is_empty()
     expect lena.send(Server.dates.diary(morag)).taken.is_empty()
-  })
-}
-
-test "a yes isn't saved without the dates that were typed beside it" with scenarios, test_tabs {
-  play(() => {
-    Forest { lena, morag, job, .. } = small_forest()
-    tab = lena.open_tab("/jobs/{job}?ask={morag}")
-    tab.click("Add dates")
-    tab.type("First day", "2027-04-12")
-    tab.click("Agreed")
-    tab.click("Save answer")
-    expect answer_on(lena, job, morag).stance is :not_asked
-    expect tab.has_text(css("dialog"), "Save or cancel the new dates first.")
-
-    tab.click("Save dates")
-    tab.click("Save answer")
-    expect answer_on(lena, job, morag).stance is :agreed and tab.count(css("dialog")) == 0
-    expect lena.send(Server.dates.diary(morag)).listed.map(it => it.when) == ["Apr 12, 2027"]
-  })
-}
-
-test "nothing typed in the sheet is lost, whatever is pressed next" with scenarios, test_tabs {
-  set_time_limit(2m)
-  play(() => {
-    Forest { lena, morag, job, .. } = small_forest()
-    (screen, opener) =
-      each(("/jobs/{job}", "Record Morag’s answer"), ("/ask", "Ask Morag about Thinning"))
-    tab = lena.open_tab(screen)
-    tab.click(opener)
-    tab.click("Add dates")
-    (has_dates, has_words) = each((true, false), (false, true), (true, true))
-    if has_dates { tab.type("First day", "2027-04-12") }
-    if has_words {
-      tab.type("Conditions, or their own words", "Keep the gates shut")
-    }
-
-    expect tab.count(css("dialog button")) == 4  // A new one has to be tried below.
-    pressed = each("escape", "Close", "Cancel", "Save dates", "Save answer")
-    if pressed == "escape" { tab.press("escape") } else { tab.click(pressed) }
-    if tab.is_visible("Close without saving?") { tab.click("Go back") }
-
-    if has_dates
-        and pressed != "Cancel"
-        and lena.send(Server.dates.diary(morag)).listed.is_empty() {
-      expect tab.is_visible("First day") and tab.value("First day") == "2027-04-12"
-    }
-
-    if has_words and answer_on(lena, job, morag).conditions.is_empty() {
-      expect tab.is_visible("Save answer")
-        and tab.value("Conditions, or their own words") == "Keep the gates shut"
-    }
-  })
-}
-
-test "the sheet asks before it closes only if something would be lost" with scenarios, test_tabs {
-  play(() => {
-    Forest { lena, morag, job, .. } = small_forest()
-    tab = lena.open_tab("/jobs/{job}?ask={morag}")
-    tab.click("Add dates")
-    tab.type("First day", "2027-04-12")
-    tab.click("Cancel")
-    tab.press("escape")
-    expect tab.count(css("dialog")) == 0
-
-    tab.click("Record Morag’s answer")
-    tab.click("Agreed")
-    tab.click("Close")
-    tab.click("Discard it")
-    expect tab.count(css("dialog")) == 0 and answer_on(lena, job, morag).stance is :not_asked
-
-    tab.click("Record Morag’s answer")
-    tab.click("Add dates")
-    tab.click("Said no")
-    tab.click("Cancel")
-    tab.click("Save answer")
-    expect tab.count(css("dialog")) == 0 and answer_on(lena, job, morag).stance is :declined
   })
 }
 

@@ -1,4 +1,4 @@
-// The smallest ask. In the ticket's cases, A is Morag and B is Tom.
+// The smallest ask.
 import calls { Edit }
 import test_tabs { BrowserTab, css }
 import server/scenarios { becomes_true, wait }

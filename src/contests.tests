@@ -9,10 +9,7 @@ import ./jobs
 import ./main { play }
 import ./planning
 import ./helpers/forests { Forest, booked_forest, wedding_forest }
-import ./helpers/office {
-  add_neighbor, answer_on, answering, as_seen, avoid, book_from, change_plan, dates_named,
-  give_up_all, is_contested, removing, say, status_of, thinning,
-}
+import ./helpers/office { add_neighbor, answer_on, answering, as_seen, avoid, book_from, change_plan, dates_named, give_up_all, is_contested, removing, say, status_of, thinning }
 import ./helpers/races { race_with_booking }
 
 test "any change to an answer contests the booking, and saving it as it was doesn't"

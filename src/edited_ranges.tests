@@ -1,4 +1,4 @@
-// A range that's entered just as its dates are edited. In the ticket's cases, A is Morag.
+// A range that's entered just as its dates are edited.
 import calls { Edit }
 import tasks
 import test_tabs { BrowserTab, css, wait }

@@ -1,4 +1,4 @@
-// Editing dates to avoid. In the ticket's cases, A is Morag and B is Tom.
+// Editing dates to avoid.
 import calls { Edit }
 import tasks
 import test_tabs { BrowserTab, css }
@@ -368,36 +368,6 @@ test "dates that a colleague has just edited aren't removed unseen" with scenari
     tab.click("Remove Apr 1–20, 2027")
     tab.click("Remove")
     expect clear_count(forest) == 28
-  })
-}
-
-test "an unsaved edit stops the answer, and the sheet asks before it closes on one"
-    with scenarios, test_tabs {
-  play(() => {
-    forest = early_april_forest()
-    Forest { manager, lena, morag, job, .. } = copy forest
-    avoid(lena, morag, "06-01", "06-02")
-    book_from(manager, job, "04-12")
-    tab = open_form(lena, forest, is_on_sheet: true)
-    tab.type(last_day_field, "2027-04-12")
-    expect tab.is_disabled("Edit Jun 1–2, 2027") and not tab.is_visible("Add dates")
-    tab.click("Thinking it over")
-    tab.click("Save answer")
-    expect tab.has_text(css("dialog"), "Save or cancel the edited dates first.")
-    expect answer_on(lena, job, morag).stance is :agreed
-
-    tab.click("Agreed")
-    tab.click("Close")
-    tab.click("Go back")
-    tab.click("Save dates")
-    tab.click("Edit Apr 1–12, 2027")
-    tab.click("Cancel")
-    tab.click("Save answer")
-    expect tab.count(css("dialog")) == 0
-    expect tab.texts(css(".banner p")) == [
-      "Since it was booked, Morag’s dates to avoid have changed.",
-      "Morag avoids Apr 12 (Lambing).",
-    ]
   })
 }
 

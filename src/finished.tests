@@ -1,4 +1,4 @@
-// What a finished job says was given up. In the ticket's cases, A is Morag.
+// What a finished job says was given up.
 import calls { Edit }
 import random { Rng }
 import test_tabs { css }

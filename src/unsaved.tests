@@ -1,4 +1,4 @@
-// What becomes of unsaved work on the answer sheet. In the ticket's cases, A is Morag and B is Tom.
+// What becomes of unsaved work on the answer sheet.
 import random { Rng }
 import test_tabs { BrowserTab, css, wait }
 import server/scenarios
@@ -13,7 +13,9 @@ import ./plain
 import ./helpers/forests { Forest, early_april_forest, run_counts, small_forest }
 import ./helpers/office { answer_on, avoid, book_from, change_plan, say, status_of }
 import ./helpers/sheet { last_day_field, open_sheet }
+import ./dates
 
+const conditions = "Conditions, or their own words"
 const name_link = "dialog h2 a"
 const question = "Close without saving?"
 
@@ -31,6 +33,61 @@ fn leave(tab: BrowserTab, is_by_link: Bool) {
 }
 
 // ## Leaving
+
+test "the sheet asks before it closes only if something would be lost" with scenarios, test_tabs {
+  play(() => {
+    Forest { lena, morag, job, .. } = small_forest()
+    tab = lena.open_tab("/jobs/{job}?ask={morag}")
+    tab.click("Add dates")
+    tab.type("First day", "2027-04-12")
+    tab.click("Cancel")
+    tab.press("escape")
+    expect tab.count(css("dialog")) == 0
+
+    tab.click("Record Morag’s answer")
+    tab.click("Agreed")
+    tab.click("Close")
+    tab.click("Discard it")
+    expect tab.count(css("dialog")) == 0 and answer_on(lena, job, morag).stance is :not_asked
+
+    tab.click("Record Morag’s answer")
+    tab.click("Add dates")
+    tab.click("Said no")
+    tab.click("Cancel")
+    tab.click("Save answer")
+    expect tab.count(css("dialog")) == 0 and answer_on(lena, job, morag).stance is :declined
+  })
+}
+
+test "nothing typed in the sheet is lost, whatever is pressed next" with scenarios, test_tabs {
+  set_time_limit(2m)
+  play(() => {
+    Forest { lena, morag, job, .. } = small_forest()
+    (screen, opener) =
+      each(("/jobs/{job}", "Record Morag’s answer"), ("/ask", "Ask Morag about Thinning"))
+    tab = lena.open_tab(screen)
+    tab.click(opener)
+    tab.click("Add dates")
+    (has_dates, has_words) = each((true, false), (false, true), (true, true))
+    if has_dates { tab.type("First day", "2027-04-12") }
+    if has_words { tab.type(conditions, "Keep the gates shut") }
+
+    expect tab.count(css("dialog button")) == 4  // A new one has to be tried below.
+    pressed = each("escape", "Close", "Cancel", "Save dates", "Save answer")
+    if pressed == "escape" { tab.press("escape") } else { tab.click(pressed) }
+    if tab.is_visible(question) { tab.click("Go back") }
+
+    if has_dates
+        and pressed != "Cancel"
+        and lena.send(Server.dates.diary(morag)).listed.is_empty() {
+      expect tab.is_visible("First day") and tab.value("First day") == "2027-04-12"
+    }
+
+    if has_words and answer_on(lena, job, morag).conditions.is_empty() {
+      expect tab.is_visible("Save answer") and tab.value(conditions) == "Keep the gates shut"
+    }
+  })
+}
 
 test "the sheet asks before a link or Back loses a no, and only then" with scenarios, test_tabs {
   play(() => {
@@ -91,8 +148,6 @@ fn type_dates(tab: BrowserTab, is_edit: Bool) {
 }
 
 // ## A job that changes
-
-const conditions = "Conditions, or their own words"
 
 fn say_yes_to_three_days(tab: BrowserTab) {
   tab.click("Agreed")
@@ -166,6 +221,55 @@ test "a yes is stopped if it was entered while the job was briefly smaller"
 }
 
 // ## Dates that aren't saved
+
+test "a yes isn't saved without the dates that were typed beside it" with scenarios, test_tabs {
+  play(() => {
+    Forest { lena, morag, job, .. } = small_forest()
+    tab = lena.open_tab("/jobs/{job}?ask={morag}")
+    tab.click("Add dates")
+    tab.type("First day", "2027-04-12")
+    tab.click("Agreed")
+    tab.click("Save answer")
+    expect answer_on(lena, job, morag).stance is :not_asked
+    expect tab.has_text(css("dialog"), "Save or cancel the new dates first.")
+
+    tab.click("Save dates")
+    tab.click("Save answer")
+    expect answer_on(lena, job, morag).stance is :agreed and tab.count(css("dialog")) == 0
+    expect lena.send(Server.dates.diary(morag)).listed.map(it => it.when) == ["Apr 12, 2027"]
+  })
+}
+
+test "an unsaved edit stops the answer, and the sheet asks before it closes on one"
+    with scenarios, test_tabs {
+  play(() => {
+    forest = early_april_forest()
+    Forest { manager, lena, morag, job, .. } = copy forest
+    avoid(lena, morag, "06-01", "06-02")
+    book_from(manager, job, "04-12")
+    tab = open_sheet(forest)
+    tab.click("Edit Apr 1–10, 2027")
+    tab.type(last_day_field, "2027-04-12")
+    expect tab.is_disabled("Edit Jun 1–2, 2027") and not tab.is_visible("Add dates")
+    tab.click("Thinking it over")
+    tab.click("Save answer")
+    expect tab.has_text(css("dialog"), "Save or cancel the edited dates first.")
+    expect answer_on(lena, job, morag).stance is :agreed
+
+    tab.click("Agreed")
+    tab.click("Close")
+    tab.click("Go back")
+    tab.click("Save dates")
+    tab.click("Edit Apr 1–12, 2027")
+    tab.click("Cancel")
+    tab.click("Save answer")
+    expect tab.count(css("dialog")) == 0
+    expect tab.texts(css(".banner p")) == [
+      "Since it was booked, Morag’s dates to avoid have changed.",
+      "Morag avoids Apr 12 (Lambing).",
+    ]
+  })
+}
 
 // `type` takes only a real date, so this presses each key, in Chromium.
 fn key_in(tab: BrowserTab, field: Str, digits: Str) {
