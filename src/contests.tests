@@ -3,14 +3,19 @@ import test_tabs { css }
 import server/scenarios { TestClient, becomes_true, kill, start }
 import ../share/period { days, on }
 import ../share/stance { Stance }
+import ../share/terms { lasting }
 import ./booking
 import ./dates { NewDates }
 import ./jobs
 import ./main { play }
 import ./planning
-import ./helpers/forests { Forest, booked_forest, wedding_forest }
-import ./helpers/office { add_neighbor, answer_on, answering, as_seen, avoid, book_from, change_plan, dates_named, give_up_all, is_contested, removing, say, status_of, thinning }
+import ./helpers/forests { Forest, booked_forest, forest_with, wedding_forest }
+import ./helpers/office {
+  add_neighbor, answer_on, answering, as_seen, avoid, book_from, change_plan, dates_named,
+  give_up_all, is_contested, removing, say, status_of, thinning,
+}
 import ./helpers/races { race_with_booking }
+import ./helpers/sheet { open_sheet }
 
 test "any change to an answer contests the booking, and saving it as it was doesn't"
     with scenarios {
@@ -70,6 +75,23 @@ test "new dates contest just the bookings that they fall on" with scenarios {
     expect is_contested(lena, job) and is_contested(lena, other)
     expect lena.send(Server.history.entries(job))[0].text
       == "Booking contested: Morag now avoids Apr 15 (Market day)."
+  })
+}
+
+test "dates that are added on the sheet contest the booking, and the sheet stays open"
+    with scenarios, test_tabs {
+  play(() => {
+    forest = forest_with(lasting(3, "04-01", "04-30"))
+    book_from(forest.manager, forest.job, "04-12")
+    tab = open_sheet(forest)
+    tab.click("Add dates")
+    tab.type("First day", "2027-04-13")
+    tab.click("Save dates")
+    expect tab.is_visible("Save answer")
+    tab.click("Close")
+    expect tab.texts(css(".banner p"))
+      == ["Since it was booked, Morag has added dates to avoid.", "Morag avoids Apr 13."]
+    expect tab.texts(css(".history p"))[0] == "Booking contested: Morag now avoids Apr 13."
   })
 }
 

@@ -1,7 +1,10 @@
 import test_tabs { css }
 import server/scenarios { wait }
+import ../share/terms { lasting }
 import ./main { play }
-import ./helpers/office { add_neighbor, avoid }
+import ./helpers/forests { Forest, early_april_forest, forest_with, run_counts }
+import ./helpers/office { add_neighbor, avoid, dates_named, history_of, removing }
+import ./helpers/sheet { fields_of, last_day_field, open_sheet }
 import ./helpers/users { invited, signed_in }
 
 test "a liaison records lambing time, and removes it again" with scenarios, test_tabs {
@@ -58,5 +61,52 @@ test "dates are listed through their last day" with scenarios {
     expect manager.send(Server.dates.diary(morag)).listed.size == 1
     wait(16h)
     expect manager.send(Server.dates.diary(morag)).listed.is_empty()
+  })
+}
+
+test "the history says when dates are, and why if there's a reason" with scenarios {
+  play(() => {
+    Forest { lena, morag, .. } = forest_with(lasting(3, "04-01", "04-30"))
+    avoid(lena, morag, "04-03", "04-04", repeat: :weekly)
+    avoid(lena, morag, "02-01", "02-10", "  Lambing ", :yearly)
+    lena.send(removing(lena, morag, dates_named(lena, morag, "").id))
+    expect history_of(lena, morag)[..3] == [
+      "Dates to avoid removed: Every Saturday to Sunday from Apr 3, 2027.",
+      "Dates to avoid added: Feb 1–10, every year (Lambing).",
+      "Dates to avoid added: Every Saturday to Sunday from Apr 3, 2027.",
+    ]
+  })
+}
+
+test "new dates that are refused stay in their form, which is empty again once they're saved"
+    with scenarios, test_tabs {
+  play(() => {
+    forest = forest_with(lasting(3, "04-01", "04-30"))
+    tab = forest.lena.open_tab("/neighbors/{forest.morag}")
+    tab.click("Add dates")
+    expect not tab.is_visible("Applies to")
+    tab.type("Reason", "Guests")
+    tab.type("First day", "2027-04-10")
+    tab.type(last_day_field, "2027-04-01")
+    tab.click("Save dates")
+    expect tab.has_text(css(".pair"), "The last day can't come before the first.")
+    expect fields_of(tab) == ["Guests", "2027-04-10", "2027-04-01", "once"]
+
+    tab.type(last_day_field, "")
+    tab.click("Save dates")
+    expect tab.texts(css(".dates strong")) == ["Apr 10, 2027"] and run_counts(forest).0 == 25
+    tab.click("Add dates")
+    expect fields_of(tab) == ["", "", "", "once"]
+  })
+}
+
+test "the sheet asks which jobs new dates apply to, but not edited ones" with scenarios, test_tabs {
+  play(() => {
+    tab = open_sheet(early_april_forest())
+    tab.click("Add dates")
+    expect tab.is_visible("Applies to")
+    tab.click("Cancel")
+    tab.click("Edit Apr 1–10, 2027")
+    expect tab.is_visible("Save dates") and not tab.is_visible("Applies to")
   })
 }

@@ -8,10 +8,12 @@ import ../share/terms { lasting }
 import ./answers { Answer }
 import ./dates { Details }
 import ./main { play }
-import ./helpers/forests { Forest, edit_dates, range, run_counts, saturday_forest }
+import ./helpers/forests {
+  Forest, early_april_forest, edit_dates, range, run_counts, saturday_forest,
+}
 import ./helpers/office { answer_on, answering, avoid, book_from }
 import ./helpers/races { race }
-import ./helpers/sheet { open_sheet, range_in, type_range }
+import ./helpers/sheet { last_day_field, open_sheet, range_in, type_range }
 
 const row = "Market, range 1"
 const saturdays = Details { first: on("04-03"), repeat: :weekly, reason: "Market" }
@@ -45,6 +47,48 @@ test "a range is refused once if its dates have been edited since it was entered
 
     tab.click("Save answer")
     expect given_up(tab) == ["Gives up Apr 7, 2027 (Market)."] and run_counts(forest).0 == 19
+  })
+}
+
+test "a refusal names each of the dates that were edited, as they now are"
+    with scenarios, test_tabs {
+  play(() => {
+    forest = early_april_forest()
+    avoid(forest.lena, forest.morag, "04-20", "04-25", "Guests")
+    tab = open_sheet(forest)
+    for (reason, first, last) in [("Lambing", "04-08", "04-10"), ("Guests", "04-20", "04-21")] {
+      tab.click("Just some days of {reason}")
+      type_range(tab, "{reason}, range 1", first, last)
+    }
+
+    for (reason, first, last) in [("Lambing", "04-01", "04-12"), ("Guests", "04-19", "04-25")] {
+      edit_dates(forest, reason, Details { first: on(first), last: on(last), reason })
+    }
+
+    wait(20s)
+    expect tab.texts(css(".dates strong")) == ["Apr 1–12, 2027", "Apr 19–25, 2027"]
+    tab.click("Save answer")
+    expect tab.texts(css("#answer .form-error")) == [
+      "Some dates have been edited since you entered a range of them, and are now: Apr 1–12, 2027 (Lambing) and Apr 19–25, 2027 (Guests). Check those days with Morag, and save again.",
+    ]
+
+    tab.click("Save answer")
+    expect tab.count(css("dialog")) == 0 and run_counts(forest).0 == 8
+  })
+}
+
+test "a range that's entered after an edit on the same sheet is saved the first time"
+    with scenarios, test_tabs {
+  play(() => {
+    forest = early_april_forest()
+    tab = open_sheet(forest)
+    tab.click("Edit Apr 1–10, 2027")
+    tab.type(last_day_field, "2027-04-30")
+    tab.click("Save dates")
+    tab.click("Just some days of Lambing")
+    type_range(tab, "Lambing, range 1", "04-28", "04-30")
+    tab.click("Save answer")
+    expect given_up(tab) == ["Gives up Apr 28–30, 2027 (Lambing)."] and run_counts(forest).0 == 1
   })
 }
 
@@ -108,6 +152,21 @@ test "it's when a range was entered that counts, and not when its sheet or its r
     type_range(tab, row, "04-05", "04-12")
     tab.click("Save answer")
     expect given_up(tab) == ["Gives up Apr 7, 2027 (Market)."]
+  })
+}
+
+test "a range is refused if even one of its ends was entered before the edit"
+    with scenarios, test_tabs {
+  play(() => {
+    forest = saturday_forest(length: 3)
+    tab = open_sheet(forest)
+    tab.click("Just some days of Market")
+    tab.type("{row}, first day", "2027-04-05")
+    edit_dates(forest, "Market", wednesdays)
+    wait(20s)
+    tab.type("{row}, last day", "2027-04-12")
+    tab.click("Save answer")
+    expect_refusal(tab, forest)
   })
 }
 

@@ -13,15 +13,10 @@ import ./chart
 import ./dates { Details, ListedDates, NewDates }
 import ./jobs
 import ./main { play }
-import ./helpers/forests {
-  Forest, another_job, clear_days, early_april_forest, forest_with, give_up, range, run_counts,
-}
-import ./helpers/office {
-  answer_on, as_seen, avoid, book_from, give_up_all, giving_up_all, history_of, is_contested,
-  removing,
-}
+import ./helpers/forests { Forest, another_job, clear_days, early_april_forest, forest_with, give_up, range, run_counts }
+import ./helpers/office { answer_on, as_seen, avoid, book_from, give_up_all, giving_up_all, history_of, is_contested, removing }
 import ./helpers/races { race, race_with_booking }
-import ./helpers/sheet { last_day_field, open_sheet }
+import ./helpers/sheet { fields_of, last_day_field, open_sheet }
 import ./helpers/users { invited }
 
 fn listed(forest: Forest) -> List<ListedDates> {
@@ -244,10 +239,6 @@ fn open_form(office: TestClient, forest: Forest, is_on_sheet: Bool = false) -> B
   tab = office.open_tab(if is_on_sheet { "/jobs/{job}?ask={morag}" } else { "/neighbors/{morag}" })
   tab.click("Edit Apr 1–10, 2027")
   tab
-}
-
-fn fields_of(tab: BrowserTab) -> List<Text> {
-  ["Reason", "First day", last_day_field, "How often"].map(label => tab.value(label))
 }
 
 test "a liaison moves lambing and corrects its name, and saving it again adds nothing"

@@ -16,7 +16,9 @@ import ./neighbors
 import ./plain
 import ./ranges { Range }
 import ./state { Contact }
-import ./helpers/forests { Forest, forest_with, range }
+import ./helpers/forests {
+  Forest, early_april_forest, edit_dates, forest_with, give_up_lambing, range,
+}
 import ./helpers/office { answer_on, answering, as_seen, avoid, book_from, dates_named, removing }
 
 test "a finished job keeps its words while their dates are edited and removed, but follows a name"
@@ -68,6 +70,25 @@ test "a finished job keeps its words while their dates are edited and removed, b
     }
 
     expect tab.texts(css(".answers a")) == ["Morag Reid", "Tom"]
+  })
+}
+
+test "what a canceled job says was given up still follows the dates" with scenarios, test_tabs {
+  play(() => {
+    forest = early_april_forest()
+    give_up_lambing(forest, "04-08", "04-10")
+    forest.manager.send(Server.booking.cancel(as_seen(forest.manager, forest.job)))
+    tab = forest.lena.open_tab("/jobs/{forest.job}")
+    expect tab.texts(css(".answers .exception")) == ["Gives up Apr 8–10, 2027 (Lambing)."]
+
+    edit_dates(forest, "Lambing", Details {
+      first: on("04-01"),
+      last: on("04-09"),
+      reason: "Lambing",
+    })
+
+    tab.reload()
+    expect tab.texts(css(".answers .exception")) == ["Gives up Apr 8–9, 2027 (Lambing)."]
   })
 }
 

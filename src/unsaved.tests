@@ -4,16 +4,17 @@ import test_tabs { BrowserTab, css, wait }
 import server/scenarios
 import ../share/period { on }
 import ../share/stance { Stance }
+import ../share/terms { lasting }
 import ./answers { Answer }
+import ./dates
 import ./draws { one_in, pick }
 import ./job { Plan, Rewording }
 import ./jobs
 import ./main { play }
 import ./plain
-import ./helpers/forests { Forest, early_april_forest, run_counts, small_forest }
+import ./helpers/forests { Forest, early_april_forest, forest_with, run_counts, small_forest }
 import ./helpers/office { answer_on, avoid, book_from, change_plan, say, status_of }
 import ./helpers/sheet { last_day_field, open_sheet }
-import ./dates
 
 const conditions = "Conditions, or their own words"
 const name_link = "dialog h2 a"
@@ -106,6 +107,40 @@ test "the sheet asks before a link or Back loses a no, and only then" with scena
     tab.click("Record Morag’s answer")
     leave(tab, is_by_link)
     expect tab.address() == "/neighbors/{morag}" and tab.browser_messages().is_empty()
+  })
+}
+
+test "an edit that's discarded is asked about once, and doesn't come back"
+    with scenarios, test_tabs {
+  play(() => {
+    tab = open_sheet(early_april_forest())
+    type_dates(tab, is_edit: true)
+    tab.click("Close")
+    tab.click("Discard it")
+    expect tab.count(css("dialog")) == 0 and tab.browser_messages().is_empty()
+
+    tab.click("Record Morag’s answer")
+    tab.click("Edit Apr 1–10, 2027")
+    expect tab.value(last_day_field) == "2027-04-10"
+  })
+}
+
+test "a sheet that was opened from Who to ask also asks before a link loses a no"
+    with scenarios, test_tabs {
+  play(() => {
+    forest = forest_with(lasting(3, "04-01", "04-30"))
+    say(forest.lena, forest.job, forest.morag, :thinking)
+    tab = forest.lena.open_tab("/ask")
+    tab.click("Ask Morag about Thinning")
+    tab.click("Said no")
+    leave(tab, is_by_link: true)
+    expect tab.is_visible(question)
+    tab.click("Go back")
+    expect tab.is_checked("Said no")
+
+    leave(tab, is_by_link: true)
+    tab.click("Discard it")
+    expect tab.address() == "/neighbors/{forest.morag}" and stance_of(forest) is :thinking
   })
 }
 

@@ -9,6 +9,11 @@ pub fn open_sheet(forest: Forest) -> BrowserTab {
   forest.lena.open_tab("/jobs/{forest.job}?ask={forest.morag}")
 }
 
+// What the open form for dates holds.
+pub fn fields_of(tab: BrowserTab) -> List<Text> {
+  ["Reason", "First day", last_day_field, "How often"].map(label => tab.value(label))
+}
+
 pub fn type_range(tab: BrowserTab, row: Str, first: Str, last: Str) {
   tab.type("{row}, first day", "{on(first)}")
   tab.type("{row}, last day", "{on(last)}")
