@@ -15,7 +15,9 @@ import ./people
 import ./planning
 import ./state { Contact }
 import ./helpers/forests { Forest, april_forest, booked_forest, range, small_forest }
-import ./helpers/office { add_neighbor, answering, as_seen, avoid, book_from, change_plan, removing, say, thinning }
+import ./helpers/office {
+  add_neighbor, answering, as_seen, avoid, book_from, change_plan, removing, say, thinning,
+}
 import ./helpers/users { disabling, invited, joined, signed_in }
 
 // This fails if someone can use what's only for a higher role. It finds each export by itself.

@@ -9,7 +9,9 @@ import ./jobs
 import ./main { play }
 import ./planning
 import ./helpers/forests { Forest, small_forest, wedding_forest }
-import ./helpers/office { answer_on, answering, as_seen, avoid, change_plan, give_up_all, say, thinning }
+import ./helpers/office {
+  answer_on, answering, as_seen, avoid, change_plan, give_up_all, say, thinning,
+}
 
 test "a liaison records a yes, with a condition and an exception" with scenarios, test_tabs {
   play(() => {

@@ -1,9 +1,11 @@
 // What a run asks of a neighbor who is in its way, and which run asks the least.
 import server/backend { Staff }
 import ../share/period { Day, Period }
+import ../share/terms { Terms }
 import ./avoided { Avoided }
-import ./job { Job }
+import ./job { Answer, Job }
 import ./ranges { Range }
+import ./runs { Party }
 import ./state { State }
 
 // `ranges` has the days under each of the dates to avoid that still take them, ready to add to an
@@ -56,27 +58,39 @@ pub spec fn Ask.is_smallest_in_job(self, db: State, job: Job, today: Day, id: Te
 pub fn of_run(db: State, staff: Staff, job: Job, id: Str, run: Period) -> Ask {
   claim result.run == run and result.is_right(db, job, id)
 
-  avoided = db.avoided_by(staff, id)
-  needs_yes = job.answer_of(id).stance is not :agreed
-  day_count = count_days(db, staff, job, id, run)
+  (party, terms) = (party_of(db, staff, job, id), job.plan.terms)
+  needs_yes = party.answer.stance is not :agreed
+  day_count = count_days(party, terms, run)
   Ask {
     run,
     needs_yes,
-    ranges: avoided.flat_map(dates => ranges_taken(job, id, dates, run)),
+    ranges: party.avoided.flat_map(dates => ranges_taken(party.answer, dates, terms, run)),
     day_count,
-    words: "{describe(job, id, avoided, run, needs_yes, day_count)}, for the run {run.label()}",
+    words: "{describe(party, terms, run, needs_yes, day_count)}, for the run {run.label()}",
   }
 }
 
-fn ranges_taken(job: Job, id: Str, dates: Avoided, run: Period) -> List<Range> {
+fn party_of(db: State, staff: Staff, job: Job, id: Str) -> Party {
+  claim every day: Day {
+    avoids(result, job.plan.terms, day) == db.avoids(job, id, day)
+  }
+
+  Party.of(job, id, db.avoided_by(staff, id))
+}
+
+fn avoids(party: Party, terms: Terms, day: Day) -> Bool {
+  party.avoided.any(dates => party.answer.still_avoids(dates, day, terms))
+}
+
+fn ranges_taken(answer: Answer, dates: Avoided, terms: Terms, run: Period) -> List<Range> {
   claim every dates_id: Text {
     every day: Day {
       ranges.include(result, dates_id, day)
-        == (dates.id == dates_id and run.has(day) and state.still_takes(job, id, dates, day))
+        == (dates.id == dates_id and run.has(day) and answer.still_avoids(dates, day, terms))
     }
   }
 
-  ranges.of(dates, run.stretches(day => takes(job, id, dates, day)))
+  ranges.of(dates, run.stretches(day => answer.still_avoids(dates, day, terms)))
 }
 
 // The smallest ask of any run within these days.
@@ -84,9 +98,10 @@ pub fn smallest(db: State, staff: Staff, job: Job, id: Str, days: Period) -> Ask
   require days.length() >= job.plan.terms.length
   claim result.is_smallest_in(db, job, id, days)
 
-  (avoided, length) = (db.avoided_by(staff, id), job.plan.terms.length)
+  (party, terms) = (party_of(db, staff, job, id), job.plan.terms)
+  length = terms.length
   var best = days.start()
-  var count = count_days(db, staff, job, id, Period.between(best, best + length - 1))
+  var count = count_days(party, terms, Period.between(best, best + length - 1))
   var fewest = count
 
   // Each run has the days of the one before, less one at its start and with one more at its end.
@@ -99,8 +114,8 @@ pub fn smallest(db: State, staff: Staff, job: Job, id: Str, days: Period) -> Ask
     }
 
     proof one_day_later(db, job, id, start - 1, length)
-    if avoids(job, id, avoided, start - 1) { count -= 1 }
-    if avoids(job, id, avoided, start + length - 1) { count += 1 }
+    if avoids(party, terms, start - 1) { count -= 1 }
+    if avoids(party, terms, start + length - 1) { count += 1 }
     if count < fewest { (best, fewest) = (start, count) }
   }
 
@@ -115,47 +130,31 @@ proof fn one_day_later(db: State, job: Job, id: Text, start: Int, length: Int) {
   if length > 0 { one_day_later(db, job, id, start, length - 1) }
 }
 
-fn count_days(db: State, staff: Staff, job: Job, id: Str, run: Period) -> Int {
-  claim result == db.days_asked(job, id, run.start(), run.length())
+fn count_days(party: Party, terms: Terms, run: Period) -> Int {
+  claim every db: State {
+    every job: Job {
+      if (every day: Day { avoids(party, terms, day) == db.avoids(job, party.id, day) }) {
+        result == db.days_asked(job, party.id, run.start(), run.length())
+      }
+    }
+  }
 
-  avoided = db.avoided_by(staff, id)
   var count = 0
   for day in run.start()..=run.end() {
-    invariant count == db.days_asked(job, id, run.start(), day - run.start())
-
-    if avoids(job, id, avoided, day) { count += 1 }
+    if avoids(party, terms, day) { count += 1 }
   }
 
   count
 }
 
-fn avoids(job: Job, id: Str, avoided: [Avoided], day: Day) -> Bool {
-  claim result == (any dates in avoided { state.still_takes(job, id, dates, day) })
-
-  avoided.any(dates => takes(job, id, dates, day))
-}
-
-fn takes(job: Job, id: Str, dates: Avoided, day: Day) -> Bool {
-  claim result == state.still_takes(job, id, dates, day)
-
-  dates.covers(day)
-    and dates.concerns(job.id)
-    and not (job.answers.get(id) is some(answer) and answer.gives_up(dates, day, job.plan.terms))
-}
-
 // As in "their yes and 3 days, Apr 1–3 (Lambing, Vet)".
-fn describe(
-  job: Job,
-  id: Str,
-  avoided: [Avoided],
-  run: Period,
-  needs_yes: Bool,
-  day_count: Int,
-) -> Text {
+fn describe(party: Party, terms: Terms, run: Period, needs_yes: Bool, day_count: Int) -> Text {
   if day_count == 0 { return "just their yes" }
-  days = run.stretches(day => avoids(job, id, avoided, day)).map(it => it.short_label())
-  explained =
-    avoided.filter(it => not it.reason.is_blank() and run.has_any(day => takes(job, id, it, day)))
+  days = run.stretches(day => avoids(party, terms, day)).map(it => it.short_label())
+  explained = party.avoided.filter(it => {
+    not it.reason.is_blank() and run.has_any(day => party.answer.still_avoids(it, day, terms))
+  })
+
   reasons = Set.of(explained.map(it => it.name())).into_list()
   why: Text = if reasons.is_empty() { "" } else { " ({reasons.join(", ")})" }
   yes = if needs_yes { "their yes and " } else { "" }

@@ -9,7 +9,10 @@ import ./good_days
 import ./main { play }
 import ./neighbors
 import ./state { Contact }
-import ./helpers/forests { Forest, april_forest, clear_days, forest_with, give_up_lambing, range, run_counts, saturday_forest }
+import ./helpers/forests {
+  Forest, april_forest, clear_days, forest_with, give_up_lambing, range, run_counts,
+  saturday_forest,
+}
 import ./helpers/office { answer_on, as_seen, avoid, book_from, say, status_of }
 import ./helpers/sheet { range_in }
 

@@ -1,7 +1,6 @@
 // A neighbor's dates to avoid, and which days they cover.
 import time { Date }
 import ../share/period { Day, Period, date_label, weekday_name }
-import ./ranges { Range }
 
 pub table Repeat | label: Str   | max_length: Int? {
   once           | "Just once"  | none
@@ -194,20 +193,6 @@ pub fn Avoided.concerns(self, job_id: Str) -> Bool { @only_for is none or @only_
 
 pub fn Avoided.name(self) -> Text {
   if @reason.is_blank() { @days.label() } else { @reason.trim() }
-}
-
-// Which of a run's days these dates take, and why, as in "Apr 9–10 (Lambing)".
-pub fn Avoided.clash_with(
-  self,
-  run: Period,
-  given_up: [Range] = [],
-  exceptions: [Text] = [],
-) -> Text {
-  taken =
-    run.stretches(day => ranges.leave(given_up, exceptions, self, day)).map(it => it.short_label())
-  @with_reason(
-    if taken.size > 2 { "{taken[0]} and {taken.size - 1} more" } else { taken.join(" and ") }
-  )
 }
 
 pub fn Avoided.with_reason(self, days: Str) -> Text {

@@ -47,13 +47,6 @@ test "dates are described as a person would say them" {
   expect avoiding("03-06", "03-07", :weekly).when(during) == "Every Saturday to Sunday"
 }
 
-test "a clash names just the days that are in the run" {
-  market = Avoided { ..avoiding("03-04", "03-04", :weekly), reason: "Market" }
-  expect avoiding("04-01", "04-10").clash_with(days("04-09", "04-12")) == "Apr 9–10"
-  expect market.clash_with(days("04-01", "04-08")) == "Apr 1 and Apr 8 (Market)"
-  expect market.clash_with(days("04-01", "04-30")) == "Apr 1 and 4 more (Market)"
-}
-
 test "a season that ends on February 28 takes in each leap day from its first time on" {
   expect covered(avoiding("02-01", "02-28", :yearly), "2028-01-01", "2029-12-31")
     == ["Feb 1–29, 2028", "Feb 1–28, 2029"]

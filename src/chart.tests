@@ -2,12 +2,13 @@ import test_tabs { BrowserTab, css }
 import server/scenarios { wait }
 import ../share/period { days, on }
 import ../share/terms { Terms, lasting }
-import ./answers { Answer }
 import ./dates { NewDates }
 import ./jobs
 import ./main { play }
 import ./planning
-import ./helpers/forests { Forest, another_job, april_forest, forest_with, give_up_lambing, small_forest, wedding_forest }
+import ./helpers/forests {
+  Forest, another_job, april_forest, forest_with, give_up_lambing, small_forest, wedding_forest,
+}
 import ./helpers/office { avoid, book_from, change_plan, give_up_all, say, thinning }
 
 fn numbers(tab: BrowserTab, outlook: Str) -> Text {

@@ -15,7 +15,10 @@ import ./jobs
 import ./main { play }
 import ./neighbors
 import ./helpers/forests { Forest, agreed_and_booked, agreed_forest, another_job, small_forest }
-import ./helpers/office { answer_on, answering, as_seen, avoid, book_from, change_plan, dates_named, history_of, say, status_of }
+import ./helpers/office {
+  answer_on, answering, as_seen, avoid, book_from, change_plan, dates_named, history_of, say,
+  status_of,
+}
 import ./helpers/races { race_with_booking }
 import ./helpers/users { invited }
 

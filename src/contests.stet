@@ -1,12 +1,11 @@
 // Marking a booking as contested. Nothing here takes the mark off, which is up to the manager.
 import server/backend { Staff, Tx }
-import ../share/period { Day, Period }
+import ../share/period { Period }
 import ../share/status { Cause, Objection }
 import ./avoided { Avoided }
 import ./history
-import ./job { Answer, Job }
+import ./job { Job }
 import ./job_rules
-import ./ranges
 import ./state { State }
 
 // Saves a neighbor's dates to avoid, in place of `was` unless they're new, and contests every
@@ -59,8 +58,7 @@ pub fn save_avoided(
     job.contest(Objection { neighbor_id, cause })
     db.put_job(id, job)
 
-    answer = job.answer_of(neighbor_id)
-    clash = now.clash_with(run, answer.ranges, answer.exceptions)
+    clash = job.answer_of(neighbor_id).describe_clash(now, run)
     how = if was is none { "" } else { " has changed their dates, and" }
     history.record(edit db, edit tx, id, "Booking contested: {name}{how} now avoids {clash}.")
   }
@@ -167,14 +165,14 @@ fn clashing_run(job: Job, neighbor_id: Str, was: Avoided?, now: Avoided) -> Peri
 }
 
 pub fn takes_more(job: Job, neighbor_id: Str, was: Avoided?, now: Avoided, run: Period) -> Bool {
+  if not now.concerns(job.id) { return false }
   answer = job.answer_of(neighbor_id)
   run.has_any(day => {
-    takes(job, answer, now, day) and not (was is some(earlier) and takes(job, answer, earlier, day))
+    answer.still_avoids(now, day)
+      and not (was is some(earlier)
+        and earlier.concerns(job.id)
+        and answer.still_avoids(earlier, day))
   })
-}
-
-fn takes(job: Job, answer: Answer, dates: Avoided, day: Day) -> Bool {
-  dates.concerns(job.id) and ranges.leave(answer.ranges, answer.exceptions, dates, day)
 }
 
 // Ends the yes and the exceptions of a neighbor who has moved away, on each open job of theirs.

@@ -6,7 +6,7 @@ import ../share/stance { Stance }
 import ../share/terms { lasting }
 import ./booking
 import ./dates { NewDates }
-import ./jobs
+import ./job { Answer }
 import ./main { play }
 import ./planning
 import ./helpers/forests { Forest, booked_forest, forest_with, wedding_forest }

@@ -4,7 +4,6 @@ import tasks
 import test_tabs { BrowserTab, css, wait }
 import server/scenarios
 import ../share/period { days, on }
-import ../share/terms { lasting }
 import ./answers { Answer }
 import ./dates { Details }
 import ./main { play }

@@ -5,7 +5,6 @@ import test_tabs { BrowserTab, css }
 import server/scenarios { TestClient, kill, start, wait }
 import ../share/period { days, on }
 import ../share/terms { lasting }
-import ./answers { Answer }
 import ./asking
 import ./avoided { Repeat }
 import ./booking
@@ -13,8 +12,13 @@ import ./chart
 import ./dates { Details, ListedDates, NewDates }
 import ./jobs
 import ./main { play }
-import ./helpers/forests { Forest, another_job, clear_days, early_april_forest, forest_with, give_up, range, run_counts }
-import ./helpers/office { answer_on, as_seen, avoid, book_from, give_up_all, giving_up_all, history_of, is_contested, removing }
+import ./helpers/forests {
+  Forest, another_job, clear_days, early_april_forest, forest_with, give_up, range, run_counts,
+}
+import ./helpers/office {
+  answer_on, as_seen, avoid, book_from, give_up_all, giving_up_all, history_of, is_contested,
+  removing,
+}
 import ./helpers/races { race, race_with_booking }
 import ./helpers/sheet { fields_of, last_day_field, open_sheet }
 import ./helpers/users { invited }

@@ -6,8 +6,7 @@ import ./access
 import ./asks { Ask }
 import ./forest_time
 import ./job { Job }
-import ./ranges
-import ./runs { Opening, Verdict }
+import ./runs { Opening, Party, Verdict }
 import ./state { State }
 import ./thanks { Thanks }
 
@@ -138,12 +137,12 @@ fn objector(db: State, staff: Staff, job: Job, id: Str, run: Period) -> Objector
 }
 
 fn reasons_against(db: State, staff: Staff, job: Job, id: Str, days: Period) -> List<Text> {
-  party = job.party(id, db.avoided_by(staff, id))
+  Party { answer, avoided, .. } = Party.of(job, id, db.avoided_by(staff, id))
   var reasons = List<Text>()
-  if not party.has_agreed { reasons.push(job.answer_of(id).stance.phrase) }
-  for avoided in party.avoided {
-    if ranges.leave_any(party.given_up, party.exceptions, avoided, days) {
-      reasons.push("avoids {avoided.clash_with(days, party.given_up, party.exceptions)}")
+  if answer.stance is not :agreed { reasons.push(answer.stance.phrase) }
+  for dates in avoided {
+    if answer.still_avoids_any(dates, days) {
+      reasons.push("avoids {answer.describe_clash(dates, days)}")
     }
   }
 

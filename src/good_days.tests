@@ -2,10 +2,8 @@ import test_tabs { BrowserTab, css }
 import server/scenarios { becomes_true, wait }
 import ../share/period { days, on }
 import ../share/terms { lasting }
-import ./answers { Answer }
 import ./dates { NewDates }
 import ./history
-import ./jobs
 import ./main { play }
 import ./planning
 import ./helpers/forests { Forest, another_job, small_forest, wedding_forest }

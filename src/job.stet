@@ -1,11 +1,10 @@
 // A job as it's saved, and the ways in which it can change.
-import ../share/period { Day, list_label }
+import ../share/period { Day, Period, list_label }
 import ../share/stance { Stance }
 import ../share/status { Cause, Objection, Status }
 import ../share/terms { Terms }
 import ./avoided { Avoided }
 import ./ranges { Range }
-import ./runs { Party }
 import ./state { Paragraph }
 
 pub type Title = Text
@@ -40,10 +39,40 @@ pub fn Answer.gives_consent(self) -> Bool {
   @stance is :agreed or not @exceptions.is_empty() or not @ranges.is_empty()
 }
 
-// This is for a day that the dates cover.
-pub fn Answer.gives_up(self, dates: Avoided, day: Day, terms: Terms) -> Bool {
-  dates.is_excepted(@exceptions, day)
-    or (ranges.include(@ranges, dates.id, day) and terms.allows(day))
+// Whether it gives up a day that these dates cover. The search, the asks, the chart and the
+// contests all go by this.
+//
+// A range gives up no day that has stopped being possible. So `terms` may be left out, which only
+// saves time, for a day that's known to be possible, as each day of a run is.
+pub fn Answer.gives_up(self, dates: Avoided, day: Day, terms: read Terms? = none) -> Bool {
+  (ranges.include(@ranges, dates.id, day) and terms?.allows(day) != false)
+    or dates.is_excepted(@exceptions, day)
+}
+
+// Whether it has an exception for all of these dates, as they are now.
+pub fn Answer.gives_up_all(self, dates: Avoided) -> Bool { @exceptions.has(dates.version()) }
+
+// Whether these dates still take this day. It's for the caller to see that they concern the job.
+pub fn Answer.still_avoids(self, dates: Avoided, day: Day, terms: read Terms? = none) -> Bool {
+  dates.covers(day) and not @gives_up(dates, day, terms)
+}
+
+pub fn Answer.still_avoids_any(self, dates: Avoided, run: Period) -> Bool {
+  claim result == (any day in run.start()..=run.end() { @still_avoids(dates, day) })
+
+  if not dates.touches(run) { return false }
+
+  // With no ranges and no edits, either all of their days are given up or none is.
+  if @ranges.is_empty() and dates.earlier.is_empty() { return not @gives_up_all(dates) }
+  run.has_any(day => @still_avoids(dates, day))
+}
+
+// Which of a run's days these dates still take, and why, as in "Apr 9–10 (Lambing)".
+pub fn Answer.describe_clash(self, dates: Avoided, run: Period) -> Text {
+  taken = run.stretches(day => @still_avoids(dates, day)).map(it => it.short_label())
+  dates.with_reason(
+    if taken.size > 2 { "{taken[0]} and {taken.size - 1} more" } else { taken.join(" and ") }
+  )
 }
 
 // Whether it has an exception of either kind with this id.
@@ -55,9 +84,7 @@ pub fn Answer.names(self, dates_id: Str) -> Bool {
 
 // Whether it has one for these dates, as they are or as they were.
 pub fn Answer.is_about(self, dates: Avoided) -> Bool {
-  @names(dates.id)
-    or @exceptions.has(dates.version())
-    or dates.earlier.any(it => @exceptions.has(it.id))
+  @names(dates.id) or @gives_up_all(dates) or dates.earlier.any(it => @exceptions.has(it.id))
 }
 
 // What's left of an answer once the thing that it was given for has gone.
@@ -73,15 +100,20 @@ pub fn Answer.lapsed(self) -> Answer {
 pub fn Answer.describe_exceptions(self, avoided: [Avoided], terms: Terms) -> List<Text> {
   avoided.filter_map(dates => {
     if not @is_about(dates) { return none }
-    if @exceptions.has(dates.version())
+    if @gives_up_all(dates)
         or dates.earlier.any(it => @exceptions.has(it.id) and dates.lies_within(it.dates())) {
       return "Makes an exception for {dates.name()}."
     }
 
-    own = @ranges.filter(range => range.dates_id == dates.id)
-    days = terms.span().stretches(day => {
-      dates.covers(day) and terms.allows(day) and not ranges.leave(own, @exceptions, dates, day)
-    })
+    // An answer can have thousands of ranges, so other dates' are set aside before the days are
+    // tried.
+    own = Answer {
+      exceptions: copy @exceptions,
+      ranges: @ranges.filter(it => it.dates_id == dates.id),
+    }
+
+    days = terms.span()
+      .stretches(day => dates.covers(day) and terms.allows(day) and own.gives_up(dates, day))
 
     if days.is_empty() { none } else { some("Gives up {dates.with_reason(list_label(days))}.") }
   })
@@ -101,20 +133,6 @@ pub fn Job.answer_of(self, neighbor_id: Str) -> Answer { @answers.get(neighbor_i
 // Someone who has been taken off the job doesn't count.
 pub fn Job.has_any_consent(self) -> Bool {
   @plan.neighbor_ids.any(id => @answer_of(id).gives_consent())
-}
-
-// How the search for runs sees a neighbor, given all of their dates to avoid.
-pub fn Job.party(self, neighbor_id: Str, avoided: [Avoided]) -> Party {
-  answer = @answer_of(neighbor_id)
-  Party {
-    id: neighbor_id,
-    has_agreed: answer.stance is :agreed,
-    avoided: avoided.filter(
-      dates => dates.concerns(@id) and not answer.exceptions.has(dates.version())
-    ),
-    given_up: answer.ranges,
-    exceptions: answer.exceptions,
-  }
 }
 
 // Does nothing unless the job is booked.

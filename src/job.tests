@@ -1,10 +1,10 @@
 // Compares the search with plain.tests, on jobs that have everything which can hold up a run.
 import time { Date }
-import ../share/period { Period, on }
+import ../share/period { Period, days, on }
 import ../share/terms { Windows, lasting }
 import ./avoided { Repeat, avoiding }
 import ./plain
-import ./runs { Verdict }
+import ./runs { Party, Verdict }
 
 // Days are counted from December 1, 2027, so that they cross a new year and a leap day.
 type Offset = Int where 0 <= it <= 120
@@ -75,8 +75,8 @@ fn neighbor_of(drawn: DrawnNeighbor, is_first: Bool) -> (Answer, List<Avoided>) 
   }
 
   if drawn.edit_to is some(edit_to) and not avoided.is_empty() {
-    Avoided { days, repeat, .. } = dates_of("", edit_to)
-    avoided[0] = avoided[0].edited(days, repeat, "", "edited")
+    to = dates_of("", edit_to)
+    avoided[0] = avoided[0].edited(to.days, to.repeat, "", "edited")
     if edit_to.is_given_up { answer.exceptions.push("edited") }
   }
 
@@ -93,7 +93,7 @@ test "the search agrees with the plain rules on any ranges, seasons and exceptio
   var job = Job { id: "this", plan: Plan { title: "Thinning", terms, neighbor_ids: ids } }
   for i, id in ids { job.answers[id] = neighbors[i].0 }
 
-  parties = List.filled_by(3, i => job.party(ids[i], neighbors[i].1))
+  parties = List.filled_by(3, i => Party.of(job, ids[i], neighbors[i].1))
   found = runs.openings(terms, parties, date_at(today).day_number())
   for start in date_at(-1).through(date_at(121)) {
     var expected = List<Verdict>()
@@ -123,4 +123,12 @@ test "an exception from before an edit is named by the days that it still gives 
     edited = was.edited(now.days, now.repeat, was.reason, "edited")
     expect Answer { exceptions: [was.id] }.describe_exceptions([edited], terms).join(" ") == said
   }
+}
+
+test "a clash names just the days that are in the run" {
+  none_given = Answer {}
+  market = Avoided { ..avoiding("03-04", "03-04", :weekly), reason: "Market" }
+  expect none_given.describe_clash(avoiding("04-01", "04-10"), days("04-09", "04-12")) == "Apr 9–10"
+  expect none_given.describe_clash(market, days("04-01", "04-08")) == "Apr 1 and Apr 8 (Market)"
+  expect none_given.describe_clash(market, days("04-01", "04-30")) == "Apr 1 and 4 more (Market)"
 }

@@ -9,8 +9,6 @@ import ./job { Answer, Job, Plan, Rewording }
 import ./plain
 import ./ranges { Range }
 import ./roles { Role }
-import ./helpers/forests { edit_dates }
-import ./helpers/office { change_plan }
 
 pub data Model {
   today: Date,

@@ -11,21 +11,6 @@ pub fn include(ranges: [Range], dates_id: Str, day: Day) -> Bool {
   ranges.any(range => range.days.has(day) and range.dates_id == dates_id)
 }
 
-// Whether these dates still take the day, which has to be a possible one.
-pub fn leave(ranges: [Range], exceptions: [Text], dates: Avoided, day: Day) -> Bool {
-  dates.covers(day)
-    and not include(ranges, dates.id, day)
-    and not dates.is_excepted(exceptions, day)
-}
-
-pub fn leave_any(ranges: [Range], exceptions: [Text], dates: Avoided, run: Period) -> Bool {
-  claim result == (any day in run.start()..=run.end() { leave(ranges, exceptions, dates, day) })
-
-  if not dates.touches(run) { return false }
-  if ranges.is_empty() and dates.earlier.is_empty() { return not exceptions.has(dates.version()) }
-  run.has_any(day => leave(ranges, exceptions, dates, day))
-}
-
 pub fn Range.gives_a_day(self, dates: Avoided, terms: Terms) -> Bool {
   claim result == (any day: Day { @days.has(day) and dates.covers(day) and terms.allows(day) })
 

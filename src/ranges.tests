@@ -8,8 +8,14 @@ import ./answers { Answer }
 import ./booking
 import ./main { play }
 import ./neighbors
-import ./helpers/forests { Forest, another_job, april_forest, clear_days, forest_with, give_up, give_up_lambing, range, run_counts, saturday_forest }
-import ./helpers/office { answer_on, answering, as_seen, avoid, book_from, change_plan, dates_named, history_of, removing, say, status_of }
+import ./helpers/forests {
+  Forest, another_job, april_forest, clear_days, forest_with, give_up, give_up_lambing, range,
+  run_counts, saturday_forest,
+}
+import ./helpers/office {
+  answer_on, answering, as_seen, avoid, book_from, change_plan, dates_named, history_of, removing,
+  say, status_of,
+}
 import ./helpers/races { race_with_booking }
 import ./helpers/sheet { open_sheet, range_in, type_range }
 

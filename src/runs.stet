@@ -2,26 +2,29 @@
 import ../share/period { Day, Period }
 import ../share/terms { Terms }
 import ./avoided { Avoided }
-import ./ranges { Range }
+import ./job { Answer, Job }
+import ./ranges
 
-// An affected neighbor, with those of their dates to avoid that apply to the job, and any days of
-// those that they've given up, by a range or by an exception from before an edit.
-pub data Party {
-  id: Text,
-  has_agreed: Bool,
-  avoided: List<Avoided>,
-  given_up: List<Range> = [],
-  exceptions: List<Text> = [],
+// An affected neighbor, as one job sees them. `avoided` has the dates that could hold it up, and
+// `answer` says which of their days still do.
+pub data Party { id: Text, answer: Answer, avoided: List<Avoided> }
+
+// `all` has all of the neighbor's dates to avoid. Keeping those that are given up altogether would
+// change no verdict, but the search would ask about them again for every run.
+pub fn Party.of(job: Job, id: Str, all: [Avoided]) -> Party {
+  answer = job.answer_of(id)
+  avoided = all.filter(dates => dates.concerns(job.id) and not answer.gives_up_all(dates))
+  Party { id, answer, avoided }
 }
 
 // The brief's rule, for one neighbor. The code below is proved against this, and doesn't use it.
 pub spec fn can_live_with(party: Party, run: Period) -> Bool {
-  party.has_agreed
+  party.answer.stance is :agreed
     and (every avoided in party.avoided {
       every day in run.start()..=run.end() {
         not avoided.covers(day)
-          or avoided.is_excepted(party.exceptions, day)
-          or ranges.include(party.given_up, avoided.id, day)
+          or avoided.is_excepted(party.answer.exceptions, day)
+          or ranges.include(party.answer.ranges, avoided.id, day)
       }
     })
 }
@@ -29,7 +32,7 @@ pub spec fn can_live_with(party: Party, run: Period) -> Bool {
 pub fn Party.blocks(self, run: Period) -> Bool {
   claim result == (not can_live_with(self, run))
 
-  not @has_agreed or @avoided.any(avoided => ranges.leave_any(@given_up, @exceptions, avoided, run))
+  @answer.stance is not :agreed or @avoided.any(dates => @answer.still_avoids_any(dates, run))
 }
 
 // `one_away` has the id of the only neighbor who's in the way.

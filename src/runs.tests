@@ -3,8 +3,11 @@ import ../share/period { days, on }
 import ../share/terms { lasting }
 import ./avoided { Repeat, avoiding }
 
-fn agreed(id: Str, avoided: List<Avoided> = []) -> Party { Party { id, has_agreed: true, avoided } }
-fn silent(id: Str) -> Party { Party { id, has_agreed: false, avoided: [] } }
+fn agreed(id: Str, avoided: List<Avoided> = []) -> Party {
+  Party { id, answer: Answer { stance: :agreed }, avoided }
+}
+
+fn silent(id: Str) -> Party { Party { id, answer: Answer {}, avoided: [] } }
 
 // The days on which a three-day job in April could start, and who would be in the way.
 fn starts(parties: [Party], today: Str = "03-01") -> List<Text> {
@@ -91,7 +94,8 @@ test "openings match a day-by-day search" (
   var parties = List<Party>()
   for i, party in [drawn.0, drawn.1, drawn.2] {
     avoided = [party.dates.0, party.dates.1].filter_map(dates => dates.map(saved))
-    parties.push(Party { id: "{i}", has_agreed: party.has_agreed or i > 0, avoided })
+    answer = Answer { stance: if party.has_agreed or i > 0 { :agreed } else { :not_asked } }
+    parties.push(Party { id: "{i}", answer, avoided })
   }
 
   bad_days = parties.map(party => party.avoided.flat_map(written_out))
@@ -101,7 +105,9 @@ test "openings match a day-by-day search" (
     run = date_at(start).through(date_at(start + length - 1))
     var blockers = List<Text>()
     for i, party in parties {
-      if not party.has_agreed or run.any(day => bad_days[i].has(day)) { blockers.push(party.id) }
+      if party.answer.stance is not :agreed or run.any(day => bad_days[i].has(day)) {
+        blockers.push(party.id)
+      }
     }
 
     is_possible = start >= today and start + length - 1 <= 100

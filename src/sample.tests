@@ -8,7 +8,6 @@ import ./account
 import ./answers { Answer }
 import ./history
 import ./job { Plan }
-import ./jobs
 import ./neighbors
 import ./planning
 import ./ranges { Range }

@@ -1,7 +1,5 @@
 import test_tabs { css }
 import server/scenarios
-import ./answers { Answer }
-import ./jobs
 import ./main { play }
 import ./helpers/forests { Forest, april_forest, give_up_lambing }
 import ./helpers/office { avoid, give_up_all }

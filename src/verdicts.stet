@@ -121,7 +121,7 @@ fn State.party_of(self, job: Job, id: Str) -> Party {
   claim result.id == id
   claim every run: Period { runs.can_live_with(result, run) == @suits(job, id, run) }
 
-  job.party(id, @avoided.get(id) else [])
+  Party.of(job, id, @avoided.get(id) else [])
 }
 
 fn State.parties_of(self, job: Job) -> List<Party> {

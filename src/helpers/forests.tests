@@ -7,10 +7,11 @@ import ../../share/terms { Length, Terms, lasting }
 import ../dates { Details }
 import ../good_days
 import ../job { Answer, Plan }
-import ../jobs
 import ../planning
 import ../ranges { Range }
-import ./office { add_neighbor, answering, avoid, book_from, change_plan, dates_named, say, thinning }
+import ./office {
+  add_neighbor, answering, avoid, book_from, change_plan, dates_named, say, thinning,
+}
 import ./users { invited, signed_in }
 
 // A job in April that affects Morag and Tom, neither of whom has been asked. Lena is a liaison.
