@@ -16,7 +16,7 @@ pub fn State.avoided_by(self, _: Staff, neighbor_id: Str) -> List<Avoided> {
   @avoided.get(neighbor_id) else []
 }
 
-// A finished job keeps the words that it had when it was marked as done.
+// A finished job keeps the sentences that it had when it was marked as done.
 pub fn State.given_up_for(self, _: Staff, job: Job) -> GivenUp {
   @given_up.get(job.id) else @describe_given_up(job)
 }
@@ -94,8 +94,8 @@ pub fn State.put_avoided(edit self, neighbor_id: Str, all: List<Avoided>) {
 
 // ## As the server starts
 
-// Earlier releases saved no words with a finished job, so it keeps those that it has now.
-pub fn State.save_missing_words(edit self) {
+// Earlier releases didn't save what a finished job says was given up, so it keeps what it says now.
+pub fn State.save_missing_given_up(edit self) {
   for id in @jobs.all().keys() {
     job = @jobs.get(id) else continue
     if job.status is :done(_) and not @given_up.has(id) {
@@ -130,7 +130,7 @@ fn work_of(job: Job) -> Work? {
 
 pub spec fn State.saved_job(self, id: Text) -> Job? { @jobs.row(id) }
 
-pub spec fn State.saved_words(self, job_id: Text) -> GivenUp? { @given_up.row(job_id) }
+pub spec fn State.saved_given_up(self, job_id: Text) -> GivenUp? { @given_up.row(job_id) }
 
 pub spec fn State.saved_jobs(self) -> List<(Text, Job)> { @jobs.entries() }
 

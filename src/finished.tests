@@ -21,14 +21,14 @@ import ./helpers/forests {
 }
 import ./helpers/office { answer_on, answering, as_seen, avoid, book_from, dates_named, removing }
 
-test "a finished job keeps its words while their dates are edited and removed, but follows a name"
+test "a finished job keeps its sentences while their dates are edited and removed, but follows a name"
     with scenarios, test_tabs {
   play(() => {
     forest = forest_with(lasting(3, "03-01", "03-30"))
     Forest { manager, lena, morag, job, .. } = copy forest
     avoid(lena, morag, "03-01", "03-10", "Lambing", :yearly)
     given = range(forest, "Lambing", "03-01", "03-03")
-    (answer, words) = each(
+    (answer, sentence) = each(
       (Answer { ranges: [given] }, "Gives up Mar 1–3, 2027 (Lambing)."),
       (
         Answer { exceptions: [dates_named(lena, morag, "Lambing").version] },
@@ -66,7 +66,7 @@ test "a finished job keeps its words while their dates are edited and removed, b
       }
 
       tab.reload()
-      expect tab.texts(css(".answers .exception")) == [words]
+      expect tab.texts(css(".answers .exception")) == [sentence]
     }
 
     expect tab.texts(css(".answers a")) == ["Morag Reid", "Tom"]
@@ -107,10 +107,10 @@ test "whatever was given up, a finished job says what it did as it was marked as
 
     // By now it's contested, so it can't be finished until its day has passed.
     move_clock(24h)
-    words = words_of(forest)
+    sentences = sentences_of(forest)
     manager.send(Server.booking.finish(as_seen(manager, job)))
     for _ in 0..8 {
-      expect words_of(forest) == words
+      expect sentences_of(forest) == sentences
       id = pick(edit rng, [morag, tom])
       change_dates(edit rng, lena, id)
       if one_in(edit rng, 4) {
@@ -120,7 +120,7 @@ test "whatever was given up, a finished job says what it did as it was marked as
   })
 }
 
-fn words_of(forest: Forest) -> List<List<Text>> {
+fn sentences_of(forest: Forest) -> List<List<Text>> {
   forest.lena.send(Server.jobs.one(forest.job)).affected.map(it => it.exceptions)
 }
 

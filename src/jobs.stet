@@ -62,9 +62,9 @@ export query one(staff: Staff, db: State, zone: ServerZone, now: Now, id: Text) 
     thanks.are_right(result.thanks, db, job, booking.run)
   }
 
-  // Once a job's words have been saved, no dates to avoid have a say in them.
-  claim if succeeds and db.saved_job(id) is some(job) and db.saved_words(job.id) is some(words) {
-    every neighbor in result.affected { words.get(neighbor.id) == neighbor.exceptions }
+  // Once what was given up for a job has been saved, no dates to avoid have a say in it.
+  claim if succeeds and db.saved_job(id) is some(job) and db.saved_given_up(job.id) is some(saved) {
+    every neighbor in result.affected { saved.get(neighbor.id) == neighbor.exceptions }
   }
 
   (job, today) = (access.job(db, staff, id), forest_time.today(zone, now))

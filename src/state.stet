@@ -1,6 +1,6 @@
 // What the server saves, and the rules that it follows. Rows are held in memory, and each change is
 // synced to a log on disk before the reply is sent.
-part confidential, privacy, verdicts
+part confidential, dates_rules, privacy, state_rules, verdicts
 
 import time { Date, YearMonth }
 import server/backend { Now, ServerZone, Staff, Tx, User }
@@ -92,102 +92,9 @@ fn State.describe_given_up(self, job: Job) -> GivenUp {
   })
 }
 
-// None of this neighbor's dates to avoid has the id, and none of their exceptions names it, as one
-// still may after its dates are removed.
-pub spec fn State.has_no_use_for(self, neighbor_id: Text, id: Text) -> Bool {
-  (every dates in (@avoided.row(neighbor_id) else []) { not dates.has_id(id) })
-    and (every job_id: Text {
-      if @jobs.row(job_id) is some(job) and job.answers.get(neighbor_id) is some(answer) {
-        not answer.names(id)
-      }
-    })
-}
-
-fn State.is_unused(self, neighbor_id: Str, id: Str) -> Bool {
-  claim result == @has_no_use_for(neighbor_id, id)
-
-  (@avoided.get(neighbor_id) else []).all(dates => not dates.has_id(id))
-    and @jobs.all().values().all(job => not job.answer_of(neighbor_id).names(id))
-}
-
-// Each of a neighbor's later dates is as it was, or is new under an id that's new, or is an edit.
-fn State.keeps_ids(self, neighbor_id: Str, earlier: [Avoided], later: [Avoided]) -> Bool {
-  claim result == @ids_keep_meaning(neighbor_id, earlier, later)
-
-  later.all(dates => {
-    if earlier.has(dates) { return true }
-    has_new_id = @is_unused(neighbor_id, dates.version()) and has_own_version(dates, later)
-    is_new(dates, has_new_id)
-      or earlier.any(it => not later.has(it) and is_edit(it, dates, has_new_id))
-  })
-}
-
-pub spec fn State.ids_keep_meaning(
-  self,
-  neighbor_id: Text,
-  earlier: [Avoided],
-  later: [Avoided],
-) -> Bool {
-  opaque
-
-  every dates in later {
-    has_new_id = @has_no_use_for(neighbor_id, dates.version()) and has_own_version(dates, later)
-    earlier.has(dates)
-      or is_new(dates, has_new_id)
-      or (any it in earlier { not later.has(it) and is_edit(it, dates, has_new_id) })
-  }
-}
-
-fn has_own_version(dates: Avoided, all: [Avoided]) -> Bool {
-  all.all(other => not other.has_id(dates.version()) or other == dates)
-}
-
-fn is_new(dates: Avoided, has_new_id: Bool) -> Bool {
-  has_new_id and dates.version() == dates.id and dates.earlier.is_empty()
-}
-
-// An edit changes only the reason, or else keeps the days as they were and gives the new ones an
-// id.
-fn is_edit(was: Avoided, now: Avoided, has_new_id: Bool) -> Bool {
-  kept = Version { id: was.version(), days: was.days, repeat: was.repeat }
-  now == (Avoided { ..was, reason: now.reason })
-    or (has_new_id
-      and now.id == was.id
-      and now.only_for == was.only_for
-      and now.earlier.size == was.earlier.size + 1
-      and now.earlier[..was.earlier.size] == was.earlier
-      and now.earlier.last() == kept)
-}
-
 pub spec fn State.has_moved_away(self, neighbor_id: Text) -> Bool {
   @neighbors.row(neighbor_id) is some(stored)
     and stored.read(private_rows.read_as(stored.owner))?.has_left == true
-}
-
-// Whoever has just moved away has no yes or exception left on any open job of theirs.
-spec fn leavers_give_no_consent(before: State, after: State) -> Bool {
-  every neighbor_id: Text {
-    if after.has_moved_away(neighbor_id) and not before.has_moved_away(neighbor_id) {
-      every job_id: Text {
-        if after.jobs.row(job_id) is some(job)
-            and job.status is :planning | :booked(_)
-            and job.plan.neighbor_ids.has(neighbor_id) {
-          not job.answer_of(neighbor_id).gives_consent()
-        }
-      }
-    }
-  }
-}
-
-// A job that has just been marked as done is saved with the words that its page had.
-spec fn finishing_saves_words(before: State, after: State) -> Bool {
-  every id: Text {
-    if before.jobs.row(id) is some(was)
-        and was.status is not :done(_)
-        and after.jobs.row(id)?.status is some(:done(_)) {
-      identical(after.given_up.row(id), some(before.describe_given_up(was)))
-    }
-  }
 }
 
 pub proof fn new_state_is_valid() { claim State {}.is_valid() }
@@ -209,129 +116,88 @@ pub State is saved_state.Stored {
   staff_role = Role.liaison.rank()  // The lowest rank for an export that takes `Staff`.
 
   // These run after every change, and if one is broken, nothing is saved. Each `proved require` has
-  // the prover show that no mutation can break its rule, including any that's added later.
+  // the prover show that no mutation can break its rule, including any that's added later. What
+  // each asks is in state_rules.stet. They're named here, since this is where `stet review` looks.
   fn rules(before: State, after: State, edit tx: saved_state.Tx) {
-    State { names, neighbors, avoided, jobs, given_up, history } = after
-    is_manager = tx.role >= Role.manager.rank()
-    is_in_office = tx.role >= Role.liaison.rank()
+    // A new table won't compile until it's listed here, so that its rules aren't forgotten.
+    State { names: _, neighbors: _, avoided: _, jobs: _, given_up: _, history: _ } = after
 
-    only_own_name = names.all_changes(before.names, (user_id, _, _) => user_id == tx.user_id)
-    tx.guard_rule("only a manager can set someone else's name", is_manager or only_own_name)
-
-    is_untouched = neighbors.all_changes(before.neighbors, (_, _, _) => false)
-      and avoided.all_changes(before.avoided, (_, _, _) => false)
-      and jobs.all_changes(before.jobs, (_, _, _) => false)
-      and history.all_changes(before.history, (_, _, _) => false)
-    kept_book = tx.keeps_rule("only the office keeps the book", is_in_office or is_untouched)
+    // Who may change what
+    tx.guard_rule("only a manager can set someone else's name", names_suit_role(before, after, tx))
+    kept_book =
+      tx.keeps_rule("only the office keeps the book", book_suits_role(before, after, tx.role))
     proved require kept_book
-
-    is_liaison_work =
-      jobs.all_changes(before.jobs, (_, was, now) => job_rules.liaison_may(was, now))
-    kept_roles = tx.keeps_rule("only a manager plans or books", is_manager or is_liaison_work)
+    kept_roles =
+      tx.keeps_rule("only a manager plans or books", jobs_suit_role(before, after, tx.role))
     proved require kept_roles
 
-    changes_are_marked =
-      jobs.all_changes(before.jobs, (_, was, now) => job_rules.is_marked(was, now))
-    kept_marks = tx.keeps_rule("a changed answer contests the booking", changes_are_marked)
-    proved require kept_marks
-
-    is_fresh = jobs.all_changes(before.jobs, (_, was, now) => job_rules.consent_is_fresh(was, now))
-    kept_consent = tx.keeps_rule("no consent is carried over to a job that asks for more", is_fresh)
+    // When a yes or an exception lapses
+    kept_consent = tx.keeps_rule(
+      "no consent is carried over to a job that asks for more",
+      asking_more_ends_consent(before, after),
+    )
     proved require kept_consent
-
-    is_unbroken =
-      jobs.all_changes(before.jobs, (_, was, now) => job_rules.consent_is_unbroken(was, now))
-    kept_unbroken = tx.keeps_rule("no consent comes back that couldn't be withdrawn", is_unbroken)
+    kept_unbroken = tx.keeps_rule(
+      "no consent comes back that couldn't be withdrawn",
+      coming_back_ends_consent(before, after),
+    )
     proved require kept_unbroken
 
-    bookings_fit = jobs.all_new_values(
-      before.jobs,
-      job => (job.status.booked_run(), job.plan.terms),
-      ((booked, terms)) => job_rules.fits(booked, terms),
-    )
-    kept_fit = tx.keeps_rule("a booking fits its job's length and dates", bookings_fit)
+    // Bookings
+    kept_marks =
+      tx.keeps_rule("a changed answer contests the booking", changes_are_marked(before, after))
+    proved require kept_marks
+    kept_fit =
+      tx.keeps_rule("a booking fits its job's length and dates", bookings_fit(before, after))
     proved require kept_fit
-
-    // Unlike `is_valid`, this holds even if the change leaves the booking contested.
-    new_runs_are_clear = jobs.all_changes(before.jobs, (_, was, now) => {
-      (some(job), some(run)) = (now, job_rules.new_run(was, now)) else return true
-      after.is_clear(job, run)
-    })
-
-    kept_clear = tx.keeps_rule("a job is only booked or moved to a clear run", new_runs_are_clear)
+    kept_clear = tx.keeps_rule(
+      "a job is only booked or moved to a clear run",
+      new_runs_are_clear(before, after),
+    )
     proved require kept_clear
-
-    is_as_booked =
-      jobs.all_changes(before.jobs, (_, was, now) => job_rules.keeps_what_was_booked(was, now))
-    kept_plan = tx.keeps_rule("a booked job keeps its terms and its neighbors", is_as_booked)
+    kept_plan = tx.keeps_rule(
+      "a booked job keeps its terms and its neighbors",
+      plans_stay_as_booked(before, after),
+    )
     proved require kept_plan
-
-    is_done_as_booked =
-      jobs.all_changes(before.jobs, (_, was, now) => job_rules.is_done_as_booked(was, now))
-    kept_days = tx.keeps_rule("a job is only done on the days that were booked", is_done_as_booked)
+    kept_days = tx.keeps_rule(
+      "a job is only done on the days that were booked",
+      are_done_as_booked(before, after),
+    )
     proved require kept_days
 
-    done_is_final = jobs.all_old_rows(before.jobs, job => job.status is not :done(_))
-    kept_done = tx.keeps_rule("a finished job never changes", done_is_final)
-    proved require kept_done
-
-    // A finished job's page is read from these, and not from dates that can still be edited.
-    words_are_fixed = given_up.all_changes(before.given_up, (id, was, _) => {
-      was is none and jobs.get(id)?.status is some(:done(_))
-    })
-
-    kept_words =
-      tx.keeps_rule("what a finished job says was given up never changes", words_are_fixed)
-    proved require kept_words
-
-    if not tx.skips_proof {
-      proved require finishing_saves_words(before, after)
-    }
-
-    // Otherwise an exception for one set of days could be turned into one for another.
-    ids_keep_their_days = avoided.all_changes(before.avoided, (neighbor_id, was, now) => {
-      before.keeps_ids(neighbor_id, was else [], now else [])
-    })
-
-    kept_ids = tx.keeps_rule("the id of some dates to avoid keeps its meaning", ids_keep_their_days)
+    // Dates to avoid, and the exceptions to them
+    kept_ids = tx.keeps_rule(
+      "the id of some dates to avoid keeps its meaning",
+      ids_keep_their_days(before, after),
+    )
     proved require kept_ids
-
-    // This also limits an answer's size, which matters since edits and decisions send it back.
-    exceptions_are_real = jobs.all_changes(before.jobs, (_, was, now) => {
-      job = now else return true
-      job.answers.all((neighbor_id, answer) => {
-        earlier = was?.answer_of(neighbor_id).exceptions else []
-        job_rules.are_real_exceptions(earlier, answer.exceptions, avoided.get(neighbor_id) else [])
-      })
-    })
-
-    kept_real = tx.keeps_rule("an exception is for its neighbor's own dates", exceptions_are_real)
+    kept_real = tx.keeps_rule(
+      "an exception is for its neighbor's own dates",
+      exceptions_are_real(before, after),
+    )
     proved require kept_real
-
-    ranges_are_real = jobs.all_changes(before.jobs, (_, was, now) => {
-      job = now else return true
-      job.answers.all((neighbor_id, answer) => {
-        (earlier, all) =
-          (was?.answer_of(neighbor_id).ranges else [], avoided.get(neighbor_id) else [])
-        job_rules.are_real_ranges(earlier, answer.ranges, all, job.plan.terms)
-      })
-    })
-
-    kept_ranges = tx.keeps_rule("a range has only days that can be given up", ranges_are_real)
+    kept_ranges =
+      tx.keeps_rule("a range has only days that can be given up", ranges_are_real(before, after))
     proved require kept_ranges
 
-    history_is_fixed = history.all_old_rows(before.history, _ => false)
-    kept_history = tx.keeps_rule("a history is only ever added to", history_is_fixed)
+    // Finished jobs and histories
+    kept_done = tx.keeps_rule("a finished job never changes", done_is_final(before, after))
+    proved require kept_done
+    kept_given_up = tx.keeps_rule(
+      "what a finished job says was given up never changes",
+      given_up_is_final(before, after),
+    )
+    proved require kept_given_up
+    kept_history = tx.keeps_rule("a history is only ever added to", history_is_final(before, after))
     proved require kept_history
 
-    // The guard for this one is in `invariants`, and no mutation ever trips it.
+    // These have no guard here. That for `is_valid` is in `invariants`, and code that runs would
+    // need a `Staff` to see who has moved away.
     if not tx.skips_proof {
       proved require if before.is_valid() { after.is_valid() }
-    }
-
-    // This one has no guard, since code that runs needs a `Staff` to look inside a neighbor's row.
-    if not tx.skips_proof {
       proved require leavers_give_no_consent(before, after)
+      proved require finishing_saves_given_up(before, after)
     }
   }
 

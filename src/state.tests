@@ -133,28 +133,29 @@ test "a finished job never changes" {
 
 test "what a finished job says was given up never changes" {
   done = Job { ..sample_job(), status: :done(days("04-05", "04-07")) }
-  words: GivenUp = Map.of(["morag"], id => (Text(id), [Text("Makes an exception for Lambing.")]))
-  expect is_allowed(:manager, job: done, db => db.given_up.put("thinning", words))
-  expect not is_allowed(:manager, db => db.given_up.put("thinning", words))
+  sentences: GivenUp =
+    Map.of(["morag"], id => (Text(id), [Text("Makes an exception for Lambing.")]))
+  expect is_allowed(:manager, job: done, db => db.given_up.put("thinning", sentences))
+  expect not is_allowed(:manager, db => db.given_up.put("thinning", sentences))
 
   var before = sample_state(done)
-  before.given_up.put("thinning", words)
+  before.given_up.put("thinning", sentences)
   expect not is_allowed_from(before, :manager, db => db.given_up.put("thinning", Map()))
   expect not is_allowed_from(before, :manager, db => db.given_up.remove("thinning"))
 }
 
-test "a job that an earlier release finished keeps the words that it has at the next start" {
+test "a job that an earlier release finished keeps what it says was given up at the next start" {
   var job = Job { ..sample_job(), status: each(:done(days("04-05", "04-07")), :canceled) }
   job.answers["morag"] = Answer { stance: :agreed, exceptions: ["lambing"] }
   var db = sample_state(job)
   db.avoided.put("morag", [
     Avoided { ..avoiding("04-01", "04-10"), id: "lambing", reason: "Lambing" },
   ])
-  expect is_allowed_from(db, :crew, started => started.save_missing_words())
+  expect is_allowed_from(db, :crew, started => started.save_missing_given_up())
 
-  db.save_missing_words()
+  db.save_missing_given_up()
   db.avoided.put("morag", [])
-  db.save_missing_words()
+  db.save_missing_given_up()
   if job.status is :canceled {
     expect db.given_up.size() == 0
   } else {

@@ -175,8 +175,8 @@ def check_finishing():
         removal = editing(id)
         call("dates/remove", neighbor_id=id, id=removal["id"], seen=removal["change"]["was"])
 
-    words = [it["exceptions"] for it in timed("jobs/one", id=job)["affected"]]
-    assert all(words) and words == [it["exceptions"] for it in page["affected"]]
+    sentences = [it["exceptions"] for it in timed("jobs/one", id=job)["affected"]]
+    assert all(sentences) and sentences == [it["exceptions"] for it in page["affected"]]
 
 
 def check():
