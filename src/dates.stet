@@ -1,4 +1,6 @@
 // Adding, editing and removing a neighbor's dates to avoid.
+part dates_proofs
+
 import calls { Edit, Seen }
 import time { Date }
 import server/backend { Now, ServerZone, Staff, Tx }
@@ -87,7 +89,8 @@ fn year_ahead(today: Day) -> Period {
   Period { first: month.first_day(), last: (month.plus_months(11) else month).last_day() }
 }
 
-// With no `last`, it's a single day. `only_for` is a job's id.
+// `Details`, and the id of the one job that they're for, if any. It lists those fields again, since
+// `add` takes them side by side, and a form can't fill a flattened record.
 pub data NewDates {
   first: Date,
   last: Date? = none,
@@ -119,17 +122,15 @@ export mutation add(
   today = forest_time.today(zone, tx.now)
   added = Avoided {
     id: db.new_dates_id(staff, edit tx, neighbor_id),
-    days: checked_days(
-      Details { first: dates.first, last: dates.last, repeat: dates.repeat },
-      today,
-    ),
+    days: checked_days(dates.first, dates.last, dates.repeat, today),
     repeat: dates.repeat,
     reason: dates.reason,
     only_for: dates.only_for,
   }
 
   contests.save_avoided(edit db, edit tx, staff, neighbor_id, name, none, added)
-  history.record(edit db, edit tx, neighbor_id, "Dates to avoid added: {describe(added, today)}")
+  description = added.with_reason(added.when(today))
+  history.record(edit db, edit tx, neighbor_id, "Dates to avoid added: {description}.")
 }
 
 export mutation update(
@@ -149,7 +150,7 @@ export mutation update(
     == ((old db).neighbors.has(neighbor_id)
       and found is some(saved)
       and change.over(details_of(saved)) returns typed
-      and would_do(typed, forest_time.today(zone, (old tx).now)))
+      and would_do(typed.first, typed.last, typed.repeat, forest_time.today(zone, (old tx).now)))
 
   // They're the same dates, as they were entered, and this neighbor's others are as they were.
   claim if succeeds {
@@ -222,112 +223,46 @@ export mutation update(
     message: "Someone has changed these dates since you began. Cancel, and then edit them as they are now.",
   )
 
-  days = checked_days(entered, forest_time.today(zone, tx.now))
+  days = checked_days(entered.first, entered.last, entered.repeat, forest_time.today(zone, tx.now))
   version_id = db.new_dates_id(staff, edit tx, neighbor_id)
   now = was.edited(days, entered.repeat, entered.reason, version_id)
   if now == was { return details_of(was) }
 
   spec before = db
   contests.save_avoided(edit db, edit tx, staff, neighbor_id, name, was, now)
-  proof edit_keeps_ids(before, neighbor_id, was, now, version_id)
-  prove every job_id: Text {
-    if before.saved_job(job_id) is some(job) {
-      every day: Day {
-        stands_for(job.answer_of(neighbor_id), now, day)
-          == stands_for(job.answer_of(neighbor_id), was, day)
-      }
-    }
-  } by {
-    if before.saved_job(job_id) is some(job) {
-      edit_keeps_exceptions(job.answer_of(neighbor_id), was, now, version_id)
-    }
-  }
-
-  prove if now.days == was.days and now.repeat == was.repeat { has_same_runs(before, db) } by {
-    if now.days == was.days and now.repeat == was.repeat {
-      reason_changes_no_run(before, db, neighbor_id, was, now)
-    }
-  }
+  proof edit_keeps_meaning(before, db, neighbor_id, was, now, version_id)
 
   (from, to) = (was.with_reason(was.when_in_full()), now.with_reason(now.when_in_full()))
   history.record(edit db, edit tx, neighbor_id, "Dates to avoid changed from {from} to {to}.")
   details_of(now)
 }
 
-proof fn edit_keeps_ids(db: State, neighbor_id: Text, was: Avoided, now: Avoided, new_id: Text) {
-  spec earlier = db.saved_dates(neighbor_id)
-
-  require earlier.has(was) and now != was and db.has_no_use_for(neighbor_id, new_id)
-  require now == was.edited(now.days, now.repeat, now.reason, new_id)
-
-  claim db.ids_keep_meaning(neighbor_id, earlier, contests.with_dates(earlier, was, now))
-}
-
-proof fn edit_keeps_exceptions(answer: Answer, was: Avoided, now: Avoided, new_id: Text) {
-  require now == was.edited(now.days, now.repeat, now.reason, new_id) and not answer.names(new_id)
-  claim every day: Day { stands_for(answer, now, day) == stands_for(answer, was, day) }
-}
-
-proof fn reason_changes_no_run(before: State, after: State, id: Text, was: Avoided, now: Avoided) {
-  require now == Avoided { ..was, reason: now.reason }
-  require after.saved_dates(id) == contests.with_dates(before.saved_dates(id), was, now)
-  require every other: Text {
-    other == id or after.saved_dates(other) == before.saved_dates(other)
-  }
-
-  claim has_same_runs(before, after)
-  claim every job: Job {
-    every run: Period { not contests.takes_more(job, id, was, now, run) }
-  }
-}
-
-spec fn has_same_runs(before: State, after: State) -> Bool {
-  every job: Job {
-    every id: Text {
-      every run: Period { after.suits(job, id, run) == before.suits(job, id, run) }
-    }
-  }
-}
-
-spec fn is_edited_to(before: Avoided, after: Avoided, typed: Details) -> Bool {
-  (after.id, after.only_for) == (before.id, before.only_for)
-    and (after.days.first, after.days.last) == (typed.first, typed.last else typed.first)
-    and (after.repeat, after.reason) == (typed.repeat, typed.reason)
-}
-
-// Whether the answer has an exception to these dates for this day, even if they no longer cover it.
-spec fn stands_for(answer: Answer, dates: Avoided, day: Day) -> Bool {
-  (answer.exceptions.has(dates.version()) and dates.falls_on(day))
-    or (any was in dates.earlier { answer.exceptions.has(was.id) and was.dates().falls_on(day) })
-    or (any range in answer.ranges { range.dates_id == dates.id and range.days.has(day) })
-}
-
-spec fn would_do(dates: Details, today: Day) -> Bool {
-  (start, end) = (dates.first.day_number(), (dates.last else dates.first).day_number())
-  start <= end and match dates.repeat {
+spec fn would_do(first: Date, last: Date?, repeat: Repeat, today: Day) -> Bool {
+  (start, end) = (first.day_number(), (last else first).day_number())
+  start <= end and match repeat {
     :once => today <= end
     :weekly => end - start < 6
     :yearly => end - start < 365
   }
 }
 
-fn checked_days(dates: Details, today: Day) -> Period {
-  claim succeeds == would_do(dates, today)
+fn checked_days(first: Date, last: Date?, repeat: Repeat, today: Day) -> Period {
+  claim succeeds == would_do(first, last, repeat, today)
 
-  (start, end) = (dates.first.day_number(), (dates.last else dates.first).day_number())
+  (start, end) = (first.day_number(), (last else first).day_number())
   if end < start {
     fail calls.invalid("The last day can't come before the first.", field: "last")
   }
 
   days = Period.between(start, end)
-  if dates.repeat.max_length is some(limit) and days.length() > limit {
+  if repeat.max_length is some(limit) and days.length() > limit {
     fail calls.invalid(
-      "Dates that come back {dates.repeat.label.lower_ascii()} can last up to {limit} days. Enter just the first time.",
+      "Dates that come back {repeat.label.lower_ascii()} can last up to {limit} days. Enter just the first time.",
       field: "last",
     )
   }
 
-  if dates.repeat is :once and end < today {
+  if repeat is :once and end < today {
     fail calls.invalid("Those dates have already passed.", field: "first")
   }
 
@@ -359,11 +294,6 @@ export mutation remove(
 
   db.put_avoided(neighbor_id, all.filter(avoided => avoided.id != id))
 
-  description = describe(removed, forest_time.today(zone, tx.now))
-  history.record(edit db, edit tx, neighbor_id, "Dates to avoid removed: {description}")
-}
-
-fn describe(avoided: Avoided, today: Day) -> Text {
-  if avoided.reason.is_blank() { return "{avoided.when(today)}." }
-  "{avoided.when(today)} ({avoided.reason.trim()})."
+  description = removed.with_reason(removed.when(forest_time.today(zone, tx.now)))
+  history.record(edit db, edit tx, neighbor_id, "Dates to avoid removed: {description}.")
 }
