@@ -324,7 +324,7 @@ test "a form can't save over a colleague's edit or removal, even once its screen
     for _ in 0..2 {
       tab.click("Save dates")
       expect tab.has_text(
-        css("#edited-dates"),
+        css("form.card"),
         if is_removed { "Someone has removed" } else { "Someone has changed" },
       )
       expect fields_of(tab) == ["Calving", "2027-04-01", "2027-04-10", "once"]

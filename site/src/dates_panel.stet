@@ -2,10 +2,12 @@
 import calls
 import editing { Draft }
 import icons { Icon }
+import time { Date }
 import widgets/dialog
 import ../../share/period { Period, month_name }
 import ../../src/avoided { Repeat }
-import ../../src/dates { ListedDates }
+import ../../src/dates { ListedDates, NewDates }
+import ../../src/state { Line }
 import ./layout { Field }
 
 // Edited dates are as they were when their form was opened, so a save is refused if a colleague has
@@ -80,38 +82,36 @@ view DatesRow(neighbor_id: Text, dates: ListedDates, may_edit: Bool, on.edit) {
 }
 
 view NewDatesForm(neighbor_id: Text, job_id: Text?, on.close) {
+  var draft = Draft<NewDates>.blank()
+
   <form
     class="card"
+    edits={edit @draft}
+    key={neighbor_id}
     on.submit={
       await Server.dates.add(neighbor_id, form)
       form.reset()
       await on.close()
     }
   >
-    <Field label="Reason" name="reason" placeholder="Lambing" autocomplete="off" autofocus/>
-    <div class="pair">
-      <Field label="First day" name="first" type="date" required/>
-      <Field label="Last day, if it’s more than one" name="last" type="date"/>
-    </div>
-    <label>
-      "How often"
-      <select name="repeat">
-        for repeat in Repeat.all { <option value={repeat}>{repeat.label}</option> }
-      </select>
-    </label>
-    if job_id is some(id) {
-      <label>
-        "Applies to"
-        <select name="only_for">
-          <option value="">"Every job"</option>
-          <option value={id}>"Only this job"</option>
-        </select>
-      </label>
-    }
-    <footer>
-      <button type="button" on.click={on.close()}>"Cancel"</button>
-      <button class="primary">"Save dates"</button>
-    </footer>
+    <DatesFields
+      reason={edit @draft.reason}
+      first={edit @draft.first}
+      last={edit @draft.last}
+      repeat={edit @draft.repeat}
+      example="Lambing"
+      on.cancel={on.close()}
+    >
+      if job_id is some(id) {
+        <label>
+          "Applies to"
+          <select value={edit @draft.only_for}>
+            <option value="">"Every job"</option>
+            <option value={id}>"Only this job"</option>
+          </select>
+        </label>
+      }
+    </DatesFields>
   </form>
 }
 
@@ -119,7 +119,6 @@ view EditDatesForm(neighbor_id: Text, dates: ListedDates, on.close) {
   var draft = Draft.of(dates.details)
 
   <form
-    id="edited-dates"
     class="card"
     edits={edit @draft}
     key={dates.id}
@@ -132,22 +131,42 @@ view EditDatesForm(neighbor_id: Text, dates: ListedDates, on.close) {
       <strong>"Editing {dates.when} "</strong>
       if dates.only_for is some(title) { <span class="badge">"Only for {title}"</span> }
     </div>
-    <Field label="Reason" value={edit @draft.reason} autocomplete="off" autofocus/>
-    <div class="pair">
-      <Field label="First day" type="date" value={edit @draft.first} required/>
-      <Field label="Last day, if it’s more than one" type="date" value={edit @draft.last}/>
-    </div>
-    <label>
-      "How often"
-      <select value={edit @draft.repeat}>
-        for repeat in Repeat.all { <option value={repeat}>{repeat.label}</option> }
-      </select>
-    </label>
-    <footer>
-      <button type="button" on.click={on.close()}>"Cancel"</button>
-      <button class="primary">"Save dates"</button>
-    </footer>
+    <DatesFields
+      reason={edit @draft.reason}
+      first={edit @draft.first}
+      last={edit @draft.last}
+      repeat={edit @draft.repeat}
+      on.cancel={on.close()}
+    />
   </form>
+}
+
+// What both forms have. `children` go above the buttons.
+view DatesFields(
+  edit reason: Draft<Line>,
+  edit first: Draft<Date>,
+  edit last: Draft<Date?>,
+  edit repeat: Draft<Repeat>,
+  example: Text? = none,
+  children: view(),
+  on.cancel,
+) {
+  <Field label="Reason" value={edit @reason} placeholder={example} autocomplete="off" autofocus/>
+  <div class="pair">
+    <Field label="First day" type="date" value={edit @first} required/>
+    <Field label="Last day, if it’s more than one" type="date" value={edit @last}/>
+  </div>
+  <label>
+    "How often"
+    <select value={edit @repeat}>
+      for choice in Repeat.all { <option value={choice}>{choice.label}</option> }
+    </select>
+  </label>
+  children()
+  <footer>
+    <button type="button" on.click={on.cancel()}>"Cancel"</button>
+    <button class="primary">"Save dates"</button>
+  </footer>
 }
 
 // The year as a strip, in which each day is one unit wide.

@@ -1,11 +1,11 @@
 // The part of an answer that says which dates to avoid, or which days of them, are given up.
 import editing { Draft }
-import icons { Icon }
 import ../../share/terms { Terms }
 import ../../src/answers { Answer }
 import ../../src/dates { ListedDates }
 import ../../src/jobs { Affected }
 import ../../src/ranges { Range }
+import ./period_row { PeriodRow }
 
 pub view ExceptionFields(edit answer: Draft<Answer>, neighbor: Affected, terms: Terms) {
   // A new range stays in sight even if an edit takes its dates out of the job's.
@@ -117,27 +117,13 @@ view RangeFields(edit rows: Draft<List<Range>>, dates: ListedDates, spent: List<
         continue
       }
       label = "{@name}, range {number + 1}"
-      <div class="row">
-        <input
-          type="date"
-          aria-label="{label}, first day"
-          value={edit @rows[i].days.first}
-          required
-        />
-        "to"
-        <input type="date" aria-label="{label}, last day" value={edit @rows[i].days.last} required/>
-
-        // The page drops the rest of a double click only if it would land on another button.
-        <button
-          key={@rows.size}
-          type="button"
-          class="ghost icon"
-          aria-label="Remove {label}"
-          on.click={_ = @rows.remove(i)}
-        >
-          <Icon name={icons.x}/>
-        </button>
-      </div>
+      <PeriodRow
+        days={edit @rows[i].days}
+        label={label}
+        remove_label="Remove {label}"
+        row_count={@rows.size}
+        on.remove={_ = @rows.remove(i)}
+      />
     }
     <div>
       <button

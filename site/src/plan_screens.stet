@@ -1,6 +1,5 @@
 // The manager's form for a job, whether it's new or being changed.
 import editing { Draft }
-import icons { Icon }
 import locale
 import router
 import text_search
@@ -10,6 +9,7 @@ import ../../src/job { Rewording }
 import ../../src/jobs
 import ../../src/planning { Choice, Plan }
 import ./layout { Field, Shell }
+import ./period_row { PeriodRow }
 
 view NewJobScreen() at "/jobs/new" in Shell {
   live choices = await Server.planning.choices()
@@ -140,33 +140,13 @@ view WindowFields(edit windows: Draft<Windows>) {
   <div class="stack windows" role="group" aria-label="Possible dates" tabindex="-1">
     <strong>"Possible dates"</strong>
     for i, _ in @windows key i {
-      <div class="row">
-        <input
-          type="date"
-          aria-label="Range {i + 1}, first day"
-          value={edit @windows[i].first}
-          required
-        />
-        "to"
-        <input
-          type="date"
-          aria-label="Range {i + 1}, last day"
-          value={edit @windows[i].last}
-          required
-        />
-        if @windows.size > 1 {
-          // The page drops the rest of a double click only if it would land on another button.
-          <button
-            key={@windows.size}
-            type="button"
-            class="ghost icon"
-            aria-label="Remove range {i + 1}"
-            on.click={_ = @windows.remove(i)}
-          >
-            <Icon name={icons.x}/>
-          </button>
-        }
-      </div>
+      <PeriodRow
+        days={edit @windows[i]}
+        label="Range {i + 1}"
+        remove_label={if @windows.size > 1 { "Remove range {i + 1}" } else { none }}
+        row_count={@windows.size}
+        on.remove={_ = @windows.remove(i)}
+      />
     }
     if @windows.size < max_windows {
       <div>
