@@ -7,13 +7,13 @@ import page
 import router
 import widgets/dialog
 import ../../share/stance { Stance }
-import ../../share/warnings { job_has_changed }
 import ../../src/answers { Answer }
 import ../../src/asks { Ask }
-import ../../src/jobs { Affected, JobPage, Proposal }
+import ../../src/jobs { Affected, JobPage }
+import ./answer_guards { answer_guards }
 import ./contact { ContactLinks }
 import ./dates_panel { DatesForm, DatesList }
-import ./exception_fields { ExceptionFields, entered_ranges }
+import ./exception_fields { ExceptionFields }
 
 const answer_form = "answer"
 const question = "Close without saving?"
@@ -106,9 +106,8 @@ view AnswerForm(
   children: view(),
   on.saved,
 ) {
-  live proposal = heard(job.proposal)
   var draft = Draft.of(neighbor.answer)
-  live entered = entered_ranges(@draft, neighbor)
+  live guards = answer_guards(job.proposal, neighbor, @draft, dates_form)
 
   // The page puts typing back after a reload or Back, if its form has the same key. An answer would
   // then come back without the dates beside it, and perhaps to other work, so no key is used twice.
@@ -121,14 +120,7 @@ view AnswerForm(
     edits={edit @draft}
     key={@opening}
     on.submit={
-      // A yes without the dates that came with it would make those days look clear.
-      match dates_form {
-        some(:new) => fail calls.invalid("Save or cancel the new dates first.")
-        some(:edited(_)) => fail calls.invalid("Save or cancel the edited dates first.")
-        none => {}
-      }
-
-      @proposal.check_unchanged()
+      @guards.check()
 
       // allow(unchecked-edit): the line above has stopped any change that has reached the sheet.
       seen = Seen.of(job.proposal)
@@ -137,10 +129,9 @@ view AnswerForm(
         neighbor.id,
         seen,
         form,
-        entered_for: @entered.versions,
+        entered_for: @guards.entered_for,
       ) catch e {
-        if e.code == "changed_elsewhere" { @proposal.start_afresh() }
-        if e.code == "dates_edited" { @entered.start_afresh() }
+        @guards.note_refusal(e)
         fail e
       }
 
@@ -163,27 +154,6 @@ view AnswerForm(
     }
     <footer><button id="save-answer" class="primary">"Save answer"</button></footer>
   </form>
-}
-
-// What a neighbor may have been told of the job: all that the sheet has shown since it opened, or
-// since the liaison was last warned. `calls.deciding_on` would miss a change that came with the
-// reply to a save of dates.
-helper heard(shown: Proposal) {
-  var all: List<Proposal> = [shown]
-
-  task follow {
-    restart on shown, @all
-
-    if not @all.has(shown) { @all.push(shown) }
-  }
-
-  pub fn start_afresh() { @all = [] }
-
-  pub fn check_unchanged() {
-    if @all.all(it => it == shown) { return }
-    @all = [shown]
-    fail calls.invalid(job_has_changed)
-  }
 }
 
 view AskBox(ask: Ask, edit answer: Draft<Answer>) {

@@ -55,38 +55,8 @@ pub view ExceptionFields(edit answer: Draft<Answer>, neighbor: Affected, terms: 
   }
 }
 
-// The versions that the neighbor's dates had on the sheet as their new ranges were entered.
-pub helper entered_ranges(answer: Draft<Answer>, neighbor: Affected) {
-  live ends = new_rows(answer, neighbor.answer).flat_map(row => ends_of(row))
-  var version_at = Map<RangeEnd, Text>()
-  pub live versions = Set.of(@version_at.values()).into_list()
-
-  task follow {
-    restart on @ends, @version_at
-
-    shown = Map.of(neighbor.passed_dates + neighbor.dates, dates => (dates.id, dates.version))
-    @version_at.retain((end, _) => @ends.has(end))
-    for end in @ends {
-      if not @version_at.has(end) and shown.get(end.dates_id) is some(version) {
-        @version_at[end] = version
-      }
-    }
-  }
-
-  // Takes the ranges as having been entered for the dates as they're now shown.
-  pub fn start_afresh() { @version_at = Map() }
-}
-
-// The first or the last day of a range, as it is in its field.
-data RangeEnd { dates_id: Text, day: Text }
-
-fn ends_of(row: Draft<Range>) -> List<RangeEnd> {
-  [row.days.first.text(), row.days.last.text()]
-    .filter(day => day != "")
-    .map(day => RangeEnd { dates_id: row.dates_id.text(), day })
-}
-
-fn new_rows(answer: Draft<Answer>, saved: Answer) -> List<Draft<Range>> {
+// The rows of ranges that aren't as they're saved, including those that are unfinished.
+pub fn new_rows(answer: Draft<Answer>, saved: Answer) -> List<Draft<Range>> {
   answer.ranges.filter(row => not (row.value() is some(range) and saved.ranges.has(range)))
 }
 
