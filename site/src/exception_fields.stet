@@ -2,51 +2,47 @@
 import editing { Draft }
 import ../../share/terms { Terms }
 import ../../src/answers { Answer }
-import ../../src/dates { ListedDates }
+import ../../src/dates { EarlierDates, ListedDates }
 import ../../src/jobs { Affected }
 import ../../src/ranges { Range }
 import ./period_row { PeriodRow }
 
 pub view ExceptionFields(edit answer: Draft<Answer>, neighbor: Affected, terms: Terms) {
-  // A new range stays in sight even if an edit takes its dates out of the job's.
-  live begun = new_rows(@answer, neighbor.answer).map(row => Text(row.dates_id.text()))
-  live offered = (neighbor.passed_dates + neighbor.dates).filter(
-    dates => neighbor.clashing_ids.has(dates.id) or @begun.has(dates.id)
-  )
-  live whole = @answer.exceptions.value() else []
-  live unticked =
-    @offered.filter(dates => not @whole.has(box_of(dates, neighbor.answer))).map(dates => dates.id)
-  live saved = neighbor.answer.ranges
-  live spent = @saved.filter(range => is_spent(range, terms))
+  live offers = offers_for(@answer, neighbor)
+  live ids_showing_ranges = @offers.filter(offer => offer.shows_ranges).map(offer => offer.dates.id)
 
   // A row that can't be seen mustn't stop the form, since nobody could mend it.
   task drop_hidden_rows {
-    restart on @unticked
+    restart on @ids_showing_ranges
 
-    @answer.ranges.retain(row => {
-      if @unticked.has(row.dates_id.text()) { return true }
-      range = row.value() else return false
-      @saved.has(range) or @offered.any(it => it.id == range.dates_id and @whole.has(it.version))
-    })
+    @answer.ranges.retain(row => is_shown_or_harmless(row, @offers, neighbor.answer))
   }
 
-  if not @offered.is_empty() {
+  if not @offers.is_empty() {
     <fieldset>
       <legend>"For this job, they’ll make an exception for"</legend>
-      for dates in @offered {
-        box = box_of(dates, neighbor.answer)
+      for offer in @offers key offer.dates.id {
         <label>
-          <input key={box} type="checkbox" value={box} checked={edit @answer.exceptions}/>
-          {label_of(dates.reason, dates.when)}
+          <input
+            key={offer.box}
+            type="checkbox"
+            value={offer.box}
+            checked={edit @answer.exceptions}
+          />
+          {label_of(offer.dates.reason, offer.dates.when)}
         </label>
-        if @unticked.has(dates.id) {
-          <RangeFields rows={edit @answer.ranges} dates={dates} spent={@spent}/>
+        if offer.shows_ranges {
+          <RangeFields
+            rows={edit @answer.ranges}
+            dates={offer.dates}
+            saved={neighbor.answer.ranges}
+            terms={terms}
+          />
         }
-        for was in dates.earlier
-            if was.id != box and (neighbor.answer.exceptions.has(was.id) or @whole.has(was.id)) {
+        for was in offer.earlier_boxes {
           <label>
             <input type="checkbox" value={was.id} checked={edit @answer.exceptions}/>
-            "{label_of(dates.reason, was.when)}, before the dates were edited"
+            "{label_of(offer.dates.reason, was.when)}, before the dates were edited"
           </label>
         }
       }
@@ -55,34 +51,78 @@ pub view ExceptionFields(edit answer: Draft<Answer>, neighbor: Affected, terms: 
   }
 }
 
-// The rows of ranges that aren't as they're saved, including those that are unfinished.
-pub fn new_rows(answer: Draft<Answer>, saved: Answer) -> List<Draft<Range>> {
-  answer.ranges.filter(row => not (row.value() is some(range) and saved.ranges.has(range)))
+// Some dates for which the form offers an exception.
+data Offer {
+  dates: ListedDates,
+  box: Text,                          // the id of the version that their own box stands for
+  shows_ranges: Bool,                 // whether that box is unticked
+  gives_up_all: Bool,                 // whether the dates as they are now are ticked
+  earlier_boxes: List<EarlierDates>,  // other versions that have an exception, saved or in the form
 }
 
-fn label_of(reason: Str, when: Str) -> Text {
-  if reason.is_blank() { when } else { "{reason} ({when})" }
+fn offers_for(answer: Draft<Answer>, neighbor: Affected) -> List<Offer> {
+  saved = neighbor.answer
+  ticked = answer.exceptions.value() else []
+
+  // A new range stays in sight even if an edit takes its dates out of the job's.
+  with_new_rows = new_rows(answer, saved).map(row => Text(row.dates_id.text()))
+  (neighbor.passed_dates + neighbor.dates)
+    .filter(dates => neighbor.clashing_ids.has(dates.id) or with_new_rows.has(dates.id))
+    .map(dates => {
+      box = box_of(dates, saved)
+      Offer {
+        dates,
+        box,
+        shows_ranges: not ticked.has(box),
+        gives_up_all: ticked.has(dates.version),
+        earlier_boxes: dates.earlier.filter(
+          was => was.id != box and (saved.exceptions.has(was.id) or ticked.has(was.id))
+        ),
+      }
+    })
 }
 
-// The id that the dates' own box stands for. An exception from before they were shortened is still
-// for all of them, so it keeps that box.
+// An exception from before the dates were shortened is still for all of them, so it keeps their
+// box.
 fn box_of(dates: ListedDates, saved: Answer) -> Text {
   if saved.exceptions.has(dates.version) { return dates.version }
   dates.earlier.first_where(was => was.has_all and saved.exceptions.has(was.id))?.id
     else dates.version
 }
 
-// Whether a saved range gives up nothing now, because the possible dates have shrunk.
-fn is_spent(range: Range, terms: Terms) -> Bool { not range.days.has_any(day => terms.allows(day)) }
+// The rows of ranges that aren't as they're saved, including those that are unfinished.
+pub fn new_rows(answer: Draft<Answer>, saved: Answer) -> List<Draft<Range>> {
+  answer.ranges.filter(row => not (row.value() is some(range) and saved.ranges.has(range)))
+}
 
-// `rows` has the ranges of all the dates.
-view RangeFields(edit rows: Draft<List<Range>>, dates: ListedDates, spent: List<Range>) {
+// The server never refuses a range that's already saved, or whose dates are given up altogether.
+fn is_shown_or_harmless(row: Draft<Range>, offers: [Offer], saved: Answer) -> Bool {
+  offer: read Offer? = offers.first_where(it => it.dates.id == row.dates_id.text())
+  if offer?.shows_ranges == true { return true }
+  range = row.value() else return false
+  saved.ranges.has(range) or offer?.gives_up_all == true
+}
+
+fn label_of(reason: Str, when: Str) -> Text {
+  if reason.is_blank() { when } else { "{reason} ({when})" }
+}
+
+// `rows` and `saved` have the ranges of all the dates.
+view RangeFields(
+  edit rows: Draft<List<Range>>,
+  dates: ListedDates,
+  saved: List<Range>,
+  terms: Terms,
+) {
   live name: Text = if dates.reason.is_blank() { dates.when } else { dates.reason }
   live own = List.filled_by(@rows.size, i => i).filter(i => @rows[i].dates_id.text() == dates.id)
+  live no_longer_possible = saved.filter(
+    range => range.dates_id == dates.id and not range.days.has_any(day => terms.allows(day))
+  )
 
   <div class="stack ranges" role="group" aria-label="Days of {@name}" tabindex="-1">
     for number, i in @own key i {
-      if @rows[i].value() is some(range) and spent.has(range) {
+      if @rows[i].value() is some(range) and @no_longer_possible.has(range) {
         <small class="muted">"{range.days.label()}: no longer possible for this job."</small>
         continue
       }
