@@ -60,17 +60,25 @@ pub fn of_run(db: State, staff: Staff, job: Job, id: Str, run: Period) -> Ask {
 
   (party, terms) = (party_of(db, staff, job, id), job.plan.terms)
   needs_yes = party.answer.stance is not :agreed
-  day_count = count_days(party, terms, run)
+  day_count = count_days(db, job, party, run)
   Ask {
     run,
     needs_yes,
-    ranges: party.avoided.flat_map(dates => ranges_taken(party.answer, dates, terms, run)),
+    ranges: ranges_asked(party, terms, run),
     day_count,
     words: "{describe(party, terms, run, needs_yes, day_count)}, for the run {run.label()}",
   }
 }
 
 fn party_of(db: State, staff: Staff, job: Job, id: Str) -> Party {
+  claim result.id == id and result.answer == job.answer_of(id)
+  claim every dates: Avoided {
+    every day: Day {
+      (result.avoided.has(dates) and result.answer.still_avoids(dates, day, job.plan.terms))
+        == (db.saved_dates(id).has(dates) and state.still_takes(job, id, dates, day))
+    }
+  }
+
   claim every day: Day {
     avoids(result, job.plan.terms, day) == db.avoids(job, id, day)
   }
@@ -82,15 +90,19 @@ fn avoids(party: Party, terms: Terms, day: Day) -> Bool {
   party.avoided.any(dates => party.answer.still_avoids(dates, day, terms))
 }
 
-fn ranges_taken(answer: Answer, dates: Avoided, terms: Terms, run: Period) -> List<Range> {
+fn ranges_asked(party: Party, terms: Terms, run: Period) -> List<Range> {
   claim every dates_id: Text {
     every day: Day {
       ranges.include(result, dates_id, day)
-        == (dates.id == dates_id and run.has(day) and answer.still_avoids(dates, day, terms))
+        == (run.has(day) and any dates in party.avoided {
+          dates.id == dates_id and party.answer.still_avoids(dates, day, terms)
+        })
     }
   }
 
-  ranges.of(dates, run.stretches(day => answer.still_avoids(dates, day, terms)))
+  party.avoided.flat_map(dates => {
+    ranges.of(dates, run.stretches(day => party.answer.still_avoids(dates, day, terms)))
+  })
 }
 
 // The smallest ask of any run within these days.
@@ -101,7 +113,7 @@ pub fn smallest(db: State, staff: Staff, job: Job, id: Str, days: Period) -> Ask
   (party, terms) = (party_of(db, staff, job, id), job.plan.terms)
   length = terms.length
   var best = days.start()
-  var count = count_days(party, terms, Period.between(best, best + length - 1))
+  var count = count_days(db, job, party, Period.between(best, best + length - 1))
   var fewest = count
 
   // Each run has the days of the one before, less one at its start and with one more at its end.
@@ -130,18 +142,19 @@ proof fn one_day_later(db: State, job: Job, id: Text, start: Int, length: Int) {
   if length > 0 { one_day_later(db, job, id, start, length - 1) }
 }
 
-fn count_days(party: Party, terms: Terms, run: Period) -> Int {
-  claim every db: State {
-    every job: Job {
-      if (every day: Day { avoids(party, terms, day) == db.avoids(job, party.id, day) }) {
-        result == db.days_asked(job, party.id, run.start(), run.length())
-      }
-    }
+// `db` is only there for the claim.
+fn count_days(db: State, job: Job, party: Party, run: Period) -> Int {
+  proved require every day: Day {
+    avoids(party, job.plan.terms, day) == db.avoids(job, party.id, day)
   }
+
+  claim result == db.days_asked(job, party.id, run.start(), run.length())
 
   var count = 0
   for day in run.start()..=run.end() {
-    if avoids(party, terms, day) { count += 1 }
+    invariant count == db.days_asked(job, party.id, run.start(), day - run.start())
+
+    if avoids(party, job.plan.terms, day) { count += 1 }
   }
 
   count

@@ -107,6 +107,10 @@ fn label_of(reason: Str, when: Str) -> Text {
   if reason.is_blank() { when } else { "{reason} ({when})" }
 }
 
+fn has_possible_day(range: Range, terms: Terms) -> Bool {
+  range.days.has_any(day => terms.allows(day))
+}
+
 // `rows` and `saved` have the ranges of all the dates.
 view RangeFields(
   edit rows: Draft<List<Range>>,
@@ -116,9 +120,8 @@ view RangeFields(
 ) {
   live name: Text = if dates.reason.is_blank() { dates.when } else { dates.reason }
   live own = List.filled_by(@rows.size, i => i).filter(i => @rows[i].dates_id.text() == dates.id)
-  live no_longer_possible = saved.filter(
-    range => range.dates_id == dates.id and not range.days.has_any(day => terms.allows(day))
-  )
+  live no_longer_possible =
+    saved.filter(range => range.dates_id == dates.id and not has_possible_day(range, terms))
 
   <div class="stack ranges" role="group" aria-label="Days of {@name}" tabindex="-1">
     for number, i in @own key i {
