@@ -4,4 +4,3 @@
 .weekdays { align-self: end; padding-block: 0.5rem }
 .windows { --gap: 0.5rem }
 .windows strong { font-weight: 500 }
-.windows input[type=date] { flex: 1 1 7rem; width: auto; min-width: 0 }
