@@ -2,9 +2,9 @@ import test_tabs { css }
 import server/scenarios { wait }
 import ../share/terms { lasting }
 import ./main { play }
-import ./helpers/forests { Forest, early_april_forest, forest_with, run_counts }
+import ./helpers/forests { Forest, early_april_forest, forest_with, run_counts, small_forest }
 import ./helpers/office { add_neighbor, avoid, dates_named, history_of, removing }
-import ./helpers/sheet { fields_of, last_day_field, open_sheet }
+import ./helpers/sheet { fields_of, key_in, last_day_field, open_sheet }
 import ./helpers/users { invited, signed_in }
 
 test "a liaison records lambing time, and removes it again" with scenarios, test_tabs {
@@ -97,6 +97,20 @@ test "new dates that are refused stay in their form, which is empty again once t
     expect tab.texts(css(".dates strong")) == ["Apr 10, 2027"] and run_counts(forest).0 == 25
     tab.click("Add dates")
     expect fields_of(tab) == ["", "", "", "once"]
+  })
+}
+
+test "new dates aren't saved with an unfinished last day" with scenarios, test_tabs {
+  set_time_limit(2m)
+  play(() => {
+    Forest { lena, morag, .. } = small_forest()
+    tab = lena.open_tab("/neighbors/{morag}")
+    tab.click("Add dates")
+    tab.type("First day", "2027-04-10")
+    key_in(tab, last_day_field, "04")
+    tab.click("Save dates")
+    expect tab.texts(css(".field-error")) == ["Enter a date."]
+    expect tab.is_visible("No dates to avoid.")
   })
 }
 

@@ -14,7 +14,7 @@ import ./main { play }
 import ./plain
 import ./helpers/forests { Forest, early_april_forest, forest_with, run_counts, small_forest }
 import ./helpers/office { answer_on, avoid, book_from, change_plan, say, status_of }
-import ./helpers/sheet { last_day_field, open_sheet }
+import ./helpers/sheet { key_in, last_day_field, open_sheet }
 
 const conditions = "Conditions, or their own words"
 const name_link = "dialog h2 a"
@@ -304,13 +304,6 @@ test "an unsaved edit stops the answer, and the sheet asks before it closes on o
       "Morag avoids Apr 12 (Lambing).",
     ]
   })
-}
-
-// `type` takes only a real date, so this presses each key, in Chromium.
-fn key_in(tab: BrowserTab, field: Str, digits: Str) {
-  _ = tab.bounding_box(field)
-  tab.focus(field)
-  for digit in digits.chars { tab.press("{digit}") }
 }
 
 test "a mistyped or unfinished last day stops the answer, and the sheet asks before it closes"

@@ -2,12 +2,10 @@
 import calls
 import editing { Draft }
 import icons { Icon }
-import time { Date }
 import widgets/dialog
 import ../../share/period { Period, month_name }
 import ../../src/avoided { Repeat }
-import ../../src/dates { ListedDates, NewDates }
-import ../../src/state { Line }
+import ../../src/dates { Details, ListedDates }
 import ./layout { Field }
 
 // Edited dates are as they were when their form was opened, so a save is refused if a colleague has
@@ -82,30 +80,22 @@ view DatesRow(neighbor_id: Text, dates: ListedDates, may_edit: Bool, on.edit) {
 }
 
 view NewDatesForm(neighbor_id: Text, job_id: Text?, on.close) {
-  var draft = Draft<NewDates>.blank()
+  // This only holds what the fields show. `form` reads them by name, along with "Applies to".
+  var draft = Draft<Details>.blank()
 
   <form
     class="card"
-    edits={edit @draft}
-    key={neighbor_id}
     on.submit={
       await Server.dates.add(neighbor_id, form)
       form.reset()
       await on.close()
     }
   >
-    <DatesFields
-      reason={edit @draft.reason}
-      first={edit @draft.first}
-      last={edit @draft.last}
-      repeat={edit @draft.repeat}
-      example="Lambing"
-      on.cancel={on.close()}
-    >
+    <DatesFields details={edit @draft} example="Lambing" on.cancel={on.close()}>
       if job_id is some(id) {
         <label>
           "Applies to"
-          <select value={edit @draft.only_for}>
+          <select name="only_for">
             <option value="">"Every job"</option>
             <option value={id}>"Only this job"</option>
           </select>
@@ -131,34 +121,32 @@ view EditDatesForm(neighbor_id: Text, dates: ListedDates, on.close) {
       <strong>"Editing {dates.when} "</strong>
       if dates.only_for is some(title) { <span class="badge">"Only for {title}"</span> }
     </div>
-    <DatesFields
-      reason={edit @draft.reason}
-      first={edit @draft.first}
-      last={edit @draft.last}
-      repeat={edit @draft.repeat}
-      on.cancel={on.close()}
-    />
+    <DatesFields details={edit @draft} on.cancel={on.close()}/>
   </form>
 }
 
 // What both forms have. `children` go above the buttons.
-view DatesFields(
-  edit reason: Draft<Line>,
-  edit first: Draft<Date>,
-  edit last: Draft<Date?>,
-  edit repeat: Draft<Repeat>,
-  example: Text? = none,
-  children: view(),
-  on.cancel,
-) {
-  <Field label="Reason" value={edit @reason} placeholder={example} autocomplete="off" autofocus/>
+view DatesFields(edit details: Draft<Details>, example: Text? = none, children: view(), on.cancel) {
+  <Field
+    label="Reason"
+    name="reason"
+    value={edit @details.reason}
+    placeholder={example}
+    autocomplete="off"
+    autofocus
+  />
   <div class="pair">
-    <Field label="First day" type="date" value={edit @first} required/>
-    <Field label="Last day, if it’s more than one" type="date" value={edit @last}/>
+    <Field label="First day" type="date" name="first" value={edit @details.first} required/>
+    <Field
+      label="Last day, if it’s more than one"
+      type="date"
+      name="last"
+      value={edit @details.last}
+    />
   </div>
   <label>
     "How often"
-    <select value={edit @repeat}>
+    <select name="repeat" value={edit @details.repeat}>
       for choice in Repeat.all { <option value={choice}>{choice.label}</option> }
     </select>
   </label>

@@ -22,3 +22,10 @@ pub fn type_range(tab: BrowserTab, row: Str, first: Str, last: Str) {
 pub fn range_in(tab: BrowserTab, row: Str) -> Period {
   days(tab.value("{row}, first day"), tab.value("{row}, last day"))
 }
+
+// `type` takes only a real date, so this presses each key, in Chromium.
+pub fn key_in(tab: BrowserTab, field: Str, digits: Str) {
+  _ = tab.bounding_box(field)
+  tab.focus(field)
+  for digit in digits.chars { tab.press("{digit}") }
+}
