@@ -103,7 +103,8 @@ spec fn is_in_order(earlier: Date, later: Date, years: Int) -> Bool {
   if earlier.month != later.month { earlier.month < later.month } else { earlier.day <= later.day }
 }
 
-pub fn Avoided.covers(self, day: Day) -> Bool {
+// This is inline since the search asks it of every day of every run.
+pub inline fn Avoided.covers(self, day: Day) -> Bool {
   claim result == @falls_on(day)
   claim if @days.has(day) { result }
   claim if @repeat is :once or day < @days.start() { result == @days.has(day) }

@@ -44,7 +44,7 @@ pub fn Answer.gives_consent(self) -> Bool {
 //
 // A range gives up no day that has stopped being possible. So `terms` may be left out, which only
 // saves time, for a day that's known to be possible, as each day of a run is.
-pub fn Answer.gives_up(self, dates: Avoided, day: Day, terms: read Terms? = none) -> Bool {
+pub inline fn Answer.gives_up(self, dates: Avoided, day: Day, terms: read Terms? = none) -> Bool {
   (ranges.include(@ranges, dates.id, day) and terms?.allows(day) != false)
     or dates.is_excepted(@exceptions, day)
 }
@@ -53,7 +53,12 @@ pub fn Answer.gives_up(self, dates: Avoided, day: Day, terms: read Terms? = none
 pub fn Answer.gives_up_all(self, dates: Avoided) -> Bool { @exceptions.has(dates.version()) }
 
 // Whether these dates still take this day. It's for the caller to see that they concern the job.
-pub fn Answer.still_avoids(self, dates: Avoided, day: Day, terms: read Terms? = none) -> Bool {
+pub inline fn Answer.still_avoids(
+  self,
+  dates: Avoided,
+  day: Day,
+  terms: read Terms? = none,
+) -> Bool {
   dates.covers(day) and not @gives_up(dates, day, terms)
 }
 
