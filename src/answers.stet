@@ -20,8 +20,8 @@ import ./state { State }
 pub type Answer = job.Answer
 
 // `put_to_them` is what the liaison's screen said about the job, since a yes is only a yes to that.
-// `entered_for` has the ids of the versions of dates to avoid that the screen showed as new ranges
-// of them were entered, since a range is only a range of those. new_ranges.stet has the rule.
+// `entered_for` does the same for new ranges. It has version ids: for each new range, the one that
+// its dates had on the screen when it was typed. Dates that have never been edited may be left out.
 export mutation record(
   staff: Staff,
   edit db: State,

@@ -3,7 +3,7 @@ import server/backend { Staff }
 import ../share/period { Day, Period }
 import ../share/terms { Terms }
 import ./avoided { Avoided }
-import ./job { Answer, Job }
+import ./job { Job }
 import ./ranges { Range }
 import ./runs { Party }
 import ./state { State }

@@ -1,5 +1,4 @@
 // A yes or an exception lasts only as long as what it was given for.
-import tasks
 import test_tabs { css }
 import server/scenarios { TestClient, kill, start }
 import ../share/period { days, on }

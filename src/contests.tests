@@ -1,6 +1,5 @@
-import tasks
 import test_tabs { css }
-import server/scenarios { TestClient, becomes_true, kill, start }
+import server/scenarios { becomes_true, kill, start }
 import ../share/period { days, on }
 import ../share/stance { Stance }
 import ../share/terms { lasting }

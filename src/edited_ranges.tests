@@ -1,6 +1,5 @@
 // A range that's entered just as its dates are edited.
 import calls { Edit }
-import tasks
 import test_tabs { BrowserTab, css, wait }
 import server/scenarios
 import ../share/period { days, on }

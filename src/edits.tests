@@ -1,6 +1,5 @@
 // Editing dates to avoid.
 import calls { Edit }
-import tasks
 import test_tabs { BrowserTab, css }
 import server/scenarios { TestClient, kill, start, wait }
 import ../share/period { days, on }

@@ -1,5 +1,5 @@
 import test_tabs { BrowserTab, css }
-import server/scenarios { becomes_true, wait }
+import server/scenarios { becomes_true }
 import ../share/period { days, on }
 import ../share/terms { lasting }
 import ./dates { NewDates }

@@ -1,5 +1,5 @@
 import test_tabs { css }
-import server/scenarios { TestClient, wait }
+import server/scenarios
 import ../share/period { days }
 import ../share/terms { lasting }
 import ./jobs

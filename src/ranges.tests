@@ -1,7 +1,6 @@
 // Giving up just some days.
-import tasks
-import test_tabs { BrowserTab, css }
-import server/scenarios { TestClient, kill, start }
+import test_tabs { css }
+import server/scenarios { kill, start }
 import ../share/period { days, on }
 import ../share/terms { lasting }
 import ./answers { Answer }

@@ -9,7 +9,7 @@ import ./answers
 import ./avoided { Avoided }
 import ./booking
 import ./dates { Details, NewDates }
-import ./draws { one_in, pick }
+import ./draws { one_in }
 import ./job { Job, Plan }
 import ./jobs { Proposal }
 import ./main { play }
