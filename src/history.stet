@@ -40,8 +40,6 @@ export mutation add_note(
 }
 
 pub fn record(edit db: State, edit tx: Tx, subject_id: Str, text: Str, is_note: Bool = false) {
-  claim is_only_added_to(old db, db)
-
   event = Event { at: tx.now, author_id: tx.user_id, text, is_note }
   db.history.insert((subject_id, tx.new_id()), Private(state.office, event))
 }
